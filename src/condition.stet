@@ -1,0 +1,163 @@
+// Conditions on a form and on the server's state. The functions that build them simplify as they
+// go, and each claims that this leaves the meaning alone.
+import ./form { Constant, FieldPath, Term, Test, World, is_among }
+import ./place { Place }
+
+// Something that a tablet can't work out. Two with the same id have the same value.
+pub data Unknown { id: Int, place: Place, reason: Text }
+
+pub type Condition =
+  | fixed(Bool)
+  | test(Test)
+  | among(Term, List<Constant>)
+  | unknown(Frozen<Unknown>)
+  | opposite(Frozen<Condition>)
+  | both(Frozen<Condition>, Frozen<Condition>)
+  | either(Frozen<Condition>, Frozen<Condition>)
+  | any_item(FieldPath, Frozen<Condition>)
+
+pub spec fn holds(condition: Condition, world: World) -> Bool {
+  match condition {
+    :fixed(value) => value
+    :test(test) => world.passed.has(test)
+    :among(term, choices) => is_among(term, choices, world)
+    :unknown(unknown) => world.server_facts.has(unknown.id)
+    :opposite(inner) => not holds(inner, world)
+    :both(a, b) => holds(a, world) and holds(b, world)
+    :either(a, b) => holds(a, world) or holds(b, world)
+    :any_item(list, inner) => world.items.get(list) is some(items)
+      and any item in items { holds(inner, item) }
+  }
+}
+
+pub fn opposite(condition: Condition) -> Condition {
+  claim every world: World { holds(result, world) == not holds(condition, world) }
+
+  match condition {
+    :fixed(value) => :fixed(not value)
+    :opposite(inner) => inner.value
+    else => :opposite(Frozen.of(condition))
+  }
+}
+
+pub fn both(a: Condition, b: Condition) -> Condition {
+  claim every world: World {
+    holds(result, world) == (holds(a, world) and holds(b, world))
+  }
+
+  if a is :fixed(value) {
+    return if value { b } else { a }
+  }
+
+  if b is :fixed(value) {
+    return if value { a } else { b }
+  }
+
+  :both(Frozen.of(a), Frozen.of(b))
+}
+
+pub fn either(a: Condition, b: Condition) -> Condition {
+  claim every world: World { holds(result, world) == (holds(a, world) or holds(b, world)) }
+
+  if a is :fixed(value) {
+    return if value { a } else { b }
+  }
+
+  if b is :fixed(value) {
+    return if value { b } else { a }
+  }
+
+  :either(Frozen.of(a), Frozen.of(b))
+}
+
+pub fn any_item(list: Str, inner: Condition) -> Condition {
+  claim every world: World {
+    holds(result, world)
+      == (world.items.get(list) is some(items) and any item in items { holds(inner, item) })
+  }
+
+  if inner is :fixed(false) { inner } else { :any_item(list, Frozen.of(inner)) }
+}
+
+pub fn choose(guard: Condition, then: Condition, otherwise: Condition) -> Condition {
+  claim every world: World {
+    holds(result, world) == holds(if holds(guard, world) { then } else { otherwise }, world)
+  }
+
+  if then == otherwise { return then }
+  if then is :fixed(true) { return either(guard, otherwise) }
+  if otherwise is :fixed(true) { return either(opposite(guard), then) }
+  either(both(guard, then), both(opposite(guard), otherwise))
+}
+
+// Simplifies a condition for where another one is known to hold.
+pub fn Condition.given(self, known: Condition) -> Condition {
+  claim every world: World {
+    if holds(known, world) { holds(result, world) == holds(self, world) }
+  }
+
+  reduced(self, facts_of(known, true))
+}
+
+// This may miss an implication, but never makes one up.
+pub fn Condition.implies(self, other: Condition) -> Bool {
+  claim every world: World {
+    if result and holds(self, world) { holds(other, world) }
+  }
+
+  self is :fixed(false) or other.given(self) is :fixed(true)
+}
+
+data Fact { condition: Condition, value: Bool }
+
+spec fn all_hold(facts: [Fact], world: World) -> Bool {
+  every fact in facts { holds(fact.condition, world) == fact.value }
+}
+
+fn facts_of(condition: Condition, value: Bool) -> List<Fact> {
+  claim every world: World {
+    if holds(condition, world) == value { all_hold(result, world) }
+  }
+
+  match condition {
+    :opposite(inner) => facts_of(inner, not value)
+    :both(a, b) if value => facts_of(a, true) + facts_of(b, true)
+    :either(a, b) if not value => facts_of(a, false) + facts_of(b, false)
+    :fixed(_) => []
+    else => [Fact { condition, value }]
+  }
+}
+
+// Returns the condition's value, if this fact settles it.
+fn Fact.settles(self, condition: Condition) -> Bool? {
+  claim every world: World {
+    if result is some(value) and holds(@condition, world) == @value {
+      holds(condition, world) == value
+    }
+  }
+
+  if @condition == condition { return @value }
+  if @value and @condition is :among(known, possible) and condition is :among(term, choices) {
+    if known == term and possible.all(value => not choices.has(value)) { return false }
+  }
+
+  none
+}
+
+// This stays out of `any_item`, where a path may name a different item than it does in the facts.
+fn reduced(condition: Condition, facts: [Fact]) -> Condition {
+  claim every world: World {
+    if all_hold(facts, world) { holds(result, world) == holds(condition, world) }
+  }
+
+  for fact in facts {
+    if fact.settles(condition) is some(value) { return :fixed(value) }
+  }
+
+  match condition {
+    :opposite(inner) => opposite(reduced(inner, facts))
+    :both(a, b) => both(reduced(a, facts), reduced(b, facts))
+    :either(a, b) => either(reduced(a, facts), reduced(b, facts))
+    else => condition
+  }
+}
