@@ -1,0 +1,102 @@
+// An error value, as the list of reasons that it might not be nil. The reasons may overlap, so a
+// check needn't say that the ones before it passed. That lets a plain check go to the tablet even
+// if it comes after one that asks the database.
+import ./condition { Condition, both, either, holds, opposite }
+import ./form { World }
+import ./place { Place }
+
+// The place where an error is made, and then each place that hands it on.
+pub type Trail = List<Place>
+
+pub data Cause { trail: Trail, message: Text, when: Condition }
+
+pub spec fn rejects(causes: [Cause], world: World) -> Bool {
+  any cause in causes { holds(cause.when, world) }
+}
+
+pub fn any_of(causes: [Cause]) -> Condition {
+  claim every world: World { holds(result, world) == rejects(causes, world) }
+
+  if causes.is_empty() { return :fixed(false) }
+  if causes.size == 1 { return causes[0].when }
+
+  // Halving keeps the tree shallow.
+  half = causes.size / 2
+  either(any_of(causes[..half]), any_of(causes[half..]))
+}
+
+pub fn only_if(guard: Condition, take causes: List<Cause>) -> List<Cause> {
+  claim every world: World {
+    rejects(result, world) == (holds(guard, world) and rejects(old causes, world))
+  }
+
+  if guard is :fixed(true) { return causes }
+
+  var kept = List<Cause>()
+  for at, cause in causes {
+    invariant every world: World {
+      rejects(kept, world) == (holds(guard, world) and rejects(causes[..at], world))
+    }
+
+    when = both(guard.given(cause.when), cause.when)
+    if when is not :fixed(false) { kept.push(Cause { ..cause, when }) }
+  }
+
+  kept
+}
+
+// The error that is `then` if the guard holds, and `otherwise` if it doesn't.
+pub fn choose(
+  guard: Condition,
+  take then: List<Cause>,
+  take otherwise: List<Cause>,
+) -> List<Cause> {
+  claim every world: World {
+    rejects(result, world)
+      == if holds(guard, world) { rejects(old then, world) } else { rejects(old otherwise, world) }
+  }
+
+  // Errors that were collected before the branch don't depend on it.
+  common = shared_start(then, otherwise)
+  then_only = then.split_off(common)
+  otherwise_only = otherwise.split_off(common)
+  then + branch(guard, then_only, otherwise_only)
+}
+
+fn shared_start(a: [Cause], b: [Cause]) -> Size {
+  claim result <= a.size and result <= b.size and a[..result] == b[..result]
+
+  var size = 0
+  while size < a.size and size < b.size and a[size] == b[size] { size += 1 }
+  size
+}
+
+fn branch(guard: Condition, take then: List<Cause>, take otherwise: List<Cause>) -> List<Cause> {
+  claim every world: World {
+    rejects(result, world)
+      == if holds(guard, world) { rejects(old then, world) } else { rejects(old otherwise, world) }
+  }
+
+  // If one side always rejects, the checks on the other hold whichever side is taken.
+  if guard.implies(any_of(then)) { return only_if(guard, then) + otherwise }
+
+  skipped = opposite(guard)
+  if skipped.implies(any_of(otherwise)) { return only_if(skipped, otherwise) + then }
+  only_if(guard, then) + only_if(skipped, otherwise)
+}
+
+// A new error, which is never nil. It's put down to the errors inside it, where there are any.
+pub fn raise(place: Place, message: Str, take inside: List<Cause>) -> List<Cause> {
+  claim every world: World { rejects(result, world) }
+
+  own = Cause { trail: [place], message, when: opposite(any_of(inside)) }
+  handed_on(place, inside) + [own]
+}
+
+pub fn handed_on(place: Place, take causes: List<Cause>) -> List<Cause> {
+  claim result.size == (old causes).size
+  claim every i in 0..result.size { result[i].when == (old causes)[i].when }
+
+  for edit cause in causes { cause.trail.push_unique(place) }
+  causes
+}

@@ -1,0 +1,27 @@
+fn flag(name: Str) -> Condition { :test(:is_true(name)) }
+fn line(number: Int) -> Place { Place { file: "a.go", line: number, column: 1 } }
+fn error_if(when: Condition) -> List<Cause> { [Cause { trail: [line(1)], message: "", when }] }
+fn conditions(causes: [Cause]) -> List<Condition> { causes.map(cause => cause.when) }
+
+test "a check after a rejection doesn't mention it" {
+  expect conditions(choose(flag("a"), error_if(:fixed(true)), error_if(flag("b"))))
+    == [flag("a"), flag("b")]
+}
+
+test "a check after an early accept keeps it" {
+  expect conditions(choose(flag("draft"), [], error_if(flag("b"))))
+    == [both(opposite(flag("draft")), flag("b"))]
+}
+
+test "errors that were collected before a branch are kept once" {
+  before = error_if(flag("a"))
+  expect conditions(choose(flag("b"), before + error_if(:fixed(true)), before))
+    == [flag("a"), flag("b")]
+}
+
+test "a wrapped error keeps its own causes" {
+  inner = error_if(flag("a")) + error_if(flag("b"))
+  returned = choose(any_of(inner), raise(line(2), "wrapped", inner), [])
+  expect conditions(returned) == [flag("a"), flag("b")]
+  expect returned[0].trail == [line(1), line(2)]
+}
