@@ -1,0 +1,36 @@
+import ./condition { Condition, Unknown, any_item, both, either, opposite }
+
+fn line(number: Int) -> Place { Place { file: "a.go", line: number, column: 1 } }
+fn flag(name: Str) -> Condition { :test(:is_true(name)) }
+fn kind_is(name: Str) -> Condition { :among(:text("kind"), [:text(name)]) }
+
+fn database() -> Condition {
+  :unknown(Frozen.of(Unknown { id: 1, place: line(1), reason: "db" }))
+}
+
+fn verdict(when: Condition) -> Verdict {
+  finding_for(Cause { trail: [line(1)], message: "", when }).verdict
+}
+
+test "a condition with any part that needs the server stays there whole" {
+  expect verdict(both(flag("a"), database())) == :server_only("db")
+  expect verdict(either(flag("a"), database())) == :server_only("db")
+  expect verdict(any_item("items", opposite(database()))) == :server_only("db")
+}
+
+test "a run of comparisons becomes one list of choices" {
+  expect verdict(both(both(opposite(kind_is("a")), opposite(kind_is("b"))), opposite(kind_is("c"))))
+    == :extracted(:among(:text("kind"), [:text("a"), :text("b"), :text("c")], true))
+}
+
+test "a guard becomes the rule's condition" {
+  expect verdict(both(flag("failed"), opposite(flag("noted"))))
+    == :extracted(:when(:test(:is_true("failed"), true), :test(:is_true("noted"), true)))
+}
+
+test "a rejection that no cause passes through is listed as server-only" {
+  cause = Cause { trail: [line(1), line(2)], message: "", when: flag("a") }
+  written = [1, 2, 3].map(number => Written { place: line(number), code: "err", reason: "why" })
+  expect sort_out([cause], written)[1..]
+    == [Finding { trail: [line(3)], message: "err", verdict: :server_only("why") }]
+}
