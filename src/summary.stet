@@ -1,0 +1,59 @@
+// Labels a rule with its kind and its field, so that a tablet can show it in the right place. The
+// labels have no say in whether a form passes.
+import ./check { Check }
+import ./form { Term }
+
+pub type Kind = required | range | choice | other
+
+// What a rule asks for, once its conditions are met.
+fn demand(rule: Check) -> read Check {
+  match rule {
+    :when(_, then) | :each_item(_, then) => demand(then)
+    else => rule
+  }
+}
+
+pub fn kind_of(rule: Check) -> Kind { kind_of_demand(demand(rule)) }
+
+fn kind_of_demand(check: Check) -> Kind {
+  match check {
+    :test(:is_set(_) | :is_true(_), true) => :required
+    :among(_, [:text("") | :number("0")], false) => :required
+    :test(:less(:literal(:number("0")), size), true) if is_size(size) => :required
+    :test(:less(size, :literal(:number("1"))), false) if is_size(size) => :required
+    :test(:less(:literal(_), _) | :less(_, :literal(_)), _) => :range
+    :among(term, [_], true) if is_size(term) => :range
+    :among(_, _, true) => :choice
+    :both(a, b) if field_of(a) == field_of(b) => combined(kind_of_demand(a), kind_of_demand(b))
+    else => :other
+  }
+}
+
+table combined(a: Kind, b: Kind) -> Kind {
+  :required           | :required           => :required
+  :required or :range | :required or :range => :range
+  _                   | _                   => :other
+}
+
+fn is_size(term: Term) -> Bool { term is :count(_) | :bytes(_) | :characters(_) }
+
+// The first field that a rule asks something of, or "" if it's about the form as a whole.
+pub fn field_of(rule: Check) -> Text {
+  match rule {
+    :fixed(_) => ""
+    :test(:is_true(path) | :is_set(path), _) => path
+    :test(:same(a, b) | :less(a, b), _) => field_in(if a is :literal(_) { b } else { a })
+    :among(term, _, _) => field_in(term)
+    :both(inner, _) | :either(inner, _) | :when(_, inner) => field_of(inner)
+    :each_item(list, :fixed(_)) | :some_item(list, _) => list
+    :each_item(_, inner) => field_of(inner)
+  }
+}
+
+fn field_in(term: Term) -> Text {
+  match term {
+    :literal(_) => ""
+    :text(path) | :number(path) | :count(path) => path
+    :bytes(inner) | :characters(inner) | :trimmed(inner) => field_in(inner)
+  }
+}
