@@ -1,0 +1,3 @@
+module formrules
+
+go 1.23

@@ -1,0 +1,201 @@
+// Package gosource parses and type-checks a server's Go source, and answers questions about it.
+package gosource
+
+import (
+	"bytes"
+	"fmt"
+	"go/ast"
+	"go/build"
+	"go/parser"
+	"go/token"
+	"go/types"
+	"io"
+	"maps"
+	"path"
+	"regexp"
+	"slices"
+	"strings"
+)
+
+// Source is every package in the server's folder.
+type Source struct {
+	*types.Info
+	Fset  *token.FileSet
+	Files []*ast.File
+
+	contents map[string][]byte
+	folders  map[string][]*ast.File
+	packages map[string]*types.Package // by folder, and nil while one is being checked
+	outside  map[string]*types.Package // by import path
+	errors   []types.Error
+	parents  map[ast.Node]ast.Node
+	funcs    map[*types.Func]*ast.FuncDecl
+	initial  map[*types.Var]ast.Expr
+}
+
+// Load reads the files, by their slash-separated names, that a build for linux/amd64 with these
+// tags would use. Type errors don't fail it, since no import from outside the module is read.
+func Load(contents map[string][]byte, tags []string) (*Source, error) {
+	s := &Source{
+		Info: &types.Info{
+			Types:      map[ast.Expr]types.TypeAndValue{},
+			Defs:       map[*ast.Ident]types.Object{},
+			Uses:       map[*ast.Ident]types.Object{},
+			Selections: map[*ast.SelectorExpr]*types.Selection{},
+		},
+		Fset:     token.NewFileSet(),
+		contents: contents,
+		folders:  map[string][]*ast.File{},
+		packages: map[string]*types.Package{},
+		outside:  map[string]*types.Package{},
+	}
+	if err := s.parse(tags); err != nil {
+		return nil, err
+	}
+	for _, folder := range slices.Sorted(maps.Keys(s.folders)) {
+		s.check(folder)
+	}
+	s.index()
+	return s, nil
+}
+
+func (s *Source) parse(tags []string) error {
+	target := build.Context{
+		GOOS: "linux", GOARCH: "amd64", Compiler: "gc", CgoEnabled: true,
+		BuildTags: tags, ReleaseTags: build.Default.ReleaseTags, JoinPath: path.Join,
+		OpenFile: func(name string) (io.ReadCloser, error) {
+			return io.NopCloser(bytes.NewReader(s.contents[name])), nil
+		},
+	}
+	for _, name := range slices.Sorted(maps.Keys(s.contents)) {
+		if !strings.HasSuffix(name, ".go") || strings.HasSuffix(name, "_test.go") {
+			continue
+		}
+		folder := path.Dir(name)
+		if isBuilt, err := target.MatchFile(folder, path.Base(name)); err != nil {
+			return err
+		} else if !isBuilt {
+			continue
+		}
+		file, err := parser.ParseFile(s.Fset, name, s.contents[name], parser.SkipObjectResolution)
+		if err != nil {
+			return err
+		}
+		if others := s.folders[folder]; len(others) > 0 && others[0].Name.Name != file.Name.Name {
+			return fmt.Errorf("%s: package %s is in a folder with package %s", name, file.Name, others[0].Name)
+		}
+		s.folders[folder] = append(s.folders[folder], file)
+		s.Files = append(s.Files, file)
+	}
+	return nil
+}
+
+type importer func(importPath string) (*types.Package, error)
+
+func (f importer) Import(importPath string) (*types.Package, error) { return f(importPath) }
+
+func (s *Source) check(folder string) *types.Package {
+	if pkg, isStarted := s.packages[folder]; isStarted {
+		return pkg
+	}
+	s.packages[folder] = nil
+	config := types.Config{
+		Sizes: types.SizesFor("gc", "amd64"),
+		Error: func(err error) { s.errors = append(s.errors, err.(types.Error)) },
+		Importer: importer(func(importPath string) (*types.Package, error) {
+			root, module := s.moduleOf(folder)
+			if rest, ok := strings.CutPrefix(importPath+"/", module+"/"); ok && module != "" {
+				target := path.Join(root, rest)
+				if targetRoot, _ := s.moduleOf(target); targetRoot == root && s.folders[target] != nil {
+					if pkg := s.check(target); pkg != nil {
+						return pkg, nil
+					}
+				}
+			}
+			return s.outsidePackage(importPath), nil
+		}),
+	}
+	// The errors have gone to config.Error.
+	s.packages[folder], _ = config.Check("./"+folder, s.Fset, s.folders[folder], s.Info)
+	return s.packages[folder]
+}
+
+var moduleLine = regexp.MustCompile(`(?m)^\s*module\s+"?([^\s"]+)`)
+
+// moduleOf returns the folder of the nearest go.mod, and its module path, or "" if there's none.
+func (s *Source) moduleOf(folder string) (root, module string) {
+	for root = folder; ; root = path.Dir(root) {
+		if match := moduleLine.FindSubmatch(s.contents[path.Join(root, "go.mod")]); match != nil {
+			return root, string(match[1])
+		}
+		if root == "." {
+			return root, ""
+		}
+	}
+}
+
+func (s *Source) index() {
+	s.parents = map[ast.Node]ast.Node{}
+	s.funcs = map[*types.Func]*ast.FuncDecl{}
+	s.initial = map[*types.Var]ast.Expr{}
+	for _, file := range s.Files {
+		stack := []ast.Node{nil}
+		ast.Inspect(file, func(node ast.Node) bool {
+			if node == nil {
+				stack = stack[:len(stack)-1]
+				return true
+			}
+			s.parents[node] = stack[len(stack)-1]
+			stack = append(stack, node)
+			switch node := node.(type) {
+			case *ast.FuncDecl:
+				if fn, ok := s.Defs[node.Name].(*types.Func); ok && node.Body != nil {
+					s.funcs[fn] = node
+				}
+			case *ast.ValueSpec:
+				for i, name := range node.Names {
+					if v, ok := s.Defs[name].(*types.Var); ok && isGlobal(v) && len(node.Values) == len(node.Names) {
+						s.initial[v] = node.Values[i]
+					}
+				}
+			}
+			return true
+		})
+	}
+}
+
+func isGlobal(object types.Object) bool {
+	return object.Pkg() != nil && object.Parent() == object.Pkg().Scope()
+}
+
+// Decl returns a function's declaration, or nil if its body isn't in the source.
+func (s *Source) Decl(fn *types.Func) *ast.FuncDecl { return s.funcs[fn] }
+
+// Position ignores //line comments, so that two places never get the same position.
+func (s *Source) Position(pos token.Pos) token.Position { return s.Fset.PositionFor(pos, false) }
+
+// Code returns the start of a node's text, on one line.
+func (s *Source) Code(node ast.Node) string {
+	const shownBytes = 100
+	start, end := s.Position(node.Pos()), s.Position(node.End())
+	text := string(s.contents[start.Filename][start.Offset:min(end.Offset, start.Offset+shownBytes)])
+	text = strings.Join(strings.Fields(strings.ToValidUTF8(text, "")), " ")
+	if end.Offset > start.Offset+shownBytes {
+		text += "…"
+	}
+	return text
+}
+
+// Name returns a name such as internal/forms.Visit, for a type or a function in the source.
+func Name(object types.Object) string {
+	pkg := strings.TrimPrefix(object.Pkg().Path(), "./")
+	if pkg == "." {
+		pkg = object.Pkg().Name()
+	}
+	if fn, ok := object.(*types.Func); ok && fn.Signature().Recv() != nil {
+		if receiver, ok := pointee(fn.Signature().Recv().Type()).(*types.Named); ok {
+			return Name(receiver.Obj()) + "." + fn.Name()
+		}
+	}
+	return pkg + "." + object.Name()
+}

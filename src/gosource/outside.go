@@ -1,0 +1,117 @@
+package gosource
+
+import (
+	"go/ast"
+	"go/parser"
+	"go/types"
+	"path"
+	"regexp"
+	"strings"
+)
+
+// understood declares the parts of the standard library that a rule may depend on. Every other
+// name from outside the module has no type, so whatever uses it stays on the server. That way the
+// tool needs neither Go nor the server's dependencies installed.
+var understood = map[string]string{
+	"cmp": `type Ordered interface {
+		~int | ~int8 | ~int16 | ~int32 | ~int64 | ~uint | ~uint8 | ~uint16 | ~uint32 | ~uint64 |
+			~uintptr | ~float32 | ~float64 | ~string }`,
+	"errors": `func New(string) error; func Join(...error) error`,
+	"fmt":    `func Errorf(string, ...any) error; func Sprintf(string, ...any) string`,
+	"math": `const (
+		MaxInt8, MaxInt16, MaxInt32 = 1<<7 - 1, 1<<15 - 1, 1<<31 - 1
+		MinInt8, MinInt16, MinInt32 = -1 << 7, -1 << 15, -1 << 31
+		MaxUint8, MaxUint16, MaxUint32 = 1<<8 - 1, 1<<16 - 1, 1<<32 - 1)`,
+	"slices":  `func Contains[S ~[]E, E comparable](S, E) bool { return false }`,
+	"strings": `func TrimSpace(string) string; func Join([]string, string) string`,
+	"sync": `type Mutex struct{ _ int }; func (*Mutex) Unlock()
+		type RWMutex struct{ _ int }; func (*RWMutex) Unlock(); func (*RWMutex) RUnlock()`,
+	"unicode/utf8": `func RuneCountInString(string) int`,
+}
+
+// The decorations that the last part of an import path has, and its package's name usually hasn't.
+var decoration = regexp.MustCompile(`[./]v\d+$|\bgo-|[-.]go$`)
+
+func (s *Source) outsidePackage(importPath string) *types.Package {
+	if s.outside[importPath] == nil {
+		pkg := types.NewPackage(importPath, path.Base(decoration.ReplaceAllString(importPath, "")))
+		if declarations, ok := understood[importPath]; ok {
+			file, err := parser.ParseFile(s.Fset, "", "package "+pkg.Name()+";"+declarations, 0)
+			if err != nil {
+				panic(err)
+			}
+			if pkg, err = new(types.Config).Check(importPath, s.Fset, []*ast.File{file}, nil); err != nil {
+				panic(err)
+			}
+		}
+		pkg.MarkComplete()
+		s.outside[importPath] = pkg
+	}
+	return s.outside[importPath]
+}
+
+// Named returns the object that a name, a package's member or a method stands for, or nil.
+func (s *Source) Named(e ast.Expr) types.Object {
+	switch e := ast.Unparen(e).(type) {
+	case *ast.Ident:
+		return s.ObjectOf(e)
+	case *ast.SelectorExpr:
+		return s.Uses[e.Sel]
+	}
+	return nil
+}
+
+// Callee returns the function or method that a call names, or nil if it calls a value.
+func (s *Source) Callee(call *ast.CallExpr) *types.Func {
+	name := ast.Unparen(call.Fun)
+	switch instance := name.(type) {
+	case *ast.IndexExpr:
+		name = instance.X
+	case *ast.IndexListExpr:
+		name = instance.X
+	}
+	if fn, ok := s.Named(name).(*types.Func); ok {
+		return fn.Origin()
+	}
+	return nil
+}
+
+// Standard returns a name such as "len" or "errors.New" for a call of a builtin or of a function
+// that's understood, and otherwise "".
+func (s *Source) Standard(call *ast.CallExpr) string {
+	if builtin, ok := s.Named(call.Fun).(*types.Builtin); ok {
+		return builtin.Name()
+	}
+	if fn := s.Callee(call); fn != nil && fn.Pkg() != nil && !strings.HasPrefix(fn.Pkg().Path(), "./") {
+		return fn.Pkg().Name() + "." + fn.Name()
+	}
+	return ""
+}
+
+// TypeOf is never nil. The type is invalid if it depends on something from outside.
+func (s *Source) TypeOf(e ast.Expr) types.Type {
+	if t := s.Info.TypeOf(e); t != nil {
+		return t
+	}
+	return types.Typ[types.Invalid]
+}
+
+func IsInvalid(t types.Type) bool { return t.Underlying() == types.Typ[types.Invalid] }
+
+// IsError reports whether a value of this type is either nil or an error.
+func IsError(t types.Type) bool {
+	_, isPointer := t.Underlying().(*types.Pointer)
+	if _, isParameter := types.Unalias(t).(*types.TypeParam); isParameter || !isPointer && !types.IsInterface(t) {
+		return false
+	}
+	method := types.NewMethodSet(t).Lookup(nil, "Error")
+	return method != nil && method.Type().(*types.Signature).Params().Len() == 0
+}
+
+// pointee returns what a pointer points to, and any other type as it is.
+func pointee(t types.Type) types.Type {
+	if pointer, ok := t.Underlying().(*types.Pointer); ok {
+		t = pointer.Elem()
+	}
+	return types.Unalias(t)
+}
