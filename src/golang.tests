@@ -5,27 +5,89 @@ fn load(files: [(Str, Str)], tags: [Text] = [], validators: [Text] = []) -> Prog
   Go.load(sources, tags, validators)
 }
 
+// Each validator's name, and the type of its form.
+fn Program.listing(self) -> List<Text> {
+  @validators.map(each => "{@functions[each.function].name} {each.form?.type_name else "-"}")
+}
+
+fn failure(files: [(Str, Str)], validators: [Text] = []) -> Text {
+  _ = load(files, validators: validators) catch e { return e.message }
+  ""
+}
+
 test "only the files of the build are read" {
   files = [
-    ("a.go", "package p"),
+    ("a.go", "package p; func ValidateA() \{}"),
     ("a_test.go", "not Go"),
-    ("a_windows.go", "package p"),
-    ("prod.go", "//go:build prod\npackage p"),
+    ("a_windows.go", "package p; func ValidateWindows() \{}"),
+    ("prod.go", "//go:build prod\npackage p; func ValidateProd() \{}"),
   ]
 
-  expect load(files).files == ["a.go"]
-  expect load(files, ["prod"]).files == ["a.go", "prod.go"]
+  expect load(files).listing() == ["p.ValidateA -"]
+  expect load(files, ["prod"]).listing() == ["p.ValidateA -", "p.ValidateProd -"]
 }
 
 test "a syntax error is reported with its place" {
-  _ = load([("a.go", "package p\nfunc ;")]) catch e {
-    expect e.message.starts_with("a.go:2:6: ")
-    return
-  }
-
-  expect false
+  expect failure([("a.go", "package p\nfunc ;")]).starts_with("a.go:2:6: ")
 }
 
 test "an import from outside the module is no error" {
-  expect load([("a.go", "package p\nimport \"example.com/db\"\nvar _ db.Row")]).files == ["a.go"]
+  expect failure([("a.go", `package p; import "example.com/db"; var _ db.Row`)]) == ""
+}
+
+const server = `
+  package p
+  type Server struct{ db int }
+  type Visit struct{ Site string "json:\"site\"" }
+  type Limits struct{ Most int "json:\"most\"" }
+  func (v *Visit) Validate(l Limits) error { validateSite(v); return ValidateText(v.Site) }
+  func (s *Server) ValidateNew(v Visit) error { return v.Validate(Limits{}) }
+  func ValidateVisit(l Limits, v *Visit) error { return nil }
+  func ValidateChange(before, after *Visit) error { return nil }
+  func validateSite(v *Visit) error { return nil }
+  func ValidateText(s string) error { return nil }
+  func validatePing(v *Visit) error { return validatePong(v) }
+  func validatePong(v *Visit) error { return validatePing(v) }
+  func (s *Server) accept(v *Visit) error { return nil }
+  `
+
+test "validators are found by name, their helpers aren't listed, and no form is guessed" {
+  expect load([("a.go", server)]).listing() == [
+    "p.Visit.Validate p.Visit",
+    "p.Server.ValidateNew p.Visit",
+    "p.ValidateVisit p.Visit",
+    "p.ValidateChange -",
+    "p.validatePing p.Visit",
+    "p.validatePong p.Visit",
+  ]
+}
+
+test "another function can be named" {
+  expect load([("a.go", server)], validators: ["Server.accept"])
+    .listing()
+    .has("p.Server.accept p.Visit")
+  expect failure([("a.go", server)], ["cept"]) == "there's no function named cept"
+}
+
+test "rejections are found behind packages, closures, tables and interfaces" {
+  main = `
+    package p
+    import ("errors"; "example.com/m/text")
+    type Rule interface{ Check() error }
+    type open struct{}
+    func (open) Check() error { panic("method") }
+    var errSite = errors.New("only a declaration")
+    var checks = []func() error{ func() error { return errSite } }
+    func Validate(r Rule) error {
+      text.Check()
+      if _ = checks; r == nil { return nil }
+      return r.Check()
+    }
+    `
+
+  helper = `package text; import "fmt"; func Check() (err error) { err = fmt.Errorf("x"); return }`
+  program = load([("go.mod", "module example.com/m"), ("a.go", main), ("text/b.go", helper)])
+  rejections = program.validators[0].reach.flat_map(id => program.functions[id].rejections)
+  expect rejections.map(rejection => rejection.code)
+    == ["errSite", "r.Check()", `fmt.Errorf("x")`, "return", `panic("method")`]
 }

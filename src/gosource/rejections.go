@@ -1,0 +1,129 @@
+package gosource
+
+import (
+	"go/ast"
+	"go/types"
+	"slices"
+)
+
+// This file only searches the syntax. It shares nothing with the code that derives rules, so a
+// rejection is found even in code that can't be followed.
+
+// walk visits a function, and the initial values of the package variables that it names, which may
+// hold functions too. Of those values, isCode is only true inside function literals.
+func (s *Source) walk(fn *types.Func, visit func(node ast.Node, isCode bool)) {
+	seen := map[*types.Var]bool{}
+	var enter func(root ast.Node, isCode bool)
+	enter = func(root ast.Node, isCode bool) {
+		ast.Inspect(root, func(node ast.Node) bool {
+			switch node := node.(type) {
+			case nil:
+				return false
+			case *ast.FuncLit:
+				enter(node.Body, true)
+				return false
+			case *ast.Ident:
+				if v, ok := s.Uses[node].(*types.Var); ok && s.initial[v] != nil && !seen[v] {
+					seen[v] = true
+					enter(s.initial[v], false)
+				}
+			}
+			visit(node, isCode)
+			return true
+		})
+	}
+	enter(s.funcs[fn].Body, true)
+}
+
+// Reach returns a function, and then every function in the source that it names, however
+// indirectly. An interface's method counts as naming each method that implements it.
+func (s *Source) Reach(start *types.Func) []*types.Func {
+	reached := []*types.Func{start}
+	seen := map[*types.Func]bool{start: true}
+	for i := 0; i < len(reached); i++ {
+		s.walk(reached[i], func(node ast.Node, _ bool) {
+			name, _ := node.(*ast.Ident)
+			named, ok := s.Uses[name].(*types.Func)
+			if !ok {
+				return
+			}
+			for _, fn := range s.implementations(named.Origin()) {
+				if !seen[fn] {
+					seen[fn] = true
+					reached = append(reached, fn)
+				}
+			}
+		})
+	}
+	return reached
+}
+
+func (s *Source) implementations(named *types.Func) []*types.Func {
+	if s.funcs[named] != nil {
+		return []*types.Func{named}
+	}
+	receiver := named.Signature().Recv()
+	if receiver == nil || !types.IsInterface(receiver.Type()) {
+		return nil
+	}
+	return slices.DeleteFunc(s.functions(), func(fn *types.Func) bool {
+		own := fn.Signature().Recv()
+		return own == nil || fn.Name() != named.Name() ||
+			!types.Implements(types.NewPointer(pointee(own.Type())), receiver.Type().Underlying().(*types.Interface))
+	})
+}
+
+// Rejections returns each place where a function makes an error, panics, or returns as its error
+// anything but a plain nil. No two start at the same position.
+func (s *Source) Rejections(fn *types.Func) (found []ast.Node) {
+	add := func(node ast.Node) {
+		if len(found) == 0 || found[len(found)-1].Pos() != node.Pos() {
+			found = append(found, node)
+		}
+	}
+	s.walk(fn, func(node ast.Node, isCode bool) {
+		switch node := node.(type) {
+		case *ast.CallExpr:
+			if name := s.Standard(node); isCode && (name == "panic" || name == "errors.New" || name == "fmt.Errorf") {
+				add(node)
+			}
+		case *ast.ReturnStmt:
+			if !ReturnsError(s.signatureAround(node)) {
+				break
+			}
+			if len(node.Results) == 0 {
+				add(node)
+			} else if last := ast.Unparen(node.Results[len(node.Results)-1]); !s.IsNil(last) {
+				add(last)
+			}
+		}
+	})
+	return found
+}
+
+func (s *Source) IsNil(e ast.Expr) bool {
+	_, ok := s.Named(e).(*types.Nil)
+	return ok
+}
+
+// ReturnsError reports whether a function's last result is an error.
+func ReturnsError(signature *types.Signature) bool {
+	if signature == nil || signature.Results().Len() == 0 {
+		return false
+	}
+	return IsError(signature.Results().At(signature.Results().Len() - 1).Type())
+}
+
+func (s *Source) signatureAround(node ast.Node) (signature *types.Signature) {
+	for ; node != nil; node = s.parents[node] {
+		switch function := node.(type) {
+		case *ast.FuncLit:
+			signature, _ = s.TypeOf(function).(*types.Signature)
+			return signature
+		case *ast.FuncDecl:
+			signature, _ = s.TypeOf(function.Name).(*types.Signature)
+			return signature
+		}
+	}
+	return nil
+}
