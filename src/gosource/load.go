@@ -31,6 +31,7 @@ type Source struct {
 	parents  map[ast.Node]ast.Node
 	funcs    map[*types.Func]*ast.FuncDecl
 	initial  map[*types.Var]ast.Expr
+	usage
 }
 
 // Load reads the files, by their slash-separated names, that a build for linux/amd64 with these
@@ -56,6 +57,7 @@ func Load(contents map[string][]byte, tags []string) (*Source, error) {
 		s.check(folder)
 	}
 	s.index()
+	s.surveyVariables()
 	return s, nil
 }
 

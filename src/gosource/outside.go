@@ -98,10 +98,14 @@ func (s *Source) TypeOf(e ast.Expr) types.Type {
 
 func IsInvalid(t types.Type) bool { return t.Underlying() == types.Typ[types.Invalid] }
 
+func IsTypeParameter(t types.Type) bool {
+	_, ok := types.Unalias(t).(*types.TypeParam)
+	return ok
+}
+
 // IsError reports whether a value of this type is either nil or an error.
 func IsError(t types.Type) bool {
-	_, isPointer := t.Underlying().(*types.Pointer)
-	if _, isParameter := types.Unalias(t).(*types.TypeParam); isParameter || !isPointer && !types.IsInterface(t) {
+	if IsTypeParameter(t) || !IsPointer(t) && !types.IsInterface(t) {
 		return false
 	}
 	method := types.NewMethodSet(t).Lookup(nil, "Error")

@@ -115,15 +115,11 @@ func ReturnsError(signature *types.Signature) bool {
 }
 
 func (s *Source) signatureAround(node ast.Node) (signature *types.Signature) {
-	for ; node != nil; node = s.parents[node] {
-		switch function := node.(type) {
-		case *ast.FuncLit:
-			signature, _ = s.TypeOf(function).(*types.Signature)
-			return signature
-		case *ast.FuncDecl:
-			signature, _ = s.TypeOf(function.Name).(*types.Signature)
-			return signature
-		}
+	switch function := s.functionAround(node).(type) {
+	case *ast.FuncLit:
+		signature, _ = s.TypeOf(function).(*types.Signature)
+	case *ast.FuncDecl:
+		signature, _ = s.TypeOf(function.Name).(*types.Signature)
 	}
-	return nil
+	return signature
 }

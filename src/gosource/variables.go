@@ -1,0 +1,195 @@
+package gosource
+
+import (
+	"go/ast"
+	"go/token"
+	"go/types"
+)
+
+// usage records what the whole source does with each variable.
+type usage struct {
+	declared  map[*types.Var]*ast.Ident
+	uses      map[*types.Var][]*ast.Ident
+	assigned  map[*types.Var]bool // after its declaration
+	addressed map[*types.Var]bool
+	written   map[ast.Expr]bool // assigned or addressed, as a whole or in part
+}
+
+func (s *Source) surveyVariables() {
+	s.usage = usage{
+		declared:  map[*types.Var]*ast.Ident{},
+		uses:      map[*types.Var][]*ast.Ident{},
+		assigned:  map[*types.Var]bool{},
+		addressed: map[*types.Var]bool{},
+		written:   map[ast.Expr]bool{},
+	}
+	for node := range s.parents {
+		switch node := node.(type) {
+		case *ast.Ident:
+			if v, ok := s.Defs[node].(*types.Var); ok {
+				s.declared[v] = node
+			} else if v, ok := s.Uses[node].(*types.Var); ok {
+				s.uses[v] = append(s.uses[v], node)
+			}
+		case *ast.AssignStmt:
+			for _, target := range node.Lhs {
+				s.markAssigned(target)
+			}
+		case *ast.IncDecStmt:
+			s.markAssigned(node.X)
+		case *ast.RangeStmt:
+			s.markAssigned(node.Key)
+			s.markAssigned(node.Value)
+		case *ast.UnaryExpr:
+			if node.Op == token.AND {
+				s.markAddressed(node.X)
+			}
+		case *ast.SliceExpr:
+			if _, isArray := s.TypeOf(node.X).Underlying().(*types.Array); isArray {
+				s.markAddressed(node.X)
+			}
+		case *ast.SelectorExpr:
+			// A member that didn't resolve may be a pointer's method too.
+			if member := s.Uses[node.Sel]; (member == nil || hasPointerReceiver(member)) && !IsPointer(s.TypeOf(node.X)) {
+				s.markAddressed(node.X)
+			}
+		}
+	}
+}
+
+func IsPointer(t types.Type) bool {
+	_, ok := t.Underlying().(*types.Pointer)
+	return ok
+}
+
+func hasPointerReceiver(member types.Object) bool {
+	method, ok := member.(*types.Func)
+	return ok && method.Signature().Recv() != nil && IsPointer(method.Signature().Recv().Type())
+}
+
+// Variable returns the local or package variable that an expression names, or nil.
+func (s *Source) Variable(e ast.Expr) *types.Var {
+	if v, ok := s.Named(e).(*types.Var); ok && !v.IsField() {
+		return v
+	}
+	return nil
+}
+
+// container returns what an expression is a field or an element of, or nil.
+func (s *Source) container(e ast.Expr) ast.Expr {
+	switch e := ast.Unparen(e).(type) {
+	case *ast.SelectorExpr:
+		if s.Variable(e) == nil {
+			return e.X
+		}
+	case *ast.IndexExpr:
+		return e.X
+	}
+	return nil
+}
+
+func (s *Source) markWritten(e ast.Expr) {
+	for ; e != nil; e = s.container(e) {
+		s.written[ast.Unparen(e)] = true
+	}
+}
+
+func (s *Source) markAssigned(e ast.Expr) {
+	s.markWritten(e)
+	if name, ok := e.(*ast.Ident); ok && s.Defs[name] != nil {
+		return
+	}
+	if v := s.Variable(e); v != nil {
+		s.assigned[v] = true
+	}
+}
+
+func (s *Source) markAddressed(e ast.Expr) {
+	s.markWritten(e)
+	for outer := s.container(e); outer != nil; e, outer = outer, s.container(outer) {
+		switch s.TypeOf(outer).Underlying().(type) {
+		case *types.Pointer, *types.Slice, *types.Map:
+			return // The address isn't inside the variable.
+		}
+	}
+	if v := s.Variable(e); v != nil {
+		s.addressed[v] = true
+	}
+}
+
+// IsTracked reports whether a local variable only gets a new value from plain assignments in its own
+// function. A struct that's never assigned may have its address taken, since a change through that
+// address counts as a change to the part of the form that the struct stands for.
+func (s *Source) IsTracked(v *types.Var) bool {
+	if isGlobal(v) || s.declared[v] == nil {
+		return false
+	}
+	if _, isStruct := v.Type().Underlying().(*types.Struct); s.addressed[v] && (!isStruct || s.assigned[v]) {
+		return false
+	}
+	if s.assigned[v] {
+		for _, use := range s.uses[v] {
+			if s.functionAround(use) != s.functionAround(s.declared[v]) {
+				return false
+			}
+		}
+	}
+	return true
+}
+
+func (s *Source) functionAround(node ast.Node) ast.Node {
+	for ; node != nil; node = s.parents[node] {
+		switch node.(type) {
+		case *ast.FuncLit, *ast.FuncDecl:
+			return node
+		}
+	}
+	return nil
+}
+
+// Captured returns each use, inside a function literal, of a local variable from outside it.
+func (s *Source) Captured(literal *ast.FuncLit) (names []ast.Expr) {
+	ast.Inspect(literal, func(node ast.Node) bool {
+		if name, ok := node.(*ast.Ident); ok {
+			if v := s.Variable(name); v != nil && !isGlobal(v) && (v.Pos() < literal.Pos() || v.Pos() >= literal.End()) {
+				names = append(names, name)
+			}
+		}
+		return true
+	})
+	return names
+}
+
+// HoldsReferences reports whether a copy of such a value could be used to change the original.
+func HoldsReferences(t types.Type) bool {
+	switch t := t.Underlying().(type) {
+	case *types.Basic:
+		return t.Kind() == types.Invalid || t.Kind() == types.UnsafePointer
+	case *types.Struct:
+		for field := range t.Fields() {
+			if HoldsReferences(field.Type()) {
+				return true
+			}
+		}
+		return false
+	}
+	return true
+}
+
+// TypeError returns a function's first type error, apart from those that only come of not knowing
+// the members of an outside package or type.
+func (s *Source) TypeError(decl *ast.FuncDecl) string {
+	members := map[token.Pos]bool{}
+	ast.Inspect(decl, func(node ast.Node) bool {
+		if selector, ok := node.(*ast.SelectorExpr); ok {
+			members[selector.Sel.Pos()] = true
+		}
+		return true
+	})
+	for _, err := range s.errors {
+		if decl.Pos() <= err.Pos && err.Pos < decl.End() && !err.Soft && !members[err.Pos] {
+			return err.Msg
+		}
+	}
+	return ""
+}

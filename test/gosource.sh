@@ -1,0 +1,7 @@
+#!/bin/sh
+# Runs the tests of the Go package.
+set -eu
+
+export GOCACHE="${GOCACHE:-$PWD/go-cache}"
+cd "$(dirname "$0")/.."
+go test -vet=off ./src/gosource
