@@ -3,7 +3,13 @@ package main
 
 import (
 	"go/ast"
+	"go/constant"
+	"go/token"
 	"go/types"
+	"math"
+	"slices"
+	"strconv"
+	"unicode/utf8"
 
 	"formrules/src/gosource"
 )
@@ -22,7 +28,7 @@ func Load(files []SourceFile, tags []string, validators []string) (Program, erro
 		return Program{}, err
 	}
 
-	t := &translator{Source: source, functionIDs: map[*types.Func]Int{}}
+	t := &translator{Source: source, functionIDs: map[*types.Func]Int{}, variableIDs: map[*types.Var]Int{}}
 	var program Program
 	for _, fn := range found {
 		program.Validators = append(program.Validators, t.validator(fn))
@@ -38,6 +44,11 @@ type translator struct {
 	*gosource.Source
 	functionIDs map[*types.Func]Int
 	queue       []*types.Func // the functions that have ids, in order
+	variableIDs map[*types.Var]Int
+
+	// These are about the function in hand.
+	results  *types.Tuple
+	obstacle string // why it can't be followed, or ""
 }
 
 func (t *translator) functionID(fn *types.Func) Int {
@@ -60,7 +71,10 @@ func (t *translator) snippet(node ast.Node) Snippet {
 func (t *translator) validator(fn *types.Func) Validator {
 	validator := Validator{Function: t.functionID(fn)}
 	if position, form := gosource.Form(fn); form != nil {
-		validator.Form = &Form{TypeName: gosource.Name(form.Obj()), Parameter: position}
+		validator.Form = &Form{TypeName: gosource.Name(form.Obj()), Parameter: position, Shape: shapeOf(form)}
+		if gosource.IsPointer(gosource.Parameters(fn.Signature())[position].Type()) {
+			validator.Form.Shape = ShapeAddress{validator.Form.Shape}
+		}
 	}
 	for _, helper := range t.Reach(fn) {
 		validator.Reach = append(validator.Reach, t.functionID(helper))
@@ -73,9 +87,537 @@ func (t *translator) function(fn *types.Func) Function {
 		Name:         gosource.Name(fn),
 		Place:        t.place(t.Decl(fn)),
 		ReturnsError: gosource.ReturnsError(fn.Signature()),
+		Body:         t.body(fn),
 	}
 	for _, node := range t.Rejections(fn) {
 		function.Rejections = append(function.Rejections, t.snippet(node))
 	}
 	return function
+}
+
+// ---- Statements
+
+func (t *translator) body(fn *types.Func) Body {
+	decl := t.Decl(fn)
+	if message := t.TypeError(decl); message != "" {
+		return BodyOpaque{"has a type error: " + message}
+	}
+	t.results, t.obstacle = fn.Signature().Results(), ""
+
+	var body BodyFollowed
+	for _, parameter := range gosource.Parameters(fn.Signature()) {
+		body.Parameters = append(body.Parameters, t.variableTarget(decl, parameter))
+	}
+	var zeros []Expression
+	for result := range t.results.Variables() {
+		zeros = append(zeros, t.zero(decl.Name, result.Type()))
+		body.Statements = append(body.Statements, t.set(decl.Name, t.variableTarget(decl, result), zeros[len(zeros)-1]))
+	}
+	// A function that has results only gets to its end by a panic. A panic never accepts a form, so
+	// it's safe to carry on as if it hadn't happened.
+	body.Statements = slices.Concat(body.Statements, t.statements(decl.Body.List...), []Statement{StatementFinish{zeros}})
+	if t.obstacle != "" {
+		return BodyOpaque{t.obstacle}
+	}
+	return body
+}
+
+func (t *translator) giveUp(node ast.Node) {
+	if t.obstacle == "" {
+		t.obstacle = "uses `" + t.Code(node) + "`"
+	}
+}
+
+func (t *translator) statements(list ...ast.Stmt) (all []Statement) {
+	for _, statement := range list {
+		all = append(all, t.statement(statement)...)
+	}
+	return all
+}
+
+func (t *translator) statement(statement ast.Stmt) []Statement {
+	switch s := statement.(type) {
+	case nil, *ast.EmptyStmt:
+		return nil
+	case *ast.BlockStmt:
+		return t.statements(s.List...)
+	case *ast.ExprStmt:
+		return []Statement{t.set(s, TargetDiscard{}, t.expression(s.X))}
+	case *ast.GoStmt:
+		return []Statement{t.set(s, TargetDiscard{}, t.unknownCall(s.Call))}
+	case *ast.SendStmt:
+		return []Statement{t.set(s, TargetDiscard{}, t.keep(s, s.Chan, s.Value))}
+	case *ast.IncDecStmt:
+		return []Statement{t.set(s, t.target(s.X), t.read(s))}
+	case *ast.AssignStmt:
+		if s.Tok != token.ASSIGN && s.Tok != token.DEFINE {
+			return []Statement{t.set(s, t.target(s.Lhs[0]), t.read(s, s.Rhs[0]))}
+		}
+		return t.assignment(s, s.Lhs, s.Rhs)
+	case *ast.DeclStmt:
+		return t.declarations(s.Decl.(*ast.GenDecl))
+	case *ast.IfStmt:
+		return append(t.statement(s.Init), StatementBranch{
+			t.snippet(s.Cond), t.expression(s.Cond), t.statement(s.Body), t.statement(s.Else),
+		})
+	case *ast.ReturnStmt:
+		return t.finish(s)
+	case *ast.DeferStmt:
+		// Any other deferred call might change the result, or recover from a panic.
+		if name := t.Standard(s.Call); name == "sync.Unlock" || name == "sync.RUnlock" {
+			return []Statement{t.set(s, TargetDiscard{}, t.unknownCall(s.Call))}
+		}
+	}
+	t.giveUp(statement)
+	return nil
+}
+
+func (t *translator) set(node ast.Node, target Target, value Expression) Statement {
+	return StatementAssign{t.snippet(node), []Target{target}, []Expression{value}}
+}
+
+func (t *translator) declarations(decl *ast.GenDecl) (all []Statement) {
+	if decl.Tok != token.VAR {
+		return nil
+	}
+	for _, spec := range decl.Specs {
+		spec := spec.(*ast.ValueSpec)
+		var names []ast.Expr
+		for _, name := range spec.Names {
+			names = append(names, name)
+			if len(spec.Values) == 0 {
+				all = append(all, t.set(spec, t.target(name), t.zero(name, t.TypeOf(name))))
+			}
+		}
+		if len(spec.Values) > 0 {
+			all = append(all, t.assignment(spec, names, spec.Values)...)
+		}
+	}
+	return all
+}
+
+func (t *translator) assignment(node ast.Node, targets, values []ast.Expr) (first []Statement) {
+	assign := StatementAssign{Source: t.snippet(node)}
+	var wanted []types.Type
+	for _, target := range targets {
+		assign.Targets = append(assign.Targets, t.target(target))
+		wanted = append(wanted, t.TypeOf(target))
+	}
+	first, assign.Values = t.convertedAll(values, wanted)
+	return append(first, assign)
+}
+
+func (t *translator) target(e ast.Expr) Target {
+	if name, ok := e.(*ast.Ident); ok && name.Name == "_" {
+		return TargetDiscard{}
+	}
+	if v := t.Variable(e); v != nil {
+		return t.variableTarget(e, v)
+	}
+	return TargetMemory{t.expression(e)}
+}
+
+func (t *translator) variableTarget(node ast.Node, v *types.Var) Target {
+	switch {
+	case v.Name() == "" || v.Name() == "_":
+		return TargetDiscard{}
+	case !t.IsTracked(v):
+		return TargetMemory{t.read(node)}
+	}
+	return TargetVariable{Variable{ID: t.variableID(v)}}
+}
+
+func (t *translator) variableID(v *types.Var) Int {
+	if _, ok := t.variableIDs[v]; !ok {
+		t.variableIDs[v] = len(t.variableIDs)
+	}
+	return t.variableIDs[v]
+}
+
+func (t *translator) temporary() Int { return t.variableID(new(types.Var)) }
+
+func (t *translator) finish(s *ast.ReturnStmt) (first []Statement) {
+	var results []Expression
+	var last ast.Node = s
+	if len(s.Results) == 0 {
+		for result := range t.results.Variables() {
+			results = append(results, t.variable(s, result))
+		}
+	} else {
+		first, results = t.convertedAll(s.Results, typesOf(t.results))
+		last = ast.Unparen(s.Results[len(s.Results)-1])
+	}
+	if n := t.results.Len(); n > 0 && gosource.IsError(t.results.At(n-1).Type()) {
+		results[len(results)-1] = t.operation(last, OperatorHandOn, results[len(results)-1])
+	}
+	return append(first, StatementFinish{results})
+}
+
+func typesOf(tuple *types.Tuple) (all []types.Type) {
+	for v := range tuple.Variables() {
+		all = append(all, v.Type())
+	}
+	return all
+}
+
+// ---- Expressions
+
+func (t *translator) operation(node ast.Node, operator Operator, operands ...Expression) Expression {
+	return ExpressionOperation{t.snippet(node), operator, operands}
+}
+
+// apply is operation, for operands that aren't translated yet.
+func (t *translator) apply(node ast.Node, operator Operator, operands ...ast.Expr) Expression {
+	var translated []Expression
+	for _, operand := range operands {
+		translated = append(translated, t.expression(operand))
+	}
+	return t.operation(node, operator, translated...)
+}
+
+func (t *translator) read(node ast.Node, operands ...ast.Expr) Expression {
+	return t.apply(node, OperatorRead, operands...)
+}
+
+func (t *translator) keep(node ast.Node, operands ...ast.Expr) Expression {
+	return t.operation(node, OperatorKeep, t.copies(operands)...)
+}
+
+// copies translates values that are handed to unknown code. It can't change the form through one
+// that holds no references.
+func (t *translator) copies(values []ast.Expr) (all []Expression) {
+	for _, value := range values {
+		switch {
+		case value == nil || t.Types[value].IsType():
+		case gosource.HoldsReferences(t.TypeOf(value)) || isBasic(t.TypeOf(value), types.IsString):
+			all = append(all, t.expression(value))
+		default:
+			all = append(all, t.read(value, value))
+		}
+	}
+	return all
+}
+
+func isBasic(of types.Type, info types.BasicInfo) bool {
+	basic, ok := of.Underlying().(*types.Basic)
+	return ok && basic.Info()&info != 0
+}
+
+func isKind(of types.Type, kind types.BasicKind) bool { return of.Underlying() == types.Typ[kind] }
+
+func (t *translator) expression(e ast.Expr) Expression {
+	e = ast.Unparen(e)
+	if value := t.Types[e].Value; value != nil {
+		return t.constant(e, value, t.TypeOf(e))
+	}
+	if v := t.Variable(e); v != nil {
+		return t.variable(e, v)
+	}
+	switch e := e.(type) {
+	case *ast.SelectorExpr:
+		if selection := t.Selections[e]; selection != nil && selection.Kind() == types.FieldVal {
+			field, _ := t.fields(e, selection.Index())
+			return field
+		}
+		return t.operation(e, OperatorKeep, t.receiver(e))
+	case *ast.IndexExpr:
+		return t.apply(e, OperatorIndex, e.X, e.Index)
+	case *ast.StarExpr:
+		return t.apply(e, OperatorDereference, e.X)
+	case *ast.UnaryExpr:
+		return t.unary(e)
+	case *ast.BinaryExpr:
+		return t.binary(e)
+	case *ast.CallExpr:
+		return t.call(e)
+	case *ast.CompositeLit:
+		return t.literal(e)
+	case *ast.FuncLit:
+		return t.operation(e, OperatorKeep, t.captured(e)...)
+	case *ast.SliceExpr:
+		return t.keep(e, e.X, e.Low, e.High, e.Max)
+	case *ast.TypeAssertExpr:
+		return t.keep(e, e.X)
+	}
+	return t.read(e) // Only names, literals and types are left.
+}
+
+// captured translates the variables that a closure may change, which aren't copies.
+func (t *translator) captured(literal *ast.FuncLit) (all []Expression) {
+	for _, name := range t.Captured(literal) {
+		all = append(all, t.expression(name))
+	}
+	return all
+}
+
+// constant leaves out what a tablet would read differently: text that isn't UTF-8, and numbers that
+// a float64 or the constant's own type might round.
+func (t *translator) constant(node ast.Node, value constant.Value, of types.Type) Expression {
+	switch value.Kind() {
+	case constant.Bool:
+		return ExpressionTruth{constant.BoolVal(value)}
+	case constant.String:
+		if text := constant.StringVal(value); utf8.ValidString(text) {
+			return ExpressionConstant{ConstantText{text}}
+		}
+	case constant.Int, constant.Float:
+		number, _ := constant.Float64Val(value)
+		_, fitsFloat32 := constant.Float32Val(value)
+		if math.Abs(number) < 1<<53 && (fitsFloat32 || !gosource.IsTypeParameter(of)) {
+			return ExpressionConstant{ConstantNumber{strconv.FormatFloat(number+0, 'f', -1, 64)}}
+		}
+	}
+	return t.read(node)
+}
+
+func (t *translator) zero(node ast.Node, of types.Type) Expression {
+	switch {
+	case gosource.IsError(of):
+		return ExpressionNoError{}
+	case isBasic(of, types.IsBoolean):
+		return ExpressionTruth{false}
+	case isBasic(of, types.IsString):
+		return ExpressionConstant{ConstantText{""}}
+	case isBasic(of, types.IsInteger|types.IsFloat):
+		return ExpressionConstant{ConstantNumber{"0"}}
+	}
+	return t.read(node)
+}
+
+func (t *translator) variable(node ast.Node, v *types.Var) Expression {
+	if v.Name() != "_" && t.IsTracked(v) {
+		return ExpressionVariable{t.variableID(v)}
+	}
+	return t.read(node)
+}
+
+// fields follows a path of field positions from a selector's left side, and also returns the type
+// that it ends at.
+func (t *translator) fields(e *ast.SelectorExpr, path []int) (Expression, types.Type) {
+	value, of := t.expression(e.X), t.TypeOf(e.X)
+	for _, i := range path {
+		if pointer, ok := of.Underlying().(*types.Pointer); ok {
+			of = pointer.Elem()
+		}
+		record := of.Underlying().(*types.Struct)
+		of = record.Field(i).Type()
+		field := ExpressionField{Source: t.snippet(e), Base: value, Shape: ShapeHidden{}}
+		if name, ok := gosource.JSONName(record, i); ok {
+			field.Name, field.Shape = name, shapeOf(of)
+		}
+		value = field
+	}
+	return value, of
+}
+
+// receiver returns what a method is given as its receiver.
+func (t *translator) receiver(e *ast.SelectorExpr) Expression {
+	selection := t.Selections[e]
+	if selection == nil || selection.Kind() != types.MethodVal {
+		return t.expression(e.X)
+	}
+	value, of := t.fields(e, selection.Index()[:len(selection.Index())-1])
+	wanted := selection.Obj().(*types.Func).Signature().Recv().Type()
+	switch {
+	case gosource.IsPointer(wanted) && !gosource.IsPointer(of):
+		return t.operation(e, OperatorAddress, value)
+	case !gosource.IsPointer(wanted) && gosource.IsPointer(of):
+		return t.operation(e, OperatorDereference, value)
+	}
+	return value
+}
+
+// shapeOf hides what a tablet can't read as the server does: a float32 is rounded, for one, and
+// bytes are sent as base64.
+func shapeOf(of types.Type, within ...types.Type) Shape {
+	if gosource.DecodesItself(of) || slices.Contains(within, of) {
+		return ShapeHidden{}
+	}
+	switch under := of.Underlying().(type) {
+	case *types.Basic:
+		switch {
+		case isBasic(of, types.IsString):
+			return ShapeText{}
+		case isBasic(of, types.IsBoolean):
+			return ShapeFlag{}
+		case isBasic(of, types.IsInteger) || isKind(of, types.Float64):
+			return ShapeNumber{}
+		}
+	case *types.Struct:
+		return ShapeRecord{}
+	case *types.Pointer:
+		if !gosource.IsPointer(under.Elem()) {
+			return ShapePointer{shapeOf(under.Elem(), append(within, of)...)}
+		}
+	case *types.Slice:
+		if !isKind(under.Elem(), types.Uint8) {
+			return ShapeList{shapeOf(under.Elem(), append(within, of)...)}
+		}
+	}
+	return ShapeHidden{}
+}
+
+func (t *translator) unary(e *ast.UnaryExpr) Expression {
+	_, isLiteral := ast.Unparen(e.X).(*ast.CompositeLit)
+	switch {
+	case e.Op == token.NOT:
+		return t.apply(e, OperatorOpposite, e.X)
+	case e.Op == token.AND && isLiteral && gosource.IsError(t.TypeOf(e)):
+		return t.apply(e, OperatorNewError, e.X)
+	case e.Op == token.AND:
+		return t.apply(e, OperatorAddress, e.X)
+	}
+	return t.read(e, e.X)
+}
+
+var binaryOperators = map[token.Token]Operator{
+	token.LAND: OperatorBoth, token.LOR: OperatorEither,
+	token.EQL: OperatorEqual, token.LSS: OperatorLess, token.GTR: OperatorGreater,
+}
+
+// No number that can be compared on a tablet is NaN, so each of these is just the other's opposite.
+var opposites = map[token.Token]token.Token{token.NEQ: token.EQL, token.GEQ: token.LSS, token.LEQ: token.GTR}
+
+func (t *translator) binary(e *ast.BinaryExpr) Expression {
+	if t.IsNil(e.X) || t.IsNil(e.Y) {
+		isSet := t.apply(e, OperatorIsSet, slices.DeleteFunc([]ast.Expr{e.X, e.Y}, t.IsNil)...)
+		if e.Op == token.EQL {
+			return t.operation(e, OperatorOpposite, isSet)
+		}
+		return isSet
+	}
+	if operator, ok := binaryOperators[e.Op]; ok {
+		return t.apply(e, operator, e.X, e.Y)
+	}
+	if opposite, ok := opposites[e.Op]; ok {
+		return t.operation(e, OperatorOpposite, t.apply(e, binaryOperators[opposite], e.X, e.Y))
+	}
+	if e.Op == token.ADD && isBasic(t.TypeOf(e), types.IsString) {
+		return t.operation(e, OperatorFormat, ExpressionConstant{ConstantText{"%s%s"}}, t.expression(e.X), t.expression(e.Y))
+	}
+	return t.read(e, e.X, e.Y) // Arithmetic can overflow, which a tablet's wouldn't.
+}
+
+func (t *translator) literal(e *ast.CompositeLit) Expression {
+	_, isStruct := t.TypeOf(e).Underlying().(*types.Struct)
+	var members []ast.Expr
+	for _, member := range e.Elts {
+		if pair, ok := member.(*ast.KeyValueExpr); !ok {
+			members = append(members, member)
+		} else if isStruct {
+			members = append(members, pair.Value)
+		} else {
+			members = append(members, pair.Key, pair.Value)
+		}
+	}
+	if isStruct {
+		return t.operation(e, OperatorRecord, t.copies(members)...)
+	}
+	return t.keep(e, members...)
+}
+
+var standardOperators = map[string]Operator{
+	"len":                    OperatorSize,
+	"utf8.RuneCountInString": OperatorCharacters,
+	"strings.TrimSpace":      OperatorTrim,
+	"errors.New":             OperatorNewError,
+	"fmt.Sprintf":            OperatorFormat,
+	"cap":                    OperatorRead,
+}
+
+func (t *translator) call(e *ast.CallExpr) Expression {
+	if t.Types[e.Fun].IsType() && len(e.Args) == 1 {
+		return t.conversion(e, e.Args[0])
+	}
+	if len(e.Args) == 1 {
+		if _, isSeveral := t.TypeOf(e.Args[0]).(*types.Tuple); isSeveral {
+			return t.unknownCall(e)
+		}
+	}
+	name := t.Standard(e)
+	if operator, ok := standardOperators[name]; ok {
+		return t.apply(e, operator, e.Args...)
+	}
+	if name == "fmt.Errorf" {
+		return t.operation(e, OperatorNewError, t.apply(e, OperatorFormat, e.Args...))
+	}
+	return t.unknownCall(e)
+}
+
+func (t *translator) unknownCall(e *ast.CallExpr) Expression {
+	return t.operation(e, OperatorKeep, append([]Expression{t.expression(e.Fun)}, t.copies(e.Args)...)...)
+}
+
+// ---- Conversions
+
+// conversion translates T(x), which is only understood if it can't change the value.
+func (t *translator) conversion(e *ast.CallExpr, value ast.Expr) Expression {
+	from, to := t.TypeOf(value), t.TypeOf(e)
+	switch {
+	case types.IsInterface(to) || t.IsNil(value) || gosource.IsInvalid(to):
+		return t.converted(value, to)
+	case types.Identical(from.Underlying(), to.Underlying()) || isWidening(from, to):
+		return t.expression(value)
+	}
+	return t.keep(e, value)
+}
+
+func isWidening(from, to types.Type) bool {
+	if !isBasic(from, types.IsInteger) || !isBasic(to, types.IsInteger) || isBasic(from, types.IsUntyped) {
+		return false
+	}
+	sizes := types.SizesFor("gc", "amd64")
+	if isBasic(from, types.IsUnsigned) == isBasic(to, types.IsUnsigned) {
+		return sizes.Sizeof(from) <= sizes.Sizeof(to)
+	}
+	return isBasic(from, types.IsUnsigned) && sizes.Sizeof(from) < sizes.Sizeof(to)
+}
+
+// converted translates a value that's assigned, passed or returned as the wanted type.
+func (t *translator) converted(e ast.Expr, wanted types.Type) Expression {
+	if t.IsNil(e) {
+		return t.zero(e, wanted)
+	}
+	return t.convert(ast.Unparen(e), t.expression(e), t.TypeOf(e), wanted)
+}
+
+func (t *translator) convert(node ast.Node, value Expression, of, wanted types.Type) Expression {
+	switch {
+	case gosource.IsInvalid(wanted):
+	case types.Identical(of, wanted):
+		return value
+	case gosource.IsError(wanted) && (gosource.IsInvalid(of) || gosource.IsTypeParameter(of)):
+		return t.operation(node, OperatorPerhapsError, value)
+	case gosource.IsError(wanted) && types.IsInterface(wanted) && !types.IsInterface(of):
+		return t.operation(node, OperatorNewError, value) // Even a nil pointer makes an error that isn't nil.
+	case gosource.IsError(wanted) || !types.IsInterface(wanted) && !isKind(wanted, types.Float32):
+		return value
+	}
+	if gosource.HoldsReferences(of) {
+		return t.operation(node, OperatorKeep, value)
+	}
+	return t.operation(node, OperatorRead, value)
+}
+
+// convertedAll takes a value for each type, or one that has several results. Those go through
+// variables of their own, which the statements assign.
+func (t *translator) convertedAll(values []ast.Expr, wanted []types.Type) (first []Statement, all []Expression) {
+	if len(values) == len(wanted) {
+		for i, value := range values {
+			all = append(all, t.converted(value, wanted[i]))
+		}
+		return nil, all
+	}
+	value := ast.Unparen(values[0])
+	assign := StatementAssign{Source: t.snippet(value), Values: []Expression{t.expression(value)}}
+	for i := range wanted {
+		var of types.Type = types.Typ[types.Invalid]
+		if tuple, ok := t.TypeOf(value).(*types.Tuple); ok && i < tuple.Len() {
+			of = tuple.At(i).Type()
+		}
+		id := t.temporary()
+		assign.Targets = append(assign.Targets, TargetVariable{Variable{ID: id}})
+		all = append(all, t.convert(value, ExpressionVariable{id}, of, wanted[i]))
+	}
+	return []Statement{assign}, all
 }

@@ -1,4 +1,4 @@
-import ./syntax { SourceFile }
+import ./syntax { Body, SourceFile }
 
 fn load(files: [(Str, Str)], tags: [Text] = [], validators: [Text] = []) -> Program {
   sources = files.map(((name, text)) => SourceFile { name, contents: copy text.bytes })
@@ -90,4 +90,25 @@ test "rejections are found behind packages, closures, tables and interfaces" {
   rejections = program.validators[0].reach.flat_map(id => program.functions[id].rejections)
   expect rejections.map(rejection => rejection.code)
     == ["errSite", "r.Check()", `fmt.Errorf("x")`, "return", `panic("method")`]
+}
+
+fn body_of(code: Str) -> Body { load([("a.go", "package p; {code}")]).functions[0].body }
+
+test "a condition is handed over with its field's JSON name and its constant's value" {
+  body = body_of(`
+    type Visit struct{ Score int "json:\"score\"" }
+    const most = 2 + 3
+    func Validate(v Visit) error { if v.Score > most { return nil }; return nil }
+    `)
+
+  :followed(_, [_, :branch(_, :operation(_, :greater, operands), _, _), ..]) =
+    body else panic("no if")
+  expect operands is [:field(_, :variable(_), "score", :number), :constant(:number("5"))]
+}
+
+test "a function that could change its result later, or has a type error, isn't followed" {
+  expect body_of(`func Validate() error { defer cleanUp(); return nil }; func cleanUp() {}`)
+    == :opaque("uses `defer cleanUp()`")
+  expect body_of(`func Validate() error { return missing }`)
+    == :opaque("has a type error: undefined: missing")
 }

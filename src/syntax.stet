@@ -1,4 +1,6 @@
-// The server's validators and their helpers, as Go hands them over.
+// The server's validators and their helpers, as Go hands them over. Go has already used the
+// types, so implicit conversions, addresses and embedded fields are all written out.
+import ./form { Constant }
 import ./place { Place }
 
 // `name` is the file's path below the server's folder.
@@ -17,9 +19,71 @@ pub data Validator {
 }
 
 // `parameter` counts a receiver as the first.
-pub data Form { type_name: Text, parameter: Size }
+pub data Form { type_name: Text, parameter: Size, shape: Shape }
 
 // A piece of the source, and how it begins.
 pub data Snippet { place: Place, code: Text }
 
-pub data Function { name: Text, place: Place, returns_error: Bool, rejections: List<Snippet> }
+pub data Function {
+  name: Text,
+  place: Place,
+  returns_error: Bool,
+  rejections: List<Snippet>,
+  body: Body,
+}
+
+// The statements always end by returning.
+pub type Body = followed(parameters: List<Target>, statements: List<Statement>) | opaque(why: Text)
+
+pub type Statement =
+  // There's a value for each target, or one value that has a part for each.
+  | assign(source: Snippet, targets: List<Target>, values: List<Expression>)
+  | branch(source: Snippet, guard: Expression, then: List<Statement>, otherwise: List<Statement>)
+  | finish(results: List<Expression>)
+
+pub data Variable { id: Size }
+
+// `memory` is anything but a tracked variable, such as a field.
+pub type Target = variable(Variable) | memory(Expression) | discard
+
+// What JSON a part of the form holds. A pointer may be nil, and an address never is.
+pub type Shape =
+  | text
+  | number
+  | flag
+  | record
+  | list(Shape)
+  | pointer(Shape)
+  | address(Shape)
+  | hidden
+
+pub type Expression =
+  | constant(Constant)
+  | truth(Bool)
+  | no_error
+  | variable(Size)
+  // The name is "" for an embedded struct.
+  | field(source: Snippet, base: Expression, name: Text, shape: Shape)
+  | operation(source: Snippet, operator: Operator, operands: List<Expression>)
+
+pub type Operator =
+  | read  // gives an unknown value, and changes nothing
+  | keep  // gives an unknown value, and may change its operands, now or later
+  | opposite
+  | both
+  | either
+  | equal
+  | less
+  | greater
+  | is_set  // isn't nil
+  | size
+  | characters
+  | trim
+  | index
+  | dereference
+  | address
+  | format         // a pattern and its arguments, which only matter to a message
+  | record         // a struct, whose texts may make up a message
+  | new_error      // an error that's never nil
+  | perhaps_error  // a value of an unknown type, as an error
+  | hand_on        // the same error, with this place on its trail

@@ -86,7 +86,9 @@ func Form(fn *types.Func) (position int, form *types.Named) {
 		return nil
 	}
 	signs := []func(i int, named *types.Named) bool{
-		func(_ int, named *types.Named) bool { return strings.EqualFold(fn.Name(), "validate"+named.Obj().Name()) },
+		func(_ int, named *types.Named) bool {
+			return strings.EqualFold(fn.Name(), "validate"+named.Obj().Name())
+		},
 		func(_ int, named *types.Named) bool { return hasJSONTags(named.Underlying().(*types.Struct)) },
 		func(int, *types.Named) bool { return true },
 	}
