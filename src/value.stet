@@ -1,0 +1,108 @@
+// What's known about a Go value, in terms of the form. A function here returns none where a tablet
+// couldn't work out the answer.
+import ./causes { Cause }
+import ./condition { Condition, Unknown }
+import ./form { Constant, FieldPath, Term }
+import ./syntax { Shape }
+
+// A part of the form that hasn't been read yet, or a copy of one. It isn't readable if it's not
+// known which item of a list it's in.
+pub data Part { path: FieldPath, shape: Shape, is_readable: Bool = true }
+
+pub type Value =
+  | unknown(Frozen<Unknown>)  // as a Bool it's true, or else isn't nil, if the Unknown is true
+  | truth(Condition)
+  | term(Term)
+  | choice(Condition, then: Value, otherwise: Value)  // between terms
+  | part(Part)
+  | error(List<Cause>)
+  | wording(Wording)
+  | several(List<Value>)  // a call's results
+
+// A value that's only known well enough for a message. Any `slot` in the text stands for the
+// message of each error that's inside.
+pub data Wording { text: Text, inside: List<Cause> = [] }
+
+pub const slot = "\u{0}"
+
+pub type Comparison = equal | less
+
+pub fn compare(comparison: Comparison, a: Value, b: Value) -> Condition? {
+  if a is :choice(guard, then, otherwise) {
+    return condition.choose(
+      guard,
+      try compare(comparison, then, b),
+      try compare(comparison, otherwise, b),
+    )
+  }
+
+  if b is :choice(guard, then, otherwise) {
+    return condition.choose(
+      guard,
+      try compare(comparison, a, then),
+      try compare(comparison, a, otherwise),
+    )
+  }
+
+  if a is :term(left) and b is :term(right) {
+    return if comparison is :equal { equal(left, right) } else { less(left, right) }
+  }
+
+  if a is :truth(left) and b is :truth(right) and comparison is :equal {
+    return condition.choose(right, left, condition.opposite(left))
+  }
+
+  none
+}
+
+fn equal(a: Term, b: Term) -> Condition {
+  if a is :literal(left) and b is :literal(right) { return :fixed(left == right) }
+  if b is :literal(constant) { return :among(a, [constant]) }
+  if a is :literal(constant) { return :among(b, [constant]) }
+  :test(:same(a, b))
+}
+
+// Go orders texts by their UTF-8 bytes, which a tablet's own comparison may not.
+fn less(a: Term, b: Term) -> Condition? {
+  if not is_number(a) or not is_number(b) { return none }
+  if a is :literal(:number(left)) and b is :literal(:number(right)) {
+    return :fixed(as_float(left) < as_float(right))
+  }
+
+  :test(:less(a, b))
+}
+
+fn as_float(digits: Str) -> F64 {
+  digits.to_float() else panic("Go writes numbers as decimals")
+}
+
+fn is_number(term: Term) -> Bool {
+  match term {
+    :literal(:number(_)) | :number(_) | :count(_) | :bytes(_) | :characters(_) => true
+    :literal(:text(_)) | :text(_) | :trimmed(_) => false
+  }
+}
+
+pub type Measure = bytes | characters | trimmed
+
+pub fn measure(how: Measure, text: Value) -> Value? {
+  if text is :choice(guard, then, otherwise) {
+    return :choice(copy guard, try measure(how, then), try measure(how, otherwise))
+  }
+
+  :term(term) = text else return none
+  :term(match how {
+    :bytes => :bytes(copy term)
+    :characters => :characters(copy term)
+    :trimmed => :trimmed(copy term)
+  })
+}
+
+// How many terms a value is a choice of. It's 0 for any other kind of value.
+pub fn Value.term_count(self) -> Int {
+  match self {
+    :term(_) => 1
+    :choice(_, then, otherwise) => then.term_count() + otherwise.term_count()
+    else => 0
+  }
+}
