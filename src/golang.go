@@ -247,8 +247,8 @@ func (t *translator) finish(s *ast.ReturnStmt) (first []Statement) {
 		first, results = t.convertedAll(s.Results, typesOf(t.results))
 		last = ast.Unparen(s.Results[len(s.Results)-1])
 	}
-	if n := t.results.Len(); n > 0 && gosource.IsError(t.results.At(n-1).Type()) {
-		results[len(results)-1] = t.operation(last, OperatorHandOn, results[len(results)-1])
+	if n := t.results.Len(); n > 0 {
+		results[n-1] = t.handedOn(last, results[n-1], t.results.At(n-1).Type())
 	}
 	return append(first, StatementFinish{results})
 }
@@ -303,7 +303,10 @@ func isBasic(of types.Type, info types.BasicInfo) bool {
 	return ok && basic.Info()&info != 0
 }
 
-func isKind(of types.Type, kind types.BasicKind) bool { return of.Underlying() == types.Typ[kind] }
+func isKind(of types.Type, kind types.BasicKind) bool {
+	basic, ok := of.Underlying().(*types.Basic)
+	return ok && basic.Kind() == kind
+}
 
 func (t *translator) expression(e ast.Expr) Expression {
 	e = ast.Unparen(e)
@@ -541,7 +544,15 @@ func (t *translator) call(e *ast.CallExpr) Expression {
 	if name == "fmt.Errorf" {
 		return t.operation(e, OperatorNewError, t.apply(e, OperatorFormat, e.Args...))
 	}
-	return t.unknownCall(e)
+	return t.handedOn(e, t.unknownCall(e), t.TypeOf(e))
+}
+
+// handedOn puts a place on the trail of a value, if it's an error.
+func (t *translator) handedOn(node ast.Node, value Expression, of types.Type) Expression {
+	if gosource.IsError(of) {
+		return t.operation(node, OperatorHandOn, value)
+	}
+	return value
 }
 
 func (t *translator) unknownCall(e *ast.CallExpr) Expression {
@@ -617,7 +628,7 @@ func (t *translator) convertedAll(values []ast.Expr, wanted []types.Type) (first
 		}
 		id := t.temporary()
 		assign.Targets = append(assign.Targets, TargetVariable{Variable{ID: id}})
-		all = append(all, t.convert(value, ExpressionVariable{id}, of, wanted[i]))
+		all = append(all, t.convert(value, t.handedOn(value, ExpressionVariable{id}, of), of, wanted[i]))
 	}
 	return []Statement{assign}, all
 }

@@ -1,0 +1,42 @@
+// Runs the extractor on samples of Go, for the tests.
+import ./extract
+import ./findings { Finding }
+import ./golang { Go }
+import ./output
+import ./summary
+import ./syntax { SourceFile }
+
+// This is one line, so that a sample's first line is line 2.
+const preamble = `package p; import ("errors"; "fmt"; "slices"; "strings"; "unicode/utf8"; "sync"; "example.com/db"); `
+  + `type Item struct{ Result, Note string; Skip bool; Photos []string }; `
+  + `type Form struct{ Site, Kind string; Score int; Draft bool; Heat *float64; Items []Item }; `
+  + `var bad = errors.New("bad")`
+
+pub fn findings_in(files: [(Str, Str)]) -> List<Finding> {
+  sources = files.map(((name, text)) => SourceFile { name, contents: copy text.bytes })
+  extract.reports(Go.load(sources, [], [])).flat_map(report => report.findings)
+}
+
+// `body` is that of `func Validate(f *Form) error`, apart from a last `return nil`.
+pub fn findings_of(body: Str, helpers: Str = "") -> List<Finding> {
+  findings_in([
+    ("a.go", "{preamble}; func Validate(f *Form) error \{\n{body}\nreturn nil }\n{helpers}"),
+  ])
+}
+
+// Each rule's check as it's in the rule file, but without quotes. A server-only check is "server".
+pub fn outline(findings: [Finding]) -> List<Text> {
+  findings.map(finding => match finding.verdict {
+    :extracted(rule) => output.check_json(rule).replace(`""`, "''").replace(`"`, "")
+    :server_only(_) => "server"
+  })
+}
+
+pub fn checks(body: Str, helpers: Str = "") -> List<Text> { outline(findings_of(body, helpers)) }
+
+pub fn labels(body: Str, helpers: Str = "") -> List<Text> {
+  findings_of(body, helpers).map(finding => match finding.verdict {
+    :extracted(rule) => "{summary.kind_of(rule).name} {summary.field_of(rule)}: {finding.message}"
+    :server_only(reason) => reason
+  })
+}

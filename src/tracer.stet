@@ -1,0 +1,163 @@
+// Runs a validator on a symbolic form, to find just when it returns an error.
+//
+// The answer has to be exact, and not only safe in one direction, since any condition may end up
+// negated. So whatever isn't understood becomes a new Unknown, which may turn out true or false.
+part tracer/expressions, tracer/statements
+
+import ./causes { Cause }
+import ./condition { Condition, Unknown, both, either, opposite }
+import ./form { FieldPath, Term }
+import ./syntax {
+  Expression, Form, FunctionId, Operator, Program, Shape, Snippet, Statement, Target,
+}
+import ./value { Part, Value, compare, measure }
+import ./wording
+
+// A limit on what is followed, so that no source takes exponential time. What lies beyond it stays
+// on the server.
+const max_choices = 100
+
+// A part of the form that may no longer be as the tablet sent it.
+data Change { path: FieldPath, source: Snippet }
+
+type Tracer {
+  program: read Program,
+  unknown_count: Int = 0,
+  // This only grows, whichever branch is taken, since unknown code may keep a pointer for later.
+  changes: List<Change> = [],
+}
+
+// The validator has to return an error as its last result.
+pub fn causes_of(program: Program, validator: FunctionId, form: Form) -> List<Cause> {
+  function = program.functions[validator]
+  :followed(parameters, statements) = function.body else return []
+
+  var tracer = Tracer { program }, arguments = List<Value>()
+  source = Snippet { place: function.place, code: function.name }
+  for position in 0..parameters.size {
+    arguments.push(
+      if position == form.parameter and not is_hidden(form.shape) {
+        :part(Part { path: "", shape: form.shape })
+      } else if position == form.parameter {
+        tracer.unknown_because(source, "{form.type_name} may have its own way of reading JSON")
+      } else {
+        tracer.unknown_because(source, "it depends on a parameter other than the form")
+      }
+    )
+  }
+
+  results = tracer.run_function(source, parameters, statements, arguments)
+  tracer.as_causes(source, results.last() else panic("a validator has a result"))
+}
+
+fn is_hidden(shape: Shape) -> Bool { shape is :hidden | :address(:hidden) }
+
+fn Tracer.new_unknown(edit self, source: Snippet, take reason: Text) -> Frozen<Unknown> {
+  @unknown_count += 1
+  Frozen.of(Unknown { id: @unknown_count, place: source.place, reason })
+}
+
+fn Tracer.unknown_because(edit self, source: Snippet, take reason: Text) -> Value {
+  :unknown(@new_unknown(source, reason))
+}
+
+fn quoted(source: Snippet) -> Text { "`{source.code}` at {source.place.label()}" }
+
+// Why something that's worked out from these values is unknown. The earliest cause is the most
+// useful to a reader.
+fn reason_for(source: Snippet, inputs: [Value]) -> Text {
+  for input in inputs {
+    if input is :unknown(unknown) { return unknown.reason }
+  }
+
+  "it depends on {quoted(source)}"
+}
+
+fn Tracer.unknown(edit self, source: Snippet, inputs: [Value] = []) -> Value {
+  @unknown_because(source, reason_for(source, inputs))
+}
+
+fn Tracer.unknown_condition(edit self, source: Snippet, inputs: [Value] = []) -> Condition {
+  :unknown(@new_unknown(source, reason_for(source, inputs)))
+}
+
+fn Tracer.as_condition(edit self, source: Snippet, value: Value) -> Condition {
+  match value {
+    :truth(condition) => condition
+    :unknown(unknown) => :unknown(unknown)
+    else => @unknown_condition(source)
+  }
+}
+
+fn Tracer.as_causes(edit self, source: Snippet, take value: Value) -> List<Cause> {
+  match take value {
+    :error(causes) => causes
+    :unknown(unknown) => [cause_at(source, :unknown(unknown))]
+    else => [cause_at(source, @unknown_condition(source))]
+  }
+}
+
+fn cause_at(source: Snippet, take when: Condition) -> Cause {
+  Cause { trail: [source.place], message: source.code, when }
+}
+
+// Call this whenever a value is lost track of, since the form could then be changed through it.
+fn Tracer.let_go(edit self, source: Snippet, value: Value) {
+  match value {
+    :part(part) => if @change_to(part.path) is none {
+      @changes.push(Change { path: part.path, source })
+    }
+    :several(values) => for each in values { @let_go(source, each) }
+    :unknown(_) | :truth(_) | :term(_) | :choice(_, _, _) | :error(_) | :wording(_) => {}
+  }
+}
+
+fn Tracer.change_to(self, path: Str) -> read Change? {
+  @changes.first_where(change => {
+    rest = path.strip_prefix(change.path) else return false
+    change.path.is_empty() or rest.is_empty() or rest.starts_with(".") or rest.starts_with("[")
+  })
+}
+
+// Returns why a tablet doesn't know what a part holds now, or none if it does.
+fn Tracer.obstacle(self, source: Snippet, part: Part) -> Text? {
+  if not part.is_readable {
+    return "it can't be told which item {quoted(source)} is about"
+  }
+
+  change = try @change_to(part.path)
+  "{quoted(source)} may have been changed by {quoted(change.source)}"
+}
+
+// The value that is `then` if the guard holds, and `otherwise` if it doesn't.
+fn Tracer.merge(
+  edit self,
+  source: Snippet,
+  guard: Condition,
+  take then: Value,
+  take otherwise: Value,
+) -> Value {
+  if then == otherwise { return then }
+  if then is :error(_) or otherwise is :error(_) {
+    if then is :error(_) | :unknown(_) and otherwise is :error(_) | :unknown(_) {
+      return :error(causes.choose(guard, @as_causes(source, then), @as_causes(source, otherwise)))
+    }
+  }
+
+  if then is :truth(_) or otherwise is :truth(_) {
+    if then is :truth(_) | :unknown(_) and otherwise is :truth(_) | :unknown(_) {
+      return :truth(
+        condition.choose(guard, @as_condition(source, then), @as_condition(source, otherwise))
+      )
+    }
+  }
+
+  (left, right) = (then.term_count(), otherwise.term_count())
+  if left > 0 and right > 0 and left + right <= max_choices {
+    return :choice(guard, then, otherwise)
+  }
+
+  @let_go(source, then)
+  @let_go(source, otherwise)
+  @unknown(source, [then, otherwise])
+}

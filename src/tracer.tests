@@ -1,0 +1,160 @@
+import ./samples { checks, findings_in, labels, outline }
+
+test "required fields, ranges and choices" {
+  body = `
+    if strings.TrimSpace(f.Site) == "" { return errors.New("no site") }
+    if f.Score < 1 || f.Score > 5 { return fmt.Errorf("score %d isn't 1 to %d", f.Score, 5) }
+    if f.Kind != "roof" && f.Kind != "wall" { return errors.New("bad kind") }
+    if utf8.RuneCountInString(f.Site) >= 80 { return errors.New("long site") }
+    if len(f.Items) == 0 { return errors.New("no items") }
+    if f.Heat != nil && *f.Heat > 99.5 { return errors.New("too hot") }
+    `
+
+  expect checks(body) == [
+    "[!=,[trim,[text,Site]],'']",
+    "[and,[>=,[number,Score],1],[<=,[number,Score],5]]",
+    "[in,[text,Kind],[roof,wall]]",
+    "[<,[chars,[text,Site]],80]",
+    "[!=,[count,Items],0]",
+    "[if,[set,Heat],[<=,[number,Heat],99.5]]",
+  ]
+
+  expect labels(body) == [
+    "required Site: no site",
+    "range Score: score … isn't 1 to 5",
+    "choice Kind: bad kind",
+    "range Site: long site",
+    "required Items: no items",
+    "range Heat: too hot",
+  ]
+}
+
+const needs_site = `; if f.Site == "" { return errors.New("no site") }`
+const has_site = "[!=,[text,Site],'']"
+
+test "an early accept is a condition of every later rule" {
+  expect checks(`if f.Draft { return nil }` + needs_site) == ["[if,[off,Draft],{has_site}]"]
+  expect checks(`if db.IsAdmin() { return nil }` + needs_site) == ["server"]
+}
+
+test "a rejection that needs the server doesn't hold back later rules" {
+  expect checks(`if err := db.Check(f.Kind); err != nil { return err }` + needs_site)
+    == ["server", has_site]
+}
+
+test "a branch that always returns doesn't hold back later rules" {
+  expect checks(
+    `if f.Draft { if db.IsAdmin() { return nil }; return errors.New("no") }` + needs_site
+  ) == ["server", "[if,[off,Draft],{has_site}]"]
+}
+
+test "a condition that's partly unknown is left out whole" {
+  expect labels(`if f.Site == "" && db.IsStrict() { return errors.New("no") }`)
+    == ["it depends on `db.IsStrict()` at a.go:2"]
+  expect checks(`if f.Site == "" || db.IsStrict() { return errors.New("no") }`) == ["server"]
+}
+
+test "variables carry their conditions" {
+  expect checks(`most := 5; if f.Draft { most = 9 }; if f.Score > most { return errors.New("no") }`)
+    == ["[and,[or,[off,Draft],[<=,[number,Score],9]],[or,[on,Draft],[<=,[number,Score],5]]]"]
+  expect checks(
+    `var err error; if f.Site == "" { err = errors.New("no") }; if f.Draft { err = nil }; return err`
+  ) == ["[if,[off,Draft],{has_site}]"]
+}
+
+test "a field that may have been changed gives no rule" {
+  change = each(
+    `f.Site = "default"`,
+    `db.Fill(f)`,
+    `db.Fill(&f.Site)`,
+    `g := f; g.Site = "default"`,
+    `p := &f.Site; *p = "default"`,
+    `*f = Form{Site: "default"}`,
+    `func() { f.Site = "default" }()`,
+    `var g any = f; db.Fill(g)`,
+    `db.Fill([]*Form{f})`,
+    `db.Fill(struct{ f *Form }{f})`,
+    `m := map[*Form]int{}; m[f] = 1; db.Fill(m)`,
+    `var g *Form; if db.Is() { g = f }; g.Site = "default"`,
+    `g := f; g, g.Site = nil, "default"`,
+    `go db.Fill(f)`,
+  )
+
+  expect checks(change + needs_site) == ["server"]
+}
+
+test "a change to one field leaves the rules of the others, and those before it" {
+  expect checks(`f.Kind = "roof"; db.Save(f.Site, f.Items)` + needs_site + "; db.Save(f)")
+    == [has_site]
+}
+
+test "what a tablet might work out differently stays on the server" {
+  condition = each(
+    `f.Score+1 > 5`,
+    `int8(f.Score) > 5`,
+    `f.Score > 1<<53`,
+    `float32(*f.Heat) > 0.1`,
+    `f.Site < "m"`,
+    `f.Site == "\xff"`,
+    `strings.ToLower(f.Site) == "a"`,
+    `any(f.Score) == any(1.0)`,
+    `f.Items[0].Skip`,
+    `f.Site == db.Fill(f)`,
+  )
+
+  expect checks("if {condition} \{ return errors.New(\"no\") }") == ["server"]
+}
+
+test "a variable that a closure or a pointer may change isn't trusted" {
+  change = each(`func() { most = 9 }()`, `db.Load(&most)`, `most++`)
+  expect checks("most := 5; {change}; if f.Score > most \{ return errors.New(\"no\") }")
+    == ["server"]
+}
+
+test "only a deferred unlock is harmless" {
+  expect checks(`var mu sync.Mutex; mu.Lock(); defer mu.Unlock()` + needs_site) == [has_site]
+  expect labels(`defer db.Recover()` + needs_site) == ["p.Validate uses `defer db.Recover()`"]
+}
+
+test "rules use JSON names, and leave out fields that JSON doesn't fill plainly" {
+  source = `
+    package p
+    type Problem struct{ Field, Text string }
+    func (*Problem) Error() string { return "" }
+    type Code string
+    func (*Code) UnmarshalJSON([]byte) error { return nil }
+    type Base struct{ ID int "json:\"id\"" }
+    type Form struct {
+      Base
+      Where *struct{ Zip string "json:\"zip\"" } "json:\"where\""
+      User  string "json:\"-\""
+      Code  Code
+      Data  []byte
+    }
+    func (f Form) Validate() error {
+      if f.ID == 0 { return &Problem{"id", "is required"} }
+      if f.Where.Zip == "" { return &Problem{} }
+      if f.User == "" { return &Problem{} }
+      if f.Code == "" { return &Problem{} }
+      if len(f.Data) > 9 { return &Problem{} }
+      return nil
+    }
+    `
+
+  findings = findings_in([("a.go", source)])
+  expect findings[0].message == "id: is required"
+  expect outline(findings)
+    == ["[!=,[number,id],0]", "[!=,[text,where.zip],'']", "server", "server", "server"]
+}
+
+test "a validator with no clear form, or no error to return, has no rules" {
+  source = `
+    package p
+    import "errors"
+    type Form struct{ Site string }
+    func ValidateChange(a, b Form) error { return errors.New("no") }
+    func ValidateQuietly(f Form) bool { return f.Site != "" }
+    `
+
+  expect outline(findings_in([("a.go", source)])) == ["server", "server"]
+}

@@ -1,0 +1,174 @@
+part of tracer
+
+fn Tracer.evaluate(edit self, expression: Expression, locals: Locals) -> Value {
+  value = @locate(expression, locals)
+  :part(part) = value else return value
+  source = source_of(expression) else return value
+  loaded: Value = match part.shape {
+    :text => :term(:text(part.path))
+    :number => :term(:number(part.path))
+    :flag => :truth(:test(:is_true(part.path)))
+    :hidden => return @unknown_because(source, "{quoted(source)} isn't a plain JSON field")
+    :record | :list(_) | :pointer(_) | :address(_) => return value
+  }
+
+  if @obstacle(source, part) is some(reason) { @unknown_because(source, reason) } else { loaded }
+}
+
+fn source_of(expression: Expression) -> read Snippet? {
+  match expression {
+    :field(source, _, _, _) | :operation(source, _, _) => source
+    :constant(_) | :truth(_) | :no_error | :variable(_) => none
+  }
+}
+
+// Go may read a field before or after a call that's later in the same expression. So if the call
+// might change the form, it isn't known what was read.
+fn Tracer.evaluate_all(edit self, expressions: [Expression], locals: Locals) -> List<Value> {
+  var values = List<Value>()
+  for expression in expressions {
+    changes_before = @changes.size
+    value = @evaluate(expression, locals)
+    if @changes.size > changes_before {
+      for position, edit earlier in values {
+        source = source_of(expressions[position]) else continue
+        if earlier is :term(_) | :truth(_) | :choice(_, _, _) {
+          earlier =
+            @unknown_because(source, "{quoted(source)} may be read after the form is changed")
+        }
+      }
+    }
+
+    values.push(value)
+  }
+
+  values
+}
+
+// Like `evaluate`, but doesn't read the text, number or flag in a part of the form.
+fn Tracer.locate(edit self, expression: Expression, locals: Locals) -> Value {
+  match expression {
+    :constant(constant) => :term(:literal(constant))
+    :truth(value) => :truth(:fixed(value))
+    :no_error => :error([])
+    :variable(id) => locals.get(id) else panic("a variable is set before it's used")
+    :field(source, base, name, shape) => @field(source, @evaluate(base, locals), name, shape)
+    :operation(source, :address, [place]) => @address(source, @locate(place, locals))
+    :operation(source, :both, [a, b]) => {
+      :truth(both(@test(source, a, locals), @test(source, b, locals)))
+    }
+    :operation(source, :either, [a, b]) => {
+      :truth(either(@test(source, a, locals), @test(source, b, locals)))
+    }
+    :operation(source, operator, operands) =>
+      @apply(source, operator, @evaluate_all(operands, locals))
+  }
+}
+
+fn Tracer.test(edit self, source: Snippet, expression: Expression, locals: Locals) -> Condition {
+  @as_condition(source, @evaluate(expression, locals))
+}
+
+fn Tracer.field(edit self, source: Snippet, base: Value, name: Str, shape: Shape) -> Value {
+  :part(part) = base else {
+    // The field of a parameter or a setting is a better reason than the whole of it.
+    return @unknown(source, if shape is :hidden { [] } else { [base] })
+  }
+
+  if shape is :hidden {
+    return @unknown_because(source, "{quoted(source)} isn't a plain JSON field")
+  }
+
+  path = if part.path.is_empty() or name.is_empty() {
+    "{part.path}{name}"
+  } else {
+    "{part.path}.{name}"
+  }
+
+  :part(Part { ..part, path, shape })
+}
+
+fn Tracer.address(edit self, source: Snippet, place: Value) -> Value {
+  if place is :part(part) { return :part(Part { ..part, shape: :address(part.shape) }) }
+  @let_go(source, place)
+  @unknown(source, [place])
+}
+
+fn Tracer.apply(
+  edit self,
+  source: Snippet,
+  operator: Operator,
+  take operands: List<Value>,
+) -> Value {
+  if operator is :keep | :record | :new_error | :perhaps_error {
+    for operand in operands { @let_go(source, operand) }
+  }
+
+  known: Value? = match (operator, operands[..]) {
+    (:keep, _) => @unknown(source)
+    (:opposite, [a]) => :truth(opposite(@as_condition(source, a)))
+    (:equal, [a, b]) => compare(:equal, a, b).map(result => :truth(result))
+    (:less, [a, b]) => compare(:less, a, b).map(result => :truth(result))
+    (:greater, [a, b]) => compare(:less, b, a).map(result => :truth(result))
+    (:is_set, [a]) => @is_set(source, a)
+    (:size, [a]) => @size(source, a)
+    (:characters, [a]) => measure(:characters, a)
+    (:trim, [a]) => measure(:trimmed, a)
+    (:index, [base, key]) => @index(source, base, key)
+    (:dereference, [:part(part)]) => pointee(part)
+    (:format, [pattern, ..]) => :wording(wording.formatted(pattern, operands[1..]))
+    (:record, _) => :wording(wording.joined(operands))
+    (:new_error, [a]) => new_error(source, a)
+    (:perhaps_error, [a]) => @perhaps_error(source, a)
+    (:hand_on, [a]) => :error(causes.handed_on(source.place, @as_causes(source, a)))
+    else => none
+  }
+
+  known else @unknown(source, operands)
+}
+
+fn pointee(part: Part) -> Value? {
+  (:pointer(shape) | :address(shape)) = part.shape else return none
+  :part(Part { ..part, shape })
+}
+
+fn Tracer.is_set(edit self, source: Snippet, value: Value) -> Value? {
+  match value {
+    :error(inside) => :truth(causes.any_of(inside))
+    :unknown(unknown) => :truth(:unknown(unknown))
+    :part(Part { shape: :address(_), .. }) => :truth(:fixed(true))
+    :part(part) => @if_readable(source, part, :truth(:test(:is_set(part.path))))
+    else => none
+  }
+}
+
+fn Tracer.size(edit self, source: Snippet, value: Value) -> Value? {
+  match value {
+    :part(part) if part.shape is :list(_) => @if_readable(source, part, :term(:count(part.path)))
+    else => measure(:bytes, value)
+  }
+}
+
+fn Tracer.if_readable(edit self, source: Snippet, part: Part, take value: Value) -> Value {
+  if @obstacle(source, part) is some(reason) { @unknown_because(source, reason) } else { value }
+}
+
+fn Tracer.index(edit self, source: Snippet, base: Value, key: Value) -> Value? {
+  if base is :part(list) and list.shape is :list(shape) {
+    return :part(Part { path: "{list.path}[]", shape, is_readable: false })
+  }
+
+  @let_go(source, key)  // A map keeps a key that's assigned to.
+  none
+}
+
+fn new_error(source: Snippet, made_from: Value) -> Value {
+  (message, inside) = wording.unwrapped(made_from)
+  :error(causes.raise(source.place, if message.is_empty() { source.code } else { message }, inside))
+}
+
+// If the value is a nil pointer, it makes an error that isn't nil.
+fn Tracer.perhaps_error(edit self, source: Snippet, value: Value) -> Value {
+  is_set = causes.any_of(@as_causes(source, value))
+  :error([cause_at(source, either(is_set, @unknown_condition(source, [value])))])
+}

@@ -1,0 +1,158 @@
+part of tracer
+
+// The values of a function's tracked variables, by their ids.
+type Locals = Map<Size, Value>
+
+// One way out of some statements. Of a list of them, the first whose condition holds is taken.
+data Exit { when: Condition, way: Way }
+type Way = finish(List<Value>)
+
+fn always_exits(exits: [Exit]) -> Bool { exits.last() is some(last) and last.when is :fixed(true) }
+
+fn Tracer.run_function(
+  edit self,
+  source: Snippet,
+  parameters: [Target],
+  statements: [Statement],
+  take arguments: List<Value>,
+) -> List<Value> {
+  var locals = Locals()
+  for position, argument in take arguments {
+    @store(source, parameters[position], argument, edit locals)
+  }
+
+  @results_of(source, @run(statements, edit locals))
+}
+
+// Afterwards, the locals are as they'd be if none of the exits was taken.
+fn Tracer.run(edit self, statements: [Statement], edit locals: Locals) -> List<Exit> {
+  var exits = List<Exit>()
+  for statement in statements {
+    match statement {
+      :assign(source, targets, values) => @assign(source, targets, values, edit locals)
+      :branch(source, guard, then, otherwise) => {
+        exits.append(@branch(source, guard, then, otherwise, edit locals))
+      }
+      :finish(results) => {
+        exits.push(Exit { when: :fixed(true), way: :finish(@evaluate_all(results, locals)) })
+      }
+    }
+
+    if always_exits(exits) { break }
+  }
+
+  exits
+}
+
+fn Tracer.assign(
+  edit self,
+  source: Snippet,
+  targets: [Target],
+  expressions: [Expression],
+  edit locals: Locals,
+) {
+  var values = @evaluate_all(expressions, locals)
+  if values.size != targets.size { values = @unpack(source, values.remove(0), targets.size) }
+
+  // Go finds every place that's assigned before it assigns any, as in `p, p.x = q, 1`.
+  for target in targets {
+    if target is :memory(place) { @let_go(source, @locate(place, locals)) }
+  }
+
+  for position, value in take values { @store(source, targets[position], value, edit locals) }
+}
+
+fn Tracer.unpack(edit self, source: Snippet, take value: Value, count: Size) -> List<Value> {
+  if value is :several(values) { return values }
+  @let_go(source, value)
+  reason = reason_for(source, [value])
+  List.filled_by(count, _ => @unknown_because(source, copy reason))
+}
+
+fn Tracer.store(
+  edit self,
+  source: Snippet,
+  target: Target,
+  take value: Value,
+  edit locals: Locals,
+) {
+  match target {
+    :variable(variable) => locals[variable.id] = value
+    :memory(_) => @let_go(source, value)
+    :discard => {}
+  }
+}
+
+fn Tracer.branch(
+  edit self,
+  source: Snippet,
+  test: Expression,
+  then: [Statement],
+  otherwise: [Statement],
+  edit locals: Locals,
+) -> List<Exit> {
+  guard = @as_condition(source, @evaluate(test, locals))
+  if guard is :fixed(is_taken) {
+    return @run(if is_taken { then } else { otherwise }, edit locals)
+  }
+
+  var then_locals = copy locals
+  then_exits = @gathered(source, @run(then, edit then_locals))
+  other_exits = @gathered(source, @run(otherwise, edit locals))
+
+  // A side that always exits goes first, so that the other needn't mention the guard.
+  if always_exits(then_exits) { return guarded(guard, then_exits) + other_exits }
+  if always_exits(other_exits) {
+    locals = then_locals
+    return guarded(opposite(guard), other_exits) + then_exits
+  }
+
+  @merge_locals(source, guard, then_locals, edit locals)
+  guarded(guard, then_exits) + guarded(opposite(guard), other_exits)
+}
+
+fn guarded(guard: Condition, exits: [Exit]) -> List<Exit> {
+  exits.map(exit => Exit { ..exit, when: both(guard, exit.when) })
+}
+
+// A variable that only one side has is out of scope by now.
+fn Tracer.merge_locals(
+  edit self,
+  source: Snippet,
+  guard: Condition,
+  then: Locals,
+  edit otherwise: Locals,
+) {
+  for id, value in then {
+    if edit otherwise.get(id) is some(other) and other != value {
+      other = @merge(source, guard, value, other)
+    }
+  }
+}
+
+// Makes one exit of those that between them always return. Then the checks that follow only depend
+// on whether these were reached, and not on which was taken.
+fn Tracer.gathered(edit self, source: Snippet, take exits: List<Exit>) -> List<Exit> {
+  if not always_exits(exits) { return exits }
+  [Exit { when: :fixed(true), way: :finish(@results_of(source, exits)) }]
+}
+
+fn Tracer.results_of(edit self, source: Snippet, take exits: List<Exit>) -> List<Value> {
+  require always_exits(exits)
+
+  var results = List<Value>()
+  while exits.pop() is some(exit) {
+    :finish(values) = exit.way
+    if exit.when is :fixed(true) {
+      results = values
+      continue
+    }
+
+    for position, value in values {
+      later = replace(edit results[position], :several([]))
+      results[position] = @merge(source, exit.when, value, later)
+    }
+  }
+
+  results
+}
