@@ -108,6 +108,18 @@ pub fn Condition.implies(self, other: Condition) -> Bool {
   self is :fixed(false) or other.given(self) is :fixed(true)
 }
 
+// This counts shared parts each time, but stops at the limit.
+pub fn Condition.is_larger_than(self, limit: Int) -> Bool { room_after(self, limit) < 0 }
+
+fn room_after(condition: Condition, room: Int) -> Int {
+  if room < 0 { return room }
+  match condition {
+    :fixed(_) | :test(_) | :among(_, _) | :unknown(_) => room - 1
+    :opposite(inner) | :any_item(_, inner) => room_after(inner, room - 1)
+    :both(a, b) | :either(a, b) => room_after(b, room_after(a, room - 1))
+  }
+}
+
 data Fact { condition: Condition, value: Bool }
 
 spec fn all_hold(facts: [Fact], world: World) -> Bool {

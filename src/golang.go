@@ -391,7 +391,25 @@ func (t *translator) variable(node ast.Node, v *types.Var) Expression {
 	if v.Name() != "_" && t.IsTracked(v) {
 		return ExpressionVariable{t.variableID(v)}
 	}
+	if initial := t.FixedValue(v); initial != nil && gosource.IsError(v.Type()) && t.isSentinel(initial) {
+		// This makes the error anew at each use, so that each is a rejection of its own.
+		made := t.expression(initial).(ExpressionOperation)
+		return t.operation(node, made.Operator, made.Operands...)
+	}
 	return t.read(node)
+}
+
+// isSentinel reports whether a package variable's value is an error that's made from constants.
+func (t *translator) isSentinel(initial ast.Expr) bool {
+	switch e := ast.Unparen(initial).(type) {
+	case *ast.CallExpr:
+		name := t.Standard(e)
+		return (name == "errors.New" || name == "fmt.Errorf") && t.AreConstants(e.Args)
+	case *ast.UnaryExpr:
+		literal, ok := ast.Unparen(e.X).(*ast.CompositeLit)
+		return ok && gosource.IsError(t.TypeOf(e)) && t.AreConstants(literal.Elts)
+	}
+	return false
 }
 
 // fields follows a path of field positions from a selector's left side, and also returns the type
@@ -544,7 +562,31 @@ func (t *translator) call(e *ast.CallExpr) Expression {
 	if name == "fmt.Errorf" {
 		return t.operation(e, OperatorNewError, t.apply(e, OperatorFormat, e.Args...))
 	}
-	return t.handedOn(e, t.unknownCall(e), t.TypeOf(e))
+	return t.handedOn(e, t.helperCall(e), t.TypeOf(e))
+}
+
+// helperCall translates a call as one of a function in the source, if it is one.
+func (t *translator) helperCall(e *ast.CallExpr) Expression {
+	fn := t.Callee(e)
+	signature, _ := t.TypeOf(e.Fun).(*types.Signature) // This has any type arguments filled in.
+	if t.Decl(fn) == nil || signature == nil || signature.TypeParams().Len() > 0 || signature.Variadic() {
+		return t.unknownCall(e)
+	}
+	call := ExpressionCall{Source: t.snippet(e), Function: t.functionID(fn)}
+	wanted := typesOf(signature.Params())
+	if selector, ok := ast.Unparen(e.Fun).(*ast.SelectorExpr); ok && t.Selections[selector] != nil {
+		if t.Selections[selector].Kind() != types.MethodVal {
+			return t.unknownCall(e)
+		}
+		call.Arguments = append(call.Arguments, t.receiver(selector))
+	}
+	if len(e.Args) != len(wanted) {
+		return t.unknownCall(e)
+	}
+	for i, argument := range e.Args {
+		call.Arguments = append(call.Arguments, t.converted(argument, wanted[i]))
+	}
+	return call
 }
 
 // handedOn puts a place on the trail of a value, if it's an error.

@@ -64,6 +64,8 @@ pub type Expression =
   | variable(Size)
   // The name is "" for an embedded struct.
   | field(source: Snippet, base: Expression, name: Text, shape: Shape)
+  // There's an argument for each parameter, a receiver first.
+  | call(source: Snippet, function: FunctionId, arguments: List<Expression>)
   | operation(source: Snippet, operator: Operator, operands: List<Expression>)
 
 pub type Operator =

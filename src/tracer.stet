@@ -13,9 +13,13 @@ import ./syntax {
 import ./value { Part, Value, compare, measure }
 import ./wording
 
-// A limit on what is followed, so that no source takes exponential time. What lies beyond it stays
+// Limits on what is followed, so that no source takes exponential time. What lies beyond them stays
 // on the server.
+const max_steps = 100_000  // calls, for each validator
 const max_choices = 100
+const max_condition_size = 2_000
+const max_causes = 10_000
+const max_message_bytes = 10_000
 
 // A part of the form that may no longer be as the tablet sent it.
 data Change { path: FieldPath, source: Snippet }
@@ -25,6 +29,8 @@ type Tracer {
   unknown_count: Int = 0,
   // This only grows, whichever branch is taken, since unknown code may keep a pointer for later.
   changes: List<Change> = [],
+  running: List<FunctionId>,
+  steps: Int = 0,
 }
 
 // The validator has to return an error as its last result.
@@ -32,7 +38,7 @@ pub fn causes_of(program: Program, validator: FunctionId, form: Form) -> List<Ca
   function = program.functions[validator]
   :followed(parameters, statements) = function.body else return []
 
-  var tracer = Tracer { program }, arguments = List<Value>()
+  var tracer = Tracer { program, running: [validator] }, arguments = List<Value>()
   source = Snippet { place: function.place, code: function.name }
   for position in 0..parameters.size {
     arguments.push(
@@ -160,4 +166,31 @@ fn Tracer.merge(
   @let_go(source, then)
   @let_go(source, otherwise)
   @unknown(source, [then, otherwise])
+}
+
+// Replaces what has grown too large to be a rule, or to work with.
+fn Tracer.bounded(edit self, source: Snippet, take value: Value) -> Value {
+  reason = "the condition of {quoted(source)} is too large"
+  match edit value {
+    :truth(test) | :choice(test, _, _) => {
+      if test.is_larger_than(max_condition_size) { return @unknown_because(source, reason) }
+    }
+    :error(all) => @bound_causes(source, reason, edit all)
+    :wording(made) => if made.text.size > max_message_bytes { return @unknown(source) }
+    :unknown(_) | :term(_) | :part(_) | :several(_) => {}
+  }
+
+  value
+}
+
+fn Tracer.bound_causes(edit self, source: Snippet, reason: Str, edit all: List<Cause>) {
+  if all.size > max_causes {
+    all = [cause_at(source, :unknown(@new_unknown(source, reason)))]
+  }
+
+  for edit cause in all {
+    if cause.when.is_larger_than(max_condition_size) {
+      cause.when = :unknown(@new_unknown(source, copy reason))
+    }
+  }
 }

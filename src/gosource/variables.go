@@ -4,6 +4,7 @@ import (
 	"go/ast"
 	"go/token"
 	"go/types"
+	"path"
 )
 
 // usage records what the whole source does with each variable.
@@ -13,15 +14,18 @@ type usage struct {
 	assigned  map[*types.Var]bool // after its declaration
 	addressed map[*types.Var]bool
 	written   map[ast.Expr]bool // assigned or addressed, as a whole or in part
+	// Members of outside packages, which may be another module's names for variables in the source.
+	unresolved map[string]bool
 }
 
 func (s *Source) surveyVariables() {
 	s.usage = usage{
-		declared:  map[*types.Var]*ast.Ident{},
-		uses:      map[*types.Var][]*ast.Ident{},
-		assigned:  map[*types.Var]bool{},
-		addressed: map[*types.Var]bool{},
-		written:   map[ast.Expr]bool{},
+		declared:   map[*types.Var]*ast.Ident{},
+		uses:       map[*types.Var][]*ast.Ident{},
+		assigned:   map[*types.Var]bool{},
+		addressed:  map[*types.Var]bool{},
+		written:    map[ast.Expr]bool{},
+		unresolved: map[string]bool{},
 	}
 	for node := range s.parents {
 		switch node := node.(type) {
@@ -49,6 +53,9 @@ func (s *Source) surveyVariables() {
 				s.markAddressed(node.X)
 			}
 		case *ast.SelectorExpr:
+			if _, isPackage := s.Named(node.X).(*types.PkgName); isPackage && s.Uses[node.Sel] == nil {
+				s.unresolved[node.Sel.Name] = true
+			}
 			// A member that didn't resolve may be a pointer's method too.
 			if member := s.Uses[node.Sel]; (member == nil || hasPointerReceiver(member)) && !IsPointer(s.TypeOf(node.X)) {
 				s.markAddressed(node.X)
@@ -132,6 +139,39 @@ func (s *Source) IsTracked(v *types.Var) bool {
 			if s.functionAround(use) != s.functionAround(s.declared[v]) {
 				return false
 			}
+		}
+	}
+	return true
+}
+
+// FixedValue returns a package variable's initial value, if nothing ever assigns it another. Without
+// a go.mod the folder may be only part of the server, so then an exported one isn't trusted.
+func (s *Source) FixedValue(v *types.Var) ast.Expr {
+	initial := s.initial[v]
+	if initial == nil || s.assigned[v] || s.addressed[v] {
+		return nil
+	}
+	if _, module := s.moduleOf(path.Dir(s.Position(v.Pos()).Filename)); v.Exported() && module == "" && !IsError(v.Type()) {
+		return nil
+	}
+	if v.Exported() && s.unresolved[v.Name()] {
+		return nil
+	}
+	return initial
+}
+
+// AreConstants reports whether some arguments, or a literal's members, are all constants. An empty
+// literal, such as a set's {}, counts as one, and so does a field's name.
+func (s *Source) AreConstants(members []ast.Expr) bool {
+	for _, member := range members {
+		if pair, ok := member.(*ast.KeyValueExpr); ok {
+			if field, ok := s.Named(pair.Key).(*types.Var); (!ok || !field.IsField()) && s.Types[pair.Key].Value == nil {
+				return false
+			}
+			member = pair.Value
+		}
+		if literal, ok := member.(*ast.CompositeLit); s.Types[member].Value == nil && (!ok || len(literal.Elts) > 0) {
+			return false
 		}
 	}
 	return true

@@ -17,7 +17,7 @@ fn Tracer.evaluate(edit self, expression: Expression, locals: Locals) -> Value {
 
 fn source_of(expression: Expression) -> read Snippet? {
   match expression {
-    :field(source, _, _, _) | :operation(source, _, _) => source
+    :field(source, _, _, _) | :call(source, _, _) | :operation(source, _, _) => source
     :constant(_) | :truth(_) | :no_error | :variable(_) => none
   }
 }
@@ -53,6 +53,7 @@ fn Tracer.locate(edit self, expression: Expression, locals: Locals) -> Value {
     :no_error => :error([])
     :variable(id) => locals.get(id) else panic("a variable is set before it's used")
     :field(source, base, name, shape) => @field(source, @evaluate(base, locals), name, shape)
+    :call(source, id, arguments) => @call(source, id, @evaluate_all(arguments, locals))
     :operation(source, :address, [place]) => @address(source, @locate(place, locals))
     :operation(source, :both, [a, b]) => {
       :truth(both(@test(source, a, locals), @test(source, b, locals)))
@@ -67,6 +68,25 @@ fn Tracer.locate(edit self, expression: Expression, locals: Locals) -> Value {
 
 fn Tracer.test(edit self, source: Snippet, expression: Expression, locals: Locals) -> Condition {
   @as_condition(source, @evaluate(expression, locals))
+}
+
+fn Tracer.call(edit self, source: Snippet, id: FunctionId, take arguments: List<Value>) -> Value {
+  function = @program.functions[id]
+  why = match function.body {
+    :opaque(why) => why
+    :followed(_, _) if @running.has(id) => "calls itself"
+    :followed(_, _) if @steps >= max_steps => "is beyond the limit on calls"
+    :followed(parameters, statements) => {
+      @steps += 1
+      @running.push(id)
+      var results = @run_function(source, parameters, statements, arguments)
+      _ = @running.pop()
+      return if results.size == 1 { results.remove(0) } else { :several(results) }
+    }
+  }
+
+  for argument in arguments { @let_go(source, argument) }
+  @unknown_because(source, "it depends on {function.name}, which {why}")
 }
 
 fn Tracer.field(edit self, source: Snippet, base: Value, name: Str, shape: Shape) -> Value {

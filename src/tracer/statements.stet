@@ -21,7 +21,12 @@ fn Tracer.run_function(
     @store(source, parameters[position], argument, edit locals)
   }
 
-  @results_of(source, @run(statements, edit locals))
+  var results = List<Value>()
+  for value in take @results_of(source, @run(statements, edit locals)) {
+    results.push(@bounded(source, value))
+  }
+
+  results
 }
 
 // Afterwards, the locals are as they'd be if none of the exits was taken.
@@ -77,7 +82,7 @@ fn Tracer.store(
   edit locals: Locals,
 ) {
   match target {
-    :variable(variable) => locals[variable.id] = value
+    :variable(variable) => locals[variable.id] = @bounded(source, value)
     :memory(_) => @let_go(source, value)
     :discard => {}
   }
@@ -125,7 +130,7 @@ fn Tracer.merge_locals(
 ) {
   for id, value in then {
     if edit otherwise.get(id) is some(other) and other != value {
-      other = @merge(source, guard, value, other)
+      other = @bounded(source, @merge(source, guard, value, other))
     }
   }
 }
