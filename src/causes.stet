@@ -77,11 +77,11 @@ fn branch(guard: Condition, take then: List<Cause>, take otherwise: List<Cause>)
       == if holds(guard, world) { rejects(old then, world) } else { rejects(old otherwise, world) }
   }
 
-  // If one side always rejects, the checks on the other hold whichever side is taken.
+  // The checks after a rejection hold whether or not it happens. So do those under `if err == nil`.
   if guard.implies(any_of(then)) { return only_if(guard, then) + otherwise }
 
   skipped = opposite(guard)
-  if skipped.implies(any_of(otherwise)) { return only_if(skipped, otherwise) + then }
+  if skipped == any_of(otherwise) { return otherwise + then }
   only_if(guard, then) + only_if(skipped, otherwise)
 }
 

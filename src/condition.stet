@@ -56,8 +56,10 @@ pub fn both(a: Condition, b: Condition) -> Condition {
   :both(Frozen.of(a), Frozen.of(b))
 }
 
-pub fn either(a: Condition, b: Condition) -> Condition {
-  claim every world: World { holds(result, world) == (holds(a, world) or holds(b, world)) }
+pub fn either(take a: Condition, b: Condition) -> Condition {
+  claim every world: World {
+    holds(result, world) == (holds(old a, world) or holds(b, world))
+  }
 
   if a is :fixed(value) {
     return if value { a } else { b }

@@ -49,6 +49,7 @@ type translator struct {
 	// These are about the function in hand.
 	results  *types.Tuple
 	obstacle string // why it can't be followed, or ""
+	jumps    []jump // where a break may go from here, innermost last
 }
 
 func (t *translator) functionID(fn *types.Func) Int {
@@ -162,6 +163,16 @@ func (t *translator) statement(statement ast.Stmt) []Statement {
 		})
 	case *ast.ReturnStmt:
 		return t.finish(s)
+	case *ast.LabeledStmt:
+		return t.breakable(s.Stmt, s.Label.Name)
+	case *ast.SwitchStmt, *ast.TypeSwitchStmt, *ast.SelectStmt:
+		return t.breakable(s, "")
+	case *ast.BranchStmt:
+		for _, to := range slices.Backward(t.jumps) {
+			if s.Tok == token.BREAK && (s.Label == nil || s.Label.Name == to.name) {
+				return []Statement{StatementLeave{to.end}}
+			}
+		}
 	case *ast.DeferStmt:
 		// Any other deferred call might change the result, or recover from a panic.
 		if name := t.Standard(s.Call); name == "sync.Unlock" || name == "sync.RUnlock" {
@@ -258,6 +269,84 @@ func typesOf(tuple *types.Tuple) (all []types.Type) {
 		all = append(all, v.Type())
 	}
 	return all
+}
+
+// ---- Switches
+
+// A jump has the label of a statement that break can leave.
+type jump struct {
+	name string
+	end  Int
+}
+
+func (t *translator) breakable(statement ast.Stmt, name string) []Statement {
+	to := jump{name: name, end: t.temporary()}
+	t.jumps = append(t.jumps, to)
+	defer func() { t.jumps = t.jumps[:len(t.jumps)-1] }()
+
+	var inside []Statement
+	switch s := statement.(type) {
+	case *ast.SwitchStmt:
+		inside = t.valueSwitch(s)
+	case *ast.TypeSwitchStmt:
+		inside = t.typeSwitch(s)
+	case *ast.SelectStmt:
+		inside = t.selection(s)
+	default:
+		t.giveUp(statement) // Only a goto could use its label.
+	}
+	return []Statement{StatementBlock{t.snippet(statement), to.end, inside}}
+}
+
+// cases makes a chain of ifs from a switch's clauses.
+func (t *translator) cases(body *ast.BlockStmt, guard func(*ast.CaseClause) Expression) (chain []Statement) {
+	for _, clause := range body.List {
+		if clause := clause.(*ast.CaseClause); clause.List == nil {
+			chain = t.statements(clause.Body...)
+		}
+	}
+	for _, clause := range slices.Backward(body.List) {
+		if clause := clause.(*ast.CaseClause); clause.List != nil {
+			chain = []Statement{StatementBranch{t.snippet(clause), guard(clause), t.statements(clause.Body...), chain}}
+		}
+	}
+	return chain
+}
+
+func (t *translator) valueSwitch(s *ast.SwitchStmt) []Statement {
+	first := t.statement(s.Init)
+	var tag Expression = ExpressionTruth{true}
+	if s.Tag != nil {
+		id := t.temporary()
+		first = append(first, t.set(s.Tag, TargetVariable{Variable{ID: id}}, t.expression(s.Tag)))
+		tag = ExpressionVariable{id}
+	}
+	return append(first, t.cases(s.Body, func(clause *ast.CaseClause) Expression {
+		operands := []Expression{tag}
+		for _, candidate := range clause.List {
+			operands = append(operands, t.expression(candidate))
+		}
+		return t.operation(clause.List[0], OperatorAmong, operands...)
+	})...)
+}
+
+func (t *translator) typeSwitch(s *ast.TypeSwitchStmt) []Statement {
+	subject := s.Assign
+	if assign, ok := subject.(*ast.AssignStmt); ok {
+		subject = &ast.ExprStmt{X: assign.Rhs[0]} // The clauses' variables aren't tracked.
+	}
+	chain := t.cases(s.Body, func(*ast.CaseClause) Expression { return t.read(s.Assign) })
+	return append(t.statements(s.Init, subject), chain...)
+}
+
+func (t *translator) selection(s *ast.SelectStmt) (first []Statement) {
+	var chain []Statement
+	for _, clause := range slices.Backward(s.Body.List) {
+		clause := clause.(*ast.CommClause)
+		first = append(first, t.statement(clause.Comm)...)
+		chain = []Statement{StatementBranch{t.snippet(clause), t.read(clause), t.statements(clause.Body...), chain}}
+	}
+	return append(first, chain...)
 }
 
 // ---- Expressions

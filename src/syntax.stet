@@ -40,6 +40,10 @@ pub type Statement =
   | assign(source: Snippet, targets: List<Target>, values: List<Expression>)
   | branch(source: Snippet, guard: Expression, then: List<Statement>, otherwise: List<Statement>)
   | finish(results: List<Expression>)
+  | block(source: Snippet, label: Label, statements: List<Statement>)
+  | leave(Label)  // goes on after the block that has this label
+
+pub type Label = Size
 
 pub data Variable { id: Size }
 
@@ -77,6 +81,7 @@ pub type Operator =
   | equal
   | less
   | greater
+  | among   // whether the first operand equals any of the others
   | is_set  // isn't nil
   | size
   | characters

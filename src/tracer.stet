@@ -8,9 +8,9 @@ import ./causes { Cause }
 import ./condition { Condition, Unknown, both, either, opposite }
 import ./form { FieldPath, Term }
 import ./syntax {
-  Expression, Form, FunctionId, Operator, Program, Shape, Snippet, Statement, Target,
+  Expression, Form, FunctionId, Label, Operator, Program, Shape, Snippet, Statement, Target,
 }
-import ./value { Part, Value, compare, measure }
+import ./value { Part, Value, among, compare, measure }
 import ./wording
 
 // Limits on what is followed, so that no source takes exponential time. What lies beyond them stays

@@ -274,3 +274,61 @@ test "conditions and calls that double at each step are cut off" {
   body.add(`if ok { return bad }; if !h60(f.Score) { return bad }`)
   expect checks(body + needs_site, helpers) == ["server", "server", has_site]
 }
+
+test "a switch gives the allowed choices, and conditions for its cases" {
+  body = `
+    switch f.Kind {
+    case "roof", "wall":
+    case "floor":
+      if f.Score > 3 { return bad }
+    default:
+      return bad
+    }
+    `
+
+  expect checks(body)
+    == ["[if,[=,[text,Kind],floor],[<=,[number,Score],3]]", "[in,[text,Kind],[roof,wall,floor]]"]
+}
+
+test "a switch's rejection that needs the server doesn't hold back its other cases" {
+  expect checks(`switch { case db.IsClosed(): return bad; case f.Site == "": return bad }`)
+    == ["server", has_site]
+}
+
+test "a break skips the rest of its case, and keeps its variables" {
+  body = `
+    strict := true
+    switch f.Kind {
+    case "roof":
+      if f.Draft { strict = false; break }
+      if f.Score > 3 { return bad }
+    }
+    if strict && f.Site == "" { return bad }
+    `
+
+  expect checks(body) == [
+    "[if,[and,[off,Draft],[=,[text,Kind],roof]],[<=,[number,Score],3]]",
+    "[if,[or,[!=,[text,Kind],roof],[off,Draft]],{has_site}]",
+  ]
+}
+
+test "a type switch and a select stay on the server" {
+  expect checks(`switch v := db.User().(type) { case int: if v > 1 { return bad } }` + needs_site)
+    == ["server", has_site]
+  expect checks(`select { case <-db.Done(): return nil; default: }` + needs_site) == ["server"]
+}
+
+test "goto and fallthrough aren't followed" {
+  expect checks(`if f.Draft { goto end }` + needs_site + "; end: ;") == ["server"]
+  expect checks(`switch { case f.Draft: fallthrough; default: return bad }`) == ["server"]
+}
+
+test "a case that returns its helper's answer keeps the case as its condition" {
+  body = `switch f.Kind { case "roof": return required("site", f.Site); default: return bad }`
+  expect checks(body, required) == ["[if,[=,[text,Kind],roof],{has_site}]", "[=,[text,Kind],roof]"]
+}
+
+test "a check that only runs if there's no error yet doesn't depend on the earlier ones" {
+  body = `var err error = db.Check(); if err == nil { err = required("site", f.Site) }; return err`
+  expect checks(body, required) == ["server", has_site]
+}

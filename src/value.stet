@@ -55,6 +55,21 @@ pub fn compare(comparison: Comparison, a: Value, b: Value) -> Condition? {
   none
 }
 
+pub fn among(value: Value, candidates: [Value]) -> Condition? {
+  constants =
+    candidates.filter_map(each => if each is :term(:literal(constant)) { constant } else { none })
+  if value is :term(term) and term is not :literal(_) and constants.size == candidates.size {
+    return if constants.is_empty() { :fixed(false) } else { :among(term, constants) }
+  }
+
+  var found: Condition = :fixed(false)
+  for candidate in candidates {
+    found = condition.either(found, try compare(:equal, value, candidate))
+  }
+
+  found
+}
+
 fn equal(a: Term, b: Term) -> Condition {
   if a is :literal(left) and b is :literal(right) { return :fixed(left == right) }
   if b is :literal(constant) { return :among(a, [constant]) }

@@ -130,6 +130,7 @@ fn Tracer.apply(
     (:equal, [a, b]) => compare(:equal, a, b).map(result => :truth(result))
     (:less, [a, b]) => compare(:less, a, b).map(result => :truth(result))
     (:greater, [a, b]) => compare(:less, b, a).map(result => :truth(result))
+    (:among, [a, ..]) => among(a, operands[1..]).map(result => :truth(result))
     (:is_set, [a]) => @is_set(source, a)
     (:size, [a]) => @size(source, a)
     (:characters, [a]) => measure(:characters, a)

@@ -5,7 +5,7 @@ type Locals = Map<Size, Value>
 
 // One way out of some statements. Of a list of them, the first whose condition holds is taken.
 data Exit { when: Condition, way: Way }
-type Way = finish(List<Value>)
+type Way = finish(List<Value>) | leave(Label, Locals)
 
 fn always_exits(exits: [Exit]) -> Bool { exits.last() is some(last) and last.when is :fixed(true) }
 
@@ -38,6 +38,10 @@ fn Tracer.run(edit self, statements: [Statement], edit locals: Locals) -> List<E
       :branch(source, guard, then, otherwise) => {
         exits.append(@branch(source, guard, then, otherwise, edit locals))
       }
+      :block(source, label, inside) => {
+        exits.append(@land(source, label, @run(inside, edit locals), edit locals).exits)
+      }
+      :leave(label) => exits.push(Exit { when: :fixed(true), way: :leave(label, copy locals) })
       :finish(results) => {
         exits.push(Exit { when: :fixed(true), way: :finish(@evaluate_all(results, locals)) })
       }
@@ -105,19 +109,19 @@ fn Tracer.branch(
   then_exits = @gathered(source, @run(then, edit then_locals))
   other_exits = @gathered(source, @run(otherwise, edit locals))
 
-  // A side that always exits goes first, so that the other needn't mention the guard.
+  // What follows an exit needn't say that it wasn't taken.
   if always_exits(then_exits) { return guarded(guard, then_exits) + other_exits }
   if always_exits(other_exits) {
     locals = then_locals
-    return guarded(opposite(guard), other_exits) + then_exits
+  } else {
+    @merge_locals(source, guard, then_locals, edit locals)
   }
 
-  @merge_locals(source, guard, then_locals, edit locals)
   guarded(guard, then_exits) + guarded(opposite(guard), other_exits)
 }
 
 fn guarded(guard: Condition, exits: [Exit]) -> List<Exit> {
-  exits.map(exit => Exit { ..exit, when: both(guard, exit.when) })
+  exits.map(exit => Exit { ..exit, when: both(guard.given(exit.when), exit.when) })
 }
 
 // A variable that only one side has is out of scope by now.
@@ -135,10 +139,46 @@ fn Tracer.merge_locals(
   }
 }
 
+// `when` is the condition for the jumps that landed, and `exits` are those that go further.
+data Landing { when: Condition, exits: List<Exit> }
+
+// Ends the jumps to a label. The locals become those of whichever way leads to it.
+fn Tracer.land(
+  edit self,
+  source: Snippet,
+  label: Label,
+  take exits: List<Exit>,
+  edit locals: Locals,
+) -> Landing {
+  var is_reached = not always_exits(exits)
+  for exit in reverse exits {
+    if exit.way is :leave(target, at_jump) and target == label {
+      if is_reached {
+        @merge_locals(source, exit.when, at_jump, edit locals)
+      } else {
+        locals = copy at_jump
+      }
+
+      is_reached = true
+    }
+  }
+
+  var landed: Condition = :fixed(false), further = List<Exit>()
+  for exit in take exits {
+    if exit.way is :leave(target, _) and target == label {
+      landed = either(landed, exit.when)
+    } else {
+      further.push(Exit { when: both(opposite(landed).given(exit.when), exit.when), way: exit.way })
+    }
+  }
+
+  Landing { when: landed, exits: further }
+}
+
 // Makes one exit of those that between them always return. Then the checks that follow only depend
 // on whether these were reached, and not on which was taken.
 fn Tracer.gathered(edit self, source: Snippet, take exits: List<Exit>) -> List<Exit> {
-  if not always_exits(exits) { return exits }
+  if not always_exits(exits) or exits.any(exit => exit.way is :leave(_, _)) { return exits }
   [Exit { when: :fixed(true), way: :finish(@results_of(source, exits)) }]
 }
 
@@ -147,7 +187,7 @@ fn Tracer.results_of(edit self, source: Snippet, take exits: List<Exit>) -> List
 
   var results = List<Value>()
   while exits.pop() is some(exit) {
-    :finish(values) = exit.way
+    :finish(values) = exit.way else panic("a jump lands inside its function")
     if exit.when is :fixed(true) {
       results = values
       continue
