@@ -235,7 +235,7 @@ func (t *translator) variableTarget(node ast.Node, v *types.Var) Target {
 	case !t.IsTracked(v):
 		return TargetMemory{t.read(node)}
 	}
-	return TargetVariable{Variable{ID: t.variableID(v)}}
+	return TargetVariable{Variable{ID: t.variableID(v), IsShared: t.IsShared(v)}}
 }
 
 func (t *translator) variableID(v *types.Var) Int {
@@ -473,6 +473,9 @@ func (t *translator) zero(node ast.Node, of types.Type) Expression {
 	case isBasic(of, types.IsInteger|types.IsFloat):
 		return ExpressionConstant{ConstantNumber{"0"}}
 	}
+	if _, isSlice := of.Underlying().(*types.Slice); isSlice {
+		return t.operation(node, OperatorList)
+	}
 	return t.read(node)
 }
 
@@ -484,6 +487,9 @@ func (t *translator) variable(node ast.Node, v *types.Var) Expression {
 		// This makes the error anew at each use, so that each is a rejection of its own.
 		made := t.expression(initial).(ExpressionOperation)
 		return t.operation(node, made.Operator, made.Operands...)
+	}
+	if literal, ok := t.FixedValue(v).(*ast.CompositeLit); ok && t.AreConstants(literal.Elts) && !t.IsShared(v) {
+		return t.converted(literal, v.Type())
 	}
 	return t.read(node)
 }
@@ -620,10 +626,30 @@ func (t *translator) literal(e *ast.CompositeLit) Expression {
 			members = append(members, pair.Key, pair.Value)
 		}
 	}
-	if isStruct {
+	var operands []Expression
+	switch of := t.TypeOf(e).Underlying().(type) {
+	case *types.Struct:
 		return t.operation(e, OperatorRecord, t.copies(members)...)
+	case *types.Slice:
+		if len(members) == len(e.Elts) { // No item names its position.
+			return t.list(e, members, of.Elem())
+		}
+	case *types.Map:
+		operands = append(operands, t.zero(e, of.Elem()))
+		for pair := range slices.Chunk(members, 2) {
+			operands = append(operands, t.converted(pair[0], of.Key()), t.converted(pair[len(pair)-1], of.Elem()))
+		}
+		return t.operation(e, OperatorLookup, operands...)
 	}
 	return t.keep(e, members...)
+}
+
+func (t *translator) list(node ast.Node, items []ast.Expr, of types.Type) Expression {
+	var operands []Expression
+	for _, item := range items {
+		operands = append(operands, t.converted(item, of))
+	}
+	return t.operation(node, OperatorList, operands...)
 }
 
 var standardOperators = map[string]Operator{
@@ -632,6 +658,7 @@ var standardOperators = map[string]Operator{
 	"strings.TrimSpace":      OperatorTrim,
 	"errors.New":             OperatorNewError,
 	"fmt.Sprintf":            OperatorFormat,
+	"slices.Contains":        OperatorContains,
 	"cap":                    OperatorRead,
 }
 
@@ -658,7 +685,7 @@ func (t *translator) call(e *ast.CallExpr) Expression {
 func (t *translator) helperCall(e *ast.CallExpr) Expression {
 	fn := t.Callee(e)
 	signature, _ := t.TypeOf(e.Fun).(*types.Signature) // This has any type arguments filled in.
-	if t.Decl(fn) == nil || signature == nil || signature.TypeParams().Len() > 0 || signature.Variadic() {
+	if t.Decl(fn) == nil || signature == nil || signature.TypeParams().Len() > 0 {
 		return t.unknownCall(e)
 	}
 	call := ExpressionCall{Source: t.snippet(e), Function: t.functionID(fn)}
@@ -669,11 +696,19 @@ func (t *translator) helperCall(e *ast.CallExpr) Expression {
 		}
 		call.Arguments = append(call.Arguments, t.receiver(selector))
 	}
-	if len(e.Args) != len(wanted) {
+	isPacked := signature.Variadic() && !e.Ellipsis.IsValid()
+	if isPacked {
+		wanted = wanted[:len(wanted)-1]
+	}
+	if len(e.Args) < len(wanted) {
 		return t.unknownCall(e)
 	}
-	for i, argument := range e.Args {
-		call.Arguments = append(call.Arguments, t.converted(argument, wanted[i]))
+	for i := range wanted {
+		call.Arguments = append(call.Arguments, t.converted(e.Args[i], wanted[i]))
+	}
+	if isPacked {
+		rest := signature.Params().At(len(wanted)).Type().(*types.Slice)
+		call.Arguments = append(call.Arguments, t.list(e, e.Args[len(wanted):], rest.Elem()))
 	}
 	return call
 }
@@ -752,6 +787,9 @@ func (t *translator) convertedAll(values []ast.Expr, wanted []types.Type) (first
 	}
 	value := ast.Unparen(values[0])
 	assign := StatementAssign{Source: t.snippet(value), Values: []Expression{t.expression(value)}}
+	if lookup, ok := value.(*ast.IndexExpr); ok {
+		assign.Values = append(assign.Values, t.apply(lookup, OperatorHasKey, lookup.X, lookup.Index))
+	}
 	for i := range wanted {
 		var of types.Type = types.Typ[types.Invalid]
 		if tuple, ok := t.TypeOf(value).(*types.Tuple); ok && i < tuple.Len() {

@@ -45,7 +45,8 @@ pub type Statement =
 
 pub type Label = Size
 
-pub data Variable { id: Size }
+// If it's shared, the items of a slice or a map in it might be overwritten.
+pub data Variable { id: Size, is_shared: Bool }
 
 // `memory` is anything but a tracked variable, such as a field.
 pub type Target = variable(Variable) | memory(Expression) | discard
@@ -86,7 +87,11 @@ pub type Operator =
   | size
   | characters
   | trim
+  | list    // its items
+  | lookup  // a map's zero value, and then each key and its value
+  | contains
   | index
+  | has_key
   | dereference
   | address
   | format         // a pattern and its arguments, which only matter to a message

@@ -2,7 +2,7 @@
 //
 // The answer has to be exact, and not only safe in one direction, since any condition may end up
 // negated. So whatever isn't understood becomes a new Unknown, which may turn out true or false.
-part tracer/expressions, tracer/statements
+part tracer/collections, tracer/expressions, tracer/statements
 
 import ./causes { Cause }
 import ./condition { Condition, Unknown, both, either, opposite }
@@ -10,7 +10,7 @@ import ./form { FieldPath, Term }
 import ./syntax {
   Expression, Form, FunctionId, Label, Operator, Program, Shape, Snippet, Statement, Target,
 }
-import ./value { Part, Value, among, compare, measure }
+import ./value { Lookup, Part, Value, among, compare, measure }
 import ./wording
 
 // Limits on what is followed, so that no source takes exponential time. What lies beyond them stays
@@ -113,7 +113,8 @@ fn Tracer.let_go(edit self, source: Snippet, value: Value) {
     :part(part) => if @change_to(part.path) is none {
       @changes.push(Change { path: part.path, source })
     }
-    :several(values) => for each in values { @let_go(source, each) }
+    :list(values) | :several(values) => for each in values { @let_go(source, each) }
+    :lookup(lookup) => for each in lookup.values { @let_go(source, each) }
     :unknown(_) | :truth(_) | :term(_) | :choice(_, _, _) | :error(_) | :wording(_) => {}
   }
 }
@@ -177,7 +178,7 @@ fn Tracer.bounded(edit self, source: Snippet, take value: Value) -> Value {
     }
     :error(all) => @bound_causes(source, reason, edit all)
     :wording(made) => if made.text.size > max_message_bytes { return @unknown(source) }
-    :unknown(_) | :term(_) | :part(_) | :several(_) => {}
+    :unknown(_) | :term(_) | :part(_) | :list(_) | :lookup(_) | :several(_) => {}
   }
 
   value

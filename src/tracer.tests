@@ -78,6 +78,8 @@ test "a field that may have been changed gives no rule" {
     `var g *Form; if db.Is() { g = f }; g.Site = "default"`,
     `g := f; g, g.Site = nil, "default"`,
     `go db.Fill(f)`,
+    `db.Fill(db.Set{f: true})`,
+    `for _, f.Site = range db.Sites() {}`,
   )
 
   expect checks(change + needs_site) == ["server"]
@@ -331,4 +333,59 @@ test "a case that returns its helper's answer keeps the case as its condition" {
 test "a check that only runs if there's no error yet doesn't depend on the earlier ones" {
   body = `var err error = db.Check(); if err == nil { err = required("site", f.Site) }; return err`
   expect checks(body, required) == ["server", has_site]
+}
+
+const kinds = "[in,[text,Kind],[roof,wall]]"
+
+test "choices come from constant slices and maps" {
+  tables = `
+    var list = []string{"roof", "wall"}
+    var set = map[string]struct{}{"roof": {}, "wall": {}}
+    var flags = map[string]bool{"roof": true, "floor": false, "wall": true}
+    func oneOf(text string, choices ...string) bool { return slices.Contains(choices, text) }
+    `
+
+  guard = each(
+    `!slices.Contains(list, f.Kind)`,
+    `local := []string{"roof", "wall"}; !slices.Contains(local, f.Kind)`,
+    `_, ok := set[f.Kind]; !ok`,
+    `!flags[f.Kind]`,
+    `!oneOf(f.Kind, "roof", "wall")`,
+    `!oneOf(f.Kind, list...)`,
+  )
+
+  expect checks("if {guard} \{ return bad }", tables) == [kinds]
+}
+
+test "a limit comes from a constant map" {
+  expect checks(`if f.Score > most[f.Kind] { return bad }`, `var most = map[string]int{"roof": 5}`)
+    == [
+      "[and,[or,[!=,[text,Kind],roof],[<=,[number,Score],5]],[or,[=,[text,Kind],roof],[<=,[number,Score],0]]]",
+    ]
+}
+
+test "a slice or a map that anything might change isn't trusted" {
+  change = each(
+    `list[0] = "floor"`,
+    `list = append(list, "floor")`,
+    `db.Load(list)`,
+    `db.Load(&list)`,
+    `db.Load(&list[0])`,
+    `db.Load(list[1:])`,
+    `other := list; other[0] = "floor"`,
+    `same(list)[0] = "floor"`,
+    `copy(list, db.Kinds())`,
+    `for _, list[0] = range db.Kinds() {}`,
+  )
+
+  helpers = `var list = []string{"roof"}; func same(l []string) []string { return l }`
+  guard = `if !slices.Contains(list, f.Kind) { return bad }`
+  expect checks(guard, "{helpers}; func init() \{ {change} }") == ["server"]
+  expect checks(`list := []string{"roof"}; ` + "{change}; {guard}", helpers) == ["server"]
+}
+
+test "a package's setting isn't trusted, nor its exported list if others might change it" {
+  expect checks(`if f.Score > most { return bad }`, `var most = 5`) == ["server"]
+  expect checks(`if !slices.Contains(Kinds, f.Kind) { return bad }`, `var Kinds = []string{"roof"}`)
+    == ["server"]
 }

@@ -17,7 +17,12 @@ pub type Value =
   | part(Part)
   | error(List<Cause>)
   | wording(Wording)
+  | list(List<Value>)  // a slice whose items are all known, and hold no slices or maps
+  | lookup(Lookup)
   | several(List<Value>)  // a call's results
+
+// A map with constant keys.
+pub data Lookup { keys: List<Value>, values: List<Value>, zero: Value }
 
 // A value that's only known well enough for a message. Any `slot` in the text stands for the
 // message of each error that's inside.

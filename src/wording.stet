@@ -7,6 +7,9 @@ fn wording_of(value: Value) -> Wording {
     :term(:literal(:text(text) | :number(text))) => Wording { text }
     :wording(wording) => wording
     :error(causes) if not causes.is_empty() => Wording { text: slot, inside: causes }
+    :list(items) if items.all(item => item is :term(:literal(_))) => {
+      Wording { text: items.map(item => wording_of(item).text).join(", ") }
+    }
     else => Wording { text: "…" }
   }
 }

@@ -28,6 +28,7 @@ type Source struct {
 	packages map[string]*types.Package // by folder, and nil while one is being checked
 	outside  map[string]*types.Package // by import path
 	errors   []types.Error
+	skipped  []*ast.Ident // the names that go/types did not look up
 	parents  map[ast.Node]ast.Node
 	funcs    map[*types.Func]*ast.FuncDecl
 	initial  map[*types.Var]ast.Expr
@@ -57,6 +58,7 @@ func Load(contents map[string][]byte, tags []string) (*Source, error) {
 		s.check(folder)
 	}
 	s.index()
+	s.resolveSkipped()
 	s.surveyVariables()
 	return s, nil
 }

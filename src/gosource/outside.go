@@ -6,6 +6,7 @@ import (
 	"go/types"
 	"path"
 	"regexp"
+	"slices"
 	"strings"
 )
 
@@ -48,6 +49,31 @@ func (s *Source) outsidePackage(importPath string) *types.Package {
 		s.outside[importPath] = pkg
 	}
 	return s.outside[importPath]
+}
+
+// resolveSkipped looks up the names that go/types passed over because something beside them had no
+// type, so that no use of a variable is missed. A function with such a name counts as having a type
+// error, unless it's a key in a literal, which is usually just a field of an outside struct.
+func (s *Source) resolveSkipped() {
+	for node, parent := range s.parents {
+		name, ok := node.(*ast.Ident)
+		if _, isDefinition := s.Defs[name]; !ok || isDefinition || s.Uses[name] != nil || name.Name == "_" {
+			continue
+		}
+		if selector, ok := parent.(*ast.SelectorExpr); ok && selector.Sel == name {
+			continue
+		}
+		if pair, ok := parent.(*ast.KeyValueExpr); !ok || pair.Key != name {
+			s.skipped = append(s.skipped, name)
+		}
+		pkg := s.packages[path.Dir(s.Position(name.Pos()).Filename)]
+		if scope := pkg.Scope().Innermost(name.Pos()); scope != nil {
+			if _, object := scope.LookupParent(name.Name, name.Pos()); object != nil {
+				s.Uses[name] = object
+			}
+		}
+	}
+	slices.SortFunc(s.skipped, func(a, b *ast.Ident) int { return int(a.Pos() - b.Pos()) })
 }
 
 // Named returns the object that a name, a package's member or a method stands for, or nil.

@@ -13,7 +13,8 @@ type usage struct {
 	uses      map[*types.Var][]*ast.Ident
 	assigned  map[*types.Var]bool // after its declaration
 	addressed map[*types.Var]bool
-	written   map[ast.Expr]bool // assigned or addressed, as a whole or in part
+	written   map[ast.Expr]bool   // assigned or addressed, as a whole or in part
+	shared    map[*types.Var]bool // the answers of IsShared so far
 	// Members of outside packages, which may be another module's names for variables in the source.
 	unresolved map[string]bool
 }
@@ -25,6 +26,7 @@ func (s *Source) surveyVariables() {
 		assigned:   map[*types.Var]bool{},
 		addressed:  map[*types.Var]bool{},
 		written:    map[ast.Expr]bool{},
+		shared:     map[*types.Var]bool{},
 		unresolved: map[string]bool{},
 	}
 	for node := range s.parents {
@@ -229,6 +231,11 @@ func (s *Source) TypeError(decl *ast.FuncDecl) string {
 	for _, err := range s.errors {
 		if decl.Pos() <= err.Pos && err.Pos < decl.End() && !err.Soft && !members[err.Pos] {
 			return err.Msg
+		}
+	}
+	for _, name := range s.skipped {
+		if decl.Pos() <= name.Pos() && name.Pos() < decl.End() {
+			return "couldn't check the use of " + name.Name
 		}
 	}
 	return ""

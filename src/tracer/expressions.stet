@@ -135,6 +135,10 @@ fn Tracer.apply(
     (:size, [a]) => @size(source, a)
     (:characters, [a]) => measure(:characters, a)
     (:trim, [a]) => measure(:trimmed, a)
+    (:list, _) => @list(source, operands)
+    (:lookup, [zero, ..]) => @lookup(source, zero, operands[1..])
+    (:contains, [:list(items), a]) => among(a, items).map(result => :truth(result))
+    (:has_key, [:lookup(map), key]) => among(key, map.keys).map(result => :truth(result))
     (:index, [base, key]) => @index(source, base, key)
     (:dereference, [:part(part)]) => pointee(part)
     (:format, [pattern, ..]) => :wording(wording.formatted(pattern, operands[1..]))
@@ -166,21 +170,13 @@ fn Tracer.is_set(edit self, source: Snippet, value: Value) -> Value? {
 fn Tracer.size(edit self, source: Snippet, value: Value) -> Value? {
   match value {
     :part(part) if part.shape is :list(_) => @if_readable(source, part, :term(:count(part.path)))
+    :list(items) => :term(:literal(:number("{items.size}")))
     else => measure(:bytes, value)
   }
 }
 
 fn Tracer.if_readable(edit self, source: Snippet, part: Part, take value: Value) -> Value {
   if @obstacle(source, part) is some(reason) { @unknown_because(source, reason) } else { value }
-}
-
-fn Tracer.index(edit self, source: Snippet, base: Value, key: Value) -> Value? {
-  if base is :part(list) and list.shape is :list(shape) {
-    return :part(Part { path: "{list.path}[]", shape, is_readable: false })
-  }
-
-  @let_go(source, key)  // A map keeps a key that's assigned to.
-  none
 }
 
 fn new_error(source: Snippet, made_from: Value) -> Value {

@@ -86,6 +86,9 @@ fn Tracer.store(
   edit locals: Locals,
 ) {
   match target {
+    :variable(variable) if variable.is_shared => {
+      locals[variable.id] = @bounded(source, @without_items(source, value))
+    }
     :variable(variable) => locals[variable.id] = @bounded(source, value)
     :memory(_) => @let_go(source, value)
     :discard => {}

@@ -1,0 +1,76 @@
+package gosource
+
+import (
+	"go/ast"
+	"go/token"
+	"go/types"
+	"slices"
+)
+
+// IsShared reports whether the elements of a variable's slice or map might be overwritten, through
+// it or through a copy of it. Any use that isn't known to be harmless counts.
+func (s *Source) IsShared(v *types.Var) bool {
+	isShared, isKnown := s.shared[v]
+	if !isKnown {
+		s.shared[v] = true // for a function that passes it to itself
+		isShared = slices.ContainsFunc(s.uses[v], func(name *ast.Ident) bool { return !s.isHarmless(v, name) })
+		s.shared[v] = isShared
+	}
+	return isShared
+}
+
+func (s *Source) isHarmless(v *types.Var, use ast.Expr) bool {
+	switch around := s.parents[use].(type) {
+	case *ast.ParenExpr:
+		return s.isHarmless(v, around)
+	case *ast.SelectorExpr:
+		if around.Sel == use {
+			return s.isHarmless(v, around)
+		}
+		method, _ := s.Uses[around.Sel].(*types.Func)
+		return method != nil && s.funcs[method.Origin()] != nil && !hasPointerReceiver(method) &&
+			!s.IsShared(method.Origin().Signature().Recv())
+	case *ast.IndexExpr:
+		return around.X == use && !s.written[around]
+	case *ast.RangeStmt:
+		return around.X == use
+	case *ast.BinaryExpr:
+		return true
+	case *ast.AssignStmt:
+		return around.Tok == token.ASSIGN && slices.Contains(around.Lhs, use)
+	case *ast.ReturnStmt:
+		// Only a function's own variable is gone by the time that the caller could change it.
+		_, isParameter := s.parents[s.declared[v]].(*ast.Field)
+		return !isParameter && s.functionAround(around) == s.functionAround(s.declared[v])
+	case *ast.CallExpr:
+		return s.onlyReads(around, slices.Index(around.Args, use), v)
+	}
+	return false
+}
+
+// onlyReads reports whether a call leaves the elements of one argument, the variable v, alone.
+func (s *Source) onlyReads(call *ast.CallExpr, position int, v *types.Var) bool {
+	isSpread := call.Ellipsis.IsValid() && position == len(call.Args)-1
+	switch s.Standard(call) {
+	case "len", "cap", "slices.Contains", "strings.Join", "fmt.Sprintf", "fmt.Errorf":
+		return true
+	case "errors.Join":
+		return isSpread
+	case "append":
+		assign, ok := s.parents[call].(*ast.AssignStmt)
+		return isSpread || position == 0 && ok && len(assign.Lhs) == 1 && s.Variable(assign.Lhs[0]) == v
+	}
+	fn := s.Callee(call)
+	if s.funcs[fn] == nil || position < 0 {
+		return false
+	}
+	if selector, ok := ast.Unparen(call.Fun).(*ast.SelectorExpr); ok && s.Selections[selector] != nil &&
+		s.Selections[selector].Kind() != types.MethodVal {
+		return false
+	}
+	parameters := fn.Signature().Params()
+	if fn.Signature().Variadic() && position >= parameters.Len()-1 && !isSpread || position >= parameters.Len() {
+		return false
+	}
+	return !s.IsShared(parameters.At(position))
+}
