@@ -165,12 +165,14 @@ func (t *translator) statement(statement ast.Stmt) []Statement {
 		return t.finish(s)
 	case *ast.LabeledStmt:
 		return t.breakable(s.Stmt, s.Label.Name)
-	case *ast.SwitchStmt, *ast.TypeSwitchStmt, *ast.SelectStmt:
+	case *ast.SwitchStmt, *ast.TypeSwitchStmt, *ast.SelectStmt, *ast.RangeStmt, *ast.ForStmt:
 		return t.breakable(s, "")
 	case *ast.BranchStmt:
 		for _, to := range slices.Backward(t.jumps) {
-			if s.Tok == token.BREAK && (s.Label == nil || s.Label.Name == to.name) {
+			if isMeant := s.Label == nil || s.Label.Name == to.name; isMeant && s.Tok == token.BREAK {
 				return []Statement{StatementLeave{to.end}}
+			} else if isMeant && s.Tok == token.CONTINUE && to.isLoop {
+				return []Statement{StatementLeave{to.next}}
 			}
 		}
 	case *ast.DeferStmt:
@@ -271,21 +273,30 @@ func typesOf(tuple *types.Tuple) (all []types.Type) {
 	return all
 }
 
-// ---- Switches
+// ---- Switches and loops
 
-// A jump has the label of a statement that break can leave.
+// A jump has the label of a statement that break can leave, and of a loop's body for continue.
 type jump struct {
-	name string
-	end  Int
+	name      string
+	end, next Int
+	isLoop    bool
 }
 
 func (t *translator) breakable(statement ast.Stmt, name string) []Statement {
-	to := jump{name: name, end: t.temporary()}
+	to := jump{name: name, end: t.temporary(), next: t.temporary()}
+	switch statement.(type) {
+	case *ast.RangeStmt, *ast.ForStmt:
+		to.isLoop = true
+	}
 	t.jumps = append(t.jumps, to)
 	defer func() { t.jumps = t.jumps[:len(t.jumps)-1] }()
 
 	var inside []Statement
 	switch s := statement.(type) {
+	case *ast.RangeStmt:
+		return t.rangeLoop(s, to)
+	case *ast.ForStmt:
+		return t.forLoop(s, to)
 	case *ast.SwitchStmt:
 		inside = t.valueSwitch(s)
 	case *ast.TypeSwitchStmt:
@@ -347,6 +358,44 @@ func (t *translator) selection(s *ast.SelectStmt) (first []Statement) {
 		chain = []Statement{StatementBranch{t.snippet(clause), t.read(clause), t.statements(clause.Body...), chain}}
 	}
 	return append(first, chain...)
+}
+
+func (t *translator) loop(s ast.Stmt, body *ast.BlockStmt, to jump, subject Expression) Loop {
+	source := t.snippet(s)
+	source.Code = t.CodeBetween(s.Pos(), body.Pos())
+	return Loop{
+		Source: source, Label: to.end, Subject: subject, Position: TargetDiscard{}, Item: TargetDiscard{},
+		Body: []Statement{StatementBlock{source, to.next, t.statement(body)}},
+	}
+}
+
+func (t *translator) rangeLoop(s *ast.RangeStmt, to jump) []Statement {
+	loop := t.loop(s, s.Body, to, t.expression(s.X))
+	if s.Tok == token.ASSIGN {
+		t.giveUp(s) // Such a loop can assign to anything, with conversions.
+	}
+	if s.Key != nil {
+		loop.Position = t.target(s.Key)
+	}
+	if s.Value != nil {
+		loop.Item = t.target(s.Value)
+	}
+	return []Statement{StatementRepeat{loop}}
+}
+
+func (t *translator) forLoop(s *ast.ForStmt, to jump) []Statement {
+	if counter, list := t.CountsThrough(s); list != nil {
+		loop := t.loop(s, s.Body, to, t.expression(list))
+		loop.Position = t.target(counter)
+		return []Statement{StatementRepeat{loop}}
+	}
+	loop := t.loop(s, s.Body, to, t.read(s))
+	loop.Body = append(loop.Body, t.statement(s.Post)...)
+	if s.Cond != nil {
+		stop := StatementBranch{t.snippet(s.Cond), t.expression(s.Cond), nil, []Statement{StatementLeave{to.end}}}
+		loop.Body = append([]Statement{stop}, loop.Body...)
+	}
+	return append(t.statement(s.Init), StatementRepeat{loop})
 }
 
 // ---- Expressions

@@ -42,8 +42,19 @@ pub type Statement =
   | finish(results: List<Expression>)
   | block(source: Snippet, label: Label, statements: List<Statement>)
   | leave(Label)  // goes on after the block that has this label
+  | repeat(Loop)
 
 pub type Label = Size
+
+// A range over the subject. Any other loop is a range over an unknown value, with a break in it.
+pub data Loop {
+  source: Snippet,
+  label: Label,  // a break leaves this
+  subject: Expression,
+  position: Target,
+  item: Target,
+  body: List<Statement>,
+}
 
 // If it's shared, the items of a slice or a map in it might be overwritten.
 pub data Variable { id: Size, is_shared: Bool }

@@ -2,20 +2,20 @@
 //
 // The answer has to be exact, and not only safe in one direction, since any condition may end up
 // negated. So whatever isn't understood becomes a new Unknown, which may turn out true or false.
-part tracer/collections, tracer/expressions, tracer/statements
+part tracer/collections, tracer/expressions, tracer/loops, tracer/statements
 
 import ./causes { Cause }
 import ./condition { Condition, Unknown, both, either, opposite }
 import ./form { FieldPath, Term }
 import ./syntax {
-  Expression, Form, FunctionId, Label, Operator, Program, Shape, Snippet, Statement, Target,
+  Expression, Form, FunctionId, Label, Loop, Operator, Program, Shape, Snippet, Statement, Target,
 }
 import ./value { Lookup, Part, Value, among, compare, measure }
 import ./wording
 
 // Limits on what is followed, so that no source takes exponential time. What lies beyond them stays
 // on the server.
-const max_steps = 100_000  // calls, for each validator
+const max_steps = 100_000  // calls and passes of loops, for each validator
 const max_choices = 100
 const max_condition_size = 2_000
 const max_causes = 10_000
@@ -30,6 +30,8 @@ type Tracer {
   // This only grows, whichever branch is taken, since unknown code may keep a pointer for later.
   changes: List<Change> = [],
   running: List<FunctionId>,
+  // For each loop that is running, the list in the form that it goes over.
+  open_lists: List<FieldPath?> = [],
   steps: Int = 0,
 }
 
@@ -115,7 +117,13 @@ fn Tracer.let_go(edit self, source: Snippet, value: Value) {
     }
     :list(values) | :several(values) => for each in values { @let_go(source, each) }
     :lookup(lookup) => for each in lookup.values { @let_go(source, each) }
-    :unknown(_) | :truth(_) | :term(_) | :choice(_, _, _) | :error(_) | :wording(_) => {}
+    :unknown(_)
+      | :truth(_)
+      | :term(_)
+      | :choice(_, _, _)
+      | :position(_)
+      | :error(_)
+      | :wording(_) => {}
   }
 }
 
@@ -178,7 +186,7 @@ fn Tracer.bounded(edit self, source: Snippet, take value: Value) -> Value {
     }
     :error(all) => @bound_causes(source, reason, edit all)
     :wording(made) => if made.text.size > max_message_bytes { return @unknown(source) }
-    :unknown(_) | :term(_) | :part(_) | :list(_) | :lookup(_) | :several(_) => {}
+    :unknown(_) | :term(_) | :part(_) | :position(_) | :list(_) | :lookup(_) | :several(_) => {}
   }
 
   value

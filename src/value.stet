@@ -15,6 +15,7 @@ pub type Value =
   | term(Term)
   | choice(Condition, then: Value, otherwise: Value)  // between terms
   | part(Part)
+  | position(FieldPath)  // that of the current item in one of the form's lists
   | error(List<Cause>)
   | wording(Wording)
   | list(List<Value>)  // a slice whose items are all known, and hold no slices or maps

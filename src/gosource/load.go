@@ -179,9 +179,11 @@ func (s *Source) Decl(fn *types.Func) *ast.FuncDecl { return s.funcs[fn] }
 func (s *Source) Position(pos token.Pos) token.Position { return s.Fset.PositionFor(pos, false) }
 
 // Code returns the start of a node's text, on one line.
-func (s *Source) Code(node ast.Node) string {
+func (s *Source) Code(node ast.Node) string { return s.CodeBetween(node.Pos(), node.End()) }
+
+func (s *Source) CodeBetween(from, to token.Pos) string {
 	const shownBytes = 100
-	start, end := s.Position(node.Pos()), s.Position(node.End())
+	start, end := s.Position(from), s.Position(to)
 	text := string(s.contents[start.Filename][start.Offset:min(end.Offset, start.Offset+shownBytes)])
 	text = strings.Join(strings.Fields(strings.ToValidUTF8(text, "")), " ")
 	if end.Offset > start.Offset+shownBytes {

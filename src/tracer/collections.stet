@@ -27,7 +27,8 @@ fn Tracer.lookup(edit self, source: Snippet, zero: Value, pairs: [Value]) -> Val
 fn Tracer.index(edit self, source: Snippet, base: Value, key: Value) -> Value? {
   @let_go(source, key)  // A map keeps a key that's assigned to.
   if base is :part(list) and list.shape is :list(shape) {
-    return :part(Part { path: "{list.path}[]", shape, is_readable: false })
+    is_readable = list.is_readable and key == :position(list.path)
+    return :part(Part { path: "{list.path}[]", shape, is_readable })
   }
 
   if base is :list(items) and key is :term(:literal(:number(digits))) {

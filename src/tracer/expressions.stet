@@ -2,8 +2,11 @@ part of tracer
 
 fn Tracer.evaluate(edit self, expression: Expression, locals: Locals) -> Value {
   value = @locate(expression, locals)
+  if source_of(expression) is some(source) { @loaded(source, value) } else { value }
+}
+
+fn Tracer.loaded(edit self, source: Snippet, take value: Value) -> Value {
   :part(part) = value else return value
-  source = source_of(expression) else return value
   loaded: Value = match part.shape {
     :text => :term(:text(part.path))
     :number => :term(:number(part.path))

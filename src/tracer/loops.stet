@@ -1,0 +1,236 @@
+part of tracer
+
+// One pass through a loop's body, which stands for any of them.
+data Pass {
+  source: Snippet,
+  // The list in the form that the loop goes over, or else why that isn't known.
+  over: Over,
+  // The variables that the loop assigns start as unknowns, since an earlier pass may have set them.
+  at_start: Locals,
+  at_end: Locals,
+  breaks_when: Condition,
+  exits: List<Exit>,
+}
+
+type Over = list(FieldPath) | unknown(reason: Text)
+
+fn Tracer.repeat(edit self, repeat: Loop, edit locals: Locals) -> List<Exit> {
+  subject = @evaluate(repeat.subject, locals)
+  if subject is :list(items) and @steps + items.size <= max_steps {
+    return @unroll(repeat, items, edit locals)
+  }
+
+  var carried = List<Size>()
+  collect_assigned([repeat.position, repeat.item], repeat.body, edit carried)
+  carried.retain(id => locals.has(id))
+  for id in carried { @let_go(repeat.source, locals[id]) }
+
+  // A change late in one pass comes before what's read early in the next.
+  loop {
+    changes_before = @changes.size
+    pass = @pass(repeat, subject, carried, locals)
+    if @changes.size == changes_before { return @sum_up(pass, carried, edit locals) }
+  }
+}
+
+fn Tracer.unroll(edit self, repeat: Loop, items: [Value], edit locals: Locals) -> List<Exit> {
+  @steps += items.size
+  var exits = List<Exit>()
+  for position, item in items {
+    @store(repeat.source, repeat.position, :term(:literal(:number("{position}"))), edit locals)
+    @store(repeat.source, repeat.item, item, edit locals)
+    exits.append(@run(repeat.body, edit locals))
+    if always_exits(exits) { break }
+  }
+
+  @land(repeat.source, repeat.label, exits, edit locals).exits
+}
+
+fn collect_assigned(targets: [Target], statements: [Statement], edit ids: List<Size>) {
+  for target in targets {
+    if target is :variable(variable) { ids.push_unique(variable.id) }
+  }
+
+  for statement in statements {
+    match statement {
+      :assign(_, assigned, _) => collect_assigned(assigned, [], edit ids)
+      :branch(_, _, then, otherwise) => {
+        collect_assigned([], then, edit ids)
+        collect_assigned([], otherwise, edit ids)
+      }
+      :block(_, _, inside) => collect_assigned([], inside, edit ids)
+      :repeat(inner) => collect_assigned([inner.position, inner.item], inner.body, edit ids)
+      :finish(_) | :leave(_) => {}
+    }
+  }
+}
+
+fn Tracer.pass(edit self, repeat: Loop, subject: Value, carried: [Size], before: Locals) -> Pass {
+  source = repeat.source
+  var at_start = copy before
+  for id in carried { at_start[id] = @placeholder(source, before[id]) }
+
+  over = @over(source, subject)
+  position: Value = match over {
+    :list(path) => :position(path)
+    :unknown(reason) => @unknown_because(source, reason)
+  }
+
+  var locals = copy at_start
+  item = @index(source, subject, position) else @unknown(source, [position])
+  @store(source, repeat.item, @loaded(source, item), edit locals)
+  @store(source, repeat.position, position, edit locals)
+
+  @open_lists.push(if over is :list(path) { path } else { none })
+  landing = @land(source, repeat.label, @run(repeat.body, edit locals), edit locals)
+  _ = @open_lists.pop()
+
+  for id in carried {
+    @let_go(source, locals[id])
+    for exit in landing.exits {
+      if exit.way is :leave(_, at_jump) { @let_go(source, at_jump[id]) }
+    }
+  }
+
+  Pass { source, over, at_start, at_end: locals, breaks_when: landing.when, exits: landing.exits }
+}
+
+fn Tracer.over(self, source: Snippet, subject: Value) -> Over {
+  if subject is :part(part) and part.shape is :list(_) {
+    if @obstacle(source, part) is some(reason) { return :unknown(reason) }
+
+    // A path can only name one current item of each list.
+    if not @open_lists.has(part.path) { return :list(part.path) }
+  }
+
+  :unknown(reason_for(source, [subject]))
+}
+
+fn Tracer.placeholder(edit self, source: Snippet, before: Value) -> Value {
+  earlier = @earlier_passes(source)
+  match before {
+    :truth(_) => :truth(:unknown(earlier))
+    :error(_) => :error([cause_at(source, :unknown(earlier))])
+    else => :unknown(earlier)
+  }
+}
+
+fn Tracer.earlier_passes(edit self, source: Snippet) -> Frozen<Unknown> {
+  @new_unknown(source, "it depends on earlier passes of {quoted(source)}")
+}
+
+// Whether the condition holds in any pass. If the loop may stop before it reaches that pass, and
+// that matters, this is unknown.
+fn Tracer.in_any_pass(
+  edit self,
+  pass: Pass,
+  is_always_reached: Bool,
+  test: Condition,
+) -> Condition {
+  if test is :fixed(false) { return test }
+  match pass.over {
+    :list(path) if is_always_reached => condition.any_item(path, test)
+    :list(_) => :unknown(@earlier_passes(pass.source))
+    :unknown(reason) => :unknown(@new_unknown(pass.source, reason))
+  }
+}
+
+fn Tracer.causes_in_any_pass(
+  edit self,
+  pass: Pass,
+  is_always_reached: Bool,
+  found: [Cause],
+) -> List<Cause> {
+  found.map(cause => Cause { ..cause, when: @in_any_pass(pass, is_always_reached, cause.when) })
+}
+
+// Works out from one pass what the whole loop does.
+fn Tracer.sum_up(edit self, pass: Pass, carried: [Size], edit locals: Locals) -> List<Exit> {
+  var exits = List<Exit>()
+  for exit in pass.exits {
+    :leave(label, _) = exit.way else continue
+    var at_jump = copy locals
+    for id in carried { at_jump[id] = :unknown(@earlier_passes(pass.source)) }
+    exits.push(Exit { when: @in_any_pass(pass, false, exit.when), way: :leave(label, at_jump) })
+  }
+
+  is_always_reached = exits.is_empty() and pass.breaks_when is :fixed(false)
+  if @return_from(pass, is_always_reached) is some(exit) { exits.push(exit) }
+
+  for id in carried {
+    after = @after_loop(pass, locals[id], pass.at_start[id], pass.at_end[id])
+    locals[id] = after else :unknown(@earlier_passes(pass.source))
+  }
+
+  exits
+}
+
+// Makes one exit of a loop's returns. Only the first that's met is taken, so its results are only
+// known if it doesn't matter which that is.
+fn Tracer.return_from(edit self, pass: Pass, is_always_reached: Bool) -> Exit? {
+  var returns = List<(Condition, List<Value>)>()
+  for exit in pass.exits {
+    if exit.way is :finish(values) { returns.push((exit.when, values)) }
+  }
+
+  first = (try returns.first()).1
+  var in_pass: Condition = :fixed(false), found = List<Cause>(), always_rejects = true
+  for (when, values) in returns {
+    in_pass = either(in_pass, when)
+    for value in values { @let_go(pass.source, value) }
+    if values.last() is some(:error(errors)) {
+      found.append(causes.only_if(when, copy errors))
+      always_rejects = always_rejects and when.implies(causes.any_of(errors))
+    } else {
+      always_rejects = false
+    }
+  }
+
+  var results = List<Value>()
+  for at, value in first {
+    is_same =
+      returns.all(each => each.1[at] == value) and value is :truth(:fixed(_)) | :term(:literal(_))
+    results.push(if is_same { value } else { :unknown(@earlier_passes(pass.source)) })
+  }
+
+  if returns.all(each => each.1.last() is some(:error(_))) {
+    errors = @causes_in_any_pass(pass, is_always_reached and always_rejects, found)
+    results[results.size - 1] = :error(copy errors)
+    if always_rejects {
+      return Exit { when: causes.any_of(errors), way: :finish(results) }
+    }
+  }
+
+  Exit { when: @in_any_pass(pass, is_always_reached, in_pass), way: :finish(results) }
+}
+
+// A variable is known after a loop if a pass can only switch it one way, or only add errors to it.
+// A break then doesn't matter, so long as it only comes once that has happened.
+fn Tracer.after_loop(edit self, pass: Pass, before: Value, start: Value, end: Value) -> Value? {
+  match (before, start, end) {
+    (:truth(was), :truth(earlier), :truth(now)) => {
+      (if_set, if_clear) = (now.given(earlier), now.given(opposite(earlier)))
+      if if_set is :fixed(true) {
+        return :truth(either(was, @in_any_pass(pass, pass.breaks_when.implies(if_clear), if_clear)))
+      }
+
+      if if_clear is not :fixed(false) { return none }
+      clears = opposite(if_set)
+      :truth(both(was, opposite(@in_any_pass(pass, pass.breaks_when.implies(clears), clears))))
+    }
+    (:error(was), :error([earlier]), :error(now)) => :error(try @collected(pass, was, earlier, now))
+    else => none
+  }
+}
+
+fn Tracer.collected(
+  edit self,
+  pass: Pass,
+  was: [Cause],
+  earlier: Cause,
+  now: [Cause],
+) -> List<Cause>? {
+  added = now.filter(cause => cause.when != earlier.when)
+  if added.size == now.size { return none }
+  was + @causes_in_any_pass(pass, pass.breaks_when.implies(causes.any_of(added)), added)
+}
