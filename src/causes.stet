@@ -90,7 +90,11 @@ pub fn raise(place: Place, message: Str, take inside: List<Cause>) -> List<Cause
   claim every world: World { rejects(result, world) }
 
   own = Cause { trail: [place], message, when: opposite(any_of(inside)) }
-  handed_on(place, inside) + [own]
+  if own.when is :fixed(false) {
+    handed_on(place, inside)
+  } else {
+    handed_on(place, inside) + [own]
+  }
 }
 
 pub fn handed_on(place: Place, take causes: List<Cause>) -> List<Cause> {

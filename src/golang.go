@@ -696,7 +696,7 @@ func (t *translator) literal(e *ast.CompositeLit) Expression {
 func (t *translator) list(node ast.Node, items []ast.Expr, of types.Type) Expression {
 	var operands []Expression
 	for _, item := range items {
-		operands = append(operands, t.converted(item, of))
+		operands = append(operands, t.handedOn(item, t.converted(item, of), of))
 	}
 	return t.operation(node, OperatorList, operands...)
 }
@@ -724,8 +724,17 @@ func (t *translator) call(e *ast.CallExpr) Expression {
 	if operator, ok := standardOperators[name]; ok {
 		return t.apply(e, operator, e.Args...)
 	}
-	if name == "fmt.Errorf" {
+	switch name {
+	case "fmt.Errorf":
 		return t.operation(e, OperatorNewError, t.apply(e, OperatorFormat, e.Args...))
+	case "strings.Join":
+		return t.operation(e, OperatorFormat, append([]Expression{ExpressionConstant{ConstantText{"%s"}}}, t.copies(e.Args)...)...)
+	case "errors.Join":
+		return t.operation(e, OperatorJoinErrors, t.rest(e, 0, types.Universe.Lookup("error").Type()))
+	case "append":
+		if slice, ok := t.TypeOf(e.Args[0]).Underlying().(*types.Slice); ok {
+			return t.operation(e, OperatorAppend, t.expression(e.Args[0]), t.rest(e, 1, slice.Elem()))
+		}
 	}
 	return t.handedOn(e, t.helperCall(e), t.TypeOf(e))
 }
@@ -745,8 +754,7 @@ func (t *translator) helperCall(e *ast.CallExpr) Expression {
 		}
 		call.Arguments = append(call.Arguments, t.receiver(selector))
 	}
-	isPacked := signature.Variadic() && !e.Ellipsis.IsValid()
-	if isPacked {
+	if signature.Variadic() {
 		wanted = wanted[:len(wanted)-1]
 	}
 	if len(e.Args) < len(wanted) {
@@ -755,11 +763,19 @@ func (t *translator) helperCall(e *ast.CallExpr) Expression {
 	for i := range wanted {
 		call.Arguments = append(call.Arguments, t.converted(e.Args[i], wanted[i]))
 	}
-	if isPacked {
-		rest := signature.Params().At(len(wanted)).Type().(*types.Slice)
-		call.Arguments = append(call.Arguments, t.list(e, e.Args[len(wanted):], rest.Elem()))
+	if signature.Variadic() {
+		last := signature.Params().At(len(wanted)).Type().(*types.Slice)
+		call.Arguments = append(call.Arguments, t.rest(e, len(wanted), last.Elem()))
 	}
 	return call
+}
+
+// rest translates the variadic arguments of a call, which start at a position, as one slice.
+func (t *translator) rest(e *ast.CallExpr, position int, of types.Type) Expression {
+	if e.Ellipsis.IsValid() {
+		return t.expression(e.Args[len(e.Args)-1])
+	}
+	return t.list(e, e.Args[position:], of)
 }
 
 // handedOn puts a place on the trail of a value, if it's an error.

@@ -103,6 +103,8 @@ pub type Operator =
   | contains
   | index
   | has_key
+  | append       // a slice, and a slice of what to add to it
+  | join_errors  // a slice of errors
   | dereference
   | address
   | format         // a pattern and its arguments, which only matter to a message

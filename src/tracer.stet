@@ -2,7 +2,7 @@
 //
 // The answer has to be exact, and not only safe in one direction, since any condition may end up
 // negated. So whatever isn't understood becomes a new Unknown, which may turn out true or false.
-part tracer/collections, tracer/expressions, tracer/loops, tracer/statements
+part tracer/collections, tracer/expressions, tracer/loops, tracer/piles, tracer/statements
 
 import ./causes { Cause }
 import ./condition { Condition, Unknown, both, either, opposite }
@@ -10,7 +10,7 @@ import ./form { FieldPath, Term }
 import ./syntax {
   Expression, Form, FunctionId, Label, Loop, Operator, Program, Shape, Snippet, Statement, Target,
 }
-import ./value { Lookup, Part, Value, among, compare, measure }
+import ./value { Lookup, Part, Pile, Value, among, compare, measure }
 import ./wording
 
 // Limits on what is followed, so that no source takes exponential time. What lies beyond them stays
@@ -117,6 +117,7 @@ fn Tracer.let_go(edit self, source: Snippet, value: Value) {
     }
     :list(values) | :several(values) => for each in values { @let_go(source, each) }
     :lookup(lookup) => for each in lookup.values { @let_go(source, each) }
+    :pile(_) | :pile_size(_) => {}  // Its items were let go as they were added.
     :unknown(_)
       | :truth(_)
       | :term(_)
@@ -167,6 +168,10 @@ fn Tracer.merge(
     }
   }
 
+  if then is :list(_) | :pile(_) or otherwise is :list(_) | :pile(_) {
+    return @merge_piles(source, guard, then, otherwise)
+  }
+
   (left, right) = (then.term_count(), otherwise.term_count())
   if left > 0 and right > 0 and left + right <= max_choices {
     return :choice(guard, then, otherwise)
@@ -184,7 +189,11 @@ fn Tracer.bounded(edit self, source: Snippet, take value: Value) -> Value {
     :truth(test) | :choice(test, _, _) => {
       if test.is_larger_than(max_condition_size) { return @unknown_because(source, reason) }
     }
-    :error(all) => @bound_causes(source, reason, edit all)
+    :error(all) | :pile_size(all) => @bound_causes(source, reason, edit all)
+    :pile(pile) => {
+      @bound_causes(source, reason, edit pile.entries)
+      if edit pile.errors is some(all) { @bound_causes(source, reason, edit all) }
+    }
     :wording(made) => if made.text.size > max_message_bytes { return @unknown(source) }
     :unknown(_) | :term(_) | :part(_) | :position(_) | :list(_) | :lookup(_) | :several(_) => {}
   }

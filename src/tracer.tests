@@ -472,3 +472,43 @@ test "any other loop stays on the server, and doesn't hold back later rules" {
     each(`for _, c := range f.Kind`, `for c := 0; c < f.Score; c += 2`, `for c := range db.Rows()`)
   expect checks("{head} \{ if c == 7 \{ return bad } }" + needs_site) == ["server", has_site]
 }
+
+test "errors that are collected and joined each give a rule" {
+  body = `
+    var errs []error
+    if db.IsClosed() { errs = append(errs, bad) }
+    errs = append(errs, required("site", f.Site))
+    for _, item := range f.Items {
+      if item.Result == "fail" && item.Note == "" { errs = append(errs, bad) }
+    }
+    return errors.Join(errs...)
+    `
+
+  expect checks(body, required) == ["server", has_site, "[each,Items,{has_note}]"]
+}
+
+test "problems that are collected as texts keep their messages" {
+  body = `
+    problems := []string{}
+    if f.Site == "" { problems = append(problems, "no site") }
+    problems = append(problems, scoring(f)...)
+    if len(problems) > 0 { return errors.New("invalid: " + strings.Join(problems, "; ")) }
+    `
+
+  helper =
+    `func scoring(f *Form) []string { if f.Score < 1 { return []string{"low score"} }; return nil }`
+  expect labels(body, helper)
+    == ["required Site: invalid: no site", "range Score: invalid: low score"]
+}
+
+test "collected errors aren't rules if they might not be returned" {
+  start = `var errs []error; if f.Site == "" { errs = append(errs, errors.New("no site")) }; `
+  ending = each(
+    `if len(errs) > 1 { return bad }`,
+    `db.Filter(errs); return errors.Join(errs...)`,
+    `for i := range errs { errs[i] = nil }; return errors.Join(errs...)`,
+    `errs = db.Filter(errs); if len(errs) > 0 { return bad }`,
+  )
+
+  expect checks(start + ending) == ["server", "server"]
+}

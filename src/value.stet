@@ -1,6 +1,6 @@
 // What's known about a Go value, in terms of the form. A function here returns none where a tablet
 // couldn't work out the answer.
-import ./causes { Cause }
+import ./causes { Cause, any_of }
 import ./condition { Condition, Unknown }
 import ./form { Constant, FieldPath, Term }
 import ./syntax { Shape }
@@ -20,10 +20,21 @@ pub type Value =
   | wording(Wording)
   | list(List<Value>)  // a slice whose items are all known, and hold no slices or maps
   | lookup(Lookup)
-  | several(List<Value>)  // a call's results
+  | pile(Pile)
+  | pile_size(List<Cause>)  // this is over 0 just when a cause holds
+  | several(List<Value>)    // a call's results
 
 // A map with constant keys.
 pub data Lookup { keys: List<Value>, values: List<Value>, zero: Value }
+
+// A slice that problems are appended to. It has an item just when one of `entries` holds, and an
+// error that isn't nil just when one of `errors` does, if that's known.
+pub data Pile { entries: List<Cause>, errors: List<Cause>? }
+
+pub fn Pile.followed_by(take self, more: Pile) -> Pile {
+  errors: List<Cause>? = if @errors is some(a) and more.errors is some(b) { a + b } else { none }
+  Pile { entries: @entries + more.entries, errors }
+}
 
 // A value that's only known well enough for a message. Any `slot` in the text stands for the
 // message of each error that's inside.
@@ -56,6 +67,16 @@ pub fn compare(comparison: Comparison, a: Value, b: Value) -> Condition? {
 
   if a is :truth(left) and b is :truth(right) and comparison is :equal {
     return condition.choose(right, left, condition.opposite(left))
+  }
+
+  if a is :pile_size(entries) and b is :term(:literal(:number(limit))) {
+    if limit == (if comparison is :equal { "0" } else { "1" }) {
+      return condition.opposite(any_of(entries))
+    }
+  }
+
+  if a is :term(:literal(:number("0"))) and b is :pile_size(entries) and comparison is :less {
+    return any_of(entries)
   }
 
   none

@@ -1,12 +1,15 @@
 // Works out an error's message. What depends on the form or the server is shown as "…".
 import ./causes { Cause }
-import ./value { Value, Wording, slot }
+import ./value { Pile, Value, Wording, slot }
 
 fn wording_of(value: Value) -> Wording {
   match value {
     :term(:literal(:text(text) | :number(text))) => Wording { text }
     :wording(wording) => wording
-    :error(causes) if not causes.is_empty() => Wording { text: slot, inside: causes }
+    :error(causes) | :pile(Pile { entries: causes, .. }) if not causes.is_empty() => Wording {
+      text: slot,
+      inside: causes,
+    }
     :list(items) if items.all(item => item is :term(:literal(_))) => {
       Wording { text: items.map(item => wording_of(item).text).join(", ") }
     }
@@ -59,7 +62,10 @@ pub fn formatted(pattern: Value, arguments: [Value]) -> Wording {
 pub fn joined(members: [Value]) -> Wording {
   var wording = Wording { text: "" }
   for member in members {
-    if member is not (:term(:literal(:text(_))) | :wording(_) | :error([_, ..])) { continue }
+    if member is not (:term(:literal(:text(_))) | :wording(_) | :error([_, ..]) | :pile(_)) {
+      continue
+    }
+
     if not wording.text.is_empty() { wording.text.add(": ") }
     add(edit wording, wording_of(member))
   }

@@ -2,7 +2,8 @@ part of tracer
 
 // The items of a slice or a map are only known while it's in variables that aren't shared.
 fn Tracer.without_items(edit self, source: Snippet, take value: Value) -> Value {
-  if value is not (:list(_) | :lookup(_)) { return value }
+  if value is :pile(pile) { return :pile(Pile { ..pile, errors: none }) }
+  if value is not (:list([_, ..]) | :lookup(_)) { return value }
   @let_go(source, value)
   @unknown_because(source, "the items of {quoted(source)} may be changed")
 }

@@ -142,11 +142,13 @@ fn Tracer.apply(
     (:lookup, [zero, ..]) => @lookup(source, zero, operands[1..])
     (:contains, [:list(items), a]) => among(a, items).map(result => :truth(result))
     (:has_key, [:lookup(map), key]) => among(key, map.keys).map(result => :truth(result))
+    (:append, [a, b]) => :pile(@as_pile(source, a).followed_by(@as_pile(source, b)))
+    (:join_errors, [a]) => @join_errors(source, a)
     (:index, [base, key]) => @index(source, base, key)
     (:dereference, [:part(part)]) => pointee(part)
     (:format, [pattern, ..]) => :wording(wording.formatted(pattern, operands[1..]))
     (:record, _) => :wording(wording.joined(operands))
-    (:new_error, [a]) => new_error(source, a)
+    (:new_error, [a]) => :error(raised(source, a))
     (:perhaps_error, [a]) => @perhaps_error(source, a)
     (:hand_on, [a]) => :error(causes.handed_on(source.place, @as_causes(source, a)))
     else => none
@@ -174,6 +176,7 @@ fn Tracer.size(edit self, source: Snippet, value: Value) -> Value? {
   match value {
     :part(part) if part.shape is :list(_) => @if_readable(source, part, :term(:count(part.path)))
     :list(items) => :term(:literal(:number("{items.size}")))
+    :pile(pile) => :pile_size(pile.entries)
     else => measure(:bytes, value)
   }
 }
@@ -182,9 +185,9 @@ fn Tracer.if_readable(edit self, source: Snippet, part: Part, take value: Value)
   if @obstacle(source, part) is some(reason) { @unknown_because(source, reason) } else { value }
 }
 
-fn new_error(source: Snippet, made_from: Value) -> Value {
+fn raised(source: Snippet, made_from: Value) -> List<Cause> {
   (message, inside) = wording.unwrapped(made_from)
-  :error(causes.raise(source.place, if message.is_empty() { source.code } else { message }, inside))
+  causes.raise(source.place, if message.is_empty() { source.code } else { message }, inside)
 }
 
 // If the value is a nil pointer, it makes an error that isn't nil.

@@ -111,6 +111,10 @@ fn Tracer.placeholder(edit self, source: Snippet, before: Value) -> Value {
   match before {
     :truth(_) => :truth(:unknown(earlier))
     :error(_) => :error([cause_at(source, :unknown(earlier))])
+    :list(_) | :pile(_) => :pile(Pile {
+      entries: [cause_at(source, :unknown(earlier))],
+      errors: [cause_at(source, :unknown(@earlier_passes(source)))],
+    })
     else => :unknown(earlier)
   }
 }
@@ -219,6 +223,16 @@ fn Tracer.after_loop(edit self, pass: Pass, before: Value, start: Value, end: Va
       :truth(both(was, opposite(@in_any_pass(pass, pass.breaks_when.implies(clears), clears))))
     }
     (:error(was), :error([earlier]), :error(now)) => :error(try @collected(pass, was, earlier, now))
+    (_, :pile(Pile { entries: [earlier], errors: some([earlier_error]) }), :pile(now)) => {
+      was = @as_pile(pass.source, before)
+      entries = try @collected(pass, was.entries, earlier, now.entries)
+      var errors: List<Cause>? = none
+      if was.errors is some(a) and now.errors is some(b) {
+        errors = @collected(pass, a, earlier_error, b)
+      }
+
+      :pile(Pile { entries, errors })
+    }
     else => none
   }
 }

@@ -1,0 +1,46 @@
+part of tracer
+
+// Takes a slice as one that collects problems.
+fn Tracer.as_pile(edit self, source: Snippet, take value: Value) -> Pile {
+  if value is :pile(pile) { return pile }
+  @let_go(source, value)
+  :list(items) = value else return Pile {
+    entries: [cause_at(source, @unknown_condition(source, [value]))],
+    errors: none,
+  }
+
+  var pile = Pile { entries: [], errors: [] }
+  for item in items {
+    errors: List<Cause>? = if item is :error(inside) { inside } else { none }
+    pile = pile.followed_by(Pile { entries: raised(source, item), errors })
+  }
+
+  pile
+}
+
+fn Tracer.merge_piles(
+  edit self,
+  source: Snippet,
+  guard: Condition,
+  take then: Value,
+  take otherwise: Value,
+) -> Value {
+  Pile { entries, errors } = take @as_pile(source, then)
+  other = @as_pile(source, otherwise)
+  :pile(Pile {
+    entries: causes.choose(guard, entries, other.entries),
+    errors: if errors is some(a) and other.errors is some(b) {
+      causes.choose(guard, a, b)
+    } else {
+      none
+    },
+  })
+}
+
+fn Tracer.join_errors(edit self, source: Snippet, errors: Value) -> Value? {
+  match errors {
+    :list(items) => :error(items.flat_map(item => @as_causes(source, item)))
+    :pile(pile) => :error(try copy pile.errors)
+    else => none
+  }
+}
