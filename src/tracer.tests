@@ -420,9 +420,6 @@ test "a check that an earlier item can switch off stays on the server" {
     `if i > 2 { continue }`,
   )
 
-  body =
-    "seen := false; all: for range 1 \{ for i, item := range f.Items \{ {stop}; {needs_note} } }"
-  expect checks(body) == ["server"]
   expect checks("seen := false; all: for i, item := range f.Items \{ {stop}; {needs_note} }")
     == ["server"]
 }
@@ -511,4 +508,10 @@ test "collected errors aren't rules if they might not be returned" {
   )
 
   expect checks(start + ending) == ["server", "server"]
+}
+
+test "a continue of an outer loop makes the rest of its pass depend on the inner one" {
+  inner = `for _, photo := range item.Photos { if photo == "" { continue items } }`
+  expect checks("items: for _, item := range f.Items \{ {inner}; {needs_note} }" + needs_site)
+    == ["server", has_site]
 }

@@ -1,0 +1,180 @@
+"""Writes random validators in Go, and random forms for them."""
+
+PRELUDE = '''package main
+
+import ("errors"; "fmt"; "slices"; "strings"; "unicode/utf8")
+
+type Item struct {
+	Result string   `json:"result"`
+	Count  int      `json:"count"`
+	Skip   bool     `json:"skip"`
+	Tags   []string `json:"tags"`
+}
+type Form struct {
+	Kind  string   `json:"kind"`
+	Note  string   `json:"note,omitempty"`
+	Score int      `json:"score"`
+	Draft bool     `json:"draft"`
+	Heat  *float64 `json:"heat"`
+	Main  *Item    `json:"main"`
+	Items []Item   `json:"items"`
+}
+type Problem struct{ Text string }
+
+func (p *Problem) Error() string { return "problem" }
+
+var errBad = errors.New("bad")
+var kinds = []string{"a", "b"}
+var isKind = map[string]bool{"a": true, "b": false, "": true}
+var most = map[string]int{"a": 1, "b": 2}
+var _, _, _, _, _ = errors.New, fmt.Sprint, slices.Contains[[]int], strings.TrimSpace, utf8.RuneLen
+
+// The server's state, which the harness sets.
+var ask func(int) bool
+var tamper = func(f *Form) { f.Kind, f.Score = "a", 1 }
+'''
+
+TEXTS = ["", "a", "b", " ", "\u00e9\u00a0", "\x1c"]
+LOCALS = "var err error; var errs []error; flag, n := false, 1; _, _, _, _ = err, errs, flag, n"
+
+
+class Function:
+    """One function's body. Each line that ends in `// rejects` has to be accounted for."""
+
+    def __init__(self, rng, helpers, returns_bool, is_tame):
+        self.rng, self.helpers, self.returns_bool, self.is_tame = rng, helpers, returns_bool, is_tame
+        self.items, self.tags, self.jumps, self.names = [], [], [], 0
+
+    def pick(self, tame, wild=()):
+        """A tame function only uses what should give rules, so that they can be checked exactly."""
+        choice = self.rng.choice(wild if wild and not self.is_tame and self.rng.random() < 0.15 else tame)
+        return choice() if callable(choice) else choice
+
+    def item(self):
+        return self.rng.choice(self.items)
+
+    def text(self):
+        own = [lambda: self.item() + ".Result"] * 3 if self.items else []
+        return self.pick(["f.Kind", "f.Note", "strings.TrimSpace(f.Note)"] + own + self.tags * 3,
+                         ["strings.ToUpper(f.Kind)", "f.Main.Result"])
+
+    def number(self):
+        own = [lambda: self.item() + ".Count"] * 3 if self.items else []
+        return self.pick(["f.Score", "len(f.Items)", "n", lambda: f"len({self.text()})",
+                          lambda: f"utf8.RuneCountInString({self.text()})", lambda: f"most[{self.text()}]"] + own,
+                         ["f.Score + n", "len(errs)", "f.Items[0].Count"])
+
+    def comparison(self):
+        return self.rng.choice(["==", "!=", "<", "<=", ">", ">="])
+
+    def condition(self, depth=2):
+        rng = self.rng
+        if depth and rng.random() < 0.35:
+            joined = f"({self.condition(depth - 1)} {rng.choice(['&&', '&&', '||'])} {self.condition(depth - 1)})"
+            return rng.choice(["", "", "!"]) + joined
+        own = [lambda: self.item() + ".Skip"] * 2 if self.items else []
+        calls = [lambda: self.call(True)] if any(kind for _, kind in self.helpers) else []
+        return self.pick(own + calls + [
+            "f.Draft", "flag", "!flag", "err != nil", "err == nil", "len(errs) > 0", "f.Items == nil",
+            "(f.Main != nil && f.Main.Skip)", "f.Draft == flag",
+            lambda: f'{self.text()} {rng.choice(["==", "!="])} "{rng.choice(["", "a", "b"])}"',
+            lambda: f"{self.text()} == {self.text()}",
+            lambda: f"{self.number()} {self.comparison()} {rng.randrange(4)}",
+            lambda: f"{rng.randrange(4)} {self.comparison()} {self.number()}",
+            lambda: f"{self.number()} {self.comparison()} {self.number()}",
+            lambda: f"(f.Heat != nil && *f.Heat {self.comparison()} 0.1)",
+            lambda: f"slices.Contains(kinds, {self.text()})",
+            lambda: f"isKind[{self.text()}]",
+        ], [lambda: f"ask({rng.randrange(2)})", "errors.Is(err, errBad)", "*f.Heat < 1"])
+
+    def call(self, returns_bool):
+        names = [name for name, kind in self.helpers if kind == returns_bool]
+        return f"{self.rng.choice(names)}(f)" if names else "errBad"
+
+    def error(self):
+        return self.pick(["errBad", 'errors.New("no")', 'fmt.Errorf("in: %w", err)', '&Problem{"no"}',
+                          lambda: self.call(False)], ["(*Problem)(nil)"])
+
+    def leave(self):
+        if self.jumps and self.rng.random() < 0.4:
+            return self.rng.choice(self.jumps)
+        if self.returns_bool:
+            return "return " + self.pick(["true", "false", lambda: self.condition(1)])
+        if self.rng.random() < 0.2:
+            return "return nil"
+        return "return " + self.pick([self.error] * 4 + ["err", "errors.Join(errs...)"]) + " // rejects"
+
+    def block(self, depth):
+        lines = [self.statement(depth) for _ in range(self.rng.randint(1, 2))]
+        return "{\n" + "\n".join(lines + [self.leave()] * (self.rng.random() < 0.3)) + "\n}"
+
+    def inside(self, depth, jumps, items=(), tags=()):
+        before = self.jumps, self.items, self.tags
+        self.jumps, self.items, self.tags = self.jumps + jumps, self.items + list(items), self.tags + list(tags)
+        block = self.block(depth - 1)
+        self.jumps, self.items, self.tags = before
+        return block
+
+    def loop(self, depth):
+        self.names += 1
+        v, label = f"v{self.names}", f"l{self.names}"
+        head, items, tags = self.pick([
+            (f"for _, {v} := range f.Items", [v], []),
+            (f"for {v} := range f.Items", [f"f.Items[{v}]"], []),
+            (f"for {v} := 0; {v} < len(f.Items); {v}++", [f"f.Items[{v}]"], []),
+            (f"for _, {v} := range kinds", [], [v]),
+        ] + [lambda: (f"for _, {v} := range {self.item()}.Tags", [], [v])] * 4 * bool(self.items),
+            [(f"for {v} := 0; {v} < 2; {v}++", [], [])])
+        body = self.inside(depth, ["continue", "break", f"continue {label}", f"break {label}"], items, tags)
+        return f"{label}: {head} {{\n_ = {v}; if false {{ break {label} }}\n{body}\n}}"
+
+    def switch(self, depth):
+        head, cases = self.pick([lambda: (self.text(), ['case "a", ""', 'case "b"']),
+                                 lambda: ("", [f"case {self.condition()}", f"case {self.condition()}"])])
+        cases = self.rng.sample(cases + ["default"], self.rng.randint(1, 3))
+        return f"switch {head} {{\n" + "\n".join(f"{case}: {self.inside(depth, ['break'])}" for case in cases) + "\n}"
+
+    def statement(self, depth):
+        if depth and self.rng.random() < 0.5:
+            return self.pick([
+                lambda: f"if {self.condition()} {self.block(depth - 1)}",
+                lambda: f"if {self.condition()} {self.block(depth - 1)} else {self.block(depth - 1)}",
+                lambda: self.loop(depth), lambda: self.loop(depth), lambda: self.switch(depth)])
+        step = self.pick([self.leave] * 4 + [
+            lambda: f"err = {self.error()}", lambda: f"errs = append(errs, {self.error()})", "err = nil",
+            "flag = true", "flag = false", lambda: f"flag = {self.condition(1)}", lambda: f"n = {self.number()}",
+            lambda: f"if err := {self.call(False)}; err != nil {{\n{self.leave()}\n}}",
+        ], ["n++", 'f.Note = "a"', "tamper(f)", "f.Draft = flag", "f.Items = nil", "clear(errs)",
+            "for i := range f.Items { f.Items[i].Skip = true }", "func() { flag = !flag }()",
+            "{ p := &n; *p = 2 }", "{ g := *f; clear(g.Items) }", "defer func() { recover() }()"])
+        return f"if {self.condition()} {{\n{step}\n}}" if self.rng.random() < 0.85 else step
+
+    def source(self, name):
+        body = "\n".join(self.statement(self.rng.randint(0, 3)) for _ in range(self.rng.randint(1, 4)))
+        last = "flag" if self.returns_bool else self.pick(["nil", "err", "errors.Join(errs...)"])
+        return f"func {name}(f *Form) {'bool' if self.returns_bool else 'error'} {{\n{LOCALS}\n{body}\nreturn {last}\n}}\n"
+
+
+def validator_file(rng, number):
+    """A file that has the function ValidateN, and helpers that only it may call."""
+    is_tame, helpers, parts = rng.random() < 0.5, [], []
+    for at in range(rng.randrange(3)):
+        name, returns_bool = f"helper{number}x{at}", rng.random() < 0.4
+        parts.append(Function(rng, list(helpers), returns_bool, is_tame).source(name))
+        helpers.append((name, returns_bool))
+    own = Function(rng, helpers, False, is_tame).source(f"Validate{number}")
+    head = "\n".join(line for line in PRELUDE.splitlines() if line.startswith(("package", "import", "var _")))
+    return "\n".join([head, own] + parts)
+
+
+def form(rng):
+    def record(fields):
+        return {name: rng.choice([None] + [value] * 9) for name, value in fields.items() if rng.random() < 0.9}
+
+    def item():
+        return record({"result": rng.choice(TEXTS), "count": rng.randrange(4), "skip": rng.random() < 0.5,
+                       "tags": rng.choices(TEXTS + [None], k=rng.randrange(3))})
+
+    return record({"kind": rng.choice(TEXTS), "note": rng.choice(TEXTS), "score": rng.randrange(-1, 5),
+                   "draft": rng.random() < 0.5, "heat": rng.choice([0, 0.1, 2.5]), "main": item(),
+                   "items": [item() for _ in range(rng.randrange(4))]})
