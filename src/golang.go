@@ -7,6 +7,7 @@ import (
 	"go/token"
 	"go/types"
 	"math"
+	"reflect"
 	"slices"
 	"strconv"
 	"unicode/utf8"
@@ -120,7 +121,30 @@ func (t *translator) body(fn *types.Func) Body {
 	if t.obstacle != "" {
 		return BodyOpaque{t.obstacle}
 	}
+	if nesting(reflect.ValueOf(body)) > maxNesting {
+		return BodyOpaque{"is nested too deeply"}
+	}
 	return body
+}
+
+// Stet refuses a whole result that nests more than about 250 levels.
+const maxNesting = 200
+
+func nesting(value reflect.Value) (levels int) {
+	switch value.Kind() {
+	case reflect.Interface:
+		return nesting(value.Elem())
+	case reflect.Slice:
+		for i := range value.Len() {
+			levels = max(levels, nesting(value.Index(i)))
+		}
+	case reflect.Struct:
+		for i := range value.NumField() {
+			levels = max(levels, nesting(value.Field(i)))
+		}
+		levels++
+	}
+	return levels
 }
 
 func (t *translator) giveUp(node ast.Node) {
@@ -158,9 +182,7 @@ func (t *translator) statement(statement ast.Stmt) []Statement {
 	case *ast.DeclStmt:
 		return t.declarations(s.Decl.(*ast.GenDecl))
 	case *ast.IfStmt:
-		return append(t.statement(s.Init), StatementBranch{
-			t.snippet(s.Cond), t.expression(s.Cond), t.statement(s.Body), t.statement(s.Else),
-		})
+		return append(t.statement(s.Init), t.branch(s.Cond, t.expression(s.Cond), t.statement(s.Body), t.statement(s.Else)))
 	case *ast.ReturnStmt:
 		return t.finish(s)
 	case *ast.LabeledStmt:
@@ -187,6 +209,17 @@ func (t *translator) statement(statement ast.Stmt) []Statement {
 
 func (t *translator) set(node ast.Node, target Target, value Expression) Statement {
 	return StatementAssign{t.snippet(node), []Target{target}, []Expression{value}}
+}
+
+// branch keeps a chain of ifs flat, however long it is.
+func (t *translator) branch(node ast.Node, guard Expression, then, otherwise []Statement) Statement {
+	arms := []Arm{{t.snippet(node), guard, then}}
+	if len(otherwise) == 1 {
+		if rest, ok := otherwise[0].(StatementBranch); ok {
+			return StatementBranch{append(arms, rest.Arms...), rest.Otherwise}
+		}
+	}
+	return StatementBranch{arms, otherwise}
 }
 
 func (t *translator) declarations(decl *ast.GenDecl) (all []Statement) {
@@ -318,7 +351,7 @@ func (t *translator) cases(body *ast.BlockStmt, guard func(*ast.CaseClause) Expr
 	}
 	for _, clause := range slices.Backward(body.List) {
 		if clause := clause.(*ast.CaseClause); clause.List != nil {
-			chain = []Statement{StatementBranch{t.snippet(clause), guard(clause), t.statements(clause.Body...), chain}}
+			chain = []Statement{t.branch(clause, guard(clause), t.statements(clause.Body...), chain)}
 		}
 	}
 	return chain
@@ -355,7 +388,7 @@ func (t *translator) selection(s *ast.SelectStmt) (first []Statement) {
 	for _, clause := range slices.Backward(s.Body.List) {
 		clause := clause.(*ast.CommClause)
 		first = append(first, t.statement(clause.Comm)...)
-		chain = []Statement{StatementBranch{t.snippet(clause), t.read(clause), t.statements(clause.Body...), chain}}
+		chain = []Statement{t.branch(clause, t.read(clause), t.statements(clause.Body...), chain)}
 	}
 	return append(first, chain...)
 }
@@ -392,7 +425,7 @@ func (t *translator) forLoop(s *ast.ForStmt, to jump) []Statement {
 	loop := t.loop(s, s.Body, to, t.read(s))
 	loop.Body = append(loop.Body, t.statement(s.Post)...)
 	if s.Cond != nil {
-		stop := StatementBranch{t.snippet(s.Cond), t.expression(s.Cond), nil, []Statement{StatementLeave{to.end}}}
+		stop := t.branch(s.Cond, t.expression(s.Cond), nil, []Statement{StatementLeave{to.end}})
 		loop.Body = append([]Statement{stop}, loop.Body...)
 	}
 	return append(t.statement(s.Init), StatementRepeat{loop})
@@ -651,6 +684,9 @@ func (t *translator) binary(e *ast.BinaryExpr) Expression {
 		}
 		return isSet
 	}
+	if e.Op == token.LAND || e.Op == token.LOR {
+		return t.apply(e, binaryOperators[e.Op], chained(e, e.Op)...)
+	}
 	if operator, ok := binaryOperators[e.Op]; ok {
 		return t.apply(e, operator, e.X, e.Y)
 	}
@@ -661,6 +697,14 @@ func (t *translator) binary(e *ast.BinaryExpr) Expression {
 		return t.operation(e, OperatorFormat, ExpressionConstant{ConstantText{"%s%s"}}, t.expression(e.X), t.expression(e.Y))
 	}
 	return t.read(e, e.X, e.Y) // Arithmetic can overflow, which a tablet's wouldn't.
+}
+
+// chained returns the operands of a run of one operator, such as a || b || c.
+func chained(e ast.Expr, operator token.Token) []ast.Expr {
+	if pair, ok := e.(*ast.BinaryExpr); ok && pair.Op == operator {
+		return append(chained(pair.X, operator), pair.Y)
+	}
+	return []ast.Expr{e}
 }
 
 func (t *translator) literal(e *ast.CompositeLit) Expression {

@@ -101,8 +101,8 @@ test "a condition is handed over with its field's JSON name and its constant's v
     func Validate(v Visit) error { if v.Score > most { return nil }; return nil }
     `)
 
-  :followed(_, [_, :branch(_, :operation(_, :greater, operands), _, _), ..]) =
-    body else panic("no if")
+  :followed(_, [_, :branch([arm], _), ..]) = body else panic("no if")
+  :operation(_, :greater, operands) = arm.guard else panic("no comparison")
   expect operands is [:field(_, :variable(_), "score", :number), :constant(:number("5"))]
 }
 

@@ -38,13 +38,15 @@ pub type Body = followed(parameters: List<Target>, statements: List<Statement>) 
 pub type Statement =
   // There's a value for each target, or one value that has a part for each.
   | assign(source: Snippet, targets: List<Target>, values: List<Expression>)
-  | branch(source: Snippet, guard: Expression, then: List<Statement>, otherwise: List<Statement>)
+  | branch(arms: List<Arm>, otherwise: List<Statement>)  // the first arm whose guard holds is run
   | finish(results: List<Expression>)
   | block(source: Snippet, label: Label, statements: List<Statement>)
   | leave(Label)  // goes on after the block that has this label
   | repeat(Loop)
 
 pub type Label = Size
+
+pub data Arm { source: Snippet, guard: Expression, statements: List<Statement> }
 
 // A range over the subject. Any other loop is a range over an unknown value, with a break in it.
 pub data Loop {

@@ -8,7 +8,8 @@ import ./causes { Cause }
 import ./condition { Condition, Unknown, both, either, opposite }
 import ./form { FieldPath, Term }
 import ./syntax {
-  Expression, Form, FunctionId, Label, Loop, Operator, Program, Shape, Snippet, Statement, Target,
+  Arm, Expression, Form, FunctionId, Label, Loop, Operator, Program, Shape, Snippet, Statement,
+  Target,
 }
 import ./value { Lookup, Part, Pile, Value, among, compare, measure }
 import ./wording

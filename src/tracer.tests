@@ -515,3 +515,18 @@ test "a continue of an outer loop makes the rest of its pass depend on the inner
   expect checks("items: for _, item := range f.Items \{ {inner}; {needs_note} }" + needs_site)
     == ["server", has_site]
 }
+
+test "long switches and chains are followed, and deep nesting stays on the server" {
+  var cases = "", chain = "f.Score != 0"
+  for n in 1..=300 {
+    cases.add("case {n}: return bad\n")
+    chain.add(" && f.Score != {n}")
+  }
+
+  expect checks("switch f.Score \{ {cases} }").count(check => check.starts_with("[!=,")) == 300
+  expect labels("if {chain} \{ return bad }") == ["choice Score: bad"]
+  for depth in [90, 99, 199, 300] {
+    opening = each(`if f.Draft {`, `for range f.Site {`)
+    expect checks(opening.repeat(depth) + "return bad" + "}".repeat(depth)).size == 1
+  }
+}

@@ -31,6 +31,8 @@ type Source struct {
 	skipped  []*ast.Ident // the names that go/types did not look up
 	parents  map[ast.Node]ast.Node
 	funcs    map[*types.Func]*ast.FuncDecl
+	methods  map[string][]*types.Func      // by name
+	callees  map[*types.Func][]*types.Func // the answers of namedBy so far
 	initial  map[*types.Var]ast.Expr
 	usage
 }
@@ -141,6 +143,8 @@ func (s *Source) moduleOf(folder string) (root, module string) {
 func (s *Source) index() {
 	s.parents = map[ast.Node]ast.Node{}
 	s.funcs = map[*types.Func]*ast.FuncDecl{}
+	s.methods = map[string][]*types.Func{}
+	s.callees = map[*types.Func][]*types.Func{}
 	s.initial = map[*types.Var]ast.Expr{}
 	for _, file := range s.Files {
 		stack := []ast.Node{nil}
@@ -155,6 +159,9 @@ func (s *Source) index() {
 			case *ast.FuncDecl:
 				if fn, ok := s.Defs[node.Name].(*types.Func); ok && node.Body != nil {
 					s.funcs[fn] = node
+					if fn.Signature().Recv() != nil {
+						s.methods[fn.Name()] = append(s.methods[fn.Name()], fn)
+					}
 				}
 			case *ast.ValueSpec:
 				for i, name := range node.Names {

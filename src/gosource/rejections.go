@@ -41,21 +41,28 @@ func (s *Source) Reach(start *types.Func) []*types.Func {
 	reached := []*types.Func{start}
 	seen := map[*types.Func]bool{start: true}
 	for i := 0; i < len(reached); i++ {
-		s.walk(reached[i], func(node ast.Node, _ bool) {
-			name, _ := node.(*ast.Ident)
-			named, ok := s.Uses[name].(*types.Func)
-			if !ok {
-				return
+		for _, fn := range s.namedBy(reached[i]) {
+			if !seen[fn] {
+				seen[fn] = true
+				reached = append(reached, fn)
 			}
-			for _, fn := range s.implementations(named.Origin()) {
-				if !seen[fn] {
-					seen[fn] = true
-					reached = append(reached, fn)
-				}
-			}
-		})
+		}
 	}
 	return reached
+}
+
+func (s *Source) namedBy(caller *types.Func) []*types.Func {
+	all, isKnown := s.callees[caller]
+	if !isKnown {
+		s.walk(caller, func(node ast.Node, _ bool) {
+			name, _ := node.(*ast.Ident)
+			if named, ok := s.Uses[name].(*types.Func); ok {
+				all = append(all, s.implementations(named.Origin())...)
+			}
+		})
+		s.callees[caller] = all
+	}
+	return all
 }
 
 func (s *Source) implementations(named *types.Func) []*types.Func {
@@ -66,10 +73,9 @@ func (s *Source) implementations(named *types.Func) []*types.Func {
 	if receiver == nil || !types.IsInterface(receiver.Type()) {
 		return nil
 	}
-	return slices.DeleteFunc(s.functions(), func(fn *types.Func) bool {
+	return slices.DeleteFunc(slices.Clone(s.methods[named.Name()]), func(fn *types.Func) bool {
 		own := fn.Signature().Recv()
-		return own == nil || fn.Name() != named.Name() ||
-			!types.Implements(types.NewPointer(pointee(own.Type())), receiver.Type().Underlying().(*types.Interface))
+		return !types.Implements(types.NewPointer(pointee(own.Type())), receiver.Type().Underlying().(*types.Interface))
 	})
 }
 

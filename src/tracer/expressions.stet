@@ -58,19 +58,29 @@ fn Tracer.locate(edit self, expression: Expression, locals: Locals) -> Value {
     :field(source, base, name, shape) => @field(source, @evaluate(base, locals), name, shape)
     :call(source, id, arguments) => @call(source, id, @evaluate_all(arguments, locals))
     :operation(source, :address, [place]) => @address(source, @locate(place, locals))
-    :operation(source, :both, [a, b]) => {
-      :truth(both(@test(source, a, locals), @test(source, b, locals)))
-    }
-    :operation(source, :either, [a, b]) => {
-      :truth(either(@test(source, a, locals), @test(source, b, locals)))
-    }
+    :operation(source, :both, operands) => :truth(@connect(source, true, operands, locals))
+    :operation(source, :either, operands) => :truth(@connect(source, false, operands, locals))
     :operation(source, operator, operands) =>
       @apply(source, operator, @evaluate_all(operands, locals))
   }
 }
 
-fn Tracer.test(edit self, source: Snippet, expression: Expression, locals: Locals) -> Condition {
-  @as_condition(source, @evaluate(expression, locals))
+// Evaluates a run of `&&` if `needs_all`, or else of `||`. An operand that Go would skip is
+// evaluated too, since all that it can do here is spoil more of the form.
+fn Tracer.connect(
+  edit self,
+  source: Snippet,
+  needs_all: Bool,
+  operands: [Expression],
+  locals: Locals,
+) -> Condition {
+  var so_far: Condition = :fixed(needs_all)
+  for operand in operands {
+    next = @as_condition(source, @evaluate(operand, locals))
+    so_far = if needs_all { both(so_far, next) } else { either(so_far, next) }
+  }
+
+  so_far
 }
 
 fn Tracer.call(edit self, source: Snippet, id: FunctionId, take arguments: List<Value>) -> Value {

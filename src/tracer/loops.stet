@@ -54,8 +54,8 @@ fn collect_assigned(targets: [Target], statements: [Statement], edit ids: List<S
   for statement in statements {
     match statement {
       :assign(_, assigned, _) => collect_assigned(assigned, [], edit ids)
-      :branch(_, _, then, otherwise) => {
-        collect_assigned([], then, edit ids)
+      :branch(arms, otherwise) => {
+        for arm in arms { collect_assigned([], arm.statements, edit ids) }
         collect_assigned([], otherwise, edit ids)
       }
       :block(_, _, inside) => collect_assigned([], inside, edit ids)

@@ -35,9 +35,7 @@ fn Tracer.run(edit self, statements: [Statement], edit locals: Locals) -> List<E
   for statement in statements {
     match statement {
       :assign(source, targets, values) => @assign(source, targets, values, edit locals)
-      :branch(source, guard, then, otherwise) => {
-        exits.append(@branch(source, guard, then, otherwise, edit locals))
-      }
+      :branch(arms, otherwise) => exits.append(@branch(arms, otherwise, edit locals))
       :block(source, label, inside) => {
         exits.append(@land(source, label, @run(inside, edit locals), edit locals).exits)
       }
@@ -98,20 +96,19 @@ fn Tracer.store(
 
 fn Tracer.branch(
   edit self,
-  source: Snippet,
-  test: Expression,
-  then: [Statement],
+  arms: [Arm],
   otherwise: [Statement],
   edit locals: Locals,
 ) -> List<Exit> {
-  guard = @as_condition(source, @evaluate(test, locals))
-  if guard is :fixed(is_taken) {
-    return @run(if is_taken { then } else { otherwise }, edit locals)
-  }
+  [arm, ..] = arms else return @run(otherwise, edit locals)
+  source = arm.source
+  guard = @as_condition(source, @evaluate(arm.guard, locals))
+  if guard is :fixed(true) { return @run(arm.statements, edit locals) }
+  if guard is :fixed(false) { return @branch(arms[1..], otherwise, edit locals) }
 
   var then_locals = copy locals
-  then_exits = @gathered(source, @run(then, edit then_locals))
-  other_exits = @gathered(source, @run(otherwise, edit locals))
+  then_exits = @gathered(source, @run(arm.statements, edit then_locals))
+  other_exits = @gathered(source, @branch(arms[1..], otherwise, edit locals))
 
   // What follows an exit needn't say that it wasn't taken.
   if always_exits(then_exits) { return guarded(guard, then_exits) + other_exits }
