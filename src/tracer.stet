@@ -99,6 +99,7 @@ fn Tracer.as_condition(edit self, source: Snippet, value: Value) -> Condition {
 }
 
 fn Tracer.as_causes(edit self, source: Snippet, take value: Value) -> List<Cause> {
+  @let_go(source, value)
   match take value {
     :error(causes) => causes
     :unknown(unknown) => [cause_at(source, :unknown(unknown))]

@@ -530,3 +530,26 @@ test "long switches and chains are followed, and deep nesting stays on the serve
     expect checks(opening.repeat(depth) + "return bad" + "}".repeat(depth)).size == 1
   }
 }
+
+test "a time can be required, but not compared" {
+  source = `
+    package p
+    import ("errors"; "time"; "example.com/db")
+    type Base struct{ Site string; Cache int "json:\"-\"" }
+    type Form struct{ Base; At *time.Time; User int "json:\"-\"" }
+    func (f *Form) Validate() error {
+      if f.At == nil { return errors.New("no time") }
+      if f.At.After(time.Now()) { return errors.New("too late") }
+      if _, ok := db.User().(db.Admin); ok { return errors.New("no admins") }
+      if f.Site == "" { return errors.New("no site") }
+      return nil
+    }
+    `
+
+  expect outline(findings_in([("a.go", source)])) == ["[set,At]", "server", "server", has_site]
+}
+
+test "a form that's also an error is still changed through a helper's result" {
+  helpers = `func (*Form) Error() string { return "" }; func same(f *Form) *Form { return f }`
+  expect checks(`same(f).Site = "default"` + needs_site, helpers) == ["server", "server"]
+}

@@ -73,6 +73,8 @@ func fieldNames(record *types.Struct, i int, within []*types.Struct) (names []st
 		names, isComplete = jsonNames(pointee(field.Type()), append(within, record))
 	}
 	switch {
+	case reflect.StructTag(record.Tag(i)).Get("json") == "-":
+		return nil, isComplete
 	case plainName.MatchString(tag):
 		return []string{tag}, isComplete
 	case tag != "":

@@ -27,6 +27,7 @@ var understood = map[string]string{
 	"strings": `func TrimSpace(string) string; func Join([]string, string) string`,
 	"sync": `type Mutex struct{ _ int }; func (*Mutex) Unlock()
 		type RWMutex struct{ _ int }; func (*RWMutex) Unlock(); func (*RWMutex) RUnlock()`,
+	"time":         `type Time struct{ _ *int }; func (*Time) UnmarshalJSON([]byte) error`,
 	"unicode/utf8": `func RuneCountInString(string) int`,
 }
 
@@ -52,8 +53,8 @@ func (s *Source) outsidePackage(importPath string) *types.Package {
 }
 
 // resolveSkipped looks up the names that go/types passed over because something beside them had no
-// type, so that no use of a variable is missed. A function with such a name counts as having a type
-// error, unless it's a key in a literal, which is usually just a field of an outside struct.
+// type, so that no use of a variable is missed. A function that has such a use counts as having a
+// type error, unless it's a key in a literal, which is usually just a field of an outside struct.
 func (s *Source) resolveSkipped() {
 	for node, parent := range s.parents {
 		name, ok := node.(*ast.Ident)
@@ -63,14 +64,15 @@ func (s *Source) resolveSkipped() {
 		if selector, ok := parent.(*ast.SelectorExpr); ok && selector.Sel == name {
 			continue
 		}
-		if pair, ok := parent.(*ast.KeyValueExpr); !ok || pair.Key != name {
-			s.skipped = append(s.skipped, name)
-		}
 		pkg := s.packages[path.Dir(s.Position(name.Pos()).Filename)]
 		if scope := pkg.Scope().Innermost(name.Pos()); scope != nil {
 			if _, object := scope.LookupParent(name.Name, name.Pos()); object != nil {
 				s.Uses[name] = object
 			}
+		}
+		pair, _ := parent.(*ast.KeyValueExpr)
+		if (s.Uses[name] == nil || s.Variable(name) != nil) && (pair == nil || pair.Key != name) {
+			s.skipped = append(s.skipped, name)
 		}
 	}
 	slices.SortFunc(s.skipped, func(a, b *ast.Ident) int { return int(a.Pos() - b.Pos()) })
@@ -129,13 +131,15 @@ func IsTypeParameter(t types.Type) bool {
 	return ok
 }
 
+var errorMethod = types.Universe.Lookup("error").Type().Underlying().(*types.Interface).Method(0)
+
 // IsError reports whether a value of this type is either nil or an error.
 func IsError(t types.Type) bool {
 	if IsTypeParameter(t) || !IsPointer(t) && !types.IsInterface(t) {
 		return false
 	}
 	method := types.NewMethodSet(t).Lookup(nil, "Error")
-	return method != nil && method.Type().(*types.Signature).Params().Len() == 0
+	return method != nil && types.Identical(method.Type(), errorMethod.Type())
 }
 
 // pointee returns what a pointer points to, and any other type as it is.

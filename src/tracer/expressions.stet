@@ -197,7 +197,7 @@ fn Tracer.if_readable(edit self, source: Snippet, part: Part, take value: Value)
 
 fn raised(source: Snippet, made_from: Value) -> List<Cause> {
   (message, inside) = wording.unwrapped(made_from)
-  causes.raise(source.place, if message.is_empty() { source.code } else { message }, inside)
+  causes.raise(source.place, if message is "" | "…" { source.code } else { message }, inside)
 }
 
 // If the value is a nil pointer, it makes an error that isn't nil.
