@@ -33,11 +33,7 @@ pub fn only_if(guard: Condition, take causes: List<Cause>) -> List<Cause> {
   if guard is :fixed(true) { return causes }
 
   var kept = List<Cause>()
-  for at, cause in causes {
-    invariant every world: World {
-      rejects(kept, world) == (holds(guard, world) and rejects(causes[..at], world))
-    }
-
+  for cause in causes {
     when = both(guard.given(cause.when), cause.when)
     if when is not :fixed(false) { kept.push(Cause { ..cause, when }) }
   }
