@@ -65,6 +65,6 @@ The tool first traces a validator into the conditions under which it returns eac
 - each condition becomes a rule that's broken just when all of it holds, or else is server-only, which happens just when a part of it is unknown to the tablet
 - every rejection that was found in the source is in a rule or a server-only entry. Finding them is only tested
 
-It's also proved that the functions which simplify and combine conditions keep their meaning, and that no file is saved unless the source was parsed. Writing the rules as JSON, and their labels, are only tested.
+It's also proved that the steps which simplify a condition, or merge the errors of two branches, keep their meaning, and that no file is saved unless the source was parsed. Writing the rules as JSON, and their labels, are only tested.
 
 The main test has Go compile 600 random validators, and runs them on random forms. No rule may refuse a form that Go accepts, every rejection has to be listed, and where nothing needs the server the rules have to refuse all that Go does.

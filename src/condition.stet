@@ -1,10 +1,9 @@
 // Conditions on a form and on the server's state. The functions that build them simplify as they
 // go, and each claims that this leaves the meaning alone.
 import ./form { Constant, FieldPath, Term, Test, World, is_among }
-import ./place { Place }
 
 // Something that a tablet can't work out. Two with the same id have the same value.
-pub data Unknown { id: Int, place: Place, reason: Text }
+pub data Unknown { id: Int, reason: Text }
 
 pub type Condition =
   | fixed(Bool)

@@ -4,9 +4,7 @@ fn line(number: Int) -> Place { Place { file: "a.go", line: number, column: 1 } 
 fn flag(name: Str) -> Condition { :test(:is_true(name)) }
 fn kind_is(name: Str) -> Condition { :among(:text("kind"), [:text(name)]) }
 
-fn database() -> Condition {
-  :unknown(Frozen.of(Unknown { id: 1, place: line(1), reason: "db" }))
-}
+fn database() -> Condition { :unknown(Frozen.of(Unknown { id: 1, reason: "db" })) }
 
 fn verdict(when: Condition) -> Verdict {
   finding_for(Cause { trail: [line(1)], message: "", when }).verdict

@@ -538,7 +538,7 @@ func (t *translator) constant(node ast.Node, value constant.Value, of types.Type
 		number, _ := constant.Float64Val(value)
 		_, fitsFloat32 := constant.Float32Val(value)
 		if math.Abs(number) < 1<<53 && (fitsFloat32 || !gosource.IsTypeParameter(of)) {
-			return ExpressionConstant{ConstantNumber{strconv.FormatFloat(number+0, 'f', -1, 64)}}
+			return ExpressionConstant{ConstantNumber{strconv.FormatFloat(number, 'f', -1, 64)}}
 		}
 	}
 	return t.read(node)

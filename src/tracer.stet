@@ -48,9 +48,9 @@ pub fn causes_of(program: Program, validator: FunctionId, form: Form) -> List<Ca
       if position == form.parameter and not is_hidden(form.shape) {
         :part(Part { path: "", shape: form.shape })
       } else if position == form.parameter {
-        tracer.unknown_because(source, "{form.type_name} may have its own way of reading JSON")
+        tracer.unknown_because("{form.type_name} may have its own way of reading JSON")
       } else {
-        tracer.unknown_because(source, "it depends on a parameter other than the form")
+        tracer.unknown_because("it depends on a parameter other than the form")
       }
     )
   }
@@ -61,14 +61,12 @@ pub fn causes_of(program: Program, validator: FunctionId, form: Form) -> List<Ca
 
 fn is_hidden(shape: Shape) -> Bool { shape is :hidden | :address(:hidden) }
 
-fn Tracer.new_unknown(edit self, source: Snippet, take reason: Text) -> Frozen<Unknown> {
+fn Tracer.new_unknown(edit self, take reason: Text) -> Frozen<Unknown> {
   @unknown_count += 1
-  Frozen.of(Unknown { id: @unknown_count, place: source.place, reason })
+  Frozen.of(Unknown { id: @unknown_count, reason })
 }
 
-fn Tracer.unknown_because(edit self, source: Snippet, take reason: Text) -> Value {
-  :unknown(@new_unknown(source, reason))
-}
+fn Tracer.unknown_because(edit self, take reason: Text) -> Value { :unknown(@new_unknown(reason)) }
 
 fn quoted(source: Snippet) -> Text { "`{source.code}` at {source.place.label()}" }
 
@@ -83,11 +81,11 @@ fn reason_for(source: Snippet, inputs: [Value]) -> Text {
 }
 
 fn Tracer.unknown(edit self, source: Snippet, inputs: [Value] = []) -> Value {
-  @unknown_because(source, reason_for(source, inputs))
+  @unknown_because(reason_for(source, inputs))
 }
 
 fn Tracer.unknown_condition(edit self, source: Snippet, inputs: [Value] = []) -> Condition {
-  :unknown(@new_unknown(source, reason_for(source, inputs)))
+  :unknown(@new_unknown(reason_for(source, inputs)))
 }
 
 fn Tracer.as_condition(edit self, source: Snippet, value: Value) -> Condition {
@@ -189,7 +187,7 @@ fn Tracer.bounded(edit self, source: Snippet, take value: Value) -> Value {
   reason = "the condition of {quoted(source)} is too large"
   match edit value {
     :truth(test) | :choice(test, _, _) => {
-      if test.is_larger_than(max_condition_size) { return @unknown_because(source, reason) }
+      if test.is_larger_than(max_condition_size) { return @unknown_because(reason) }
     }
     :error(all) | :pile_size(all) => @bound_causes(source, reason, edit all)
     :pile(pile) => {
@@ -204,13 +202,11 @@ fn Tracer.bounded(edit self, source: Snippet, take value: Value) -> Value {
 }
 
 fn Tracer.bound_causes(edit self, source: Snippet, reason: Str, edit all: List<Cause>) {
-  if all.size > max_causes {
-    all = [cause_at(source, :unknown(@new_unknown(source, reason)))]
-  }
+  if all.size > max_causes { all = [cause_at(source, :unknown(@new_unknown(reason)))] }
 
   for edit cause in all {
     if cause.when.is_larger_than(max_condition_size) {
-      cause.when = :unknown(@new_unknown(source, copy reason))
+      cause.when = :unknown(@new_unknown(copy reason))
     }
   }
 }

@@ -5,7 +5,7 @@ fn Tracer.without_items(edit self, source: Snippet, take value: Value) -> Value 
   if value is :pile(pile) { return :pile(Pile { ..pile, errors: none }) }
   if value is not (:list([_, ..]) | :lookup(_)) { return value }
   @let_go(source, value)
-  @unknown_because(source, "the items of {quoted(source)} may be changed")
+  @unknown_because("the items of {quoted(source)} may be changed")
 }
 
 fn Tracer.list(edit self, source: Snippet, items: [Value]) -> Value {

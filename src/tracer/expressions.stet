@@ -11,11 +11,11 @@ fn Tracer.loaded(edit self, source: Snippet, take value: Value) -> Value {
     :text => :term(:text(part.path))
     :number => :term(:number(part.path))
     :flag => :truth(:test(:is_true(part.path)))
-    :hidden => return @unknown_because(source, "{quoted(source)} isn't a plain JSON field")
+    :hidden => return @unknown_because("{quoted(source)} isn't a plain JSON field")
     :record | :list(_) | :pointer(_) | :address(_) => return value
   }
 
-  if @obstacle(source, part) is some(reason) { @unknown_because(source, reason) } else { loaded }
+  if @obstacle(source, part) is some(reason) { @unknown_because(reason) } else { loaded }
 }
 
 fn source_of(expression: Expression) -> read Snippet? {
@@ -36,8 +36,7 @@ fn Tracer.evaluate_all(edit self, expressions: [Expression], locals: Locals) -> 
       for position, edit earlier in values {
         source = source_of(expressions[position]) else continue
         if earlier is :term(_) | :truth(_) | :choice(_, _, _) {
-          earlier =
-            @unknown_because(source, "{quoted(source)} may be read after the form is changed")
+          earlier = @unknown_because("{quoted(source)} may be read after the form is changed")
         }
       }
     }
@@ -99,7 +98,7 @@ fn Tracer.call(edit self, source: Snippet, id: FunctionId, take arguments: List<
   }
 
   for argument in arguments { @let_go(source, argument) }
-  @unknown_because(source, "it depends on {function.name}, which {why}")
+  @unknown_because("it depends on {function.name}, which {why}")
 }
 
 fn Tracer.field(edit self, source: Snippet, base: Value, name: Str, shape: Shape) -> Value {
@@ -109,7 +108,7 @@ fn Tracer.field(edit self, source: Snippet, base: Value, name: Str, shape: Shape
   }
 
   if shape is :hidden {
-    return @unknown_because(source, "{quoted(source)} isn't a plain JSON field")
+    return @unknown_because("{quoted(source)} isn't a plain JSON field")
   }
 
   path = if part.path.is_empty() or name.is_empty() {
@@ -192,7 +191,7 @@ fn Tracer.size(edit self, source: Snippet, value: Value) -> Value? {
 }
 
 fn Tracer.if_readable(edit self, source: Snippet, part: Part, take value: Value) -> Value {
-  if @obstacle(source, part) is some(reason) { @unknown_because(source, reason) } else { value }
+  if @obstacle(source, part) is some(reason) { @unknown_because(reason) } else { value }
 }
 
 fn raised(source: Snippet, made_from: Value) -> List<Cause> {

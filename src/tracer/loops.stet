@@ -73,7 +73,7 @@ fn Tracer.pass(edit self, repeat: Loop, subject: Value, carried: [Size], before:
   over = @over(source, subject)
   position: Value = match over {
     :list(path) => :position(path)
-    :unknown(reason) => @unknown_because(source, reason)
+    :unknown(reason) => @unknown_because(reason)
   }
 
   var locals = copy at_start
@@ -120,7 +120,7 @@ fn Tracer.placeholder(edit self, source: Snippet, before: Value) -> Value {
 }
 
 fn Tracer.earlier_passes(edit self, source: Snippet) -> Frozen<Unknown> {
-  @new_unknown(source, "it depends on earlier passes of {quoted(source)}")
+  @new_unknown("it depends on earlier passes of {quoted(source)}")
 }
 
 // Whether the condition holds in any pass. If the loop may stop before it reaches that pass, and
@@ -135,7 +135,7 @@ fn Tracer.in_any_pass(
   match pass.over {
     :list(path) if is_always_reached => condition.any_item(path, test)
     :list(_) => :unknown(@earlier_passes(pass.source))
-    :unknown(reason) => :unknown(@new_unknown(pass.source, reason))
+    :unknown(reason) => :unknown(@new_unknown(reason))
   }
 }
 

@@ -74,7 +74,7 @@ fn Tracer.unpack(edit self, source: Snippet, take value: Value, count: Size) -> 
   if value is :several(values) { return values }
   @let_go(source, value)
   reason = reason_for(source, [value])
-  List.filled_by(count, _ => @unknown_because(source, copy reason))
+  List.filled_by(count, _ => @unknown_because(copy reason))
 }
 
 fn Tracer.store(
