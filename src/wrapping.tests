@@ -1,0 +1,136 @@
+// Wrapping a helper's error only changes the messages and the sources of its rules.
+import ./findings { Finding }
+import ./samples { findings_in, outline }
+
+const helpers = `
+  type Item struct{ Code, Result, Note string }
+  type Section struct{ Name string; Items []Item }
+  type Person struct{ Name, Badge string }
+  type Report struct{ Site string; Inspector Person; Items []Item; Sections []Section }
+  type Store interface{ Has(key string) bool }
+  type ItemError struct{ Number int; Err error }
+  func (e *ItemError) Error() string { return fmt.Sprintf("item %d: %v", e.Number, e.Err) }
+
+  func check(item Item) error {
+    if item.Result == "" { return errors.New("result is required") }
+    if item.Result == "fail" && item.Note == "" { return errors.New("a failed item needs a note") }
+    return nil
+  }
+
+  func checkSection(section Section) error {
+    if section.Name == "" { return errors.New("name is required") }
+    for i, item := range section.Items {
+      if err := check(item); err != nil { return fmt.Errorf("item %d: %w", i+1, err) }
+    }
+    return nil
+  }
+
+  func checkPerson(p Person) error {
+    if p.Name == "" { return errors.New("name is required") }
+    if p.Badge == "" { return errors.New("badge is required") }
+    return nil
+  }
+
+  func checkBadge(p Person, badges Store) error {
+    if p.Name == "" { return errors.New("name is required") }
+    if !badges.Has(p.Badge) { return errors.New("there's no such badge") }
+    return nil
+  }
+  `
+
+// The body starts on line 1 of form.go.
+fn found(body: Str) -> List<Finding> {
+  head = `package p; import ("errors"; "fmt"); `
+  validator = "func Validate(r *Report, store Store) error \{ {body}\nreturn nil }"
+  findings_in([("form.go", head + validator), ("helpers.go", head + helpers)])
+}
+
+fn messages(findings: [Finding]) -> List<Text> { findings.map(finding => finding.message) }
+
+const wraps_item =
+  `if err := check(item); err != nil { return fmt.Errorf("item %d: %w", i+1, err) }`
+
+const needs_site = `; if r.Site == "" { return errors.New("site is required") }`
+
+const has_site = "[!=,[text,Site],'']"
+const has_name = "[!=,[text,Inspector.Name],'']"
+const has_badge = "[!=,[text,Inspector.Badge],'']"
+const has_result = "[each,Items,[!=,[text,Items[].Result],'']]"
+const has_note = "[each,Items,[if,[=,[text,Items[].Result],fail],[!=,[text,Items[].Note],'']]]"
+
+test "an item's rules are kept when its number is added to the error" {
+  findings = found("for i, item := range r.Items \{ {wraps_item} }")
+  expect outline(findings) == [has_result, has_note]
+  expect messages(findings) == ["item …: result is required", "item …: a failed item needs a note"]
+}
+
+test "only the check that needs earlier items stays on the server" {
+  twice =
+    `if seen[item.Code] { return errors.New("an item is listed twice") }; seen[item.Code] = true`
+  body = "seen := map[string]bool\{}; for i, item := range r.Items \{ {twice}; {wraps_item} }"
+  expect outline(found(body + needs_site)) == ["server", has_result, has_note, has_site]
+}
+
+test "an error may be wrapped at each level" {
+  findings = found(`
+    for i, section := range r.Sections {
+      if err := checkSection(section); err != nil { return fmt.Errorf("section %d: %v", i+1, err) }
+    }
+    `)
+
+  expect outline(findings) == [
+    "[each,Sections,[!=,[text,Sections[].Name],'']]",
+    "[each,Sections,{has_result.replace("Items", "Sections[].Items")}]",
+    "[each,Sections,{has_note.replace("Items", "Sections[].Items")}]",
+  ]
+
+  expect findings[2].message == "section …: item …: a failed item needs a note"
+}
+
+test "a wrapped check that needs the server doesn't hold back later rules" {
+  body = `if err := checkBadge(r.Inspector, store); err != nil { return fmt.Errorf("inspector: %w", err) }`
+  expect outline(found(body + needs_site)) == [has_name, "server", has_site]
+}
+
+test "later rules don't repeat the wrapped checks" {
+  body =
+    `if err := checkPerson(r.Inspector); err != nil { return fmt.Errorf("inspector: %w", err) }`
+  expect outline(found(body + needs_site)) == [has_name, has_badge, has_site]
+}
+
+test "the server's own error type adds no rule" {
+  findings = found(`
+    for i, item := range r.Items {
+      if err := check(item); err != nil {
+        return &ItemError{i + 1, err}
+      }
+    }
+    `)
+
+  expect outline(findings) == [has_result, has_note]
+  expect messages(findings) == ["result is required", "a failed item needs a note"]
+  expect findings.all(finding => finding.trail.any(place => place.label() == "form.go:3"))
+}
+
+test "wrapped checks that only apply at some sites don't hold back later rules" {
+  body = `
+    for i, item := range r.Items {
+      if err := check(item); err != nil && store.Has(r.Site) { return fmt.Errorf("item %d: %w", i+1, err) }
+    }
+    `
+
+  expect outline(found(body + needs_site)) == ["server", "server", has_site]
+}
+
+test "a wrapped check that an earlier item can switch off stays on the server" {
+  stop = `if item.Result == "abandoned" { break }`
+  expect outline(found("for i, item := range r.Items \{ {stop}; {wraps_item} }"))
+    == ["server", "server"]
+}
+
+test "a wrapper rejects even if what it wraps is nil" {
+  body = `if store.Has(r.Site) { return fmt.Errorf("closed: %w", checkPerson(r.Inspector)) }`
+  expect outline(found(body + needs_site)) == ["server", "server", "server", has_site]
+  expect outline(found(`return fmt.Errorf("inspector: %w", checkPerson(r.Inspector))`))
+    == [has_name, has_badge, "[or,[=,[text,Inspector.Name],''],[=,[text,Inspector.Badge],'']]"]
+}
