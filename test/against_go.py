@@ -1,5 +1,6 @@
 #!/usr/bin/env python3
-"""Compares the rules from random validators with those validators, compiled and run by Go.
+"""Compares the rules from random validators with those validators, compiled and run by Go, and with
+the rules from the same validators when they don't wrap the errors that they hand on.
 
 To try more, pass other seeds: PROGRAM=... against_go.py 2 3 4
 """
@@ -48,14 +49,35 @@ func main() {
 '''
 
 
-def write_server(rng, folder):
+def write_server(folder, sources):
     folder.mkdir()
     (folder / "go.mod").write_text("module server\n\ngo 1.24\n")
     (folder / "types.go").write_text(random_server.PRELUDE)
     names = ",".join(f"Validate{n}" for n in range(VALIDATORS))
     (folder / "main.go").write_text(HARNESS % (names, STATES))
-    for n in range(VALIDATORS):
-        (folder / f"v{n}.go").write_text(random_server.validator_file(rng, n))
+    for n, source in enumerate(sources):
+        (folder / f"v{n}.go").write_text(source)
+
+
+def extract(folder):
+    """For each validator, its entry in the rule file, and the trail and reason of each server-only check."""
+    out = pathlib.Path(f"{folder}-out")
+    subprocess.run([os.environ["PROGRAM"], folder, out], stdout=subprocess.DEVNULL, check=True)
+    listed = dict(re.findall(r"^(\S+): .*\n((?:  .*\n)*)", (out / "server-only.txt").read_text(), re.M))
+    return {each["validator"]: (each, re.findall(r"^  (\S.*?): .*\n    (.*)", listed[each["validator"]], re.M))
+            for each in json.loads((out / "rules.json").read_text())["validators"]}
+
+
+def check_wrapping(where, wrapped, bare):
+    """Wrapping may only add to a rule's message and source."""
+    rules, bare_rules = wrapped[0]["rules"], bare[0]["rules"]
+    checks, bare_checks = [rule["check"] for rule in rules], [rule["check"] for rule in bare_rules]
+    assert checks == bare_checks, f"{where}: wrapping turns the checks {bare_checks} into {checks}"
+    for rule, bare_rule in zip(rules, bare_rules):
+        words = iter(re.findall(r"\w+", rule["message"]))
+        assert all(word in words for word in re.findall(r"\w+", bare_rule["message"])), \
+            f"{where}: wrapping loses the words of {bare_rule}"
+        assert set(bare_rule["source"]) <= set(rule["source"]), f"{where}: wrapping loses a line of {bare_rule}"
 
 
 def marked_rejections(source, n):
@@ -73,20 +95,20 @@ def marked_rejections(source, n):
 
 
 def compare(seed):
-    rng, folder, out = random.Random(seed), pathlib.Path(f"server{seed}"), pathlib.Path(f"out{seed}")
-    write_server(rng, folder)
+    rng, folder, bare_folder = random.Random(seed), pathlib.Path(f"server{seed}"), pathlib.Path(f"bare{seed}")
+    sources = [random_server.validator_file(rng, n) for n in range(VALIDATORS)]
+    write_server(folder, [random_server.wrapped(rng, source) for source in sources])
+    write_server(bare_folder, map(random_server.bare, sources))
     forms = [{}] + [random_server.form(rng) for _ in range(FORMS - 1)]
     outcomes = subprocess.run(["go", "run", "-gcflags=-N -l", "."], cwd=folder, input=json.dumps(forms),
                               text=True, stdout=subprocess.PIPE, check=True).stdout.split()
-    subprocess.run([os.environ["PROGRAM"], folder, out], stdout=subprocess.DEVNULL, check=True)
-    validators = {each["validator"]: each for each in json.loads((out / "rules.json").read_text())["validators"]}
-    listed = dict(re.findall(r"^(\S+): .*\n((?:  .*\n)*)", (out / "server-only.txt").read_text(), re.M))
+    found, bare_found = extract(folder), extract(bare_folder)
 
     rejected = caught = complete = 0
     for n in range(VALIDATORS):
         name = f"main.Validate{n}"
-        validator, where = validators[name], f"{folder}/v{n}.go"
-        server_only = re.findall(r"^  (\S.*?): .*\n    (.*)", listed[name], re.M)
+        (validator, server_only), where = found[name], f"{folder}/v{n}.go"
+        check_wrapping(where, found[name], bare_found[name])
 
         accounted = {place for rule in validator["rules"] for place in rule["source"]}
         accounted |= {place for trail, _ in server_only for place in trail.split(" > ")}

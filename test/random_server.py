@@ -1,4 +1,9 @@
-"""Writes random validators in Go, and random forms for them."""
+"""Writes random validators in Go, and random forms for them.
+
+A source marks where it could wrap an error: «err» if that can't be nil there, and ‹err› if it can.
+`wrapped` and `bare` turn it into Go, with the same lines.
+"""
+import re
 
 PRELUDE = '''package main
 
@@ -23,6 +28,30 @@ type Problem struct{ Text string }
 
 func (p *Problem) Error() string { return "problem" }
 
+type Wrapper struct {
+	Where string
+	Err   error
+}
+
+func (w Wrapper) Error() string       { return "wrapper" }
+func newWrapper(err error) *Wrapper   { return &Wrapper{"new", err} }
+func wrap(err error) error            { return fmt.Errorf("wrap: %w", err) }
+func wrapIfSet(err error) error       { if err == nil { return nil }; return wrap(err) }
+func wrapUnlessNil(err error) error   { if err != nil { return Wrapper{"set", err} }; return nil }
+
+func checkItem(item Item) error {
+	if item.Result == "" && item.Count > 1 { return errors.New("no result") }
+	if item.Skip && len(item.Tags) == 0 { return errors.New("no tags") }
+	return nil
+}
+
+func checkForm(f *Form, asks bool) error {
+	if f.Score < 0 { return errors.New("low score") }
+	if asks && ask(0) { return errors.New("closed") }
+	if f.Kind == "b" && f.Note != "a" { return errors.New("wrong note") }
+	return nil
+}
+
 var errBad = errors.New("bad")
 var kinds = []string{"a", "b"}
 var isKind = map[string]bool{"a": true, "b": false, "": true}
@@ -36,6 +65,11 @@ var tamper = func(f *Form) { f.Kind, f.Score = "a", 1 }
 
 TEXTS = ["", "a", "b", " ", "\u00e9\u00a0", "\x1c"]
 LOCALS = "var err error; var errs []error; flag, n := false, 1; _, _, _, _ = err, errs, flag, n"
+
+# Ways to wrap an error that isn't nil, and ways that also keep nil as it is.
+WRAPPERS = ['fmt.Errorf("at %d: %w", n+1, @)', 'fmt.Errorf("%v in %q", @, f.Kind)', '&Wrapper{"here", @}',
+            "Wrapper{Err: @}", "newWrapper(@)", "wrap(@)"]
+NIL_WRAPPERS = ["wrapIfSet(@)", "wrapUnlessNil(@)"]
 
 
 class Function:
@@ -104,6 +138,22 @@ class Function:
             return "return nil"
         return "return " + self.pick([self.error] * 4 + ["err", "errors.Join(errs...)"]) + " // rejects"
 
+    def handing_on(self):
+        """Gets an error from a helper, finds out in some way that it isn't nil, and hands it on."""
+        own = [lambda: f"checkItem({self.item()})"] * 3 if self.items else []
+        call = self.pick(own + ["checkForm(f, false)", "‹checkForm(f, false)›", lambda: self.call(False)],
+                         ["checkForm(f, true)"])
+        returns = [] if self.returns_bool else ["return «e» // rejects"] * 4
+        use = self.pick(returns + ["err = «e»", "errs = append(errs, «e»)"])
+        return f"{{\nvar e error = {call}\n" + self.pick([
+            f"if e != nil {{\n{use}\n}}",
+            lambda: f"if e != nil && {self.condition(1)} {{\n{use}\n}}",
+            lambda: f"if e != nil {{\n{self.statement(0)}\n{use}\n}}",
+            lambda: f"if e == nil {{\n{self.leave()}\n}}\n{use}",
+            lambda: f"if e == nil || {self.condition(1)} {self.block(0)} else {{\n{use}\n}}",
+            lambda: f"switch {{\ncase e == nil: {self.block(0)}\ndefault:\n{use}\n}}",
+        ]) + "\n}"
+
     def block(self, depth):
         lines = [self.statement(depth) for _ in range(self.rng.randint(1, 2))]
         return "{\n" + "\n".join(lines + [self.leave()] * (self.rng.random() < 0.3)) + "\n}"
@@ -135,6 +185,8 @@ class Function:
         return f"switch {head} {{\n" + "\n".join(f"{case}: {self.inside(depth, ['break'])}" for case in cases) + "\n}"
 
     def statement(self, depth):
+        if self.rng.random() < 0.15:
+            return self.handing_on()
         if depth and self.rng.random() < 0.5:
             return self.pick([
                 lambda: f"if {self.condition()} {self.block(depth - 1)}",
@@ -151,7 +203,7 @@ class Function:
 
     def source(self, name):
         body = "\n".join(self.statement(self.rng.randint(0, 3)) for _ in range(self.rng.randint(1, 4)))
-        last = "flag" if self.returns_bool else self.pick(["nil", "err", "errors.Join(errs...)"])
+        last = "flag" if self.returns_bool else self.pick(["nil", "‹err›", "errors.Join(errs...)"])
         return f"func {name}(f *Form) {'bool' if self.returns_bool else 'error'} {{\n{LOCALS}\n{body}\nreturn {last}\n}}\n"
 
 
@@ -165,6 +217,20 @@ def validator_file(rng, number):
     own = Function(rng, helpers, False, is_tame).source(f"Validate{number}")
     head = "\n".join(line for line in PRELUDE.splitlines() if line.startswith(("package", "import", "var _")))
     return "\n".join([head, own] + parts)
+
+
+def bare(source):
+    return re.sub("[«»‹›]", "", source)
+
+
+def wrapped(rng, source):
+    def wrap(mark):
+        error, ways = mark[2], NIL_WRAPPERS + (WRAPPERS if mark[1] == "«" else [])
+        for way in rng.choices(ways, k=rng.randint(1, 3)):
+            error = way.replace("@", error)
+        return error
+
+    return re.sub("([«‹])(.*?)[»›]", wrap, source)
 
 
 def form(rng):
