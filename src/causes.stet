@@ -17,12 +17,23 @@ pub spec fn rejects(causes: [Cause], world: World) -> Bool {
 pub fn any_of(causes: [Cause]) -> Condition {
   claim every world: World { holds(result, world) == rejects(causes, world) }
 
+  // A new error is never nil, since its last cause holds whenever those inside it don't.
+  if causes.last() is some(last) and last.when == opposite(joined(causes[..causes.size - 1])) {
+    return :fixed(true)
+  }
+
+  joined(causes)
+}
+
+fn joined(causes: [Cause]) -> Condition {
+  claim every world: World { holds(result, world) == rejects(causes, world) }
+
   if causes.is_empty() { return :fixed(false) }
   if causes.size == 1 { return causes[0].when }
 
   // Halving keeps the tree shallow.
   half = causes.size / 2
-  either(any_of(causes[..half]), any_of(causes[half..]))
+  either(joined(causes[..half]), joined(causes[half..]))
 }
 
 pub fn only_if(guard: Condition, take causes: List<Cause>) -> List<Cause> {

@@ -109,6 +109,27 @@ pub fn Condition.implies(self, other: Condition) -> Bool {
   self is :fixed(false) or other.given(self) is :fixed(true)
 }
 
+// Whether this holds wherever all of the guards do. Like `implies`, it may miss that.
+pub fn Condition.follows_from(self, guards: [Condition]) -> Bool {
+  claim every world: World {
+    if result and (every guard in guards { holds(guard, world) }) { holds(self, world) }
+  }
+
+  for guard in reverse guards {
+    if guard.implies(self) { return true }
+  }
+
+  // Suppose that it doesn't hold, and look for a guard that then can't.
+  var facts = facts_of(self, false)
+  for guard in guards {
+    rest = reduced(guard, facts)
+    if rest is :fixed(false) { return true }
+    if rest != guard { facts.append(facts_of(rest, true)) }
+  }
+
+  false
+}
+
 // This counts shared parts each time, but stops at the limit.
 pub fn Condition.is_larger_than(self, limit: Int) -> Bool { room_after(self, limit) < 0 }
 

@@ -22,3 +22,11 @@ test "implication goes one way" {
   expect flag("a").implies(either(flag("a"), flag("b")))
   expect not either(flag("a"), flag("b")).implies(flag("a"))
 }
+
+test "a condition may follow from one guard, or from several together" {
+  any_flag = either(flag("a"), flag("b"))
+  expect any_flag.follows_from([both(any_flag, flag("c")), flag("d")])
+  expect flag("b").follows_from([any_flag, opposite(flag("a"))])
+  expect not flag("b").follows_from([any_flag])
+  expect not flag("b").follows_from([])
+}

@@ -33,6 +33,8 @@ type Tracer {
   running: List<FunctionId>,
   // For each loop that is running, the list in the form that it goes over.
   open_lists: List<FieldPath?> = [],
+  // What has to hold for the statement in hand to be reached, in its function and in the callers.
+  guards: List<Condition> = [],
   steps: Int = 0,
 }
 

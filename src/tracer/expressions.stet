@@ -157,7 +157,7 @@ fn Tracer.apply(
     (:dereference, [:part(part)]) => pointee(part)
     (:format, [pattern, ..]) => :wording(wording.formatted(pattern, operands[1..]))
     (:record, _) => :wording(wording.joined(operands))
-    (:new_error, [a]) => :error(raised(source, a))
+    (:new_error, [a]) => :error(@raised(source, a))
     (:perhaps_error, [a]) => @perhaps_error(source, a)
     (:hand_on, [a]) => :error(causes.handed_on(source.place, @as_causes(source, a)))
     else => none
@@ -194,8 +194,13 @@ fn Tracer.if_readable(edit self, source: Snippet, part: Part, take value: Value)
   if @obstacle(source, part) is some(reason) { @unknown_because(reason) } else { value }
 }
 
-fn raised(source: Snippet, made_from: Value) -> List<Cause> {
+// Wrapping an error that can't be nil here only hands it on, with other words.
+fn Tracer.raised(self, source: Snippet, made_from: Value) -> List<Cause> {
   (message, inside) = wording.unwrapped(made_from)
+  if not inside.is_empty() and causes.any_of(inside).follows_from(@guards) {
+    return causes.handed_on(source.place, inside)
+  }
+
   causes.raise(source.place, if message is "" | "…" { source.code } else { message }, inside)
 }
 

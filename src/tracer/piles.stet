@@ -12,7 +12,7 @@ fn Tracer.as_pile(edit self, source: Snippet, take value: Value) -> Pile {
   var pile = Pile { entries: [], errors: [] }
   for item in items {
     errors: List<Cause>? = if item is :error(inside) { inside } else { none }
-    pile = pile.followed_by(Pile { entries: raised(source, item), errors })
+    pile = pile.followed_by(Pile { entries: @raised(source, item), errors })
   }
 
   pile

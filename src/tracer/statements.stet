@@ -32,7 +32,9 @@ fn Tracer.run_function(
 // Afterwards, the locals are as they'd be if none of the exits was taken.
 fn Tracer.run(edit self, statements: [Statement], edit locals: Locals) -> List<Exit> {
   var exits = List<Exit>()
+  outer_guards = @guards.size
   for statement in statements {
+    earlier_exits = exits.size
     match statement {
       :assign(source, targets, values) => @assign(source, targets, values, edit locals)
       :branch(arms, otherwise) => exits.append(@branch(arms, otherwise, edit locals))
@@ -47,8 +49,10 @@ fn Tracer.run(edit self, statements: [Statement], edit locals: Locals) -> List<E
     }
 
     if always_exits(exits) { break }
+    for exit in exits[earlier_exits..] { @guards.push(opposite(exit.when)) }
   }
 
+  @guards.truncate(outer_guards)
   exits
 }
 
@@ -107,8 +111,13 @@ fn Tracer.branch(
   if guard is :fixed(false) { return @branch(arms[1..], otherwise, edit locals) }
 
   var then_locals = copy locals
+  @guards.push(guard)
   then_exits = @gathered(source, @run(arm.statements, edit then_locals))
+  _ = @guards.pop()
+
+  @guards.push(opposite(guard))
   other_exits = @gathered(source, @branch(arms[1..], otherwise, edit locals))
+  _ = @guards.pop()
 
   // What follows an exit needn't say that it wasn't taken.
   if always_exits(then_exits) { return guarded(guard, then_exits) + other_exits }
