@@ -36,6 +36,11 @@ const helpers = `
     if !badges.Has(p.Badge) { return errors.New("there's no such badge") }
     return nil
   }
+
+  func at(name string, err error) error {
+    if err == nil || name == "" { return err }
+    return fmt.Errorf("%s: %w", name, err)
+  }
   `
 
 // The body starts on line 1 of form.go.
@@ -133,4 +138,47 @@ test "a wrapper rejects even if what it wraps is nil" {
   expect outline(found(body + needs_site)) == ["server", "server", "server", has_site]
   expect outline(found(`return fmt.Errorf("inspector: %w", checkPerson(r.Inspector))`))
     == [has_name, has_badge, "[or,[=,[text,Inspector.Name],''],[=,[text,Inspector.Badge],'']]"]
+}
+
+test "an error that's only wrapped on some paths gives each rule once" {
+  wrapping = each(
+    `if err != nil { err = fmt.Errorf("inspector: %w", err) }`,
+    `if err != nil && store.Has(r.Site) { err = fmt.Errorf("inspector: %w", err) }`,
+    `err = at("inspector", err)`,
+  )
+
+  findings =
+    found("err := checkPerson(r.Inspector); {wrapping}; if err != nil \{ return err }" + needs_site)
+
+  expect outline(findings) == [has_name, has_badge, has_site]
+  expect messages(findings)[..2] == ["inspector: name is required", "inspector: badge is required"]
+}
+
+test "an error that either of two lines hands on gives rules that list both" {
+  findings = found(`
+    if err := checkPerson(r.Inspector); err != nil {
+      if store.Has(r.Site) { return fmt.Errorf("at %s: %w", r.Site, err) }
+      return err
+    }
+    `)
+
+  expect outline(findings) == [has_name, has_badge]
+  expect findings[0].message == "at …: name is required"
+  expect ["form.go:2", "form.go:3"].all(
+    line => findings[0].trail.any(place => place.label() == line)
+  )
+}
+
+test "two calls of a helper still give a rule each" {
+  body = `
+    if r.Site == "" { return at("new", checkPerson(r.Inspector)) }
+    return at("known", checkPerson(r.Inspector))
+    `
+
+  expect messages(found(body)) == [
+    "new: name is required",
+    "new: badge is required",
+    "known: name is required",
+    "known: badge is required",
+  ]
 }
