@@ -74,9 +74,9 @@ def check_wrapping(where, wrapped, bare):
     checks, bare_checks = [rule["check"] for rule in rules], [rule["check"] for rule in bare_rules]
     assert checks == bare_checks, f"{where}: wrapping turns the checks {bare_checks} into {checks}"
     for rule, bare_rule in zip(rules, bare_rules):
-        words = iter(re.findall(r"\w+", rule["message"]))
-        assert all(word in words for word in re.findall(r"\w+", bare_rule["message"])), \
-            f"{where}: wrapping loses the words of {bare_rule}"
+        # A bare validator has one wrapper of its own, and a rule shows only one of two ways to wrap it.
+        words = bare_rule["message"].replace("in: ", "")
+        assert words in rule["message"], f"{where}: wrapping loses the words of {bare_rule}"
         assert set(bare_rule["source"]) <= set(rule["source"]), f"{where}: wrapping loses a line of {bare_rule}"
 
 

@@ -38,6 +38,8 @@ func newWrapper(err error) *Wrapper   { return &Wrapper{"new", err} }
 func wrap(err error) error            { return fmt.Errorf("wrap: %w", err) }
 func wrapIfSet(err error) error       { if err == nil { return nil }; return wrap(err) }
 func wrapUnlessNil(err error) error   { if err != nil { return Wrapper{"set", err} }; return nil }
+func wrapAtTimes(err error) error     { if err == nil || ask(1) { return err }; return wrap(err) }
+func wrapInPlace(err error) error     { if err != nil { err = wrap(err) }; return err }
 
 func checkItem(item Item) error {
 	if item.Result == "" && item.Count > 1 { return errors.New("no result") }
@@ -69,7 +71,7 @@ LOCALS = "var err error; var errs []error; flag, n := false, 1; _, _, _, _ = err
 # Ways to wrap an error that isn't nil, and ways that also keep nil as it is.
 WRAPPERS = ['fmt.Errorf("at %d: %w", n+1, @)', 'fmt.Errorf("%v in %q", @, f.Kind)', '&Wrapper{"here", @}',
             "Wrapper{Err: @}", "newWrapper(@)", "wrap(@)"]
-NIL_WRAPPERS = ["wrapIfSet(@)", "wrapUnlessNil(@)"]
+NIL_WRAPPERS = ["wrapIfSet(@)", "wrapUnlessNil(@)", "wrapAtTimes(@)", "wrapInPlace(@)"]
 
 
 class Function:
@@ -141,7 +143,7 @@ class Function:
     def handing_on(self):
         """Gets an error from a helper, finds out in some way that it isn't nil, and hands it on."""
         own = [lambda: f"checkItem({self.item()})"] * 3 if self.items else []
-        call = self.pick(own + ["checkForm(f, false)", "‹checkForm(f, false)›", lambda: self.call(False)],
+        call = self.pick(own + ["checkForm(f, false)", "‹checkForm(f, false)›", "err", "err", lambda: self.call(False)],
                          ["checkForm(f, true)"])
         returns = [] if self.returns_bool else ["return «e» // rejects"] * 4
         use = self.pick(returns + ["err = «e»", "errs = append(errs, «e»)"])
@@ -193,7 +195,7 @@ class Function:
                 lambda: f"if {self.condition()} {self.block(depth - 1)} else {self.block(depth - 1)}",
                 lambda: self.loop(depth), lambda: self.loop(depth), lambda: self.switch(depth)])
         step = self.pick([self.leave] * 4 + [
-            lambda: f"err = {self.error()}", lambda: f"errs = append(errs, {self.error()})", "err = nil",
+            lambda: f"err = {self.error()}", lambda: f"errs = append(errs, {self.error()})", "err = nil", "err = ‹err›",
             "flag = true", "flag = false", lambda: f"flag = {self.condition(1)}", lambda: f"n = {self.number()}",
             lambda: f"if err := {self.call(False)}; err != nil {{\n{self.leave()}\n}}",
         ], ["n++", 'f.Note = "a"', "tamper(f)", "f.Draft = flag", "f.Items = nil", "clear(errs)",
