@@ -8,7 +8,9 @@ import ./place { Place }
 // The place where an error is made, and then each place that hands it on.
 pub type Trail = List<Place>
 
-pub data Cause { trail: Trail, message: Text, when: Condition }
+// The `id` tells one new error from another, however they're wrapped or handed on afterwards. It's
+// 0 for an unknown error, which its condition tells apart.
+pub data Cause { id: Int = 0, trail: Trail, message: Text, when: Condition }
 
 pub spec fn rejects(causes: [Cause], world: World) -> Bool {
   any cause in causes { holds(cause.when, world) }
@@ -63,11 +65,42 @@ pub fn choose(
       == if holds(guard, world) { rejects(old then, world) } else { rejects(old otherwise, world) }
   }
 
+  if is_same_error(then, otherwise) { return reworded(guard, then, otherwise) }
+
   // Errors that were collected before the branch don't depend on it.
   common = shared_start(then, otherwise)
   then_only = then.split_off(common)
   otherwise_only = otherwise.split_off(common)
   then + branch(guard, then_only, otherwise_only)
+}
+
+fn is_same_error(a: [Cause], b: [Cause]) -> Bool {
+  claim if result {
+    a.size == b.size and every i in 0..a.size { a[i].when == b[i].when }
+  }
+
+  a.map(cause => (cause.id, cause.when)) == b.map(cause => (cause.id, cause.when))
+}
+
+// One error that may be wrapped or handed on in two ways. Each cause gets the places of both. Its
+// message is that of the way that it takes, or the longer one if it could take either.
+fn reworded(guard: Condition, take then: List<Cause>, otherwise: [Cause]) -> List<Cause> {
+  require then.size == otherwise.size
+  claim result.size == (old then).size
+  claim every i in 0..result.size { result[i].when == (old then)[i].when }
+
+  for at, edit cause in then {
+    other = otherwise[at]
+    for place in other.trail { cause.trail.push_unique(place) }
+    takes_other = match guard.given(cause.when) {
+      :fixed(takes_then) => not takes_then
+      else => other.message.size > cause.message.size
+    }
+
+    if takes_other { cause.message = other.message }
+  }
+
+  then
 }
 
 fn shared_start(a: [Cause], b: [Cause]) -> Size {
@@ -93,10 +126,10 @@ fn branch(guard: Condition, take then: List<Cause>, take otherwise: List<Cause>)
 }
 
 // A new error, which is never nil. It's put down to the errors inside it, where there are any.
-pub fn raise(place: Place, message: Str, take inside: List<Cause>) -> List<Cause> {
+pub fn raise(id: Int, place: Place, message: Str, take inside: List<Cause>) -> List<Cause> {
   claim every world: World { rejects(result, world) }
 
-  own = Cause { trail: [place], message, when: opposite(any_of(inside)) }
+  own = Cause { id, trail: [place], message, when: opposite(any_of(inside)) }
   if own.when is :fixed(false) {
     handed_on(place, inside)
   } else {

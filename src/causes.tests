@@ -21,7 +21,7 @@ test "errors that were collected before a branch are kept once" {
 
 test "a wrapped error keeps its own causes" {
   inner = error_if(flag("a")) + error_if(flag("b"))
-  returned = choose(any_of(inner), raise(line(2), "wrapped", inner), [])
+  returned = choose(any_of(inner), raise(1, line(2), "wrapped", inner), [])
   expect conditions(returned) == [flag("a"), flag("b")]
   expect returned[0].trail == [line(1), line(2)]
 }

@@ -28,6 +28,7 @@ data Change { path: FieldPath, source: Snippet }
 type Tracer {
   program: read Program,
   unknown_count: Int = 0,
+  error_count: Int = 0,
   // This only grows, whichever branch is taken, since unknown code may keep a pointer for later.
   changes: List<Change> = [],
   running: List<FunctionId>,

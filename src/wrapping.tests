@@ -182,3 +182,14 @@ test "two calls of a helper still give a rule each" {
     "known: badge is required",
   ]
 }
+
+test "an error from a loop that isn't followed may be wrapped too" {
+  body = `
+    var err error
+    for _, item := range r.Items { if err = check(item); err != nil { break } }
+    if err == nil { return checkPerson(r.Inspector) }
+    return fmt.Errorf("items: %w", err)
+    `
+
+  expect outline(found(body)) == ["server", has_name, has_badge, "server", "server"]
+}

@@ -154,7 +154,7 @@ fn Tracer.sum_up(edit self, pass: Pass, carried: [Size], edit locals: Locals) ->
   for exit in pass.exits {
     :leave(label, _) = exit.way else continue
     var at_jump = copy locals
-    for id in carried { at_jump[id] = :unknown(@earlier_passes(pass.source)) }
+    for id in carried { at_jump[id] = @lost_in(pass, locals[id]) }
     exits.push(Exit { when: @in_any_pass(pass, false, exit.when), way: :leave(label, at_jump) })
   }
 
@@ -163,10 +163,16 @@ fn Tracer.sum_up(edit self, pass: Pass, carried: [Size], edit locals: Locals) ->
 
   for id in carried {
     after = @after_loop(pass, locals[id], pass.at_start[id], pass.at_end[id])
-    locals[id] = after else :unknown(@earlier_passes(pass.source))
+    locals[id] = after else @lost_in(pass, locals[id])
   }
 
   exits
+}
+
+// A variable whose value isn't known after a loop. An error stays one, so that it can be wrapped.
+fn Tracer.lost_in(edit self, pass: Pass, before: Value) -> Value {
+  if before is :error(_) { return @placeholder(pass.source, before) }
+  :unknown(@earlier_passes(pass.source))
 }
 
 // Makes one exit of a loop's returns. Only the first that's met is taken, so its results are only
