@@ -8,6 +8,9 @@ const helpers = `
   type Person struct{ Name, Badge string }
   type Report struct{ Site string; Inspector Person; Items []Item; Sections []Section }
   type Store interface{ Has(key string) bool }
+  var ErrInvalid = errors.New("invalid")
+  type Errors []error
+  func (Errors) Error() string { return "errors" }
   type ItemError struct{ Number int; Err error }
   func (e *ItemError) Error() string { return fmt.Sprintf("item %d: %v", e.Number, e.Err) }
 
@@ -36,6 +39,8 @@ const helpers = `
     if !badges.Has(p.Badge) { return errors.New("there's no such badge") }
     return nil
   }
+
+  func errorf(format string, args ...any) error { return fmt.Errorf(format, args...) }
 
   func at(name string, err error) error {
     if err == nil || name == "" { return err }
@@ -192,4 +197,29 @@ test "an error from a loop that isn't followed may be wrapped too" {
     `
 
   expect outline(found(body)) == ["server", has_name, has_badge, "server", "server"]
+}
+
+test "an error is found wherever it is in its wrapper" {
+  (wrapper, message) = each(
+    (`fmt.Errorf("%w: %w", ErrInvalid, err)`, "invalid: name is required"),
+    (`fmt.Errorf("%w (%w)", err, ErrInvalid)`, "name is required (invalid)"),
+    (`fmt.Errorf("%w: %w", errors.New("inspector"), err)`, "inspector: name is required"),
+    (`errors.New("inspector: " + err.Error())`, "inspector: name is required"),
+    (`fmt.Errorf("inspector: " + err.Error())`, "inspector: name is required"),
+    (`fmt.Errorf(r.Site+": %w", err)`, "…: name is required"),
+    (`fmt.Errorf("at %[1]s: %[2]w", r.Site, err)`, "at …: name is required"),
+    (`errorf("item %d: %v", len(r.Items), err)`, "item …: name is required"),
+    (`Errors{err}`, "name is required"),
+  )
+
+  findings =
+    found("if err := checkPerson(r.Inspector); err != nil \{ return {wrapper} }" + needs_site)
+  expect outline(findings) == [has_name, has_badge, has_site]
+  expect findings[0].message == message
+}
+
+test "a message that doubles at each step is cut off" {
+  doubling = `err = fmt.Errorf("%w %w", err, err); `.repeat(60)
+  expect outline(found(`err := errors.New("no"); ` + doubling + `if r.Site == "" { return err }`))
+    == [has_site]
 }
