@@ -28,14 +28,17 @@ type Problem struct{ Text string }
 
 func (p *Problem) Error() string { return "problem" }
 
+type Errors []error
 type Wrapper struct {
 	Where string
 	Err   error
 }
 
+func (e Errors) Error() string        { return "errors" }
 func (w Wrapper) Error() string       { return "wrapper" }
 func newWrapper(err error) *Wrapper   { return &Wrapper{"new", err} }
 func wrap(err error) error            { return fmt.Errorf("wrap: %w", err) }
+func errorf(s string, a ...any) error { return fmt.Errorf(s, a...) }
 func wrapIfSet(err error) error       { if err == nil { return nil }; return wrap(err) }
 func wrapUnlessNil(err error) error   { if err != nil { return Wrapper{"set", err} }; return nil }
 func wrapAtTimes(err error) error     { if err == nil || ask(1) { return err }; return wrap(err) }
@@ -70,7 +73,10 @@ LOCALS = "var err error; var errs []error; flag, n := false, 1; _, _, _, _ = err
 
 # Ways to wrap an error that isn't nil, and ways that also keep nil as it is.
 WRAPPERS = ['fmt.Errorf("at %d: %w", n+1, @)', 'fmt.Errorf("%v in %q", @, f.Kind)', '&Wrapper{"here", @}',
-            "Wrapper{Err: @}", "newWrapper(@)", "wrap(@)"]
+            "Wrapper{Err: @}", "newWrapper(@)", "wrap(@)", 'fmt.Errorf("%w: %w", errBad, @)',
+            'fmt.Errorf("%w: %w", @, errors.New("too"))', 'errors.New("text: " + error(@).Error())',
+            'fmt.Errorf(f.Kind+": %w", @)', 'fmt.Errorf("%[1]d: %[2]w", n, @)', 'errorf("%d: %v", n, @)',
+            "Errors{@}"]
 NIL_WRAPPERS = ["wrapIfSet(@)", "wrapUnlessNil(@)", "wrapAtTimes(@)", "wrapInPlace(@)"]
 
 
