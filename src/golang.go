@@ -745,12 +745,13 @@ func (t *translator) list(node ast.Node, items []ast.Expr, of types.Type) Expres
 	return t.operation(node, OperatorList, operands...)
 }
 
+var errorType = types.Universe.Lookup("error").Type()
+
 var standardOperators = map[string]Operator{
 	"len":                    OperatorSize,
 	"utf8.RuneCountInString": OperatorCharacters,
 	"strings.TrimSpace":      OperatorTrim,
 	"errors.New":             OperatorNewError,
-	"fmt.Sprintf":            OperatorFormat,
 	"slices.Contains":        OperatorContains,
 	"cap":                    OperatorRead,
 }
@@ -769,18 +770,30 @@ func (t *translator) call(e *ast.CallExpr) Expression {
 		return t.apply(e, operator, e.Args...)
 	}
 	switch name {
+	case "fmt.Sprintf":
+		return t.format(e)
 	case "fmt.Errorf":
-		return t.operation(e, OperatorNewError, t.apply(e, OperatorFormat, e.Args...))
+		return t.operation(e, OperatorNewError, t.format(e))
 	case "strings.Join":
 		return t.operation(e, OperatorFormat, append([]Expression{ExpressionConstant{ConstantText{"%s"}}}, t.copies(e.Args)...)...)
 	case "errors.Join":
-		return t.operation(e, OperatorJoinErrors, t.rest(e, 0, types.Universe.Lookup("error").Type()))
+		return t.operation(e, OperatorJoinErrors, t.rest(e, 0, errorType))
 	case "append":
 		if slice, ok := t.TypeOf(e.Args[0]).Underlying().(*types.Slice); ok {
 			return t.operation(e, OperatorAppend, t.expression(e.Args[0]), t.rest(e, 1, slice.Elem()))
 		}
 	}
+	if method, ok := e.Fun.(*ast.SelectorExpr); ok && method.Sel.Name == "Error" && len(e.Args) == 0 && gosource.HasErrorMethod(t.TypeOf(method.X)) {
+		return t.operation(e, OperatorFormat, ExpressionConstant{ConstantText{"%s"}}, t.expression(method.X))
+	}
 	return t.handedOn(e, t.helperCall(e), t.TypeOf(e))
+}
+
+func (t *translator) format(e *ast.CallExpr) Expression {
+	if e.Ellipsis.IsValid() {
+		return t.apply(e, OperatorFormatSlice, e.Args...)
+	}
+	return t.apply(e, OperatorFormat, e.Args...)
 }
 
 // helperCall translates a call as one of a function in the source, if it is one.
@@ -878,6 +891,8 @@ func (t *translator) convert(node ast.Node, value Expression, of, wanted types.T
 		return t.operation(node, OperatorNewError, value) // Even a nil pointer makes an error that isn't nil.
 	case gosource.IsError(wanted) || !types.IsInterface(wanted) && !isKind(wanted, types.Float32):
 		return value
+	case gosource.HasErrorMethod(of) && types.IsInterface(wanted) && !gosource.IsTypeParameter(wanted):
+		return t.convert(node, value, of, errorType) // An error stays one when it's passed as `any`.
 	}
 	if gosource.HoldsReferences(of) {
 		return t.operation(node, OperatorKeep, value)

@@ -110,6 +110,7 @@ pub type Operator =
   | dereference
   | address
   | format         // a pattern and its arguments, which only matter to a message
+  | format_slice   // the same, with the arguments in one slice
   | record         // a struct, whose texts may make up a message
   | new_error      // an error that's never nil
   | perhaps_error  // a value of an unknown type, as an error

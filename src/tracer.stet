@@ -20,7 +20,6 @@ const max_steps = 100_000  // calls and passes of loops, for each validator
 const max_choices = 100
 const max_condition_size = 2_000
 const max_causes = 10_000
-const max_message_bytes = 10_000
 
 // A part of the form that may no longer be as the tablet sent it.
 data Change { path: FieldPath, source: Snippet }
@@ -197,7 +196,7 @@ fn Tracer.bounded(edit self, source: Snippet, take value: Value) -> Value {
       @bound_causes(source, reason, edit pile.entries)
       if edit pile.errors is some(all) { @bound_causes(source, reason, edit all) }
     }
-    :wording(made) => if made.text.size > max_message_bytes { return @unknown(source) }
+    :wording(made) => if made.text.size > wording.max_message_bytes { return @unknown(source) }
     :unknown(_) | :term(_) | :part(_) | :position(_) | :list(_) | :lookup(_) | :several(_) => {}
   }
 

@@ -2,6 +2,8 @@
 import ./causes { Cause }
 import ./value { Pile, Value, Wording, slot }
 
+pub const max_message_bytes = 10_000
+
 fn wording_of(value: Value) -> Wording {
   match value {
     :term(:literal(:text(text) | :number(text))) => Wording { text }
@@ -13,12 +15,21 @@ fn wording_of(value: Value) -> Wording {
     :list(items) if items.all(item => item is :term(:literal(_))) => {
       Wording { text: items.map(item => wording_of(item).text).join(", ") }
     }
+    :list([only]) if holds_error(only) => wording_of(only)
     else => Wording { text: "…" }
   }
 }
 
-// Only the errors of the first value that has any are kept.
-fn add(edit wording: Wording, more: Wording) {
+fn holds_error(value: Value) -> Bool { not wording_of(value).inside.is_empty() }
+
+// Only one error is kept inside. That's the first, unless it's just a label for a later one.
+fn add(edit wording: Wording, take more: Wording) {
+  if is_label(more.inside, wording.inside) {
+    spell_out(edit more, edit wording.inside)
+  } else if is_label(wording.inside, more.inside) {
+    spell_out(edit wording, edit more.inside)
+  }
+
   if wording.inside.is_empty() {
     wording.text.add(more.text)
     wording.inside = more.inside
@@ -27,11 +38,30 @@ fn add(edit wording: Wording, more: Wording) {
   }
 }
 
+// An error that's never nil only adds words to another, as in `Errorf("%w: %w", ErrInvalid, err)`.
+// Of two like that, the newer one is the label.
+fn is_label(error: [Cause], other: [Cause]) -> Bool {
+  [Cause { id, when: :fixed(true), .. }] = error else return false
+  if other is [only] and only.when is :fixed(true) { only.id <= id } else { not other.is_empty() }
+}
+
+// Turns a label into plain text, and puts its places on the trails of the error that it labels.
+fn spell_out(edit label: Wording, edit labeled: List<Cause>) {
+  Cause { message, trail, .. } = label.inside.pop() else panic("a label has one cause")
+  label.text =
+    label.text.replace(slot, if message.size > max_message_bytes { "…" } else { message })
+  for place in trail { labeled = causes.handed_on(place, labeled) }
+}
+
 const verb_flags = ascii_set("+-# 0123456789.")
 
 // Follows fmt.Sprintf, apart from widths and bases.
 pub fn formatted(pattern: Value, arguments: [Value]) -> Wording {
-  :term(:literal(:text(text))) = pattern else return Wording { text: "…" }
+  :term(:literal(:text(text))) = pattern else {
+    if holds_error(pattern) { return wording_of(pattern) }
+    return cut_short(Wording { text: "" }, arguments)
+  }
+
   var wording = Wording { text: "" }, rest = text[..], next = 0
   loop {
     (plain, directive) = rest.cut('%')
@@ -52,19 +82,30 @@ pub fn formatted(pattern: Value, arguments: [Value]) -> Wording {
       rest = rest[1..]
       next += 1
     } else {
-      wording.text.add("…")
-      return wording
+      return cut_short(wording, arguments[next..])
     }
   }
+}
+
+// Ends a message whose pattern can't be followed any further, but keeps the errors that it wraps.
+fn cut_short(take wording: Wording, arguments: [Value]) -> Wording {
+  wording.text.add("…")
+  for argument in arguments {
+    if holds_error(argument) {
+      wording.text.add(": ")
+      add(edit wording, wording_of(argument))
+    }
+  }
+
+  wording
 }
 
 // The texts and errors among a struct's fields, as in "site: is required".
 pub fn joined(members: [Value]) -> Wording {
   var wording = Wording { text: "" }
   for member in members {
-    if member is not (:term(:literal(:text(_))) | :wording(_) | :error([_, ..]) | :pile(_)) {
-      continue
-    }
+    is_text = member is :term(:literal(:text(_))) | :wording(_) | :pile(_)
+    if not is_text and not holds_error(member) { continue }
 
     if not wording.text.is_empty() { wording.text.add(": ") }
     add(edit wording, wording_of(member))

@@ -209,6 +209,7 @@ test "an error is found wherever it is in its wrapper" {
     (`fmt.Errorf(r.Site+": %w", err)`, "…: name is required"),
     (`fmt.Errorf("at %[1]s: %[2]w", r.Site, err)`, "at …: name is required"),
     (`errorf("item %d: %v", len(r.Items), err)`, "item …: name is required"),
+    (`errorf("%v", &ItemError{1, err})`, "name is required"),
     (`Errors{err}`, "name is required"),
   )
 

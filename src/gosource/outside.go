@@ -135,9 +135,10 @@ var errorMethod = types.Universe.Lookup("error").Type().Underlying().(*types.Int
 
 // IsError reports whether a value of this type is either nil or an error.
 func IsError(t types.Type) bool {
-	if IsTypeParameter(t) || !IsPointer(t) && !types.IsInterface(t) {
-		return false
-	}
+	return !IsTypeParameter(t) && (IsPointer(t) || types.IsInterface(t)) && HasErrorMethod(t)
+}
+
+func HasErrorMethod(t types.Type) bool {
 	method := types.NewMethodSet(t).Lookup(nil, "Error")
 	return method != nil && types.Identical(method.Type(), errorMethod.Type())
 }

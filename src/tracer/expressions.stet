@@ -156,6 +156,8 @@ fn Tracer.apply(
     (:index, [base, key]) => @index(source, base, key)
     (:dereference, [:part(part)]) => pointee(part)
     (:format, [pattern, ..]) => :wording(wording.formatted(pattern, operands[1..]))
+    (:format_slice, [pattern, :list(items)]) => :wording(wording.formatted(pattern, items))
+    (:format_slice, [pattern, _]) => :wording(wording.formatted(pattern, []))
     (:record, _) => :wording(wording.joined(operands))
     (:new_error, [a]) => :error(@raised(source, a))
     (:perhaps_error, [a]) => @perhaps_error(source, a)
