@@ -122,6 +122,12 @@ pub fn Condition.follows_from(self, guards: [Condition]) -> Bool {
   // Suppose that it doesn't hold, and look for a guard that then can't.
   var facts = facts_of(self, false)
   for guard in guards {
+    invariant every world: World {
+      if not holds(self, world) and (every each in guards { holds(each, world) }) {
+        all_hold(facts, world)
+      }
+    }
+
     rest = reduced(guard, facts)
     if rest is :fixed(false) { return true }
     if rest != guard { facts.append(facts_of(rest, true)) }
