@@ -103,12 +103,18 @@ fn reworded(guard: Condition, take then: List<Cause>, otherwise: [Cause]) -> Lis
   then
 }
 
+// Each pass of an unrolled loop makes its errors anew, so their ids may differ.
 fn shared_start(a: [Cause], b: [Cause]) -> Size {
-  claim result <= a.size and result <= b.size and a[..result] == b[..result]
+  claim result <= a.size and result <= b.size
+  claim every i in 0..result { a[i].is_like(b[i]) }
 
   var size = 0
-  while size < a.size and size < b.size and a[size] == b[size] { size += 1 }
+  while size < a.size and size < b.size and a[size].is_like(b[size]) { size += 1 }
   size
+}
+
+fn Cause.is_like(self, other: Cause) -> Bool {
+  @trail == other.trail and @message == other.message and @when == other.when
 }
 
 fn branch(guard: Condition, take then: List<Cause>, take otherwise: List<Cause>) -> List<Cause> {

@@ -464,6 +464,11 @@ test "a loop over known items is unrolled" {
     == ["server", has_site]
 }
 
+test "a check that each pass of an unrolled loop repeats gives one rule" {
+  body = `for range []string{"a", "b"} { for _, item := range f.Items { ` + needs_note + ` } }`
+  expect checks(body) == ["[each,Items,{has_note}]"]
+}
+
 test "any other loop stays on the server, and doesn't hold back later rules" {
   head =
     each(`for _, c := range f.Kind`, `for c := 0; c < f.Score; c += 2`, `for c := range db.Rows()`)
