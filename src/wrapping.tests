@@ -224,3 +224,21 @@ test "a message that doubles at each step is cut off" {
   expect outline(found(`err := errors.New("no"); ` + doubling + `if r.Site == "" { return err }`))
     == [has_site]
 }
+
+test "an error may be wrapped in a branch that also checks more" {
+  findings = found(`
+    err := checkPerson(r.Inspector)
+    if store.Has(r.Site) {
+      if err == nil { err = check(r.Items[0]) }
+      if err != nil { err = &ItemError{0, err} }
+    }
+    return err
+    `)
+
+  expect outline(findings) == [has_name, has_badge, "server", "server"]
+}
+
+test "a label that's joined to an error adds no rule" {
+  body = `if err := checkPerson(r.Inspector); err != nil { return errors.Join(ErrInvalid, err) }`
+  expect messages(found(body)) == ["invalid: name is required", "invalid: badge is required"]
+}
