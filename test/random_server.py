@@ -76,7 +76,7 @@ WRAPPERS = ['fmt.Errorf("at %d: %w", n+1, @)', 'fmt.Errorf("%v in %q", @, f.Kind
             "Wrapper{Err: @}", "newWrapper(@)", "wrap(@)", 'fmt.Errorf("%w: %w", errBad, @)',
             'fmt.Errorf("%w: %w", @, errors.New("too"))', 'errors.New("text: " + error(@).Error())',
             'fmt.Errorf(f.Kind+": %w", @)', 'fmt.Errorf("%[1]d: %[2]w", n, @)', 'errorf("%d: %v", n, @)',
-            "Errors{@}"]
+            "Errors{@}", "errors.Join(errBad, @)"]
 NIL_WRAPPERS = ["wrapIfSet(@)", "wrapUnlessNil(@)", "wrapAtTimes(@)", "wrapInPlace(@)"]
 
 
@@ -203,6 +203,7 @@ class Function:
         step = self.pick([self.leave] * 4 + [
             lambda: f"err = {self.error()}", lambda: f"errs = append(errs, {self.error()})", "err = nil", "err = ‹err›",
             "flag = true", "flag = false", lambda: f"flag = {self.condition(1)}", lambda: f"n = {self.number()}",
+            lambda: f"if err == nil {{ err = {self.error()} }}; err = ‹err›",
             lambda: f"if err := {self.call(False)}; err != nil {{\n{self.leave()}\n}}",
         ], ["n++", 'f.Note = "a"', "tamper(f)", "f.Draft = flag", "f.Items = nil", "clear(errs)",
             "for i := range f.Items { f.Items[i].Skip = true }", "func() { flag = !flag }()",
