@@ -59,31 +59,43 @@ pub fn choose(
   guard: Condition,
   take then: List<Cause>,
   take otherwise: List<Cause>,
+  is_variable: Bool = false,
 ) -> List<Cause> {
   claim every world: World {
     rejects(result, world)
       == if holds(guard, world) { rejects(old then, world) } else { rejects(old otherwise, world) }
   }
 
-  if is_same_error(then, otherwise) { return reworded(guard, then, otherwise) }
-
-  // Errors that were collected before the branch don't depend on it.
-  common = shared_start(then, otherwise)
+  // Errors that were there before the branch don't depend on it, however it wraps them. Two returns
+  // only share a whole error, since the checks after the first needn't say that it wasn't taken.
+  common = shared_start(then, otherwise, is_variable or is_same_error(then, otherwise))
   then_only = then.split_off(common)
   otherwise_only = otherwise.split_off(common)
-  then + branch(guard, then_only, otherwise_only)
+  reworded(guard, then, otherwise) + branch(guard, then_only, otherwise_only)
+}
+
+fn shared_start(a: [Cause], b: [Cause], by_id: Bool) -> Size {
+  claim result <= a.size and result <= b.size
+  claim every i in 0..result { a[i].when == b[i].when }
+
+  var size = 0
+  while size < a.size and size < b.size and a[size].matches(b[size], by_id) { size += 1 }
+  size
+}
+
+// Each pass of an unrolled loop makes its errors anew, so those match although their ids differ.
+fn Cause.matches(self, other: Cause, by_id: Bool) -> Bool {
+  @when == other.when
+    and (by_id and @id == other.id or @trail == other.trail and @message == other.message)
 }
 
 fn is_same_error(a: [Cause], b: [Cause]) -> Bool {
-  claim if result {
-    a.size == b.size and every i in 0..a.size { a[i].when == b[i].when }
-  }
-
-  a.map(cause => (cause.id, cause.when)) == b.map(cause => (cause.id, cause.when))
+  a.size == b.size and shared_start(a, b, true) == a.size
 }
 
-// One error that may be wrapped or handed on in two ways. Each cause gets the places of both. Its
-// message is that of the way that it takes, or the longer one if it could take either.
+// The same causes, which two branches may wrap or hand on in their own ways. Each gets the places
+// of both. Its message is that of the branch that it takes, or the longer one if it could take
+// either.
 fn reworded(guard: Condition, take then: List<Cause>, otherwise: [Cause]) -> List<Cause> {
   require then.size == otherwise.size
   claim result.size == (old then).size
@@ -91,7 +103,11 @@ fn reworded(guard: Condition, take then: List<Cause>, otherwise: [Cause]) -> Lis
 
   for at, edit cause in then {
     other = otherwise[at]
-    for place in other.trail { cause.trail.push_unique(place) }
+    if other.trail != cause.trail {
+      for place in other.trail { cause.trail.push_unique(place) }
+    }
+
+    if other.message == cause.message { continue }
     takes_other = match guard.given(cause.when) {
       :fixed(takes_then) => not takes_then
       else => other.message.size > cause.message.size
@@ -101,20 +117,6 @@ fn reworded(guard: Condition, take then: List<Cause>, otherwise: [Cause]) -> Lis
   }
 
   then
-}
-
-// Each pass of an unrolled loop makes its errors anew, so their ids may differ.
-fn shared_start(a: [Cause], b: [Cause]) -> Size {
-  claim result <= a.size and result <= b.size
-  claim every i in 0..result { a[i].is_like(b[i]) }
-
-  var size = 0
-  while size < a.size and size < b.size and a[size].is_like(b[size]) { size += 1 }
-  size
-}
-
-fn Cause.is_like(self, other: Cause) -> Bool {
-  @trail == other.trail and @message == other.message and @when == other.when
 }
 
 fn branch(guard: Condition, take then: List<Cause>, take otherwise: List<Cause>) -> List<Cause> {

@@ -115,6 +115,7 @@ pub fn Condition.follows_from(self, guards: [Condition]) -> Bool {
     if result and (every guard in guards { holds(guard, world) }) { holds(self, world) }
   }
 
+  if self is :fixed(true) { return true }
   for guard in reverse guards {
     if guard.implies(self) { return true }
   }

@@ -68,6 +68,11 @@ fn Tracer.new_unknown(edit self, take reason: Text) -> Frozen<Unknown> {
   Frozen.of(Unknown { id: @unknown_count, reason })
 }
 
+fn Tracer.new_error_id(edit self) -> Int {
+  @error_count += 1
+  @error_count
+}
+
 fn Tracer.unknown_because(edit self, take reason: Text) -> Value { :unknown(@new_unknown(reason)) }
 
 fn quoted(source: Snippet) -> Text { "`{source.code}` at {source.place.label()}" }
@@ -154,11 +159,14 @@ fn Tracer.merge(
   guard: Condition,
   take then: Value,
   take otherwise: Value,
+  is_variable: Bool = false,
 ) -> Value {
   if then == otherwise { return then }
   if then is :error(_) or otherwise is :error(_) {
     if then is :error(_) | :unknown(_) and otherwise is :error(_) | :unknown(_) {
-      return :error(causes.choose(guard, @as_causes(source, then), @as_causes(source, otherwise)))
+      return :error(
+        causes.choose(guard, @as_causes(source, then), @as_causes(source, otherwise), is_variable)
+      )
     }
   }
 

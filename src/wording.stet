@@ -40,7 +40,7 @@ fn add(edit wording: Wording, take more: Wording) {
 
 // An error that's never nil only adds words to another, as in `Errorf("%w: %w", ErrInvalid, err)`.
 // Of two like that, the newer one is the label.
-fn is_label(error: [Cause], other: [Cause]) -> Bool {
+pub fn is_label(error: [Cause], other: [Cause]) -> Bool {
   [Cause { id, when: :fixed(true), .. }] = error else return false
   if other is [only] and only.when is :fixed(true) { only.id <= id } else { not other.is_empty() }
 }

@@ -231,6 +231,8 @@ test "an error may be wrapped in a branch that also checks more" {
     if store.Has(r.Site) {
       if err == nil { err = check(r.Items[0]) }
       if err != nil { err = &ItemError{0, err} }
+    } else {
+      err = at("inspector", err)
     }
     return err
     `)

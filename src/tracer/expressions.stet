@@ -196,16 +196,17 @@ fn Tracer.if_readable(edit self, source: Snippet, part: Part, take value: Value)
   if @obstacle(source, part) is some(reason) { @unknown_because(reason) } else { value }
 }
 
+fn Tracer.is_set_here(self, error: [Cause]) -> Bool {
+  not error.is_empty() and causes.any_of(error).follows_from(@guards)
+}
+
 // Wrapping an error that can't be nil here only hands it on, with other words.
 fn Tracer.raised(edit self, source: Snippet, made_from: Value) -> List<Cause> {
   (message, inside) = wording.unwrapped(made_from)
-  if not inside.is_empty() and causes.any_of(inside).follows_from(@guards) {
-    return causes.handed_on(source.place, inside)
-  }
+  if @is_set_here(inside) { return causes.handed_on(source.place, inside) }
 
-  @error_count += 1
   own_message = if message is "" | "…" { source.code } else { message }
-  causes.raise(@error_count, source.place, own_message, inside)
+  causes.raise(@new_error_id(), source.place, own_message, inside)
 }
 
 // If the value is a nil pointer, it makes an error that isn't nil.

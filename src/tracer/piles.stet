@@ -39,8 +39,19 @@ fn Tracer.merge_piles(
 
 fn Tracer.join_errors(edit self, source: Snippet, errors: Value) -> Value? {
   match errors {
-    :list(items) => :error(items.flat_map(item => @as_causes(source, item)))
+    :list([:error(a), :error(b)]) if @is_label_for(a, b) or @is_label_for(b, a) => {
+      :error(@raised(source, :wording(wording.joined([:error(a), :error(b)]))))
+    }
+    :list(items) => {
+      id = @new_error_id()
+      :error(items.flat_map(item => @as_causes(source, item)).map(cause => Cause { ..cause, id }))
+    }
     :pile(pile) => :error(try copy pile.errors)
     else => none
   }
+}
+
+// `errors.Join(ErrInvalid, err)` only wraps err, if that can't be nil here.
+fn Tracer.is_label_for(self, label: [Cause], error: [Cause]) -> Bool {
+  wording.is_label(label, error) and @is_set_here(error)
 }
