@@ -3,6 +3,7 @@
 ## Open questions about the spec
 - **Is half of an `||` a whole condition?** `if f.Site == "" || !db.HasSite(f.Site)` could safely give a rule for its first half. The spec says that a check keeps its whole condition or is left out, so all of it stays on the server.
 - **Which functions are the validators?** The spec doesn't say. They're found by name (see README.md), and `--validator` names others. A check that a handler makes outside any validator isn't seen, so it isn't accounted for.
+- **Should a wrapper be able to keep a part of the form?** `&ItemError{Item: item, Err: err}` keeps a way to change the form, if an item has a slice or a pointer in it. The item's checks then stay on the server, as they do when any struct keeps it, since rule 1 outranks rule 6. A wrapper with just the item's number or code loses nothing.
 
 ## Rules that must always hold
 1. The tablet never refuses a form that the server would accept.
@@ -10,10 +11,14 @@
 3. Every rejection in a validator or its helpers is either in the rule file or in the server-only list.
 4. No rule on the tablet needs anything but the form.
 5. Source that can't be read gives no rules, and leaves the last ones in place.
+6. Wrapping a helper's error, at any depth, doesn't change which checks reach the tablet or which forms break each rule. Only the messages and the source lines differ.
 
 ## Other rules
 - A rule doesn't repeat that the rejections before it didn't happen, so one form may break several rules where the server would only report the first.
 - A helper gives a rule for each place that calls it, with that call's arguments filled in. What a message takes from the form or the server is shown as "…".
+- An error counts as wrapped if it, or its `Error()` text, goes into a message, a struct literal or a slice of one that becomes an error. Beside it, an error that's never nil, such as `ErrInvalid`, only adds its words, even in `errors.Join`. An error that's assigned to a field later, or appended to a pattern's arguments, counts as replaced: the helper's checks then make one rule between them.
+- A wrapper rejects even if the error inside it is nil. Where the conditions that lead to it don't rule that out, that case is a check of its own.
+- An error that's wrapped or returned in two ways gives each of its rules once, with the lines of both. If either way could be taken, the rule has the longer message.
 - A `panic`, and a rejection that never reaches the validator's result, such as an ignored error, are listed as server-only.
 - A package variable that holds a number or a text counts as a setting, since a linker flag can set it. Only constants give limits. Without a go.mod, an exported slice or map counts as one too.
 - A function with a type error stays on the server, and doesn't fail the run. Test files, vendor/, testdata/ and names that start with `.` or `_` aren't read.

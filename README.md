@@ -28,7 +28,7 @@ A **validator** is a function or method whose name starts with `Validate` or `va
 
 Its **form** is the struct parameter or receiver that it's named after, or else the only one with JSON tags, or else the only one. Where several fit, a method called just `Validate` takes its receiver, and any other validator gets no rules.
 
-It follows helpers throughout the module, early returns, `if`, `switch`, loops over the form's lists, errors that are wrapped or collected, and slices and maps of constants that nothing changes. A check stays on the server if any part of its condition involves:
+It follows helpers throughout the module, early returns, `if`, `switch`, loops over the form's lists, errors that are wrapped or collected, and slices and maps of constants that nothing changes. Wrapping a helper's error, as in `fmt.Errorf("item %d: %w", i+1, err)`, only changes the messages and sources of its rules. A check stays on the server if any part of its condition involves:
 - the database, the clock, a setting, another parameter, or other code from outside the module. It does know `errors.New`, `errors.Join`, `fmt.Errorf`, `slices.Contains`, `strings.TrimSpace` and `utf8.RuneCountInString`.
 - arithmetic, regular expressions, the order of texts, or the order of a list's items
 - a field that may have been changed by then, or that JSON doesn't fill in the plain way
@@ -67,4 +67,4 @@ The tool first traces a validator into the conditions under which it returns eac
 
 It's also proved that the steps which simplify a condition, or merge the errors of two branches, keep their meaning, and that no file is saved unless the source was parsed. Writing the rules as JSON, and their labels, are only tested.
 
-The main test has Go compile 600 random validators, and runs them on random forms. No rule may refuse a form that Go accepts, every rejection has to be listed, and where nothing needs the server the rules have to refuse all that Go does.
+The main test has Go compile 600 random validators, and runs them on random forms. No rule may refuse a form that Go accepts, every rejection has to be listed, and where nothing needs the server the rules have to refuse all that Go does. Each validator also has to give the same checks with and without wrappers around the errors that it hands on. That wrapping changes no check is only tested.
