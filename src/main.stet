@@ -7,7 +7,12 @@ import system
 import ./extract
 import ./golang { Go }
 import ./output { Report }
+import ./saving
 import ./syntax { SourceFile }
+
+// **The last rules stay** unless all of the source was read and parsed.
+claim before saving.save(_, _, _) { analyze returned _ }
+claim never uses files except [files.read, saving.save]
 
 // Lifts the checks in a Go server's validators into rules for an offline form.
 data Options {
@@ -51,7 +56,9 @@ fn read_source(server: Path) -> List<SourceFile> {
 }
 
 fn analyze(options: Options) -> List<Report> {
-  claim if succeeds { Go.load returned _ }
+  claim if succeeds {
+    io.walk returned _ and io.read never failed and Go.load returned _
+  }
 
   files = read_source(options.server.path()) catch e { fail Failure.read_failed("{e}") }
   tags = options.tags.flat_map(given => given.split(',').map(tag => copy tag))
@@ -63,19 +70,10 @@ fn analyze(options: Options) -> List<Report> {
   extract.reports(program)
 }
 
-fn save(out: Path, reports: [Report]) {
-  io.make_folders(out)
-  io.save("{out}/server-only.txt", output.server_only_list(reports))
-  io.save("{out}/rules.json", output.rule_file(reports))
-}
-
 fn run(options: Options) {
-  // **The last rules stay** unless the source was read and parsed.
-  claim before io.save(_, _) { analyze returned _ }
-  claim never uses files except [files.read, io.make_folders, io.save]
-
   reports = analyze(options)
-  save(options.out.path(), reports) catch e { fail Failure.write_failed("{e}") }
+  (rules, list) = (output.rule_file(reports), output.server_only_list(reports))
+  saving.save(options.out.path(), rules, list) catch e { fail Failure.write_failed("{e}") }
   for report in reports { Console.print(report.tally()) }
 }
 

@@ -1,10 +1,20 @@
 // These tests run the real main on a simulated machine.
-import server/scenarios { CommandResult, read_file, run_command, write_file }
+import server/scenarios {
+  CommandResult, check_concurrent, main_host, read_file, run_command, write_file,
+}
 
 const validator = `
   package forms
   type Visit struct{ Site string }
   func Validate(v Visit, isKnown func(string) error) error { return isKnown(v.Site) }
+  `
+
+// The same server after a change, which gives another rule file and another list.
+const changed_validator = `
+  package forms
+  import "errors"
+  type Visit struct{ Site string }
+  func Validate(v Visit) error { if v.Site == "" { return errors.New("no site") }; return nil }
   `
 
 fn with_tool(scene: fn()) {
@@ -14,6 +24,7 @@ fn with_tool(scene: fn()) {
     ("server/forms/visit_test.go", "not Go"),
     ("server/vendor/other/other.go", "not Go"),
     ("server/forms/testdata/sample.go", "not Go"),
+    ("changed/visit.go", changed_validator),
     ("empty/README", ""),
   ]
 
@@ -53,4 +64,51 @@ test "each failure has its exit code" with scenarios {
     expect read_file("out/rules.json") is none
     expect run_command("server empty/README").exit_code == 3
   })
+}
+
+fn saved_in(out: Str) -> (Text?, Text?) {
+  (read_file("{out}/rules.json"), read_file("{out}/server-only.txt"))
+}
+
+test "source that can't be read leaves both files in place" with scenarios {
+  with_tool(() => {
+    expect run_command("changed out").exit_code == 0
+    before = saved_in("out")
+    write_file("server/more/more.go", "package more")
+    main_host().edit_disk(disk => { disk.denied = [each("server/more/more.go", "server/more")] })
+    expect run_command("server out").exit_code == 2
+    expect saved_in("out") == before
+  })
+}
+
+test "if the rules can't be written, the last list stays" with scenarios {
+  with_tool(() => {
+    expect run_command("server out").exit_code == 0
+    before = saved_in("out")
+    main_host().edit_disk(disk => { disk.denied = ["out/rules.json"] })
+    expect run_command("changed out").exit_code == 3
+    main_host().edit_disk(disk => { disk.denied = [] })
+    expect saved_in("out") == before
+  })
+}
+
+test "wherever the disk fails or fills up, both files are from one run" with scenarios {
+  with_tool(() => {
+    expect run_command("changed expected").exit_code == 0
+    if each(true, false) { expect run_command("server out").exit_code == 0 }
+    (before, after) = (saved_in("out"), saved_in("expected"))
+    (is_full, step) = (each(true, false), each(0..30))
+    main_host().edit_disk(disk => {
+      if is_full { disk.free_bytes = 20 * step } else { disk.failing_changes = [step] }
+    })
+
+    exit_code = run_command("changed out").exit_code
+    main_host().edit_disk(disk => { disk.failing_changes = [] })
+    expect [(0, after), (3, after), (3, before)].has((Int(exit_code), saved_in("out")))
+    if step == 29 { expect exit_code == 0 }  // So every step has been tried.
+  })
+}
+
+test "two runs at once leave the files of one of them" with scenarios {
+  with_tool(() => check_concurrent("server out", "changed out"))
 }
