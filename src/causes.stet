@@ -16,6 +16,11 @@ pub spec fn rejects(causes: [Cause], world: World) -> Bool {
   any cause in causes { holds(cause.when, world) }
 }
 
+// Whether a cause that holds has this place on its trail.
+pub spec fn rejects_at(causes: [Cause], place: Place, world: World) -> Bool {
+  any cause in causes { holds(cause.when, world) and cause.trail.has(place) }
+}
+
 pub fn any_of(causes: [Cause]) -> Condition {
   claim every world: World { holds(result, world) == rejects(causes, world) }
 
@@ -43,6 +48,11 @@ pub fn only_if(guard: Condition, take causes: List<Cause>) -> List<Cause> {
     rejects(result, world) == (holds(guard, world) and rejects(old causes, world))
   }
 
+  claim every world: World, place: Place {
+    rejects_at(result, place, world)
+      == (holds(guard, world) and rejects_at(old causes, place, world))
+  }
+
   if guard is :fixed(true) { return causes }
 
   var kept = List<Cause>()
@@ -64,6 +74,13 @@ pub fn choose(
   claim every world: World {
     rejects(result, world)
       == if holds(guard, world) { rejects(old then, world) } else { rejects(old otherwise, world) }
+  }
+
+  // **No line is lost.** Whichever branch rejects, its lines are on a cause that holds.
+  claim every world: World, place: Place {
+    if rejects_at(if holds(guard, world) { old then } else { old otherwise }, place, world) {
+      rejects_at(result, place, world)
+    }
   }
 
   // Errors that were there before the branch don't depend on it, however it wraps them. Two returns
@@ -100,13 +117,18 @@ fn reworded(guard: Condition, take then: List<Cause>, otherwise: [Cause]) -> Lis
   require then.size == otherwise.size
   claim result.size == (old then).size
   claim every i in 0..result.size { result[i].when == (old then)[i].when }
+  claim every i in 0..result.size, place: Place {
+    result[i].trail.has(place) == ((old then)[i].trail.has(place) or otherwise[i].trail.has(place))
+  }
 
   for at, edit cause in then {
-    other = otherwise[at]
-    if other.trail != cause.trail {
-      for place in other.trail { cause.trail.push_unique(place) }
+    invariant every i in at..then.size { then[i] == (old then)[i] }
+    invariant every i in 0..at, place: Place {
+      then[i].trail.has(place) == ((old then)[i].trail.has(place) or otherwise[i].trail.has(place))
     }
 
+    other = otherwise[at]
+    add_places(edit cause.trail, other.trail)
     if other.message == cause.message { continue }
     takes_other = match guard.given(cause.when) {
       :fixed(takes_then) => not takes_then
@@ -119,10 +141,25 @@ fn reworded(guard: Condition, take then: List<Cause>, otherwise: [Cause]) -> Lis
   then
 }
 
+fn add_places(edit trail: Trail, more: Trail) {
+  claim every place: Place {
+    trail.has(place) == ((old trail).has(place) or more.has(place))
+  }
+
+  if more == trail { return }
+  for place in more { trail.push_unique(place) }
+}
+
 fn branch(guard: Condition, take then: List<Cause>, take otherwise: List<Cause>) -> List<Cause> {
   claim every world: World {
     rejects(result, world)
       == if holds(guard, world) { rejects(old then, world) } else { rejects(old otherwise, world) }
+  }
+
+  claim every world: World, place: Place {
+    if rejects_at(if holds(guard, world) { old then } else { old otherwise }, place, world) {
+      rejects_at(result, place, world)
+    }
   }
 
   // The checks after a rejection hold whether or not it happens. So do those under `if err == nil`.
@@ -135,7 +172,10 @@ fn branch(guard: Condition, take then: List<Cause>, take otherwise: List<Cause>)
 
 // A new error, which is never nil. It's put down to the errors inside it, where there are any.
 pub fn raise(id: Int, place: Place, message: Str, take inside: List<Cause>) -> List<Cause> {
-  claim every world: World { rejects(result, world) }
+  claim every world: World { rejects(result, world) and rejects_at(result, place, world) }
+  claim every world: World, earlier: Place {
+    if rejects_at(old inside, earlier, world) { rejects_at(result, earlier, world) }
+  }
 
   own = Cause { id, trail: [place], message, when: opposite(any_of(inside)) }
   if own.when is :fixed(false) {
@@ -148,6 +188,9 @@ pub fn raise(id: Int, place: Place, message: Str, take inside: List<Cause>) -> L
 pub fn handed_on(place: Place, take causes: List<Cause>) -> List<Cause> {
   claim result.size == (old causes).size
   claim every i in 0..result.size { result[i].when == (old causes)[i].when }
+  claim every i in 0..result.size, each: Place {
+    result[i].trail.has(each) == (each == place or (old causes)[i].trail.has(each))
+  }
 
   for edit cause in causes { cause.trail.push_unique(place) }
   causes

@@ -39,6 +39,11 @@ pub fn sort_out(causes: [Cause], written: [Written]) -> List<Finding> {
     any finding in result { finding.trail.has(rejection.place) }
   }
 
+  // **Only what wasn't traced is listed as such.** Any other finding is a line that no cause has.
+  claim every finding in result[causes.size..] {
+    finding.trail is [place] and every cause in causes { not cause.trail.has(place) }
+  }
+
   var findings = List<Finding>()
   for at, cause in causes {
     invariant findings.size == at and every i in 0..at { is_finding_for(findings[i], causes[i]) }
@@ -65,6 +70,10 @@ fn finding_for(cause: Cause) -> Finding {
 
 fn left_out(findings: [Finding], written: [Written]) -> List<Finding> {
   claim every finding in result { finding.verdict is :server_only(_) }
+  claim every left in result {
+    left.trail is [place] and every finding in findings { not finding.trail.has(place) }
+  }
+
   claim every rejection in written {
     (any finding in findings { finding.trail.has(rejection.place) })
       or (any finding in result { finding.trail.has(rejection.place) })
