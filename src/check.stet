@@ -1,6 +1,6 @@
 // What a tablet asks of a form. A Check has no case for what only the server knows.
 import ./condition { Condition, Unknown, holds }
-import ./form { Constant, FieldPath, Term, Test, World, is_among }
+import ./form { Constant, FieldPath, Term, Test, World, is_among, is_met }
 
 pub type Check =
   | fixed(Bool)
@@ -15,7 +15,7 @@ pub type Check =
 pub spec fn passes(check: Check, world: World) -> Bool {
   match check {
     :fixed(value) => value
-    :test(test, expected) => world.passed.has(test) == expected
+    :test(test, expected) => is_met(test, world) == expected
     :among(term, choices, expected) => is_among(term, choices, world) == expected
     :both(a, b) => passes(a, world) and passes(b, world)
     :either(a, b) => passes(a, world) or passes(b, world)

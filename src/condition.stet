@@ -1,6 +1,6 @@
 // Conditions on a form and on the server's state. The functions that build them simplify as they
 // go, and each claims that this leaves the meaning alone.
-import ./form { Constant, FieldPath, Term, Test, World, is_among }
+import ./form { Constant, FieldPath, Term, Test, World, is_among, is_met }
 
 // Something that a tablet can't work out. Two with the same id have the same value.
 pub data Unknown { id: Int, reason: Text }
@@ -18,7 +18,7 @@ pub type Condition =
 pub spec fn holds(condition: Condition, world: World) -> Bool {
   match condition {
     :fixed(value) => value
-    :test(test) => world.passed.has(test)
+    :test(test) => is_met(test, world)
     :among(term, choices) => is_among(term, choices, world)
     :unknown(unknown) => world.server_facts.has(unknown.id)
     :opposite(inner) => not holds(inner, world)

@@ -24,7 +24,9 @@ pub type Test =
 
 // One form, sent to the server at one moment. Claims use it to say what a condition means.
 pub data World {
-  passed: List<Test>,
+  true_fields: List<FieldPath>,
+  set_fields: List<FieldPath>,
+  // What each field, and each size or trim of a text, comes to.
   values: Map<Term, Constant>,
   // For each list, the same world again with each of its items as the current one.
   items: Map<FieldPath, List<World>>,
@@ -32,6 +34,27 @@ pub data World {
   server_facts: List<Int>,
 }
 
+pub spec fn value_of(term: Term, world: World) -> Constant {
+  if term is :literal(constant) { constant } else { world.values.get(term) else :text("") }
+}
+
+pub spec fn is_below(a: Constant, b: Constant) -> Bool {
+  a is :number(left)
+    and b is :number(right)
+    and left.to_float() is some(low)
+    and right.to_float() is some(high)
+    and low < high
+}
+
+pub spec fn is_met(test: Test, world: World) -> Bool {
+  match test {
+    :is_true(path) => world.true_fields.has(path)
+    :is_set(path) => world.set_fields.has(path)
+    :same(a, b) => value_of(a, world) == value_of(b, world)
+    :less(a, b) => is_below(value_of(a, world), value_of(b, world))
+  }
+}
+
 pub spec fn is_among(term: Term, choices: [Constant], world: World) -> Bool {
-  world.values.get(term) is some(value) and choices.has(value)
+  choices.has(value_of(term, world))
 }

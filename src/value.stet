@@ -1,8 +1,8 @@
 // What's known about a Go value, in terms of the form. A function here returns none where a tablet
 // couldn't work out the answer.
 import ./causes { Cause, any_of }
-import ./condition { Condition, Unknown }
-import ./form { Constant, FieldPath, Term }
+import ./condition { Condition, Unknown, holds }
+import ./form { Constant, FieldPath, Term, World, is_below, value_of }
 import ./syntax { Shape }
 
 // A part of the form that hasn't been read yet, or a copy of one. It isn't readable if it's not
@@ -44,7 +44,41 @@ pub const slot = "\u{0}"
 
 pub type Comparison = equal | less
 
+// The term that a value stands for in this world, if it's a term or a choice of them.
+spec fn chosen(value: Value, world: World) -> Term? {
+  match value {
+    :term(term) => term
+    :choice(guard, then, otherwise) => {
+      if holds(guard, world) { chosen(then, world) } else { chosen(otherwise, world) }
+    }
+    else => none
+  }
+}
+
+spec fn is_so(comparison: Comparison, a: Constant, b: Constant) -> Bool {
+  if comparison is :equal { a == b } else { is_below(a, b) }
+}
+
 pub fn compare(comparison: Comparison, a: Value, b: Value) -> Condition? {
+  claim every world: World {
+    if result is some(found)
+        and chosen(a, world) is some(left)
+        and chosen(b, world) is some(right) {
+      holds(found, world) == is_so(comparison, value_of(left, world), value_of(right, world))
+    }
+  }
+
+  claim every world: World {
+    if result is some(found) and a is :truth(left) and b is :truth(right) {
+      comparison is :equal and holds(found, world) == (holds(left, world) == holds(right, world))
+    }
+  }
+
+  // Any two terms can be tested for equality, and any two numbers for their order.
+  claim if a is :term(left) and b is :term(right) {
+    (result is not none) == (comparison is :equal or is_number(left) and is_number(right))
+  }
+
   if a is :choice(guard, then, otherwise) {
     return condition.choose(
       guard,
@@ -83,6 +117,16 @@ pub fn compare(comparison: Comparison, a: Value, b: Value) -> Condition? {
 }
 
 pub fn among(value: Value, candidates: [Value]) -> Condition? {
+  claim every world: World {
+    if result is some(found)
+        and chosen(value, world) is some(term)
+        and every candidate in candidates { chosen(candidate, world) is not none } {
+      holds(found, world) == any candidate in candidates {
+        chosen(candidate, world) is some(other) and value_of(term, world) == value_of(other, world)
+      }
+    }
+  }
+
   constants =
     candidates.filter_map(each => if each is :term(:literal(constant)) { constant } else { none })
   if value is :term(term) and term is not :literal(_) and constants.size == candidates.size {
@@ -128,6 +172,17 @@ fn is_number(term: Term) -> Bool {
 pub type Measure = bytes | characters | trimmed
 
 pub fn measure(how: Measure, text: Value) -> Value? {
+  claim every world: World {
+    if result is some(measured) {
+      chosen(text, world) is some(term) and match (how, chosen(measured, world)) {
+        (:bytes, some(:bytes(inner)))
+          | (:characters, some(:characters(inner)))
+          | (:trimmed, some(:trimmed(inner))) => inner == term
+        else => false
+      }
+    }
+  }
+
   if text is :choice(guard, then, otherwise) {
     return :choice(copy guard, try measure(how, then), try measure(how, otherwise))
   }
