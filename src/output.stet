@@ -2,19 +2,78 @@
 import json
 import printf
 import ./causes { Trail }
-import ./check { Check }
+import ./check { passes }
 import ./findings { Finding }
-import ./form { Constant, Term, Test }
-import ./summary
+import ./form { World }
+import ./notation { Node, is_true }
+import ./summary { Kind }
 
 // `form` is the name of the Go type that the validator checks, if it has one.
 pub data Report { validator: Text, form: Text?, findings: List<Finding> }
+
+// A line of the rule file, and an entry of the server-only list.
+pub data Rule { kind: Kind, field: Text, check: Node, message: Text, source: List<Text> }
+pub data Entry { source: List<Text>, message: Text, reason: Text }
+
+spec fn names_all(source: [Text], trail: Trail) -> Bool {
+  every place in trail { source.has(place.label()) }
+}
+
+spec fn is_rule_for(rule: Rule, finding: Finding) -> Bool {
+  finding.verdict is :extracted(check)
+    and names_all(rule.source, finding.trail)
+    and every world: World { is_true(rule.check, world) == passes(check, world) }
+}
+
+pub fn Report.rules(self) -> List<Rule> {
+  claim every rule in result {
+    any finding in @findings { is_rule_for(rule, finding) }
+  }
+
+  claim every finding in @findings {
+    if finding.verdict is :extracted(_) {
+      any rule in result { is_rule_for(rule, finding) }
+    }
+  }
+
+  @findings.filter_map(finding => rule_for(finding))
+}
+
+fn rule_for(finding: Finding) -> Rule? {
+  claim if result is some(rule) {
+    is_rule_for(rule, finding)
+  } else {
+    finding.verdict is :server_only(_)
+  }
+
+  :extracted(check) = finding.verdict else return none
+  Rule {
+    kind: summary.kind_of(check),
+    field: summary.field_of(check),
+    check: notation.written(check),
+    message: finding.message,
+    source: labels(finding.trail),
+  }
+}
+
+pub fn Report.server_only(self) -> List<Entry> {
+  claim every finding in @findings {
+    if finding.verdict is :server_only(_) {
+      any entry in result { names_all(entry.source, finding.trail) }
+    }
+  }
+
+  @findings.filter_map(finding => {
+    :server_only(reason) = finding.verdict else return none
+    Entry { source: labels(finding.trail), message: finding.message, reason }
+  })
+}
 
 pub fn rule_file(reports: [Report]) -> Text {
   var validators = List<Text>()
   for report in reports {
     form = report.form else continue
-    rules = report.findings.filter_map(finding => rule_entry(finding))
+    rules = report.rules().map(rule => rule.json())
     head = "\"validator\":{json.quote(report.validator)},\"form\":{json.quote(form)}"
     validators.push("\{{head},\"rules\":{one_per_line(rules)}}")
   }
@@ -26,10 +85,9 @@ pub fn server_only_list(reports: [Report]) -> Text {
   var lines = List<Text>()
   for report in reports {
     lines.push(report.tally())
-    for finding in report.findings {
-      :server_only(reason) = finding.verdict else continue
-      lines.push("  {labels(finding.trail).join(" > ")}: {finding.message}")
-      lines.push("    {reason}")
+    for entry in report.server_only() {
+      lines.push("  {entry.source.join(" > ")}: {entry.message}")
+      lines.push("    {entry.reason}")
     }
   }
 
@@ -42,19 +100,20 @@ pub fn Report.tally(self) -> Text {
 }
 
 fn labels(trail: Trail) -> List<Text> {
+  claim names_all(result, trail)
+
   var labels = List<Text>()
   for place in trail { labels.push_unique(place.label()) }
   labels
 }
 
-fn rule_entry(finding: Finding) -> Text? {
-  :extracted(rule) = finding.verdict else return none
+fn Rule.json(self) -> Text {
   members = [
-    "\"kind\":\"{summary.kind_of(rule).name}\"",
-    "\"field\":{json.quote(summary.field_of(rule))}",
-    "\"check\":{check_json(rule)}",
-    "\"message\":{json.quote(finding.message)}",
-    "\"source\":{json.encode(labels(finding.trail))}",
+    "\"kind\":\"{@kind.name}\"",
+    "\"field\":{json.quote(@field)}",
+    "\"check\":{@check.json()}",
+    "\"message\":{json.quote(@message)}",
+    "\"source\":{json.encode(@source)}",
   ]
 
   "\{{members.join(",")}}"
@@ -62,65 +121,4 @@ fn rule_entry(finding: Finding) -> Text? {
 
 fn one_per_line(items: [Text]) -> Text {
   if items.is_empty() { "[]" } else { "[\n{items.join(",\n")}\n]" }
-}
-
-fn operation(name: Str, operands: [Text]) -> Text { "[\"{name}\",{operands.join(",")}]" }
-
-pub fn check_json(check: Check) -> Text {
-  match check {
-    :fixed(value) => "{value}"
-    :test(test, expected) => test_json(test, expected)
-    :among(term, [choice], expected) => {
-      operation(if expected { "=" } else { "!=" }, [term_json(term), constant_json(choice)])
-    }
-    :among(term, choices, expected) => {
-      listed = choices.map(choice => constant_json(choice)).join(",")
-      operation(if expected { "in" } else { "not in" }, [term_json(term), "[{listed}]"])
-    }
-    :both(_, _) => operation("and", all_of(check))
-    :either(_, _) => operation("or", one_of(check))
-    :when(guard, then) => operation("if", [check_json(guard), check_json(then)])
-    :some_item(list, inner) => operation("some", [json.quote(list), check_json(inner)])
-    :each_item(list, inner) => operation("each", [json.quote(list), check_json(inner)])
-  }
-}
-
-fn all_of(check: Check) -> List<Text> {
-  if check is :both(a, b) { all_of(a) + all_of(b) } else { [check_json(check)] }
-}
-
-fn one_of(check: Check) -> List<Text> {
-  if check is :either(a, b) { one_of(a) + one_of(b) } else { [check_json(check)] }
-}
-
-// JSON has no NaN, so the opposite of `<` is `>=`.
-fn test_json(test: Test, expected: Bool) -> Text {
-  match test {
-    :is_true(path) => operation(if expected { "on" } else { "off" }, [json.quote(path)])
-    :is_set(path) => operation(if expected { "set" } else { "unset" }, [json.quote(path)])
-    :same(a, b) => operation(if expected { "=" } else { "!=" }, [term_json(a), term_json(b)])
-    :less(a, b) if a is :literal(_) => {
-      operation(if expected { ">" } else { "<=" }, [term_json(b), term_json(a)])
-    }
-    :less(a, b) => operation(if expected { "<" } else { ">=" }, [term_json(a), term_json(b)])
-  }
-}
-
-fn term_json(term: Term) -> Text {
-  match term {
-    :literal(constant) => constant_json(constant)
-    :text(path) => operation("text", [json.quote(path)])
-    :number(path) => operation("number", [json.quote(path)])
-    :count(path) => operation("count", [json.quote(path)])
-    :bytes(inner) => operation("bytes", [term_json(inner)])
-    :characters(inner) => operation("chars", [term_json(inner)])
-    :trimmed(inner) => operation("trim", [term_json(inner)])
-  }
-}
-
-fn constant_json(constant: Constant) -> Text {
-  match constant {
-    :text(text) => json.quote(text)
-    :number(digits) => digits
-  }
 }

@@ -1,3 +1,4 @@
+import ./check { Check }
 import ./place { Place }
 
 fn line(number: Int) -> Place { Place { file: "a.go", line: number, column: 1 } }
@@ -30,15 +31,35 @@ test "the server-only list has the rest" {
     == "forms.Validate: 1 extracted, 1 server-only\n  a.go:5 > a.go:9: no site\n    needs db\n"
 }
 
-test "a comparison is written with its field first" {
-  (five, score): (Term, Term) = (:literal(:number("5")), :number("score"))
-  expect check_json(:test(:less(score, five), true)) == `["<",["number","score"],5]`
-  expect check_json(:test(:less(score, five), false)) == `[">=",["number","score"],5]`
-  expect check_json(:test(:less(five, score), true)) == `[">",["number","score"],5]`
-  expect check_json(:test(:less(five, score), false)) == `["<=",["number","score"],5]`
+// Findings with any words and file names. A rule asks for the field that has its message's name.
+fn report_of(name: Text, made_from: [(Trail, Text, Bool)]) -> Report {
+  findings = made_from.map(((trail, words, is_rule)) => Finding {
+    trail,
+    message: words,
+    verdict: if is_rule { :extracted(:test(:is_set(words), true)) } else { :server_only(words) },
+  })
+
+  Report { validator: name, form: name, findings }
 }
 
-test "any check is written as valid JSON" (text: Text, expected: Bool) {
-  check: Check = :each_item(text, :among(:text(text), [:text(text), :text("")], expected))
-  expect json.parse(check_json(check)).root().item(1).text() == text
+test "the rule file reads back as its rules" (name: Text, made_from: List<(Trail, Text, Bool)>) {
+  one = report_of(name, made_from)
+  file = json.parse(rule_file([one, one]))
+  expect file.at("validators").items().count() == 2
+  for validator in file.at("validators").items() {
+    expect validator.at("validator").text() == name and validator.at("form").text() == name
+    expect validator.at("rules").items().count() == made_from.count(each => each.2)
+    for at, rule in one.rules() {
+      saved = validator.at("rules").item(at)
+      expect json.equals(saved.at("check").json(), rule.check.json())
+      expect saved.at("field").text() == rule.field and saved.at("message").text() == rule.message
+      expect saved.at("source").decode<List<Text>>() == rule.source
+    }
+  }
+}
+
+test "no words can add a line to the server-only list" (made_from: List<(Trail, Text, Bool)>) {
+  lines = server_only_list([report_of("forms.Validate", made_from)]).lines()
+  expect lines.size == 1 + 2 * made_from.count(each => not each.2)
+  expect lines[1..].all(each => each.starts_with("  "))
 }

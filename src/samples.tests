@@ -2,7 +2,7 @@
 import ./extract
 import ./findings { Finding }
 import ./golang { Go }
-import ./output
+import ./notation
 import ./summary
 import ./syntax { SourceFile }
 
@@ -27,7 +27,7 @@ pub fn findings_of(body: Str, helpers: Str = "") -> List<Finding> {
 // Each rule's check as it's in the rule file, but without quotes. A server-only check is "server".
 pub fn outline(findings: [Finding]) -> List<Text> {
   findings.map(finding => match finding.verdict {
-    :extracted(rule) => output.check_json(rule).replace(`""`, "''").replace(`"`, "")
+    :extracted(rule) => notation.written(rule).json().replace(`""`, "''").replace(`"`, "")
     :server_only(_) => "server"
   })
 }
