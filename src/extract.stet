@@ -1,43 +1,112 @@
 // Works out what becomes of each rejection of each validator.
-import ./causes { Cause }
+import ./causes { Cause, rejects }
+import ./check { needs_server }
+import ./condition { holds }
 import ./findings { Written }
+import ./form { World }
+import ./notation { is_true }
 import ./output { Report }
+import ./place { Place }
 import ./syntax { Function, Program, Validator }
 import ./tracer
 
 pub fn reports(program: Program) -> List<Report> {
-  program.validators.map(validator => Report {
+  claim result.size == program.validators.size
+
+  program.validators.map(validator => report(program, validator, causes_of(program, validator)))
+}
+
+fn report(program: Program, validator: Validator, causes: [Cause]) -> Report {
+  // The rule file leaves out a validator that has no form, so it mustn't have rules.
+  proved require validator.form is not none or causes.is_empty()
+
+  // **No false refusals.** A form that breaks a saved rule meets a condition that the tracer found.
+  claim if result.rules() returns rules {
+    every rule in rules, world: World { is_true(rule.check, world) or rejects(causes, world) }
+  }
+
+  // **Whole conditions.** Each condition that needs only the form has a saved rule, which is broken
+  // just when all of it holds.
+  claim if result.rules() returns rules {
+    every cause in causes {
+      needs_server(cause.when) or any rule in rules {
+        every world: World { is_true(rule.check, world) == not holds(cause.when, world) }
+      }
+    }
+  }
+
+  // **Nothing is dropped.** Each rejection that Go found has its line in one file or the other.
+  claim if result.rules() returns rules and result.server_only() returns entries {
+    every id, function in program.functions {
+      if validator.reach.has(id) {
+        every rejection in function.rejections {
+          (any rule in rules { rule.source.has(rejection.place) })
+            or (any entry in entries { entry.source.has(rejection.place) })
+        }
+      }
+    }
+  }
+
+  Report {
     validator: program.functions[validator.function].name,
     form: validator.form?.type_name,
-    findings: findings.sort_out(causes_of(program, validator), written(program, validator)),
-  })
+    findings: findings.sort_out(causes, written(program, validator)),
+  }
 }
 
 fn causes_of(program: Program, validator: Validator) -> List<Cause> {
-  form = validator.form else return []
+  parameter = validator.form else return []
   if not program.functions[validator.function].returns_error { return [] }
-  tracer.causes_of(program, validator.function, form)
+  tracer.causes_of(program, validator.function, parameter)
 }
 
 fn written(program: Program, validator: Validator) -> List<Written> {
-  var all = List<Written>(), seen = Set<(Text, Int, Int)>()
+  claim every id, function in program.functions {
+    if validator.reach.has(id) {
+      every rejection in function.rejections {
+        any each in result { each.place == rejection.place }
+      }
+    }
+  }
+
+  var all = List<Written>()
   own = program.functions[validator.function]
   if not own.returns_error {
     all.push(Written { place: own.place, code: own.name, reason: why_left(own, validator, own) })
   }
 
   for id in validator.reach {
-    reason = why_left(own, validator, program.functions[id])
-    for rejection in program.functions[id].rejections {
-      // Functions that name the same table of closures each list its rejections.
-      place = rejection.place
-      if seen.add((place.file, place.line, place.column)) {
-        all.push(Written { place, code: rejection.code, reason })
-      }
-    }
+    function = program.functions[id]
+    all.append(written_in(function, why_left(own, validator, function)))
   }
 
-  all
+  once_each(all)
+}
+
+fn written_in(function: Function, reason: Str) -> List<Written> {
+  claim every rejection in function.rejections {
+    any each in result { each.place == rejection.place }
+  }
+
+  function.rejections.map(each => Written { place: each.place, code: each.code, reason })
+}
+
+// Functions that name the same table of closures each list its rejections.
+fn once_each(all: [Written]) -> List<Written> {
+  claim every rejection in all {
+    any each in result { each.place == rejection.place }
+  }
+
+  var kept = List<Written>(), seen = Set<Place>()
+  for rejection in all {
+    invariant every place in seen {
+      any each in kept { each.place == place }
+    }
+
+    if seen.add(rejection.place) { kept.push(rejection) }
+  }
+
+  kept
 }
 
 // Why a rejection in `function` would be on no trail to the result of the validator `own`.

@@ -12,16 +12,12 @@ import ./summary { Kind }
 pub data Report { validator: Text, form: Text?, findings: List<Finding> }
 
 // A line of the rule file, and an entry of the server-only list.
-pub data Rule { kind: Kind, field: Text, check: Node, message: Text, source: List<Text> }
-pub data Entry { source: List<Text>, message: Text, reason: Text }
-
-spec fn names_all(source: [Text], trail: Trail) -> Bool {
-  every place in trail { source.has(place.label()) }
-}
+pub data Rule { kind: Kind, field: Text, check: Node, message: Text, source: Trail }
+pub data Entry { source: Trail, message: Text, reason: Text }
 
 spec fn is_rule_for(rule: Rule, finding: Finding) -> Bool {
   finding.verdict is :extracted(check)
-    and names_all(rule.source, finding.trail)
+    and rule.source == finding.trail
     and every world: World { is_true(rule.check, world) == passes(check, world) }
 }
 
@@ -52,20 +48,20 @@ fn rule_for(finding: Finding) -> Rule? {
     field: summary.field_of(check),
     check: notation.written(check),
     message: finding.message,
-    source: labels(finding.trail),
+    source: finding.trail,
   }
 }
 
 pub fn Report.server_only(self) -> List<Entry> {
   claim every finding in @findings {
     if finding.verdict is :server_only(_) {
-      any entry in result { names_all(entry.source, finding.trail) }
+      any entry in result { entry.source == finding.trail }
     }
   }
 
   @findings.filter_map(finding => {
     :server_only(reason) = finding.verdict else return none
-    Entry { source: labels(finding.trail), message: finding.message, reason }
+    Entry { source: finding.trail, message: finding.message, reason }
   })
 }
 
@@ -86,7 +82,7 @@ pub fn server_only_list(reports: [Report]) -> Text {
   for report in reports {
     lines.push(report.tally())
     for entry in report.server_only() {
-      lines.push("  {entry.source.join(" > ")}: {entry.message}")
+      lines.push("  {labels(entry.source).join(" > ")}: {entry.message}")
       lines.push("    {entry.reason}")
     }
   }
@@ -100,7 +96,7 @@ pub fn Report.tally(self) -> Text {
 }
 
 fn labels(trail: Trail) -> List<Text> {
-  claim names_all(result, trail)
+  claim every place in trail { result.has(place.label()) }
 
   var labels = List<Text>()
   for place in trail { labels.push_unique(place.label()) }
@@ -113,7 +109,7 @@ fn Rule.json(self) -> Text {
     "\"field\":{json.quote(@field)}",
     "\"check\":{@check.json()}",
     "\"message\":{json.quote(@message)}",
-    "\"source\":{json.encode(@source)}",
+    "\"source\":{json.encode(labels(@source))}",
   ]
 
   "\{{members.join(",")}}"

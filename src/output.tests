@@ -53,7 +53,7 @@ test "the rule file reads back as its rules" (name: Text, made_from: List<(Trail
       saved = validator.at("rules").item(at)
       expect json.equals(saved.at("check").json(), rule.check.json())
       expect saved.at("field").text() == rule.field and saved.at("message").text() == rule.message
-      expect saved.at("source").decode<List<Text>>() == rule.source
+      expect saved.at("source").decode<List<Text>>() == labels(rule.source)
     }
   }
 }
