@@ -64,6 +64,17 @@ pub fn only_if(guard: Condition, take causes: List<Cause>) -> List<Cause> {
   kept
 }
 
+// Whether a cause that can't hold is dropped along the way depends on the tests that its error goes
+// through, such as a wrapper's nil check. So the rest of them are dropped at the end.
+pub fn possible(causes: [Cause]) -> List<Cause> {
+  claim every world: World { rejects(result, world) == rejects(causes, world) }
+  claim every world: World, place: Place {
+    rejects_at(result, place, world) == rejects_at(causes, place, world)
+  }
+
+  causes.filter(cause => not cause.when.is_impossible())
+}
+
 // The error that is `then` if the guard holds, and `otherwise` if it doesn't.
 pub fn choose(
   guard: Condition,

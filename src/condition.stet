@@ -137,6 +137,53 @@ pub fn Condition.follows_from(self, guards: [Condition]) -> Bool {
   false
 }
 
+// How many times `is_impossible` may simplify one condition, since the cases can double each time.
+const max_tries = 100
+
+// Whether no form and no state of the server meet this. Like `implies`, it may miss that.
+pub fn Condition.is_impossible(self) -> Bool {
+  claim every world: World {
+    if result { not holds(self, world) }
+  }
+
+  var tries_left = max_tries
+  is_refuted(self, edit tries_left)
+}
+
+fn is_refuted(condition: Condition, edit tries_left: Int) -> Bool {
+  claim every world: World {
+    if result { not holds(condition, world) }
+  }
+
+  if condition is :fixed(value) { return not value }
+  if tries_left == 0 { return false }
+  tries_left -= 1
+
+  // Fill in the tests that it needs. If there are none, try one both ways.
+  needed =
+    facts_of(condition, true).filter(fact => fact.condition is not (:both(_, _) | :either(_, _)))
+  for fact in needed {
+    if fact.value and fact.condition is :any_item(_, inner) and is_refuted(inner, edit tries_left) {
+      return true
+    }
+  }
+
+  if not needed.is_empty() {
+    return is_refuted(reduced(condition, needed), edit tries_left)
+  }
+
+  test = first_test(condition)
+  is_refuted(reduced(condition, [Fact { condition: test, value: true }]), edit tries_left)
+    and is_refuted(reduced(condition, [Fact { condition: test, value: false }]), edit tries_left)
+}
+
+fn first_test(condition: Condition) -> Condition {
+  match condition {
+    :opposite(inner) | :both(inner, _) | :either(inner, _) => first_test(inner)
+    :fixed(_) | :test(_) | :among(_, _) | :unknown(_) | :any_item(_, _) => condition
+  }
+}
+
 // This counts shared parts each time, but stops at the limit.
 pub fn Condition.is_larger_than(self, limit: Int) -> Bool { room_after(self, limit) < 0 }
 

@@ -30,3 +30,20 @@ test "a condition may follow from one guard, or from several together" {
   expect not flag("b").follows_from([any_flag])
   expect not flag("b").follows_from([])
 }
+
+test "a condition may be impossible only once its cases are tried" {
+  (a, b) = (flag("a"), flag("b"))
+  are_same = either(both(a, b), both(opposite(a), opposite(b)))
+  differ = either(both(a, opposite(b)), both(opposite(a), b))
+  expect both(are_same, differ).is_impossible()
+  expect any_item("items", both(are_same, differ)).is_impossible()
+  expect not are_same.is_impossible()
+  expect not opposite(any_item("items", both(a, opposite(a)))).is_impossible()
+}
+
+test "the search for a contradiction gives up before its cases double too often" {
+  (a, b) = (flag("a"), flag("b"))
+  var all = either(both(a, opposite(a)), both(b, opposite(b)))
+  for n in 0..60 { all = both(either(flag("x{n}"), flag("y{n}")), all) }
+  expect not either(both(flag("c"), all), opposite(flag("c"))).is_impossible()
+}

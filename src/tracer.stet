@@ -58,7 +58,7 @@ pub fn causes_of(program: Program, validator: FunctionId, form: Form) -> List<Ca
   }
 
   results = tracer.run_function(source, parameters, statements, arguments)
-  tracer.as_causes(source, results.last() else panic("a validator has a result"))
+  causes.possible(tracer.as_causes(source, results.last() else panic("a validator has a result")))
 }
 
 fn is_hidden(shape: Shape) -> Bool { shape is :hidden | :address(:hidden) }

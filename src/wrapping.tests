@@ -244,3 +244,15 @@ test "a label that's joined to an error adds no rule" {
   body = `if err := checkPerson(r.Inspector); err != nil { return errors.Join(ErrInvalid, err) }`
   expect messages(found(body)) == ["invalid: name is required", "invalid: badge is required"]
 }
+
+test "a check that can never fail gives no rule, wrapped or not" {
+  never_fails = each(
+    `if r.Site == "" && r.Site != "" { err = ErrInvalid }`,
+    `if r.Site == "a" { if r.Site != "a" || r.Site == "b" { err = ErrInvalid } }`,
+    `for _, item := range r.Items { if item.Note == "" && item.Note != "" { return ErrInvalid } }`,
+  )
+
+  returned = each(`err`, `at("report", err)`)
+  findings = found("var err error; {never_fails}{needs_site}; return {returned}")
+  expect outline(findings).filter(check => check != "server") == [has_site]
+}
