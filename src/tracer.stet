@@ -7,6 +7,7 @@ part tracer/collections, tracer/expressions, tracer/loops, tracer/piles, tracer/
 import ./causes { Cause }
 import ./condition { Condition, Unknown, both, either, opposite }
 import ./form { FieldPath, Term }
+import ./place { Place }
 import ./syntax {
   Arm, Expression, Form, FunctionId, Label, Loop, Operator, Program, Shape, Snippet, Statement,
   Target,
@@ -24,10 +25,14 @@ const max_causes = 10_000
 // A part of the form that may no longer be as the tablet sent it.
 data Change { path: FieldPath, source: Snippet }
 
+// A call or a new error, by where it's written and the id of the call that it's in.
+data Site { caller: Int, place: Place, message: Text }
+
 type Tracer {
   program: read Program,
   unknown_count: Int = 0,
-  error_count: Int = 0,
+  site_ids: Map<Site, Int> = Map(),
+  current_call: Int = 0,  // the id of its Site
   // This only grows, whichever branch is taken, since unknown code may keep a pointer for later.
   changes: List<Change> = [],
   running: List<FunctionId>,
@@ -68,9 +73,10 @@ fn Tracer.new_unknown(edit self, take reason: Text) -> Frozen<Unknown> {
   Frozen.of(Unknown { id: @unknown_count, reason })
 }
 
-fn Tracer.new_error_id(edit self) -> Int {
-  @error_count += 1
-  @error_count
+// Each pass of an unrolled loop gets the same ids, so it's known to make the same errors.
+fn Tracer.site_id(edit self, place: Place, message: Str = "") -> Int {
+  next = @site_ids.size + 1
+  @site_ids.get_or_insert(Site { caller: @current_call, place, message }, next)
 }
 
 fn Tracer.unknown_because(edit self, take reason: Text) -> Value { :unknown(@new_unknown(reason)) }

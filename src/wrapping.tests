@@ -256,3 +256,17 @@ test "a check that can never fail gives no rule, wrapped or not" {
   findings = found("var err error; {never_fails}{needs_site}; return {returned}")
   expect outline(findings).filter(check => check != "server") == [has_site]
 }
+
+test "a helper that each pass of a loop calls gives its rules once, wrapped or not" {
+  body = `
+    var err error
+    for range []string{"a", "b"} {
+      if err == nil { err = checkPerson(r.Inspector) }
+      err = WRAPPED
+    }
+    return err
+    `
+
+  findings = found(body.replace("WRAPPED", each(`err`, `at("inspector", err)`)))
+  expect outline(findings) == [has_name, has_badge]
+}

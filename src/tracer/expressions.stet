@@ -91,7 +91,10 @@ fn Tracer.call(edit self, source: Snippet, id: FunctionId, take arguments: List<
     :followed(parameters, statements) => {
       @steps += 1
       @running.push(id)
+      caller = @current_call
+      @current_call = @site_id(source.place, function.name)
       var results = @run_function(source, parameters, statements, arguments)
+      @current_call = caller
       _ = @running.pop()
       return if results.size == 1 { results.remove(0) } else { :several(results) }
     }
@@ -206,7 +209,7 @@ fn Tracer.raised(edit self, source: Snippet, made_from: Value) -> List<Cause> {
   if @is_set_here(inside) { return causes.handed_on(source.place, inside) }
 
   own_message = if message is "" | "…" { source.code } else { message }
-  causes.raise(@new_error_id(), source.place, own_message, inside)
+  causes.raise(@site_id(source.place, own_message), source.place, own_message, inside)
 }
 
 // If the value is a nil pointer, it makes an error that isn't nil.

@@ -43,7 +43,7 @@ fn Tracer.join_errors(edit self, source: Snippet, errors: Value) -> Value? {
       :error(@raised(source, :wording(wording.joined([:error(a), :error(b)]))))
     }
     :list(items) => {
-      id = @new_error_id()
+      id = @site_id(source.place)
       :error(items.flat_map(item => @as_causes(source, item)).map(cause => Cause { ..cause, id }))
     }
     :pile(pile) => :error(try copy pile.errors)
