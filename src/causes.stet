@@ -75,6 +75,43 @@ pub fn possible(causes: [Cause]) -> List<Cause> {
   causes.filter(cause => not cause.when.is_impossible())
 }
 
+// Makes one cause of those that are the same error under the same condition. Merging branches can
+// miss them if one has been wrapped more often.
+pub fn once_each(take causes: List<Cause>) -> List<Cause> {
+  claim every world: World { rejects(result, world) == rejects(old causes, world) }
+  claim every world: World, place: Place {
+    rejects_at(result, place, world) == rejects_at(old causes, place, world)
+  }
+
+  var kept = List<Cause>()
+  for at, cause in take causes {
+    invariant every world: World { rejects(kept, world) == rejects((old causes)[..at], world) }
+    invariant every world: World, place: Place {
+      rejects_at(kept, place, world) == rejects_at((old causes)[..at], place, world)
+    }
+
+    add_once(edit kept, cause)
+  }
+
+  kept
+}
+
+fn add_once(edit kept: List<Cause>, take cause: Cause) {
+  claim every world: World {
+    rejects(kept, world) == rejects(old kept + [old cause], world)
+  }
+
+  claim every world: World, place: Place {
+    rejects_at(kept, place, world) == rejects_at(old kept + [old cause], place, world)
+  }
+
+  at = kept.find_where(earlier => earlier.id == cause.id and earlier.when == cause.when)
+    else return kept.push(cause)
+
+  add_places(edit kept[at].trail, cause.trail)
+  if cause.message.size > kept[at].message.size { kept[at].message = cause.message }
+}
+
 // The error that is `then` if the guard holds, and `otherwise` if it doesn't.
 pub fn choose(
   guard: Condition,

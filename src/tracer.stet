@@ -25,8 +25,9 @@ const max_causes = 10_000
 // A part of the form that may no longer be as the tablet sent it.
 data Change { path: FieldPath, source: Snippet }
 
-// A call or a new error, by where it's written and the id of the call that it's in.
-data Site { caller: Int, place: Place, message: Text }
+// A call or a new error, by where it's written and the id of the call that it's in. `what` tells
+// apart those at one place.
+data Site { caller: Int, place: Place, what: Text }
 
 type Tracer {
   program: read Program,
@@ -63,7 +64,8 @@ pub fn causes_of(program: Program, validator: FunctionId, form: Form) -> List<Ca
   }
 
   results = tracer.run_function(source, parameters, statements, arguments)
-  causes.possible(tracer.as_causes(source, results.last() else panic("a validator has a result")))
+  found = tracer.as_causes(source, results.last() else panic("a validator has a result"))
+  causes.once_each(causes.possible(found))
 }
 
 fn is_hidden(shape: Shape) -> Bool { shape is :hidden | :address(:hidden) }
@@ -74,9 +76,9 @@ fn Tracer.new_unknown(edit self, take reason: Text) -> Frozen<Unknown> {
 }
 
 // Each pass of an unrolled loop gets the same ids, so it's known to make the same errors.
-fn Tracer.site_id(edit self, place: Place, message: Str = "") -> Int {
+fn Tracer.site_id(edit self, place: Place, what: Str) -> Int {
   next = @site_ids.size + 1
-  @site_ids.get_or_insert(Site { caller: @current_call, place, message }, next)
+  @site_ids.get_or_insert(Site { caller: @current_call, place, what }, next)
 }
 
 fn Tracer.unknown_because(edit self, take reason: Text) -> Value { :unknown(@new_unknown(reason)) }

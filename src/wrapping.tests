@@ -270,3 +270,21 @@ test "a helper that each pass of a loop calls gives its rules once, wrapped or n
   findings = found(body.replace("WRAPPED", each(`err`, `at("inspector", err)`)))
   expect outline(findings) == [has_name, has_badge]
 }
+
+test "an error that each pass of a loop may return gives its rules once, wrapped or not" {
+  body = `
+    var err error
+    for range []string{"a", "b"} {
+      if r.Site == "" { if err == nil { err = ErrInvalid }; err = WRAPPED }
+      if err != nil { return err }
+    }
+    `
+
+  findings = found(body.replace("WRAPPED", each(`err`, `at("site", err)`)))
+  expect outline(findings).filter(check => check != "server") == [has_site]
+}
+
+test "two errors with the same condition stay apart when they're joined" {
+  body = `if r.Site == "" { return errors.Join(errors.New("a"), errors.New("b"), errors.New("c")) }`
+  expect messages(found(body)) == ["a", "b", "c"]
+}

@@ -43,8 +43,8 @@ fn Tracer.join_errors(edit self, source: Snippet, errors: Value) -> Value? {
       :error(@raised(source, :wording(wording.joined([:error(a), :error(b)]))))
     }
     :list(items) => {
-      id = @site_id(source.place)
-      :error(items.flat_map(item => @as_causes(source, item)).map(cause => Cause { ..cause, id }))
+      all = items.flat_map(item => @as_causes(source, item))
+      :error(all.map(cause => Cause { ..cause, id: @site_id(source.place, "joins {cause.id}") }))
     }
     :pile(pile) => :error(try copy pile.errors)
     else => none
