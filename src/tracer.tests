@@ -54,6 +54,15 @@ test "a condition that's partly unknown is left out whole" {
   expect checks(`if f.Site == "" || db.IsStrict() { return errors.New("no") }`) == ["server"]
 }
 
+test "a branch that's never taken holds back no rule" {
+  dead_code = each(
+    `if f.Draft && !f.Draft { f.Site = "default" }`,
+    `if f.Draft || !f.Draft {} else if db.IsAdmin() { return nil }`,
+  )
+
+  expect checks(dead_code + needs_site) == [has_site]
+}
+
 test "variables carry their conditions" {
   expect checks(`most := 5; if f.Draft { most = 9 }; if f.Score > most { return errors.New("no") }`)
     == ["[and,[or,[off,Draft],[<=,[number,Score],9]],[or,[on,Draft],[<=,[number,Score],5]]]"]

@@ -107,8 +107,8 @@ fn Tracer.branch(
   [arm, ..] = arms else return @run(otherwise, edit locals)
   source = arm.source
   guard = @as_condition(source, @evaluate(arm.guard, locals))
-  if guard is :fixed(true) { return @run(arm.statements, edit locals) }
-  if guard is :fixed(false) { return @branch(arms[1..], otherwise, edit locals) }
+  if opposite(guard).is_impossible() { return @run(arm.statements, edit locals) }
+  if guard.is_impossible() { return @branch(arms[1..], otherwise, edit locals) }
 
   var then_locals = copy locals
   @guards.push(guard)
