@@ -105,8 +105,7 @@ fn add_once(edit kept: List<Cause>, take cause: Cause) {
     rejects_at(kept, place, world) == rejects_at(old kept + [old cause], place, world)
   }
 
-  at = kept.find_where(earlier => earlier.id == cause.id and earlier.when == cause.when)
-    else return kept.push(cause)
+  at = kept.find_where(earlier => earlier.matches(cause)) else return kept.push(cause)
 
   add_places(edit kept[at].trail, cause.trail)
   if cause.message.size > kept[at].message.size { kept[at].message = cause.message }
@@ -133,30 +132,26 @@ pub fn choose(
 
   // Errors that were there before the branch don't depend on it, however it wraps them. Two returns
   // only share a whole error, since the checks after the first needn't say that it wasn't taken.
-  common = shared_start(then, otherwise, is_variable or is_same_error(then, otherwise))
+  shared = shared_start(then, otherwise)
+  is_whole = shared == then.size and shared == otherwise.size
+  common = if is_variable or is_whole { shared } else { 0 }
   then_only = then.split_off(common)
   otherwise_only = otherwise.split_off(common)
   reworded(guard, then, otherwise) + branch(guard, then_only, otherwise_only)
 }
 
-fn shared_start(a: [Cause], b: [Cause], by_id: Bool) -> Size {
+fn shared_start(a: [Cause], b: [Cause]) -> Size {
   claim result <= a.size and result <= b.size
-  claim every i in 0..result { a[i].when == b[i].when }
+  claim every i in 0..result { a[i].matches(b[i]) }
+  claim result == a.size or result == b.size or not a[result].matches(b[result])
 
   var size = 0
-  while size < a.size and size < b.size and a[size].matches(b[size], by_id) { size += 1 }
+  while size < a.size and size < b.size and a[size].matches(b[size]) { size += 1 }
   size
 }
 
-// Each pass of an unrolled loop makes its errors anew, so those match although their ids differ.
-fn Cause.matches(self, other: Cause, by_id: Bool) -> Bool {
-  @when == other.when
-    and (by_id and @id == other.id or @trail == other.trail and @message == other.message)
-}
-
-fn is_same_error(a: [Cause], b: [Cause]) -> Bool {
-  a.size == b.size and shared_start(a, b, true) == a.size
-}
+// This mustn't look at the trail or the message, since wrapping changes those.
+fn Cause.matches(self, other: Cause) -> Bool { @id == other.id and @when == other.when }
 
 // The same causes, which two branches may wrap or hand on in their own ways. Each gets the places
 // of both. Its message is that of the branch that it takes, or the longer one if it could take

@@ -288,3 +288,18 @@ test "two errors with the same condition stay apart when they're joined" {
   body = `if r.Site == "" { return errors.Join(errors.New("a"), errors.New("b"), errors.New("c")) }`
   expect messages(found(body)) == ["a", "b", "c"]
 }
+
+test "the checks after a loop's returns don't depend on how often its error was wrapped" {
+  body = `
+    err := checkPerson(r.Inspector)
+    for range []string{"a", "b"} {
+      err = WRAPPED
+      for _, item := range r.Items { if item.Note == "" && err != nil { return err } }
+    }
+    return err
+    `
+
+  expect outline(found(body.replace("WRAPPED", `at("inspector", err)`)))
+      .filter(check => check != "server")
+    == outline(found(body.replace("WRAPPED", `err`))).filter(check => check != "server")
+}
