@@ -120,6 +120,8 @@ pub fn Condition.follows_from(self, guards: [Condition]) -> Bool {
     if guard.implies(self) { return true }
   }
 
+  if opposite(self).is_impossible() { return true }
+
   // Suppose that it doesn't hold, and look for a guard that then can't.
   var facts = facts_of(self, false)
   for guard in guards {

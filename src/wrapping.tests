@@ -57,6 +57,8 @@ fn found(body: Str) -> List<Finding> {
 
 fn messages(findings: [Finding]) -> List<Text> { findings.map(finding => finding.message) }
 
+fn rules_of(body: Str) -> List<Text> { outline(found(body)).filter(check => check != "server") }
+
 const wraps_item =
   `if err := check(item); err != nil { return fmt.Errorf("item %d: %w", i+1, err) }`
 
@@ -253,8 +255,7 @@ test "a check that can never fail gives no rule, wrapped or not" {
   )
 
   returned = each(`err`, `at("report", err)`)
-  findings = found("var err error; {never_fails}{needs_site}; return {returned}")
-  expect outline(findings).filter(check => check != "server") == [has_site]
+  expect rules_of("var err error; {never_fails}{needs_site}; return {returned}") == [has_site]
 }
 
 test "a helper that each pass of a loop calls gives its rules once, wrapped or not" {
@@ -280,8 +281,7 @@ test "an error that each pass of a loop may return gives its rules once, wrapped
     }
     `
 
-  findings = found(body.replace("WRAPPED", each(`err`, `at("site", err)`)))
-  expect outline(findings).filter(check => check != "server") == [has_site]
+  expect rules_of(body.replace("WRAPPED", each(`err`, `at("site", err)`))) == [has_site]
 }
 
 test "two errors with the same condition stay apart when they're joined" {
@@ -299,7 +299,17 @@ test "the checks after a loop's returns don't depend on how often its error was 
     return err
     `
 
-  expect outline(found(body.replace("WRAPPED", `at("inspector", err)`)))
-      .filter(check => check != "server")
-    == outline(found(body.replace("WRAPPED", `err`))).filter(check => check != "server")
+  expect rules_of(body.replace("WRAPPED", `at("inspector", err)`))
+    == rules_of(body.replace("WRAPPED", "err"))
+}
+
+test "wrapping an error that's never nil, though that isn't plain to see, only hands it on" {
+  body = `
+    err := checkPerson(r.Inspector)
+    if r.Site == "" { if err == nil { err = ErrInvalid }; err = WRAPPED }
+    return err
+    `
+
+  expect rules_of(body.replace("WRAPPED", `at("site", err)`))
+    == rules_of(body.replace("WRAPPED", "err"))
 }
