@@ -4,31 +4,37 @@ the rules from the same validators when they don't wrap the errors that they han
 
 To try more, pass other seeds: PROGRAM=... against_go.py 2 3 4
 """
-import json
-import os
 import pathlib
 import random
 import re
-import subprocess
 import sys
 
 sys.dont_write_bytecode = True
+import harness
 import random_server
 import tablet
 
 VALIDATORS, FORMS, STATES = 600, 120, 4
 
-# Prints a line for each validator, with a letter for each form in each state of the server.
+# The later seeds each had a validator whose checks were changed by wrapping.
+SEEDS = [1, 13, 26]
+
+# Prints a line for each validator, with a word for each form in each state of the server. That's
+# "accepts", "panics", or the line at which the validator returned an error.
 HARNESS = '''package main
 
 import ("bufio"; "encoding/json"; "os")
 
-func outcome(check func(*Form) error, raw []byte) (letter byte) {
-	defer func() { if recover() != nil { letter = 'p' } }()
+var returnedAt string
+
+func returning(line string, err error) error { returnedAt = line; return err }
+
+func outcome(check func(*Form) error, raw []byte) (word string) {
+	defer func() { if recover() != nil { word = "panics" } }()
 	var f Form
 	if json.Unmarshal(raw, &f) != nil { os.Exit(1) }
-	if check(&f) != nil { return 'r' }
-	return 'a'
+	if check(&f) != nil { return returnedAt }
+	return "accepts"
 }
 
 func main() {
@@ -39,7 +45,7 @@ func main() {
 		for _, raw := range forms {
 			for state := range %d {
 				ask = func(bit int) bool { return state>>bit&1 == 1 }
-				out.WriteByte(outcome(check, raw))
+				out.WriteString(outcome(check, raw) + " ")
 			}
 		}
 		out.WriteByte('\\n')
@@ -59,13 +65,15 @@ def write_server(folder, sources):
         (folder / f"v{n}.go").write_text(source)
 
 
-def extract(folder):
-    """For each validator, its entry in the rule file, and the trail and reason of each server-only check."""
-    out = pathlib.Path(f"{folder}-out")
-    subprocess.run([os.environ["PROGRAM"], folder, out], stdout=subprocess.DEVNULL, check=True)
-    listed = dict(re.findall(r"^(\S+): .*\n((?:  .*\n)*)", (out / "server-only.txt").read_text(), re.M))
-    return {each["validator"]: (each, re.findall(r"^  (\S.*?): .*\n    (.*)", listed[each["validator"]], re.M))
-            for each in json.loads((out / "rules.json").read_text())["validators"]}
+def noting_returns(source, n):
+    """The same source for Go to run, in which the validator notes the line that it returns from."""
+    lines, is_validator = source.split("\n"), False
+    for at, line in enumerate(lines):
+        if line.startswith("func ") and not line.startswith("func()"):
+            is_validator = line.startswith("func Validate")
+        if is_validator:
+            lines[at] = re.sub(r"^return (.*?)( // rejects)?$", rf'return returning("v{n}.go:{at + 1}", \1)', line)
+    return "\n".join(lines)
 
 
 def check_wrapping(where, wrapped, bare):
@@ -97,12 +105,13 @@ def marked_rejections(source, n):
 def compare(seed):
     rng, folder, bare_folder = random.Random(seed), pathlib.Path(f"server{seed}"), pathlib.Path(f"bare{seed}")
     sources = [random_server.validator_file(rng, n) for n in range(VALIDATORS)]
-    write_server(folder, [random_server.wrapped(rng, source) for source in sources])
+    wrapped = [random_server.wrapped(rng, source) for source in sources]
+    write_server(folder, wrapped)
     write_server(bare_folder, map(random_server.bare, sources))
+    write_server(pathlib.Path(f"run{seed}"), map(noting_returns, wrapped, range(VALIDATORS)))
     forms = [{}] + [random_server.form(rng) for _ in range(FORMS - 1)]
-    outcomes = subprocess.run(["go", "run", "-gcflags=-N -l", "."], cwd=folder, input=json.dumps(forms),
-                              text=True, stdout=subprocess.PIPE, check=True).stdout.split()
-    found, bare_found = extract(folder), extract(bare_folder)
+    outcomes = harness.run_go(f"run{seed}", forms)
+    found, bare_found = harness.extract(folder), harness.extract(bare_folder)
 
     rejected = caught = complete = 0
     for n in range(VALIDATORS):
@@ -111,25 +120,26 @@ def compare(seed):
         check_wrapping(where, found[name], bare_found[name])
 
         accounted = {place for rule in validator["rules"] for place in rule["source"]}
-        accounted |= {place for trail, _ in server_only for place in trail.split(" > ")}
-        for place in marked_rejections((folder / f"v{n}.go").read_text(), n):
+        accounted |= {place for entry in server_only for place in entry.source}
+        for place in marked_rejections(wrapped[n], n):
             assert place in accounted, f"{where}: {place} isn't accounted for"
 
-        # What's on no trail to the result, in functions that were all followed, never rejects.
-        is_complete = all(reason.startswith("it couldn't be traced") for _, reason in server_only)
-        complete += is_complete
+        on_server = {place for entry in server_only if entry.is_traced() for place in entry.source}
+        complete += not on_server
         for at, form in enumerate(forms):
-            letters = outcomes[n][at * STATES:(at + 1) * STATES]
+            words = set(outcomes[n][at * STATES:(at + 1) * STATES])
             broken = tablet.broken_rules(validator, form)
-            assert not (broken and "a" in letters), f"{where}: the server accepts {form}, but not {broken[0]}"
-            assert broken or not is_complete or "r" not in letters, f"{where}: no rule or entry rejects {form}"
-            rejected += "a" not in letters
+            assert not (broken and "accepts" in words), f"{where}: the server accepts {form}, but not {broken[0]}"
+
+            # Being listed as untraced isn't enough for a line that really rejects.
+            missed = words - {"accepts", "panics"} - on_server - {place for rule in broken for place in rule["source"]}
+            assert not missed, f"{where}: {missed} rejects {form}, but is in no broken rule or traced entry"
+            rejected += "accepts" not in words
             caught += bool(broken)
 
     print(f"seed {seed}: the rules caught {caught} of {rejected} rejections; {complete} validators were complete")
     assert caught > rejected / 2 and complete > VALIDATORS / 3, "too little was extracted to test much"
 
 
-os.environ.setdefault("GOCACHE", os.path.abspath("go-cache"))
-for seed in sys.argv[1:] or ["1"]:
+for seed in sys.argv[1:] or SEEDS:
     compare(int(seed))
