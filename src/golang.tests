@@ -92,6 +92,29 @@ test "rejections are found behind packages, closures, tables and interfaces" {
     == ["errSite", "r.Check()", `fmt.Errorf("x")`, "return", `panic("method")`]
 }
 
+test "an error that's assigned or collected is a rejection where it's made" {
+  source = `
+    package p
+    import "errors"
+    type Problem struct{ Text string }
+    func (Problem) Error() string { return "" }
+    type Problems []error
+    func (Problems) Error() string { return "" }
+    var ErrSite = errors.New("only a declaration")
+    func Validate() error {
+      errs := Problems{}
+      errs = append(errs, &Problem{"a"}, Problem{"b"}, ErrSite)
+      var first error = Problem{"c"}
+      if first != ErrSite { first = ErrSite }
+      errs = append(errs, first)
+      return nil
+    }
+    `
+
+  expect load([("a.go", source)]).functions[0].rejections.map(rejection => rejection.code)
+    == [`&Problem{"a"}`, `Problem{"b"}`, "ErrSite", `Problem{"c"}`, "ErrSite"]
+}
+
 fn body_of(code: Str) -> Body { load([("a.go", "package p; {code}")]).functions[0].body }
 
 test "a condition is handed over with its field's JSON name and its constant's value" {

@@ -498,6 +498,18 @@ test "errors that are collected and joined each give a rule" {
   expect checks(body, required) == ["server", has_site, "[each,Items,{has_note}]"]
 }
 
+test "a collected error has one finding, whether or not its function is followed" {
+  helpers = `type Problem struct{}; func (Problem) Error() string { return "" }`
+  made = each(`errors.New("no")`, `&Problem{}`, `Problem{}`, `bad`)
+  kept = each("errs = append(errs, {made})", "err = {made}")
+  body = `var errs []error; var err error; if f.Site == "" { `
+    + kept
+    + ` }; return errors.Join(err, errors.Join(errs...))`
+
+  expect checks(body, helpers) == [has_site]
+  expect checks("defer db.Close(); {body}", helpers) == ["server", "server"]
+}
+
 test "problems that are collected as texts keep their messages" {
   body = `
     problems := []string{}

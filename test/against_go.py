@@ -89,7 +89,7 @@ def check_wrapping(where, wrapped, bare):
 
 
 def marked_rejections(source, n):
-    """The places that are marked as rejections, in the validator and the helpers that it calls."""
+    """The places that are marked as rejections or that store a new error, in the validator and the helpers that it calls."""
     reached, places, function = {f"Validate{n}"}, [], None
     bodies = dict(re.findall(r"^func (\w+)\((.*?)(?=^func \w|\Z)", source, re.S | re.M))
     for _ in bodies:
@@ -97,7 +97,8 @@ def marked_rejections(source, n):
     for number, line in enumerate(source.splitlines(), 1):
         if start := re.match(r"func (\w+)", line):
             function = start[1]
-        if line.endswith("// rejects") and function in reached:
+        stores = re.search(r"(= |append\(errs, )(errBad|errors\.New|&Problem|fmt\.Errorf)", line)
+        if (line.endswith("// rejects") or stores) and function in reached:
             places.append(f"v{n}.go:{number}")
     return places
 

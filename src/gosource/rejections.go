@@ -79,8 +79,8 @@ func (s *Source) implementations(named *types.Func) []*types.Func {
 	})
 }
 
-// Rejections returns each place where a function makes an error, panics, or returns as its error
-// anything but a plain nil. No two start at the same position.
+// Rejections returns each place where a function makes an error, stores a package's error, panics,
+// or returns as its error anything but a plain nil. No two start at the same position.
 func (s *Source) Rejections(fn *types.Func) (found []ast.Node) {
 	add := func(node ast.Node) {
 		if len(found) == 0 || found[len(found)-1].Pos() != node.Pos() {
@@ -91,6 +91,14 @@ func (s *Source) Rejections(fn *types.Func) (found []ast.Node) {
 		switch node := node.(type) {
 		case *ast.CallExpr:
 			if name := s.Standard(node); isCode && (name == "panic" || name == "errors.New" || name == "fmt.Errorf") {
+				add(node)
+			}
+		case *ast.UnaryExpr:
+			if _, isLiteral := ast.Unparen(node.X).(*ast.CompositeLit); isCode && isLiteral && IsError(s.TypeOf(node)) {
+				add(node)
+			}
+		case *ast.CompositeLit, *ast.Ident, *ast.SelectorExpr:
+			if isCode && s.isStoredError(node.(ast.Expr)) {
 				add(node)
 			}
 		case *ast.ReturnStmt:
@@ -105,6 +113,27 @@ func (s *Source) Rejections(fn *types.Func) (found []ast.Node) {
 		}
 	})
 	return found
+}
+
+// isStoredError reports whether a literal or a package variable is assigned or appended as an error.
+func (s *Source) isStoredError(e ast.Expr) bool {
+	_, isLiteral := e.(*ast.CompositeLit)
+	if v := s.Variable(e); !isLiteral && (v == nil || !isGlobal(v)) {
+		return false
+	}
+	switch around := s.parents[e].(type) {
+	case *ast.AssignStmt:
+		at := slices.Index(around.Rhs, e)
+		return at >= 0 && at < len(around.Lhs) && IsError(s.TypeOf(around.Lhs[at]))
+	case *ast.ValueSpec:
+		at := slices.Index(around.Values, e)
+		return at >= 0 && at < len(around.Names) && IsError(s.TypeOf(around.Names[at]))
+	case *ast.CallExpr:
+		slice, isSlice := s.TypeOf(around).Underlying().(*types.Slice)
+		return s.Standard(around) == "append" && isSlice && IsError(slice.Elem()) &&
+			slices.Index(around.Args, e) > 0 && !around.Ellipsis.IsValid()
+	}
+	return false
 }
 
 func (s *Source) IsNil(e ast.Expr) bool {
