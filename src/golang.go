@@ -247,14 +247,23 @@ func (t *translator) assignment(node ast.Node, targets, values []ast.Expr) (firs
 	var wanted []types.Type
 	for _, target := range targets {
 		assign.Targets = append(assign.Targets, t.target(target))
-		wanted = append(wanted, t.TypeOf(target))
+		if isBlank(target) {
+			wanted = append(wanted, nil)
+		} else {
+			wanted = append(wanted, t.TypeOf(target))
+		}
 	}
 	first, assign.Values = t.convertedAll(values, wanted)
 	return append(first, assign)
 }
 
+func isBlank(e ast.Expr) bool {
+	name, ok := e.(*ast.Ident)
+	return ok && name.Name == "_"
+}
+
 func (t *translator) target(e ast.Expr) Target {
-	if name, ok := e.(*ast.Ident); ok && name.Name == "_" {
+	if isBlank(e) {
 		return TargetDiscard{}
 	}
 	if v := t.Variable(e); v != nil {
@@ -872,9 +881,10 @@ func isWidening(from, to types.Type) bool {
 	return isBasic(from, types.IsUnsigned) && sizes.Sizeof(from) < sizes.Sizeof(to)
 }
 
-// converted translates a value that's assigned, passed or returned as the wanted type.
+// converted translates a value that's assigned, passed or returned as the wanted type, which is nil
+// if the value is discarded.
 func (t *translator) converted(e ast.Expr, wanted types.Type) Expression {
-	if t.IsNil(e) {
+	if t.IsNil(e) && wanted != nil {
 		return t.zero(e, wanted)
 	}
 	return t.convert(ast.Unparen(e), t.expression(e), t.TypeOf(e), wanted)
@@ -882,6 +892,8 @@ func (t *translator) converted(e ast.Expr, wanted types.Type) Expression {
 
 func (t *translator) convert(node ast.Node, value Expression, of, wanted types.Type) Expression {
 	switch {
+	case wanted == nil:
+		return value
 	case gosource.IsInvalid(wanted):
 	case types.Identical(of, wanted):
 		return value

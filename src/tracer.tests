@@ -99,6 +99,13 @@ test "a change to one field leaves the rules of the others, and those before it"
     == [has_site]
 }
 
+test "a part of the form that's assigned to _ isn't changed" {
+  unused = each(`_ = f`, `var _ = f.Items`, `_, _ = pair(f)`)
+  helper = `func pair(f *Form) (*Form, bool) { return f, true }`
+  expect checks(unused + `; if len(f.Items) == 0 { return bad }`, helper)
+    == ["[!=,[count,Items],0]"]
+}
+
 test "what a tablet might work out differently stays on the server" {
   condition = each(
     `f.Score+1 > 5`,
