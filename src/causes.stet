@@ -116,7 +116,6 @@ pub fn choose(
   guard: Condition,
   take then: List<Cause>,
   take otherwise: List<Cause>,
-  is_variable: Bool = false,
 ) -> List<Cause> {
   claim every world: World {
     rejects(result, world)
@@ -130,24 +129,38 @@ pub fn choose(
     }
   }
 
-  // Errors that were there before the branch don't depend on it, however it wraps them. Two returns
-  // only share a whole error, since the checks after the first needn't say that it wasn't taken.
-  shared = shared_start(then, otherwise)
-  is_whole = shared == then.size and shared == otherwise.size
-  common = if is_variable or is_whole { shared } else { 0 }
+  // Errors that were there before the branch don't depend on it, however it wraps them.
+  common = shared_start(guard, then, otherwise)
+
+  // These are `branch`'s two shortcuts, for a guard that tests those errors too.
+  is_rejection = 0 < common < otherwise.size and guard.implies(any_of(then))
+  is_nil_check = 0 < common < then.size and opposite(guard) == any_of(otherwise)
+
   then_only = then.split_off(common)
   otherwise_only = otherwise.split_off(common)
-  reworded(guard, then, otherwise) + branch(guard, then_only, otherwise_only)
+  shared = reworded(guard, then, otherwise)
+  if is_rejection { return shared + only_if(guard, then_only) + otherwise_only }
+  if is_nil_check { return shared + otherwise_only + then_only }
+  shared + branch(guard, then_only, otherwise_only)
 }
 
-fn shared_start(a: [Cause], b: [Cause]) -> Size {
+// How many of the first causes are the same on both sides, wherever the guard holds. A jump has a
+// variable's errors as they were inside the `if` around it, without that condition.
+fn shared_start(guard: Condition, a: [Cause], b: [Cause]) -> Size {
   claim result <= a.size and result <= b.size
-  claim every i in 0..result { a[i].matches(b[i]) }
   claim result == a.size or result == b.size or not a[result].matches(b[result])
+  claim every i in 0..result, world: World {
+    a[i].id == b[i].id
+      and if holds(guard, world) { holds(a[i].when, world) == holds(b[i].when, world) }
+  }
 
   var size = 0
-  while size < a.size and size < b.size and a[size].matches(b[size]) { size += 1 }
+  while size < a.size and size < b.size and a[size].matches_given(guard, b[size]) { size += 1 }
   size
+}
+
+fn Cause.matches_given(self, guard: Condition, other: Cause) -> Bool {
+  @matches(other) or @id == other.id and @when.given(guard) == other.when.given(guard)
 }
 
 // This mustn't look at the trail or the message, since wrapping changes those.
@@ -158,8 +171,8 @@ fn Cause.matches(self, other: Cause) -> Bool { @id == other.id and @when == othe
 // either.
 fn reworded(guard: Condition, take then: List<Cause>, otherwise: [Cause]) -> List<Cause> {
   require then.size == otherwise.size
-  claim result.size == (old then).size
-  claim every i in 0..result.size { result[i].when == (old then)[i].when }
+  claim result.size == otherwise.size
+  claim every i in 0..result.size { result[i].when == otherwise[i].when }
   claim every i in 0..result.size, place: Place {
     result[i].trail.has(place) == ((old then)[i].trail.has(place) or otherwise[i].trail.has(place))
   }
@@ -171,6 +184,7 @@ fn reworded(guard: Condition, take then: List<Cause>, otherwise: [Cause]) -> Lis
     }
 
     other = otherwise[at]
+    if cause.when != other.when { cause.when = other.when }
     add_places(edit cause.trail, other.trail)
     if other.message == cause.message { continue }
     takes_other = match guard.given(cause.when) {

@@ -15,7 +15,7 @@ test "a check after an early accept keeps it" {
 
 test "errors that were collected before a branch are kept once" {
   before = error_if(flag("a"))
-  expect conditions(choose(flag("b"), before + error_if(:fixed(true)), before, is_variable: true))
+  expect conditions(choose(flag("b"), before + error_if(:fixed(true)), before))
     == [flag("a"), flag("b")]
 }
 

@@ -106,7 +106,7 @@ pub fn Condition.implies(self, other: Condition) -> Bool {
     if result and holds(self, world) { holds(other, world) }
   }
 
-  self is :fixed(false) or other.given(self) is :fixed(true)
+  other.given(self) is :fixed(true) or both(self, opposite(other)).is_impossible()
 }
 
 // Whether this holds wherever all of the guards do. Like `implies`, it may miss that.
@@ -117,7 +117,7 @@ pub fn Condition.follows_from(self, guards: [Condition]) -> Bool {
 
   if self is :fixed(true) { return true }
   for guard in reverse guards {
-    if guard.implies(self) { return true }
+    if guard is :fixed(false) or @given(guard) is :fixed(true) { return true }
   }
 
   if opposite(self).is_impossible() { return true }
@@ -139,8 +139,10 @@ pub fn Condition.follows_from(self, guards: [Condition]) -> Bool {
   false
 }
 
-// How many times `is_impossible` may simplify one condition, since the cases can double each time.
+// How many times `is_impossible` may simplify one condition, since the cases can double each time,
+// and how many parts that may have.
 const max_tries = 100
+const max_tried_size = 500
 
 // Whether no form and no state of the server meet this. Like `implies`, it may miss that.
 pub fn Condition.is_impossible(self) -> Bool {
@@ -149,7 +151,7 @@ pub fn Condition.is_impossible(self) -> Bool {
   }
 
   var tries_left = max_tries
-  is_refuted(self, edit tries_left)
+  not @is_larger_than(max_tried_size) and is_refuted(self, edit tries_left)
 }
 
 fn is_refuted(condition: Condition, edit tries_left: Int) -> Bool {

@@ -167,14 +167,11 @@ fn Tracer.merge(
   guard: Condition,
   take then: Value,
   take otherwise: Value,
-  is_variable: Bool = false,
 ) -> Value {
   if then == otherwise { return then }
   if then is :error(_) or otherwise is :error(_) {
     if then is :error(_) | :unknown(_) and otherwise is :error(_) | :unknown(_) {
-      return :error(
-        causes.choose(guard, @as_causes(source, then), @as_causes(source, otherwise), is_variable)
-      )
+      return :error(causes.choose(guard, @as_causes(source, then), @as_causes(source, otherwise)))
     }
   }
 

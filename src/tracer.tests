@@ -505,6 +505,30 @@ test "errors that are collected and joined each give a rule" {
   expect checks(body, required) == ["server", has_site, "[each,Items,{has_note}]"]
 }
 
+test "errors that were collected before an early return don't depend on it" {
+  body = `
+    var errs []error
+    if f.Site == "" { errs = append(errs, bad) }
+    if GUARD { return errors.Join(errs...) }
+    if f.Score < 0 { errs = append(errs, bad) }
+    return errors.Join(errs...)
+    `
+
+  expect checks(body.replace("GUARD", "db.IsAdmin()")) == [has_site, "server"]
+  expect checks(body.replace("GUARD", "f.Draft"))
+    == [has_site, "[if,[off,Draft],[>=,[number,Score],0]]"]
+  expect checks(body.replace("GUARD", "len(errs) > 0")) == [has_site, "[>=,[number,Score],0]"]
+}
+
+test "an error that a branch collects doesn't depend on whether the branch then leaves" {
+  (start, leave, end) =
+    each(("", "return errors.Join(errs...)", ""), (`for range []int{1} {`, "continue", "}"))
+
+  collect = `if f.Site == "" { errs = append(errs, bad) }`
+  body = "var errs []error; {start} if f.Draft \{ {collect}; if db.IsAdmin() \{ {leave} } }; {end}"
+  expect checks(body + "\nreturn errors.Join(errs...)")[0] == "[if,[on,Draft],{has_site}]"
+}
+
 test "a collected error has one finding, whether or not its function is followed" {
   helpers = `type Problem struct{}; func (Problem) Error() string { return "" }`
   made = each(`errors.New("no")`, `&Problem{}`, `Problem{}`, `bad`)

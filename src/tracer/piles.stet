@@ -28,9 +28,9 @@ fn Tracer.merge_piles(
   Pile { entries, errors } = take @as_pile(source, then)
   other = @as_pile(source, otherwise)
   :pile(Pile {
-    entries: causes.choose(guard, entries, other.entries, is_variable: true),
+    entries: causes.choose(guard, entries, other.entries),
     errors: if errors is some(a) and other.errors is some(b) {
-      causes.choose(guard, a, b, is_variable: true)
+      causes.choose(guard, a, b)
     } else {
       none
     },

@@ -144,7 +144,7 @@ fn Tracer.merge_locals(
 ) {
   for id, value in then {
     if edit otherwise.get(id) is some(other) and other != value {
-      other = @bounded(source, @merge(source, guard, value, other, is_variable: true))
+      other = @bounded(source, @merge(source, guard, value, other))
     }
   }
 }
