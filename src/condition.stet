@@ -188,6 +188,15 @@ fn first_test(condition: Condition) -> Condition {
   }
 }
 
+pub fn Condition.has_unknown(self) -> Bool {
+  match self {
+    :fixed(_) | :test(_) | :among(_, _) => false
+    :unknown(_) => true
+    :opposite(inner) | :any_item(_, inner) => inner.has_unknown()
+    :both(a, b) | :either(a, b) => a.has_unknown() or b.has_unknown()
+  }
+}
+
 // This counts shared parts each time, but stops at the limit.
 pub fn Condition.is_larger_than(self, limit: Int) -> Bool { room_after(self, limit) < 0 }
 

@@ -54,6 +54,12 @@ test "a condition that's partly unknown is left out whole" {
   expect checks(`if f.Site == "" || db.IsStrict() { return errors.New("no") }`) == ["server"]
 }
 
+test "an early accept in one branch doesn't hold back the rules of the other" {
+  body = `if f.Draft && f.Score > 0 { if f.Draft && db.IsAdmin() { return nil } } else { `
+  expect checks(body + needs_site + "}")
+    == ["[if,[or,[off,Draft],[<=,[number,Score],0]],{has_site}]"]
+}
+
 test "a branch that's never taken holds back no rule" {
   dead_code = each(
     `if f.Draft && !f.Draft { f.Site = "default" }`,
