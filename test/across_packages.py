@@ -1,0 +1,102 @@
+#!/usr/bin/env python3
+"""Compares the rules from a random module with its validators, compiled and run by Go.
+
+Where against_go.py varies the flow of control, this varies the types and the packages. It also
+knows which checks have to reach the tablet. To try more, pass other seeds, as for that test.
+"""
+import collections
+import pathlib
+import random
+import re
+import shutil
+import sys
+
+sys.dont_write_bytecode = True
+import harness
+import random_module
+import tablet
+
+PACKAGES, PER_PACKAGE, FORMS, STATES = 12, 30, 60, 4
+
+# Prints a line for each validator, with a word for each of its forms in each state of the server.
+# That's "accepts", "fails" for a panic or JSON that doesn't fit, or the message of the error.
+MAIN = '''package main
+
+import ("bufio"; "encoding/json"; "os"; "strings"; "example.com/server/kinds"; "example.org/outside"; %s)
+
+func outcome[F any](raw []byte, validate func(F) error) (word string) {
+	defer func() { if recover() != nil { word = "fails" } }()
+	var f F
+	if json.Unmarshal(raw, &f) != nil { return "fails" }
+	if err := validate(f); err != nil { return strings.Join(strings.Fields(err.Error()), ",") }
+	return "accepts"
+}
+
+func main() {
+	var forms [][]json.RawMessage
+	if json.NewDecoder(os.Stdin).Decode(&forms) != nil { os.Exit(1) }
+	out := bufio.NewWriter(os.Stdout)
+	for n, run := range []func([]byte) string{%s} {
+		for _, raw := range forms[n] {
+			for state := range %d {
+				outside.State, kinds.Setting, kinds.Open = state, state, []kinds.Kind{"a", "b"}[:state%%3]
+				out.WriteString(run(raw) + " ")
+			}
+		}
+		out.WriteByte('\\n')
+	}
+	out.Flush()
+}
+'''
+
+
+def write_main(folder, writers):
+    imports = "; ".join(f'"example.com/server/p{n}"' for n in range(PACKAGES))
+    runs = "".join(f"\nfunc(raw []byte) string {{ return outcome(raw, func(f {each.form.go}) error {{ return {each.call} }}) }},"
+                   for each in writers)
+    (folder / "main.go").write_text(MAIN % (imports, runs, STATES))
+
+
+def named_in(*messages):
+    return {name for message in messages for name in re.findall(r"\bc\d+", message)}
+
+
+def check_validator(where, writer, found, forms, outcomes, seen):
+    validator, server_only = found
+    on_server = named_in(*(entry.message for entry in server_only if entry.is_traced()))
+    accounted = {place for rule in validator["rules"] for place in rule["source"]}
+    accounted |= {place for entry in server_only for place in entry.source}
+    for check in writer.checks:
+        assert not check.line or f"{writer.file}:{check.line}" in accounted, f"{where}: {check.message} isn't accounted for"
+        assert not (check.is_plain and check.message in on_server), f"{where}: {check.message} is left on the server"
+        seen["plain" if check.is_plain else "other"] += 1
+
+    for at, form in enumerate(forms):
+        words = outcomes[at * STATES:(at + 1) * STATES]
+        broken = tablet.broken_rules(validator, form) if set(words) != {"fails"} else []
+        assert not (broken and "accepts" in words), f"{where}: the server accepts {form}, but not {broken[0]}"
+        missed = named_in(*words) - on_server - named_in(*(rule["message"] for rule in broken))
+        assert not missed, f"{where}: {missed} rejects {form}, but is in no broken rule or traced entry"
+        seen["refused" if broken else "accepted" if "accepts" in words else "rest"] += 1
+
+
+def compare(seed):
+    rng, folder = random.Random(seed), pathlib.Path(f"module{seed}", "server")
+    shutil.copytree(pathlib.Path(__file__).with_name("module"), folder.parent)
+    writers = random_module.write_module(rng, folder, PACKAGES, PER_PACKAGE)
+    write_main(folder, writers)
+    forms = [[{}] + [writer.form.sample(rng) for _ in range(FORMS - 1)] for writer in writers]
+    outcomes = harness.run_go(folder, forms)
+    found = {name.split(".")[-1]: each for name, each in harness.extract(folder).items()}
+
+    seen = collections.Counter()
+    for writer, its_forms, its_outcomes in zip(writers, forms, outcomes, strict=True):
+        check_validator(folder / writer.file, writer, found[writer.name], its_forms, its_outcomes, seen)
+
+    print(f"seed {seed}: {dict(seen)}")
+    assert min(seen["plain"], seen["other"]) > len(writers), "too few checks of one kind to test much"
+    assert min(seen["refused"], seen["accepted"]) > len(writers) * FORMS / 5, "too few forms of one kind to test much"
+
+
+for seed in sys.argv[1:] or [1, 2]:
+    compare(int(seed))

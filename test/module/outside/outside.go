@@ -1,0 +1,20 @@
+// Package outside stands for a dependency of the random module. The program never sees its source.
+package outside
+
+const Most, Name = 1, "a"
+
+// State is the server's state, which the harness sets.
+var State int
+
+func Ask(bit int) bool     { return State>>bit&1 == 1 }
+func Has(text string) bool { return Ask(len(text) % 2) }
+func Fill(text *string)    { *text = "a" }
+
+type Model struct{ Owner string }
+
+type ID string
+
+func (id *ID) UnmarshalText(text []byte) error {
+	*id = ID("a" + string(text))
+	return nil
+}
