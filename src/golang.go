@@ -637,6 +637,9 @@ func (t *translator) receiver(e *ast.SelectorExpr) Expression {
 // shapeOf hides what a tablet can't read as the server does: a float32 is rounded, for one, and
 // bytes are sent as base64.
 func shapeOf(of types.Type, within ...types.Type) Shape {
+	if gosource.IsTypeParameter(of) {
+		return ShapeGeneric{}
+	}
 	if gosource.DecodesItself(of) || slices.Contains(within, of) {
 		return ShapeHidden{}
 	}

@@ -74,6 +74,7 @@ pub type Shape =
   | pointer(Shape)
   | address(Shape)
   | hidden
+  | generic  // depends on a type parameter, so other code may see more of it
 
 pub type Expression =
   | constant(Constant)

@@ -239,6 +239,44 @@ test "helpers that return a Bool, and generic ones" {
     == ["[and,[>=,[number,Score],1],[<=,[number,Score],5]]"]
 }
 
+// `body` is that of a validator whose form has fields of generic types, and of types from outside.
+fn generic_checks(body: Str) -> List<Text> {
+  head = `
+    package p
+    import ("errors"; "example.com/db")
+    type Item struct{ Note string }
+    type Box[T any] struct{ Value T; Other *T; Items []T; Has bool }
+    func (b *Box[T]) Set(value T) { b.Value = value }
+    func (b Box[T]) SetOther(value T) { *b.Other = value }
+    func (b Box[T]) Fill(value T) { for i := range b.Items { b.Items[i] = value } }
+    func (b Box[T]) Get() T { return b.Value }
+    func (b Box[T]) Size() int { return len(b.Items) }
+    type Bag[T any] struct{ Items []T }
+    func (b Bag[T]) Size() int { return len(b.Items) }
+    type Nest[T any] struct{ Inner Bag[T] }
+    type Form struct{ Text Box[string]; Main Box[*Item]; Data Nest[byte]; Levels []db.Level }
+    var bad = errors.New("bad")
+    `
+
+  outline(findings_in([("a.go", "{head}\nfunc Validate(f *Form) error \{ {body}; return nil }")]))
+}
+
+test "a field that generic code may have changed gives no rule" {
+  body = each(
+    `f.Text.Set("a"); if f.Text.Value == "" { return bad }`,
+    `f.Text.SetOther("a"); if *f.Text.Other == "" { return bad }`,
+    `f.Text.Fill("a"); for _, text := range f.Text.Items { if text == "" { return bad } }`,
+    `f.Main.Get().Note = "a"; if f.Main.Value.Note == "" { return bad }`,
+  )
+
+  expect generic_checks(body) == ["server"]
+}
+
+test "generic code leaves the rules of the fields that it doesn't use" {
+  expect generic_checks(`f.Text.Set("a"); if f.Text.Has && f.Text.Size() > 2 { return bad }`)
+    == ["[if,[on,Text.Has],[<=,[count,Text.Items],2]]"]
+}
+
 test "a helper that changes the form spoils later rules" {
   expect checks(`f.fill()` + needs_site, `func (f *Form) fill() { f.Site = "default" }`)
     == ["server"]

@@ -115,13 +115,22 @@ def or_null(rng, type):
     return type.sample(rng) if rng.random() < 0.9 else None
 
 
+def clearing(of, store, fetch):
+    """Ways for generic code to clear a value, itself or through a pointer that it hands out."""
+    changes = [f"@.{store}(*new({of.go}))"]
+    if isinstance(of, Pointer):
+        changes += [f"if p := @.{fetch}(); p != nil {{ *p = *new({of.to.go}) }}"] * 2
+    return changes
+
+
 def optional(of):
     return Struct(f"check.Optional[{of.go}]", [Field("Value", of, "", "value"), Field("Has", LEAVES[2], "", "has")],
-                  ["@.IsSet()"])
+                  ["@.IsSet()"], clearing(of, "Default", "Get"))
 
 
 def page(of):
-    return Struct(f"check.Page[{of.go}]", [Field("Items", List(of), "", "items")], ["@.Size() > 2"])
+    return Struct(f"check.Page[{of.go}]", [Field("Items", List(of), "", "items")],
+                  ["@.Size() > 2"], clearing(of, "Fill", "Last"))
 
 
 QUOTED = Leaf("int", ["0", "1", "3"], ["@ == 0", "@ > 1"])

@@ -12,6 +12,10 @@ fn Tracer.loaded(edit self, source: Snippet, take value: Value) -> Value {
     :number => :term(:number(part.path))
     :flag => :truth(:test(:is_true(part.path)))
     :hidden => return @unknown_because("{quoted(source)} isn't a plain JSON field")
+    :generic => {
+      @let_go(source, value)
+      return @unknown_because("the type of {quoted(source)} depends on a type parameter")
+    }
     :record | :list(_) | :pointer(_) | :address(_) => return value
   }
 

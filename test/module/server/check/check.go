@@ -42,3 +42,24 @@ type Page[T any] struct {
 }
 
 func (p Page[T]) Size() int { return len(p.Items) }
+
+func (o Optional[T]) Get() T { return o.Value }
+
+func (o *Optional[T]) Default(value T) {
+	if !o.Has {
+		o.Value = value
+	}
+}
+
+func (p Page[T]) Last() (last T) {
+	for _, item := range p.Items {
+		last = item
+	}
+	return last
+}
+
+func (p Page[T]) Fill(value T) {
+	for i := range p.Items {
+		p.Items[i] = value
+	}
+}
