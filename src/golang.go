@@ -73,7 +73,7 @@ func (t *translator) snippet(node ast.Node) Snippet {
 func (t *translator) validator(fn *types.Func) Validator {
 	validator := Validator{Function: t.functionID(fn)}
 	if position, form := gosource.Form(fn); form != nil {
-		validator.Form = &Form{TypeName: gosource.Name(form.Obj()), Parameter: position, Shape: shapeOf(form)}
+		validator.Form = &Form{TypeName: gosource.Name(form.Obj()), Parameter: position, Shape: t.shapeOf(form)}
 		if gosource.IsPointer(gosource.Parameters(fn.Signature())[position].Type()) {
 			validator.Form.Shape = ShapeAddress{validator.Form.Shape}
 		}
@@ -610,7 +610,7 @@ func (t *translator) fields(e *ast.SelectorExpr, path []int) (Expression, types.
 		of = record.Field(i).Type()
 		field := ExpressionField{Source: t.snippet(e), Base: value, Shape: ShapeHidden{}}
 		if name, ok := gosource.JSONName(record, i); ok {
-			field.Name, field.Shape = name, shapeOf(of)
+			field.Name, field.Shape = name, t.shapeOf(of)
 		}
 		value = field
 	}
@@ -636,7 +636,7 @@ func (t *translator) receiver(e *ast.SelectorExpr) Expression {
 
 // shapeOf hides what a tablet can't read as the server does: a float32 is rounded, for one, and
 // bytes are sent as base64.
-func shapeOf(of types.Type, within ...types.Type) Shape {
+func (t *translator) shapeOf(of types.Type, within ...types.Type) Shape {
 	if gosource.IsTypeParameter(of) {
 		return ShapeGeneric{}
 	}
@@ -657,11 +657,14 @@ func shapeOf(of types.Type, within ...types.Type) Shape {
 		return ShapeRecord{}
 	case *types.Pointer:
 		if !gosource.IsPointer(under.Elem()) {
-			return ShapePointer{shapeOf(under.Elem(), append(within, of)...)}
+			return ShapePointer{t.shapeOf(under.Elem(), append(within, of)...)}
 		}
 	case *types.Slice:
-		if !isKind(under.Elem(), types.Uint8) {
-			return ShapeList{shapeOf(under.Elem(), append(within, of)...)}
+		if !t.MayBeByte(under.Elem()) {
+			return ShapeList{t.shapeOf(under.Elem(), append(within, of)...)}
+		}
+		if gosource.IsTypeParameter(under.Elem()) {
+			return ShapeGeneric{}
 		}
 	}
 	return ShapeHidden{}

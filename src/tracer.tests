@@ -277,6 +277,31 @@ test "generic code leaves the rules of the fields that it doesn't use" {
     == ["[if,[on,Text.Has],[<=,[count,Text.Items],2]]"]
 }
 
+test "a list that may be sent as base64 gives no rule" {
+  size = each(`f.Data.Inner.Size()`, `len(f.Data.Inner.Items)`, `len(f.Levels)`)
+  expect generic_checks("if {size} > 2 \{ return bad }") == ["server"]
+}
+
+test "a generic form's list gives a rule unless the source may put bytes in it" {
+  source = `
+    package p
+    import ("errors"; "example.com/db")
+    type Page[T any] struct{ Items []T }
+    func (p Page[U]) Validate() error { if len(p.Items) > 2 { return errors.New("no") }; return nil }
+    func serve[V any]() { var _ Page[V] }
+    `
+
+  (used, expected) = each(
+    (`var _ Page[string]`, "[<=,[count,Items],2]"),
+    (`var _ Page[byte]`, "server"),
+    (`var _ Page[db.Level]`, "server"),
+    (`var _ = serve[uint8]`, "server"),
+    (`var _ = serve[db.Level]`, "server"),
+  )
+
+  expect outline(findings_in([("a.go", "{source}\n{used}")])) == [expected]
+}
+
 test "a helper that changes the form spoils later rules" {
   expect checks(`f.fill()` + needs_site, `func (f *Form) fill() { f.Site = "default" }`)
     == ["server"]

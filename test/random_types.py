@@ -45,6 +45,8 @@ ODD_LEAVES = [
     Leaf("float32", [0, 0.1, 0.1000000001], ["?@ == 0.1", "?@ > 0.1", "?check.Between(@, 0.1, 1)"]),
     Leaf("[]byte", ["", "YQ==", "YWJj"], ["?len(@) > 2", "?check.Count(@) > 2"]),
     Leaf("[]kinds.Level", ["", "YQ==", "YWJj"], ["?len(@) > 2"]),
+    Leaf("[]outside.Level", ["", "YQ==", "YWJj"], ["?len(@) > 2"]),
+    Leaf("check.Batch[byte]", [{}, {"Data": "YQ=="}, {"Data": "YWJj"}], ["?@.Size() > 2", "?len(@.Data) > 2"]),
     Leaf("[2]int", [[], [1], [0, 1, 2]], ["?len(@) > 1", "?@[1] == 0"]),
     Leaf("map[string]int", [{}, {"a": 1}], ["?len(@) == 0", '?@["a"] == 1']),
     Leaf("any", ["a", 1, True], ['?@ == "a"', "?@ == 1", "?@ == nil"]),

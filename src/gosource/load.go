@@ -35,6 +35,8 @@ type Source struct {
 	callees  map[*types.Func][]*types.Func // the answers of namedBy so far
 	initial  map[*types.Var]ast.Expr
 	usage
+
+	typeArguments map[*types.TypeParam][]types.Type
 }
 
 // Load reads the files, by their slash-separated names, that a build for linux/amd64 with these
@@ -46,6 +48,7 @@ func Load(contents map[string][]byte, tags []string) (*Source, error) {
 			Defs:       map[*ast.Ident]types.Object{},
 			Uses:       map[*ast.Ident]types.Object{},
 			Selections: map[*ast.SelectorExpr]*types.Selection{},
+			Instances:  map[*ast.Ident]types.Instance{},
 		},
 		Fset:     token.NewFileSet(),
 		contents: contents,
@@ -62,6 +65,7 @@ func Load(contents map[string][]byte, tags []string) (*Source, error) {
 	s.index()
 	s.resolveSkipped()
 	s.surveyVariables()
+	s.surveyTypeArguments()
 	return s, nil
 }
 

@@ -18,3 +18,5 @@ func (id *ID) UnmarshalText(text []byte) error {
 	*id = ID("a" + string(text))
 	return nil
 }
+
+type Level uint8

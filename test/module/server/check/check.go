@@ -63,3 +63,8 @@ func (p Page[T]) Fill(value T) {
 		p.Items[i] = value
 	}
 }
+
+// A Batch is like a Page, but may hold bytes.
+type Batch[T any] struct{ Data []T }
+
+func (b Batch[T]) Size() int { return len(b.Data) }
