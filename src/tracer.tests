@@ -171,6 +171,32 @@ test "rules use JSON names, and leave out fields that JSON doesn't fill plainly"
     == ["[!=,[number,id],0]", "[!=,[text,where.zip],'']", "server", "server", "server"]
 }
 
+test "a struct that reads its own JSON gives no rule behind a pointer either" {
+  source = `
+    package p
+    import "errors"
+    type Spot struct{ Zip string }
+    func (*Spot) UnmarshalJSON([]byte) error { return nil }
+    func (s *Spot) zip() string { return s.Zip }
+    type Box[T any] struct{ Value T }
+    func (b *Box[T]) Address() *T { return &b.Value }
+    type Form struct{ Main *Spot; Spots []Spot; Others []*Spot; Box Box[Spot] }
+    func Validate(f *Form) error {
+      for i := range f.Spots { for j := range f.Others { if ZIP == "" { return errors.New("no") } } }
+      return nil
+    }
+    `
+
+  zip = each(
+    "f.Main.Zip",
+    "f.Main.zip()",
+    "f.Spots[i].zip()",
+    "f.Others[j].Zip",
+    "f.Box.Address().Zip",
+  )
+  expect outline(findings_in([("a.go", source.replace("ZIP", zip))])) == ["server"]
+}
+
 test "a validator with no clear form, or no error to return, has no rules" {
   source = `
     package p

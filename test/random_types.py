@@ -52,11 +52,15 @@ ODD_LEAVES = [
     Leaf("any", ["a", 1, True], ['?@ == "a"', "?@ == 1", "?@ == nil"]),
     Leaf("kinds.Code", TEXTS, ['?@ == ""', "?check.Blank(@)"]),
     Leaf("kinds.Pair", [{}, {"Left": "a"}], ['?@.Left == ""', "?@.IsBlank()"]),
+    Leaf("*kinds.Pair", [{}, {"Left": "a"}], ['?(@ != nil && (@).Left == "")', '?(@ != nil && (@).Side() == "")']),
     Leaf("outside.ID", TEXTS, ['?@ == ""', '?string(@) == "a"']),
     Leaf("*outside.ID", TEXTS, ['?(@ != nil && *@ == "")']),
     Leaf("json.Number", [0, 12, "3"], ['?@ == ""', "?len(@) > 1"]),
     Leaf("json.RawMessage", ["", [], [1, 2]], ["?len(@) > 2", "?@ == nil"]),
 ]
+
+# What may be behind a pointer, in a list or in a generic type.
+INNER_LEAVES = LEAVES[:4] * 2 + [leaf for leaf in ODD_LEAVES if leaf.go in ("float32", "[]byte", "kinds.Code", "kinds.Pair")]
 
 
 class Pointer(NamedTuple):
@@ -157,7 +161,7 @@ class Types:
     def type(self, lines, depth):
         if not depth or self.rng.random() < 0.45:
             return self.leaf()
-        inner = self.record(lines, depth - 1) if self.rng.random() < 0.6 else self.rng.choice(LEAVES[:4])
+        inner = self.record(lines, depth - 1) if self.rng.random() < 0.6 else self.rng.choice(INNER_LEAVES)
         return self.rng.choice([lambda of: of, Pointer, List, List, lambda of: List(Pointer(of)),
                                 optional, lambda of: optional(Pointer(of)), page, lambda of: page(Pointer(of))])(inner)
 

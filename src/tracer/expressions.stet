@@ -109,9 +109,16 @@ fn Tracer.call(edit self, source: Snippet, id: FunctionId, take arguments: List<
 }
 
 fn Tracer.field(edit self, source: Snippet, base: Value, name: Str, shape: Shape) -> Value {
-  :part(part) = base else {
+  // Go follows a pointer to reach a field, and JSON may not fill what it points to.
+  record = if base is :part(pointer) and pointee(pointer) is some(target) {
+    @loaded(source, target)
+  } else {
+    copy base
+  }
+
+  :part(part) = record else {
     // The field of a parameter or a setting is a better reason than the whole of it.
-    return @unknown(source, if shape is :hidden { [] } else { [base] })
+    return @unknown(source, if shape is :hidden { [] } else { [record] })
   }
 
   if shape is :hidden {

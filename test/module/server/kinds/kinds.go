@@ -53,3 +53,4 @@ func (p *Pair) UnmarshalJSON([]byte) error {
 }
 
 func (p Pair) IsBlank() bool { return p.Left == "" }
+func (p *Pair) Side() string { return p.Left }
