@@ -55,7 +55,7 @@ class Writer:
         """A random part that's directly inside a struct or behind a pointer."""
         if isinstance(part.type, Pointer):
             return part._replace(go=f"(*{part.go})", type=part.type.to, guards=part.guards + (f"{part.go} != nil",))
-        field = self.rng.choice(part.type.fields)
+        field = self.rng.choice(part.type.fields + 3 * [each for each in part.type.fields if each.key in self.types.reused_keys])
         may_change = part.may_change or field is self.changing
         is_plain = part.is_plain and field.is_plain and is_plain_struct(part.type) and not may_change
         return Part(f"{part.go}.{field.name}", field.type, is_plain, part.guards, may_change)
@@ -137,13 +137,14 @@ class Body(NamedTuple):
         self.writer.write(f"if {condition} {{ {self.skip_rest} }}")
         return not (is_plain and is_known)
 
-    def change(self, parts, _is_plain, _depth):
+    def change(self, parts, _is_plain, depth):
+        """Changes a part of the form, and then checks that part."""
         rng = self.writer.rng
         for _ in range(10):
             part = self.writer.within(rng.choice(parts), lambda part: changes_of(part.type) and rng.random() < 0.7)
             if part.may_change and changes_of(part.type):
                 self.writer.write(part.if_there(rng.choice(changes_of(part.type)).replace("@", part.go)))
-                return
+                return rng.choice([self.check, self.loop])([part], False, max(depth, 0))
 
     def branch(self, parts, is_plain, depth):
         writer = self.writer

@@ -10,7 +10,10 @@ func Ask(bit int) bool     { return State>>bit&1 == 1 }
 func Has(text string) bool { return Ask(len(text) % 2) }
 func Fill(text *string)    { *text = "a" }
 
+// Model takes over reading the JSON of any struct that embeds it.
 type Model struct{ Owner string }
+
+func (*Model) UnmarshalJSON([]byte) error { return nil }
 
 type ID string
 
