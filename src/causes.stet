@@ -57,22 +57,11 @@ pub fn only_if(guard: Condition, take causes: List<Cause>) -> List<Cause> {
 
   var kept = List<Cause>()
   for cause in causes {
-    when = narrowed(cause.when, guard)
+    when = cause.when.narrowed(guard)
     if when is not :fixed(false) { kept.push(Cause { ..cause, when }) }
   }
 
   kept
-}
-
-fn narrowed(when: Condition, guard: Condition) -> Condition {
-  claim every world: World {
-    holds(result, world) == (holds(guard, world) and holds(when, world))
-  }
-
-  // Look harder for a reason to leave the guard out, where it would keep a rule off the tablet.
-  rest = guard.given(when)
-  if rest.has_unknown() and not when.has_unknown() and when.implies(rest) { return when }
-  both(rest, when)
 }
 
 // Whether a cause that can't hold is dropped along the way depends on the tests that its error goes

@@ -100,6 +100,18 @@ pub fn Condition.given(self, known: Condition) -> Condition {
   reduced(self, facts_of(known, true))
 }
 
+// The guard and then this condition, without the parts of the guard that this settles.
+pub fn Condition.narrowed(self, guard: Condition) -> Condition {
+  claim every world: World {
+    holds(result, world) == (holds(guard, world) and holds(self, world))
+  }
+
+  // Look harder for a reason to leave the guard out, where it would keep a rule off the tablet.
+  rest = guard.given(self)
+  if rest.has_unknown() and not @has_unknown() and @implies(rest) { return self }
+  both(rest, self)
+}
+
 // This may miss an implication, but never makes one up.
 pub fn Condition.implies(self, other: Condition) -> Bool {
   claim every world: World {
@@ -188,7 +200,7 @@ fn first_test(condition: Condition) -> Condition {
   }
 }
 
-pub fn Condition.has_unknown(self) -> Bool {
+fn Condition.has_unknown(self) -> Bool {
   match self {
     :fixed(_) | :test(_) | :among(_, _) => false
     :unknown(_) => true

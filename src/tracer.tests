@@ -522,6 +522,16 @@ test "a continue is a condition of the rest of the pass" {
   ]
 }
 
+test "a continue in one branch doesn't hold back the rules of the other" {
+  body = `
+    for _, item := range f.Items {
+      if item.Skip && f.Draft { if item.Skip && db.IsAdmin() { continue } } else { return bad }
+    }
+    `
+
+  expect checks(body) == ["[each,Items,[and,[on,Items[].Skip],[on,Draft]]]"]
+}
+
 test "a check that an earlier item can switch off stays on the server" {
   stop = each(
     `if item.Skip { break }`,

@@ -131,7 +131,7 @@ fn Tracer.branch(
 }
 
 fn guarded(guard: Condition, exits: [Exit]) -> List<Exit> {
-  exits.map(exit => Exit { ..exit, when: both(guard.given(exit.when), exit.when) })
+  exits.map(exit => Exit { ..exit, when: exit.when.narrowed(guard) })
 }
 
 // A variable that only one side has is out of scope by now.
@@ -178,7 +178,7 @@ fn Tracer.land(
     if exit.way is :leave(target, _) and target == label {
       landed = either(landed, exit.when)
     } else {
-      further.push(Exit { when: both(opposite(landed).given(exit.when), exit.when), way: exit.way })
+      further.push(Exit { when: exit.when.narrowed(opposite(landed)), way: exit.way })
     }
   }
 
