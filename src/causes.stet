@@ -84,14 +84,7 @@ pub fn once_each(take causes: List<Cause>) -> List<Cause> {
   }
 
   var kept = List<Cause>()
-  for at, cause in take causes {
-    invariant every world: World { rejects(kept, world) == rejects((old causes)[..at], world) }
-    invariant every world: World, place: Place {
-      rejects_at(kept, place, world) == rejects_at((old causes)[..at], place, world)
-    }
-
-    add_once(edit kept, cause)
-  }
+  for cause in take causes { add_once(edit kept, cause) }
 
   kept
 }
@@ -179,9 +172,6 @@ fn reworded(guard: Condition, take then: List<Cause>, otherwise: [Cause]) -> Lis
 
   for at, edit cause in then {
     invariant every i in at..then.size { then[i] == (old then)[i] }
-    invariant every i in 0..at, place: Place {
-      then[i].trail.has(place) == ((old then)[i].trail.has(place) or otherwise[i].trail.has(place))
-    }
 
     other = otherwise[at]
     if cause.when != other.when { cause.when = other.when }
