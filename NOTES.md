@@ -4,6 +4,8 @@
 - **Is half of an `||` a whole condition?** `if f.Site == "" || !db.HasSite(f.Site)` could safely give a rule for its first half. The spec says that a check keeps its whole condition or is left out, so all of it stays on the server.
 - **Which functions are the validators?** The spec doesn't say. They're found by name (see README.md), and `--validator` names others. A check that a handler makes outside any validator isn't seen, so it isn't accounted for.
 - **Should a wrapper be able to keep a part of the form?** `&ItemError{Item: item, Err: err}` keeps a way to change the form, if an item has a slice or a pointer in it. The item's checks then stay on the server, as they do when any struct keeps it, since rule 1 outranks rule 6. A wrapper with just the item's number or code loses nothing.
+- **May a list of a type from outside give rules?** `len(f.IDs) == 0` on a `[]uuid.UUID` is safe, but the tool can't see that the type isn't a byte, whose lists are sent as base64. So it stays on the server, since rule 1 comes first. It could give a rule if tablets promised to send every list as an array.
+- **Must the two files match even after a kill?** They're saved one after the other, so a kill or a power cut in between leaves them from different runs until the next one. Ruling that out needs one file, or a stamp in both, which would change what tablets read.
 
 ## Rules that must always hold
 1. The tablet never refuses a form that the server would accept.
@@ -12,6 +14,7 @@
 4. No rule on the tablet needs anything but the form.
 5. Source that can't be read gives no rules, and leaves the last ones in place.
 6. Wrapping a helper's error, at any depth, doesn't change which checks reach the tablet or which forms break each rule. Only the messages and the source lines differ.
+7. A save that fails, or runs that overlap, leave the rule file and the server-only list from one run.
 
 ## Other rules
 - A rule doesn't repeat that the rejections before it didn't happen, so one form may break several rules where the server would only report the first.
@@ -19,8 +22,11 @@
 - An error counts as wrapped if it, or its `Error()` text, goes into a message, a struct literal or a slice of one that becomes an error. Beside it, an error that's never nil, such as `ErrInvalid`, only adds its words, even in `errors.Join`. An error that's assigned to a field later, or appended to a pattern's arguments, counts as replaced: the helper's checks then make one rule between them.
 - A wrapper rejects even if the error inside it is nil. Where the conditions that lead to it don't rule that out, that case is a check of its own.
 - An error that's wrapped or returned in two ways gives each of its rules once, with the lines of both. If either way could be taken, the rule has the longer message.
-- A `panic`, and a rejection that never reaches the validator's result, such as an ignored error, are listed as server-only.
+- A `panic`, and a rejection that never reaches the validator's result, are listed as server-only. That goes for an ignored error, and for a check that's found never to fail, such as `f.Draft && !f.Draft`.
+- A rejection is a line that panics, returns anything but a plain nil as its error, makes an error, or assigns or appends a package's error. A problem that's collected as a text has no entry of its own unless it's traced.
+- Collected errors don't depend on a later `continue`, or on an early return that hands them on. But if that's inside an `if` or a `switch`, and needs the server, those that the same statement collects may stay on the server too.
+- Once generic code has used a field whose type is a type parameter, as `Get` does in an `Optional[T]`, that field counts as changed.
 - A package variable that holds a number or a text counts as a setting, since a linker flag can set it. Only constants give limits. Without a go.mod, an exported slice or map counts as one too.
 - A function with a type error stays on the server, and doesn't fail the run. Test files, vendor/, testdata/ and names that start with `.` or `_` aren't read.
-- Numbers of 2^53 or more, float32 fields and byte slices give no rules, since a tablet could read them differently. A pointer to a `time.Time` can only be required.
+- Numbers of 2^53 or more, float32 fields and byte slices give no rules, since a tablet could read them differently. Nor does a list of a type from outside, or in generic code a `[]T` whose T is a byte or such a type anywhere in the source. A pointer to a `time.Time` can only be required.
 - No source is refused for its size. A check stays on the server once its condition has over 2,000 parts, it compares a choice of over 100 values, its error has over 10,000 causes, its function nests about 100 deep, or its validator has taken 100,000 calls and passes of loops to follow.

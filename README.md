@@ -5,7 +5,7 @@ Lifts the field checks out of a Go server's validators into plain rules for an o
     stet build                     # needs Go 1.24 or later, and a C compiler
     tmp/main example tmp/rules     # formrules SERVER OUT
 
-SERVER is the folder that has the server's go.mod. Its code is never run, and neither Go nor its dependencies need be installed. Keep the folder main.foreign beside the program. It exits with 1 if the source doesn't parse or has no validator, 2 for a wrong option or a file that can't be read, and 3 if it can't write.
+SERVER is the folder that has the server's go.mod. Its code is never run, and neither Go nor its dependencies need be installed. Keep the folder main.foreign beside the program. It exits with 1 if the source doesn't parse or has no validator, 2 for a wrong option or a file that can't be read, and 3 if it can't write. If rules.json can't be written, the last server-only.txt is put back, and two runs for one OUT take turns.
 
 OUT/rules.json is for the tablets. [The example](example/inspection/inspection.go) gives four rules, such as "unless it's a draft, a failed item needs a note":
 
@@ -32,10 +32,13 @@ It follows helpers throughout the module, early returns, `if`, `switch`, loops o
 - the database, the clock, a setting, another parameter, or other code from outside the module. It does know `errors.New`, `errors.Join`, `fmt.Errorf`, `slices.Contains`, `strings.TrimSpace` and `utf8.RuneCountInString`.
 - arithmetic, regular expressions, the order of texts, or the order of a list's items
 - a field that may have been changed by then, or that JSON doesn't fill in the plain way
+- a variable that a closure or a pointer could change
+- in generic code, a field whose type is a type parameter, or a conversion or a zero value of one
 - a closure, recursion, or a function with `goto`, `fallthrough` or any `defer` but an unlock
 
 It takes for granted that:
 - the validator gets the form just as encoding/json read it into an empty struct, and no other parameter points into it
+- the form has no name that only matches a field's when case is ignored, as Go would allow
 - the server refuses the form if the validator returns an error or panics
 - SERVER holds the whole server, built for linux/amd64 with the tags given by `--tag`
 - `String` and `Error` methods don't change the form
@@ -60,11 +63,20 @@ A check is `true`, `false` or one of these, where a value is also any JSON text 
 A path is JSON names joined by dots, which the tablet has to send exactly. `items[]` is the current item of the nearest `each` or `some` over `items`.
 
 ## What's proved, and what's tested
-The tool first traces a validator into the conditions under which it returns each error. **That tracing, and reading the Go, are only tested.** Given those conditions, it's proved for every form and every state of the server that:
-- a form that breaks a rule meets one of them, so it's rejected
+The tool first traces a validator into the conditions under which it returns each error. **That tracing as a whole, reading the Go and finding its rejections are only tested.** Given those conditions, it's proved for every form and every state of the server that:
+- a form that breaks a rule, by the table above, meets one of them, so it's rejected
 - each condition becomes a rule that's broken just when all of it holds, or else is server-only, which happens just when a part of it is unknown to the tablet
-- every rejection that was found in the source is in a rule or a server-only entry. Finding them is only tested
+- every rejection that was found in the source is in a rule or a server-only entry. One is only added as untraced if no condition leads through it
 
-It's also proved that the steps which simplify a condition, or merge the errors of two branches, keep their meaning, and that no file is saved unless the source was parsed. Writing the rules as JSON, and their labels, are only tested.
+These proofs end at each rule's JSON as a tree, and at each entry as a record. Printing those, and a rule's `kind`, `field` and `message`, are only tested. The proofs also take a field's value, size and trim as given. So it's only tested that a path names the field that Go reads, that a tablet sizes and trims it as Go does, and that each `items[]` is inside an `each` or a `some`.
 
-The main test has Go compile 600 random validators, and runs them on random forms. No rule may refuse a form that Go accepts, every rejection has to be listed, and where nothing needs the server the rules have to refuse all that Go does. Each validator also has to give the same checks with and without wrappers around the errors that it hands on. That wrapping changes no check is only tested.
+Some of the tracer's steps are proved on their own:
+- Simplifying a condition keeps its meaning.
+- Comparing fields and constants, or looking for a text or a number among known ones, gives the right condition if it gives one. Numbers are equal here if they're written alike. It's only tested that Go's are written in one way, and that `len(errs) > 0` is read rightly.
+- Merging the errors of two branches rejects just when the branch that's taken does, and keeps that branch's lines. Making an error or handing it on keeps its lines too, and so does removing repeated and impossible checks. Choosing which error a wrapper holds is only tested, as are loops and jumps.
+
+It's proved that no file is changed unless listing, reading and parsing the source all succeeded. That the two files come from one run is tested with a full disk, with one failure at each change to the disk, and with two runs at once. A kill or a power cut between the two saves can still leave them apart, until the next run.
+
+Two tests have Go compile random validators, and run them on random forms. In both, no rule may refuse a form that Go accepts, and every rejection has to be listed. Whenever Go rejects a form, the line that it returns from, or in the second test its message, has to be in a rule that the form breaks, or in an entry that was traced.
+- [test/against_go.py](test/against_go.py) varies the flow of control, in 1,800 validators. Each also has to give the same checks with and without wrappers around the errors that it hands on. That wrapping changes no check is only tested.
+- [test/across_packages.py](test/across_packages.py) varies the packages and types, in 720 validators: embedded structs, named types, generics, clashing JSON names and types from outside. It works out for itself which checks should reach the tablet, and fails if one stays on the server. It asks that of early returns, `if`, `switch`, helpers, loops over lists and collected errors. Checks that go through other variables, such as a flag that a loop sets, only have examples of that.
