@@ -501,6 +501,28 @@ test "a package's setting isn't trusted, nor its exported list if others might c
     == ["server"]
 }
 
+test "an exported list isn't trusted if code that wasn't checked with it may change it" {
+  forms = `
+    package forms
+    import ("errors"; "slices")
+    type Form struct{ Kind string }
+    var Kinds = []string{"roof", "wall"}
+    func Validate(f Form) error { if !slices.Contains(Kinds, f.Kind) { return errors.New("no") }; return nil }
+    `
+
+  (manifest, main) = each(
+    ("cmd/go.mod", `import "m/site-forms"; func main() { forms.Kinds[0] = "floor" }`),
+    ("cmd/go.mod", `import . "m/site-forms"; func main() { Kinds[0] = "floor" }`),
+    ("cmd/README", `import _ "m/site-forms/_plugin"`),
+  )
+
+  files = [("go.mod", "module m/site-forms"), ("a.go", forms)]
+  expect outline(findings_in(files)) == [kinds]
+  expect outline(
+    findings_in(files + [(manifest, "module cmd"), ("cmd/main.go", "package main; {main}")])
+  ) == ["server"]
+}
+
 const needs_note = `if item.Result == "fail" && item.Note == "" { return bad }`
 const has_note = "[if,[=,[text,Items[].Result],fail],[!=,[text,Items[].Note],'']]"
 
