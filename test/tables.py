@@ -1,0 +1,98 @@
+#!/usr/bin/env python3
+"""Has Go run servers whose choices are in a slice or a map, and compares the rules with them.
+
+A rule may only use a table's items if they're the ones that the validator sees.
+"""
+import itertools
+import pathlib
+import sys
+
+sys.dont_write_bytecode = True
+import harness
+import tablet
+
+FORMS = [{"Kind": kind} for kind in ("", "a", "b")]
+
+# Each table starts with just "a". These are its literal, a test for the form's kind, and ways to
+# let "b" in. @ is the table.
+TABLES = [
+    ('[]string{"a"}', "slices.Contains(@, f.Kind)", ['@ = append(@, "b")', '@[0] = "b"', 'copy(@, []string{"b"})']),
+    ('map[string]bool{"a": true}', "@[f.Kind]", ['@ = map[string]bool{"b": true}', '@["b"] = true', 'm := @; m["b"] = true']),
+]
+
+# The folder of the package that changes them, and whether it's a module of its own.
+PLACES = [("plugin", False), ("plugin", True), ("_plugin", False), ("testdata/plugin", False),
+          ("internal/vendor", False), ("linked", False)]
+
+# How it imports them, and what it then calls their package.
+IMPORTS = [("", "forms."), ("other", "other."), (".", "")]
+
+# Prints a line for each validator, with a word for each form.
+MAIN = '''package main
+
+import ("encoding/json"; "fmt"; "os"; "example.com/site-forms"; %s)
+
+func main() {
+	var all []forms.Form
+	if json.NewDecoder(os.Stdin).Decode(&all) != nil { os.Exit(1) }
+	for _, validate := range []func(*forms.Form) error{%s} {
+		for _, f := range all { fmt.Print(validate(&f) == nil, " ") }
+		fmt.Println()
+	}
+}
+'''
+
+HEAD = '''package forms
+
+import ("errors"; "slices")
+
+type Form struct{ Kind string }
+
+var errKind, _ = errors.New("kind"), slices.Max[[]int]
+'''
+
+
+def write(path, text):
+    path.parent.mkdir(parents=True, exist_ok=True)
+    path.write_text(text)
+
+
+def compare(folder, bodies, declarations, imported=""):
+    """Returns whether each validator's rules refuse just what Go does. They may never refuse more."""
+    validators = "".join(f"func Validate{n}(f *Form) error {{ {body}; return nil }}\n" for n, body in enumerate(bodies))
+    write(folder / "forms.go", HEAD + declarations + validators)
+    write(folder / "go.mod", "module example.com/site-forms\n\ngo 1.24\n")
+    write(folder / "cmd/main.go", MAIN % (imported, ",".join(f"forms.Validate{n}" for n in range(len(bodies)))))
+    found, exact = harness.extract(folder), []
+    for n, words in enumerate(harness.run_go(folder / "cmd", FORMS)):
+        passes = [not tablet.broken_rules(found[f"forms.Validate{n}"][0], form) for form in FORMS]
+        accepts = [word == "true" for word in words]
+        for form, is_passed, is_accepted in zip(FORMS, passes, accepts, strict=True):
+            assert is_passed or not is_accepted, f"{folder}: the tablet refuses {form}, but not `{bodies[n]}`"
+        exact.append(passes == accepts)
+    return exact
+
+
+def changed_from_elsewhere(folder, place, is_module, import_name, prefix):
+    """Every table is changed, apart from the last, which isn't exported."""
+    cases = [(f"Table{n}", *case) for n, case in enumerate(
+        (literal, test, change) for literal, test, changes in TABLES for change in changes)]
+    changes = "".join(f"func init() {{ {change.replace('@', prefix + name)} }}\n" for name, _, _, change in cases)
+    cases.append(("private", *TABLES[0]))
+
+    if place == "linked":
+        (folder / "_target").mkdir(parents=True)
+        (folder / place).symlink_to("_target")
+    write(folder / place / "plugin.go", f'package plugin\nimport {import_name} "example.com/site-forms"\n{changes}')
+    if is_module:
+        write(folder / place / "go.mod", "module example.com/plugin\n\ngo 1.24\n")
+        write(folder / "go.work", f"go 1.24\nuse (\n.\n./{place}\n)\n")
+
+    exact = compare(folder, [f"if !{test.replace('@', name)} {{ return errKind }}" for name, _, test, _ in cases],
+                    "".join(f"var {name} = {literal}\n" for name, literal, _, _ in cases),
+                    '_ "example.com/plugin"' if is_module else f'_ "example.com/site-forms/{place}"')
+    assert exact[-1], f"{folder}: a table that nothing can change gives no rule"
+
+
+for n, (place, imported) in enumerate(itertools.product(PLACES, IMPORTS)):
+    changed_from_elsewhere(pathlib.Path(f"server{n}"), *place, *imported)
