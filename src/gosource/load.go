@@ -37,6 +37,7 @@ type Source struct {
 	usage
 
 	typeArguments map[*types.TypeParam][]types.Type
+	isPartial     bool // a package of the server's own is imported, but wasn't read
 }
 
 // Load reads the files, by their slash-separated names, that a build for linux/amd64 with these
@@ -62,6 +63,7 @@ func Load(contents map[string][]byte, tags []string) (*Source, error) {
 	for _, folder := range slices.Sorted(maps.Keys(s.folders)) {
 		s.check(folder)
 	}
+	s.isPartial = slices.ContainsFunc(slices.Collect(maps.Keys(s.outside)), s.isUnread)
 	s.index()
 	s.resolveSkipped()
 	s.surveyVariables()
@@ -142,6 +144,23 @@ func (s *Source) moduleOf(folder string) (root, module string) {
 			return root, ""
 		}
 	}
+}
+
+// isUnread reports whether an import path is in one of the server's modules, but has no source here.
+func (s *Source) isUnread(importPath string) (isOwn bool) {
+	for name := range s.contents {
+		if path.Base(name) != "go.mod" {
+			continue
+		}
+		root, module := s.moduleOf(path.Dir(name))
+		if rest, ok := strings.CutPrefix(importPath+"/", module+"/"); ok {
+			if s.folders[path.Join(root, rest)] != nil {
+				return false
+			}
+			isOwn = true
+		}
+	}
+	return isOwn
 }
 
 func (s *Source) index() {

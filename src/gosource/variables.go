@@ -15,7 +15,7 @@ type usage struct {
 	addressed map[*types.Var]bool
 	written   map[ast.Expr]bool   // assigned or addressed, as a whole or in part
 	shared    map[*types.Var]bool // the answers of IsShared so far
-	// Members of outside packages, which may be another module's names for variables in the source.
+	// Names from outside packages, which may be another module's names for variables in the source.
 	unresolved map[string]bool
 }
 
@@ -36,6 +36,8 @@ func (s *Source) surveyVariables() {
 				s.declared[v] = node
 			} else if v, ok := s.Uses[node].(*types.Var); ok {
 				s.uses[v] = append(s.uses[v], node)
+			} else if s.isFromOutside(node) {
+				s.unresolved[node.Name] = true
 			}
 		case *ast.AssignStmt:
 			for _, target := range node.Lhs {
@@ -55,15 +57,29 @@ func (s *Source) surveyVariables() {
 				s.markAddressed(node.X)
 			}
 		case *ast.SelectorExpr:
-			if _, isPackage := s.Named(node.X).(*types.PkgName); isPackage && s.Uses[node.Sel] == nil {
-				s.unresolved[node.Sel.Name] = true
-			}
 			// A member that didn't resolve may be a pointer's method too.
 			if member := s.Uses[node.Sel]; (member == nil || hasPointerReceiver(member)) && !IsPointer(s.TypeOf(node.X)) {
 				s.markAddressed(node.X)
 			}
 		}
 	}
+}
+
+// isFromOutside reports whether a name may be that of an outside package's member. The package may
+// be imported with a dot, or have another name than was guessed from its path.
+func (s *Source) isFromOutside(name *ast.Ident) bool {
+	if s.ObjectOf(name) != nil {
+		return false
+	}
+	switch around := s.parents[name].(type) {
+	case *ast.SelectorExpr:
+		qualifier, isName := around.X.(*ast.Ident)
+		_, isPackage := s.Uses[qualifier].(*types.PkgName)
+		return isPackage || isName && s.Uses[qualifier] == nil
+	case *ast.KeyValueExpr:
+		return around.Key != name
+	}
+	return true
 }
 
 func IsPointer(t types.Type) bool {
@@ -146,14 +162,15 @@ func (s *Source) IsTracked(v *types.Var) bool {
 	return true
 }
 
-// FixedValue returns a package variable's initial value, if nothing ever assigns it another. Without
-// a go.mod the folder may be only part of the server, so then an exported one isn't trusted.
+// FixedValue returns a package variable's initial value, if nothing ever assigns it another. An
+// exported one isn't trusted if there's no go.mod, or if one of the server's packages wasn't read.
 func (s *Source) FixedValue(v *types.Var) ast.Expr {
 	initial := s.initial[v]
 	if initial == nil || s.assigned[v] || s.addressed[v] {
 		return nil
 	}
-	if _, module := s.moduleOf(path.Dir(s.Position(v.Pos()).Filename)); v.Exported() && module == "" && !IsError(v.Type()) {
+	_, module := s.moduleOf(path.Dir(s.Position(v.Pos()).Filename))
+	if v.Exported() && (module == "" || s.isPartial) && !IsError(v.Type()) {
 		return nil
 	}
 	if v.Exported() && s.unresolved[v.Name()] {
