@@ -495,6 +495,22 @@ test "a slice or a map that anything might change isn't trusted" {
   expect checks(`list := []string{"roof"}; ` + "{change}; {guard}", helpers) == ["server"]
 }
 
+test "a literal's items aren't trusted if Go may see others" {
+  helpers = `
+    func twice() (a, b []string) { list := []string{"roof"}; return list, list }
+    func rank(low, high, kind string) int { return map[string]int{low: 1, high: 2}[kind] }
+    func fill(f *Form) string { f.Kind = "roof"; return "roof" }
+    `
+
+  start = each(
+    `a, b := twice(); a[0] = "wall"; if !slices.Contains(b, f.Kind)`,
+    `if rank("roof", "roof", f.Kind) != 2`,
+    `if !slices.Contains([]string{f.Kind}, fill(f))`,
+  )
+
+  expect checks("{start} \{ return bad }", helpers) == ["server"]
+}
+
 test "a package's setting isn't trusted, nor its exported list if others might change it" {
   expect checks(`if f.Score > most { return bad }`, `var most = 5`) == ["server"]
   expect checks(`if !slices.Contains(Kinds, f.Kind) { return bad }`, `var Kinds = []string{"roof"}`)
