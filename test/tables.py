@@ -27,6 +27,31 @@ PLACES = [("plugin", False), ("plugin", True), ("_plugin", False), ("testdata/pl
 # How it imports them, and what it then calls their package.
 IMPORTS = [("", "forms."), ("other", "other."), (".", "")]
 
+# How a validator may come by a table of its own, as `t`, and by a name for changing it, as `u`.
+# T is the table's type, and L its literal.
+ORIGINS = ["t := L; u := t", "u := L; t := u", "t := L; u := same(t)", "t := L; u := *(&t)", "t, u := both(L)",
+           "t, u := twiceN()", "t, u := namedN()", "t, u := boxedN()", "t, u := L, L", "t, u := apartN()",
+           "t := L; var u T; func() { u = t }()", "t := L; u := []T{t}[0]", "t := L; u := any(t).(T)"]
+MAKERS = """
+func twiceN() (T, T)    { t := L; return t, (t) }
+func namedN() (t, u T)  { t = L; u = t; return }
+func boxedN() (T, T)    { t := L; return t, same(t) }
+func apartN() (T, T)    { t := L; u := L; return t, u }
+"""
+
+# Items for a literal, some of which turn out equal, and things to look for, one of which changes the form.
+ITEMS = ["a", "b", 'same("a")', "f.Kind"]
+SOUGHT = ['"a"', "f.Kind", "fill(f)"]
+SEARCHES = ["slices.Contains([]string{X, Y}, Z)", "map[string]bool{X: true, Y: false}[Z]",
+            "map[string]bool{X: false, Y: true}[Z]", "map[string]int{X: 1, Y: 2}[Z] == 2",
+            'map[string]string{"a": X, "b": Y}[Z] == "a"', "isFirst([]string{X, Y}, Z)"]
+HELPERS = """
+func same[T any](x T) T                        { return x }
+func both[T any](x T) (T, T)                   { return x, x }
+func fill(f *Form) string                      { f.Kind = "a"; return "a" }
+func isFirst(items []string, text string) bool { return items[0] == text }
+"""
+
 # Prints a line for each validator, with a word for each form.
 MAIN = '''package main
 
@@ -94,5 +119,22 @@ def changed_from_elsewhere(folder, place, is_module, import_name, prefix):
     assert exact[-1], f"{folder}: a table that nothing can change gives no rule"
 
 
+def own_tables(folder):
+    bodies, declarations = [], HELPERS
+    for n, (literal, test, changes) in enumerate(TABLES):
+        def filled(code):
+            return code.replace("N", str(n)).replace("T", literal.split("{")[0]).replace("L", literal)
+
+        declarations += filled(MAKERS)
+        bodies += [f"{filled(origin)}; {change.replace('@', 'u')}; _ = u; if !{test.replace('@', 't')} {{ return errKind }}"
+                   for origin, change in itertools.product(ORIGINS, changes)]
+    for search, x, y, z in itertools.product(SEARCHES, ITEMS, ITEMS, SOUGHT):
+        test = search.replace("X", x).replace("Y", y).replace("Z", z)
+        bodies += [f'a, b := "a", "b"; _, _ = a, b; if {sign}({test}) {{ return errKind }}' for sign in ("", "!")]
+    exact = compare(folder, bodies, declarations)
+    assert sum(exact) > len(exact) / 2, "too little was extracted to test much"
+
+
+own_tables(pathlib.Path("own"))
 for n, (place, imported) in enumerate(itertools.product(PLACES, IMPORTS)):
     changed_from_elsewhere(pathlib.Path(f"server{n}"), *place, *imported)
