@@ -12,7 +12,7 @@ import ./syntax {
   Arm, Expression, Form, FunctionId, Label, Loop, Operator, Program, Shape, Snippet, Statement,
   Target,
 }
-import ./value { Lookup, Part, Pile, Value, among, compare, measure }
+import ./value { Lookup, Part, Pile, Value, among, compare, constants_in, measure }
 import ./wording
 
 // Limits on what is followed, so that no source takes exponential time. What lies beyond them stays

@@ -24,7 +24,7 @@ pub type Value =
   | pile_size(List<Cause>)  // this is over 0 just when a cause holds
   | several(List<Value>)    // a call's results
 
-// A map with constant keys.
+// A map whose keys are different constants.
 pub data Lookup { keys: List<Value>, values: List<Value>, zero: Value }
 
 // A slice that problems are appended to. It has an item just when one of `entries` holds, and an
@@ -127,8 +127,7 @@ pub fn among(value: Value, candidates: [Value]) -> Condition? {
     }
   }
 
-  constants =
-    candidates.filter_map(each => if each is :term(:literal(constant)) { constant } else { none })
+  constants = constants_in(candidates)
   if value is :term(term) and term is not :literal(_) and constants.size == candidates.size {
     return if constants.is_empty() { :fixed(false) } else { :among(term, constants) }
   }
@@ -139,6 +138,10 @@ pub fn among(value: Value, candidates: [Value]) -> Condition? {
   }
 
   found
+}
+
+pub inline fn constants_in(values: [Value]) -> List<Constant> {
+  values.filter_map(each => if each is :term(:literal(constant)) { constant } else { none })
 }
 
 fn equal(a: Term, b: Term) -> Condition {

@@ -39,9 +39,11 @@ func (s *Source) isHarmless(v *types.Var, use ast.Expr) bool {
 	case *ast.AssignStmt:
 		return around.Tok == token.ASSIGN && slices.Contains(around.Lhs, use)
 	case *ast.ReturnStmt:
-		// Only a function's own variable is gone by the time that the caller could change it.
+		// Only a function's own variable is gone by the time that the caller could change it. One that's
+		// returned twice gets two names.
 		_, isParameter := s.parents[s.declared[v]].(*ast.Field)
-		return !isParameter && s.functionAround(around) == s.functionAround(s.declared[v])
+		isTwice := slices.ContainsFunc(around.Results, func(e ast.Expr) bool { return e != use && s.Variable(e) == v })
+		return !isParameter && !isTwice && s.functionAround(around) == s.functionAround(s.declared[v])
 	case *ast.CallExpr:
 		return s.onlyReads(around, slices.Index(around.Args, use), v)
 	}

@@ -20,7 +20,8 @@ fn Tracer.lookup(edit self, source: Snippet, zero: Value, pairs: [Value]) -> Val
     lookup.values.push(@without_items(source, pairs[at + 1]))
   }
 
-  if lookup.keys.all(key => key is :term(:literal(_))) { return :lookup(lookup) }
+  // Keys that come from variables may be equal, and then a later one replaces an earlier one.
+  if Set.of(constants_in(lookup.keys)).size == lookup.keys.size { return :lookup(lookup) }
   for member in pairs { @let_go(source, member) }
   none
 }

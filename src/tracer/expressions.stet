@@ -39,7 +39,8 @@ fn Tracer.evaluate_all(edit self, expressions: [Expression], locals: Locals) -> 
     if @changes.size > changes_before {
       for position, edit earlier in values {
         source = source_of(expressions[position]) else continue
-        if earlier is :term(_) | :truth(_) | :choice(_, _, _) {
+        if may_be_read_late(earlier) {
+          @let_go(source, earlier)
           earlier = @unknown_because("{quoted(source)} may be read after the form is changed")
         }
       }
@@ -49,6 +50,19 @@ fn Tracer.evaluate_all(edit self, expressions: [Expression], locals: Locals) -> 
   }
 
   values
+}
+
+fn may_be_read_late(value: Value) -> Bool {
+  match value {
+    :term(_) | :truth(_) | :choice(_, _, _) => true
+    :list(items) => items.any(item => is_from_form(item))
+    :lookup(lookup) => lookup.values.any(item => is_from_form(item))
+    else => false
+  }
+}
+
+fn is_from_form(item: Value) -> Bool {
+  may_be_read_late(item) and item is not (:term(:literal(_)) | :truth(:fixed(_)))
 }
 
 // Like `evaluate`, but doesn't read the text, number or flag in a part of the form.
