@@ -41,6 +41,13 @@ test "both files are written" with scenarios {
   })
 }
 
+test "a package that's named vendor is read" with scenarios {
+  with_tool(() => {
+    write_file("server/internal/vendor/visit.go", changed_validator)
+    expect run_command("server out").stdout.contains("internal/vendor.Validate: 1 extracted")
+  })
+}
+
 test "source that doesn't parse leaves the last rules in place" with scenarios {
   with_tool(() => {
     expect run_command("server out").exit_code == 0
