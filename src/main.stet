@@ -33,9 +33,10 @@ fn last_name(path: Str) -> Str { path.cut_last('/').1 else path }
 // These are the names that the go command passes over too.
 fn is_hidden(name: Str) -> Bool { name.starts_with(".") or name.starts_with("_") }
 
+// Dependencies are in the folders below vendor/. Any source in it is a package of that name.
 fn holds_source(folder: Str) -> Bool {
   name = last_name(folder)
-  not is_hidden(name) and name != "vendor" and name != "testdata"
+  not is_hidden(name) and name != "testdata" and not "/{folder}".contains("/vendor/")
 }
 
 fn is_source(file: Str) -> Bool {
