@@ -62,6 +62,12 @@ test "validators are found by name, their helpers aren't listed, and no form is 
   ]
 }
 
+test "a folder that's named after the top package gives its validators other names" {
+  source = `package forms; type Visit struct{}; func Validate(v Visit) error { return nil }`
+  expect load([("a.go", source), ("forms/a.go", source)]).listing()
+    == ["forms.Validate forms.Visit", "./forms.Validate ./forms.Visit"]
+}
+
 test "another function can be named" {
   expect load([("a.go", server)], validators: ["Server.accept"])
     .listing()
