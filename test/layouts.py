@@ -1,8 +1,9 @@
 #!/usr/bin/env python3
 """Puts a validator in every folder of an oddly named tree, and asks Go which are the server's packages.
 
-The rule file has to have each of those, and no other.
+The rule file has to have each of those under a name of its own, and no other.
 """
+import collections
 import itertools
 import json
 import os
@@ -32,3 +33,6 @@ subprocess.run([os.environ["PROGRAM"], server, "out"], stdout=subprocess.DEVNULL
 validators = json.loads(pathlib.Path("out/rules.json").read_text())["validators"]
 differences = set(packages) ^ {validator["rules"][0]["message"] for validator in validators}
 assert not differences, f"Go and the rule file differ on {len(differences)} folders, such as {min(differences)}"
+for key in ("validator", "form"):
+    [(name, count)] = collections.Counter(validator[key] for validator in validators).most_common(1)
+    assert count == 1, f"{count} {key}s are named {name}"
