@@ -27,6 +27,7 @@
 - Collected errors don't depend on a later `continue`, or on an early return that hands them on. But if that's inside an `if` or a `switch`, and needs the server, those that the same statement collects may stay on the server too.
 - Once generic code has used a field whose type is a type parameter, as `Get` does in an `Optional[T]`, that field counts as changed.
 - A package variable that holds a number or a text counts as a setting, since a linker flag can set it. Only constants give limits. An exported slice or map counts as one too if there's no go.mod, if another module in SERVER uses its name, or if the server imports a package of its own that wasn't read.
+- A validator or a form is named after its folder, as in `internal/forms.Visit`, or at the top of SERVER after its package. A folder with that package's name gets `./` before it.
 - A function with a type error stays on the server, and doesn't fail the run. Test files, the folders below vendor/, testdata/, links to folders and names that start with `.` or `_` aren't read.
 - Numbers of 2^53 or more, float32 fields and byte slices give no rules, since a tablet could read them differently. Nor does a list of a type from outside, or in generic code a `[]T` whose T is a byte or such a type anywhere in the source. A pointer to a `time.Time` can only be required.
 - No source is refused for its size. A check stays on the server once its condition has over 2,000 parts, it compares a choice of over 100 values, its error has over 10,000 causes, its function nests about 100 deep, or its validator has taken 100,000 calls and passes of loops to follow.

@@ -73,7 +73,7 @@ func (t *translator) snippet(node ast.Node) Snippet {
 func (t *translator) validator(fn *types.Func) Validator {
 	validator := Validator{Function: t.functionID(fn)}
 	if position, form := gosource.Form(fn); form != nil {
-		validator.Form = &Form{TypeName: gosource.Name(form.Obj()), Parameter: position, Shape: t.shapeOf(form)}
+		validator.Form = &Form{TypeName: t.Name(form.Obj()), Parameter: position, Shape: t.shapeOf(form)}
 		if gosource.IsPointer(gosource.Parameters(fn.Signature())[position].Type()) {
 			validator.Form.Shape = ShapeAddress{validator.Form.Shape}
 		}
@@ -86,7 +86,7 @@ func (t *translator) validator(fn *types.Func) Validator {
 
 func (t *translator) function(fn *types.Func) Function {
 	function := Function{
-		Name:         gosource.Name(fn),
+		Name:         t.Name(fn),
 		Place:        t.place(t.Decl(fn)),
 		ReturnsError: gosource.ReturnsError(fn.Signature()),
 		Body:         t.body(fn),

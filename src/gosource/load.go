@@ -222,15 +222,18 @@ func (s *Source) CodeBetween(from, to token.Pos) string {
 	return text
 }
 
-// Name returns a name such as internal/forms.Visit, for a type or a function in the source.
-func Name(object types.Object) string {
+// Name returns a name such as internal/forms.Visit, for a type or a function in the source. The top
+// package goes by its own name, so a folder of that name starts with "./".
+func (s *Source) Name(object types.Object) string {
 	pkg := strings.TrimPrefix(object.Pkg().Path(), "./")
 	if pkg == "." {
 		pkg = object.Pkg().Name()
+	} else if top := s.packages["."]; top != nil && top.Name() == pkg {
+		pkg = "./" + pkg
 	}
 	if fn, ok := object.(*types.Func); ok && fn.Signature().Recv() != nil {
 		if receiver, ok := pointee(fn.Signature().Recv().Type()).(*types.Named); ok {
-			return Name(receiver.Obj()) + "." + fn.Name()
+			return s.Name(receiver.Obj()) + "." + fn.Name()
 		}
 	}
 	return pkg + "." + object.Name()

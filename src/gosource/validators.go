@@ -17,7 +17,7 @@ func (s *Source) Validators(extraNames []string) ([]*types.Func, error) {
 	for _, name := range extraNames {
 		isFound := false
 		for _, fn := range all {
-			if full := Name(fn); full == name || strings.HasSuffix(full, "."+name) || strings.HasSuffix(full, "/"+name) {
+			if full := s.Name(fn); full == name || strings.HasSuffix(full, "."+name) || strings.HasSuffix(full, "/"+name) {
 				chosen[fn], isFound = true, true
 			}
 		}
