@@ -648,6 +648,28 @@ test "errors that are collected and joined each give a rule" {
   expect checks(body, required) == ["server", has_site, "[each,Items,{has_note}]"]
 }
 
+test "errors that are joined one at a time each give one rule" {
+  join = each(`err = errors.Join(err, NEW)`, `err = errors.Join(NEW, err)`)
+  body = `
+    var err error
+    if f.Site == "" { ADD }
+    if db.IsClosed() { ADD }
+    if f.Draft { ADD_KIND }
+    for _, item := range f.Items { if !item.Skip { ADD_NOTE } }
+    return err
+    `
+    .replace("ADD_KIND", join.replace("NEW", `required("kind", f.Kind)`))
+    .replace("ADD_NOTE", join.replace("NEW", `required("note", item.Note)`))
+    .replace("ADD", join.replace("NEW", `errors.New("no")`))
+
+  expect checks(body, required).sorted() == [
+    has_site,
+    "[each,Items,[if,[off,Items[].Skip],[!=,[text,Items[].Note],'']]]",
+    "[if,[on,Draft],[!=,[text,Kind],'']]",
+    "server",
+  ]
+}
+
 test "errors that were collected before an early return don't depend on it" {
   body = `
     var errs []error
