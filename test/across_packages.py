@@ -75,6 +75,8 @@ def check_validator(where, writer, found, forms, outcomes, seen):
         words = outcomes[at * STATES:(at + 1) * STATES]
         broken = tablet.broken_rules(validator, form) if set(words) != {"fails"} else []
         assert not (broken and "accepts" in words), f"{where}: the server accepts {form}, but not {broken[0]}"
+        shown = [(rule["source"][0], rule["message"]) for rule in broken]
+        assert writer.may_repeat or len(set(shown)) == len(shown), f"{where}: {form} breaks one check's rules twice: {shown}"
         missed = named_in(*words) - on_server - named_in(*(rule["message"] for rule in broken))
         assert not missed, f"{where}: {missed} rejects {form}, but is in no broken rule or traced entry"
         seen["refused" if broken else "accepted" if "accepts" in words else "rest"] += 1

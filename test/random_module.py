@@ -13,6 +13,13 @@ IMPORTS = ["encoding/json", "errors", "fmt", "slices", "time", "example.com/serv
            "example.org/outside"]
 USES = "var _ = []any{json.Valid, errors.New, fmt.Sprint, slices.Max[[]int], time.Now, check.Forbid, kinds.Most, outside.Ask}"
 
+# Ways to collect errors: how a function starts, adds one, and returns them.
+COLLECTING = [("var errs []error", "errs = append(errs, %s)", "return errors.Join(errs...)"),
+              ("var errs []error", "errs = append([]error{%s}, errs...)", "return errors.Join(errs...)"),
+              ("var all error", "all = errors.Join(all, %s)", "return all"),
+              ("var all error", "all = errors.Join(%s, all)", "return all"),
+              ("var all error", "all = check.Both(all, %s)", "return all")]
+
 
 class Part(NamedTuple):
     """A part of the form, as a Go expression."""
@@ -38,6 +45,7 @@ class Writer:
     def __init__(self, rng, types, numbers, name):
         self.rng, self.types, self.numbers, self.name = rng, types, numbers, name
         self.file, self.lines, self.checks, self.helpers = f"{types.package}/{name}.go", [], [], []
+        self.skip_count, self.may_repeat = 0, False
         self.form = types.struct(self.lines, 2)
         # Changes are kept inside one field, so that the checks of the others stay plain.
         self.changing = rng.choice(self.form.fields) if rng.random() < 0.4 else None
@@ -92,10 +100,9 @@ class Writer:
         self.helpers[first_helper:] = [(head, part, False, depth) for head, part, _, depth in self.helpers[first_helper:]]
 
     def function(self, head, part, is_plain, depth):
-        collects = self.rng.random() < 0.3
-        self.write(f"func {head} error {{" + (" var errs []error" if collects else ""))
-        body = Body(self, "errs = append(errs, %s)" if collects else "return %s",
-                    "return errors.Join(errs...)" if collects else "return nil")
+        start, *steps = self.rng.choice(COLLECTING) if self.rng.random() < 0.5 else ("", "return %s", "return nil")
+        self.write(f"func {head} error {{ {start}")
+        body = Body(self, *steps)
         body.block([part], is_plain, depth, self.rng.randint(2, 5))
         self.write(body.skip_rest + " }")
 
@@ -135,6 +142,7 @@ class Body(NamedTuple):
     def skip(self, parts, is_plain, _depth):
         condition, is_known = self.writer.condition(parts)
         self.writer.write(f"if {condition} {{ {self.skip_rest} }}")
+        self.writer.skip_count += 1
         return not (is_plain and is_known)
 
     def change(self, parts, _is_plain, depth):
@@ -150,15 +158,17 @@ class Body(NamedTuple):
         writer = self.writer
         condition, is_known = writer.condition(parts)
         head, middle = writer.rng.choice([("if %s {", "} else {"), ("switch { case %s:", "default:")])
-        earlier = len(writer.checks), len(writer.helpers)
+        earlier, skip_count = (len(writer.checks), len(writer.helpers)), writer.skip_count
         writer.write(head % condition)
         skips = self.block(parts, is_plain and is_known, depth)
         if writer.rng.random() < 0.4:
             writer.write(middle)
             skips |= self.block(parts, is_plain and is_known, depth)
         writer.write("}")
-        if skips and "append" in self.reject:  # NOTES.md lets what this collects stay on the server.
-            writer.doubt(*earlier)
+        if not self.reject.startswith("return"):  # NOTES.md lets what this collects repeat, or stay on the server.
+            writer.may_repeat |= writer.skip_count > skip_count
+            if skips:
+                writer.doubt(*earlier)
         return skips
 
     def loop(self, parts, is_plain, depth):

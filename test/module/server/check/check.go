@@ -19,6 +19,8 @@ func Forbid(isWrong bool, message string) error {
 	return nil
 }
 
+func Both(a, b error) error { return errors.Join(a, b) }
+
 func Blank[T ~string](text T) bool                   { return strings.TrimSpace(string(text)) == "" }
 func Between[T cmp.Ordered](value, low, high T) bool { return low <= value && value <= high }
 func OneOf[T comparable](value T, choices ...T) bool { return slices.Contains(choices, value) }
