@@ -123,6 +123,7 @@ pub fn choose(
   }
 
   // Errors that were there before the branch don't depend on it, however it wraps them.
+  line_up(guard, edit then, edit otherwise)
   common = shared_start(guard, then, otherwise)
 
   // These are `branch`'s two shortcuts, for a guard that tests those errors too.
@@ -135,6 +136,34 @@ pub fn choose(
   if is_rejection { return shared + only_if(guard, then_only) + otherwise_only }
   if is_nil_check { return shared + otherwise_only + then_only }
   shared + branch(guard, then_only, otherwise_only)
+}
+
+spec fn has_same_causes(a: [Cause], b: [Cause]) -> Bool {
+  (every cause in a { b.has(cause) }) and every cause in b { a.has(cause) }
+}
+
+// Starts both lists at a cause that they share, since a branch may put a new error before the old
+// ones, as in `err = errors.Join(problem, err)`.
+fn line_up(guard: Condition, edit a: List<Cause>, edit b: List<Cause>) {
+  claim has_same_causes(a, old a) and has_same_causes(b, old b)
+
+  if a is [first, ..] and b is [other, ..] and first.matches_given(guard, other) { return }
+  ids = Set.of(a.map(cause => cause.id))
+  keys = a.map(cause => (cause.id, cause.when.given(guard)))
+  for b_start in 0..b.size {
+    if not ids.has(b[b_start].id) { continue }
+    if keys.find((b[b_start].id, b[b_start].when.given(guard))) is some(a_start) {
+      rotate(edit a, a_start)
+      return rotate(edit b, b_start)
+    }
+  }
+}
+
+fn rotate(edit causes: List<Cause>, start: Size) {
+  require start < causes.size
+  claim has_same_causes(causes, old causes)
+
+  if start > 0 { causes = causes[start..] + causes[..start] }
 }
 
 // How many of the first causes are the same on both sides, wherever the guard holds. A jump has a

@@ -41,6 +41,8 @@ type Tracer {
   open_lists: List<FieldPath?> = [],
   // What has to hold for the statement in hand to be reached, in its function and in the callers.
   guards: List<Condition> = [],
+  // The errors that errors.Join has collected, and that haven't been compared with nil since.
+  collected_ids: Set<Int> = Set(),
   steps: Int = 0,
 }
 

@@ -670,6 +670,19 @@ test "errors that are joined one at a time each give one rule" {
   ]
 }
 
+test "a joined error keeps its own rule where checks overlap, unless it labels a tested one" {
+  body = `
+    var err error
+    if f.Site == "" { err = errors.Join(err, errors.New("no site")) }
+    if f.Score < 0 { err = errors.Join(err, errors.New("low")) }
+    if f.Score < 0 && f.Draft { err = errors.Join(err, errors.New("low draft")) }
+    if err != nil { return errors.Join(bad, err) }
+    `
+
+  expect labels(body)
+    == ["required Site: bad: no site", "range Score: bad: low", "other Draft: bad: low draft"]
+}
+
 test "errors that were collected before an early return don't depend on it" {
   body = `
     var errs []error

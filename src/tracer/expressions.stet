@@ -203,7 +203,10 @@ fn pointee(part: Part) -> Value? {
 
 fn Tracer.is_set(edit self, source: Snippet, value: Value) -> Value? {
   match value {
-    :error(inside) => :truth(causes.any_of(inside))
+    :error(inside) => {
+      for cause in inside { _ = @collected_ids.swap_remove(cause.id) }
+      :truth(causes.any_of(inside))
+    }
     :unknown(unknown) => :truth(:unknown(unknown))
     :part(Part { shape: :address(_), .. }) => :truth(:fixed(true))
     :part(part) => @if_readable(source, part, :truth(:test(:is_set(part.path))))

@@ -44,14 +44,19 @@ fn Tracer.join_errors(edit self, source: Snippet, errors: Value) -> Value? {
     }
     :list(items) => {
       all = items.flat_map(item => @as_causes(source, item))
-      :error(all.map(cause => Cause { ..cause, id: @site_id(source.place, "joins {cause.id}") }))
+      @collected_ids.extend(all.map(cause => cause.id).filter(id => id != 0))
+      :error(all)
     }
     :pile(pile) => :error(try copy pile.errors)
     else => none
   }
 }
 
-// `errors.Join(ErrInvalid, err)` only wraps err, if that can't be nil here.
+// `errors.Join(ErrInvalid, err)` only wraps err, if that can't be nil here. But errors that are
+// still being collected stay apart, even where one of them has to be set because two checks
+// overlap.
 fn Tracer.is_label_for(self, label: [Cause], error: [Cause]) -> Bool {
-  wording.is_label(label, error) and @is_set_here(error)
+  wording.is_label(label, error)
+    and not (label + error).any(cause => @collected_ids.has(cause.id))
+    and @is_set_here(error)
 }
