@@ -259,6 +259,17 @@ test "one helper may have both kinds of check" {
     == ["server", has_site]
 }
 
+test "a helper's error is followed through a variable that an outside call declared" {
+  body = `
+    size, err := db.Size(f.Kind)
+    if err != nil || size > 9 { return bad }
+    err = required("site", f.Site)
+    if err != nil { return err }
+    `
+
+  expect checks(body, required) == ["server", has_site]
+}
+
 test "helpers that return a Bool, and generic ones" {
   helper = `func within[T int | float64](n, low, high T) bool { if n < low { return false }; return n <= high }`
   expect checks(`if !within(f.Score, 1, 5) { return bad }`, helper)

@@ -242,6 +242,11 @@ test "an error may be wrapped in a branch that also checks more" {
   expect outline(findings) == [has_name, has_badge, "server", "server"]
 }
 
+test "an error's text is still wrapped beside a text from outside" {
+  body = `if err := checkPerson(r.Inspector); err != nil { return errors.New(fmt.Sprint(1) + ": " + err.Error()) }`
+  expect messages(found(body)) == ["…: name is required", "…: badge is required"]
+}
+
 test "a label that's joined to an error adds no rule" {
   body = `if err := checkPerson(r.Inspector); err != nil { return errors.Join(ErrInvalid, err) }`
   expect messages(found(body)) == ["invalid: name is required", "invalid: badge is required"]
