@@ -20,6 +20,9 @@ COLLECTING = [("var errs []error", "errs = append(errs, %s)", "return errors.Joi
               ("var all error", "all = errors.Join(%s, all)", "return all"),
               ("var all error", "all = check.Both(all, %s)", "return all")]
 
+WRAPPERS = ['fmt.Errorf("in: %w", err)', 'fmt.Errorf("%s: %w", outside.Name, err)',
+            'errors.New(outside.Name + ": " + err.Error())', '&check.Problem{err.Error() + ": " + outside.Name}']
+
 
 class Part(NamedTuple):
     """A part of the form, as a Go expression."""
@@ -133,10 +136,13 @@ class Body(NamedTuple):
 
     def check(self, parts, is_plain, _depth):
         condition, is_known = self.writer.condition(parts)
+        declared = self.writer.rng.choice(["var err error", "err := outside.Try()", "_, err := outside.Look()"])
         self.writer.write(self.writer.rng.choice([
             f"if {condition} {{ {self.reject % 'errors.New($)'} }}",
             f"if {condition} {{ {self.reject % '&check.Problem{$}'} }}",
             f"if err := check.Forbid({condition}, $); err != nil {{ {self.reject % 'err'} }}",
+            f"{{ {declared}; if err = check.Forbid({condition}, $); err != nil {{ {self.reject % 'err'} }} }}",
+            f"{{ {declared}; if {condition} {{ err = errors.New($) }}; if err != nil {{ {self.reject % 'err'} }} }}",
         ]), is_plain and is_known)
 
     def skip(self, parts, is_plain, _depth):
@@ -199,7 +205,7 @@ class Body(NamedTuple):
         # Whether a part is there is only as plain as the part.
         is_plain = is_plain and (part.is_plain or not part.guards)
         writer.helpers.append((head, part._replace(go="(*x)" if star else "x", guards=()), is_plain, depth))
-        error = rng.choice(["err", 'fmt.Errorf("in: %w", err)'])
+        error = rng.choice(["err"] * 3 + WRAPPERS)
         writer.write(part.if_there(f"if err := {call}; err != nil {{ {self.reject % error} }}"))
 
 

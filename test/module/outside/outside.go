@@ -8,6 +8,8 @@ var State int
 
 func Ask(bit int) bool     { return State>>bit&1 == 1 }
 func Has(text string) bool { return Ask(len(text) % 2) }
+func Try() error           { return nil }
+func Look() (int, error)   { return State, nil }
 func Fill(text *string)    { *text = "a" }
 
 // Model takes over reading the JSON of any struct that embeds it.
