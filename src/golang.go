@@ -760,8 +760,6 @@ func (t *translator) list(node ast.Node, items []ast.Expr, of types.Type) Expres
 	return t.operation(node, OperatorList, operands...)
 }
 
-var errorType = types.Universe.Lookup("error").Type()
-
 var standardOperators = map[string]Operator{
 	"len":                    OperatorSize,
 	"utf8.RuneCountInString": OperatorCharacters,
@@ -792,7 +790,7 @@ func (t *translator) call(e *ast.CallExpr) Expression {
 	case "strings.Join":
 		return t.operation(e, OperatorFormat, append([]Expression{ExpressionConstant{ConstantText{"%s"}}}, t.copies(e.Args)...)...)
 	case "errors.Join":
-		return t.operation(e, OperatorJoinErrors, t.rest(e, 0, errorType))
+		return t.operation(e, OperatorJoinErrors, t.rest(e, 0, gosource.ErrorType))
 	case "append":
 		if slice, ok := t.TypeOf(e.Args[0]).Underlying().(*types.Slice); ok {
 			return t.operation(e, OperatorAppend, t.expression(e.Args[0]), t.rest(e, 1, slice.Elem()))
@@ -910,7 +908,7 @@ func (t *translator) convert(node ast.Node, value Expression, of, wanted types.T
 	case gosource.IsError(wanted) || !types.IsInterface(wanted) && !isKind(wanted, types.Float32):
 		return value
 	case gosource.HasErrorMethod(of) && types.IsInterface(wanted) && !gosource.IsTypeParameter(wanted):
-		return t.convert(node, value, of, errorType) // An error stays one when it's passed as `any`.
+		return t.convert(node, value, of, gosource.ErrorType) // An error stays one when it's passed as `any`.
 	}
 	if gosource.HoldsReferences(of) {
 		return t.operation(node, OperatorKeep, value)

@@ -36,8 +36,9 @@ type Source struct {
 	initial  map[*types.Var]ast.Expr
 	usage
 
-	typeArguments map[*types.TypeParam][]types.Type
-	isPartial     bool // a package of the server's own is imported, but wasn't read
+	typeArguments  map[*types.TypeParam][]types.Type
+	errorVariables map[*types.Var]bool
+	isPartial      bool // a package of the server's own is imported, but wasn't read
 }
 
 // Load reads the files, by their slash-separated names, that a build for linux/amd64 with these
@@ -66,6 +67,7 @@ func Load(contents map[string][]byte, tags []string) (*Source, error) {
 	s.isPartial = slices.ContainsFunc(slices.Collect(maps.Keys(s.outside)), s.isUnread)
 	s.index()
 	s.resolveSkipped()
+	s.findErrorVariables()
 	s.surveyVariables()
 	s.surveyTypeArguments()
 	return s, nil

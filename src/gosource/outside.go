@@ -3,6 +3,7 @@ package gosource
 import (
 	"go/ast"
 	"go/parser"
+	"go/token"
 	"go/types"
 	"path"
 	"regexp"
@@ -116,12 +117,48 @@ func (s *Source) Standard(call *ast.CallExpr) string {
 	return ""
 }
 
-// TypeOf is never nil. The type is invalid if it depends on something from outside.
+// findErrorVariables finds those that have no type, as err hasn't after `n, err := strconv.Atoi(s)`,
+// but are assigned an error's interface somewhere. Only an interface can be, so they act as errors.
+func (s *Source) findErrorVariables() {
+	found := map[*types.Var]bool{}
+	for node := range s.parents {
+		assign, ok := node.(*ast.AssignStmt)
+		if !ok {
+			continue
+		}
+		for i, target := range assign.Lhs {
+			given := s.TypeOf(assign.Rhs[min(i, len(assign.Rhs)-1)])
+			if several, ok := given.(*types.Tuple); ok && i < several.Len() {
+				given = several.At(i).Type()
+			} else if len(assign.Lhs) != len(assign.Rhs) {
+				continue
+			}
+			if v := s.Variable(target); v != nil && IsInvalid(v.Type()) && IsError(given) && types.IsInterface(given) {
+				found[v] = true
+			}
+		}
+	}
+	s.errorVariables = found
+}
+
+// TypeOf is never nil. The type is invalid if it depends on something from outside, apart from a
+// variable that has to hold an error, and a sum that has a text in it.
 func (s *Source) TypeOf(e ast.Expr) types.Type {
-	if t := s.Info.TypeOf(e); t != nil {
+	if t := s.Info.TypeOf(e); t != nil && !IsInvalid(t) {
 		return t
 	}
+	if s.errorVariables[s.Variable(e)] {
+		return ErrorType
+	}
+	if sum, ok := ast.Unparen(e).(*ast.BinaryExpr); ok && sum.Op == token.ADD && (s.isText(sum.Y) || s.isText(sum.X)) {
+		return types.Typ[types.String]
+	}
 	return types.Typ[types.Invalid]
+}
+
+func (s *Source) isText(e ast.Expr) bool {
+	basic, ok := s.TypeOf(e).Underlying().(*types.Basic)
+	return ok && basic.Info()&types.IsString != 0
 }
 
 func IsInvalid(t types.Type) bool { return t.Underlying() == types.Typ[types.Invalid] }
@@ -131,7 +168,8 @@ func IsTypeParameter(t types.Type) bool {
 	return ok
 }
 
-var errorMethod = types.Universe.Lookup("error").Type().Underlying().(*types.Interface).Method(0)
+var ErrorType = types.Universe.Lookup("error").Type()
+var errorMethod = ErrorType.Underlying().(*types.Interface).Method(0)
 
 // IsError reports whether a value of this type is either nil or an error.
 func IsError(t types.Type) bool {

@@ -58,7 +58,8 @@ func (s *Source) surveyVariables() {
 			}
 		case *ast.SelectorExpr:
 			// A member that didn't resolve may be a pointer's method too.
-			if member := s.Uses[node.Sel]; (member == nil || hasPointerReceiver(member)) && !IsPointer(s.TypeOf(node.X)) {
+			member, of := s.Uses[node.Sel], s.TypeOf(node.X)
+			if (member == nil || hasPointerReceiver(member)) && !IsPointer(of) && !IsError(of) {
 				s.markAddressed(node.X)
 			}
 		}
