@@ -98,6 +98,43 @@ test "rejections are found behind packages, closures, tables and interfaces" {
     == ["errSite", "r.Check()", `fmt.Errorf("x")`, "return", `panic("method")`]
 }
 
+fn rejections_in(code: Str) -> List<Text> {
+  program = load([("a.go", `package p; import ("context"; "errors"); ` + code)])
+  program.validators[0].reach
+    .flat_map(id => program.functions[id].rejections)
+    .map(each => each.code)
+}
+
+test "rejections are found behind a generic interface, and in an embedded struct" {
+  source = `
+    type Rule[T any] interface{ Check(T) error; Name() string }
+    type base struct{}
+    func (base) Check(string) error { return errors.New("no") }
+    type short struct{ base }
+    func (short) Name() string { return "short" }
+    func Validate(r Rule[string]) error { return r.Check("") }
+    `
+
+  expect rejections_in(source) == [`r.Check("")`, `errors.New("no")`]
+}
+
+test "an error that a helper makes, or that's joined, is a rejection where it's kept" {
+  source = `
+    var ErrSite error
+    func problem(string) error { return nil }
+    func Validate() (err error) {
+      var errs []error
+      errs = append(errs, problem("a"))
+      err = errors.Join(err, ErrSite)
+      err = context.Canceled
+      defer func() { err = problem("b") }()
+      return nil
+    }
+    `
+
+  expect rejections_in(source) == [`problem("a")`, "ErrSite", "context.Canceled", `problem("b")`]
+}
+
 test "an error that's assigned or collected is a rejection where it's made" {
   source = `
     package p
