@@ -34,6 +34,7 @@ type Source struct {
 	methods  map[string][]*types.Func      // by name
 	callees  map[*types.Func][]*types.Func // the answers of namedBy so far
 	initial  map[*types.Var]ast.Expr
+	embedded map[*types.TypeName]bool // in any struct
 	usage
 
 	typeArguments  map[*types.TypeParam][]types.Type
@@ -170,6 +171,7 @@ func (s *Source) index() {
 	s.funcs = map[*types.Func]*ast.FuncDecl{}
 	s.methods = map[string][]*types.Func{}
 	s.callees = map[*types.Func][]*types.Func{}
+	s.embedded = map[*types.TypeName]bool{}
 	s.initial = map[*types.Var]ast.Expr{}
 	for _, file := range s.Files {
 		stack := []ast.Node{nil}
@@ -188,6 +190,8 @@ func (s *Source) index() {
 						s.methods[fn.Name()] = append(s.methods[fn.Name()], fn)
 					}
 				}
+			case *ast.Field:
+				s.noteEmbedded(node)
 			case *ast.ValueSpec:
 				for i, name := range node.Names {
 					if v, ok := s.Defs[name].(*types.Var); ok && isGlobal(v) && len(node.Values) == len(node.Names) {

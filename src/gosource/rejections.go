@@ -65,20 +65,6 @@ func (s *Source) namedBy(caller *types.Func) []*types.Func {
 	return all
 }
 
-func (s *Source) implementations(named *types.Func) []*types.Func {
-	if s.funcs[named] != nil {
-		return []*types.Func{named}
-	}
-	receiver := named.Signature().Recv()
-	if receiver == nil || !types.IsInterface(receiver.Type()) {
-		return nil
-	}
-	return slices.DeleteFunc(slices.Clone(s.methods[named.Name()]), func(fn *types.Func) bool {
-		own := fn.Signature().Recv()
-		return !types.Implements(types.NewPointer(pointee(own.Type())), receiver.Type().Underlying().(*types.Interface))
-	})
-}
-
 // Rejections returns each place where a function makes an error, stores a package's error, panics,
 // or returns as its error anything but a plain nil. No two start at the same position.
 func (s *Source) Rejections(fn *types.Func) (found []ast.Node) {
