@@ -254,6 +254,11 @@ func (t *translator) assignment(node ast.Node, targets, values []ast.Expr) (firs
 		}
 	}
 	first, assign.Values = t.convertedAll(values, wanted)
+	for i, value := range values {
+		if value = ast.Unparen(value); len(values) == len(wanted) && t.IsStoredError(value) {
+			assign.Values[i] = t.handedOn(value, assign.Values[i], wanted[i])
+		}
+	}
 	return append(first, assign)
 }
 

@@ -198,7 +198,7 @@ test "an error from a loop that isn't followed may be wrapped too" {
     return fmt.Errorf("items: %w", err)
     `
 
-  expect outline(found(body)) == ["server", has_name, has_badge, "server", "server"]
+  expect outline(found(body)) == ["server", has_name, has_badge, "server", "server", "server"]
 }
 
 test "an error is found wherever it is in its wrapper" {

@@ -65,8 +65,8 @@ func (s *Source) namedBy(caller *types.Func) []*types.Func {
 	return all
 }
 
-// Rejections returns each place where a function makes an error, stores a package's error, panics,
-// or returns as its error anything but a plain nil. No two start at the same position.
+// Rejections returns each place where a function makes an error, stores one, panics, or
+// returns as its error anything but a plain nil. No two start at the same position.
 func (s *Source) Rejections(fn *types.Func) (found []ast.Node) {
 	add := func(node ast.Node) {
 		if len(found) == 0 || found[len(found)-1].Pos() != node.Pos() {
@@ -74,6 +74,9 @@ func (s *Source) Rejections(fn *types.Func) (found []ast.Node) {
 		}
 	}
 	s.walk(fn, func(node ast.Node, isCode bool) {
+		if e, ok := node.(ast.Expr); ok && isCode && s.IsStoredError(e) {
+			add(node)
+		}
 		switch node := node.(type) {
 		case *ast.CallExpr:
 			if name := s.Standard(node); isCode && (name == "panic" || name == "errors.New" || name == "fmt.Errorf") {
@@ -81,10 +84,6 @@ func (s *Source) Rejections(fn *types.Func) (found []ast.Node) {
 			}
 		case *ast.UnaryExpr:
 			if _, isLiteral := ast.Unparen(node.X).(*ast.CompositeLit); isCode && isLiteral && IsError(s.TypeOf(node)) {
-				add(node)
-			}
-		case *ast.CompositeLit, *ast.Ident, *ast.SelectorExpr:
-			if isCode && s.isStoredError(node.(ast.Expr)) {
 				add(node)
 			}
 		case *ast.ReturnStmt:
@@ -101,25 +100,48 @@ func (s *Source) Rejections(fn *types.Func) (found []ast.Node) {
 	return found
 }
 
-// isStoredError reports whether a literal or a package variable is assigned or appended as an error.
-func (s *Source) isStoredError(e ast.Expr) bool {
-	_, isLiteral := e.(*ast.CompositeLit)
-	if v := s.Variable(e); !isLiteral && (v == nil || !isGlobal(v)) {
+// IsStoredError reports whether an expression is assigned, appended, listed or joined as an error,
+// and doesn't just hand on a local variable's, or those that it joins.
+func (s *Source) IsStoredError(e ast.Expr) bool {
+	v := s.Variable(e)
+	call, isCall := e.(*ast.CallExpr)
+	if e != ast.Unparen(e) || s.IsNil(e) || v != nil && !isGlobal(v) || isCall && s.Standard(call) == "errors.Join" {
 		return false
+	}
+	// A variable that's declared with a call's error only holds it to be tested or returned.
+	_, isLiteral := e.(*ast.CompositeLit)
+	storesIn := func(target ast.Expr) bool {
+		name, _ := target.(*ast.Ident)
+		return IsError(s.TypeOf(target)) && (isLiteral || v != nil || s.Defs[name] == nil)
+	}
+	for s.isInParentheses(e) {
+		e = s.parents[e].(ast.Expr)
 	}
 	switch around := s.parents[e].(type) {
 	case *ast.AssignStmt:
+		// One call that has several results gives its error last.
 		at := slices.Index(around.Rhs, e)
-		return at >= 0 && at < len(around.Lhs) && IsError(s.TypeOf(around.Lhs[at]))
+		return at >= 0 && len(around.Rhs) <= len(around.Lhs) && storesIn(around.Lhs[at+len(around.Lhs)-len(around.Rhs)])
 	case *ast.ValueSpec:
 		at := slices.Index(around.Values, e)
-		return at >= 0 && at < len(around.Names) && IsError(s.TypeOf(around.Names[at]))
+		return at >= 0 && at < len(around.Names) && storesIn(around.Names[at])
+	case *ast.CompositeLit:
+		return s.isErrorSlice(around) && slices.Contains(around.Elts, e)
 	case *ast.CallExpr:
-		slice, isSlice := s.TypeOf(around).Underlying().(*types.Slice)
-		return s.Standard(around) == "append" && isSlice && IsError(slice.Elem()) &&
-			slices.Index(around.Args, e) > 0 && !around.Ellipsis.IsValid()
+		at, name := slices.Index(around.Args, e), s.Standard(around)
+		return !around.Ellipsis.IsValid() && (name == "errors.Join" && at >= 0 || name == "append" && at > 0 && s.isErrorSlice(around.Args[0]))
 	}
 	return false
+}
+
+func (s *Source) isInParentheses(e ast.Expr) bool {
+	_, ok := s.parents[e].(*ast.ParenExpr)
+	return ok
+}
+
+func (s *Source) isErrorSlice(e ast.Expr) bool {
+	slice, ok := s.TypeOf(e).Underlying().(*types.Slice)
+	return ok && IsError(slice.Elem())
 }
 
 func (s *Source) IsNil(e ast.Expr) bool {
