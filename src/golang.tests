@@ -62,6 +62,18 @@ test "validators are found by name, their helpers aren't listed, and no form is 
   ]
 }
 
+test "a validator that's only called through an interface isn't just a helper" {
+  source = `
+    package p
+    type Visit struct{ Site string }
+    func (v Visit) validate() error { return validateSite(v) }
+    func validateSite(v Visit) error { return nil }
+    func validateAny(form interface{ validate() error }) error { return form.validate() }
+    `
+
+  expect load([("a.go", source)]).listing() == ["p.Visit.validate p.Visit", "p.validateAny -"]
+}
+
 test "a folder that's named after the top package gives its validators other names" {
   source = `package forms; type Visit struct{}; func Validate(v Visit) error { return nil }`
   expect load([("a.go", source), ("forms/a.go", source)]).listing()
