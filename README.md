@@ -24,7 +24,7 @@ inspection.ValidateReport: 4 extracted, 2 server-only
 ```
 
 ## What it reads
-A **validator** is a function or method whose name starts with `Validate` or `validate`, or that `--validator NAME` names. One that another validator calls is only a helper, unless it's exported and has a form. It rejects by returning an error as its last result.
+A **validator** is a function or method whose name starts with `Validate` or `validate`, or that `--validator NAME` names. One that another validator calls is only a helper, unless it's exported and has a form, or the call is through an interface. It rejects by returning an error as its last result.
 
 Its **form** is the struct parameter or receiver that it's named after, or else the only one with JSON tags, or else the only one. Where several fit, a method called just `Validate` takes its receiver, and any other validator gets no rules.
 

@@ -6,20 +6,29 @@ import (
 	"slices"
 )
 
-// implementations returns the functions in the source that a call of this one may run.
-func (s *Source) implementations(named *types.Func) []*types.Func {
-	if s.funcs[named] != nil {
-		return []*types.Func{named}
-	}
-	receiver := named.Signature().Recv()
-	if receiver == nil || !types.IsInterface(receiver.Type()) {
+// itself returns just this function, or none if its body isn't in the source.
+func (s *Source) itself(named *types.Func) []*types.Func {
+	if s.funcs[named] == nil {
 		return nil
 	}
-	return slices.DeleteFunc(slices.Clone(s.methods[named.Name()]), func(fn *types.Func) bool {
+	return []*types.Func{named}
+}
+
+// implementations returns the functions in the source that a call of this one may run.
+func (s *Source) implementations(named *types.Func) []*types.Func {
+	receiver := named.Signature().Recv()
+	if receiver == nil || !types.IsInterface(receiver.Type()) {
+		return s.itself(named)
+	}
+	if known, ok := s.implementers[named]; ok {
+		return known
+	}
+	s.implementers[named] = slices.DeleteFunc(slices.Clone(s.methods[named.Name()]), func(fn *types.Func) bool {
 		return !mayAllBeSame(fn.Signature().Params(), named.Signature().Params()) ||
 			!mayAllBeSame(fn.Signature().Results(), named.Signature().Results()) ||
 			!s.mayHaveMethods(pointee(fn.Signature().Recv().Type()), receiver.Type().Underlying().(*types.Interface))
 	})
+	return s.implementers[named]
 }
 
 // mayHaveMethods reports whether a type may have a method of each name in an interface. One that's

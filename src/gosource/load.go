@@ -38,6 +38,7 @@ type Source struct {
 	usage
 
 	typeArguments  map[*types.TypeParam][]types.Type
+	implementers   map[*types.Func][]*types.Func // the answers of implementations so far
 	errorVariables map[*types.Var]bool
 	isPartial      bool // a package of the server's own is imported, but wasn't read
 }
@@ -172,6 +173,7 @@ func (s *Source) index() {
 	s.methods = map[string][]*types.Func{}
 	s.callees = map[*types.Func][]*types.Func{}
 	s.embedded = map[*types.TypeName]bool{}
+	s.implementers = map[*types.Func][]*types.Func{}
 	s.initial = map[*types.Var]ast.Expr{}
 	for _, file := range s.Files {
 		stack := []ast.Node{nil}

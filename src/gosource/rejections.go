@@ -37,14 +37,19 @@ func (s *Source) walk(fn *types.Func, visit func(node ast.Node, isCode bool)) {
 
 // Reach returns a function, and then every function in the source that it names, however
 // indirectly. An interface's method counts as naming each method that implements it.
-func (s *Source) Reach(start *types.Func) []*types.Func {
+func (s *Source) Reach(start *types.Func) []*types.Func { return s.reachBy(start, s.implementations) }
+
+// reachBy is told which functions in the source a name stands for.
+func (s *Source) reachBy(start *types.Func, meanings func(named *types.Func) []*types.Func) []*types.Func {
 	reached := []*types.Func{start}
 	seen := map[*types.Func]bool{start: true}
 	for i := 0; i < len(reached); i++ {
-		for _, fn := range s.namedBy(reached[i]) {
-			if !seen[fn] {
-				seen[fn] = true
-				reached = append(reached, fn)
+		for _, named := range s.namedBy(reached[i]) {
+			for _, fn := range meanings(named) {
+				if !seen[fn] {
+					seen[fn] = true
+					reached = append(reached, fn)
+				}
 			}
 		}
 	}
@@ -57,7 +62,7 @@ func (s *Source) namedBy(caller *types.Func) []*types.Func {
 		s.walk(caller, func(node ast.Node, _ bool) {
 			name, _ := node.(*ast.Ident)
 			if named, ok := s.Uses[name].(*types.Func); ok {
-				all = append(all, s.implementations(named.Origin())...)
+				all = append(all, named.Origin())
 			}
 		})
 		s.callees[caller] = all

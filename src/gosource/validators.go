@@ -35,7 +35,7 @@ func (s *Source) Validators(extraNames []string) ([]*types.Func, error) {
 	reach := map[*types.Func][]*types.Func{}
 	callers := map[*types.Func][]*types.Func{}
 	for _, fn := range candidates {
-		reach[fn] = s.Reach(fn)
+		reach[fn] = s.reachBy(fn, s.itself) // A call through an interface isn't followed, so it gives no rules.
 		for _, helper := range reach[fn][1:] {
 			callers[helper] = append(callers[helper], fn)
 		}
