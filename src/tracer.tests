@@ -777,6 +777,14 @@ test "long switches and chains are followed, and deep nesting stays on the serve
   }
 }
 
+test "a search through thousands of codes doesn't take minutes" {
+  codes = List.filled_by(8_000, n => "\"{n}\"").join(",")
+  helper = "var codes = []string\{{codes}}\n"
+    + `func known(kind string) error { for _, code := range codes { if code == kind { return nil } }; return bad }`
+  expect checks(`if err := known(f.Kind); err != nil { return err }` + needs_site, helper)
+    == ["server", has_site]
+}
+
 test "a time can be required, but not compared" {
   source = `
     package p
