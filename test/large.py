@@ -1,10 +1,12 @@
 #!/usr/bin/env python3
-"""Runs the built program on a server far larger than most, and on one very long validator."""
+"""Runs the built program on a server far larger than most, on one very long validator, and on
+searches through a long list of codes."""
+import itertools
 import os
 import pathlib
 import subprocess
 
-CHECKS, PACKAGES = 2500, 300
+CHECKS, PACKAGES, CODES = 2500, 300, 8000
 
 
 def package(name, size):
@@ -33,7 +35,32 @@ return errors.Join(errs...)
     return f"{name}.Validate: {5 * size} extracted, 0 server-only"
 
 
+def search(name, shape, result, found, missing, check):
+    """The codes are too many for a rule, so only the check that follows the search gives one."""
+    codes = [f'"c{n}"' for n in range(CODES)]
+    head, _, rest = shape.partition("EACH")
+    body = head + "".join(f"case {code}: FOUND\n" for code in codes) + rest if rest else shape
+    pathlib.Path("server", name).mkdir()
+    pathlib.Path("server", name, "form.go").write_text(f'''package {name}
+import ("errors"; "strings")
+var bad, _ = errors.New("bad"), strings.EqualFold
+var codes = []string{{{",".join(codes)}}}
+type Form struct {{ Kind, Site string }}
+func search(kind string) {result} {{ var answer {result} = {missing}; {body.replace("FOUND", found)}; return answer }}
+func Validate(f *Form) error {{ if {check} {{ return bad }}; if f.Site == "" {{ return bad }}; return nil }}''')
+    return f"{name}.Validate: 1 extracted, "
+
+
+SHAPES = ["for _, code := range codes { if code == kind { FOUND } }", "switch kind { EACH }",
+          "for _, code := range codes { if strings.EqualFold(code, kind) { FOUND } }"]
+ANSWERS = [("error", "return nil", "bad", "search(f.Kind) != nil"), ("bool", "return true", "false", "!search(f.Kind)"),
+           ("error", "answer = nil; break", "bad", "search(f.Kind) != nil"), ("bool", "return false", "true", "search(f.Kind)")]
+
 expected = [package("long", CHECKS // 5)] + [package(f"p{n:03}", 20) for n in range(PACKAGES)]
+searches = [search(f"s{n:02}", shape, *answer) for n, (shape, answer) in enumerate(itertools.product(SHAPES, ANSWERS))]
 pathlib.Path("server/go.mod").write_text("module server\n")
-printed = subprocess.run([os.environ["PROGRAM"], "server", "out"], text=True, stdout=subprocess.PIPE, check=True)
-assert printed.stdout.splitlines() == expected, printed.stdout[:500]
+printed = subprocess.run([os.environ["PROGRAM"], "server", "out"], text=True, stdout=subprocess.PIPE, check=True, timeout=90)
+lines = printed.stdout.splitlines()
+assert lines[:len(expected)] == expected, printed.stdout[:500]
+for line, start in zip(lines[len(expected):], searches, strict=True):
+    assert line.startswith(start), line
