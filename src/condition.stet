@@ -232,12 +232,24 @@ fn facts_of(condition: Condition, value: Bool) -> List<Fact> {
     if holds(condition, world) == value { all_hold(result, world) }
   }
 
-  match condition {
-    :opposite(inner) => facts_of(inner, not value)
-    :both(a, b) if value => facts_of(a, true) + facts_of(b, true)
-    :either(a, b) if not value => facts_of(a, false) + facts_of(b, false)
-    :fixed(_) => []
-    else => [Fact { condition, value }]
+  var facts = List<Fact>()
+  add_facts(condition, value, edit facts)
+  facts
+}
+
+fn add_facts(condition: Condition, value: Bool, edit facts: List<Fact>) {
+  claim every world: World {
+    if holds(condition, world) == value and all_hold(old facts, world) { all_hold(facts, world) }
+  }
+
+  match (condition, value) {
+    (:opposite(inner), _) => add_facts(inner, not value, edit facts)
+    (:both(a, b), true) | (:either(a, b), false) => {
+      add_facts(a, value, edit facts)
+      add_facts(b, value, edit facts)
+    }
+    (:fixed(_), _) => {}
+    else => facts.push(Fact { condition, value })
   }
 }
 

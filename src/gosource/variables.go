@@ -5,6 +5,7 @@ import (
 	"go/token"
 	"go/types"
 	"path"
+	"slices"
 )
 
 // usage records what the whole source does with each variable.
@@ -13,6 +14,7 @@ type usage struct {
 	uses      map[*types.Var][]*ast.Ident
 	assigned  map[*types.Var]bool // after its declaration
 	addressed map[*types.Var]bool
+	captured  map[*types.Var]bool // used in another function than the one that declares it
 	written   map[ast.Expr]bool   // assigned or addressed, as a whole or in part
 	shared    map[*types.Var]bool // the answers of IsShared so far
 	// Names from outside packages, which may be another module's names for variables in the source.
@@ -25,6 +27,7 @@ func (s *Source) surveyVariables() {
 		uses:       map[*types.Var][]*ast.Ident{},
 		assigned:   map[*types.Var]bool{},
 		addressed:  map[*types.Var]bool{},
+		captured:   map[*types.Var]bool{},
 		written:    map[ast.Expr]bool{},
 		shared:     map[*types.Var]bool{},
 		unresolved: map[string]bool{},
@@ -63,6 +66,11 @@ func (s *Source) surveyVariables() {
 				s.markAddressed(node.X)
 			}
 		}
+	}
+	for v, name := range s.declared {
+		s.captured[v] = slices.ContainsFunc(s.uses[v], func(use *ast.Ident) bool {
+			return s.functionAround(use) != s.functionAround(name)
+		})
 	}
 }
 
@@ -153,14 +161,7 @@ func (s *Source) IsTracked(v *types.Var) bool {
 	if _, isStruct := v.Type().Underlying().(*types.Struct); s.addressed[v] && (!isStruct || s.assigned[v]) {
 		return false
 	}
-	if s.assigned[v] {
-		for _, use := range s.uses[v] {
-			if s.functionAround(use) != s.functionAround(s.declared[v]) {
-				return false
-			}
-		}
-	}
-	return true
+	return !s.assigned[v] || !s.captured[v]
 }
 
 // FixedValue returns a package variable's initial value, if nothing ever assigns it another. An

@@ -205,7 +205,7 @@ fn Tracer.results_of(edit self, source: Snippet, take exits: List<Exit>) -> List
 
     for position, value in values {
       later = replace(edit results[position], :several([]))
-      results[position] = @merge(source, exit.when, value, later)
+      results[position] = @bounded(source, @merge(source, exit.when, value, later))
     }
   }
 
