@@ -148,15 +148,26 @@ fn line_up(guard: Condition, edit a: List<Cause>, edit b: List<Cause>) {
   claim has_same_causes(a, old a) and has_same_causes(b, old b)
 
   if a is [first, ..] and b is [other, ..] and first.matches_given(guard, other) { return }
-  ids = Set.of(a.map(cause => cause.id))
-  keys = a.map(cause => (cause.id, cause.when.given(guard)))
   for b_start in 0..b.size {
-    if not ids.has(b[b_start].id) { continue }
-    if keys.find((b[b_start].id, b[b_start].when.given(guard))) is some(a_start) {
+    if find_match(guard, a, b, b[b_start]) is some(a_start) {
       rotate(edit a, a_start)
       return rotate(edit b, b_start)
     }
   }
+}
+
+// Where `a` has one of the causes of `b`. Each pass of an unrolled loop makes the same error, and
+// simplifying all of those would be slow, so they have to match as they are.
+fn find_match(guard: Condition, a: [Cause], b: [Cause], wanted: Cause) -> Size? {
+  claim if result is some(at) { at < a.size }
+
+  if not a.any(cause => cause.id == wanted.id) { return none }
+  is_repeated = b.count(cause => cause.id == wanted.id) > 1
+  a.find_where(cause => if is_repeated {
+    cause.matches(wanted)
+  } else {
+    cause.matches_given(guard, wanted)
+  })
 }
 
 fn rotate(edit causes: List<Cause>, start: Size) {
