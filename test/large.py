@@ -6,7 +6,7 @@ import os
 import pathlib
 import subprocess
 
-CHECKS, PACKAGES, CODES = 2500, 300, 8000
+CHECKS, PACKAGES, CODES, CASES = 2500, 300, 8000, 3000
 
 
 def package(name, size):
@@ -38,8 +38,7 @@ return errors.Join(errs...)
 def search(name, shape, result, found, missing, check):
     """The codes are too many for a rule, so only the check that follows the search gives one."""
     codes = [f'"c{n}"' for n in range(CODES)]
-    head, _, rest = shape.partition("EACH")
-    body = head + "".join(f"case {code}: FOUND\n" for code in codes) + rest if rest else shape
+    body = shape.replace("EACH", "".join(f"case {code}: FOUND\n" for code in codes[:CASES]))
     pathlib.Path("server", name).mkdir()
     pathlib.Path("server", name, "form.go").write_text(f'''package {name}
 import ("errors"; "strings")
