@@ -3,6 +3,10 @@
 ## Open questions about the spec
 - **Is half of an `||` a whole condition?** `if f.Site == "" || !db.HasSite(f.Site)` could safely give a rule for its first half. The spec says that a check keeps its whole condition or is left out, so all of it stays on the server.
 - **Which functions are the validators?** The spec doesn't say. They're found by name (see README.md), and `--validator` names others. A check that a handler makes outside any validator isn't seen, so it isn't accounted for.
+- **Can a validator reject without an error?** It's taken to reject only by its last result. So one that returns `(bool, error)` or `(problems, error)`, and refuses by `return false, nil`, has that check in neither file, with no warning. The alternative is an entry for every validator that has a second result, even if that's just the parsed form.
+- **Does each collected problem need an entry of its own?** Where problems are collected as texts or structs and can't be traced, as with `errs.Add("site")`, only the line that returns them all is listed. Listing each would mean guessing which calls collect.
+- **How far should the list follow a function that's passed around?** A check that's registered at start-up, kept in a struct's field, or behind an interface from outside is listed as the line that calls it, and its own lines aren't. A `var ValidateX = func…` isn't found as a validator. The alternative is to list every function of the same signature.
+- **Should a helper keep its own rules if its caller can't have any?** An unexported `validateVisit` that's called by `validateRequest(r *http.Request)`, or by a `Validated() bool`, is listed as server-only under that caller. `--validator` gives it rules. The alternative is to do that unasked.
 - **Should a wrapper be able to keep a part of the form?** `&ItemError{Item: item, Err: err}` keeps a way to change the form, if an item has a slice or a pointer in it. The item's checks then stay on the server, as they do when any struct keeps it, since rule 1 outranks rule 6. A wrapper with just the item's number or code loses nothing.
 - **May a list of a type from outside give rules?** `len(f.IDs) == 0` on a `[]uuid.UUID` is safe, but the tool can't see that the type isn't a byte, whose lists are sent as base64. So it stays on the server, since rule 1 comes first. It could give a rule if tablets promised to send every list as an array.
 - **Must the two files match even after a kill?** They're saved one after the other, so a kill or a power cut in between leaves them from different runs until the next one. Ruling that out needs one file, or a stamp in both, which would change what tablets read.
@@ -18,13 +22,14 @@
 
 ## Other rules
 - A rule doesn't repeat that the rejections before it didn't happen, so one form may break several rules where the server would only report the first.
-- A helper gives a rule for each place that calls it, with that call's arguments filled in. What a message takes from the form or the server is shown as "…".
+- A helper gives a rule for each place that calls it, with that call's arguments filled in. What a message takes from the form or the server is shown as "…". A constant is shown as its plain value, whatever its verb or `String` method, and a list of them is joined by commas.
 - An error counts as wrapped if it, or its `Error()` text, goes into a message, a struct literal or a slice of one that becomes an error. Beside it, an error that's never nil, such as `ErrInvalid`, only adds its words, even in `errors.Join`. But errors that `errors.Join` collects stay apart until they're compared with nil. An error that's assigned to a field later, appended to a pattern's arguments, or turned into text by outside code such as `fmt.Sprint`, counts as replaced: the helper's checks then make one rule between them.
 - A wrapper rejects even if the error inside it is nil. Where the conditions that lead to it don't rule that out, that case is a check of its own.
 - An error that's wrapped or returned in two ways gives each of its rules once, with the lines of both. If either way could be taken, the rule has the longer message.
 - A `panic`, and a rejection that never reaches the validator's result, are listed as server-only. That goes for an ignored error, and for a check that's found never to fail, such as `f.Draft && !f.Draft`.
 - A rejection is a line that panics, returns anything but a plain nil as its error, makes an error, or assigns, appends or joins one that isn't just a local variable's.
 - Collected errors don't depend on a later `continue`, or on an early return that hands them on. But if that's inside an `if` or a `switch`, those that the same statement collects may give a rule twice, or stay on the server if the way out needs it.
+- Some checks stay on the server although they need only the form: `len([]rune(s))`, a whole number converted to a float, `slices.Contains` on one of the form's lists, `errs != nil` on a slice, a loop over a table of structs, and most of a long run of `err = fmt.Errorf("…: %w", err)` that collects errors.
 - Once generic code has used a field whose type is a type parameter, as `Get` does in an `Optional[T]`, that field counts as changed.
 - A package variable that holds a number or a text counts as a setting, since a linker flag can set it. Only constants give limits. An exported slice or map counts as one too if there's no go.mod, if another module in SERVER uses its name, or if the server imports a package of its own that wasn't read.
 - A validator or a form is named after its folder, as in `internal/forms.Visit`, or at the top of SERVER after its package. A folder with that package's name gets `./` before it.

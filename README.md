@@ -5,7 +5,7 @@ Lifts the field checks out of a Go server's validators into plain rules for an o
     stet build                     # needs Go 1.24 or later, and a C compiler
     tmp/main example tmp/rules     # formrules SERVER OUT
 
-SERVER is the folder that has the server's go.mod. Its code is never run, and neither Go nor its dependencies need be installed. Keep the folder main.foreign beside the program. It exits with 1 if the source doesn't parse or has no validator, 2 for a wrong option or a file that can't be read, and 3 if it can't write. If rules.json can't be written, the last server-only.txt is put back, and two runs for one OUT take turns.
+SERVER is the folder that has the server's go.mod. Its code is never run, and neither Go nor its dependencies need be installed. Keep the folder main.foreign beside the program. It exits with 1 if the source doesn't parse, has no validator or lacks one that's named, 2 for a wrong option or a file that can't be read, and 3 if it can't write. If rules.json can't be written, the last server-only.txt is put back, and two runs for one OUT take turns.
 
 OUT/rules.json is for the tablets. [The example](example/inspection/inspection.go) gives four rules, such as "unless it's a draft, a failed item needs a note":
 
@@ -79,4 +79,9 @@ It's proved that no file is changed unless listing, reading and parsing the sour
 
 Two tests have Go compile random validators, and run them on random forms. In both, no rule may refuse a form that Go accepts, and every rejection has to be listed. Whenever Go rejects a form, the line that it returns from, or in the second test its message, has to be in a rule that the form breaks, or in an entry that was traced.
 - [test/against_go.py](test/against_go.py) varies the flow of control, in 1,800 validators. Each also has to give the same checks with and without wrappers around the errors that it hands on. That wrapping changes no check is only tested.
-- [test/across_packages.py](test/across_packages.py) varies the packages and types, in 720 validators: embedded structs, named types, generics, clashing JSON names and types from outside. It works out for itself which checks should reach the tablet, and fails if one stays on the server. It asks that of early returns, `if`, `switch`, helpers, loops over lists and collected errors. Checks that go through other variables, such as a flag that a loop sets, only have examples of that.
+- [test/across_packages.py](test/across_packages.py) varies the packages and types, in 720 validators: embedded structs, named types, generics, clashing JSON names and types from outside. It works out for itself which checks should reach the tablet, and fails if one stays on the server. It asks that of early returns, `if`, `switch`, helpers, loops over lists, and errors that are collected or joined, unless they're returned from inside the branch that collects them. Checks that go through other variables, such as a flag that a loop sets, only have examples of that.
+
+Three more tests ask Go about every combination of a few lists of cases:
+- [test/tables.py](test/tables.py): no rule refuses a good form because a slice or a map of choices was changed, here or from another package or module.
+- [test/accounting.py](test/accounting.py): a check's line is in one of the two files, whichever way its error is made and kept, and whether it's reached by name or through an interface. NOTES.md names the checks that aren't found.
+- [test/layouts.py](test/layouts.py): the validators come from just the folders that Go counts as packages, and no two share a name.
