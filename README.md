@@ -24,7 +24,7 @@ inspection.ValidateReport: 4 extracted, 2 server-only
 ```
 
 ## What it reads
-A **validator** is a function or method whose name starts with `Validate` or `validate`, or that `--validator NAME` names. One that another validator calls is only a helper, unless it's exported and has a form, or the call is through an interface. It rejects by returning an error as its last result.
+A **validator** is a function or method whose name starts with `Validate` or `validate`, or that `--validator NAME` names. One that another validator calls is only a helper, unless it's exported and has a form, or the call is through an interface. It rejects by returning an error as its last result. If it has any other result, it may refuse by that too, so it gets one more server-only entry, at its declaration. A helper doesn't.
 
 Its **form** is the struct parameter or receiver that it's named after, or else the only one with JSON tags, or else the only one. Where several fit, a method called just `Validate` takes its receiver, and any other validator gets no rules.
 
@@ -67,6 +67,7 @@ The tool first traces a validator into the conditions under which it returns eac
 - a form that breaks a rule, by the table above, meets one of them, so it's rejected
 - each condition becomes a rule that's broken just when all of it holds, or else is server-only, which happens just when a part of it is unknown to the tablet
 - every rejection that was found in the source is in a rule or a server-only entry. One is only added as untraced if no condition leads through it
+- a validator has a rule or an entry, unless it was found to do nothing that could refuse a form. One that was found to have another result has an entry at its declaration
 
 These proofs end at each rule's JSON as a tree, and at each entry as a record. Printing those, and a rule's `kind`, `field` and `message`, are only tested. The proofs also take a field's value, size and trim as given. So it's only tested that a path names the field that Go reads, that a tablet sizes and trims it as Go does, and that each `items[]` is inside an `each` or a `some`.
 
@@ -81,7 +82,8 @@ Two tests have Go compile random validators, and run them on random forms. In bo
 - [test/against_go.py](test/against_go.py) varies the flow of control, in 1,800 validators. Each also has to give the same checks with and without wrappers around the errors that it hands on. That wrapping changes no check is only tested.
 - [test/across_packages.py](test/across_packages.py) varies the packages and types, in 720 validators: embedded structs, named types, generics, clashing JSON names and types from outside. It works out for itself which checks should reach the tablet, and fails if one stays on the server. It asks that of early returns, `if`, `switch`, helpers, loops over lists, and errors that are collected or joined, unless they're returned from inside the branch that collects them. Checks that go through other variables, such as a flag that a loop sets, only have examples of that.
 
-Three more tests ask Go about every combination of a few lists of cases:
+More tests ask Go about every combination of a few lists of cases:
 - [test/tables.py](test/tables.py): no rule refuses a good form because a slice or a map of choices was changed, here or from another package or module.
 - [test/accounting.py](test/accounting.py): a check's line is in one of the two files, whichever way its error is made and kept, and whether it's reached by name or through an interface. NOTES.md names the checks that aren't found.
+- [test/refusals.py](test/refusals.py): a validator that can refuse a form has a rule or an entry, however it's declared, and whether it refuses by a result, a panic or a change.
 - [test/layouts.py](test/layouts.py): the validators come from just the folders that Go counts as packages, and no two share a name.

@@ -2,7 +2,7 @@
 import ./causes { Cause, rejects }
 import ./check { needs_server }
 import ./condition { holds }
-import ./findings { Written }
+import ./findings { Finding, Written }
 import ./form { World }
 import ./notation { is_true }
 import ./output { Report }
@@ -47,11 +47,39 @@ fn report(program: Program, validator: Validator, causes: [Cause]) -> Report {
     }
   }
 
-  Report {
-    validator: program.functions[validator.function].name,
-    form: validator.form?.type_name,
-    findings: findings.sort_out(causes, written(program, validator)),
+  // **No validator seems to check nothing,** unless it plainly can't refuse a form.
+  claim if result.rules() returns rules and result.server_only() returns entries {
+    rules.size + entries.size > 0 or validator.is_inert and not validator.has_other_results
   }
+
+  // A validator that has another result is listed at its declaration, whatever else is found.
+  claim if validator.has_other_results and result.server_only() returns entries {
+    any entry in entries {
+      entry.source == [program.functions[validator.function].place]
+    }
+  }
+
+  own = program.functions[validator.function]
+  var found = findings.sort_out(causes, written(program, validator))
+  if unseen_refusal(validator, found) is some(how) {
+    reason = "{own.name} {how}"
+    found.push(Finding { trail: [own.place], message: own.name, verdict: :server_only(reason) })
+  }
+
+  Report { validator: own.name, form: validator.form?.type_name, findings: found }
+}
+
+// How a validator may refuse a form, other than by the rejections that were found.
+fn unseen_refusal(validator: Validator, found: [Finding]) -> Str? {
+  if validator.has_other_results {
+    return "may also refuse a form by a result other than its error"
+  }
+
+  if found.is_empty() and not validator.is_inert {
+    return "may refuse a form in a way that can't be seen"
+  }
+
+  none
 }
 
 fn causes_of(program: Program, validator: Validator) -> List<Cause> {

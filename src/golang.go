@@ -71,7 +71,11 @@ func (t *translator) snippet(node ast.Node) Snippet {
 }
 
 func (t *translator) validator(fn *types.Func) Validator {
-	validator := Validator{Function: t.functionID(fn)}
+	validator := Validator{
+		Function:        t.functionID(fn),
+		HasOtherResults: gosource.ReturnsError(fn.Signature()) && fn.Signature().Results().Len() > 1,
+		IsInert:         t.IsInert(fn),
+	}
 	if position, form := gosource.Form(fn); form != nil {
 		validator.Form = &Form{TypeName: t.Name(form.Obj()), Parameter: position, Shape: t.shapeOf(form)}
 		if gosource.IsPointer(gosource.Parameters(fn.Signature())[position].Type()) {

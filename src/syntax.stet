@@ -16,6 +16,8 @@ pub data Validator {
   form: Form?,
   // The validator itself, and every function that it may call.
   reach: List<FunctionId>,
+  has_other_results: Bool,  // beside its error
+  is_inert: Bool,  // it plainly can't panic or change anything, so it only refuses by its results
 }
 
 // `parameter` counts a receiver as the first.

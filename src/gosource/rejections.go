@@ -2,6 +2,7 @@ package gosource
 
 import (
 	"go/ast"
+	"go/token"
 	"go/types"
 	"slices"
 )
@@ -103,6 +104,38 @@ func (s *Source) Rejections(fn *types.Func) (found []ast.Node) {
 		}
 	})
 	return found
+}
+
+// IsInert reports whether a function only compares its parameters' fields, and returns. Anything
+// else might panic, or refuse a form by what it changes.
+func (s *Source) IsInert(fn *types.Func) bool {
+	isInert := true
+	ast.Inspect(s.funcs[fn].Body, func(node ast.Node) bool {
+		isInert = isInert && s.isInertStep(fn, node)
+		return isInert
+	})
+	return isInert
+}
+
+func (s *Source) isInertStep(fn *types.Func, node ast.Node) bool {
+	switch node := node.(type) {
+	case nil, *ast.BlockStmt, *ast.EmptyStmt, *ast.IfStmt, *ast.ReturnStmt, *ast.Ident, *ast.BasicLit, *ast.ParenExpr:
+		return true
+	case *ast.AssignStmt:
+		name, _ := node.Lhs[0].(*ast.Ident)
+		return len(node.Lhs) == 1 && name != nil && name.Name == "_"
+	case *ast.UnaryExpr:
+		return node.Op == token.NOT
+	case *ast.BinaryExpr:
+		_, isBasic := s.TypeOf(node.X).Underlying().(*types.Basic)
+		return (isBasic || s.IsNil(node.Y)) && node.Op.Precedence() <= token.EQL.Precedence()
+	case *ast.CallExpr:
+		return s.Standard(node) == "len"
+	case *ast.SelectorExpr:
+		field := s.Selections[node]
+		return field != nil && len(field.Index()) == 1 && slices.Contains(Parameters(fn.Signature()), s.Variable(node.X))
+	}
+	return false
 }
 
 // IsStoredError reports whether an expression is assigned, appended, listed or joined as an error,
