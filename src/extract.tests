@@ -71,3 +71,60 @@ test "a validator in which no rejection is found has an entry, unless it plainly
   expect tallies("func Validate(r *Report) (err error) \{ {body}; return nil }")
     == ["p.Validate: 0 extracted, {count} server-only"]
 }
+
+test "a package variable of a function type is a validator, whose rejections stay on the server" {
+  code = `
+    var validateStrictly = true
+    func ValidateDraft(r *Report) error { if r.Site == "" { return errors.New("no site") }; return nil }
+    var ValidateFinal = func(r *Report) error {
+      if r.Signature == "" { return errors.New("signature is required") }
+      if r.Site == "" { return errors.New("site is required") }
+      return nil
+    }
+    func ValidateLast(r *Report) error { return nil }
+    `
+
+  expect tallies(code) == [
+    "p.ValidateDraft: 1 extracted, 0 server-only",
+    "p.ValidateFinal: 0 extracted, 2 server-only",
+    "p.ValidateLast: 0 extracted, 0 server-only",
+  ]
+
+  reason = "p.ValidateFinal is a variable, so it can be reassigned"
+  expect reports_of(code)[1].listed() == ["5: {reason}", "6: {reason}"]
+}
+
+test "a variable's rejections are those of every value that it's given, or else it has one entry" {
+  (code, lines) = each(
+    (`var Validate func(*Report) error`, "2"),
+    (`var Validate func(*Report) (bool, error)`, "2"),
+    (`var Validate = func(*Report) error { return nil }`, "2"),
+    (`var Validate = db.Check; var _ = Validate(nil)`, "2"),
+    (`var Validate = check`, "3"),
+    (`var Validate db.Checker = check`, "3"),
+    (`var Validate = made()`, "4"),
+    (`var Validate = check; func init() { Validate = made() }`, "3 4"),
+  )
+
+  helpers = `
+    func check(r *Report) error { if r.Site == "" { return errors.New("no") }; return nil }
+    func made() func(*Report) error { return func(*Report) error { return db.ErrClosed } }
+    `
+
+  [report] = reports_of("{code}\n{helpers}") else panic("not one validator")
+  expect report.rules().is_empty()
+  expect report.server_only().map(entry => "{entry.source[0].line}").join(" ") == lines
+}
+
+test "a variable can be named or be a helper, as a function can" {
+  code = `
+    var validate = db.NewValidator()
+    var validateSite func(*Report) error
+    var accept = func(r *Report) error { return validate.Struct(r) }
+    func init() { validateSite = func(*Report) error { return errors.New("no") } }
+    func Validate(r *Report) error { return validateSite(r) }
+    `
+
+  expect reports_of(code, ["accept"]).map(report => report.tally())
+    == ["p.accept: 0 extracted, 1 server-only", "p.Validate: 0 extracted, 2 server-only"]
+}
