@@ -33,6 +33,7 @@ REACHED = [
     (f"type T# struct{{}}; func (T#) {METHOD}; type U# struct{{ *T# }}; func (U#) {NAME}", f"{RULE}(U#{{&T#{{}}}}).Check(f.Site)"),
     (f"type T# struct{{ *os.File }}; func (T#) {METHOD}", f"{RULE}(T#{{}}).Check(f.Site)"),
     (f"type T# int; func (T#) {METHOD}", "constrained(T#(0), f.Site)"),
+    ("var validate# func(string) error; func init() { validate# = func(s string) (err error) { CHECK } }", "validate#(f.Site)"),
 ]
 
 PRELUDE = '''

@@ -42,11 +42,18 @@ REFUSALS = [
     ("(err error)", "e := io.ErrClosedPipe; defer func() { err = e }()", "return nil"),
 ]
 
-# What's declared, and the function to call. FUNC is its parameters, results and body.
+# What's declared, and the function to call. FUNC is its parameters, results and body, and TYPE its type.
 DECLARED = [
     ("func Validate# FUNC", "Validate#"),
     ("func validate# FUNC", "validate#"),
     ("type T# int; func (T#) Validate# FUNC", "T#(0).Validate#"),
+    ("var Validate# = func FUNC", "Validate#"),
+    ("var (_, validate# = 0, func FUNC)", "validate#"),
+    ("func check# FUNC; var Validate# = check#", "Validate#"),
+    ("type T# TYPE; var Validate# T# = func FUNC", "Validate#"),
+    ("var Validate# TYPE; func init() { Validate# = func FUNC }", "Validate#"),
+    ("var Validate# TYPE; func init() { place := &Validate#; *place = func FUNC }", "Validate#"),
+    ("func make#() (TYPE, int) { return func FUNC, 0 }; var Validate#, _ = make#()", "Validate#"),
 ]
 
 PRELUDE = '''package main
