@@ -4,7 +4,6 @@
 - **Is half of an `||` a whole condition?** `if f.Site == "" || !db.HasSite(f.Site)` could safely give a rule for its first half. The spec says that a check keeps its whole condition or is left out, so all of it stays on the server.
 - **Which functions are the validators?** The spec doesn't say. They're found by name (see README.md), and `--validator` names others. A check that a handler makes outside any validator isn't seen, so it isn't accounted for.
 - **Does each collected problem need an entry of its own?** Where problems are collected as texts or structs and can't be traced, as with `errs.Add("site")`, only the line that returns them all is listed. Listing each would mean guessing which calls collect.
-- **How far should the list follow a function that's passed around?** A check that's registered at start-up, kept in a struct's field, or behind an interface from outside is listed as the line that calls it, and its own lines aren't. A `var ValidateX = func…` isn't found as a validator. The alternative is to list every function of the same signature.
 - **Should a helper keep its own rules if its caller can't have any?** An unexported `validateVisit` that's called by `validateRequest(r *http.Request)`, or by a `Validated() bool`, is listed as server-only under that caller. `--validator` gives it rules. The alternative is to do that unasked.
 - **Should a wrapper be able to keep a part of the form?** `&ItemError{Item: item, Err: err}` keeps a way to change the form, if an item has a slice or a pointer in it. The item's checks then stay on the server, as they do when any struct keeps it, since rule 1 outranks rule 6. A wrapper with just the item's number or code loses nothing.
 - **May a list of a type from outside give rules?** `len(f.IDs) == 0` on a `[]uuid.UUID` is safe, but the tool can't see that the type isn't a byte, whose lists are sent as base64. So it stays on the server, since rule 1 comes first. It could give a rule if tablets promised to send every list as an array.
@@ -28,6 +27,7 @@
 - An error that's wrapped or returned in two ways gives each of its rules once, with the lines of both. If either way could be taken, the rule has the longer message.
 - A `panic`, and a rejection that never reaches the validator's result, are listed as server-only. That goes for an ignored error, and for a check that's found never to fail, such as `f.Draft && !f.Draft`.
 - A validator that would have no rule and no entry gets one entry at its declaration, since it may still panic or have other code refuse. Only one that does nothing but compare its parameters' fields and return nil is shown as checking nothing.
+- A variable that's a validator has the rejections of each value that it's declared with or assigned by name. It can be a helper, and a function that it's given or calls is its helper. If its type is from outside, it only counts if the source calls it or gives it a function.
 - A rejection is a line that panics, returns anything but a plain nil as its error, makes an error, or assigns, appends or joins one that isn't just a local variable's.
 - Collected errors don't depend on a later `continue`, or on an early return that hands them on. But if that's inside an `if` or a `switch`, those that the same statement collects may give a rule twice, or stay on the server if the way out needs it.
 - Some checks stay on the server although they need only the form: `len([]rune(s))`, a whole number converted to a float, `slices.Contains` on one of the form's lists, `errs != nil` on a slice, a loop over a table of structs, and most of a long run of `err = fmt.Errorf("…: %w", err)` that collects errors.

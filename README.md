@@ -26,6 +26,8 @@ inspection.ValidateReport: 4 extracted, 2 server-only
 ## What it reads
 A **validator** is a function or method whose name starts with `Validate` or `validate`, or that `--validator NAME` names. One that another validator calls is only a helper, unless it's exported and has a form, or the call is through an interface. It rejects by returning an error as its last result. If it has any other result, it may refuse by that too, so it gets one more server-only entry, at its declaration. A helper doesn't.
 
+A package variable of a function type is a validator by the same names. It can be reassigned, so it gives no rules. Each of its rejections is listed, and if none can be seen, it gets one entry. For any other function that's passed around, such as one that's registered at start-up, kept in a field or behind an interface from outside, the line that calls it may be the only entry.
+
 Its **form** is the struct parameter or receiver that it's named after, or else the only one with JSON tags, or else the only one. Where several fit, a method called just `Validate` takes its receiver, and any other validator gets no rules.
 
 It follows helpers throughout the module, early returns, `if`, `switch`, loops over the form's lists, errors that are wrapped or collected, and slices and maps of constants that nothing changes. Wrapping a helper's error, as in `fmt.Errorf("item %d: %w", i+1, err)`, only changes the messages and sources of its rules. A check stays on the server if any part of its condition involves:

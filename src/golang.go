@@ -104,6 +104,9 @@ func (t *translator) function(fn *types.Func) Function {
 // ---- Statements
 
 func (t *translator) body(fn *types.Func) Body {
+	if t.IsStandIn(fn) {
+		return BodyOpaque{"is a variable, so it can be reassigned"}
+	}
 	decl := t.Decl(fn)
 	if message := t.TypeError(decl); message != "" {
 		return BodyOpaque{"has a type error: " + message}

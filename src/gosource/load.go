@@ -39,6 +39,7 @@ type Source struct {
 
 	typeArguments  map[*types.TypeParam][]types.Type
 	implementers   map[*types.Func][]*types.Func // the answers of implementations so far
+	standIns       map[*types.Var]*types.Func
 	errorVariables map[*types.Var]bool
 	isPartial      bool // a package of the server's own is imported, but wasn't read
 }
@@ -174,6 +175,7 @@ func (s *Source) index() {
 	s.callees = map[*types.Func][]*types.Func{}
 	s.embedded = map[*types.TypeName]bool{}
 	s.implementers = map[*types.Func][]*types.Func{}
+	s.standIns = map[*types.Var]*types.Func{}
 	s.initial = map[*types.Var]ast.Expr{}
 	for _, file := range s.Files {
 		stack := []ast.Node{nil}

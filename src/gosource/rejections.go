@@ -64,6 +64,8 @@ func (s *Source) namedBy(caller *types.Func) []*types.Func {
 			name, _ := node.(*ast.Ident)
 			if named, ok := s.Uses[name].(*types.Func); ok {
 				all = append(all, named.Origin())
+			} else if v, ok := s.Uses[name].(*types.Var); ok && s.standIns[v] != nil {
+				all = append(all, s.standIns[v])
 			}
 		})
 		s.callees[caller] = all
@@ -109,7 +111,7 @@ func (s *Source) Rejections(fn *types.Func) (found []ast.Node) {
 // IsInert reports whether a function only compares its parameters' fields, and returns. Anything
 // else might panic, or refuse a form by what it changes.
 func (s *Source) IsInert(fn *types.Func) bool {
-	isInert := true
+	isInert := !s.IsStandIn(fn)
 	ast.Inspect(s.funcs[fn].Body, func(node ast.Node) bool {
 		isInert = isInert && s.isInertStep(fn, node)
 		return isInert

@@ -9,29 +9,32 @@ import (
 	"strings"
 )
 
-// Validators returns the functions that get rules of their own, in source order. Each of the extra
-// names has to match a function.
+// Validators returns the functions that get rules of their own, in source order. Some may stand in
+// for variables. Each of the extra names has to match one.
 func (s *Source) Validators(extraNames []string) ([]*types.Func, error) {
-	all := s.functions()
-	chosen := map[*types.Func]bool{}
-	for _, name := range extraNames {
-		isFound := false
-		for _, fn := range all {
-			if full := s.Name(fn); full == name || strings.HasSuffix(full, "."+name) || strings.HasSuffix(full, "/"+name) {
-				chosen[fn], isFound = true, true
-			}
+	var candidates []*types.Func
+	chosen, unmatched := map[*types.Func]bool{}, slices.Clone(extraNames)
+	for _, object := range s.functionsAndVariables() {
+		full := s.Name(object)
+		matches := func(name string) bool {
+			return full == name || strings.HasSuffix(full, "."+name) || strings.HasSuffix(full, "/"+name)
 		}
-		if !isFound {
-			return nil, fmt.Errorf("there's no function named %s", name)
+		isNamed := slices.ContainsFunc(extraNames, matches)
+		if !isNamed && !strings.HasPrefix(object.Name(), "Validate") && !strings.HasPrefix(object.Name(), "validate") {
+			continue
 		}
+		fn, _ := object.(*types.Func)
+		if v, ok := object.(*types.Var); ok {
+			fn = s.addStandIn(v)
+		}
+		if fn != nil {
+			candidates, chosen[fn], unmatched = append(candidates, fn), isNamed, slices.DeleteFunc(unmatched, matches)
+		}
+	}
+	if len(unmatched) > 0 {
+		return nil, fmt.Errorf("there's no function named %s", unmatched[0])
 	}
 
-	var candidates []*types.Func
-	for _, fn := range all {
-		if chosen[fn] || strings.HasPrefix(fn.Name(), "Validate") || strings.HasPrefix(fn.Name(), "validate") {
-			candidates = append(candidates, fn)
-		}
-	}
 	reach := map[*types.Func][]*types.Func{}
 	callers := map[*types.Func][]*types.Func{}
 	for _, fn := range candidates {
@@ -52,15 +55,22 @@ func (s *Source) Validators(extraNames []string) ([]*types.Func, error) {
 	return slices.DeleteFunc(candidates, func(fn *types.Func) bool { return !chosen[fn] }), nil
 }
 
-func (s *Source) functions() (all []*types.Func) {
+func (s *Source) functionsAndVariables() (all []types.Object) {
 	for _, file := range s.Files {
-		for _, decl := range file.Decls {
-			if decl, ok := decl.(*ast.FuncDecl); ok && decl.Body != nil {
-				if fn, ok := s.Defs[decl.Name].(*types.Func); ok {
+		ast.Inspect(file, func(node ast.Node) bool {
+			switch node := node.(type) {
+			case *ast.FuncDecl:
+				if fn, ok := s.Defs[node.Name].(*types.Func); ok && node.Body != nil {
 					all = append(all, fn)
 				}
+				return false
+			case *ast.Ident:
+				if v, ok := s.Defs[node].(*types.Var); ok && isGlobal(v) {
+					all = append(all, v)
+				}
 			}
-		}
+			return true
+		})
 	}
 	return all
 }
