@@ -42,17 +42,22 @@ const helpers = `
 
   func errorf(format string, args ...any) error { return fmt.Errorf(format, args...) }
 
+  func wrapf(err error, format string, args ...any) error {
+    return fmt.Errorf(format+": %w", append(args, err)...)
+  }
+
   func at(name string, err error) error {
     if err == nil || name == "" { return err }
     return fmt.Errorf("%s: %w", name, err)
   }
   `
 
+const head = `package p; import ("errors"; "fmt"); `
+
 // The body starts on line 1 of form.go.
-fn found(body: Str) -> List<Finding> {
-  head = `package p; import ("errors"; "fmt"); `
+fn found(body: Str, more_helpers: Str = "") -> List<Finding> {
   validator = "func Validate(r *Report, store Store) error \{ {body}\nreturn nil }"
-  findings_in([("form.go", head + validator), ("helpers.go", head + helpers)])
+  findings_in([("form.go", head + validator), ("helpers.go", "{head}{helpers}\n{more_helpers}")])
 }
 
 fn messages(findings: [Finding]) -> List<Text> { findings.map(finding => finding.message) }
@@ -317,4 +322,210 @@ test "wrapping an error that's never nil, though that isn't plain to see, only h
 
   expect rules_of(body.replace("WRAPPED", `at("site", err)`))
     == rules_of(body.replace("WRAPPED", "err"))
+}
+
+// The findings of a validator that runs `wrapping` if an item's check fails, and then checks the
+// site.
+fn found_wrapped_by(wrapping: Str, more_helpers: Str = "") -> List<Finding> {
+  loop_body = "if err := check(item); err != nil \{ {wrapping} }"
+  found("for i, item := range r.Items \{ {loop_body} }" + needs_site, more_helpers)
+}
+
+const item_messages: List<Text> = [
+  "item …: result is required",
+  "item …: a failed item needs a note",
+  "site is required",
+]
+
+test "an error may be appended to a pattern's arguments" {
+  findings = found_wrapped_by(`return wrapf(err, "item %d", i+1)`)
+  expect outline(findings) == [has_result, has_note, has_site]
+  expect messages(findings) == item_messages
+}
+
+test "an appended error keeps its place in the pattern" {
+  (body, message) = each(
+    (`args = append(args, err); return fmt.Errorf(format+": %v", args...)`, "item …: @"),
+    (`return errorf(format+" (%s)", append(args, err.Error())...)`, "item … (@)"),
+    (`return fmt.Errorf("%w in "+format, append([]any{err}, args...)...)`, "@ in item …"),
+    (`return errors.New(fmt.Sprintf(format+": %v", append(args[:1:1], err)...))`, "item …: @"),
+    (`return fmt.Errorf(fmt.Sprint(format)+": %w", append(args, err)...)`, "…: @"),
+    (
+      `all := make([]any, 0); all = append(all, args...); all = append(all, err); return errorf(format+": %w", all...)`,
+      "item …: @",
+    ),
+  )
+
+  helper = "func wrap(err error, format string, args ...any) error \{ {body} }"
+  findings = found_wrapped_by(`return wrap(err, "item %d", i+1)`, helper)
+  expect outline(findings) == [has_result, has_note, has_site]
+  expect findings[0].message == message.replace("@", "result is required")
+}
+
+test "an error may be assigned to a wrapper's field" {
+  wrapping = each(
+    `wrapped := &ItemError{Number: i + 1}; wrapped.Err = err; return wrapped`,
+    `wrapped := new(ItemError); wrapped.Err = err; wrapped.Number = i + 1; return wrapped`,
+    `var wrapped ItemError; wrapped.Number, wrapped.Err = i+1, err; return &wrapped`,
+    `wrapped := ItemError{}; wrapped.Err = err; if store.Has("") { wrapped.Number = i }; return &wrapped`,
+    `wrapped := numbered(i); wrapped.Err = err; return wrapped`,
+    `return numbered(i).around(err)`,
+    `wrapped := numbered(i); wrapped.around(err); return wrapped`,
+  )
+
+  more = `
+    func numbered(i int) *ItemError { return &ItemError{Number: i + 1} }
+    func (e *ItemError) around(err error) *ItemError { e.Err = err; return e }
+    `
+
+  findings = found_wrapped_by(wrapping, more)
+  expect outline(findings) == [has_result, has_note, has_site]
+  expect messages(findings) == item_messages
+}
+
+test "a field may get an error's text, a list of errors, or an error that's wrapped already" {
+  (wrapping, message) = each(
+    (`w := Problem{Field: "item"}; w.Text = err.Error(); return w`, "item @"),
+    (`w := &Problem{}; w.Text = "no: " + err.Error(); return w`, "… no: @"),
+    (`var w Problem; w.Causes = append(w.Causes, err); return w`, "@"),
+    (`var w Problem; w.Inner.Err = err; return w`, "@"),
+    (`w := &ItemError{}; w.Err = fmt.Errorf("no: %w", err); return w`, "item …: no: @"),
+    (`text := "item: "; text += err.Error(); text += "!"; return errors.New(text)`, "item: @!"),
+    (
+      `text := err.Error(); if i > 0 { text = "later: " + text }; return errors.New(text)`,
+      "later: @",
+    ),
+  )
+
+  more = `
+    type Problem struct{ Field, Text string; Causes []error; Inner ItemError }
+    func (p Problem) Error() string { return p.Field + " " + p.Text }
+    `
+
+  findings = found_wrapped_by(wrapping, more)
+  expect outline(findings) == [has_result, has_note, has_site]
+  expect findings[0].message == message.replace("@", "result is required")
+}
+
+test "a wrapper whose field may be nil, or was another wrapper's, keeps its own rule" {
+  wrapping = each(
+    `w := &ItemError{}; w.Err = checkBadge(r.Inspector, store)`,
+    `w := &ItemError{}; if err := checkPerson(r.Inspector); err != nil && store.Has("") { w.Err = err }`,
+    `w := &ItemError{}; w.Err = errors.New("other"); w = &ItemError{Number: 1}`,
+  )
+
+  findings = found("if r.Site == \"\" \{ {wrapping}; return w }")
+  expect outline(findings).filter(check => check != "server") == [has_site]
+  expect findings[0].message.starts_with("&ItemError")
+}
+
+const deferred_helpers = `
+  func annotate(errp *error, format string, args ...any) {
+    if errp != nil && *errp != nil { *errp = fmt.Errorf("%s: %w", fmt.Sprintf(format, args...), *errp) }
+  }
+
+  func forgive(errp *error) { *errp = nil }
+  func soften(err error, store Store) error { if store.Has("") { return nil }; return err }
+  `
+
+// `start` begins a function that checks the items and the site, which is the validator or its
+// helper.
+fn found_after(start: Str, is_in_helper: Bool) -> List<Finding> {
+  function = "(r *Report, store Store) (err error) \{ {start}\n"
+    + `for _, item := range r.Items { if err := check(item); err != nil { return err } }`
+    + "{needs_site}; return nil }\n{deferred_helpers}"
+
+  if is_in_helper {
+    return found("return checkAll(r, store)", "func checkAll{function}")
+  }
+
+  findings_in([("form.go", "{head}func Validate{function}"), ("helpers.go", head + helpers)])
+}
+
+const wraps_result = `if err != nil { err = fmt.Errorf("report: %w", err) }`
+
+test "a deferred function that only wraps the result adds its words to each rule" {
+  start = each(
+    "defer func() \{ {wraps_result} }()",
+    `defer func() { if err == nil { return }; err = wrapf(err, "report") }()`,
+    `defer func() { err = at("report", err) }()`,
+    `defer func(name string) { err = at(name, err) }("report")`,
+    `name := "report"; defer func() { if err != nil && store.Has(r.Site) { err = at(name, err) } }()`,
+    `defer annotate(&err, "report")`,
+    `defer func() { annotate(&err, "report") }()`,
+    `defer func(errp *error) { *errp = at("report", *errp) }(&err)`,
+    "if store.Has(r.Site) \{ defer func() \{ {wraps_result} }() }",
+  )
+
+  findings = found_after(start, each(false, true))
+  expect outline(findings) == [has_result, has_note, has_site]
+  expect messages(findings) == [
+    "report: result is required",
+    "report: a failed item needs a note",
+    "report: site is required",
+  ]
+}
+
+test "deferred wrappers run last first, and only on what's returned after them" {
+  start = `
+    if r.Inspector.Name == "" { return errors.New("name is required") }
+    step := "first"
+    defer func() { if err != nil { err = fmt.Errorf("outer %s: %w", step, err) } }()
+    defer annotate(&err, "inner")
+    step = "second"
+    `
+
+  findings = found_after(start, each(false, true))
+  expect outline(findings) == [has_name, has_result, has_note, has_site]
+  expect messages(findings)[..2] == ["name is required", "outer …: inner: result is required"]
+}
+
+test "a function isn't followed if what it defers does more than wrap its result" {
+  deferred = each(
+    `func() { if store.Has(r.Site) { err = nil } }()`,
+    `func() { if err != nil { err = soften(err, store) } }()`,
+    `func() { if err != nil { err = errors.Unwrap(err) } }()`,
+    `func() { if err != nil { err = errors.New("replaced") } }()`,
+    `func() { err = fmt.Errorf("even nil: %w", err) }()`,
+    `func() { if recover() == nil { err = at("report", err) } }()`,
+    `func() { err = at("report", err); store.Has(r.Site) }()`,
+    `func() { err = at("report", err); r.Site = "a" }()`,
+    `func() { if err != nil { r = nil } }()`,
+    `func() { err = forgiven(err) }()`,
+    `forgive(&err)`,
+  )
+
+  start = "defer {deferred}; return checkPerson(r.Inspector) }\n"
+    + `func forgiven(e error) (err error) { defer func() { err = nil }(); return e }`
+    + "\nfunc unused(r *Report) error \{"
+
+  findings = found_after(start, each(false, true))
+  expect findings.all(finding => finding.verdict is :server_only(_))
+  expect findings.any(
+    finding => finding.verdict is :server_only(why) and why.contains("uses `defer")
+  )
+}
+
+test "an error may be wrapped through a pointer, or by a closure" {
+  wrapping = each(
+    `annotate(&err, "item %d", i+1); return err`,
+    `wrap := func(e error) error { return fmt.Errorf("item %d: %w", i+1, e) }; return wrap(err)`,
+    `var wrap = func(s string, e error) error { if r.Site == "" { return at(s, e) }; return at(s+" "+r.Site, e) }; return wrap("item", err)`,
+  )
+
+  findings = found_wrapped_by(wrapping, deferred_helpers)
+  expect outline(findings) == [has_result, has_note, has_site]
+  expect findings[0].message.ends_with(": result is required")
+}
+
+test "a closure or a pointer that may do more than wrap an error isn't trusted" {
+  wrapping = each(
+    `go annotate(&err, "item"); return err`,
+    `forgive(&err); return err`,
+    `wrap := func(e error) error { return at("item", e) }; wrap = errors.Unwrap; return wrap(err)`,
+    `wrap := func(e error) error { err = nil; return e }; _ = wrap(err); return err`,
+  )
+
+  findings = found_wrapped_by(wrapping, deferred_helpers)
+  expect findings.all(each => each.verdict is :server_only(_) or each.message == "site is required")
 }
