@@ -1,7 +1,7 @@
 """Writes random validators in Go, and random forms for them.
 
 A source marks where it could wrap an error: «err» if that can't be nil there, and ‹err› if it can.
-`wrapped` and `bare` turn it into Go, with the same lines.
+`wrapped` and `bare` turn it into Go, with the same lines. `wrapped` also defers wrappers.
 """
 import re
 
@@ -44,6 +44,23 @@ func wrapUnlessNil(err error) error   { if err != nil { return Wrapper{"set", er
 func wrapAtTimes(err error) error     { if err == nil || ask(1) { return err }; return wrap(err) }
 func wrapInPlace(err error) error     { if err != nil { err = wrap(err) }; return err }
 
+type Holder struct {
+	Number int
+	Text   string
+	Err    error
+}
+
+func (h *Holder) Error() string               { return fmt.Sprintf("holder %d: %s%v", h.Number, h.Text, h.Err) }
+func (h *Holder) around(err error) *Holder    { h.Err = err; return h }
+func assigned(err error) error                { h := &Holder{Number: 1}; h.Err = err; return h }
+func assignedText(err error) *Holder          { var h Holder; h.Text, h.Number = err.Error(), 1; return &h }
+func added(err error) error                   { text := "added: "; text += err.Error(); return errors.New(text) }
+func wrapf(err error, s string, a ...any) error { return fmt.Errorf(s+": %w", append(a, err)...) }
+func wrapFirst(err error, s string, a ...any) error { return errorf("%v in "+s, append([]any{err}, a...)...) }
+func annotate(p *error, s string, a ...any)   { if p != nil && *p != nil { *p = wrapf(*p, s, a...) } }
+func wrapByPointer(err error) error           { annotate(&err, "pointer"); return err }
+func wrapLater(e error) (err error)           { defer annotate(&err, "later"); return e }
+
 func checkItem(item Item) error {
 	if item.Result == "" && item.Count > 1 { return errors.New("no result") }
 	if item.Skip && len(item.Tags) == 0 { return errors.New("no tags") }
@@ -76,8 +93,15 @@ WRAPPERS = ['fmt.Errorf("at %d: %w", n+1, @)', 'fmt.Errorf("%v in %q", @, f.Kind
             "Wrapper{Err: @}", "newWrapper(@)", "wrap(@)", 'fmt.Errorf("%w: %w", errBad, @)',
             'fmt.Errorf("%w: %w", @, errors.New("too"))', 'errors.New("text: " + error(@).Error())',
             'fmt.Errorf(f.Kind+": %w", @)', 'fmt.Errorf("%[1]d: %[2]w", n, @)', 'errorf("%d: %v", n, @)',
-            "Errors{@}", "errors.Join(errBad, @)"]
-NIL_WRAPPERS = ["wrapIfSet(@)", "wrapUnlessNil(@)", "wrapAtTimes(@)", "wrapInPlace(@)"]
+            "Errors{@}", "errors.Join(errBad, @)", 'wrapf(@, "at %d", n)', 'wrapFirst(@, "%q", f.Kind)', "assigned(@)",
+            "assignedText(@)", "new(Holder).around(@)", "added(@)", "closure(@)"]
+NIL_WRAPPERS = ["wrapIfSet(@)", "wrapUnlessNil(@)", "wrapAtTimes(@)", "wrapInPlace(@)", "wrapByPointer(@)",
+                "wrapLater(@)"]
+
+# What a function may defer at the start of any of its blocks, if it calls its result `result`.
+DEFERRED = ['func() { if result != nil { result = @ } }()', 'func() { if result == nil || flag { return }; result = @ }()',
+            "func(p *error) { *p = wrapIfSet(*p) }(&result)", 'annotate(&result, "at %d", n)']
+CLOSURE = 'closure := func(e error) error { return fmt.Errorf("%s %d: %w", f.Kind, n, e) }; _ = closure(nil)'
 
 
 class Function:
@@ -239,7 +263,19 @@ def wrapped(rng, source):
             error = way.replace("@", error)
         return error
 
-    return re.sub("([«‹])(.*?)[»›]", wrap, source)
+    def defer(start):
+        way = rng.choice([way for way in WRAPPERS if "closure" not in way]).replace("@", "result")
+        return f"{start[0]}; defer {rng.choice(DEFERRED).replace('@', way)}" if rng.random() < 0.1 else start[0]
+
+    def rewrite(function):
+        text = re.sub("([«‹])(.*?)[»›]", wrap, function[0])
+        if "closure(" in text:
+            text = text.replace(LOCALS, f"{LOCALS}; {CLOSURE}")
+        if " error {\n" in text:
+            text = re.sub(r"^(var err error; .*|if .* {)$", defer, text.replace(" error {\n", " (result error) {\n"), flags=re.M)
+        return text
+
+    return re.sub(r"^func \w.*?(?=^func \w|\Z)", rewrite, source, flags=re.S | re.M)
 
 
 def form(rng):
