@@ -182,6 +182,9 @@ func (t *translator) statement(statement ast.Stmt) []Statement {
 	case *ast.IncDecStmt:
 		return []Statement{t.set(s, t.target(s.X), t.read(s))}
 	case *ast.AssignStmt:
+		if s.Tok == token.ADD_ASSIGN && isBasic(t.TypeOf(s.Lhs[0]), types.IsString) {
+			return []Statement{t.set(s, t.target(s.Lhs[0]), t.read(s, s.Lhs[0], s.Rhs[0]))}
+		}
 		if s.Tok != token.ASSIGN && s.Tok != token.DEFINE {
 			return []Statement{t.set(s, t.target(s.Lhs[0]), t.read(s, s.Rhs[0]))}
 		}

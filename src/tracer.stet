@@ -185,6 +185,10 @@ fn Tracer.merge(
     }
   }
 
+  if then is :wording(a) and otherwise is :wording(b) and wording.wrap_the_same(a, b) {
+    return if b.text.size > a.text.size { otherwise } else { then }
+  }
+
   if then is :list(_) | :pile(_) or otherwise is :list(_) | :pile(_) {
     return @merge_piles(source, guard, then, otherwise)
   }
@@ -210,6 +214,7 @@ fn Tracer.bounded(edit self, source: Snippet, take value: Value) -> Value {
     :pile(pile) => {
       @bound_causes(source, reason, edit pile.entries)
       if edit pile.errors is some(all) { @bound_causes(source, reason, edit all) }
+      if pile.items.size > max_causes { pile.items = [none] }
     }
     :wording(made) => if made.text.size > wording.max_message_bytes { return @unknown(source) }
     :unknown(_) | :term(_) | :part(_) | :position(_) | :list(_) | :lookup(_) | :several(_) => {}

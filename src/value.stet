@@ -28,12 +28,13 @@ pub type Value =
 pub data Lookup { keys: List<Value>, values: List<Value>, zero: Value }
 
 // A slice that problems are appended to. It has an item just when one of `entries` holds, and an
-// error that isn't nil just when one of `errors` does, if that's known.
-pub data Pile { entries: List<Cause>, errors: List<Cause>? }
+// error that isn't nil just when one of `errors` does, if that's known. `items` only matter to a
+// message, and there none stands for any number of them.
+pub data Pile { entries: List<Cause>, errors: List<Cause>?, items: List<Wording?> = [none] }
 
 pub fn Pile.followed_by(take self, more: Pile) -> Pile {
   errors: List<Cause>? = if @errors is some(a) and more.errors is some(b) { a + b } else { none }
-  Pile { entries: @entries + more.entries, errors }
+  Pile { entries: @entries + more.entries, errors, items: @items + more.items }
 }
 
 // A value that's only known well enough for a message. Any `slot` in the text stands for the

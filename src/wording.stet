@@ -4,7 +4,7 @@ import ./value { Pile, Value, Wording, slot }
 
 pub const max_message_bytes = 10_000
 
-fn wording_of(value: Value) -> Wording {
+pub fn wording_of(value: Value) -> Wording {
   match value {
     :term(:literal(:text(text) | :number(text))) => Wording { text }
     :wording(wording) => wording
@@ -21,6 +21,10 @@ fn wording_of(value: Value) -> Wording {
 }
 
 fn holds_error(value: Value) -> Bool { not wording_of(value).inside.is_empty() }
+
+pub fn wrap_the_same(a: Wording, b: Wording) -> Bool {
+  not a.inside.is_empty() and a.inside == b.inside
+}
 
 // Only one error is kept inside. That's the first, unless it's just a label for a later one.
 fn add(edit wording: Wording, take more: Wording) {
@@ -85,6 +89,30 @@ pub fn formatted(pattern: Value, arguments: [Value]) -> Wording {
       return cut_short(wording, arguments[next..])
     }
   }
+}
+
+// The same for arguments that were appended to a slice, as in `append(args, err)...`, and a pattern
+// that may have been added to as well. Those that aren't known take the verbs that are left over.
+pub fn spread(pattern: Value, items: [Wording?]) -> Wording {
+  Wording { text, inside } = wording_of(pattern)
+  var arguments = List<Value>()
+  var left_over = text.replace("%%", "").count("%") - items.count(item => item is not none)
+  for item in items {
+    if item is some(known) { arguments.push(:wording(known)) }
+    while item is none and left_over > 0 {
+      arguments.push(:wording(Wording { text: "…" }))
+      left_over -= 1
+    }
+  }
+
+  is_known = inside.is_empty() and not text.contains("…")
+  formatted(if is_known { :term(:literal(:text(text))) } else { pattern }, arguments)
+}
+
+// An error's text stays in what's worked out from it, as when it's added to, or passed as `any`.
+pub fn around_error(operands: [Value]) -> Value? {
+  if not operands.any(operand => operand is :wording(_) and holds_error(operand)) { return none }
+  :wording(formatted(:term(:literal(:text("%s".repeat(operands.size)))), operands))
 }
 
 // Ends a message whose pattern can't be followed any further, but keeps the errors that it wraps.

@@ -166,6 +166,7 @@ fn Tracer.apply(
 
   known: Value? = match (operator, operands[..]) {
     (:keep, _) => @unknown(source)
+    (:read, _) => wording.around_error(operands)
     (:opposite, [a]) => :truth(opposite(@as_condition(source, a)))
     (:equal, [a, b]) => compare(:equal, a, b).map(result => :truth(result))
     (:less, [a, b]) => compare(:less, a, b).map(result => :truth(result))
@@ -185,6 +186,7 @@ fn Tracer.apply(
     (:dereference, [:part(part)]) => pointee(part)
     (:format, [pattern, ..]) => :wording(wording.formatted(pattern, operands[1..]))
     (:format_slice, [pattern, :list(items)]) => :wording(wording.formatted(pattern, items))
+    (:format_slice, [pattern, :pile(pile)]) => :wording(wording.spread(pattern, pile.items))
     (:format_slice, [pattern, _]) => :wording(wording.formatted(pattern, []))
     (:record, _) => :wording(wording.joined(operands))
     (:new_error, [a]) => :error(@raised(source, a))

@@ -229,7 +229,7 @@ fn Tracer.after_loop(edit self, pass: Pass, before: Value, start: Value, end: Va
       :truth(both(was, opposite(@in_any_pass(pass, pass.breaks_when.implies(clears), clears))))
     }
     (:error(was), :error([earlier]), :error(now)) => :error(try @collected(pass, was, earlier, now))
-    (_, :pile(Pile { entries: [earlier], errors: some([earlier_error]) }), :pile(now)) => {
+    (_, :pile(Pile { entries: [earlier], errors: some([earlier_error]), .. }), :pile(now)) => {
       was = @as_pile(pass.source, before)
       entries = try @collected(pass, was.entries, earlier, now.entries)
       var errors: List<Cause>? = none

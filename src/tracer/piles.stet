@@ -9,10 +9,14 @@ fn Tracer.as_pile(edit self, source: Snippet, take value: Value) -> Pile {
     errors: none,
   }
 
-  var pile = Pile { entries: [], errors: [] }
+  var pile = Pile { entries: [], errors: [], items: [] }
   for item in items {
     errors: List<Cause>? = if item is :error(inside) { inside } else { none }
-    pile = pile.followed_by(Pile { entries: @raised(source, item), errors })
+    pile = pile.followed_by(Pile {
+      entries: @raised(source, item),
+      errors,
+      items: [wording.wording_of(item)],
+    })
   }
 
   pile
@@ -25,7 +29,7 @@ fn Tracer.merge_piles(
   take then: Value,
   take otherwise: Value,
 ) -> Value {
-  Pile { entries, errors } = take @as_pile(source, then)
+  Pile { entries, errors, .. } = take @as_pile(source, then)
   other = @as_pile(source, otherwise)
   :pile(Pile {
     entries: causes.choose(guard, entries, other.entries),
