@@ -22,7 +22,8 @@
 ## Other rules
 - A rule doesn't repeat that the rejections before it didn't happen, so one form may break several rules where the server would only report the first.
 - A helper gives a rule for each place that calls it, with that call's arguments filled in. What a message takes from the form or the server is shown as "…". A constant is shown as its plain value, whatever its verb or `String` method, and a list of them is joined by commas.
-- An error counts as wrapped if it, or its `Error()` text, goes into a message or its arguments, a struct literal or a slice of one that becomes an error. Beside it, an error that's never nil, such as `ErrInvalid`, only adds its words, even in `errors.Join`. But errors that `errors.Join` collects stay apart until they're compared with nil. An error that's assigned to a field later, or turned into text by outside code such as `fmt.Sprint`, counts as replaced: the helper's checks then make one rule between them.
+- An error counts as wrapped if it, or its `Error()` text, goes into a message or its arguments, a struct literal or a slice of one that becomes an error. Beside it, an error that's never nil, such as `ErrInvalid`, only adds its words, even in `errors.Join`. But errors that `errors.Join` collects stay apart until they're compared with nil. An error that's turned into text by outside code, such as `fmt.Sprint`, counts as replaced: the helper's checks then make one rule between them.
+- An error that's assigned to a wrapper's field, or set by its method, counts as wrapped where it can't be nil. The message follows the wrapper's `Error` method if that ends in a `Sprintf` or a sum of texts. A literal's message is only its texts and its error, joined by colons.
 - A wrapper rejects even if the error inside it is nil. Where the conditions that lead to it don't rule that out, that case is a check of its own.
 - An error that's wrapped or returned in two ways gives each of its rules once, with the lines of both. If either way could be taken, the rule has the longer message.
 - A `panic`, and a rejection that never reaches the validator's result, are listed as server-only. That goes for an ignored error, and for a check that's found never to fail, such as `f.Draft && !f.Draft`.

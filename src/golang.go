@@ -51,6 +51,7 @@ type translator struct {
 	results  *types.Tuple
 	obstacle string // why it can't be followed, or ""
 	jumps    []jump // where a break may go from here, innermost last
+	notes    []note
 }
 
 func (t *translator) functionID(fn *types.Func) Int {
@@ -111,7 +112,7 @@ func (t *translator) body(fn *types.Func) Body {
 	if message := t.TypeError(decl); message != "" {
 		return BodyOpaque{"has a type error: " + message}
 	}
-	t.results, t.obstacle = fn.Signature().Results(), ""
+	t.results, t.obstacle, t.notes = fn.Signature().Results(), "", nil
 
 	var body BodyFollowed
 	for _, parameter := range gosource.Parameters(fn.Signature()) {
@@ -124,7 +125,11 @@ func (t *translator) body(fn *types.Func) Body {
 	}
 	// A function that has results only gets to its end by a panic. A panic never accepts a form, so
 	// it's safe to carry on as if it hadn't happened.
-	body.Statements = slices.Concat(body.Statements, t.statements(decl.Body.List...), []Statement{StatementFinish{zeros}})
+	inside := t.statements(decl.Body.List...)
+	for _, note := range t.notes {
+		body.Statements = append(body.Statements, t.firstNote(decl.Name, note, nil))
+	}
+	body.Statements = slices.Concat(body.Statements, inside, []Statement{StatementFinish{zeros}})
 	if t.obstacle != "" {
 		return BodyOpaque{t.obstacle}
 	}
@@ -174,7 +179,7 @@ func (t *translator) statement(statement ast.Stmt) []Statement {
 	case *ast.BlockStmt:
 		return t.statements(s.List...)
 	case *ast.ExprStmt:
-		return []Statement{t.set(s, TargetDiscard{}, t.expression(s.X))}
+		return append([]Statement{t.set(s, TargetDiscard{}, t.expression(s.X))}, t.noteSetting(s.X)...)
 	case *ast.GoStmt:
 		return []Statement{t.set(s, TargetDiscard{}, t.unknownCall(s.Call))}
 	case *ast.SendStmt:
@@ -243,6 +248,7 @@ func (t *translator) declarations(decl *ast.GenDecl) (all []Statement) {
 			names = append(names, name)
 			if len(spec.Values) == 0 {
 				all = append(all, t.set(spec, t.target(name), t.zero(name, t.TypeOf(name))))
+				all = append(all, t.newNotes(name, nil)...)
 			}
 		}
 		if len(spec.Values) > 0 {
@@ -269,7 +275,11 @@ func (t *translator) assignment(node ast.Node, targets, values []ast.Expr) (firs
 			assign.Values[i] = t.handedOn(value, assign.Values[i], wanted[i])
 		}
 	}
-	return append(first, assign)
+	first = append(first, assign)
+	for i, target := range targets {
+		first = append(first, t.newNotes(target, values[min(i, len(values)-1)])...)
+	}
+	return first
 }
 
 func isBlank(e ast.Expr) bool {
@@ -283,6 +293,9 @@ func (t *translator) target(e ast.Expr) Target {
 	}
 	if v := t.Variable(e); v != nil {
 		return t.variableTarget(e, v)
+	}
+	if holder, field := t.FieldOf(e); slices.Contains(t.HolderFields(holder), field) {
+		return TargetNoted{Place: t.expression(e), Note: t.note(holder, field).id}
 	}
 	return TargetMemory{t.expression(e)}
 }
@@ -328,6 +341,91 @@ func typesOf(tuple *types.Tuple) (all []types.Type) {
 		all = append(all, v.Type())
 	}
 	return all
+}
+
+// ---- Errors that are assigned to a wrapper's field
+
+// A note is a variable for what a holder's field was last set to. Other code may have set the field
+// since, so a note is only good for a message.
+type note struct {
+	holder, field *types.Var
+	id            Int
+}
+
+func (t *translator) note(holder, field *types.Var) note {
+	at := slices.IndexFunc(t.notes, func(each note) bool { return each.holder == holder && each.field == field })
+	if at < 0 {
+		at, t.notes = len(t.notes), append(t.notes, note{holder, field, t.temporary()})
+	}
+	return t.notes[at]
+}
+
+// firstNote starts a note again, for a holder that has just been given a value, which may be nil.
+func (t *translator) firstNote(node ast.Node, note note, value ast.Expr) Statement {
+	first := t.read(node)
+	if text := t.GivenText(value, note.field); text != nil {
+		first = t.expression(text)
+	} else if gosource.IsError(note.field.Type()) {
+		first = ExpressionNoError{}
+	}
+	return t.set(node, TargetVariable{Variable{ID: note.id}}, first)
+}
+
+func (t *translator) newNotes(target, value ast.Expr) (all []Statement) {
+	for _, field := range t.HolderFields(t.Variable(target)) {
+		all = append(all, t.firstNote(target, t.note(t.Variable(target), field), value))
+	}
+	return all
+}
+
+func (t *translator) noteSetting(e ast.Expr) []Statement {
+	if call, ok := e.(*ast.CallExpr); ok {
+		if holder, field, err := t.Setting(call); t.HolderFields(holder) != nil {
+			return []Statement{t.set(e, TargetVariable{Variable{ID: t.note(holder, field).id}}, t.expression(err))}
+		}
+	}
+	return nil
+}
+
+// holding adds what a variable's fields hold to its value, if it's a holder.
+func (t *translator) holding(node ast.Node, v *types.Var, value Expression) Expression {
+	var notes []Expression
+	for _, field := range t.HolderFields(v) {
+		notes = append(notes, ExpressionVariable{t.note(v, field).id})
+	}
+	if notes == nil {
+		return value
+	}
+	return t.operation(node, OperatorHolding, value, t.errorText(node, v, t.ErrorText(v)), t.operation(node, OperatorRecord, notes...))
+}
+
+// errorText translates a part of a holder's Error method, with notes in place of its fields.
+func (t *translator) errorText(node ast.Node, holder *types.Var, e ast.Expr) Expression {
+	e = ast.Unparen(e)
+	if t.Types[e].Value != nil {
+		return t.expression(e)
+	}
+	if _, field := t.FieldOf(e); slices.Contains(t.HolderFields(holder), field) {
+		return ExpressionVariable{t.note(holder, field).id}
+	}
+	switch e := e.(type) {
+	case *ast.BinaryExpr:
+		if isBasic(t.TypeOf(e), types.IsString) {
+			return t.operation(node, OperatorFormat, ExpressionConstant{ConstantText{"%s%s"}}, t.errorText(node, holder, e.X), t.errorText(node, holder, e.Y))
+		}
+	case *ast.CallExpr:
+		if method, ok := e.Fun.(*ast.SelectorExpr); ok && method.Sel.Name == "Error" {
+			return t.errorText(node, holder, method.X)
+		}
+		if t.Standard(e) == "fmt.Sprintf" {
+			var operands []Expression
+			for _, argument := range e.Args {
+				operands = append(operands, t.errorText(node, holder, argument))
+			}
+			return t.operation(node, OperatorFormat, operands...)
+		}
+	}
+	return t.read(node)
 }
 
 // ---- Switches and loops
@@ -587,7 +685,7 @@ func (t *translator) zero(node ast.Node, of types.Type) Expression {
 
 func (t *translator) variable(node ast.Node, v *types.Var) Expression {
 	if v.Name() != "_" && t.IsTracked(v) {
-		return ExpressionVariable{t.variableID(v)}
+		return t.holding(node, v, ExpressionVariable{t.variableID(v)})
 	}
 	if initial := t.FixedValue(v); initial != nil && gosource.IsError(v.Type()) && t.isSentinel(initial) {
 		// This makes the error anew at each use, so that each is a rejection of its own.
@@ -804,6 +902,10 @@ func (t *translator) call(e *ast.CallExpr) Expression {
 		return t.operation(e, OperatorNewError, t.format(e))
 	case "strings.Join":
 		return t.operation(e, OperatorFormat, append([]Expression{ExpressionConstant{ConstantText{"%s"}}}, t.copies(e.Args)...)...)
+	case "new":
+		if t.Types[e.Args[0]].IsType() && gosource.IsError(t.TypeOf(e)) {
+			return t.operation(e, OperatorNewError, t.operation(e, OperatorRecord))
+		}
 	case "errors.Join":
 		return t.operation(e, OperatorJoinErrors, t.rest(e, 0, gosource.ErrorType))
 	case "append":

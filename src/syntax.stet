@@ -64,7 +64,11 @@ pub data Loop {
 pub data Variable { id: Size, is_shared: Bool }
 
 // `memory` is anything but a tracked variable, such as a field.
-pub type Target = variable(Variable) | memory(Expression) | discard
+pub type Target =
+  | variable(Variable)
+  | memory(Expression)
+  | noted(place: Expression, note: Size)  // a wrapper's field, and a variable that gets its words
+  | discard
 
 // What JSON a part of the form holds. A pointer may be nil, and an address never is.
 pub type Shape =
@@ -115,6 +119,7 @@ pub type Operator =
   | format         // a pattern and its arguments, which only matter to a message
   | format_slice   // the same, with the arguments in one slice
   | record         // a struct, whose texts may make up a message
+  | holding        // a wrapper, and then ways to word the error that may be in its fields
   | new_error      // an error that's never nil
   | perhaps_error  // a value of an unknown type, as an error
   | hand_on        // the same error, with this place on its trail

@@ -20,7 +20,7 @@ pub fn wording_of(value: Value) -> Wording {
   }
 }
 
-fn holds_error(value: Value) -> Bool { not wording_of(value).inside.is_empty() }
+pub fn holds_error(value: Value) -> Bool { not wording_of(value).inside.is_empty() }
 
 pub fn wrap_the_same(a: Wording, b: Wording) -> Bool {
   not a.inside.is_empty() and a.inside == b.inside
@@ -140,6 +140,20 @@ pub fn joined(members: [Value]) -> Wording {
   }
 
   wording
+}
+
+// What a message needs of a value that's put in a field. If that's a slice whose earlier items
+// aren't known, it's the errors that were just appended.
+pub fn noted(take value: Value) -> Value {
+  :pile(Pile { errors: none, items, .. }) = value else return value
+  :wording(
+    joined(
+      items
+        .filter_map(item => item)
+        .filter(item => not item.inside.is_empty())
+        .map(item => :wording(item))
+    )
+  )
 }
 
 // Returns the message of an error that's made from this value, and the errors inside it with their

@@ -370,12 +370,13 @@ test "an error may be assigned to a wrapper's field" {
     `wrapped := ItemError{}; wrapped.Err = err; if store.Has("") { wrapped.Number = i }; return &wrapped`,
     `wrapped := numbered(i); wrapped.Err = err; return wrapped`,
     `return numbered(i).around(err)`,
-    `wrapped := numbered(i); wrapped.around(err); return wrapped`,
+    `wrapped := numbered(i); wrapped.set(err); return wrapped`,
   )
 
   more = `
     func numbered(i int) *ItemError { return &ItemError{Number: i + 1} }
     func (e *ItemError) around(err error) *ItemError { e.Err = err; return e }
+    func (e *ItemError) set(err error) { e.Err = err }
     `
 
   findings = found_wrapped_by(wrapping, more)

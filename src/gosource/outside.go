@@ -76,8 +76,10 @@ func (s *Source) resolveSkipped() {
 			s.skipped = append(s.skipped, name)
 		}
 	}
-	slices.SortFunc(s.skipped, func(a, b *ast.Ident) int { return int(a.Pos() - b.Pos()) })
+	slices.SortFunc(s.skipped, byPosition)
 }
+
+func byPosition[T ast.Node](a, b T) int { return int(a.Pos() - b.Pos()) }
 
 // Named returns the object that a name, a package's member or a method stands for, or nil.
 func (s *Source) Named(e ast.Expr) types.Object {
@@ -150,14 +152,14 @@ func (s *Source) TypeOf(e ast.Expr) types.Type {
 	if s.errorVariables[s.Variable(e)] {
 		return ErrorType
 	}
-	if sum, ok := ast.Unparen(e).(*ast.BinaryExpr); ok && sum.Op == token.ADD && (s.isText(sum.Y) || s.isText(sum.X)) {
+	if sum, ok := ast.Unparen(e).(*ast.BinaryExpr); ok && sum.Op == token.ADD && (isText(s.TypeOf(sum.Y)) || isText(s.TypeOf(sum.X))) {
 		return types.Typ[types.String]
 	}
 	return types.Typ[types.Invalid]
 }
 
-func (s *Source) isText(e ast.Expr) bool {
-	basic, ok := s.TypeOf(e).Underlying().(*types.Basic)
+func isText(t types.Type) bool {
+	basic, ok := t.Underlying().(*types.Basic)
 	return ok && basic.Info()&types.IsString != 0
 }
 

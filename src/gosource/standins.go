@@ -45,7 +45,7 @@ func (s *Source) valuesOf(v *types.Var) (values []ast.Expr) {
 			add(assign.Rhs, slices.Index(assign.Lhs, use))
 		}
 	}
-	slices.SortFunc(values, func(a, b ast.Expr) int { return int(a.Pos() - b.Pos()) })
+	slices.SortFunc(values, byPosition)
 	return values
 }
 

@@ -14,9 +14,10 @@ type usage struct {
 	uses      map[*types.Var][]*ast.Ident
 	assigned  map[*types.Var]bool // after its declaration
 	addressed map[*types.Var]bool
-	captured  map[*types.Var]bool // used in another function than the one that declares it
-	written   map[ast.Expr]bool   // assigned or addressed, as a whole or in part
-	shared    map[*types.Var]bool // the answers of IsShared so far
+	captured  map[*types.Var]bool         // used in another function than the one that declares it
+	written   map[ast.Expr]bool           // assigned or addressed, as a whole or in part
+	shared    map[*types.Var]bool         // the answers of IsShared so far
+	holders   map[*types.Var][]*types.Var // the answers of HolderFields so far
 	// Names from outside packages, which may be another module's names for variables in the source.
 	unresolved map[string]bool
 }
@@ -30,6 +31,7 @@ func (s *Source) surveyVariables() {
 		captured:   map[*types.Var]bool{},
 		written:    map[ast.Expr]bool{},
 		shared:     map[*types.Var]bool{},
+		holders:    map[*types.Var][]*types.Var{},
 		unresolved: map[string]bool{},
 	}
 	for node := range s.parents {

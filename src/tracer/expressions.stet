@@ -150,6 +150,7 @@ fn Tracer.field(edit self, source: Snippet, base: Value, name: Str, shape: Shape
 
 fn Tracer.address(edit self, source: Snippet, place: Value) -> Value {
   if place is :part(part) { return :part(Part { ..part, shape: :address(part.shape) }) }
+  if place is :wording(_) and wording.holds_error(place) { return :error(@raised(source, place)) }
   @let_go(source, place)
   @unknown(source, [place])
 }
@@ -189,6 +190,7 @@ fn Tracer.apply(
     (:format_slice, [pattern, :pile(pile)]) => :wording(wording.spread(pattern, pile.items))
     (:format_slice, [pattern, _]) => :wording(wording.formatted(pattern, []))
     (:record, _) => :wording(wording.joined(operands))
+    (:holding, [wrapper, ..]) => @holding(wrapper, operands[1..]) else copy wrapper
     (:new_error, [a]) => :error(@raised(source, a))
     (:perhaps_error, [a]) => @perhaps_error(source, a)
     (:hand_on, [a]) => :error(causes.handed_on(source.place, @as_causes(source, a)))
@@ -240,6 +242,22 @@ fn Tracer.raised(edit self, source: Snippet, made_from: Value) -> List<Cause> {
 
   own_message = if message is "" | "…" { source.code } else { message }
   causes.raise(@site_id(source.place, own_message), source.place, own_message, inside)
+}
+
+// Puts a wrapper down to the error that was assigned to its field, if that can't be nil here. The
+// wrapper is nil just when it was before, so it does no harm if the field has changed since.
+fn Tracer.holding(edit self, wrapper: Value, wordings: [Value]) -> Value? {
+  worded = try wordings.first_where(each => wording.holds_error(each))
+  var held = wording.unwrapped(worded).1
+  if wrapper is :unknown(_) | :wording(_) and not wording.holds_error(wrapper) {
+    return if @is_set_here(held) { :wording(wording.wording_of(worded)) } else { none }
+  }
+
+  :error([own]) = wrapper else return none
+  if own.when is not :fixed(true) and wording.is_label(held, [own]) { return none }
+  if not causes.any_of(held).follows_from(@guards + [own.when]) { return none }
+  for place in own.trail { held = causes.handed_on(place, held) }
+  :error(causes.only_if(own.when, held))
 }
 
 // If the value is a nil pointer, it makes an error that isn't nil.

@@ -49,6 +49,7 @@ fn Tracer.unroll(edit self, repeat: Loop, items: [Value], edit locals: Locals) -
 fn collect_assigned(targets: [Target], statements: [Statement], edit ids: List<Size>) {
   for target in targets {
     if target is :variable(variable) { ids.push_unique(variable.id) }
+    if target is :noted(_, note) { ids.push_unique(note) }
   }
 
   for statement in statements {

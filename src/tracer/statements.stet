@@ -68,7 +68,7 @@ fn Tracer.assign(
 
   // Go finds every place that's assigned before it assigns any, as in `p, p.x = q, 1`.
   for target in targets {
-    if target is :memory(place) { @let_go(source, @locate(place, locals)) }
+    if target is :memory(place) | :noted(place, _) { @let_go(source, @locate(place, locals)) }
   }
 
   for position, value in take values { @store(source, targets[position], value, edit locals) }
@@ -94,6 +94,10 @@ fn Tracer.store(
     }
     :variable(variable) => locals[variable.id] = @bounded(source, value)
     :memory(_) => @let_go(source, value)
+    :noted(_, note) => {
+      @let_go(source, value)
+      locals[note] = @bounded(source, wording.noted(value))
+    }
     :discard => {}
   }
 }
