@@ -5,7 +5,6 @@
 - **Which functions are the validators?** The spec doesn't say. They're found by name (see README.md), and `--validator` names others. A check that a handler makes outside any validator isn't seen, so it isn't accounted for.
 - **Does each collected problem need an entry of its own?** Where problems are collected as texts or structs and can't be traced, as with `errs.Add("site")`, only the line that returns them all is listed. Listing each would mean guessing which calls collect.
 - **Should a helper keep its own rules if its caller can't have any?** An unexported `validateVisit` that's called by `validateRequest(r *http.Request)`, or by a `Validated() bool`, is listed as server-only under that caller. `--validator` gives it rules. The alternative is to do that unasked.
-- **Should a wrapper be able to keep a part of the form?** `&ItemError{Item: item, Err: err}` keeps a way to change the form, if an item has a slice or a pointer in it. The item's checks then stay on the server, as they do when any struct keeps it, since rule 1 outranks rule 6. A wrapper with just the item's number or code loses nothing.
 - **May a list of a type from outside give rules?** `len(f.IDs) == 0` on a `[]uuid.UUID` is safe, but the tool can't see that the type isn't a byte, whose lists are sent as base64. So it stays on the server, since rule 1 comes first. It could give a rule if tablets promised to send every list as an array.
 - **Must the two files match even after a kill?** They're saved one after the other, so a kill or a power cut in between leaves them from different runs until the next one. Ruling that out needs one file, or a stamp in both, which would change what tablets read.
 
@@ -15,7 +14,7 @@
 3. Every rejection in a validator or its helpers is either in the rule file or in the server-only list.
 4. No rule on the tablet needs anything but the form.
 5. Source that can't be read gives no rules, and leaves the last ones in place.
-6. Wrapping a helper's error, at any depth, doesn't change which checks reach the tablet or which forms break each rule. Only the messages and the source lines differ.
+6. Wrapping a helper's error, at any depth, doesn't change which checks reach the tablet or which forms break each rule. Only the messages and the source lines differ. There are two exceptions: a wrapper may lose rules if it keeps a changeable part of the form, or if it's code from outside.
 7. A save that fails, or runs that overlap, leave the rule file and the server-only list from one run.
 8. A validator that can refuse a form is never shown as having nothing extracted and nothing server-only.
 
@@ -24,6 +23,7 @@
 - A helper gives a rule for each place that calls it, with that call's arguments filled in. What a message takes from the form or the server is shown as "…". A constant is shown as its plain value, whatever its verb or `String` method, and a list of them is joined by commas.
 - An error counts as wrapped if it, or its `Error()` text, goes into a message or its arguments, a struct literal or a slice of one that becomes an error. Beside it, an error that's never nil, such as `ErrInvalid`, only adds its words, even in `errors.Join`. But errors that `errors.Join` collects stay apart until they're compared with nil. An error that's turned into text by outside code, such as `fmt.Sprint`, counts as replaced: the helper's checks then make one rule between them.
 - An error that's assigned to a wrapper's field, or set by its method, counts as wrapped where it can't be nil. The message follows the wrapper's `Error` method if that ends in a `Sprintf` or a sum of texts. A literal's message is only its texts and its error, joined by colons.
+- A deferred wrapper may be a closure, or a function that's given `&err`. If it also logs, closes, recovers, sets another variable or may give another error or nil, its function isn't followed. Its words go on each error that's returned after it, even if it's only deferred at times. One that's deferred in a loop only adds them inside that pass.
 - A wrapper rejects even if the error inside it is nil. Where the conditions that lead to it don't rule that out, that case is a check of its own.
 - An error that's wrapped or returned in two ways gives each of its rules once, with the lines of both. If either way could be taken, the rule has the longer message.
 - A `panic`, and a rejection that never reaches the validator's result, are listed as server-only. That goes for an ignored error, and for a check that's found never to fail, such as `f.Draft && !f.Draft`.

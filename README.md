@@ -30,13 +30,15 @@ A package variable of a function type is a validator by the same names. It can b
 
 Its **form** is the struct parameter or receiver that it's named after, or else the only one with JSON tags, or else the only one. Where several fit, a method called just `Validate` takes its receiver, and any other validator gets no rules.
 
-It follows helpers throughout the module, early returns, `if`, `switch`, loops over the form's lists, errors that are wrapped or collected, and slices and maps of constants that nothing changes. Wrapping a helper's error, as in `fmt.Errorf("item %d: %w", i+1, err)`, only changes the messages and sources of its rules. A check stays on the server if any part of its condition involves:
+It follows helpers throughout the module, early returns, `if`, `switch`, loops over the form's lists, errors that are wrapped or collected, and slices and maps of constants that nothing changes. Wrapping a helper's error, as in `fmt.Errorf("item %d: %w", i+1, err)`, only changes the messages and sources of its rules. That includes a deferred function that does nothing but wrap a result that isn't nil. A wrapper may lose rules if it's code from outside the module, or if it keeps a part of the form that could be changed through it, as `&ItemError{Item: item, Err: err}` does if an item has a slice or a pointer.
+
+A check stays on the server if any part of its condition involves:
 - the database, the clock, a setting, another parameter, or other code from outside the module. It does know `errors.New`, `errors.Join`, `fmt.Errorf`, `slices.Contains`, `strings.TrimSpace` and `utf8.RuneCountInString`.
 - arithmetic, regular expressions, the order of texts, or the order of a list's items
 - a field that may have been changed by then, or that JSON doesn't fill in the plain way
 - a variable that a closure or a pointer could change
 - in generic code, a field whose type is a type parameter, or a conversion or a zero value of one
-- a closure, recursion, or a function with `goto`, `fallthrough` or any `defer` but an unlock
+- a closure, recursion, or a function with `goto`, `fallthrough` or any `defer` but an unlock or a wrapper
 
 It takes for granted that:
 - the validator gets the form just as encoding/json read it into an empty struct, and no other parameter points into it

@@ -10,9 +10,10 @@ import ./place { Place }
 import ./syntax { Function, Program, Validator }
 import ./tracer
 
-pub fn reports(program: Program) -> List<Report> {
-  claim result.size == program.validators.size
+pub fn reports(loaded: Program) -> List<Report> {
+  claim result.size == loaded.validators.size
 
+  program = Program { ..loaded, functions: tracer.followable(loaded) }
   program.validators.map(validator => report(program, validator, causes_of(program, validator)))
 }
 

@@ -29,13 +29,13 @@ func Load(files []SourceFile, tags []string, validators []string) (Program, erro
 		return Program{}, err
 	}
 
-	t := &translator{Source: source, functionIDs: map[*types.Func]Int{}, variableIDs: map[*types.Var]Int{}}
+	t := &translator{Source: source, functionIDs: map[any]Int{}, variableIDs: map[*types.Var]Int{}}
 	var program Program
 	for _, fn := range found {
 		program.Validators = append(program.Validators, t.validator(fn))
 	}
 	for i := 0; i < len(t.queue); i++ {
-		program.Functions = append(program.Functions, t.function(t.queue[i]))
+		program.Functions = append(program.Functions, t.queue[i]())
 	}
 	return program, nil
 }
@@ -43,23 +43,34 @@ func Load(files []SourceFile, tags []string, validators []string) (Program, erro
 // A translator turns Go's syntax into that of syntax.stet.
 type translator struct {
 	*gosource.Source
-	functionIDs map[*types.Func]Int
-	queue       []*types.Func // the functions that have ids, in order
+	functionIDs map[any]Int       // by a function, or by a wrapper's node
+	queue       []func() Function // translates each function that has an id, in order
 	variableIDs map[*types.Var]Int
 
-	// These are about the function in hand.
+	inHand
+}
+
+// inHand is about the function that's being translated.
+type inHand struct {
 	results  *types.Tuple
-	obstacle string // why it can't be followed, or ""
-	jumps    []jump // where a break may go from here, innermost last
+	wrapper  *gosource.Wrapper // if it's followed as one
+	obstacle string            // why it can't be followed, or ""
+	jumps    []jump            // where a break may go from here, innermost last
 	notes    []note
+	deferred []Deferred
+	wrapping *Variable // holds what the deferred wrappers so far do to an error, if it has any
+}
+
+func (t *translator) idOf(key any, translate func() Function) Int {
+	if _, ok := t.functionIDs[key]; !ok {
+		t.functionIDs[key] = len(t.queue)
+		t.queue = append(t.queue, translate)
+	}
+	return t.functionIDs[key]
 }
 
 func (t *translator) functionID(fn *types.Func) Int {
-	if _, ok := t.functionIDs[fn]; !ok {
-		t.functionIDs[fn] = len(t.queue)
-		t.queue = append(t.queue, fn)
-	}
-	return t.functionIDs[fn]
+	return t.idOf(fn, func() Function { return t.function(fn) })
 }
 
 func (t *translator) place(node ast.Node) Place {
@@ -90,11 +101,16 @@ func (t *translator) validator(fn *types.Func) Validator {
 }
 
 func (t *translator) function(fn *types.Func) Function {
+	t.inHand = inHand{results: fn.Signature().Results()}
 	function := Function{
 		Name:         t.Name(fn),
 		Place:        t.place(t.Decl(fn)),
 		ReturnsError: gosource.ReturnsError(fn.Signature()),
-		Body:         t.body(fn),
+		Body:         BodyOpaque{"is a variable, so it can be reassigned"},
+	}
+	if decl := t.Decl(fn); !t.IsStandIn(fn) {
+		function.Body = t.body(decl, decl.Name, gosource.Parameters(fn.Signature()), decl.Body)
+		function.Deferred = t.deferred
 	}
 	for _, node := range t.Rejections(fn) {
 		function.Rejections = append(function.Rejections, t.snippet(node))
@@ -104,32 +120,31 @@ func (t *translator) function(fn *types.Func) Function {
 
 // ---- Statements
 
-func (t *translator) body(fn *types.Func) Body {
-	if t.IsStandIn(fn) {
-		return BodyOpaque{"is a variable, so it can be reassigned"}
-	}
-	decl := t.Decl(fn)
+func (t *translator) body(decl, name ast.Node, parameters []*types.Var, block *ast.BlockStmt) Body {
 	if message := t.TypeError(decl); message != "" {
 		return BodyOpaque{"has a type error: " + message}
 	}
-	t.results, t.obstacle, t.notes = fn.Signature().Results(), "", nil
 
 	var body BodyFollowed
-	for _, parameter := range gosource.Parameters(fn.Signature()) {
+	for _, parameter := range parameters {
 		body.Parameters = append(body.Parameters, t.variableTarget(decl, parameter))
 	}
 	var zeros []Expression
 	for result := range t.results.Variables() {
-		zeros = append(zeros, t.zero(decl.Name, result.Type()))
-		body.Statements = append(body.Statements, t.set(decl.Name, t.variableTarget(decl, result), zeros[len(zeros)-1]))
+		zeros = append(zeros, t.zero(name, result.Type()))
+		body.Statements = append(body.Statements, t.set(name, t.variableTarget(decl, result), zeros[len(zeros)-1]))
+	}
+	if t.DefersWrapper(block) {
+		t.wrapping = &Variable{ID: t.temporary()}
+		body.Statements = append(body.Statements, t.set(name, TargetVariable{*t.wrapping}, t.operation(name, OperatorAnyError)))
+	}
+	inside := t.statements(block.List...)
+	for _, note := range t.notes {
+		body.Statements = append(body.Statements, t.firstNote(name, note, nil))
 	}
 	// A function that has results only gets to its end by a panic. A panic never accepts a form, so
 	// it's safe to carry on as if it hadn't happened.
-	inside := t.statements(decl.Body.List...)
-	for _, note := range t.notes {
-		body.Statements = append(body.Statements, t.firstNote(decl.Name, note, nil))
-	}
-	body.Statements = slices.Concat(body.Statements, inside, []Statement{StatementFinish{zeros}})
+	body.Statements = slices.Concat(body.Statements, inside, []Statement{t.finishWith(name, zeros)})
 	if t.obstacle != "" {
 		return BodyOpaque{t.obstacle}
 	}
@@ -179,6 +194,11 @@ func (t *translator) statement(statement ast.Stmt) []Statement {
 	case *ast.BlockStmt:
 		return t.statements(s.List...)
 	case *ast.ExprStmt:
+		if call, ok := s.X.(*ast.CallExpr); ok {
+			if wrapped := t.wrapInPlace(call); wrapped != nil {
+				return wrapped
+			}
+		}
 		return append([]Statement{t.set(s, TargetDiscard{}, t.expression(s.X))}, t.noteSetting(s.X)...)
 	case *ast.GoStmt:
 		return []Statement{t.set(s, TargetDiscard{}, t.unknownCall(s.Call))}
@@ -213,6 +233,9 @@ func (t *translator) statement(statement ast.Stmt) []Statement {
 			}
 		}
 	case *ast.DeferStmt:
+		if w := t.Wrapping(s.Call); w != nil && t.HasPlainResults(t.results) {
+			return t.deferWrapper(s, w)
+		}
 		// Any other deferred call might change the result, or recover from a panic.
 		if name := t.Standard(s.Call); name == "sync.Unlock" || name == "sync.RUnlock" {
 			return []Statement{t.set(s, TargetDiscard{}, t.unknownCall(s.Call))}
@@ -291,6 +314,9 @@ func (t *translator) target(e ast.Expr) Target {
 	if isBlank(e) {
 		return TargetDiscard{}
 	}
+	if t.IsErrorOf(t.wrapper, e) {
+		return t.variableTarget(e, t.wrapper.Error)
+	}
 	if v := t.Variable(e); v != nil {
 		return t.variableTarget(e, v)
 	}
@@ -333,7 +359,16 @@ func (t *translator) finish(s *ast.ReturnStmt) (first []Statement) {
 	if n := t.results.Len(); n > 0 {
 		results[n-1] = t.handedOn(last, results[n-1], t.results.At(n-1).Type())
 	}
-	return append(first, StatementFinish{results})
+	return append(first, t.finishWith(s, results))
+}
+
+func (t *translator) finishWith(node ast.Node, results []Expression) Statement {
+	if t.wrapper != nil {
+		results = []Expression{t.variable(node, t.wrapper.Error)}
+	} else if last := len(results) - 1; t.wrapping != nil {
+		results[last] = t.operation(node, OperatorReword, ExpressionVariable{t.wrapping.ID}, results[last])
+	}
+	return StatementFinish{results}
 }
 
 func typesOf(tuple *types.Tuple) (all []types.Type) {
@@ -341,6 +376,56 @@ func typesOf(tuple *types.Tuple) (all []types.Type) {
 		all = append(all, v.Type())
 	}
 	return all
+}
+
+// ---- Functions that wrap an error in place
+
+// wrapperCall calls a wrapper as a function that takes its error first, then the rest of its
+// parameters, and then what it captures.
+func (t *translator) wrapperCall(e *ast.CallExpr, w *gosource.Wrapper, err Expression, isDeferred bool) ExpressionCall {
+	parameters, arguments := []*types.Var{w.Error}, []Expression{err}
+	own := t.arguments(e)
+	for i, v := range slices.Concat(w.Parameters, w.Captured) {
+		switch {
+		case v == w.Error:
+			continue
+		case i < len(own):
+			arguments = append(arguments, own[i])
+		case isDeferred && !t.IsSteady(v, t.results):
+			arguments = append(arguments, t.read(e))
+		default:
+			arguments = append(arguments, t.variable(e, v))
+		}
+		parameters = append(parameters, v)
+	}
+	return ExpressionCall{t.snippet(e), t.idOf(w.Node, func() Function {
+		t.inHand = inHand{wrapper: w}
+		return Function{Name: "`" + t.Code(e.Fun) + "`", Place: t.place(w.Node), Body: t.body(w.Node, w.Node, parameters, w.Body)}
+	}), arguments}
+}
+
+// wrapInPlace translates a call such as `annotate(&err)` as an assignment, or returns nil.
+func (t *translator) wrapInPlace(e *ast.CallExpr) []Statement {
+	w := t.Wrapping(e)
+	if w == nil || w.IsPointer && !t.IsPointerOf(t.wrapper, w.Target) {
+		return nil
+	}
+	if !t.hasPlainArguments(e) {
+		t.giveUp(e)
+		return nil
+	}
+	v := t.Variable(w.Target)
+	return []Statement{t.set(e, t.variableTarget(e, v), t.wrapperCall(e, w.Wrapper, t.variable(e, v), false))}
+}
+
+func (t *translator) deferWrapper(s *ast.DeferStmt, w *gosource.Wrapping) []Statement {
+	if !t.hasPlainArguments(s.Call) {
+		t.giveUp(s)
+		return nil
+	}
+	call := t.wrapperCall(s.Call, w.Wrapper, t.operation(s, OperatorAnyError), true)
+	t.deferred = append(t.deferred, Deferred{Source: t.snippet(s), Wrapper: call.Function})
+	return []Statement{StatementDefer{Wrapping: t.wrapping.ID, Call: call}}
 }
 
 // ---- Errors that are assigned to a wrapper's field
@@ -606,6 +691,9 @@ func (t *translator) expression(e ast.Expr) Expression {
 	if value := t.Types[e].Value; value != nil {
 		return t.constant(e, value, t.TypeOf(e))
 	}
+	if t.IsErrorOf(t.wrapper, e) {
+		return t.variable(e, t.wrapper.Error)
+	}
 	if v := t.Variable(e); v != nil {
 		return t.variable(e, v)
 	}
@@ -805,6 +893,9 @@ var binaryOperators = map[token.Token]Operator{
 var opposites = map[token.Token]token.Token{token.NEQ: token.EQL, token.GEQ: token.LSS, token.LEQ: token.GTR}
 
 func (t *translator) binary(e *ast.BinaryExpr) Expression {
+	if t.IsPointerOf(t.wrapper, e.X) {
+		return ExpressionTruth{e.Op == token.NEQ} // It's only ever compared with nil.
+	}
 	if t.IsNil(e.X) || t.IsNil(e.Y) {
 		isSet := t.apply(e, OperatorIsSet, slices.DeleteFunc([]ast.Expr{e.X, e.Y}, t.IsNil)...)
 		if e.Op == token.EQL {
@@ -928,33 +1019,36 @@ func (t *translator) format(e *ast.CallExpr) Expression {
 
 // helperCall translates a call as one of a function in the source, if it is one.
 func (t *translator) helperCall(e *ast.CallExpr) Expression {
-	fn := t.Callee(e)
+	if fn := t.Callee(e); t.Decl(fn) != nil && t.hasPlainArguments(e) {
+		return ExpressionCall{t.snippet(e), t.functionID(fn), t.arguments(e)}
+	}
+	return t.unknownCall(e)
+}
+
+func (t *translator) hasPlainArguments(e *ast.CallExpr) bool {
 	signature, _ := t.TypeOf(e.Fun).(*types.Signature) // This has any type arguments filled in.
-	if t.Decl(fn) == nil || signature == nil || signature.TypeParams().Len() > 0 {
-		return t.unknownCall(e)
+	selector, _ := ast.Unparen(e.Fun).(*ast.SelectorExpr)
+	if signature == nil || signature.TypeParams().Len() > 0 || t.Selections[selector] != nil && t.Selections[selector].Kind() != types.MethodVal {
+		return false
 	}
-	call := ExpressionCall{Source: t.snippet(e), Function: t.functionID(fn)}
-	wanted := typesOf(signature.Params())
+	missing := signature.Params().Len() - len(e.Args)
+	return missing <= 0 || missing == 1 && signature.Variadic()
+}
+
+// arguments returns one for each parameter, with any receiver first.
+func (t *translator) arguments(e *ast.CallExpr) (all []Expression) {
 	if selector, ok := ast.Unparen(e.Fun).(*ast.SelectorExpr); ok && t.Selections[selector] != nil {
-		if t.Selections[selector].Kind() != types.MethodVal {
-			return t.unknownCall(e)
+		all = append(all, t.receiver(selector))
+	}
+	signature := t.TypeOf(e.Fun).(*types.Signature)
+	for i, wanted := range typesOf(signature.Params()) {
+		if signature.Variadic() && i == signature.Params().Len()-1 {
+			all = append(all, t.rest(e, i, wanted.(*types.Slice).Elem()))
+		} else {
+			all = append(all, t.converted(e.Args[i], wanted))
 		}
-		call.Arguments = append(call.Arguments, t.receiver(selector))
 	}
-	if signature.Variadic() {
-		wanted = wanted[:len(wanted)-1]
-	}
-	if len(e.Args) < len(wanted) {
-		return t.unknownCall(e)
-	}
-	for i := range wanted {
-		call.Arguments = append(call.Arguments, t.converted(e.Args[i], wanted[i]))
-	}
-	if signature.Variadic() {
-		last := signature.Params().At(len(wanted)).Type().(*types.Slice)
-		call.Arguments = append(call.Arguments, t.rest(e, len(wanted), last.Elem()))
-	}
-	return call
+	return all
 }
 
 // rest translates the variadic arguments of a call, which start at a position, as one slice.

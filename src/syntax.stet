@@ -32,7 +32,12 @@ pub data Function {
   returns_error: Bool,
   rejections: List<Snippet>,
   body: Body,
+  deferred: List<Deferred>,
 }
+
+// A deferred call that looks as if it only wraps the result. `wrapper` takes that error first, and
+// returns what it becomes.
+pub data Deferred { source: Snippet, wrapper: FunctionId }
 
 // The statements always end by returning.
 pub type Body = followed(parameters: List<Target>, statements: List<Statement>) | opaque(why: Text)
@@ -45,6 +50,8 @@ pub type Statement =
   | block(source: Snippet, label: Label, statements: List<Statement>)
   | leave(Label)  // goes on after the block that has this label
   | repeat(Loop)
+  // Adds the words of a wrapper's call on `any_error` to those in a variable, for `reword`.
+  | defer(wrapping: Size, call: Expression)
 
 pub type Label = Size
 
@@ -121,5 +128,7 @@ pub type Operator =
   | record         // a struct, whose texts may make up a message
   | holding        // a wrapper, and then ways to word the error that may be in its fields
   | new_error      // an error that's never nil
+  | any_error      // stands for whichever error a deferred wrapper is given
+  | reword         // what wrappers have made of `any_error`, and an error to give those words
   | perhaps_error  // a value of an unknown type, as an error
   | hand_on        // the same error, with this place on its trail

@@ -2,17 +2,22 @@
 //
 // The answer has to be exact, and not only safe in one direction, since any condition may end up
 // negated. So whatever isn't understood becomes a new Unknown, which may turn out true or false.
-part tracer/collections, tracer/expressions, tracer/loops, tracer/piles, tracer/statements
+part tracer/collections
+part tracer/deferred
+part tracer/expressions
+part tracer/loops
+part tracer/piles
+part tracer/statements
 
 import ./causes { Cause }
 import ./condition { Condition, Unknown, both, either, opposite }
 import ./form { FieldPath, Term }
 import ./place { Place }
 import ./syntax {
-  Arm, Expression, Form, FunctionId, Label, Loop, Operator, Program, Shape, Snippet, Statement,
-  Target,
+  Arm, Deferred, Expression, Form, Function, FunctionId, Label, Loop, Operator, Program, Shape,
+  Snippet, Statement, Target,
 }
-import ./value { Lookup, Part, Pile, Value, among, compare, constants_in, measure }
+import ./value { Lookup, Part, Pile, Value, among, compare, constants_in, measure, slot }
 import ./wording
 
 // Limits on what is followed, so that no source takes exponential time. What lies beyond them stays
@@ -44,6 +49,7 @@ type Tracer {
   // The errors that errors.Join has collected, and that haven't been compared with nil since.
   collected_ids: Set<Int> = Set(),
   steps: Int = 0,
+  is_deferred: Bool = false,  // the code in hand really runs when its function returns
 }
 
 // The validator has to return an error as its last result.
@@ -157,6 +163,8 @@ fn Tracer.obstacle(self, source: Snippet, part: Part) -> Text? {
   if not part.is_readable {
     return "it can't be told which item {quoted(source)} is about"
   }
+
+  if @is_deferred { return "{quoted(source)} is read by deferred code" }
 
   change = try @change_to(part.path)
   "{quoted(source)} may have been changed by {quoted(change.source)}"

@@ -18,6 +18,7 @@ type usage struct {
 	written   map[ast.Expr]bool           // assigned or addressed, as a whole or in part
 	shared    map[*types.Var]bool         // the answers of IsShared so far
 	holders   map[*types.Var][]*types.Var // the answers of HolderFields so far
+	wrappings map[*ast.CallExpr]*Wrapping // the answers of Wrapping so far
 	// Names from outside packages, which may be another module's names for variables in the source.
 	unresolved map[string]bool
 }
@@ -32,14 +33,18 @@ func (s *Source) surveyVariables() {
 		written:    map[ast.Expr]bool{},
 		shared:     map[*types.Var]bool{},
 		holders:    map[*types.Var][]*types.Var{},
+		wrappings:  map[*ast.CallExpr]*Wrapping{},
 		unresolved: map[string]bool{},
+	}
+	for name, object := range s.Defs {
+		if v, ok := object.(*types.Var); ok {
+			s.declared[v] = name
+		}
 	}
 	for node := range s.parents {
 		switch node := node.(type) {
 		case *ast.Ident:
-			if v, ok := s.Defs[node].(*types.Var); ok {
-				s.declared[v] = node
-			} else if v, ok := s.Uses[node].(*types.Var); ok {
+			if v, ok := s.Uses[node].(*types.Var); ok {
 				s.uses[v] = append(s.uses[v], node)
 			} else if s.isFromOutside(node) {
 				s.unresolved[node.Name] = true
@@ -54,7 +59,9 @@ func (s *Source) surveyVariables() {
 			s.markAssigned(node.Key)
 			s.markAssigned(node.Value)
 		case *ast.UnaryExpr:
-			if node.Op == token.AND {
+			if w := s.wrappingAt(node); w != nil && w.Target == node.X {
+				s.markAssigned(node.X)
+			} else if node.Op == token.AND {
 				s.markAddressed(node.X)
 			}
 		case *ast.SliceExpr:
@@ -71,7 +78,7 @@ func (s *Source) surveyVariables() {
 	}
 	for v, name := range s.declared {
 		s.captured[v] = slices.ContainsFunc(s.uses[v], func(use *ast.Ident) bool {
-			return s.functionAround(use) != s.functionAround(name)
+			return s.functionAround(use) != s.functionAround(name) && !s.isHandedOver(v, use)
 		})
 	}
 }
@@ -241,7 +248,7 @@ func HoldsReferences(t types.Type) bool {
 
 // TypeError returns a function's first type error, apart from those that only come of not knowing
 // the members of an outside package or type.
-func (s *Source) TypeError(decl *ast.FuncDecl) string {
+func (s *Source) TypeError(decl ast.Node) string {
 	members := map[token.Pos]bool{}
 	ast.Inspect(decl, func(node ast.Node) bool {
 		if selector, ok := node.(*ast.SelectorExpr); ok {

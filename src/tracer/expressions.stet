@@ -192,6 +192,8 @@ fn Tracer.apply(
     (:record, _) => :wording(wording.joined(operands))
     (:holding, [wrapper, ..]) => @holding(wrapper, operands[1..]) else copy wrapper
     (:new_error, [a]) => :error(@raised(source, a))
+    (:any_error, _) => :error([any_error()])
+    (:reword, [wrapping, :error(inside)]) => :error(reworded(wrapping, copy inside))
     (:perhaps_error, [a]) => @perhaps_error(source, a)
     (:hand_on, [a]) => :error(causes.handed_on(source.place, @as_causes(source, a)))
     else => none

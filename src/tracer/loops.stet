@@ -61,7 +61,7 @@ fn collect_assigned(targets: [Target], statements: [Statement], edit ids: List<S
       }
       :block(_, _, inside) => collect_assigned([], inside, edit ids)
       :repeat(inner) => collect_assigned([inner.position, inner.item], inner.body, edit ids)
-      :finish(_) | :leave(_) => {}
+      :finish(_) | :leave(_) | :defer(_, _) => {}
     }
   }
 }

@@ -42,6 +42,7 @@ fn Tracer.run(edit self, statements: [Statement], edit locals: Locals) -> List<E
         exits.append(@land(source, label, @run(inside, edit locals), edit locals).exits)
       }
       :repeat(repeat) => exits.append(@repeat(repeat, edit locals))
+      :defer(wrapping, call) => @defer(wrapping, call, edit locals)
       :leave(label) => exits.push(Exit { when: :fixed(true), way: :leave(label, copy locals) })
       :finish(results) => {
         exits.push(Exit { when: :fixed(true), way: :finish(@evaluate_all(results, locals)) })
