@@ -36,9 +36,9 @@ A check stays on the server if any part of its condition involves:
 - the database, the clock, a setting, another parameter, or other code from outside the module. It does know `errors.New`, `errors.Join`, `fmt.Errorf`, `slices.Contains`, `strings.TrimSpace` and `utf8.RuneCountInString`.
 - arithmetic, regular expressions, the order of texts, or the order of a list's items
 - a field that may have been changed by then, or that JSON doesn't fill in the plain way
-- a variable that a closure or a pointer could change
+- a variable that a closure or a pointer could change, other than by wrapping the error in it
 - in generic code, a field whose type is a type parameter, or a conversion or a zero value of one
-- a closure, recursion, or a function with `goto`, `fallthrough` or any `defer` but an unlock or a wrapper
+- a closure that isn't a wrapper, recursion, or a function with `goto`, `fallthrough` or any `defer` but an unlock or a wrapper
 
 It takes for granted that:
 - the validator gets the form just as encoding/json read it into an empty struct, and no other parameter points into it

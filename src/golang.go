@@ -363,7 +363,7 @@ func (t *translator) finish(s *ast.ReturnStmt) (first []Statement) {
 }
 
 func (t *translator) finishWith(node ast.Node, results []Expression) Statement {
-	if t.wrapper != nil {
+	if t.wrapper != nil && t.wrapper.Error != nil {
 		results = []Expression{t.variable(node, t.wrapper.Error)}
 	} else if last := len(results) - 1; t.wrapping != nil {
 		results[last] = t.operation(node, OperatorReword, ExpressionVariable{t.wrapping.ID}, results[last])
@@ -378,12 +378,20 @@ func typesOf(tuple *types.Tuple) (all []types.Type) {
 	return all
 }
 
-// ---- Functions that wrap an error in place
+// ---- Functions that only wrap an error
 
-// wrapperCall calls a wrapper as a function that takes its error first, then the rest of its
-// parameters, and then what it captures.
+// wrapperCall calls a wrapper as a function that takes any error that it updates, then the rest of
+// its parameters, and then what it captures.
 func (t *translator) wrapperCall(e *ast.CallExpr, w *gosource.Wrapper, err Expression, isDeferred bool) ExpressionCall {
-	parameters, arguments := []*types.Var{w.Error}, []Expression{err}
+	if !t.hasPlainArguments(e) {
+		t.giveUp(e)
+		return ExpressionCall{}
+	}
+	var parameters []*types.Var
+	var arguments []Expression
+	if w.Error != nil {
+		parameters, arguments = append(parameters, w.Error), append(arguments, err)
+	}
 	own := t.arguments(e)
 	for i, v := range slices.Concat(w.Parameters, w.Captured) {
 		switch {
@@ -399,7 +407,7 @@ func (t *translator) wrapperCall(e *ast.CallExpr, w *gosource.Wrapper, err Expre
 		parameters = append(parameters, v)
 	}
 	return ExpressionCall{t.snippet(e), t.idOf(w.Node, func() Function {
-		t.inHand = inHand{wrapper: w}
+		t.inHand = inHand{wrapper: w, results: w.Results}
 		return Function{Name: "`" + t.Code(e.Fun) + "`", Place: t.place(w.Node), Body: t.body(w.Node, w.Node, parameters, w.Body)}
 	}), arguments}
 }
@@ -410,19 +418,11 @@ func (t *translator) wrapInPlace(e *ast.CallExpr) []Statement {
 	if w == nil || w.IsPointer && !t.IsPointerOf(t.wrapper, w.Target) {
 		return nil
 	}
-	if !t.hasPlainArguments(e) {
-		t.giveUp(e)
-		return nil
-	}
 	v := t.Variable(w.Target)
 	return []Statement{t.set(e, t.variableTarget(e, v), t.wrapperCall(e, w.Wrapper, t.variable(e, v), false))}
 }
 
 func (t *translator) deferWrapper(s *ast.DeferStmt, w *gosource.Wrapping) []Statement {
-	if !t.hasPlainArguments(s.Call) {
-		t.giveUp(s)
-		return nil
-	}
 	call := t.wrapperCall(s.Call, w.Wrapper, t.operation(s, OperatorAnyError), true)
 	t.deferred = append(t.deferred, Deferred{Source: t.snippet(s), Wrapper: call.Function})
 	return []Statement{StatementDefer{Wrapping: t.wrapping.ID, Call: call}}
@@ -717,6 +717,9 @@ func (t *translator) expression(e ast.Expr) Expression {
 	case *ast.CompositeLit:
 		return t.literal(e)
 	case *ast.FuncLit:
+		if t.IsClosure(e) {
+			return t.read(e) // Each call of it is followed.
+		}
 		return t.operation(e, OperatorKeep, t.captured(e)...)
 	case *ast.SliceExpr:
 		return t.keep(e, e.X, e.Low, e.High, e.Max)
@@ -977,10 +980,11 @@ func (t *translator) call(e *ast.CallExpr) Expression {
 	if t.Types[e.Fun].IsType() && len(e.Args) == 1 {
 		return t.conversion(e, e.Args[0])
 	}
-	if len(e.Args) == 1 {
-		if _, isSeveral := t.TypeOf(e.Args[0]).(*types.Tuple); isSeveral {
-			return t.unknownCall(e)
-		}
+	if closure := t.Closure(t.Variable(e.Fun)); closure != nil {
+		return t.handedOn(e, t.wrapperCall(e, closure, nil, false), t.TypeOf(e))
+	}
+	if t.passesSeveral(e) {
+		return t.unknownCall(e)
 	}
 	name := t.Standard(e)
 	if operator, ok := standardOperators[name]; ok {
@@ -1025,6 +1029,14 @@ func (t *translator) helperCall(e *ast.CallExpr) Expression {
 	return t.unknownCall(e)
 }
 
+// passesSeveral reports whether a call's arguments are another's results.
+func (t *translator) passesSeveral(e *ast.CallExpr) (isSeveral bool) {
+	if len(e.Args) == 1 {
+		_, isSeveral = t.TypeOf(e.Args[0]).(*types.Tuple)
+	}
+	return isSeveral
+}
+
 func (t *translator) hasPlainArguments(e *ast.CallExpr) bool {
 	signature, _ := t.TypeOf(e.Fun).(*types.Signature) // This has any type arguments filled in.
 	selector, _ := ast.Unparen(e.Fun).(*ast.SelectorExpr)
@@ -1032,7 +1044,7 @@ func (t *translator) hasPlainArguments(e *ast.CallExpr) bool {
 		return false
 	}
 	missing := signature.Params().Len() - len(e.Args)
-	return missing <= 0 || missing == 1 && signature.Variadic()
+	return !t.passesSeveral(e) && (missing <= 0 || missing == 1 && signature.Variadic())
 }
 
 // arguments returns one for each parameter, with any receiver first.

@@ -19,6 +19,8 @@ type usage struct {
 	shared    map[*types.Var]bool         // the answers of IsShared so far
 	holders   map[*types.Var][]*types.Var // the answers of HolderFields so far
 	wrappings map[*ast.CallExpr]*Wrapping // the answers of Wrapping so far
+	closures  map[*types.Var]*Wrapper
+	isClosure map[ast.Node]bool
 	// Names from outside packages, which may be another module's names for variables in the source.
 	unresolved map[string]bool
 }
@@ -34,6 +36,8 @@ func (s *Source) surveyVariables() {
 		shared:     map[*types.Var]bool{},
 		holders:    map[*types.Var][]*types.Var{},
 		wrappings:  map[*ast.CallExpr]*Wrapping{},
+		closures:   map[*types.Var]*Wrapper{},
+		isClosure:  map[ast.Node]bool{},
 		unresolved: map[string]bool{},
 	}
 	for name, object := range s.Defs {
@@ -76,6 +80,7 @@ func (s *Source) surveyVariables() {
 			}
 		}
 	}
+	s.surveyClosures()
 	for v, name := range s.declared {
 		s.captured[v] = slices.ContainsFunc(s.uses[v], func(use *ast.Ident) bool {
 			return s.functionAround(use) != s.functionAround(name) && !s.isHandedOver(v, use)

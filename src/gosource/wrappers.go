@@ -7,17 +7,18 @@ import (
 	"slices"
 )
 
-// A Wrapper is a function that looks as if it only wraps an error in place, through a pointer or a
-// captured variable. It can be followed as if it took that error and returned it.
+// A Wrapper is a function that looks as if it only wraps an error. One that does so in place, through
+// a pointer or a captured variable, can be followed as if it took that error and returned it.
 type Wrapper struct {
 	Node       ast.Node // its declaration or literal
 	Body       *ast.BlockStmt
 	Parameters []*types.Var // its own, with any receiver first
 	Captured   []*types.Var
-	Error      *types.Var // the one of those that it updates, or updates what it points to
+	Results    *types.Tuple
+	Error      *types.Var // the variable or the pointer that it updates, or nil if it returns its error
 }
 
-// A Wrapping is a call of a Wrapper.
+// A Wrapping is a call of a Wrapper that works in place.
 type Wrapping struct {
 	*Wrapper
 	Target    ast.Expr // the caller's variable that's updated
@@ -64,12 +65,16 @@ func (s *Source) called(call *ast.CallExpr) (*Wrapper, *types.Signature) {
 	if fn := s.Callee(call); s.funcs[fn] != nil {
 		return &Wrapper{Node: s.funcs[fn], Body: s.funcs[fn].Body, Parameters: Parameters(fn.Signature())}, fn.Signature()
 	}
-	literal, _ := ast.Unparen(call.Fun).(*ast.FuncLit)
-	signature, _ := s.TypeOf(call.Fun).(*types.Signature)
+	return s.spelledOut(ast.Unparen(call.Fun))
+}
+
+func (s *Source) spelledOut(function ast.Expr) (*Wrapper, *types.Signature) {
+	literal, _ := function.(*ast.FuncLit)
+	signature, _ := s.TypeOf(function).(*types.Signature)
 	if literal == nil || signature == nil {
 		return nil, nil
 	}
-	w := &Wrapper{Node: literal, Body: literal.Body, Parameters: Parameters(signature)}
+	w := &Wrapper{Node: literal, Body: literal.Body, Parameters: Parameters(signature), Results: signature.Results()}
 	for _, name := range s.Captured(literal) {
 		if !slices.Contains(w.Captured, s.Variable(name)) {
 			w.Captured = append(w.Captured, s.Variable(name))
@@ -78,7 +83,56 @@ func (s *Source) called(call *ast.CallExpr) (*Wrapper, *types.Signature) {
 	return w, signature
 }
 
-func isErrorPointer(v *types.Var) bool { return types.Identical(v.Type(), types.NewPointer(ErrorType)) }
+// Closure returns the wrapper that a local variable is declared with, if that takes an error and
+// returns one, and the variable is only ever called by its own function, there and then.
+func (s *Source) Closure(v *types.Var) *Wrapper { return s.closures[v] }
+
+func (s *Source) surveyClosures() {
+	for v, name := range s.declared {
+		literal := s.literalOf(name)
+		if literal == nil || isGlobal(v) {
+			continue
+		}
+		w, signature := s.spelledOut(literal)
+		takesError := w != nil && slices.ContainsFunc(w.Parameters, func(p *types.Var) bool { return IsError(p.Type()) })
+		if takesError && w.Results.Len() == 1 && ReturnsError(signature) && s.onlyWraps(w) && s.isOnlyCalled(v) {
+			s.closures[v], s.isClosure[literal] = w, true
+		}
+	}
+}
+
+// literalOf returns the function literal of `name := func…` or `var name = func…`, or nil.
+func (s *Source) literalOf(name *ast.Ident) (literal *ast.FuncLit) {
+	switch around := s.parents[name].(type) {
+	case *ast.AssignStmt:
+		if _, isInFor := s.parents[around].(*ast.ForStmt); len(around.Lhs) == 1 && !isInFor {
+			literal, _ = around.Rhs[0].(*ast.FuncLit)
+		}
+	case *ast.ValueSpec:
+		if len(around.Values) == 1 && around.Type == nil {
+			literal, _ = around.Values[0].(*ast.FuncLit)
+		}
+	}
+	return literal
+}
+
+func (s *Source) isOnlyCalled(v *types.Var) bool {
+	for _, use := range s.uses[v] {
+		call, _ := s.parents[use].(*ast.CallExpr)
+		_, isInGo := s.parents[call].(*ast.GoStmt)
+		if call == nil || call.Fun != use || isInGo || s.functionAround(use) != s.functionAround(s.declared[v]) {
+			return false
+		}
+	}
+	return true
+}
+
+// IsClosure reports whether a function literal is that of a Closure.
+func (s *Source) IsClosure(literal ast.Node) bool { return s.isClosure[literal] }
+
+func isErrorPointer(v *types.Var) bool {
+	return v != nil && types.Identical(v.Type(), types.NewPointer(ErrorType))
+}
 
 // resultAround returns the error that the declared function around a node returns, or nil.
 func (s *Source) resultAround(node ast.Node) *types.Var {
@@ -94,7 +148,7 @@ func (s *Source) IsErrorOf(w *Wrapper, e ast.Expr) bool {
 	if star, ok := ast.Unparen(e).(*ast.StarExpr); ok {
 		return s.IsPointerOf(w, star.X)
 	}
-	return w != nil && s.Variable(e) == w.Error && !isErrorPointer(w.Error)
+	return w != nil && w.Error != nil && s.Variable(e) == w.Error && !isErrorPointer(w.Error)
 }
 
 // IsPointerOf reports whether an expression is the pointer through which a wrapper updates its error.
@@ -116,7 +170,7 @@ func (s *Source) DefersWrapper(body *ast.BlockStmt) bool {
 // something that's made from those or from itself. That may still be nil, or another error.
 func (s *Source) onlyWraps(w *Wrapper) bool {
 	isOwn := func(v *types.Var) bool { return v != nil && w.Body.Pos() <= v.Pos() && v.Pos() < w.Body.End() }
-	isPlain, updates := true, false
+	isPlain, updates := true, w.Error == nil
 	ast.Inspect(w.Body, func(node ast.Node) bool {
 		switch node := node.(type) {
 		case *ast.BlockStmt, *ast.IfStmt, *ast.SwitchStmt, *ast.CaseClause, *ast.ReturnStmt, *ast.DeclStmt, *ast.EmptyStmt:
@@ -185,9 +239,11 @@ func (s *Source) wrappingAt(node ast.Node) *Wrapping {
 // use of a parameter. A deferred one runs later, so it mustn't be able to change anything through it.
 func (s *Source) isHandedOver(v *types.Var, use *ast.Ident) bool {
 	literal := s.functionAround(use)
+	if s.functionAround(s.parents[literal]) != s.functionAround(s.declared[v]) {
+		return false
+	}
 	w := s.wrappingAt(literal)
-	return w != nil && w.Node == literal && s.functionAround(s.parents[literal]) == s.functionAround(s.declared[v]) &&
-		(v == w.Error || !HoldsReferences(v.Type()))
+	return s.isClosure[literal] || w != nil && w.Node == literal && (v == w.Error || !HoldsReferences(v.Type()))
 }
 
 // HasPlainResults reports whether deferred code can only get at a function's results as a wrapper does.
