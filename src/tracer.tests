@@ -718,6 +718,56 @@ test "an error that a branch collects doesn't depend on whether the branch then 
   expect checks(body + "\nreturn errors.Join(errs...)")[0] == "[if,[on,Draft],{has_site}]"
 }
 
+test "an error that any branch collects gives one rule, though that branch may return early" {
+  body = `
+    var errs []error
+    if f.Site == "" { errs = append(errs, errors.New("site is required")) }
+    if f.Kind == "audit" {
+      if f.Heat == nil { errs = append(errs, errors.New("an audit needs a reading")) }
+    } else {
+      if len(f.Items) == 0 { errs = append(errs, errors.New("a visit needs an item")) }
+      if GUARD { return errors.Join(errs...) }
+    }
+    if f.Score < 0 { errs = append(errs, errors.New("score can't be negative")) }
+    return errors.Join(errs...)
+    `
+
+  (guard, last) = each(
+    ("db.IsClosed(f.Site)", "server"),
+    ("f.Draft", "[if,[or,[=,[text,Kind],audit],[off,Draft]],[>=,[number,Score],0]]"),
+  )
+
+  expect checks(body.replace("GUARD", guard)).sorted() == [
+    has_site,
+    "[if,[!=,[text,Kind],audit],[!=,[count,Items],0]]",
+    "[if,[=,[text,Kind],audit],[set,Heat]]",
+    last,
+  ]
+}
+
+test "a branch that may return early can collect in an unrolled loop, or from the server" {
+  add = each(`errs = append(errs, NEW)`, `errs = append([]error{NEW}, errs...)`)
+  body = `
+    var errs []error
+    if f.Draft { ADD_FIRST } else {
+      for _, kind := range []string{"a", "b"} { if f.Kind == kind { ADD_BAD } }
+      ADD_SECOND
+      if db.IsAdmin() { return errors.Join(errs...) }
+    }
+    return errors.Join(errs...)
+    `
+    .replace("ADD_FIRST", add.replace("NEW", "db.First()"))
+    .replace("ADD_BAD", add.replace("NEW", "bad"))
+    .replace("ADD_SECOND", add.replace("NEW", "db.Second()"))
+
+  expect checks(body).sorted() == [
+    "[if,[off,Draft],[!=,[text,Kind],a]]",
+    "[if,[off,Draft],[!=,[text,Kind],b]]",
+    "server",
+    "server",
+  ]
+}
+
 test "a collected error has one finding, whether or not its function is followed" {
   helpers = `type Problem struct{}; func (Problem) Error() string { return "" }`
   made = each(`errors.New("no")`, `&Problem{}`, `Problem{}`, `bad`)
