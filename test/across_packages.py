@@ -16,7 +16,7 @@ import harness
 import random_module
 import tablet
 
-PACKAGES, PER_PACKAGE, FORMS, STATES = 12, 30, 60, 4
+PACKAGES, PER_PACKAGE, FORMS, STATES = 16, 30, 60, 4
 
 # Prints a line for each validator, with a word for each of its forms in each state of the server.
 # That's "accepts", "fails" for a panic or JSON that doesn't fit, or the message of the error.
@@ -76,7 +76,7 @@ def check_validator(where, writer, found, forms, outcomes, seen):
         broken = tablet.broken_rules(validator, form) if set(words) != {"fails"} else []
         assert not (broken and "accepts" in words), f"{where}: the server accepts {form}, but not {broken[0]}"
         shown = [(rule["source"][0], rule["message"]) for rule in broken]
-        assert writer.may_repeat or len(set(shown)) == len(shown), f"{where}: {form} breaks one check's rules twice: {shown}"
+        assert len(set(shown)) == len(shown), f"{where}: {form} breaks one check's rules twice: {shown}"
         missed = named_in(*words) - on_server - named_in(*(rule["message"] for rule in broken))
         assert not missed, f"{where}: {missed} rejects {form}, but is in no broken rule or traced entry"
         seen["refused" if broken else "accepted" if "accepts" in words else "rest"] += 1

@@ -48,7 +48,6 @@ class Writer:
     def __init__(self, rng, types, numbers, name):
         self.rng, self.types, self.numbers, self.name = rng, types, numbers, name
         self.file, self.lines, self.checks, self.helpers = f"{types.package}/{name}.go", [], [], []
-        self.skip_count, self.may_repeat = 0, False
         self.form = types.struct(self.lines, 2)
         # Changes are kept inside one field, so that the checks of the others stay plain.
         self.changing = rng.choice(self.form.fields) if rng.random() < 0.4 else None
@@ -97,13 +96,8 @@ class Writer:
             line = re.sub(r"\.T\d+(?=\.F)", "", re.sub(r"\(\*([\w.]+)\)\.", r"\1.", line))
         self.lines.append(line)
 
-    def doubt(self, first_check, first_helper):
-        """The checks and helpers from these on aren't plain after all."""
-        self.checks[first_check:] = [check._replace(is_plain=False) for check in self.checks[first_check:]]
-        self.helpers[first_helper:] = [(head, part, False, depth) for head, part, _, depth in self.helpers[first_helper:]]
-
     def function(self, head, part, is_plain, depth):
-        start, *steps = self.rng.choice(COLLECTING) if self.rng.random() < 0.5 else ("", "return %s", "return nil")
+        start, *steps = self.rng.choice(COLLECTING) if self.types.is_simple or self.rng.random() < 0.5 else ("", "return %s", "return nil")
         self.write(f"func {head} error {{ {start}")
         body = Body(self, *steps)
         body.block([part], is_plain, depth, self.rng.randint(2, 5))
@@ -130,7 +124,9 @@ class Body(NamedTuple):
     def block(self, parts, is_plain, depth, size=None):
         rng, skips = self.writer.rng, False
         kinds = [self.check] * 4 + [self.skip, self.change] + [self.branch, self.loop, self.call] * 2 * bool(depth)
-        for _ in range(size or rng.randint(1, 2)):
+        if self.writer.types.is_simple:
+            kinds += [self.skip] + [self.branch] * 5 * bool(depth)
+        for _ in range(size or rng.randint(1, 2 + self.writer.types.is_simple)):
             skips |= bool(rng.choice(kinds)(parts, is_plain and not skips, depth - 1))
         return skips
 
@@ -148,7 +144,6 @@ class Body(NamedTuple):
     def skip(self, parts, is_plain, _depth):
         condition, is_known = self.writer.condition(parts)
         self.writer.write(f"if {condition} {{ {self.skip_rest} }}")
-        self.writer.skip_count += 1
         return not (is_plain and is_known)
 
     def change(self, parts, _is_plain, depth):
@@ -164,17 +159,12 @@ class Body(NamedTuple):
         writer = self.writer
         condition, is_known = writer.condition(parts)
         head, middle = writer.rng.choice([("if %s {", "} else {"), ("switch { case %s:", "default:")])
-        earlier, skip_count = (len(writer.checks), len(writer.helpers)), writer.skip_count
         writer.write(head % condition)
         skips = self.block(parts, is_plain and is_known, depth)
         if writer.rng.random() < 0.4:
             writer.write(middle)
             skips |= self.block(parts, is_plain and is_known, depth)
         writer.write("}")
-        if not self.reject.startswith("return"):  # NOTES.md lets what this collects repeat, or stay on the server.
-            writer.may_repeat |= writer.skip_count > skip_count
-            if skips:
-                writer.doubt(*earlier)
         return skips
 
     def loop(self, parts, is_plain, depth):
@@ -210,9 +200,11 @@ class Body(NamedTuple):
 
 
 def write_module(rng, folder, packages, per_package):
-    """Adds the packages to a folder, and returns their Writers."""
+    """Adds the packages to a folder, and returns their Writers. The last quarter of them have simple
+    forms, and collect their errors in many branches that may return early."""
     types, numbers, writers = Types(rng), itertools.count(), []
-    for package in (f"p{n}" for n in range(packages)):
+    for n in range(packages):
+        package, types.is_simple = f"p{n}", n >= packages * 3 / 4
         (folder / package).mkdir()
         types.package = package
         for _ in range(per_package):

@@ -148,7 +148,7 @@ class Types:
 
     def __init__(self, rng):
         self.rng, self.numbers, self.shared, self.reused_keys = rng, itertools.count(), [], set()
-        self.package = None
+        self.package, self.is_simple = None, False
 
     def leaf(self):
         return self.rng.choice(LEAVES if self.rng.random() < 0.8 else ODD_LEAVES)
@@ -175,6 +175,8 @@ class Types:
     def field(self, lines, depth, taken):
         number = next(self.numbers)
         name, key, roll = f"F{number}", f"k{number}", self.rng.random()
+        if self.is_simple:
+            return Field(name, List(self.struct(lines, 0)) if depth and roll < 0.2 else self.rng.choice(LEAVES[:3]), key, key)
         if depth and roll < 0.2:
             return self.embedded(lines, depth)
         if roll < 0.3 and (free := [each for each in taken if each not in self.reused_keys]):
