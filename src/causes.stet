@@ -142,39 +142,38 @@ spec fn has_same_causes(a: [Cause], b: [Cause]) -> Bool {
   (every cause in a { b.has(cause) }) and every cause in b { a.has(cause) }
 }
 
-// Starts both lists at a cause that they share, since a branch may put a new error before the old
-// ones, as in `err = errors.Join(problem, err)`.
+// Moves the causes that both lists have to their starts. Others may come before or between them, as
+// after `err = errors.Join(problem, err)`, or if they were collected in another branch.
 fn line_up(guard: Condition, edit a: List<Cause>, edit b: List<Cause>) {
   claim has_same_causes(a, old a) and has_same_causes(b, old b)
 
-  if a is [first, ..] and b is [other, ..] and first.matches_given(guard, other) { return }
-  for b_start in 0..b.size {
-    if find_match(guard, a, b, b[b_start]) is some(a_start) {
-      rotate(edit a, a_start)
-      return rotate(edit b, b_start)
-    }
+  var shared = 0
+  for at in 0..a.size {
+    found = find_match(guard, b[shared..], a[at]) else continue
+    move_up(edit a, at, shared)
+    move_up(edit b, shared + found, shared)
+    shared += 1
   }
 }
 
-// Where `a` has one of the causes of `b`. Each pass of an unrolled loop makes the same error, and
-// simplifying all of those would be slow, so they have to match as they are.
-fn find_match(guard: Condition, a: [Cause], b: [Cause], wanted: Cause) -> Size? {
-  claim if result is some(at) { at < a.size }
+// Each pass of an unrolled loop makes the same error, and simplifying all of those would be slow.
+// So only the first is tried that way, and the rest have to match as they are.
+fn find_match(guard: Condition, causes: [Cause], wanted: Cause) -> Size? {
+  claim if result is some(at) { at < causes.size }
 
-  if not a.any(cause => cause.id == wanted.id) { return none }
-  is_repeated = b.count(cause => cause.id == wanted.id) > 1
-  a.find_where(cause => if is_repeated {
-    cause.matches(wanted)
-  } else {
-    cause.matches_given(guard, wanted)
-  })
+  if causes.find_where(cause => cause.matches(wanted)) is some(at) { return at }
+  first = try causes.find_where(
+    cause => cause.id == wanted.id
+      and (cause.id != 0 or cause.trail.first() == wanted.trail.first())
+  )
+  if wanted.matches_given(guard, causes[first]) { first } else { none }
 }
 
-fn rotate(edit causes: List<Cause>, start: Size) {
-  require start < causes.size
-  claim has_same_causes(causes, old causes)
+fn move_up(edit causes: List<Cause>, from: Size, to: Size) {
+  require to <= from < causes.size
+  claim causes.size == (old causes).size and has_same_causes(causes, old causes)
 
-  if start > 0 { causes = causes[start..] + causes[..start] }
+  for at in reverse to..from { causes.swap(at, at + 1) }
 }
 
 // How many of the first causes are the same on both sides, wherever the guard holds. A jump has a
@@ -193,7 +192,7 @@ fn shared_start(guard: Condition, a: [Cause], b: [Cause]) -> Size {
 }
 
 fn Cause.matches_given(self, guard: Condition, other: Cause) -> Bool {
-  @matches(other) or @id == other.id and @when.given(guard) == other.when.given(guard)
+  @matches(other) or @id == other.id and @when.agrees_with(other.when, guard)
 }
 
 // This mustn't look at the trail or the message, since wrapping changes those.

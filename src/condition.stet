@@ -121,6 +121,16 @@ pub fn Condition.implies(self, other: Condition) -> Bool {
   other.given(self) is :fixed(true) or both(self, opposite(other)).is_impossible()
 }
 
+// Whether two conditions are the same wherever a third holds. Like `implies`, it may miss that.
+pub fn Condition.agrees_with(self, other: Condition, known: Condition) -> Bool {
+  claim every world: World {
+    if result and holds(known, world) { holds(self, world) == holds(other, world) }
+  }
+
+  @given(known) == other.given(known)
+    or both(known, self).implies(other) and both(known, other).implies(self)
+}
+
 // Whether this holds wherever all of the guards do. Like `implies`, it may miss that.
 pub fn Condition.follows_from(self, guards: [Condition]) -> Bool {
   claim every world: World {
