@@ -768,6 +768,19 @@ test "a branch that may return early can collect in an unrolled loop, or from th
   ]
 }
 
+test "a collected error doesn't depend on another branch that returns early or else rejects" {
+  body = `
+    var errs []error
+    if f.Draft {
+      if db.IsAdmin() { return errors.Join(errs...) }
+      errs = append(errs, bad)
+    } else if f.Site == "" { errs = append(errs, bad) }
+    return errors.Join(errs...)
+    `
+
+  expect checks(body) == ["server", "[if,[off,Draft],{has_site}]"]
+}
+
 test "a collected error has one finding, whether or not its function is followed" {
   helpers = `type Problem struct{}; func (Problem) Error() string { return "" }`
   made = each(`errors.New("no")`, `&Problem{}`, `Problem{}`, `bad`)
