@@ -32,7 +32,7 @@
 - A validator that would have no rule and no entry gets one entry at its declaration, since it may still panic or have other code refuse. Only one that does nothing but compare its parameters' fields and return nil is shown as checking nothing.
 - A variable that's a validator has the rejections of each value that it's declared with or assigned by name. It can be a helper, and a function that it's given or calls is its helper. If its type is from outside, it only counts if the source calls it or gives it a function.
 - A rejection is a line that panics, returns anything but a plain nil as its error, makes an error, or assigns, appends or joins one that isn't just a local variable's.
-- Collected errors don't depend on a later `continue`, or on an early return that hands them on. But if that's inside an `if` or a `switch`, those that the same statement collects may give a rule twice, or stay on the server if the way out needs it.
+- Collected errors don't depend on a later `continue`, or on an early return that hands them on, in their own branch or another.
 - Some checks stay on the server although they need only the form: `len([]rune(s))`, a whole number converted to a float, `slices.Contains` on one of the form's lists, `errs != nil` on a slice, a loop over a table of structs, and most of a long run of `err = fmt.Errorf("…: %w", err)` that collects errors.
 - Once generic code has used a field whose type is a type parameter, as `Get` does in an `Optional[T]`, that field counts as changed.
 - A package variable that holds a number or a text counts as a setting, since a linker flag can set it. Only constants give limits. An exported slice or map counts as one too if there's no go.mod, if another module in SERVER uses its name, or if the server imports a package of its own that wasn't read.

@@ -84,7 +84,7 @@ It's proved that no file is changed unless listing, reading and parsing the sour
 
 Two tests have Go compile random validators, and run them on random forms. In both, no rule may refuse a form that Go accepts, and every rejection has to be listed. Whenever Go rejects a form, the line that it returns from, or in the second test its message, has to be in a rule that the form breaks, or in an entry that was traced.
 - [test/against_go.py](test/against_go.py) varies the flow of control, in 1,800 validators. Each also has to give the same checks with and without wrappers around the errors that it hands on. That wrapping changes no check is only tested.
-- [test/across_packages.py](test/across_packages.py) varies the packages and types, in 720 validators: embedded structs, named types, generics, clashing JSON names and types from outside. It works out for itself which checks should reach the tablet, and fails if one stays on the server. It asks that of early returns, `if`, `switch`, helpers, loops over lists, and errors that are collected or joined, unless they're returned from inside the branch that collects them. Checks that go through other variables, such as a flag that a loop sets, only have examples of that.
+- [test/across_packages.py](test/across_packages.py) varies the packages and types, in 960 validators: embedded structs, named types, generics, clashing JSON names and types from outside. It works out for itself which checks should reach the tablet, and fails if one stays on the server. It asks that of early returns, `if`, `switch`, helpers, loops over lists, and errors that are collected or joined, and no form may break two rules of one check. Checks that go through other variables, such as a flag that a loop sets, only have examples of that.
 
 More tests ask Go about every combination of a few lists of cases:
 - [test/tables.py](test/tables.py): no rule refuses a good form because a slice or a map of choices was changed, here or from another package or module.

@@ -104,11 +104,13 @@ fn add_once(edit kept: List<Cause>, take cause: Cause) {
   if cause.message.size > kept[at].message.size { kept[at].message = cause.message }
 }
 
-// The error that is `then` if the guard holds, and `otherwise` if it doesn't.
+// The error that is `then` if the guard holds, and `otherwise` if it doesn't. If `then` is never
+// nil, the causes of `otherwise` only mention the guard if `keeps_guard` is set.
 pub fn choose(
   guard: Condition,
   take then: List<Cause>,
   take otherwise: List<Cause>,
+  keeps_guard: Bool = false,
 ) -> List<Cause> {
   claim every world: World {
     rejects(result, world)
@@ -127,7 +129,7 @@ pub fn choose(
   common = shared_start(guard, then, otherwise)
 
   // These are `branch`'s two shortcuts, for a guard that tests those errors too.
-  is_rejection = 0 < common < otherwise.size and guard.implies(any_of(then))
+  is_rejection = not keeps_guard and 0 < common < otherwise.size and guard.implies(any_of(then))
   is_nil_check = 0 < common < then.size and opposite(guard) == any_of(otherwise)
 
   then_only = then.split_off(common)
@@ -135,7 +137,7 @@ pub fn choose(
   shared = reworded(guard, then, otherwise)
   if is_rejection { return shared + only_if(guard, then_only) + otherwise_only }
   if is_nil_check { return shared + otherwise_only + then_only }
-  shared + branch(guard, then_only, otherwise_only)
+  shared + branch(guard, then_only, otherwise_only, keeps_guard)
 }
 
 spec fn has_same_causes(a: [Cause], b: [Cause]) -> Bool {
@@ -236,7 +238,12 @@ fn add_places(edit trail: Trail, more: Trail) {
   for place in more { trail.push_unique(place) }
 }
 
-fn branch(guard: Condition, take then: List<Cause>, take otherwise: List<Cause>) -> List<Cause> {
+fn branch(
+  guard: Condition,
+  take then: List<Cause>,
+  take otherwise: List<Cause>,
+  keeps_guard: Bool,
+) -> List<Cause> {
   claim every world: World {
     rejects(result, world)
       == if holds(guard, world) { rejects(old then, world) } else { rejects(old otherwise, world) }
@@ -249,7 +256,7 @@ fn branch(guard: Condition, take then: List<Cause>, take otherwise: List<Cause>)
   }
 
   // The checks after a rejection hold whether or not it happens. So do those under `if err == nil`.
-  if guard.implies(any_of(then)) { return only_if(guard, then) + otherwise }
+  if not keeps_guard and guard.implies(any_of(then)) { return only_if(guard, then) + otherwise }
 
   skipped = opposite(guard)
   if skipped == any_of(otherwise) { return otherwise + then }

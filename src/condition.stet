@@ -210,7 +210,7 @@ fn first_test(condition: Condition) -> Condition {
   }
 }
 
-fn Condition.has_unknown(self) -> Bool {
+pub fn Condition.has_unknown(self) -> Bool {
   match self {
     :fixed(_) | :test(_) | :among(_, _) => false
     :unknown(_) => true

@@ -177,11 +177,13 @@ fn Tracer.merge(
   guard: Condition,
   take then: Value,
   take otherwise: Value,
+  keeps_guard: Bool = false,
 ) -> Value {
   if then == otherwise { return then }
   if then is :error(_) or otherwise is :error(_) {
     if then is :error(_) | :unknown(_) and otherwise is :error(_) | :unknown(_) {
-      return :error(causes.choose(guard, @as_causes(source, then), @as_causes(source, otherwise)))
+      (a, b) = (@as_causes(source, then), @as_causes(source, otherwise))
+      return :error(causes.choose(guard, a, b, keeps_guard))
     }
   }
 
@@ -198,7 +200,7 @@ fn Tracer.merge(
   }
 
   if then is :list(_) | :pile(_) or otherwise is :list(_) | :pile(_) {
-    return @merge_piles(source, guard, then, otherwise)
+    return @merge_piles(source, guard, then, otherwise, keeps_guard)
   }
 
   (left, right) = (then.term_count(), otherwise.term_count())

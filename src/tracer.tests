@@ -778,7 +778,8 @@ test "a collected error doesn't depend on another branch that returns early or e
     return errors.Join(errs...)
     `
 
-  expect checks(body) == ["server", "[if,[off,Draft],{has_site}]"]
+  // The last is the early return, which has no error to hand on.
+  expect checks(body) == ["server", "[if,[off,Draft],{has_site}]", "server"]
 }
 
 test "a collected error has one finding, whether or not its function is followed" {

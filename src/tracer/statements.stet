@@ -9,6 +9,10 @@ type Way = finish(List<Value>) | leave(Label, Locals)
 
 fn always_exits(exits: [Exit]) -> Bool { exits.last() is some(last) and last.when is :fixed(true) }
 
+fn Exit.rejects(self) -> Bool {
+  @way is :finish([.., :error(errors)]) and @when.implies(causes.any_of(errors))
+}
+
 fn Tracer.run_function(
   edit self,
   source: Snippet,
@@ -129,7 +133,10 @@ fn Tracer.branch(
   if always_exits(other_exits) {
     locals = then_locals
   } else {
-    @merge_locals(source, guard, then_locals, edit locals)
+    // If this arm may accept the form early, the errors of the others mustn't come to depend on
+    // that.
+    keeps_guard = not guard.has_unknown() and then_exits.any(exit => not exit.rejects())
+    @merge_locals(source, guard, then_locals, edit locals, keeps_guard)
   }
 
   guarded(guard, then_exits) + guarded(opposite(guard), other_exits)
@@ -146,10 +153,11 @@ fn Tracer.merge_locals(
   guard: Condition,
   then: Locals,
   edit otherwise: Locals,
+  keeps_guard: Bool = false,
 ) {
   for id, value in then {
     if edit otherwise.get(id) is some(other) and other != value {
-      other = @bounded(source, @merge(source, guard, value, other))
+      other = @bounded(source, @merge(source, guard, value, other, keeps_guard))
     }
   }
 }
