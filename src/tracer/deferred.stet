@@ -63,9 +63,10 @@ fn reworded(wrapping: Value, take error: List<Cause>) -> List<Cause> {
 
   :error(all) = wrapping else return error
   wrapped = all.first_where(cause => cause.id == any_error_id) else return error
-  error.map(cause => {
-    var trail = cause.trail
-    for place in wrapped.trail { trail.push_unique(place) }
-    Cause { ..cause, trail, message: wrapped.message.replace(slot, cause.message) }
-  })
+  for edit cause in error {
+    cause.message = wrapped.message.replace(slot, cause.message)
+    for place in wrapped.trail { cause.trail.push_unique(place) }
+  }
+
+  error
 }
