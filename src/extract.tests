@@ -65,6 +65,7 @@ test "a validator in which no rejection is found has an entry, unless it plainly
     (`defer db.Check(r, &err)`, 1),
     (`_ = r.Site[0]`, 1),
     ("", 0),
+    (`site := r.Site; if site == "" { site = r.Signature }`, 0),
     (`if r.Site == "" || len(r.Signature) > 1 { return nil }`, 0),
   )
 

@@ -33,6 +33,8 @@ REFUSALS = [
     ("error", "_ = f.Site[1:]", "return nil"),
     ("error", "_ = *f.Next", "return nil"),
     ("error", "_ = f.Next.Site", "return nil"),
+    ("error", "f = f.Next; _ = f.Site", "return nil"),
+    ("error", "n := 0; n /= n", "return nil"),
     ("error", "_ = f.Zip", "return nil"),
     ("error", "_ = 1 / len(f.Site)", "return nil"),
     ("error", "_ = any(f).(int)", "return nil"),

@@ -108,8 +108,8 @@ func (s *Source) Rejections(fn *types.Func) (found []ast.Node) {
 	return found
 }
 
-// IsInert reports whether a function only compares its parameters' fields, and returns. Anything
-// else might panic, or refuse a form by what it changes.
+// IsInert reports whether a function only reads and compares fields, sets its own variables, and
+// returns. Anything else might panic, or refuse a form by what it changes.
 func (s *Source) IsInert(fn *types.Func) bool {
 	isInert := !s.IsStandIn(fn)
 	ast.Inspect(s.funcs[fn].Body, func(node ast.Node) bool {
@@ -121,21 +121,28 @@ func (s *Source) IsInert(fn *types.Func) bool {
 
 func (s *Source) isInertStep(fn *types.Func, node ast.Node) bool {
 	switch node := node.(type) {
-	case nil, *ast.BlockStmt, *ast.EmptyStmt, *ast.IfStmt, *ast.ReturnStmt, *ast.Ident, *ast.BasicLit, *ast.ParenExpr:
+	case nil, *ast.BlockStmt, *ast.EmptyStmt, *ast.IfStmt, *ast.ReturnStmt, *ast.Ident, *ast.BasicLit, *ast.ParenExpr,
+		*ast.BranchStmt, *ast.DeclStmt, *ast.GenDecl, *ast.ValueSpec:
 		return true
 	case *ast.AssignStmt:
-		name, _ := node.Lhs[0].(*ast.Ident)
-		return len(node.Lhs) == 1 && name != nil && name.Name == "_"
+		return (node.Tok == token.DEFINE || node.Tok == token.ASSIGN) && !slices.ContainsFunc(node.Lhs, func(target ast.Expr) bool {
+			_, isName := target.(*ast.Ident)
+			return !isName || s.Variable(target) != nil && isGlobal(s.Variable(target))
+		})
+	case *ast.RangeStmt:
+		_, isSlice := s.TypeOf(node.X).Underlying().(*types.Slice)
+		return isSlice && node.Tok != token.ASSIGN
 	case *ast.UnaryExpr:
 		return node.Op == token.NOT
 	case *ast.BinaryExpr:
 		_, isBasic := s.TypeOf(node.X).Underlying().(*types.Basic)
 		return (isBasic || s.IsNil(node.Y)) && node.Op.Precedence() <= token.EQL.Precedence()
 	case *ast.CallExpr:
-		return s.Standard(node) == "len"
+		return slices.Contains([]string{"len", "strings.TrimSpace", "utf8.RuneCountInString"}, s.Standard(node))
 	case *ast.SelectorExpr:
 		field := s.Selections[node]
-		return field != nil && len(field.Index()) == 1 && slices.Contains(Parameters(fn.Signature()), s.Variable(node.X))
+		isParameter := slices.Contains(Parameters(fn.Signature()), s.Variable(node.X)) && !s.assigned[s.Variable(node.X)]
+		return s.Named(node) != nil && (field == nil || !field.Indirect() || len(field.Index()) == 1 && isParameter)
 	}
 	return false
 }
