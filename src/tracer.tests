@@ -315,8 +315,18 @@ test "generic code leaves the rules of the fields that it doesn't use" {
 }
 
 test "a list that may be sent as base64 gives no rule" {
-  size = each(`f.Data.Inner.Size()`, `len(f.Data.Inner.Items)`, `len(f.Levels)`)
+  size = each(`f.Data.Inner.Size()`, `len(f.Data.Inner.Items)`)
   expect generic_checks("if {size} > 2 \{ return bad }") == ["server"]
+}
+
+test "a list of a type from outside has a size, though its items aren't known" {
+  body = `
+    if len(f.Levels) == 0 { return bad }
+    if len(f.Levels) > 10 { return bad }
+    for _, level := range f.Levels { if level == 0 { return bad } }
+    `
+
+  expect generic_checks(body) == ["[!=,[count,Levels],0]", "[<=,[count,Levels],10]", "server"]
 }
 
 test "a generic form's list gives a rule unless the source may put bytes in it" {
@@ -331,9 +341,14 @@ test "a generic form's list gives a rule unless the source may put bytes in it" 
   (used, expected) = each(
     (`var _ Page[string]`, "[<=,[count,Items],2]"),
     (`var _ Page[byte]`, "server"),
-    (`var _ Page[db.Level]`, "server"),
+    (`var _ Page[db.Level]`, "[<=,[count,Items],2]"),
     (`var _ = serve[uint8]`, "server"),
-    (`var _ = serve[db.Level]`, "server"),
+    (`var _ = serve[db.Level]`, "[<=,[count,Items],2]"),
+    (`type Two[A, B any] struct{ First Page[A] }; var _ Two[byte, db.Level]`, "server"),
+    (
+      `type Two[A, B any] struct{ First Page[A] }; var _ Two[db.Level, byte]`,
+      "[<=,[count,Items],2]",
+    ),
   )
 
   expect outline(findings_in([("a.go", "{source}\n{used}")])) == [expected]
