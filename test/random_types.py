@@ -38,6 +38,10 @@ LEAVES = [
     Leaf("kinds.Ratio", [0, 0.1, 2.5], ["@ > 0.1", "float64(@) == 0.1", "check.Between(@, 0.1, 1)", "?int(@) == 0"], ["@ /= 2"]),
     Leaf("kinds.Tags", [[], ["a"], ["", "b", "a"]], ["len(@) > 1", "@ == nil", "@.IsEmpty()"], ['@ = append(@, "a")']),
     Leaf("*time.Time", ["2027-01-01T00:00:00Z"], ["@ == nil"]),
+    # A tablet sends these as arrays, even where they turn out to be bytes.
+    Leaf("[]outside.Level", [[], [1], [1, 2, 3]], ["len(@) > 2", "@ == nil", "check.Count(@) == 0"], ["@ = nil"]),
+    Leaf("[]outside.ID", [[], ["a"], ["", "b", "a"]], ["len(@) == 0", '?slices.Contains(@, "aa")'], ["@ = nil"]),
+    Leaf("kinds.IDs", [[], ["a"], ["", "b", "a"]], ["len(@) > 1", "@.IsEmpty()"], ["@ = nil"]),
 ]
 
 # JSON doesn't fill these in the plain way, so a rule that read them would disagree with Go.
@@ -45,7 +49,6 @@ ODD_LEAVES = [
     Leaf("float32", [0, 0.1, 0.1000000001], ["?@ == 0.1", "?@ > 0.1", "?check.Between(@, 0.1, 1)"]),
     Leaf("[]byte", ["", "YQ==", "YWJj"], ["?len(@) > 2", "?check.Count(@) > 2"]),
     Leaf("[]kinds.Level", ["", "YQ==", "YWJj"], ["?len(@) > 2"]),
-    Leaf("[]outside.Level", ["", "YQ==", "YWJj"], ["?len(@) > 2"]),
     Leaf("check.Batch[byte]", [{}, {"Data": "YQ=="}, {"Data": "YWJj"}], ["?@.Size() > 2", "?len(@.Data) > 2"]),
     Leaf("[2]int", [[], [1], [0, 1, 2]], ["?len(@) > 1", "?@[1] == 0"]),
     Leaf("map[string]int", [{}, {"a": 1}], ["?len(@) == 0", '?@["a"] == 1']),

@@ -1,6 +1,8 @@
 // Package kinds has the named types of the random module.
 package kinds
 
+import "example.org/outside"
+
 type Kind string
 
 const Roof, Wall Kind = "a", "b"
@@ -36,6 +38,10 @@ type Ratio float64
 type Tags []string
 
 func (t Tags) IsEmpty() bool { return len(t) == 0 }
+
+type IDs []outside.ID
+
+func (ids IDs) IsEmpty() bool { return len(ids) == 0 }
 
 // Code and Pair read JSON in their own ways.
 type Code string
