@@ -6,7 +6,6 @@
 - **Which functions are the validators?** The spec doesn't say. They're found by name (see README.md), and `--validator` names others. A check that a handler makes outside any validator isn't seen, so it isn't accounted for.
 - **Does each collected problem need an entry of its own?** Where problems are collected as texts or structs and can't be traced, as with `errs.Add("site")`, only the line that returns them all is listed. Listing each would mean guessing which calls collect.
 - **Should a helper keep its own rules if its caller can't have any?** An unexported `validateVisit` that's called by `validateRequest(r *http.Request)`, or by a `Validated() bool`, is listed as server-only under that caller. `--validator` gives it rules. The alternative is to do that unasked.
-- **May a list of a type from outside give rules?** `len(f.IDs) == 0` on a `[]uuid.UUID` is safe, but the tool can't see that the type isn't a byte, whose lists are sent as base64. So it stays on the server, since rule 1 comes first. It could give a rule if tablets promised to send every list as an array.
 - **Must the two files match even after a kill?** They're saved one after the other, so a kill or a power cut in between leaves them from different runs until the next one. Ruling that out needs one file, or a stamp in both, which would change what tablets read.
 
 ## Rules that must always hold
@@ -38,5 +37,5 @@
 - A package variable that holds a number or a text counts as a setting, since a linker flag can set it. Only constants give limits. An exported slice or map counts as one too if there's no go.mod, if another module in SERVER uses its name, or if the server imports a package of its own that wasn't read.
 - A validator or a form is named after its folder, as in `internal/forms.Visit`, or at the top of SERVER after its package. A folder with that package's name gets `./` before it.
 - A function with a type error stays on the server, and doesn't fail the run. Test files, the folders below vendor/, testdata/, links to folders and names that start with `.` or `_` aren't read.
-- Numbers of 2^53 or more, float32 fields and byte slices give no rules, since a tablet could read them differently. Nor does a list of a type from outside, or in generic code a `[]T` whose T is a byte or such a type anywhere in the source. A pointer to a `time.Time` can only be required.
+- Numbers of 2^53 or more, float32 fields and byte slices give no rules, since a tablet could read them differently. Nor does a `[]T` in generic code, if T is a byte anywhere in the source. A pointer to a `time.Time` can only be required.
 - No source is refused for its size. A check stays on the server once its condition has over 2,000 parts, it compares a choice of over 100 values, its error has over 10,000 causes, its function nests about 100 deep, or its validator has taken 100,000 calls and passes of loops to follow.

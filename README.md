@@ -43,6 +43,7 @@ A check stays on the server if any part of its condition involves:
 It takes for granted that:
 - the validator gets the form just as encoding/json read it into an empty struct, and no other parameter points into it
 - the form has no name that only matches a field's when case is ignored, as Go would allow
+- a tablet sends a list as an array, and never as base64, whenever its items' type is from outside, as in `[]uuid.UUID`. That's any type that's declared in code that isn't read with the form's module, or is defined as such a type. So that list's size gives rules, while a list that's known to be bytes gives none
 - the server refuses the form if the validator returns an error or panics
 - SERVER holds the whole server, built for linux/amd64 with the tags given by `--tag`
 - `String` and `Error` methods don't change the form

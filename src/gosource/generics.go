@@ -17,15 +17,17 @@ func (s *Source) surveyTypeArguments() {
 	for node := range s.parents {
 		// go/types records no instance that has a type from outside among its arguments.
 		var generic ast.Expr
+		var arguments []ast.Expr
 		switch node := node.(type) {
 		case *ast.IndexExpr:
-			generic = node.X
+			generic, arguments = node.X, []ast.Expr{node.Index}
 		case *ast.IndexListExpr:
-			generic = node.X
+			generic, arguments = node.X, node.Indices
 		}
 		if generic != nil && IsInvalid(s.TypeOf(node.(ast.Expr))) {
-			for _, parameter := range s.typeParameters(generic) {
-				s.typeArguments[parameter] = append(s.typeArguments[parameter], types.Typ[types.Invalid])
+			parameters := s.typeParameters(generic)
+			for i := range min(len(parameters), len(arguments)) {
+				s.typeArguments[parameters[i]] = append(s.typeArguments[parameters[i]], s.TypeOf(arguments[i]))
 			}
 		}
 	}
@@ -50,8 +52,8 @@ func (s *Source) typeParameters(name ast.Expr) []*types.TypeParam {
 	return nil
 }
 
-// MayBeByte reports whether a type is a byte, is from outside, or is a type parameter that stands
-// for one of those anywhere in the source.
+// MayBeByte reports whether a type is known to be a byte, or is a type parameter that stands for one
+// anywhere in the source.
 func (s *Source) MayBeByte(t types.Type) bool {
 	seen := map[types.Type]bool{}
 	var mayBe func(t types.Type) bool
@@ -61,7 +63,7 @@ func (s *Source) MayBeByte(t types.Type) bool {
 			return slices.ContainsFunc(s.typeArguments[parameter], mayBe)
 		}
 		basic, ok := t.Underlying().(*types.Basic)
-		return ok && (basic.Kind() == types.Uint8 || basic.Kind() == types.Invalid)
+		return ok && basic.Kind() == types.Uint8
 	}
 	return mayBe(t)
 }
