@@ -886,3 +886,8 @@ test "a form that's also an error is still changed through a helper's result" {
   helpers = `func (*Form) Error() string { return "" }; func same(f *Form) *Form { return f }`
   expect checks(`same(f).Site = "default"` + needs_site, helpers) == ["server", "server"]
 }
+
+test "a constant under %c reads as its character" {
+  body = `if f.Kind == "" { return fmt.Errorf("give a grade from %c to %c", 'A', 'D') }`
+  expect labels(body) == ["required Kind: give a grade from A to D"]
+}
