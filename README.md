@@ -91,4 +91,5 @@ More tests ask Go about every combination of a few lists of cases:
 - [test/tables.py](test/tables.py): no rule refuses a good form because a slice or a map of choices was changed, here or from another package or module.
 - [test/accounting.py](test/accounting.py): a check's line is in one of the two files, whichever way its error is made and kept, and whether it's reached by name or through an interface. NOTES.md names the checks that aren't found.
 - [test/refusals.py](test/refusals.py): a validator that can refuse a form has a rule or an entry, however it's declared, and whether it refuses by a result, a panic or a change.
+- [test/messages.py](test/messages.py): a constant in a message reads as it does in Go's, under `%c`, `%d`, `%v`, `%s` and `%q`.
 - [test/layouts.py](test/layouts.py): the validators come from just the folders that Go counts as packages, and no two share a name.

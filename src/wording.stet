@@ -81,7 +81,7 @@ pub fn formatted(pattern: Value, arguments: [Value]) -> Wording {
         and arguments.get(next) is some(argument) {
       quote = if verb == 'q' { "\"" } else { "" }
       wording.text.add(quote)
-      add(edit wording, wording_of(argument))
+      add(edit wording, wording_of(if verb == 'c' { as_character(argument) } else { argument }))
       wording.text.add(quote)
       rest = rest[1..]
       next += 1
@@ -107,6 +107,20 @@ pub fn spread(pattern: Value, items: [Wording?]) -> Wording {
 
   is_known = inside.is_empty() and not text.contains("…")
   formatted(if is_known { :term(:literal(:text(text))) } else { pattern }, arguments)
+}
+
+// Like Go, this gives U+FFFD for a number that isn't a character's.
+fn as_character(value: Value) -> Value {
+  if value is :list(items) { return :list(items.map(item => as_character(item))) }
+  :term(:literal(:number(digits))) = value else return value
+  code = digits.to_int() else return value
+  character = if u32.of(code) is some(small) and Char.of(small) is some(c) {
+    "{c}"
+  } else {
+    "\u{fffd}"
+  }
+
+  :term(:literal(:text(character.replace(slot, "…"))))
 }
 
 // An error's text stays in what's worked out from it, as when it's added to, or passed as `any`.
