@@ -22,7 +22,7 @@
 - A rule doesn't repeat that the rejections before it didn't happen, so one form may break several rules where the server would only report the first.
 - A helper gives a rule for each place that calls it, with that call's arguments filled in. What a message takes from the form or the server is shown as "…". A constant is shown as its character under `%c`, and otherwise as its plain value, whatever its verb or `String` method. A list of them is joined by commas, and one that a helper takes as `any` is shown as "…".
 - An error counts as wrapped if it, or its `Error()` text, goes into a message or its arguments, a struct literal or a slice of one that becomes an error. Beside it, an error that's never nil, such as `ErrInvalid`, only adds its words, even in `errors.Join`. But errors that `errors.Join` collects stay apart until they're compared with nil. An error that's turned into text by outside code, such as `fmt.Sprint`, counts as replaced: the helper's checks then make one rule between them.
-- An error that's assigned to a wrapper's field, or set by its method, counts as wrapped where it can't be nil. The message follows the wrapper's `Error` method if that ends in a `Sprintf` or a sum of texts. A literal's message is only its texts and its error, joined by colons.
+- An error that's assigned to a wrapper's field, or that a helper sets there, counts as wrapped where it can't be nil. The message follows the wrapper's `Error` method if that ends in a `Sprintf` or a sum of texts. A literal's message is only its texts and its error, joined by colons.
 - A deferred wrapper may be a closure, or a function that's given `&err`. If it also logs, closes, recovers, sets another variable or may give another error or nil, its function isn't followed. Its words go on each error that's returned after it, even if it's only deferred at times. One that's deferred in a loop only adds them inside that pass.
 - A closure is followed as a wrapper if it takes an error and returns one, does nothing else, and is only called by the function that declares it.
 - A wrapper rejects even if the error inside it is nil. Where the conditions that lead to it don't rule that out, that case is a check of its own.

@@ -371,12 +371,14 @@ test "an error may be assigned to a wrapper's field" {
     `wrapped := numbered(i); wrapped.Err = err; return wrapped`,
     `return numbered(i).around(err)`,
     `wrapped := numbered(i); wrapped.set(err); return wrapped`,
+    `wrapped := numbered(i); fill(wrapped, err); return wrapped`,
   )
 
   more = `
     func numbered(i int) *ItemError { return &ItemError{Number: i + 1} }
     func (e *ItemError) around(err error) *ItemError { e.Err = err; return e }
     func (e *ItemError) set(err error) { e.Err = err }
+    func fill(e *ItemError, err error) { e.Err = err }
     `
 
   findings = found_wrapped_by(wrapping, more)

@@ -68,16 +68,24 @@ func (s *Source) FieldOf(e ast.Expr) (v, field *types.Var) {
 	return s.Variable(e), field.Origin()
 }
 
-// Setting recognizes a call such as `wrapped.SetCause(err)`, of a method that sets an error field.
-// It returns the receiver, that field and the error's variable, or else nils.
+// Setting recognizes a call such as `wrapped.SetCause(err)` or `fill(wrapped, err)`, which sets an
+// error field of its receiver or an argument. It returns that, the field and the error's variable,
+// or else nils.
 func (s *Source) Setting(call *ast.CallExpr) (holder, field *types.Var, err ast.Expr) {
-	method, isMethod := call.Fun.(*ast.SelectorExpr)
-	fn := s.Callee(call)
-	at := slices.IndexFunc(call.Args, func(e ast.Expr) bool { return s.Variable(e) != nil && IsError(s.TypeOf(e)) })
-	if isMethod && s.funcs[fn] != nil && hasPointerReceiver(fn) && at >= 0 {
-		for _, field := range s.HolderFields(fn.Signature().Recv()) {
-			if IsError(field.Type()) {
-				return s.Variable(method.X), field, call.Args[at]
+	fn, operands := s.Callee(call), call.Args
+	if s.funcs[fn] == nil {
+		return nil, nil, nil
+	}
+	if method, ok := call.Fun.(*ast.SelectorExpr); ok && fn.Signature().Recv() != nil {
+		operands = append([]ast.Expr{method.X}, operands...)
+	}
+	at := slices.IndexFunc(operands, func(e ast.Expr) bool {
+		return s.Variable(e) != nil && IsError(s.TypeOf(e)) && types.IsInterface(s.TypeOf(e))
+	})
+	for i, parameter := range Parameters(fn.Signature()) {
+		for _, field := range s.HolderFields(parameter) {
+			if at >= 0 && i < len(operands) && IsPointer(parameter.Type()) && IsError(field.Type()) {
+				return s.Variable(operands[i]), field, operands[at]
 			}
 		}
 	}
