@@ -1,12 +1,7 @@
 # Notes
 
 ## Open questions about the spec
-- **Should rule 6 name a third exception?** A wrapper that can't be followed might return nil, so rule 1 outranks rule 6 there, and it loses rules as code from outside does. That's one which is called through an interface, a parameter or a package variable, one that's recursive, and one that has some other `defer`.
-- **Is half of an `||` a whole condition?** `if f.Site == "" || !db.HasSite(f.Site)` could safely give a rule for its first half. The spec says that a check keeps its whole condition or is left out, so all of it stays on the server.
-- **Which functions are the validators?** The spec doesn't say. They're found by name (see README.md), and `--validator` names others. A check that a handler makes outside any validator isn't seen, so it isn't accounted for.
-- **Does each collected problem need an entry of its own?** Where problems are collected as texts or structs and can't be traced, as with `errs.Add("site")`, only the line that returns them all is listed. Listing each would mean guessing which calls collect.
-- **Should a helper keep its own rules if its caller can't have any?** An unexported `validateVisit` that's called by `validateRequest(r *http.Request)`, or by a `Validated() bool`, is listed as server-only under that caller. `--validator` gives it rules. The alternative is to do that unasked.
-- **Must the two files match even after a kill?** They're saved one after the other, so a kill or a power cut in between leaves them from different runs until the next one. Ruling that out needs one file, or a stamp in both, which would change what tablets read.
+- **Should rule 6 name a third exception?** A wrapper that can't be followed might return nil, so rule 1 outranks rule 6 there, and it loses rules as code from outside does. That's one which is called through an interface, a parameter or a package variable, one that's recursive, and one that has some other `defer`. Some rarer spellings aren't followed either, though they could be: testing `wrapped.Err != nil` in place of `err`, storing the error by `args[i] = err` or `(*wrapped).Err = err`, and deferring a closure by its name.
 
 ## Rules that must always hold
 1. The tablet never refuses a form that the server would accept.
@@ -15,7 +10,7 @@
 4. No rule on the tablet needs anything but the form.
 5. Source that can't be read gives no rules, and leaves the last ones in place.
 6. Wrapping a helper's error, at any depth, doesn't change which checks reach the tablet or which forms break each rule. Only the messages and the source lines differ. There are two exceptions: a wrapper may lose rules if it keeps a changeable part of the form, or if it's code from outside.
-7. A save that fails, or runs that overlap, leave the rule file and the server-only list from one run.
+7. A save that fails, or runs that overlap, leave the rule file and the server-only list from one run. Only a kill or a power cut can leave them apart, until the next run.
 8. A validator that can refuse a form is never shown as having nothing extracted and nothing server-only.
 
 ## Other rules
@@ -23,7 +18,7 @@
 - A helper gives a rule for each place that calls it, with that call's arguments filled in. What a message takes from the form or the server is shown as "…". A constant is shown as its character under `%c`, and otherwise as its plain value, whatever its verb or `String` method. A list of them is joined by commas, and one that a helper takes as `any` is shown as "…".
 - An error counts as wrapped if it, or its `Error()` text, goes into a message or its arguments, a struct literal or a slice of one that becomes an error. Beside it, an error that's never nil, such as `ErrInvalid`, only adds its words, even in `errors.Join`. But errors that `errors.Join` collects stay apart until they're compared with nil. An error that's turned into text by outside code, such as `fmt.Sprint`, counts as replaced: the helper's checks then make one rule between them.
 - An error that's assigned to a wrapper's field, or that a helper sets there, counts as wrapped where it can't be nil. The message follows the wrapper's `Error` method if that ends in a `Sprintf` or a sum of texts. A literal's message is only its texts and its error, joined by colons.
-- A deferred wrapper may be a closure, or a function that's given `&err`. If it also logs, closes, recovers, sets another variable or may give another error or nil, its function isn't followed. Its words go on each error that's returned after it, even if it's only deferred at times. One that's deferred in a loop only adds them inside that pass.
+- A deferred wrapper may be a closure, or a function that's given `&err`. If it also logs, closes, recovers, sets another variable or may give another error or nil, its function isn't followed. A slice, a map or a pointer that it uses from its function, and that is reassigned there, counts as kept. Its words go on each error that's returned after it, even if it's only deferred at times. One that's deferred in a loop only adds them inside that pass.
 - A closure is followed as a wrapper if it takes an error and returns one, does nothing else, and is only called by the function that declares it.
 - A wrapper rejects even if the error inside it is nil. Where the conditions that lead to it don't rule that out, that case is a check of its own.
 - An error that's wrapped or returned in two ways gives each of its rules once, with the lines of both. If either way could be taken, the rule has the longer message.
@@ -31,7 +26,7 @@
 - A validator that would have no rule and no entry gets one entry at its declaration, since it may still panic or have other code refuse. Only one that does nothing but read and compare fields, set its own variables and return nil is shown as checking nothing.
 - A variable that's a validator has the rejections of each value that it's declared with or assigned by name. It can be a helper, and a function that it's given or calls is its helper. If its type is from outside, it only counts if the source calls it or gives it a function.
 - A rejection is a line that panics, returns anything but a plain nil as its error, makes an error, or assigns, appends or joins one that isn't just a local variable's.
-- Collected errors don't depend on a later `continue`, or on an early return that hands them on, in their own branch or another.
+- Collected errors don't depend on a later `continue`, or on an early return that hands them on, in their own branch or another. But a return from inside a loop over one of the form's lists may keep them on the server, even if they were collected before the loop.
 - Some checks stay on the server although they need only the form: `len([]rune(s))`, a whole number converted to a float, `slices.Contains` on one of the form's lists, `errs != nil` on a slice, a loop over a table of structs, and most of a long run of `err = fmt.Errorf("…: %w", err)` that collects errors.
 - Once generic code has used a field whose type is a type parameter, as `Get` does in an `Optional[T]`, that field counts as changed.
 - A package variable that holds a number or a text counts as a setting, since a linker flag can set it. Only constants give limits. An exported slice or map counts as one too if there's no go.mod, if another module in SERVER uses its name, or if the server imports a package of its own that wasn't read.

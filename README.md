@@ -5,7 +5,7 @@ Lifts the field checks out of a Go server's validators into plain rules for an o
     stet build                     # needs Go 1.24 or later, and a C compiler
     tmp/main example tmp/rules     # formrules SERVER OUT
 
-SERVER is the folder that has the server's go.mod. Its code is never run, and neither Go nor its dependencies need be installed. Keep the folder main.foreign beside the program. It exits with 1 if the source doesn't parse, has no validator or lacks one that's named, 2 for a wrong option or a file that can't be read, and 3 if it can't write. If rules.json can't be written, the last server-only.txt is put back, and two runs for one OUT take turns.
+SERVER is the folder that has the server's go.mod. Its code is never run, and neither Go nor its dependencies need be installed. Keep the folder main.foreign beside the program. It exits with 1 if the source doesn't parse, has no validator or lacks one that's named, 2 for a wrong option or a file that can't be read, and 3 if it can't write. If rules.json can't be written, the last server-only.txt is put back, and two runs for one OUT take turns. After a kill, the two files may differ until the next run.
 
 OUT/rules.json is for the tablets. [The example](example/inspection/inspection.go) gives four rules, such as "unless it's a draft, a failed item needs a note":
 
@@ -24,15 +24,17 @@ inspection.ValidateReport: 4 extracted, 2 server-only
 ```
 
 ## What it reads
-A **validator** is a function or method whose name starts with `Validate` or `validate`, or that `--validator NAME` names. One that another validator calls is only a helper, unless it's exported and has a form, or the call is through an interface. It rejects by returning an error as its last result. If it has any other result, it may refuse by that too, so it gets one more server-only entry, at its declaration. A helper doesn't.
+A **validator** is a function or method whose name starts with `Validate` or `validate`, or that `--validator NAME` names. One that another validator calls is only a helper, unless it's exported and has a form, or the call is through an interface. So a helper whose caller has no form needs `--validator` to get rules. Validators are only found by name, so the checks that a handler makes itself aren't seen, and are in neither file.
 
-A package variable of a function type is a validator by the same names. It can be reassigned, so it gives no rules. Each of its rejections is listed, and if none can be seen, it gets one entry. For any other function that's passed around, such as one that's registered at start-up, kept in a field or behind an interface from outside, the line that calls it may be the only entry.
+A validator rejects by returning an error as its last result. If it has any other result, it may refuse by that too, so it gets one more server-only entry, at its declaration. A helper doesn't.
+
+A package variable of a function type is a validator by the same names. It can be reassigned, so it gives no rules. Each of its rejections is listed, and if none can be seen, it gets one entry. For any other function that's passed around, such as one that's registered at start-up, kept in a field or behind an interface from outside, the line that calls it may be the only entry. Likewise, problems that are collected in a way that can't be traced, as by `errs.Add("site")`, only get an entry for the line that returns them.
 
 Its **form** is the struct parameter or receiver that it's named after, or else the only one with JSON tags, or else the only one. Where several fit, a method called just `Validate` takes its receiver, and any other validator gets no rules.
 
-It follows helpers throughout the module, early returns, `if`, `switch`, loops over the form's lists, errors that are wrapped or collected, and slices and maps of constants that nothing changes. Wrapping a helper's error, as in `fmt.Errorf("item %d: %w", i+1, err)`, only changes the messages and sources of its rules. That includes a deferred function that does nothing but wrap a result that isn't nil. A wrapper may lose rules if it's code from outside the module, or if it keeps a part of the form that could be changed through it, as `&ItemError{Item: item, Err: err}` does if an item has a slice or a pointer.
+It follows helpers throughout the module, early returns, `if`, `switch`, loops over the form's lists, errors that are wrapped or collected, and slices and maps of constants that nothing changes. Wrapping a helper's error, as in `fmt.Errorf("item %d: %w", i+1, err)`, only changes the messages and sources of its rules. That includes a deferred function that does nothing but wrap a result that isn't nil. A wrapper may lose rules if it's code from outside the module, or if it keeps a part of the form that could be changed through it, as `&ItemError{Item: item, Err: err}` does if an item has a slice or a pointer. One that can't be followed, such as a method of an interface, is treated as code from outside (see NOTES.md).
 
-A check stays on the server if any part of its condition involves:
+A condition stays whole, even one with `||`. So all of a check stays on the server if any part of its condition involves:
 - the database, the clock, a setting, another parameter, or other code from outside the module. It does know `errors.New`, `errors.Join`, `fmt.Errorf`, `slices.Contains`, `strings.TrimSpace` and `utf8.RuneCountInString`.
 - arithmetic, regular expressions, the order of texts, or the order of a list's items
 - a field that may have been changed by then, or that JSON doesn't fill in the plain way
@@ -72,7 +74,7 @@ The tool first traces a validator into the conditions under which it returns eac
 - a form that breaks a rule, by the table above, meets one of them, so it's rejected
 - each condition becomes a rule that's broken just when all of it holds, or else is server-only, which happens just when a part of it is unknown to the tablet
 - every rejection that was found in the source is in a rule or a server-only entry. One is only added as untraced if no condition leads through it
-- a validator has a rule or an entry, unless it was found to do nothing that could refuse a form. One that was found to have another result has an entry at its declaration
+- a validator has a rule or an entry, unless it was found to do nothing that could refuse a form. One that was found to have another result has an entry at its declaration. Finding those two things is only tested
 
 These proofs end at each rule's JSON as a tree, and at each entry as a record. Printing those, and a rule's `kind`, `field` and `message`, are only tested. The proofs also take a field's value, size and trim as given. So it's only tested that a path names the field that Go reads, that a tablet sizes and trims it as Go does, and that each `items[]` is inside an `each` or a `some`.
 
@@ -80,6 +82,7 @@ Some of the tracer's steps are proved on their own:
 - Simplifying a condition keeps its meaning.
 - Comparing fields and constants, or looking for a text or a number among known ones, gives the right condition if it gives one. Numbers are equal here if they're written alike. It's only tested that Go's are written in one way, and that `len(errs) > 0` is read rightly.
 - Merging the errors of two branches rejects just when the branch that's taken does, and keeps that branch's lines. Making an error or handing it on keeps its lines too, and so does removing repeated and impossible checks. Choosing which error a wrapper holds is only tested, as are loops and jumps.
+- Adding a deferred wrapper's words to an error changes none of its conditions. Finding that a deferred function only wraps is only tested.
 
 It's proved that no file is changed unless listing, reading and parsing the source all succeeded. That the two files come from one run is tested with a full disk, with one failure at each change to the disk, and with two runs at once. A kill or a power cut between the two saves can still leave them apart, until the next run.
 
@@ -89,7 +92,7 @@ Two tests have Go compile random validators, and run them on random forms. In bo
 
 More tests ask Go about every combination of a few lists of cases:
 - [test/tables.py](test/tables.py): no rule refuses a good form because a slice or a map of choices was changed, here or from another package or module.
-- [test/accounting.py](test/accounting.py): a check's line is in one of the two files, whichever way its error is made and kept, and whether it's reached by name or through an interface. NOTES.md names the checks that aren't found.
+- [test/accounting.py](test/accounting.py): a check's line is in one of the two files, whichever way its error is made and kept, and whether it's reached by name or through an interface.
 - [test/refusals.py](test/refusals.py): a validator that can refuse a form has a rule or an entry, however it's declared, and whether it refuses by a result, a panic or a change.
 - [test/messages.py](test/messages.py): a constant in a message reads as it does in Go's, under `%c`, `%d`, `%v`, `%s` and `%q`.
 - [test/layouts.py](test/layouts.py): the validators come from just the folders that Go counts as packages, and no two share a name.
