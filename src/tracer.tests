@@ -797,6 +797,21 @@ test "a collected error doesn't depend on another branch that returns early or e
   expect checks(body) == ["server", "[if,[off,Draft],{has_site}]", "server"]
 }
 
+test "nor does it if that's a later branch, which tests its own condition again" {
+  body = `
+    var errs []error
+    if f.Draft {
+      if f.Site == "" { errs = append(errs, bad) }
+    } else {
+      if db.IsAdmin() { return errors.Join(errs...) }
+      if !f.Draft { errs = append(errs, bad) }
+    }
+    return errors.Join(errs...)
+    `
+
+  expect checks(body).sorted() == ["[if,[on,Draft],{has_site}]", "server", "server"]
+}
+
 test "a collected error has one finding, whether or not its function is followed" {
   helpers = `type Problem struct{}; func (Problem) Error() string { return "" }`
   made = each(`errors.New("no")`, `&Problem{}`, `Problem{}`, `bad`)
