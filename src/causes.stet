@@ -104,13 +104,16 @@ fn add_once(edit kept: List<Cause>, take cause: Cause) {
   if cause.message.size > kept[at].message.size { kept[at].message = cause.message }
 }
 
-// The error that is `then` if the guard holds, and `otherwise` if it doesn't. If `then` is never
-// nil, the causes of `otherwise` only mention the guard if `keeps_guard` is set.
+// Which sides of a branch may accept the form early. The errors of the other side then have to keep
+// the branch's guard, or they'd come to depend on that way out.
+pub data MayAccept { then: Bool = false, otherwise: Bool = false }
+
+// The error that is `then` if the guard holds, and `otherwise` if it doesn't.
 pub fn choose(
   guard: Condition,
   take then: List<Cause>,
   take otherwise: List<Cause>,
-  keeps_guard: Bool = false,
+  may_accept: MayAccept = MayAccept {},
 ) -> List<Cause> {
   claim every world: World {
     rejects(result, world)
@@ -129,15 +132,16 @@ pub fn choose(
   common = shared_start(guard, then, otherwise)
 
   // These are `branch`'s two shortcuts, for a guard that tests those errors too.
-  is_rejection = not keeps_guard and 0 < common < otherwise.size and guard.implies(any_of(then))
-  is_nil_check = 0 < common < then.size and opposite(guard) == any_of(otherwise)
+  is_rejection = not may_accept.then and 0 < common < otherwise.size and guard.implies(any_of(then))
+  is_nil_check =
+    not may_accept.otherwise and 0 < common < then.size and opposite(guard) == any_of(otherwise)
 
   then_only = then.split_off(common)
   otherwise_only = otherwise.split_off(common)
   shared = reworded(guard, then, otherwise)
   if is_rejection { return shared + only_if(guard, then_only) + otherwise_only }
   if is_nil_check { return shared + otherwise_only + then_only }
-  shared + branch(guard, then_only, otherwise_only, keeps_guard)
+  shared + branch(guard, then_only, otherwise_only, may_accept)
 }
 
 spec fn has_same_causes(a: [Cause], b: [Cause]) -> Bool {
@@ -242,7 +246,7 @@ fn branch(
   guard: Condition,
   take then: List<Cause>,
   take otherwise: List<Cause>,
-  keeps_guard: Bool,
+  may_accept: MayAccept,
 ) -> List<Cause> {
   claim every world: World {
     rejects(result, world)
@@ -256,10 +260,10 @@ fn branch(
   }
 
   // The checks after a rejection hold whether or not it happens. So do those under `if err == nil`.
-  if not keeps_guard and guard.implies(any_of(then)) { return only_if(guard, then) + otherwise }
+  if not may_accept.then and guard.implies(any_of(then)) { return only_if(guard, then) + otherwise }
 
   skipped = opposite(guard)
-  if skipped == any_of(otherwise) { return otherwise + then }
+  if not may_accept.otherwise and skipped == any_of(otherwise) { return otherwise + then }
   only_if(guard, then) + only_if(skipped, otherwise)
 }
 

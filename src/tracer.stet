@@ -9,7 +9,7 @@ part tracer/loops
 part tracer/piles
 part tracer/statements
 
-import ./causes { Cause }
+import ./causes { Cause, MayAccept }
 import ./condition { Condition, Unknown, both, either, opposite }
 import ./form { FieldPath, Term }
 import ./place { Place }
@@ -177,13 +177,13 @@ fn Tracer.merge(
   guard: Condition,
   take then: Value,
   take otherwise: Value,
-  keeps_guard: Bool = false,
+  may_accept: MayAccept = MayAccept {},
 ) -> Value {
   if then == otherwise { return then }
   if then is :error(_) or otherwise is :error(_) {
     if then is :error(_) | :unknown(_) and otherwise is :error(_) | :unknown(_) {
       (a, b) = (@as_causes(source, then), @as_causes(source, otherwise))
-      return :error(causes.choose(guard, a, b, keeps_guard))
+      return :error(causes.choose(guard, a, b, may_accept))
     }
   }
 
@@ -200,7 +200,7 @@ fn Tracer.merge(
   }
 
   if then is :list(_) | :pile(_) or otherwise is :list(_) | :pile(_) {
-    return @merge_piles(source, guard, then, otherwise, keeps_guard)
+    return @merge_piles(source, guard, then, otherwise, may_accept)
   }
 
   (left, right) = (then.term_count(), otherwise.term_count())

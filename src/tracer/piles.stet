@@ -28,14 +28,14 @@ fn Tracer.merge_piles(
   guard: Condition,
   take then: Value,
   take otherwise: Value,
-  keeps_guard: Bool,
+  may_accept: MayAccept,
 ) -> Value {
   Pile { entries, errors, .. } = take @as_pile(source, then)
   other = @as_pile(source, otherwise)
   :pile(Pile {
-    entries: causes.choose(guard, entries, other.entries, keeps_guard),
+    entries: causes.choose(guard, entries, other.entries, may_accept),
     errors: if errors is some(a) and other.errors is some(b) {
-      causes.choose(guard, a, b, keeps_guard)
+      causes.choose(guard, a, b, may_accept)
     } else {
       none
     },

@@ -133,10 +133,14 @@ fn Tracer.branch(
   if always_exits(other_exits) {
     locals = then_locals
   } else {
-    // If this arm may accept the form early, the errors of the others mustn't come to depend on
-    // that.
-    keeps_guard = not guard.has_unknown() and then_exits.any(exit => not exit.rejects())
-    @merge_locals(source, guard, then_locals, edit locals, keeps_guard)
+    // Keeping a guard that needs the server wouldn't save any rule.
+    is_known = not guard.has_unknown()
+    may_accept = MayAccept {
+      then: is_known and then_exits.any(exit => not exit.rejects()),
+      otherwise: is_known and other_exits.any(exit => not exit.rejects()),
+    }
+
+    @merge_locals(source, guard, then_locals, edit locals, may_accept)
   }
 
   guarded(guard, then_exits) + guarded(opposite(guard), other_exits)
@@ -153,11 +157,11 @@ fn Tracer.merge_locals(
   guard: Condition,
   then: Locals,
   edit otherwise: Locals,
-  keeps_guard: Bool = false,
+  may_accept: MayAccept = MayAccept {},
 ) {
   for id, value in then {
     if edit otherwise.get(id) is some(other) and other != value {
-      other = @bounded(source, @merge(source, guard, value, other, keeps_guard))
+      other = @bounded(source, @merge(source, guard, value, other, may_accept))
     }
   }
 }
