@@ -1,7 +1,7 @@
 # Notes
 
 ## Open questions about the spec
-- **Should rule 6 name a third exception?** A wrapper that can't be followed might return nil, so rule 1 outranks rule 6 there, and it loses rules as code from outside does. That's one which is called through an interface, a parameter or a package variable, one that's recursive, and one that has some other `defer`. Some rarer spellings aren't followed either, though they could be: testing `wrapped.Err != nil` in place of `err`, storing the error by `args[i] = err` or `(*wrapped).Err = err`, and deferring a closure by its name.
+None.
 
 ## Rules that must always hold
 1. The tablet never refuses a form that the server would accept.
@@ -9,9 +9,11 @@
 3. Every rejection in a validator or its helpers is either in the rule file or in the server-only list.
 4. No rule on the tablet needs anything but the form.
 5. Source that can't be read gives no rules, and leaves the last ones in place.
-6. Wrapping a helper's error, at any depth, doesn't change which checks reach the tablet or which forms break each rule. Only the messages and the source lines differ. There are two exceptions: a wrapper may lose rules if it keeps a changeable part of the form, or if it's code from outside.
+6. Wrapping a helper's error, at any depth, doesn't change which checks reach the tablet or which forms break each rule. Only the messages and the source lines differ. There are three exceptions: a wrapper may lose rules if it keeps a changeable part of the form, if it's code from outside, or if it can't be followed.
 7. A save that fails, or runs that overlap, leave the rule file and the server-only list from one run. Only a kill or a power cut can leave them apart, until the next run.
 8. A validator that can refuse a form is never shown as having nothing extracted and nothing server-only.
+9. A format check on the tablet gives the same answer as the server's, whatever characters are typed.
+10. Without `--formats`, neither file has a trace of format checks, and the version is 1. With it, every form that's refused without it is still refused.
 
 ## Other rules
 - A rule doesn't repeat that the rejections before it didn't happen, so one form may break several rules where the server would only report the first.
@@ -32,5 +34,8 @@
 - A package variable that holds a number or a text counts as a setting, since a linker flag can set it. Only constants give limits. An exported slice or map counts as one too if there's no go.mod, if another module in SERVER uses its name, or if the server imports a package of its own that wasn't read.
 - A validator or a form is named after its folder, as in `internal/forms.Visit`, or at the top of SERVER after its package. A folder with that package's name gets `./` before it.
 - A function with a type error stays on the server, and doesn't fail the run. Test files, the folders below vendor/, testdata/, links to folders and names that start with `.` or `_` aren't read.
-- Numbers of 2^53 or more, float32 fields and byte slices give no rules, since a tablet could read them differently. Nor does a `[]T` in generic code, if T is a byte anywhere in the source. A pointer to a `time.Time` can only be required.
+- Numbers of 2^53 or more, float32 fields and byte slices give no rules, since a tablet could read them differently. Nor does a `[]T` in generic code, if T is a byte anywhere in the source. Without `--formats`, a pointer to a `time.Time` can only be required.
+- A regular expression's variable counts as changed if it's assigned, if its address is taken, or if its pointer goes anywhere but a method that only reads, a message, or a variable or a helper's parameter that's as harmless. So one that's returned, put in a struct or a table, or given to outside code gives no rules.
+- A rule has the kind `format` whether it demands a shape or forbids one, and so has one that lists choices in any case. A rule on the order of two times has the kind `other`, and names the one whose method is called.
+- With `--formats`, the validators are the same as without. If knowing more would keep a check on the server that has a rule without the option, it keeps that rule, and may be listed as server-only too.
 - No source is refused for its size. A check stays on the server once its condition has over 2,000 parts, it compares a choice of over 100 values, its error has over 10,000 causes, its function nests about 100 deep, or its validator has taken 100,000 calls and passes of loops to follow.
