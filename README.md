@@ -50,8 +50,12 @@ It takes for granted that:
 - SERVER holds the whole server, built for linux/amd64 with the tags given by `--tag`
 - `String` and `Error` methods don't change the form
 
+### Formats
+`--formats` gives rules to the checks below, wherever a comparison would get one, and writes `"version":2`. Older tablets don't know them, so without it they stay on the server and the version is 1. A field may be trimmed first.
+- **Parts of a text.** `strings.HasPrefix`, `HasSuffix` and `Contains` look for a constant in a field.
+
 ## The rule file
-A form is valid on the tablet if the `check` of each of its validator's rules is true. `kind` (required, range, choice or other), `field` and `message` are only for display. `source` is where the error is made, and then each line that hands it on. [test/tablet.py](test/tablet.py) is a whole evaluator.
+A form is valid on the tablet if the `check` of each of its validator's rules is true. `kind` (required, range, choice, format or other), `field` and `message` are only for display. `source` is where the error is made, and then each line that hands it on. [test/tablet.py](test/tablet.py) is a whole evaluator.
 
 A check is `true`, `false` or one of these, where a value is also any JSON text or number:
 
@@ -62,12 +66,21 @@ A check is `true`, `false` or one of these, where a value is also any JSON text 
 | `["trim", text]` | the text without Unicode White_Space at its ends. JavaScript's and Python's own trims differ |
 | `["=", a, b]`, and `!=`, `<`, `<=`, `>`, `>=` | a comparison. Only numbers are ordered |
 | `["in", a, [...]]`, `["not in", a, [...]]` | whether it's one of some constants |
+| `["matches", text, pattern]`, `["not matches", text, pattern]` | version 2: whether the whole text matches the pattern (below) |
 | `["on", path]`, `["off", path]` | the field is `true`, or isn't |
 | `["set", path]`, `["unset", path]` | the field is there and not null, or isn't |
 | `["and", ...]`, `["or", ...]`, `["if", condition, check]` | as usual. An `if` is true when its condition is false |
 | `["each", path, check]`, `["some", path, check]` | the check is true for every item of a list, or for at least one |
 
-A path is JSON names joined by dots, which the tablet has to send exactly. `items[]` is the current item of the nearest `each` or `some` over `items`.
+A path is JSON names joined by dots, which the tablet has to send exactly. `items[]` is the current item of the nearest `each` or `some` over `items`. Half of a surrogate pair in a text counts as U+FFFD, as it does on the server.
+
+A **pattern** is matched against code points, with case, and a newline is a character like any other. It has only:
+- characters, which stand for themselves. Each of `\ ^ $ . | ? * + ( ) [ ] { }` has a `\` before it, and no other has
+- sets such as `[0-9a-f_]`, or `[^<>]` for any character that isn't listed. In a set, just `\ ^ - [ ]` have a `\` before them. Any character is the range from U+0000 to U+10FFFF
+- groups in `(` and `)`, and `|` between choices. A pattern, a group or a choice may be empty
+- the repeats `*`, `+`, `?`, `{n}`, `{n,}` and `{n,m}`, after a character, a set or a group
+
+**Use a matcher that doesn't backtrack,** such as RE2 or the one in test/tablet.py. Go's doesn't, so a server may have a pattern like `(a+)+` that would freeze any other on a short text. JavaScript's needs the `u` flag, and in many languages `$` allows a final newline, so ask for a whole match instead.
 
 ## What's proved, and what's tested
 The tool first traces a validator into the conditions under which it returns each error. **That tracing as a whole, reading the Go and finding its rejections are only tested.** Given those conditions, it's proved for every form and every state of the server that:

@@ -8,7 +8,7 @@ const head =
 
 fn reports_of(code: Str, named: [Text] = []) -> List<Report> {
   source = "{head}\n{code}"
-  reports(Go.load([SourceFile { name: "a.go", contents: copy source.bytes }], [], named))
+  reports(Go.load([SourceFile { name: "a.go", contents: copy source.bytes }], [], named, false))
 }
 
 fn tallies(code: Str) -> List<Text> { reports_of(code).map(report => report.tally()) }

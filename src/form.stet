@@ -21,6 +21,7 @@ pub type Test =
   | is_set(FieldPath)  // neither missing nor null
   | same(Term, Term)
   | less(Term, Term)
+  | matches(Term, pattern: Text)  // as a whole
 
 // One form, sent to the server at one moment. Claims use it to say what a condition means.
 pub data World {
@@ -28,6 +29,8 @@ pub data World {
   set_fields: List<FieldPath>,
   // What each field, and each size or trim of a text, comes to.
   values: Map<Term, Constant>,
+  // Each text, with each pattern that it matches.
+  matches: List<(Constant, Text)>,
   // For each list, the same world again with each of its items as the current one.
   items: Map<FieldPath, List<World>>,
   // The ids of the unknowns that are true, which only the server can see.
@@ -46,12 +49,17 @@ pub spec fn is_below(a: Constant, b: Constant) -> Bool {
     and low < high
 }
 
+pub spec fn is_match(text: Constant, pattern: Text, world: World) -> Bool {
+  world.matches.has((text, pattern))
+}
+
 pub spec fn is_met(test: Test, world: World) -> Bool {
   match test {
     :is_true(path) => world.true_fields.has(path)
     :is_set(path) => world.set_fields.has(path)
     :same(a, b) => value_of(a, world) == value_of(b, world)
     :less(a, b) => is_below(value_of(a, world), value_of(b, world))
+    :matches(text, pattern) => is_match(value_of(text, world), pattern, world)
   }
 }
 

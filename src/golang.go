@@ -8,6 +8,7 @@ import (
 	"go/types"
 	"math"
 	"reflect"
+	"regexp"
 	"slices"
 	"strconv"
 	"unicode/utf8"
@@ -15,12 +16,12 @@ import (
 	"formrules/src/gosource"
 )
 
-func Load(files []SourceFile, tags []string, validators []string) (Program, error) {
+func Load(files []SourceFile, tags []string, validators []string, knowsFormats bool) (Program, error) {
 	contents := map[string][]byte{}
 	for _, file := range files {
 		contents[file.Name] = file.Contents
 	}
-	source, err := gosource.Load(contents, tags)
+	source, err := gosource.Load(contents, tags, knowsFormats)
 	if err != nil {
 		return Program{}, err
 	}
@@ -38,6 +39,14 @@ func Load(files []SourceFile, tags []string, validators []string) (Program, erro
 		program.Functions = append(program.Functions, t.queue[i]())
 	}
 	return program, nil
+}
+
+func IsMatch(expression, text string) *bool {
+	isMatch, err := regexp.MatchString(expression, text)
+	if err != nil {
+		return nil
+	}
+	return &isMatch
 }
 
 // A translator turns Go's syntax into that of syntax.stet.
@@ -971,6 +980,9 @@ var standardOperators = map[string]Operator{
 	"len":                    OperatorSize,
 	"utf8.RuneCountInString": OperatorCharacters,
 	"strings.TrimSpace":      OperatorTrim,
+	"strings.HasPrefix":      OperatorHasPrefix,
+	"strings.HasSuffix":      OperatorHasSuffix,
+	"strings.Contains":       OperatorHasPart,
 	"errors.New":             OperatorNewError,
 	"slices.Contains":        OperatorContains,
 	"cap":                    OperatorRead,

@@ -4,6 +4,10 @@ import ./syntax { Program, SourceFile }
 
 pub port Go {
   // `validators` names functions to read besides those that are found by their names.
-  load(files: [SourceFile], tags: [Text], validators: [Text]) readonly -> Program
-    fails glue.LibraryError
+  // Without `knows_formats`, the functions that check a format are just code from outside.
+  load(files: [SourceFile], tags: [Text], validators: [Text], knows_formats: Bool) readonly
+    -> Program fails glue.LibraryError
+
+  // Whether a regular expression is found in a text, or none if it doesn't compile.
+  is_match(expression: Str, text: Str) readonly -> Bool?
 }

@@ -20,6 +20,7 @@ data Options {
   out: cli.File,           // the folder to write rules.json and server-only.txt in
   validators: List<Text>,  // also read this function, as in Server.accept
   tags: List<Text>,        // a build tag that the server is built with
+  formats: Bool,           // also check codes, addresses and dates, which needs newer tablets
 }
 
 Options is cli.Cli {
@@ -63,7 +64,10 @@ fn analyze(options: Options) -> List<Report> {
 
   files = read_source(options.server.path()) catch e { fail Failure.read_failed("{e}") }
   tags = options.tags.flat_map(given => given.split(',').map(tag => copy tag))
-  program = Go.load(files, tags, options.validators) catch e { fail Failure.bad_source(e.message) }
+  program = Go.load(files, tags, options.validators, options.formats) catch e {
+    fail Failure.bad_source(e.message)
+  }
+
   if program.validators.is_empty() {
     fail Failure.bad_source("found no function whose name starts with Validate; try --validator")
   }
@@ -73,7 +77,7 @@ fn analyze(options: Options) -> List<Report> {
 
 fn run(options: Options) {
   reports = analyze(options)
-  (rules, list) = (output.rule_file(reports), output.server_only_list(reports))
+  (rules, list) = (output.rule_file(reports, options.formats), output.server_only_list(reports))
   saving.save(options.out.path(), rules, list) catch e { fail Failure.write_failed("{e}") }
   for report in reports { Console.print(report.tally()) }
 }

@@ -119,3 +119,31 @@ test "wherever the disk fails or fills up, both files are from one run" with sce
 test "two runs at once leave the files of one of them" with scenarios {
   with_tool(() => check_concurrent("server out", "changed out"))
 }
+
+test "formats only get rules with the option, which also raises the version" with scenarios {
+  with_tool(() => {
+    write_file(
+      "codes/form.go",
+      `
+        package form
+        import ("errors"; "strings")
+        type Report struct{ Site, Inspector, Plan string }
+        var closedSites interface{ Has(string) bool }
+        func Validate(r *Report) error {
+          if r.Site == "" { return errors.New("site is required") }
+          if !strings.HasPrefix(r.Site, "S-") { return errors.New("a site starts with S-") }
+          if closedSites.Has(r.Site) { return errors.New("this site is closed") }
+          if !strings.Contains(strings.TrimSpace(r.Inspector), "@") { return errors.New("no email") }
+          if r.Plan != "" && !strings.HasSuffix(r.Plan, ".pdf") { return errors.New("not a PDF") }
+          return nil
+        }
+        `,
+    )
+
+    (option, tally, version) =
+      each(("", "1 extracted, 4 server-only", 1), (" --formats", "4 extracted, 1 server-only", 2))
+    expect run_command("codes out{option}") == CommandResult { stdout: "form.Validate: {tally}\n" }
+    expect read_file("out/rules.json") is some(rules)
+      and rules.starts_with("\{\"version\":{version},")
+  })
+}

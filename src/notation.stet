@@ -1,7 +1,7 @@
 // The JSON in which a tablet gets a check, and what README.md says that it means.
 import json
 import ./check { Check, passes }
-import ./form { Constant, Term, Test, World, is_below, value_of }
+import ./form { Constant, Term, Test, World, is_below, is_match, value_of }
 
 pub type Node = constant(Constant) | flag(Bool) | list(List<Node>)
 
@@ -30,6 +30,10 @@ spec fn compares(name: Str, first: Node, second: Node, world: World) -> Bool {
   a = value_of(left, world)
   if second is :list(choices) and name is "in" | "not in" {
     return (name == "in") == choices.has(:constant(a))
+  }
+
+  if second is :constant(:text(pattern)) and name is "matches" | "not matches" {
+    return (name == "matches") == is_match(a, pattern, world)
   }
 
   right = term_in(second) else return false
@@ -110,6 +114,9 @@ fn written_test(test: Test, expected: Bool) -> Node {
     :same(a, b) => comparison(if expected { "=" } else { "!=" }, a, b)
     :less(a, b) if a is :literal(_) => comparison(if expected { ">" } else { "<=" }, b, a)
     :less(a, b) => comparison(if expected { "<" } else { ">=" }, a, b)
+    :matches(term, pattern) => {
+      comparison(if expected { "matches" } else { "not matches" }, term, :literal(:text(pattern)))
+    }
   }
 }
 

@@ -65,7 +65,8 @@ pub fn Report.server_only(self) -> List<Entry> {
   })
 }
 
-pub fn rule_file(reports: [Report]) -> Text {
+// Tablets that only know version 1 can't check formats.
+pub fn rule_file(reports: [Report], has_formats: Bool = false) -> Text {
   var validators = List<Text>()
   for report in reports {
     form = report.form else continue
@@ -74,7 +75,8 @@ pub fn rule_file(reports: [Report]) -> Text {
     validators.push("\{{head},\"rules\":{one_per_line(rules)}}")
   }
 
-  "\{\"version\":1,\"validators\":{one_per_line(validators)}}\n"
+  version = if has_formats { 2 } else { 1 }
+  "\{\"version\":{version},\"validators\":{one_per_line(validators)}}\n"
 }
 
 pub fn server_only_list(reports: [Report]) -> Text {

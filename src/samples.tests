@@ -12,16 +12,15 @@ const preamble = `package p; import ("errors"; "fmt"; "slices"; "strings"; "unic
   + `type Form struct{ Site, Kind string; Score int; Draft bool; Heat *float64; Items []Item }; `
   + `var bad = errors.New("bad")`
 
-pub fn findings_in(files: [(Str, Str)]) -> List<Finding> {
+pub fn findings_in(files: [(Str, Str)], knows_formats: Bool = false) -> List<Finding> {
   sources = files.map(((name, text)) => SourceFile { name, contents: copy text.bytes })
-  extract.reports(Go.load(sources, [], [])).flat_map(report => report.findings)
+  extract.reports(Go.load(sources, [], [], knows_formats)).flat_map(report => report.findings)
 }
 
 // `body` is that of `func Validate(f *Form) error`, apart from a last `return nil`.
-pub fn findings_of(body: Str, helpers: Str = "") -> List<Finding> {
-  findings_in([
-    ("a.go", "{preamble}; func Validate(f *Form) error \{\n{body}\nreturn nil }\n{helpers}"),
-  ])
+pub fn findings_of(body: Str, helpers: Str = "", knows_formats: Bool = false) -> List<Finding> {
+  code = "{preamble}; func Validate(f *Form) error \{\n{body}\nreturn nil }\n{helpers}"
+  findings_in([("a.go", code)], knows_formats)
 }
 
 // Each rule's check as it's in the rule file, but without quotes. A server-only check is "server".
@@ -34,8 +33,20 @@ pub fn outline(findings: [Finding]) -> List<Text> {
 
 pub fn checks(body: Str, helpers: Str = "") -> List<Text> { outline(findings_of(body, helpers)) }
 
-pub fn labels(body: Str, helpers: Str = "") -> List<Text> {
-  findings_of(body, helpers).map(finding => match finding.verdict {
+// The same with --formats. The pattern for any text is shown as "…".
+pub fn format_checks(body: Str, helpers: Str = "") -> List<Text> {
+  outline(findings_of(body, helpers, knows_formats: true))
+    .map(check => check.replace("[\\u0000-\u{10ffff}]*", "…"))
+}
+
+pub fn labels(body: Str, helpers: Str = "") -> List<Text> { labels_of(findings_of(body, helpers)) }
+
+pub fn format_labels(body: Str, helpers: Str = "") -> List<Text> {
+  labels_of(findings_of(body, helpers, knows_formats: true))
+}
+
+fn labels_of(findings: [Finding]) -> List<Text> {
+  findings.map(finding => match finding.verdict {
     :extracted(rule) => "{summary.kind_of(rule).name} {summary.field_of(rule)}: {finding.message}"
     :server_only(reason) => reason
   })

@@ -3,11 +3,13 @@
 import ./check { Check }
 import ./form { Term }
 
-pub type Kind = required | range | choice | other
+pub type Kind = required | range | choice | format | other
 
 // What a rule asks for, once its conditions are met.
 fn demand(rule: Check) -> read Check {
   match rule {
+    // A text that has to have a shape, unless it's empty or has some other value.
+    :when(:test(:matches(text, _), false), :among(same, _, true)) if text == same => rule
     :when(_, then) | :each_item(_, then) => demand(then)
     else => rule
   }
@@ -24,12 +26,18 @@ fn kind_of_demand(check: Check) -> Kind {
     :test(:less(:literal(_), _) | :less(_, :literal(_)), _) => :range
     :among(term, [_], true) if is_size(term) => :range
     :among(_, _, true) => :choice
+    :test(:matches(_, _), _) | :when(:test(:matches(_, _), false), _) => :format
+    :either(a, b) if field_of(a) == field_of(b) and (is_format(a) or is_format(b)) => :format
     :both(a, b) if field_of(a) == field_of(b) => combined(kind_of_demand(a), kind_of_demand(b))
     else => :other
   }
 }
 
+fn is_format(check: Check) -> Bool { kind_of_demand(check) is :format }
+
 table combined(a: Kind, b: Kind) -> Kind {
+  :format             | _                   => :format
+  _                   | :format             => :format
   :required           | :required           => :required
   :required or :range | :required or :range => :range
   _                   | _                   => :other
@@ -43,7 +51,7 @@ pub fn field_of(rule: Check) -> Text {
     :fixed(_) => ""
     :test(:is_true(path) | :is_set(path), _) => path
     :test(:same(a, b) | :less(a, b), _) => field_in(if a is :literal(_) { b } else { a })
-    :among(term, _, _) => field_in(term)
+    :among(term, _, _) | :test(:matches(term, _), _) => field_in(term)
     :both(inner, _) | :either(inner, _) | :when(_, inner) => field_of(inner)
     :each_item(list, :fixed(_)) | :some_item(list, _) => list
     :each_item(_, inner) => field_of(inner)

@@ -114,6 +114,9 @@ pub type Operator =
   | size
   | characters
   | trim
+  | has_prefix
+  | has_suffix
+  | has_part
   | list    // its items
   | lookup  // a map's zero value, and then each key and its value
   | contains

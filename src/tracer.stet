@@ -12,6 +12,7 @@ part tracer/statements
 import ./causes { Cause, MayAccept }
 import ./condition { Condition, Unknown, both, either, opposite }
 import ./form { FieldPath, Term }
+import ./formats
 import ./place { Place }
 import ./syntax {
   Arm, Deferred, Expression, Form, Function, FunctionId, Label, Loop, Operator, Program, Shape,

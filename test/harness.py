@@ -6,6 +6,8 @@ import re
 import subprocess
 from typing import NamedTuple
 
+import tablet
+
 os.environ.setdefault("GOCACHE", os.path.abspath("go-cache"))
 
 
@@ -20,10 +22,10 @@ class Entry(NamedTuple):
         return not self.reason.startswith("it couldn't be traced")
 
 
-def extract(folder):
+def extract(folder, *options):
     """For each validator, its entry in the rule file, and its server-only entries."""
     out = pathlib.Path(f"{folder}-out")
-    subprocess.run([os.environ["PROGRAM"], folder, out], stdout=subprocess.DEVNULL, check=True)
+    subprocess.run([os.environ["PROGRAM"], folder, out, *options], stdout=subprocess.DEVNULL, check=True)
     listed = dict(re.findall(r"^(\S+): .*\n((?:  .*\n)*)", (out / "server-only.txt").read_text(), re.M))
     found = {}
     for validator in json.loads((out / "rules.json").read_text())["validators"]:
@@ -65,6 +67,7 @@ def is_check(check, lists=()):
         case ["=" | "!=", a, b]: return type_of(a, lists) == type_of(b, lists) is not None
         case ["<" | "<=" | ">" | ">=", a, b]: return type_of(a, lists) == type_of(b, lists) == "number"
         case ["in" | "not in", a, choices]: return all(is_check(["=", a, each], lists) for each in choices)
+        case ["matches" | "not matches", text, str(pattern)]: return type_of(text, lists) == "text" and bool(tablet.parse(pattern))
         case ["and" | "or", *parts]: return all(is_check(part, lists) for part in parts)
         case ["if", condition, then]: return is_check(condition, lists) and is_check(then, lists)
         case ["each" | "some", path, inner]: return is_path(path, lists) and is_check(inner, (*lists, path))

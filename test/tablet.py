@@ -1,4 +1,5 @@
 """What a tablet does with a rule file. This is written from README.md alone."""
+import functools
 import operator
 import re
 
@@ -7,6 +8,83 @@ SPACE = ("\t\n\v\f\r \x85\xa0\u1680\u2028\u2029\u202f\u205f\u3000"
 
 COMPARISONS = {"=": operator.eq, "!=": operator.ne, "<": operator.lt, "<=": operator.le,
                ">": operator.gt, ">=": operator.ge}
+
+
+# A pattern's pieces: a set, a repeat's count, a character, or one of ( | ).
+MEMBER = r"(?:\\[-\\^\[\]]|[^-\\^\[\]])"
+PIECE = re.compile(rf"\[(?P<negated>\^?)(?P<members>(?:{MEMBER}(?:-{MEMBER})?)+)\]"
+                   r"|(?P<count>[*+?]|\{\d+(,\d*)?\})"
+                   r"|(?P<character>\\[\\^$.|?*+()\[\]{}]|[^\\^$.|?*+()\[\]{}])|[(|)]")
+
+
+def parse(pattern):
+    """A group is a list of choices, each of which is a list of sets, groups and repeats."""
+    groups, at = [[[]]], 0
+    while at < len(pattern):
+        piece = PIECE.match(pattern, at)
+        if not piece:
+            raise ValueError(f"{pattern!r} isn't a pattern, at {at}")
+        at, parts = piece.end(), groups[-1][-1]
+        if piece["members"] or piece["character"]:
+            spans = re.findall(f"({MEMBER})(?:-({MEMBER}))?", piece["members"] or "") or [(piece[0], "")]
+            parts.append(("set", [(low[-1], (high or low)[-1]) for low, high in spans], bool(piece["negated"])))
+        elif piece["count"]:
+            counts = {"*": "0,", "+": "1,", "?": "0,1"}.get(piece[0], piece[0][1:-1]).split(",")
+            parts.append(("repeat", parts.pop(), int(counts[0]), int(counts[-1]) if counts[-1] else None))
+        elif piece[0] == "(":
+            groups.append([[]])
+            parts.append(("group", groups[-1]))
+        elif piece[0] == "|":
+            groups[-1].append([])
+        else:
+            groups.pop()
+    [choices] = groups
+    return "group", choices
+
+
+def state_for(part, then):
+    """A state either reads a character from a set, or is a list of states to go on from."""
+    match part:
+        case "set", spans, is_negated:
+            return spans, is_negated, then
+        case "group", choices:
+            return [functools.reduce(lambda rest, each: state_for(each, rest), reversed(parts), then) for parts in choices]
+        case "repeat", inner, least, most:
+            state = [then]
+            if most is None:
+                state.append(state_for(inner, state))
+            for _ in range(least, most or 0):
+                state = [state_for(inner, state), then]
+            for _ in range(least):
+                state = state_for(inner, state)
+            return state
+
+
+END = [], False, None
+
+
+@functools.cache
+def first_state(pattern):
+    return state_for(parse(pattern), END)
+
+
+def reachable(states):
+    seen = {}
+    while states:
+        state = states.pop()
+        if id(state) not in seen:
+            seen[id(state)] = state
+            states += state if isinstance(state, list) else []
+    return [state for state in seen.values() if isinstance(state, tuple)]
+
+
+def matches(text, pattern):
+    """This follows every way through the pattern at once, so it never backtracks."""
+    states = reachable([first_state(pattern)])
+    for c in text:
+        states = reachable([then for spans, is_negated, then in states
+                            if any(low <= c <= high for low, high in spans) != is_negated])
+    return any(state is END for state in states)
 
 
 def look_up(path, form, current):
@@ -37,7 +115,7 @@ def evaluate(node, form, current={}):
     if name in COMPARISONS:
         return COMPARISONS[name](of(first), of(rest[0]))
     return {
-        "text": lambda: field() or "",
+        "text": lambda: re.sub("[\ud800-\udfff]", "\ufffd", field() or ""),
         "number": lambda: field() or 0,
         "count": lambda: len(field() or []),
         "bytes": lambda: len(of(first).encode()),
@@ -49,6 +127,8 @@ def evaluate(node, form, current={}):
         "unset": lambda: field() is None,
         "in": lambda: of(first) in rest[0],
         "not in": lambda: of(first) not in rest[0],
+        "matches": lambda: matches(of(first), rest[0]),
+        "not matches": lambda: not matches(of(first), rest[0]),
         "and": lambda: all(map(of, node[1:])),
         "or": lambda: any(map(of, node[1:])),
         "if": lambda: not of(first) or of(rest[0]),

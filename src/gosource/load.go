@@ -42,11 +42,12 @@ type Source struct {
 	standIns       map[*types.Var]*types.Func
 	errorVariables map[*types.Var]bool
 	isPartial      bool // a package of the server's own is imported, but wasn't read
+	knowsFormats   bool // the functions that check a format are understood too
 }
 
 // Load reads the files, by their slash-separated names, that a build for linux/amd64 with these
 // tags would use. Type errors don't fail it, since no import from outside the module is read.
-func Load(contents map[string][]byte, tags []string) (*Source, error) {
+func Load(contents map[string][]byte, tags []string, knowsFormats bool) (*Source, error) {
 	s := &Source{
 		Info: &types.Info{
 			Types:      map[ast.Expr]types.TypeAndValue{},
@@ -60,6 +61,8 @@ func Load(contents map[string][]byte, tags []string) (*Source, error) {
 		folders:  map[string][]*ast.File{},
 		packages: map[string]*types.Package{},
 		outside:  map[string]*types.Package{},
+
+		knowsFormats: knowsFormats,
 	}
 	if err := s.parse(tags); err != nil {
 		return nil, err

@@ -32,13 +32,22 @@ var understood = map[string]string{
 	"unicode/utf8": `func RuneCountInString(string) int`,
 }
 
+// formats declares what else is understood if the tablets can check formats.
+var formats = map[string]string{
+	"strings": `func HasPrefix(_, _ string) bool; func HasSuffix(_, _ string) bool; func Contains(_, _ string) bool`,
+}
+
 // The decorations that the last part of an import path has, and its package's name usually hasn't.
 var decoration = regexp.MustCompile(`[./]v\d+$|\bgo-|[-.]go$`)
 
 func (s *Source) outsidePackage(importPath string) *types.Package {
 	if s.outside[importPath] == nil {
 		pkg := types.NewPackage(importPath, path.Base(decoration.ReplaceAllString(importPath, "")))
-		if declarations, ok := understood[importPath]; ok {
+		declarations := understood[importPath]
+		if s.knowsFormats && formats[importPath] != "" {
+			declarations += "\n" + formats[importPath]
+		}
+		if declarations != "" {
 			file, err := parser.ParseFile(s.Fset, "", "package "+pkg.Name()+";"+declarations, 0)
 			if err != nil {
 				panic(err)

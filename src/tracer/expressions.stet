@@ -177,6 +177,9 @@ fn Tracer.apply(
     (:size, [a]) => @size(source, a)
     (:characters, [a]) => measure(:characters, a)
     (:trim, [a]) => measure(:trimmed, a)
+    (:has_prefix, [a, b]) => formats.has_part(a, :start, b).map(result => :truth(result))
+    (:has_suffix, [a, b]) => formats.has_part(a, :end, b).map(result => :truth(result))
+    (:has_part, [a, b]) => formats.has_part(a, :anywhere, b).map(result => :truth(result))
     (:list, _) => @list(source, operands)
     (:lookup, [zero, ..]) => @lookup(source, zero, operands[1..])
     (:contains, [:list(items), a]) => among(a, items).map(result => :truth(result))

@@ -1,0 +1,55 @@
+import ./samples { format_checks, format_labels }
+
+// The rules of a validator that only rejects if this holds.
+fn rules_for(condition: Str, helpers: Str = "") -> List<Text> {
+  format_checks("if {condition} \{ return bad }", helpers)
+}
+
+test "a constant is looked for at the start, at the end or anywhere" {
+  expect rules_for(`!strings.HasPrefix(f.Site, "S-")`) == ["[matches,[text,Site],S-…]"]
+  expect rules_for(`!strings.HasSuffix(f.Site, ".pdf")`) == [`[matches,[text,Site],…\\.pdf]`]
+  expect rules_for(`strings.Contains(strings.TrimSpace(f.Site), "@")`)
+    == ["[not matches,[trim,[text,Site]],…@…]"]
+}
+
+test "the constant may be passed to a helper, or depend on the form" {
+  starts = `func starts(text, prefix string) bool { return strings.HasPrefix(text, prefix) }`
+  expect rules_for(`!starts(f.Site, "S") || !starts("abc", "ab")`, starts)
+    == ["[matches,[text,Site],S…]"]
+  expect format_checks(
+    `p := "S"; if f.Draft { p = "D" }; if strings.HasPrefix(f.Site, p) { return bad }`
+  )
+    == [
+      "[and,[or,[off,Draft],[not matches,[text,Site],D…]],[or,[on,Draft],[not matches,[text,Site],S…]]]",
+    ]
+}
+
+test "a search for anything but a constant stays on the server" {
+  expect rules_for(
+    each(
+      `strings.HasPrefix(f.Site, f.Kind)`,
+      `strings.Contains("abc", f.Kind)`,
+      `strings.Contains(f.Site, "\xc3")`,
+      `strings.HasSuffix(db.Name(), "a")`,
+      `!strings.HasPrefix(f.Site, "S-") || db.Has(f.Site)`,
+    )
+  ) == ["server"]
+}
+
+test "a rule that demands a shape has the kind format" {
+  condition = each(
+    `!strings.HasPrefix(f.Site, "S-")`,
+    `strings.Contains(f.Site, "<")`,
+    `f.Kind == "roof" && !strings.HasPrefix(f.Site, "R-")`,
+    `f.Site == "" || len(f.Site) > 9 || !strings.HasPrefix(f.Site, "S-")`,
+    `!(f.Site == "" || strings.HasPrefix(f.Site, "S-"))`,
+    `!strings.HasPrefix(f.Site, "S-") && f.Site != ""`,
+  )
+
+  expect format_labels("if {condition} \{ return bad }") == ["format Site: bad"]
+}
+
+test "a shape that's only a rule's condition doesn't give it that kind" {
+  expect format_labels(`if strings.HasPrefix(f.Site, "S-") && f.Kind == "" { return bad }`)
+    == ["required Kind: bad"]
+}

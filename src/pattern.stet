@@ -1,0 +1,95 @@
+// Regular expressions, and the plain syntax in which every tablet reads them alike.
+
+// Code points from `first` to `last`, inclusive.
+pub data Span { first: Int, last: Int }
+
+pub type Pattern =
+  | one_of(List<Span>)  // a character. The spans are in order, and don't overlap
+  | sequence(List<Pattern>)
+  | either(List<Pattern>)
+  | repeat(Pattern, least: Int, most: Int?)
+
+const last_code_point = 0x10ffff
+
+pub fn any_text() -> Pattern {
+  :repeat(:one_of([Span { first: 0, last: last_code_point }]), 0, none)
+}
+
+// The characters have to be in order.
+pub fn any_of(characters: [Char]) -> Pattern {
+  :one_of(characters.map(c => Span { first: Int(c), last: Int(c) }))
+}
+
+// README.md gives this syntax.
+pub fn Pattern.written(self) -> Text {
+  match self {
+    :one_of(spans) => written_set(spans)
+    :sequence([only]) | :either([only]) => only.written()
+    :sequence(parts) => parts.map(part => part.in_sequence()).join("")
+    :either(choices) => choices.map(choice => choice.written()).join("|")
+    :repeat(inner, least, most) => {
+      (if inner is :one_of(_) { inner.written() } else { "({inner.written()})" })
+        + written_count(least, most)
+    }
+  }
+}
+
+fn Pattern.in_sequence(self) -> Text {
+  match self {
+    :sequence([only]) | :either([only]) => only.in_sequence()
+    :either(_) => "({@written()})"
+    :one_of(_) | :sequence(_) | :repeat(_, _, _) => @written()
+  }
+}
+
+fn written_count(least: Int, most: Int?) -> Text {
+  match (least, most) {
+    (0, none) => "*"
+    (1, none) => "+"
+    (0, some(1)) => "?"
+    (_, none) => "\{{least},}"
+    (_, some(limit)) => if limit == least { "\{{least}}" } else { "\{{least},{limit}}" }
+  }
+}
+
+fn written_set(spans: [Span]) -> Text {
+  (inside, outside) = (without_surrogates(spans), without_surrogates(complement(spans)))
+  if inside is [only] and only.first == only.last { return escaped(only.first, `\^$.|?*+()[]{}`) }
+
+  is_negated = inside.is_empty()
+    or inside[0].first == 0
+      and inside[inside.size - 1].last == last_code_point
+      and not outside.is_empty()
+  listed = (if is_negated { outside } else { inside }).map(span => {
+    (first, last) = (escaped(span.first, `\^-[]`), escaped(span.last, `\^-[]`))
+    if span.first == span.last { first } else { "{first}-{last}" }
+  })
+
+  "[{if is_negated { "^" } else { "" }}{listed.join("")}]"
+}
+
+fn complement(spans: [Span]) -> List<Span> {
+  var gaps = List<Span>(), next = 0
+  for span in spans {
+    if next < span.first { gaps.push(Span { first: next, last: span.first - 1 }) }
+    next = span.last + 1
+  }
+
+  if next <= last_code_point { gaps.push(Span { first: next, last: last_code_point }) }
+  gaps
+}
+
+// No text has a surrogate, so it does no harm inside a span. But it can't be written as one's end.
+fn without_surrogates(spans: [Span]) -> List<Span> {
+  spans
+    .map(span => Span {
+      first: if span.first is 0xd800..=0xdfff { 0xe000 } else { span.first },
+      last: if span.last is 0xd800..=0xdfff { 0xd7ff } else { span.last },
+    })
+    .filter(span => span.first <= span.last)
+}
+
+fn escaped(code_point: Int, special: Str) -> Text {
+  character = Char.of(u32(code_point)) else panic("a span ends at a character")
+  if special.contains("{character}") { "\\{character}" } else { "{character}" }
+}

@@ -1,0 +1,91 @@
+#!/usr/bin/env python3
+"""Has Go run format checks on awkward texts. Each must get a rule that gives just Go's answers.
+
+To try more, pass other seeds: PROGRAM=... formats.py 2 3 4
+"""
+import itertools
+import json
+import pathlib
+import random
+import sys
+
+sys.dont_write_bytecode = True
+import harness
+import tablet
+
+# Prints a line for each validator, with a word for each of its own forms.
+SERVER = '''package main
+
+import ("encoding/json"; "errors"; "fmt"; "os"; "strings")
+
+type Form struct {
+	Text string
+}
+
+var bad, _ = errors.New("bad"), strings.Contains
+
+func main() {
+	var forms [][]Form
+	if json.NewDecoder(os.Stdin).Decode(&forms) != nil { os.Exit(1) }
+	for n, validate := range []func(*Form) error{%s} {
+		for _, f := range forms[n] { fmt.Print(validate(&f) == nil, " ") }
+		fmt.Println()
+	}
+}
+'''
+
+# What a pattern has to escape, or what some language treats in its own way.
+AWKWARD = "ab-.\\^$|?*+()[]{}&~#/ \t\n\r\0\x85\u2028\u00e9\u0663\ud7ff\ue000\ufffd\U0001f600\U0010ffff"
+
+
+def quoted(text):
+    """As Go source."""
+    return '"' + "".join(c if c.isascii() and c.isalnum() else f"\\U{ord(c):08x}" for c in text) + '"'
+
+
+def compare(name, cases):
+    """Each case is a condition under which Go rejects, and the forms to try it on."""
+    folder = pathlib.Path(name)
+    folder.mkdir()
+    (folder / "go.mod").write_text("module server\n\ngo 1.24\n")
+    (folder / "main.go").write_text(SERVER % ",".join(f"Validate{n}" for n in range(len(cases))) + "".join(
+        f"func Validate{n}(f *Form) error {{ if {test} {{ return bad }}; return nil }}\n" for n, (test, _) in enumerate(cases)))
+    found, answers = harness.extract(folder, "--formats"), harness.run_go(folder, [forms for _, forms in cases])
+
+    for n, ((test, forms), words) in enumerate(zip(cases, answers, strict=True)):
+        validator, entries = found[f"main.Validate{n}"]
+        assert not any(entry.is_traced() for entry in entries), f"{name}: `{test}` stays on the server"
+        for form, word in zip(json.loads(json.dumps(forms)), words, strict=True):
+            assert (word == "true") != bool(tablet.broken_rules(validator, form)), \
+                f"{name}: Go and {validator['rules']} disagree on `{test}` for {form}"
+    varied = sum(len(set(words)) == 2 for words in answers)
+    print(f"{name}: {len(cases)} checks, of which {varied} gave both answers")
+    assert varied > len(cases) / 2, "too few checks gave both answers to test much"
+
+
+def near(rng, text, characters):
+    """The text with a character or two added, dropped or replaced. Half a surrogate pair may be one."""
+    for _ in range(rng.randint(1, 2)):
+        at = rng.choice([0, len(text), rng.randint(0, len(text))])
+        text = text[:at] + rng.choice(["", " ", "\n", "\ud800"] + list(rng.choices(characters, k=4))) + text[at + rng.randrange(2):]
+    return text
+
+
+def forms_near(rng, texts, characters, count=40):
+    more = [near(rng, rng.choice(texts), characters) for _ in range(count)]
+    return [{}] + [{"Text": text} for text in texts + more]
+
+
+def field(rng):
+    return rng.choice(["f.Text", "f.Text", "strings.TrimSpace(f.Text)"])
+
+
+def parts(rng):
+    constants = ["", *AWKWARD] + ["".join(rng.choices(AWKWARD, k=rng.randint(2, 4))) for _ in range(60)]
+    return [(f"{rng.choice(['', '!'])}strings.{search}({field(rng)}, {quoted(part)})", forms_near(rng, [part, part * 2], AWKWARD))
+            for part, search in itertools.product(constants, ["HasPrefix", "HasSuffix", "Contains"])]
+
+
+for seed in sys.argv[1:] or [1]:
+    for kind in [parts]:
+        compare(f"{kind.__name__}{seed}", kind(random.Random(int(seed))))
