@@ -1,10 +1,11 @@
-// What Go's searches in a text come to on a tablet. Like those in value.stet, a function here
-// returns none where a tablet couldn't work out the answer.
+// What Go's searches and changes of case come to on a tablet. Like those in value.stet, a function
+// here returns none where a tablet couldn't work out the answer.
 import ./condition { Condition }
-import ./form { Term }
+import ./form { Constant, Term }
 import ./golang { Go }
 import ./pattern { Pattern }
-import ./value { Value }
+import ./syntax { Casing }
+import ./value { Value, compare, constants_in, measure }
 
 // Applies a test to whichever value a choice comes to.
 fn of_chosen(value: Value, test: fn(Value) -> Condition?) -> Condition? {
@@ -16,19 +17,36 @@ fn of_both_chosen(a: Value, b: Value, test: fn(Value, Value) -> Condition?) -> C
   of_chosen(a, left => of_chosen(b, right => test(left, right)))
 }
 
+fn changed_each(value: Value, change: fn(Value) -> Value?) -> Value? {
+  :choice(guard, then, otherwise) = value else return change(value)
+  :choice(copy guard, try changed_each(then, change), try changed_each(otherwise, change))
+}
+
 // Whether all of a text matches a written pattern.
 fn matching(text: Term, pattern: Str) -> Condition? {
   :literal(:text(known)) = text else return :test(:matches(text, pattern))
   :fixed(try Go.is_match("^({pattern})$", known))
 }
 
+// The texts that some casings turn into this one, or none if there aren't any.
+fn spelled(text: Str, casings: [Casing]) -> Pattern? {
+  spellings = Go.spellings(text, casings)
+  if spellings.any(choices => choices.is_empty()) { return none }
+  :sequence(spellings.map(choices => pattern.any_of(choices)))
+}
+
 pub type Position = start | end | anywhere
 
 pub fn has_part(text: Value, position: Position, part: Value) -> Condition? {
   of_both_chosen(text, part, (searched, sought) => {
-    :term(term) = searched else return none
+    (term, casings) = match searched {
+      :term(term) => (copy term, List<Casing>())
+      :cased(term, casings) => (copy term, copy casings)
+      else => return none
+    }
+
     :term(:literal(:text(constant))) = sought else return none
-    found: Pattern = :sequence(constant.char_list().map(c => pattern.any_of([c])))
+    found = spelled(constant, casings) else return :fixed(false)
     whole: Pattern = :sequence(match position {
       :start => [found, pattern.any_text()]
       :end => [pattern.any_text(), found]
@@ -37,4 +55,61 @@ pub fn has_part(text: Value, position: Position, part: Value) -> Condition? {
 
     matching(term, whole.written())
   })
+}
+
+pub fn recased(text: Value, casing: Casing) -> Value? {
+  changed_each(text, one => match one {
+    :term(:literal(:text(known))) => :term(:literal(:text(Go.recased(known, casing))))
+    :term(term) => :cased(copy term, [casing])
+    :cased(term, earlier) => :cased(copy term, earlier + [casing])
+    else => none
+  })
+}
+
+// No space has a case, so a tablet can trim a text first.
+pub fn trimmed(text: Value) -> Value? {
+  changed_each(text, one => {
+    :cased(term, casings) = one else return measure(:trimmed, one)
+    :cased(:trimmed(copy term), copy casings)
+  })
+}
+
+pub fn equal_fold(a: Value, b: Value) -> Condition? {
+  equal(try recased(a, :fold), try recased(b, :fold))
+}
+
+// This and `among` are those of value.stet, for a text whose case was changed too.
+pub fn equal(a: Value, b: Value) -> Condition? {
+  compare(:equal, a, b) else of_both_chosen(a, b, (left, right) => match (left, right) {
+    (:cased(text, casings), :term(:literal(constant)))
+      | (:term(:literal(constant)), :cased(text, casings)) => cased_among(text, casings, [constant])
+    else => compare(:equal, left, right)
+  })
+}
+
+pub fn among(sought: Value, candidates: [Value]) -> Condition? {
+  value.among(sought, candidates) else of_chosen(sought, one => {
+    constants = constants_in(candidates)
+    if one is :cased(text, casings) and constants.size == candidates.size {
+      return cased_among(text, casings, constants)
+    }
+
+    if value.among(one, candidates) is some(found) { return found }
+    var found: Condition = :fixed(false)
+    for candidate in candidates { found = condition.either(found, try equal(one, candidate)) }
+    found
+  })
+}
+
+fn cased_among(text: Term, casings: [Casing], constants: [Constant]) -> Condition? {
+  var choices = List<Pattern>(), has_case = false
+  for constant in constants {
+    :text(wanted) = constant else return none
+    choice = spelled(wanted, casings)
+    has_case = has_case or choice != spelled(wanted, [])
+    if choice is some(possible) { choices.push(possible) }
+  }
+
+  if choices.is_empty() { return :fixed(false) }
+  if has_case { matching(text, Pattern.either(choices).written()) } else { :among(text, constants) }
 }

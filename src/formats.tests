@@ -53,3 +53,47 @@ test "a shape that's only a rule's condition doesn't give it that kind" {
   expect format_labels(`if strings.HasPrefix(f.Site, "S-") && f.Kind == "" { return bad }`)
     == ["required Kind: bad"]
 }
+
+test "a field in any case is compared with each spelling of a constant" {
+  expect rules_for(`!strings.EqualFold(f.Kind, "ok")`) == ["[matches,[text,Kind],[Oo][Kk\u{212a}]]"]
+  expect rules_for(`"ü1" != strings.ToLower(f.Kind)`) == ["[matches,[text,Kind],[Üü]1]"]
+  expect rules_for(`!strings.HasSuffix(strings.ToUpper(f.Kind), "S")`)
+    == ["[matches,[text,Kind],…[Ssſ]]"]
+}
+
+test "choices are looked up in any case, however they're kept" {
+  body = each(
+    `switch KIND { case "a", "b": default: return bad }`,
+    `if !slices.Contains([]string{"a", "b", "C"}, KIND) { return bad }`,
+    `if !map[string]bool{"a": true, "b": true}[KIND] { return bad }`,
+    `if _, ok := map[string]int{"a": 1, "b": 2}[KIND]; !ok { return bad }`,
+  )
+
+  kind =
+    each(`strings.ToLower(strings.TrimSpace(f.Kind))`, `strings.TrimSpace(strings.ToLower(f.Kind))`)
+  expect format_checks(body.replace("KIND", kind)) == ["[matches,[trim,[text,Kind]],[Aa]|[Bb]]"]
+}
+
+test "a constant's case may be changed too, and a field's only at times" {
+  expect rules_for(`strings.ToLower(f.Kind) != strings.ToLower("A")`)
+    == ["[matches,[text,Kind],[Aa]]"]
+  expect format_checks(
+    `k := f.Kind; if f.Draft { k = strings.ToLower(k) }; if k == "a" { return bad }`
+  ) == ["[and,[or,[off,Draft],[not matches,[text,Kind],[Aa]]],[or,[on,Draft],[!=,[text,Kind],a]]]"]
+}
+
+test "a constant that has no case gives a plain rule" {
+  expect format_labels(`if strings.ToLower(f.Kind) == "" { return bad }`) == ["required Kind: bad"]
+}
+
+test "anything else about a text in another case stays on the server" {
+  expect rules_for(
+    each(
+      `strings.EqualFold(f.Site, f.Kind)`,
+      `strings.ToLower(f.Site) == f.Kind`,
+      `strings.ToLower(f.Site) == strings.ToLower(f.Kind)`,
+      `len(strings.ToLower(f.Site)) > 3`,
+      `strings.ToLower(f.Site) < "m"`,
+    )
+  ) == ["server"]
+}

@@ -11,9 +11,11 @@ import (
 	"regexp"
 	"slices"
 	"strconv"
+	"strings"
 	"unicode/utf8"
 
 	"formrules/src/gosource"
+	"formrules/src/gotext"
 )
 
 func Load(files []SourceFile, tags []string, validators []string, knowsFormats bool) (Program, error) {
@@ -47,6 +49,21 @@ func IsMatch(expression, text string) *bool {
 		return nil
 	}
 	return &isMatch
+}
+
+var casings = map[Casing]gotext.Casing{CasingLower: gotext.Lower, CasingUpper: gotext.Upper, CasingFold: gotext.Fold}
+
+func Recased(text string, casing Casing) string { return strings.Map(casings[casing].Change, text) }
+
+func Spellings(text string, applied []Casing) (all [][]rune) {
+	var steps []gotext.Casing
+	for _, casing := range applied {
+		steps = append(steps, casings[casing])
+	}
+	for _, c := range text {
+		all = append(all, gotext.Sources(c, steps...))
+	}
+	return all
 }
 
 // A translator turns Go's syntax into that of syntax.stet.
@@ -983,6 +1000,9 @@ var standardOperators = map[string]Operator{
 	"strings.HasPrefix":      OperatorHasPrefix,
 	"strings.HasSuffix":      OperatorHasSuffix,
 	"strings.Contains":       OperatorHasPart,
+	"strings.EqualFold":      OperatorEqualFold,
+	"strings.ToLower":        OperatorLower,
+	"strings.ToUpper":        OperatorUpper,
 	"errors.New":             OperatorNewError,
 	"slices.Contains":        OperatorContains,
 	"cap":                    OperatorRead,

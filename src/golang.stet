@@ -1,6 +1,6 @@
 // Reads the server's source with Go's own parser and type checker. golang.go answers the port.
 import glue
-import ./syntax { Program, SourceFile }
+import ./syntax { Casing, Program, SourceFile }
 
 pub port Go {
   // `validators` names functions to read besides those that are found by their names.
@@ -10,4 +10,9 @@ pub port Go {
 
   // Whether a regular expression is found in a text, or none if it doesn't compile.
   is_match(expression: Str, text: Str) readonly -> Bool?
+
+  recased(text: Str, casing: Casing) readonly -> Text
+
+  // For each character of a text, all those that the casings turn into it, in order.
+  spellings(text: Str, casings: [Casing]) readonly -> List<List<Char>>
 }

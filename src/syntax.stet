@@ -100,6 +100,9 @@ pub type Expression =
   | call(source: Snippet, function: FunctionId, arguments: List<Expression>)
   | operation(source: Snippet, operator: Operator, operands: List<Expression>)
 
+// A change to each character of a text. Texts that only differ in case are the same after `fold`.
+pub type Casing = lower | upper | fold
+
 pub type Operator =
   | read  // gives an unknown value, and changes nothing
   | keep  // gives an unknown value, and may change its operands, now or later
@@ -117,6 +120,9 @@ pub type Operator =
   | has_prefix
   | has_suffix
   | has_part
+  | lower
+  | upper
+  | equal_fold
   | list    // its items
   | lookup  // a map's zero value, and then each key and its value
   | contains

@@ -12,13 +12,13 @@ part tracer/statements
 import ./causes { Cause, MayAccept }
 import ./condition { Condition, Unknown, both, either, opposite }
 import ./form { FieldPath, Term }
-import ./formats
+import ./formats { among }
 import ./place { Place }
 import ./syntax {
   Arm, Deferred, Expression, Form, Function, FunctionId, Label, Loop, Operator, Program, Shape,
   Snippet, Statement, Target,
 }
-import ./value { Lookup, Part, Pile, Value, among, compare, constants_in, measure, slot }
+import ./value { Lookup, Part, Pile, Value, compare, constants_in, measure, slot }
 import ./wording
 
 // Limits on what is followed, so that no source takes exponential time. What lies beyond them stays
@@ -145,6 +145,7 @@ fn Tracer.let_go(edit self, source: Snippet, value: Value) {
     :unknown(_)
       | :truth(_)
       | :term(_)
+      | :cased(_, _)
       | :choice(_, _, _)
       | :position(_)
       | :error(_)
@@ -228,7 +229,14 @@ fn Tracer.bounded(edit self, source: Snippet, take value: Value) -> Value {
       if pile.items.size > max_causes { pile.items = [none] }
     }
     :wording(made) => if made.text.size > wording.max_message_bytes { return @unknown(source) }
-    :unknown(_) | :term(_) | :part(_) | :position(_) | :list(_) | :lookup(_) | :several(_) => {}
+    :unknown(_)
+      | :term(_)
+      | :cased(_, _)
+      | :part(_)
+      | :position(_)
+      | :list(_)
+      | :lookup(_)
+      | :several(_) => {}
   }
 
   value

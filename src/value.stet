@@ -3,7 +3,7 @@
 import ./causes { Cause, any_of }
 import ./condition { Condition, Unknown, holds }
 import ./form { Constant, FieldPath, Term, World, is_below, value_of }
-import ./syntax { Shape }
+import ./syntax { Casing, Shape }
 
 // A part of the form that hasn't been read yet, or a copy of one. It isn't readable if it's not
 // known which item of a list it's in.
@@ -13,7 +13,8 @@ pub type Value =
   | unknown(Frozen<Unknown>)  // as a Bool it's true, or else isn't nil, if the Unknown is true
   | truth(Condition)
   | term(Term)
-  | choice(Condition, then: Value, otherwise: Value)  // between terms
+  | cased(Term, List<Casing>)  // a text from the form, which a tablet only has in its own case
+  | choice(Condition, then: Value, otherwise: Value)  // between those that `term_count` counts
   | part(Part)
   | position(FieldPath)  // that of the current item in one of the form's lists
   | error(List<Cause>)
@@ -202,7 +203,7 @@ pub fn measure(how: Measure, text: Value) -> Value? {
 // How many terms a value is a choice of. It's 0 for any other kind of value.
 pub fn Value.term_count(self) -> Int {
   match self {
-    :term(_) => 1
+    :term(_) | :cased(_, _) => 1
     :choice(_, then, otherwise) => then.term_count() + otherwise.term_count()
     else => 0
   }

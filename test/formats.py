@@ -16,13 +16,13 @@ import tablet
 # Prints a line for each validator, with a word for each of its own forms.
 SERVER = '''package main
 
-import ("encoding/json"; "errors"; "fmt"; "os"; "strings")
+import ("encoding/json"; "errors"; "fmt"; "os"; "slices"; "strings")
 
 type Form struct {
 	Text string
 }
 
-var bad, _ = errors.New("bad"), strings.Contains
+var bad, _, _ = errors.New("bad"), slices.Max[[]int], strings.Contains
 
 func main() {
 	var forms [][]Form
@@ -86,6 +86,29 @@ def parts(rng):
             for part, search in itertools.product(constants, ["HasPrefix", "HasSuffix", "Contains"])]
 
 
+# Letters whose cases aren't a plain pair, or that Python and JavaScript treat in other ways than Go.
+CASES = ["aA", "kK\u212a", "sS\u017f", "iI\u0130\u0131", "\u00df\u1e9e", "\u03c3\u03c2\u03a3", "\u01c4\u01c5\u01c6",
+         "\u00fc\u00dc", "\u00b5\u03bc\u039c", "\u03b8\u0398\u03d1\u03f4", "\U00010400\U00010428", "\ufb01", "1", " ", "."]
+
+
+def case(rng):
+    cases = []
+    for _ in range(600):
+        letters = [rng.choices(CASES, k=rng.randint(1, 2)) for _ in range(2)]
+        text, (a, b) = "f.Text", (quoted("".join(map(rng.choice, word))) for word in letters)
+        for change in rng.sample(["ToLower", "ToUpper", "TrimSpace"], rng.randint(1, 3)):
+            text = f"strings.{change}({text})"
+        if rng.random() < 0.7:  # Otherwise the constant may be in a case that the text can't have.
+            a = text.replace("strings.TrimSpace", "").replace("f.Text", a)
+        test = rng.choice([
+            f"strings.EqualFold({field(rng)}, {a})", f"!strings.EqualFold({a}, {text})", f"{text} == {a}", f"{a} != {text}",
+            f"!slices.Contains([]string{{{a}, {b}}}, {text})", f"map[string]bool{{{a}: true}}[{text}]",
+            f"strings.{rng.choice(['HasPrefix', 'HasSuffix', 'Contains'])}({text}, {a})"])
+        spellings = ["".join(each) for word in letters for each in itertools.product(*word)]
+        cases.append((test, forms_near(rng, spellings, "".join(CASES), 20)))
+    return cases
+
+
 for seed in sys.argv[1:] or [1]:
-    for kind in [parts]:
+    for kind in [parts, case]:
         compare(f"{kind.__name__}{seed}", kind(random.Random(int(seed))))

@@ -34,7 +34,8 @@ var understood = map[string]string{
 
 // formats declares what else is understood if the tablets can check formats.
 var formats = map[string]string{
-	"strings": `func HasPrefix(_, _ string) bool; func HasSuffix(_, _ string) bool; func Contains(_, _ string) bool`,
+	"strings": `func HasPrefix(_, _ string) bool; func HasSuffix(_, _ string) bool; func Contains(_, _ string) bool
+		func EqualFold(_, _ string) bool; func ToLower(string) string; func ToUpper(string) string`,
 }
 
 // The decorations that the last part of an import path has, and its package's name usually hasn't.

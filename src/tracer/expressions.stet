@@ -54,7 +54,7 @@ fn Tracer.evaluate_all(edit self, expressions: [Expression], locals: Locals) -> 
 
 fn may_be_read_late(value: Value) -> Bool {
   match value {
-    :term(_) | :truth(_) | :choice(_, _, _) => true
+    :term(_) | :cased(_, _) | :truth(_) | :choice(_, _, _) => true
     :list(items) => items.any(item => is_from_form(item))
     :lookup(lookup) => lookup.values.any(item => is_from_form(item))
     else => false
@@ -169,17 +169,20 @@ fn Tracer.apply(
     (:keep, _) => @unknown(source)
     (:read, _) => wording.around_error(operands)
     (:opposite, [a]) => :truth(opposite(@as_condition(source, a)))
-    (:equal, [a, b]) => compare(:equal, a, b).map(result => :truth(result))
+    (:equal, [a, b]) => formats.equal(a, b).map(result => :truth(result))
     (:less, [a, b]) => compare(:less, a, b).map(result => :truth(result))
     (:greater, [a, b]) => compare(:less, b, a).map(result => :truth(result))
     (:among, [a, ..]) => among(a, operands[1..]).map(result => :truth(result))
     (:is_set, [a]) => @is_set(source, a)
     (:size, [a]) => @size(source, a)
     (:characters, [a]) => measure(:characters, a)
-    (:trim, [a]) => measure(:trimmed, a)
+    (:trim, [a]) => formats.trimmed(a)
     (:has_prefix, [a, b]) => formats.has_part(a, :start, b).map(result => :truth(result))
     (:has_suffix, [a, b]) => formats.has_part(a, :end, b).map(result => :truth(result))
     (:has_part, [a, b]) => formats.has_part(a, :anywhere, b).map(result => :truth(result))
+    (:lower, [a]) => formats.recased(a, :lower)
+    (:upper, [a]) => formats.recased(a, :upper)
+    (:equal_fold, [a, b]) => formats.equal_fold(a, b).map(result => :truth(result))
     (:list, _) => @list(source, operands)
     (:lookup, [zero, ..]) => @lookup(source, zero, operands[1..])
     (:contains, [:list(items), a]) => among(a, items).map(result => :truth(result))
