@@ -36,7 +36,7 @@ It follows helpers throughout the module, early returns, `if`, `switch`, loops o
 
 A condition stays whole, even one with `||`. So all of a check stays on the server if any part of its condition involves:
 - the database, the clock, a setting, another parameter, or other code from outside the module. It does know `errors.New`, `errors.Join`, `fmt.Errorf`, `slices.Contains`, `strings.TrimSpace` and `utf8.RuneCountInString`.
-- arithmetic, regular expressions, the order of texts, or the order of a list's items
+- arithmetic, a format (but see below), the order of texts, or the order of a list's items
 - a field that may have been changed by then, or that JSON doesn't fill in the plain way
 - a variable that a closure or a pointer could change, other than by wrapping the error in it
 - in generic code, a field whose type is a type parameter, or a conversion or a zero value of one
@@ -54,6 +54,7 @@ It takes for granted that:
 `--formats` gives rules to the checks below, wherever a comparison would get one, and writes `"version":2`. Older tablets don't know them, so without it they stay on the server and the version is 1. A field may be trimmed first.
 - **Parts of a text.** `strings.HasPrefix`, `HasSuffix` and `Contains` look for a constant in a field.
 - **Case.** A field is compared with constants by `EqualFold`, or goes through `ToLower` or `ToUpper` before it's compared with constants, looked up among choices or searched as above. The rule spells out each letter's cases, from the tables of the Go that built this tool, so use one with the server's version of Unicode. Comparing two fields this way stays on the server, as does the size of such a text.
+- **Patterns.** `MatchString` tests a field against a constant regular expression, which is given directly, compiled in place, passed to a helper, or kept in a package variable that nothing can change. One with a word boundary, a multi-line anchor, a Unicode class such as `\p{L}`, a surrogate or an anchor in its middle or in a repeat stays on the server. So does a match of a field whose case was changed.
 
 ## The rule file
 A form is valid on the tablet if the `check` of each of its validator's rules is true. `kind` (required, range, choice, format or other), `field` and `message` are only for display. `source` is where the error is made, and then each line that hands it on. [test/tablet.py](test/tablet.py) is a whole evaluator.

@@ -1,5 +1,5 @@
-// What Go's searches and changes of case come to on a tablet. Like those in value.stet, a function
-// here returns none where a tablet couldn't work out the answer.
+// What Go's searches, patterns and changes of case come to on a tablet. Like those in value.stet, a
+// function here returns none where a tablet couldn't work out the answer.
 import ./condition { Condition }
 import ./form { Constant, Term }
 import ./golang { Go }
@@ -47,13 +47,13 @@ pub fn has_part(text: Value, position: Position, part: Value) -> Condition? {
 
     :term(:literal(:text(constant))) = sought else return none
     found = spelled(constant, casings) else return :fixed(false)
-    whole: Pattern = :sequence(match position {
-      :start => [found, pattern.any_text()]
-      :end => [pattern.any_text(), found]
-      :anywhere => [pattern.any_text(), found, pattern.any_text()]
-    })
+    placed: Pattern = match position {
+      :start => :sequence([:start, found])
+      :end => :sequence([found, :end])
+      :anywhere => found
+    }
 
-    matching(term, whole.written())
+    matching(term, try placed.for_tablets())
   })
 }
 
@@ -111,5 +111,24 @@ fn cased_among(text: Term, casings: [Casing], constants: [Constant]) -> Conditio
   }
 
   if choices.is_empty() { return :fixed(false) }
-  if has_case { matching(text, Pattern.either(choices).written()) } else { :among(text, constants) }
+  if not has_case { return :among(text, constants) }
+  matching(text, try Pattern.sequence([:start, :either(choices), :end]).for_tablets())
+}
+
+pub fn compiled(expression: Value) -> Value? {
+  changed_each(expression, one => {
+    :term(:literal(:text(source))) = one else return none
+    :pattern(try (try Go.parse_pattern(source)).for_tablets())
+  })
+}
+
+pub fn is_pattern(value: Value) -> Bool {
+  if value is :choice(_, then, _) { is_pattern(then) } else { value is :pattern(_) }
+}
+
+pub fn is_found(expression: Value, text: Value) -> Condition? {
+  of_both_chosen(expression, text, (sought, searched) => match (sought, searched) {
+    (:pattern(written), :term(term)) => matching(term, written)
+    else => none
+  })
 }

@@ -97,3 +97,101 @@ test "anything else about a text in another case stays on the server" {
     )
   ) == ["server"]
 }
+
+fn pattern_rules(expression: Str) -> List<Text> {
+  rules_for("!regexp.MustCompile(`{expression}`).MatchString(f.Site)")
+}
+
+test "a pattern has no anchors, flags, dots or shorthands" {
+  (expression, written) = each(
+    (`^P\d{6}$`, `P[0-9]{6}`),
+    (`(?i)^k\w`, "[Kk\u{212a}][0-9A-Z_a-zſ\u{212a}]…"),
+    (`\A[A-Z]{1,2}?.*\z`, `[A-Z]{1,2}[^\n]*`),
+    (`^a$|(?P<name>b+)$`, `a|…b+`),
+    (`\\p\Q\p\E`, `…\\\\p\\\\p…`),
+  )
+
+  expect pattern_rules(expression) == ["[matches,[text,Site],{written}]"]
+}
+
+test "a pattern that tablets can't be given stays on the server" {
+  expression =
+    each(`\bTODO\b`, `a\B`, `(?m)^a`, `(?m)a$`, `^\p{L}+$`, `[a\PN]`, `a^b`, `(`, `^\x{d800}`)
+  expect pattern_rules(expression) == ["server"]
+  expect pattern_rules("(".repeat(900) + "a" + "b)*".repeat(900)) == ["server"]
+}
+
+const permit = `var permit = regexp.MustCompile("^P$");`
+const has_permit = "[matches,[text,Site],P]"
+
+test "a pattern may be given directly, compiled in place, passed on or kept in a variable" {
+  helpers = permit + `
+    const source = "^P$"
+    var loose, _ = regexp.Compile(source)
+    var same = permit
+    func fits(p *regexp.Regexp, s string) bool { return p != nil && p.MatchString(s) }
+    func fitsText(p, s string) bool { return regexp.MustCompile(p).MatchString(s) }
+    func first(s string) string { permit.Longest(); return permit.FindString(s) + fmt.Sprintf("%v", permit) }
+    `
+
+  body = each(
+    `if ok, _ := regexp.MatchString(source, f.Site); !ok { return bad }`,
+    `if ok, err := regexp.MatchString(source, f.Site); err != nil || !ok { return bad }`,
+    `p, err := regexp.Compile(source); if err == nil && !p.MatchString(f.Site) { return bad }`,
+    `if !permit.MatchString(f.Site) { return bad }`,
+    `if !loose.MatchString(f.Site) { return bad }`,
+    `if !same.MatchString(f.Site) { return bad }`,
+    `p := permit; if !fits(p, f.Site) { return bad }`,
+    `if !fitsText(source, f.Site) { return bad }`,
+  )
+
+  expect format_checks(body, helpers) == [has_permit]
+}
+
+test "a pattern that anything may change stays on the server" {
+  change = each(
+    `func change() { permit = regexp.MustCompile("Q") }`,
+    `func change() { *permit = *regexp.MustCompile("Q") }`,
+    `func change() { permit.UnmarshalText(nil) }`,
+    `func change() { db.Fill(permit) }`,
+    `func change() { db.Fill(&permit) }`,
+    `func change() { p := permit; db.Fill(p) }`,
+    `func change() { var p any = permit; _ = p }`,
+    `func change() { fill(permit) }; func fill(p *regexp.Regexp) { *p = regexp.Regexp{} }`,
+    `func leak() *regexp.Regexp { p := permit; return p }`,
+    `func leak() (p *regexp.Regexp) { p = permit; return }`,
+    `var Leaked = permit`,
+    `var settings = struct{ P *regexp.Regexp }{permit}`,
+  )
+
+  expect rules_for(`!permit.MatchString(f.Site)`, "{permit}\n{change}") == ["server"]
+}
+
+test "so does one that isn't a constant, or is changed in the validator" {
+  body = each(
+    `p := regexp.MustCompile(f.Kind)`,
+    `p := regexp.MustCompile(setting)`,
+    `p := regexp.MustCompilePOSIX("^P$")`,
+    `p := regexp.MustCompile("P"); db.Fill(p)`,
+    `p := regexp.MustCompile("P"); if f.Draft { p = regexp.MustCompile("Q") }; q := p; *q = *p`,
+    `all := []*regexp.Regexp{regexp.MustCompile("P")}; db.Fill(all[0]); p := all[0]`,
+    `p := a`,
+  )
+
+  helpers = `var setting = "P"; var a *regexp.Regexp = b; var b *regexp.Regexp = a`
+  expect format_checks("{body}; if !p.MatchString(f.Site) \{ return bad }", helpers) == ["server"]
+}
+
+test "a pattern is never taken for the form, and fits the interfaces that it really does" {
+  code = `
+    type finder interface{ FindString(string) string }
+    func note(finder) {}
+    func ValidateMore(f *Form, other *regexp.Regexp) error {
+      note(other)
+      if !permit.MatchString(f.Site) { return bad }
+      return nil
+    }
+    `
+
+  expect format_checks("", permit + code) == [has_permit]
+}

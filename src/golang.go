@@ -9,9 +9,11 @@ import (
 	"math"
 	"reflect"
 	"regexp"
+	"regexp/syntax"
 	"slices"
 	"strconv"
 	"strings"
+	"unicode"
 	"unicode/utf8"
 
 	"formrules/src/gosource"
@@ -49,6 +51,82 @@ func IsMatch(expression, text string) *bool {
 		return nil
 	}
 	return &isMatch
+}
+
+func ParsePattern(expression string) Pattern {
+	tree := gotext.Parse(expression)
+	if tree == nil {
+		return nil
+	}
+	if pattern := patternOf(tree); nesting(reflect.ValueOf(pattern)) <= maxNesting {
+		return pattern
+	}
+	return nil
+}
+
+func patternOf(tree *syntax.Regexp) Pattern {
+	var parts []Pattern
+	for _, inner := range tree.Sub {
+		parts = append(parts, patternOf(inner))
+	}
+	if slices.Contains(parts, nil) {
+		return nil
+	}
+	switch tree.Op {
+	case syntax.OpLiteral:
+		for _, c := range tree.Rune {
+			if !utf8.ValidRune(c) {
+				return nil // Go sometimes takes a surrogate for U+FFFD.
+			}
+			cases := []rune{c}
+			if tree.Flags&syntax.FoldCase != 0 {
+				cases = gotext.Sources(gotext.Fold.Change(c), gotext.Fold)
+			}
+			parts = append(parts, oneOf(slices.Sorted(slices.Values(slices.Repeat(cases, 2)))...))
+		}
+		return PatternSequence{parts}
+	case syntax.OpCharClass, syntax.OpNoMatch:
+		return oneOf(tree.Rune...)
+	case syntax.OpAnyChar:
+		return oneOf(0, unicode.MaxRune)
+	case syntax.OpAnyCharNotNL:
+		return oneOf(0, '\n'-1, '\n'+1, unicode.MaxRune)
+	case syntax.OpBeginText:
+		return PatternStart{}
+	case syntax.OpEndText:
+		return PatternEnd{}
+	case syntax.OpCapture:
+		return parts[0]
+	case syntax.OpConcat, syntax.OpEmptyMatch:
+		return PatternSequence{parts}
+	case syntax.OpAlternate:
+		return PatternEither{parts}
+	case syntax.OpStar:
+		return repeat(parts[0], 0, -1)
+	case syntax.OpPlus:
+		return repeat(parts[0], 1, -1)
+	case syntax.OpQuest:
+		return repeat(parts[0], 0, 1)
+	case syntax.OpRepeat:
+		return repeat(parts[0], tree.Min, tree.Max)
+	}
+	return nil // Only word boundaries and the anchors of lines are left.
+}
+
+// oneOf takes the first and the last character of each span.
+func oneOf(ends ...rune) Pattern {
+	var spans []Span
+	for pair := range slices.Chunk(ends, 2) {
+		spans = append(spans, Span{First: Int(pair[0]), Last: Int(pair[1])})
+	}
+	return PatternOneOf{spans}
+}
+
+func repeat(inner Pattern, least, most int) Pattern {
+	if most < 0 {
+		return PatternRepeat{inner, least, nil}
+	}
+	return PatternRepeat{inner, least, &most}
 }
 
 var casings = map[Casing]gotext.Casing{CasingLower: gotext.Lower, CasingUpper: gotext.Upper, CasingFold: gotext.Fold}
@@ -312,7 +390,7 @@ func (t *translator) assignment(node ast.Node, targets, values []ast.Expr) (firs
 	var wanted []types.Type
 	for _, target := range targets {
 		assign.Targets = append(assign.Targets, t.target(target))
-		if isBlank(target) {
+		if gosource.IsBlank(target) {
 			wanted = append(wanted, nil)
 		} else {
 			wanted = append(wanted, t.TypeOf(target))
@@ -331,13 +409,8 @@ func (t *translator) assignment(node ast.Node, targets, values []ast.Expr) (firs
 	return first
 }
 
-func isBlank(e ast.Expr) bool {
-	name, ok := e.(*ast.Ident)
-	return ok && name.Name == "_"
-}
-
 func (t *translator) target(e ast.Expr) Target {
-	if isBlank(e) {
+	if gosource.IsBlank(e) {
 		return TargetDiscard{}
 	}
 	if t.IsErrorOf(t.wrapper, e) {
@@ -812,6 +885,9 @@ func (t *translator) variable(node ast.Node, v *types.Var) Expression {
 	if literal, ok := t.FixedValue(v).(*ast.CompositeLit); ok && t.AreConstants(literal.Elts) && !t.IsShared(v) {
 		return t.converted(literal, v.Type())
 	}
+	if expression := t.FixedPattern(v); expression != nil {
+		return t.apply(node, OperatorCompile, expression)
+	}
 	return t.read(node)
 }
 
@@ -1003,6 +1079,7 @@ var standardOperators = map[string]Operator{
 	"strings.EqualFold":      OperatorEqualFold,
 	"strings.ToLower":        OperatorLower,
 	"strings.ToUpper":        OperatorUpper,
+	"regexp.MustCompile":     OperatorCompile,
 	"errors.New":             OperatorNewError,
 	"slices.Contains":        OperatorContains,
 	"cap":                    OperatorRead,
@@ -1027,6 +1104,16 @@ func (t *translator) call(e *ast.CallExpr) Expression {
 		return t.format(e)
 	case "fmt.Errorf":
 		return t.operation(e, OperatorNewError, t.format(e))
+	case "regexp.Compile":
+		return t.operation(e, OperatorWithoutError, t.apply(e, OperatorCompile, e.Args...))
+	case "regexp.MatchString":
+		if t.Callee(e).Signature().Recv() == nil && len(e.Args) == 2 {
+			matches := t.operation(e, OperatorMatches, t.apply(e, OperatorCompile, e.Args[0]), t.expression(e.Args[1]))
+			return t.operation(e, OperatorWithoutError, matches)
+		}
+		if t.hasPlainArguments(e) {
+			return t.operation(e, OperatorMatches, t.arguments(e)...)
+		}
 	case "strings.Join":
 		return t.operation(e, OperatorFormat, append([]Expression{ExpressionConstant{ConstantText{"%s"}}}, t.copies(e.Args)...)...)
 	case "new":

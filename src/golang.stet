@@ -1,5 +1,6 @@
 // Reads the server's source with Go's own parser and type checker. golang.go answers the port.
 import glue
+import ./pattern { Pattern }
 import ./syntax { Casing, Program, SourceFile }
 
 pub port Go {
@@ -10,6 +11,9 @@ pub port Go {
 
   // Whether a regular expression is found in a text, or none if it doesn't compile.
   is_match(expression: Str, text: Str) readonly -> Bool?
+
+  // This is none if a regular expression doesn't compile, or has more than a Pattern can say.
+  parse_pattern(expression: Str) readonly -> Pattern?
 
   recased(text: Str, casing: Casing) readonly -> Text
 

@@ -8,10 +8,16 @@ pub type Pattern =
   | sequence(List<Pattern>)
   | either(List<Pattern>)
   | repeat(Pattern, least: Int, most: Int?)
+  | start  // of the text
+  | end
 
 const last_code_point = 0x10ffff
 
-pub fn any_text() -> Pattern {
+// What lies between a part of a pattern and one end of the text.
+type Gap = any_text | nothing | other_parts
+
+fn Gap.filler(self) -> Pattern {
+  if self is not :any_text { return :sequence([]) }
   :repeat(:one_of([Span { first: 0, last: last_code_point }]), 0, none)
 }
 
@@ -20,17 +26,78 @@ pub fn any_of(characters: [Char]) -> Pattern {
   :one_of(characters.map(c => Span { first: Int(c), last: Int(c) }))
 }
 
-// README.md gives this syntax.
-pub fn Pattern.written(self) -> Text {
+// The pattern for the whole of each text that this one is found in, in README.md's syntax. There's
+// none if it has an anchor in its middle.
+pub fn Pattern.for_tablets(self) -> Text? { (try @filled(:any_text, :any_text)).written() }
+
+// Fills in the gaps, wherever no anchor closes them. The result has no anchors.
+fn Pattern.filled(self, before: Gap, after: Gap) -> Pattern? {
+  if not @has_anchor() { return joined([before.filler(), copy self, after.filler()]) }
+  match self {
+    :start if before is not :other_parts => after.filler()
+    :end if after is not :other_parts => before.filler()
+    :repeat(inner, 0, some(1)) => Pattern.either([copy inner, :sequence([])]).filled(before, after)
+    :either(choices) => {
+      var all = List<Pattern>()
+      for choice in choices { all.push(try choice.filled(before, after)) }
+      :either(all)
+    }
+    :sequence(parts) => filled_sequence(parts, before, after)
+    :start | :end | :repeat(_, _, _) | :one_of(_) => none
+  }
+}
+
+fn filled_sequence(parts: [Pattern], before: Gap, after: Gap) -> Pattern? {
+  var rest = parts, first_gap = before, last_gap = after
+  while before is not :other_parts and rest is [:start, ..] {
+    rest = rest[1..]
+    first_gap = :nothing
+  }
+
+  while after is not :other_parts and rest is [.., :end] {
+    rest = rest[..rest.size - 1]
+    last_gap = :nothing
+  }
+
+  if rest.is_empty() { return joined([first_gap.filler(), last_gap.filler()]) }
+  var all = List<Pattern>()
+  for at, part in rest {
+    all.push(
+      try part.filled(
+        if at == 0 { first_gap } else { :other_parts },
+        if at == rest.size - 1 { last_gap } else { :other_parts },
+      )
+    )
+  }
+
+  joined(all)
+}
+
+fn joined(parts: [Pattern]) -> Pattern {
+  :sequence(parts.filter(part => part is not :sequence([])))
+}
+
+fn Pattern.has_anchor(self) -> Bool {
+  match self {
+    :start | :end => true
+    :one_of(_) => false
+    :sequence(parts) | :either(parts) => parts.any(part => part.has_anchor())
+    :repeat(inner, _, _) => inner.has_anchor()
+  }
+}
+
+fn Pattern.written(self) -> Text {
   match self {
     :one_of(spans) => written_set(spans)
     :sequence([only]) | :either([only]) => only.written()
     :sequence(parts) => parts.map(part => part.in_sequence()).join("")
     :either(choices) => choices.map(choice => choice.written()).join("|")
+    :repeat(:sequence([only]), least, most) => Pattern.repeat(copy only, least, most).written()
     :repeat(inner, least, most) => {
       (if inner is :one_of(_) { inner.written() } else { "({inner.written()})" })
         + written_count(least, most)
     }
+    :start | :end => panic("filling a pattern takes its anchors away")
   }
 }
 
@@ -38,7 +105,7 @@ fn Pattern.in_sequence(self) -> Text {
   match self {
     :sequence([only]) | :either([only]) => only.in_sequence()
     :either(_) => "({@written()})"
-    :one_of(_) | :sequence(_) | :repeat(_, _, _) => @written()
+    :one_of(_) | :sequence(_) | :repeat(_, _, _) | :start | :end => @written()
   }
 }
 

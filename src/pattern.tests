@@ -11,7 +11,7 @@ test "a character that means something is escaped, and no other is" {
 
 test "a set that only has gaps lists those, and no list is empty" {
   expect spans([(0, 0x3f), (0x41, 0x10ffff)]).written() == "[^@]"
-  expect any_text().written() == "[\u{0}-\u{10ffff}]*"
+  expect Gap.any_text.filler().written() == "[\u{0}-\u{10ffff}]*"
   expect spans([]).written() == "[^\u{0}-\u{10ffff}]"
 }
 
@@ -26,4 +26,13 @@ test "choices and repeats are grouped where they need it" {
   expect Pattern.sequence([word("x"), :sequence([choice])]).written() == "x(ab|c)"
   expect Pattern.repeat(word("ab"), 2, 3).written() == `(ab){2,3}`
   expect Pattern.repeat(:repeat(any_of(['a']), 2, 2), 0, 1).written() == `(a{2})?`
+}
+
+test "an anchor closes the gap at its end, and one in the middle has no pattern" {
+  (a, any) = (word("a"), Gap.any_text.filler().written())
+  expect a.for_tablets() == "{any}a{any}"
+  expect Pattern.sequence([:start, :start, a, :end]).for_tablets() == "a"
+  expect Pattern.sequence([:either([:start, word(",")]), a, :end]).for_tablets() == "(|{any},)a"
+  expect Pattern.sequence([a, :start, a]).for_tablets() is none
+  expect Pattern.repeat(:sequence([a, :end]), 2, none).for_tablets() is none
 }

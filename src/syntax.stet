@@ -67,7 +67,8 @@ pub data Loop {
   body: List<Statement>,
 }
 
-// If it's shared, the items of a slice or a map in it might be overwritten.
+// If it's shared, the items of a slice or a map in it, or its regular expression, might be
+// overwritten.
 pub data Variable { id: Size, is_shared: Bool }
 
 // `memory` is anything but a tracked variable, such as a field.
@@ -123,8 +124,11 @@ pub type Operator =
   | lower
   | upper
   | equal_fold
-  | list    // its items
-  | lookup  // a map's zero value, and then each key and its value
+  | compile        // a regular expression
+  | matches        // a compiled one, and a text
+  | without_error  // a call's first result. If that's known, the call gave no error
+  | list           // its items
+  | lookup         // a map's zero value, and then each key and its value
   | contains
   | index
   | has_key

@@ -146,6 +146,7 @@ fn Tracer.let_go(edit self, source: Snippet, value: Value) {
       | :truth(_)
       | :term(_)
       | :cased(_, _)
+      | :pattern(_)
       | :choice(_, _, _)
       | :position(_)
       | :error(_)
@@ -232,6 +233,7 @@ fn Tracer.bounded(edit self, source: Snippet, take value: Value) -> Value {
     :unknown(_)
       | :term(_)
       | :cased(_, _)
+      | :pattern(_)
       | :part(_)
       | :position(_)
       | :list(_)

@@ -14,6 +14,8 @@ pub type Value =
   | truth(Condition)
   | term(Term)
   | cased(Term, List<Casing>)  // a text from the form, which a tablet only has in its own case
+  // a regular expression, as the pattern for the whole of a text that it's found in
+  | pattern(Text)
   | choice(Condition, then: Value, otherwise: Value)  // between those that `term_count` counts
   | part(Part)
   | position(FieldPath)  // that of the current item in one of the form's lists
@@ -203,7 +205,7 @@ pub fn measure(how: Measure, text: Value) -> Value? {
 // How many terms a value is a choice of. It's 0 for any other kind of value.
 pub fn Value.term_count(self) -> Int {
   match self {
-    :term(_) | :cased(_, _) => 1
+    :term(_) | :cased(_, _) | :pattern(_) => 1
     :choice(_, then, otherwise) => then.term_count() + otherwise.term_count()
     else => 0
   }

@@ -16,13 +16,13 @@ import tablet
 # Prints a line for each validator, with a word for each of its own forms.
 SERVER = '''package main
 
-import ("encoding/json"; "errors"; "fmt"; "os"; "slices"; "strings")
+import ("encoding/json"; "errors"; "fmt"; "os"; "regexp"; "slices"; "strings")
 
 type Form struct {
 	Text string
 }
 
-var bad, _, _ = errors.New("bad"), slices.Max[[]int], strings.Contains
+var bad, _, _, _ = errors.New("bad"), regexp.QuoteMeta, slices.Max[[]int], strings.Contains
 
 func main() {
 	var forms [][]Form
@@ -109,6 +109,44 @@ def case(rng):
     return cases
 
 
+# Pieces of a regular expression, each with characters that it matches or nearly does.
+ATOMS = [("a", "aA"), ("b", "b"), ("k", "kK\u212a"), ("\u00df", "\u00df\u1e9e"), (".", "a\n\r\u2028\U0001f600"), ("(?s:.)", "a\n"),
+         (r"\d", "1\u0663"), (r"\D", "a1\u0663"), (r"\w", "a_\u00e9\u017f"), (r"\W", "-\u212a\n"), (r"\s", " \n\v\xa0"), (r"\S", "a\v"),
+         ("[a-c]", "abC"), ("[^a]", "bA\n\ufffd"), ("[^k\\n]", "a\u212a"), (r"[]^\\-]", "]^\\-"), ("[[:alpha:]]", "a\u00e9"), ("[+-/&]", "+-.&"),
+         (r"[^\s\S]", "a"), (r"[\x{d000}-\x{dfff}]", "\ud7ff\ufffd"), (r"\x{fffd}", "\ufffd\ud800"), (r"\x00", "\0"), (r"\.", ".a"),
+         (r"\$", "$"), ("(?:{)", "{"), (r"(?:\Q+\E)", "+"), ("\U0001f600", "\U0001f600"), ("()", "a")]
+REPEATS = [("*", 0, 3), ("+", 1, 3), ("?", 0, 1), ("*?", 0, 2), ("{2}", 1, 3), ("{0}", 0, 1), ("{2,}", 1, 3), ("{1,2}", 0, 3)]
+
+
+def expression(rng, depth, is_first=True, is_last=True):
+    """A regular expression with anchors only at its ends, and a way to make texts that it may match."""
+    kind = rng.choice(["atom", "sequence", "sequence", "choice", "repeat"] if depth else ["atom"])
+    if kind == "atom":
+        source, characters = rng.choice(ATOMS)
+        make = lambda: rng.choice(characters[0] * 3 + characters)
+    elif kind == "repeat":
+        repeat, least, most = rng.choice(REPEATS)
+        inner, once = expression(rng, depth - 1, is_first and repeat == "?", is_last and repeat == "?")
+        source, make = f"(?:{inner}){repeat}", lambda: "".join(once() for _ in range(rng.randint(least, most)))
+    else:
+        is_choice = kind == "choice"
+        a, make_a = expression(rng, depth - 1, is_first, is_last and is_choice)
+        b, make_b = expression(rng, depth - 1, is_first and is_choice, is_last)
+        source = f"{rng.choice(['(', '(?:', '(?i:', '(?U:'])}{a}{'|' * is_choice}{b})"
+        make = lambda: rng.choice([make_a, make_b])() if is_choice else make_a() + make_b()
+    start, end = rng.choice(["", "", "^", r"\A"]) * is_first, rng.choice(["", "", "$", r"\z"]) * is_last
+    return start + source + end, make
+
+
+def patterns(rng):
+    cases = []
+    for _ in range(1200):
+        source, make = expression(rng, rng.randint(0, 3))
+        test = f"regexp.MustCompile({quoted(rng.choice(['', '', '(?i)', '(?s)']) + source)}).MatchString({field(rng)})"
+        cases.append((test, forms_near(rng, [make() for _ in range(12)], "ab1" + AWKWARD, 20)))
+    return cases
+
+
 for seed in sys.argv[1:] or [1]:
-    for kind in [parts, case]:
+    for kind in [parts, case, patterns]:
         compare(f"{kind.__name__}{seed}", kind(random.Random(int(seed))))

@@ -32,10 +32,35 @@ var understood = map[string]string{
 	"unicode/utf8": `func RuneCountInString(string) int`,
 }
 
-// formats declares what else is understood if the tablets can check formats.
+// formats declares what else is understood if the tablets can check formats. A type has all of its
+// methods, so that it implements the same interfaces as the real one, and it's known which of them
+// change it. The name `unread` has no type, like any other from outside.
 var formats = map[string]string{
+	"regexp": `func Compile(string) (*Regexp, error); func MustCompile(string) *Regexp
+		func MatchString(_, _ string) (bool, error)
+		type Regexp [1]*int // It isn't a struct, so it's never taken for a form.` + methods("*Regexp", `
+		AppendText([]byte) ([]byte, error); Copy() *Regexp; Expand(_, _, _ []byte, _ []int) []byte
+		ExpandString([]byte, string, string, []int) []byte; Find([]byte) []byte; FindAll([]byte, int) [][]byte
+		FindAllIndex([]byte, int) [][]int; FindAllString(string, int) []string; FindAllStringIndex(string, int) [][]int
+		FindAllStringSubmatch(string, int) [][]string; FindAllStringSubmatchIndex(string, int) [][]int
+		FindAllSubmatch([]byte, int) [][][]byte; FindAllSubmatchIndex([]byte, int) [][]int; FindIndex([]byte) []int
+		FindReaderIndex(unread) []int; FindReaderSubmatchIndex(unread) []int; FindString(string) string
+		FindStringIndex(string) []int; FindStringSubmatch(string) []string; FindStringSubmatchIndex(string) []int
+		FindSubmatch([]byte) [][]byte; FindSubmatchIndex([]byte) []int; LiteralPrefix() (string, bool); Longest()
+		MarshalText() ([]byte, error); Match([]byte) bool; MatchReader(unread) bool; MatchString(string) bool
+		NumSubexp() int; ReplaceAll(_, _ []byte) []byte; ReplaceAllFunc([]byte, func([]byte) []byte) []byte
+		ReplaceAllLiteral(_, _ []byte) []byte; ReplaceAllLiteralString(_, _ string) string
+		ReplaceAllString(_, _ string) string; ReplaceAllStringFunc(string, func(string) string) string
+		Split(string, int) []string; String() string; SubexpIndex(string) int; SubexpNames() []string
+		UnmarshalText([]byte) error`),
 	"strings": `func HasPrefix(_, _ string) bool; func HasSuffix(_, _ string) bool; func Contains(_, _ string) bool
 		func EqualFold(_, _ string) bool; func ToLower(string) string; func ToUpper(string) string`,
+}
+
+// methods declares one for each signature in a list, which starts on a new line.
+func methods(receiver, signatures string) string {
+	start := "\nfunc (" + receiver + ") "
+	return strings.NewReplacer("\n", start, ";", start).Replace(signatures)
 }
 
 // The decorations that the last part of an import path has, and its package's name usually hasn't.
@@ -53,9 +78,12 @@ func (s *Source) outsidePackage(importPath string) *types.Package {
 			if err != nil {
 				panic(err)
 			}
-			if pkg, err = new(types.Config).Check(importPath, s.Fset, []*ast.File{file}, nil); err != nil {
-				panic(err)
-			}
+			config := types.Config{Error: func(err error) {
+				if err.(types.Error).Msg != "undefined: unread" {
+					panic(err)
+				}
+			}}
+			pkg, _ = config.Check(importPath, s.Fset, []*ast.File{file}, nil)
 		}
 		pkg.MarkComplete()
 		s.outside[importPath] = pkg

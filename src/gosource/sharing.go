@@ -7,8 +7,9 @@ import (
 	"slices"
 )
 
-// IsShared reports whether the elements of a variable's slice or map might be overwritten, through
-// it or through a copy of it. Any use that isn't known to be harmless counts.
+// IsShared reports whether the elements of a variable's slice or map, or its regular expression, might
+// be overwritten, through it or through a copy of it. Any use that isn't known to be harmless
+// counts.
 func (s *Source) IsShared(v *types.Var) bool {
 	isShared, isKnown := s.shared[v]
 	if !isKnown {
@@ -19,13 +20,20 @@ func (s *Source) IsShared(v *types.Var) bool {
 	return isShared
 }
 
-func (s *Source) isHarmless(v *types.Var, use ast.Expr) bool {
+func (s *Source) isHarmless(v *types.Var, use *ast.Ident) bool {
+	if s.isPattern(v.Type()) {
+		return s.leavesPattern(v, s.wholeName(use))
+	}
+	return s.leavesItems(v, use)
+}
+
+func (s *Source) leavesItems(v *types.Var, use ast.Expr) bool {
 	switch around := s.parents[use].(type) {
 	case *ast.ParenExpr:
-		return s.isHarmless(v, around)
+		return s.leavesItems(v, around)
 	case *ast.SelectorExpr:
 		if around.Sel == use {
-			return s.isHarmless(v, around)
+			return s.leavesItems(v, around)
 		}
 		method, _ := s.Uses[around.Sel].(*types.Func)
 		return method != nil && s.funcs[method.Origin()] != nil && !hasPointerReceiver(method) &&

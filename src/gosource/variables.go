@@ -123,6 +123,11 @@ func (s *Source) Variable(e ast.Expr) *types.Var {
 	return nil
 }
 
+func IsBlank(e ast.Expr) bool {
+	name, ok := e.(*ast.Ident)
+	return ok && name.Name == "_"
+}
+
 // container returns what an expression is a field or an element of, or nil.
 func (s *Source) container(e ast.Expr) ast.Expr {
 	switch e := ast.Unparen(e).(type) {
@@ -178,21 +183,25 @@ func (s *Source) IsTracked(v *types.Var) bool {
 	return !s.assigned[v] || !s.captured[v]
 }
 
-// FixedValue returns a package variable's initial value, if nothing ever assigns it another. An
-// exported one isn't trusted if there's no go.mod, or if one of the server's packages wasn't read.
+// FixedValue returns a package variable's initial value, if nothing ever assigns it another.
 func (s *Source) FixedValue(v *types.Var) ast.Expr {
-	initial := s.initial[v]
-	if initial == nil || s.assigned[v] || s.addressed[v] {
+	if s.initial[v] == nil || !s.keepsValue(v) {
 		return nil
+	}
+	return s.initial[v]
+}
+
+// keepsValue reports whether nothing assigns a package variable. An exported one isn't trusted if
+// there's no go.mod, or if one of the server's packages wasn't read.
+func (s *Source) keepsValue(v *types.Var) bool {
+	if s.assigned[v] || s.addressed[v] {
+		return false
 	}
 	_, module := s.moduleOf(path.Dir(s.Position(v.Pos()).Filename))
 	if v.Exported() && (module == "" || s.isPartial) && !IsError(v.Type()) {
-		return nil
+		return false
 	}
-	if v.Exported() && s.unresolved[v.Name()] {
-		return nil
-	}
-	return initial
+	return !v.Exported() || !s.unresolved[v.Name()]
 }
 
 // AreConstants reports whether some arguments, or a literal's members, are all constants. An empty

@@ -1,8 +1,13 @@
 part of tracer
 
-// The items of a slice or a map are only known while it's in variables that aren't shared.
+// The items of a slice or a map are only known while it's in variables that aren't shared. So is a
+// regular expression.
 fn Tracer.without_items(edit self, source: Snippet, take value: Value) -> Value {
   if value is :pile(pile) { return :pile(Pile { ..pile, errors: none }) }
+  if formats.is_pattern(value) {
+    return @unknown_because("the pattern in {quoted(source)} may be changed")
+  }
+
   if value is not (:list([_, ..]) | :lookup(_)) { return value }
   @let_go(source, value)
   @unknown_because("the items of {quoted(source)} may be changed")

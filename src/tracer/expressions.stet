@@ -183,6 +183,9 @@ fn Tracer.apply(
     (:lower, [a]) => formats.recased(a, :lower)
     (:upper, [a]) => formats.recased(a, :upper)
     (:equal_fold, [a, b]) => formats.equal_fold(a, b).map(result => :truth(result))
+    (:compile, [a]) => formats.compiled(a)
+    (:matches, [a, b]) => formats.is_found(a, b).map(result => :truth(result))
+    (:without_error, [a]) if a is not :unknown(_) => :several([copy a, :error([])])
     (:list, _) => @list(source, operands)
     (:lookup, [zero, ..]) => @lookup(source, zero, operands[1..])
     (:contains, [:list(items), a]) => among(a, items).map(result => :truth(result))
@@ -220,7 +223,7 @@ fn Tracer.is_set(edit self, source: Snippet, value: Value) -> Value? {
       :truth(causes.any_of(inside))
     }
     :unknown(unknown) => :truth(:unknown(unknown))
-    :part(Part { shape: :address(_), .. }) => :truth(:fixed(true))
+    :part(Part { shape: :address(_), .. }) | :pattern(_) => :truth(:fixed(true))
     :part(part) => @if_readable(source, part, :truth(:test(:is_set(part.path))))
     else => none
   }
