@@ -55,6 +55,7 @@ It takes for granted that:
 - **Parts of a text.** `strings.HasPrefix`, `HasSuffix` and `Contains` look for a constant in a field.
 - **Case.** A field is compared with constants by `EqualFold`, or goes through `ToLower` or `ToUpper` before it's compared with constants, looked up among choices or searched as above. The rule spells out each letter's cases, from the tables of the Go that built this tool, so use one with the server's version of Unicode. Comparing two fields this way stays on the server, as does the size of such a text.
 - **Patterns.** `MatchString` tests a field against a constant regular expression, which is given directly, compiled in place, passed to a helper, or kept in a package variable that nothing can change. One with a word boundary, a multi-line anchor, a Unicode class such as `\p{L}`, a surrogate or an anchor in its middle or in a repeat stays on the server. So does a match of a field whose case was changed.
+- **Dates.** `time.Parse` with the layout `2006-01-02` or `15:04` becomes a pattern that accepts just what Go does, such as "2028-02-29" and "9:30". In a message, its error reads "must be a date like 2027-03-04" or "must be a time like 09:30". Other layouts stay on the server.
 
 ## The rule file
 A form is valid on the tablet if the `check` of each of its validator's rules is true. `kind` (required, range, choice, format or other), `field` and `message` are only for display. `source` is where the error is made, and then each line that hands it on. [test/tablet.py](test/tablet.py) is a whole evaluator.

@@ -132,3 +132,20 @@ pub fn is_found(expression: Value, text: Value) -> Condition? {
     else => none
   })
 }
+
+// Any year has the days up to the 28th, and those after it in the months that are long enough. A
+// leap year's number is a multiple of 4, or of 400 if it ends in 00.
+const any_date = "[0-9]\{4}-("
+  + "(0[1-9]|1[0-2])-(0[1-9]|1[0-9]|2[0-8])|(0[13-9]|1[0-2])-(29|30)|(0[13578]|1[02])-31)"
+  + "|([0-9]\{2}(0[48]|[2468][048]|[13579][26])|([02468][048]|[13579][26])00)-02-29"
+
+// The layouts of time.Parse that a tablet can check, and what a message says of its error.
+pub table Layout | text: Str    | pattern: Str                     | message: Str {
+  date           | "2006-01-02" | any_date                         | "must be a date like 2027-03-04"
+  time_of_day    | "15:04"      | "([01]?[0-9]|2[0-3]):[0-5][0-9]" | "must be a time like 09:30"
+}
+
+pub fn layout_in(value: Value) -> Layout? {
+  :term(:literal(:text(text))) = value else return none
+  Layout.all.first_where(layout => layout.text == text)
+}

@@ -195,3 +195,40 @@ test "a pattern is never taken for the form, and fits the interfaces that it rea
 
   expect format_checks("", permit + code) == [has_permit]
 }
+
+test "a date or a time of day that doesn't parse has words of its own" {
+  body = `
+    if _, err := time.Parse("2006-01-02", f.Site); err != nil { return fmt.Errorf("found: %w", err) }
+    _, err := time.Parse("15:04", strings.TrimSpace(f.Kind))
+    if err != nil { return err }
+    for _, item := range f.Items {
+      if _, err := time.Parse(time.DateOnly, item.Note); err != nil { return errors.New("no date") }
+      if _, err := parsed(item.Result); err != nil { return errors.New("due " + err.Error()) }
+    }
+    `
+
+  helper = `func parsed(text string) (time.Time, error) { return time.Parse(time.DateOnly, text) }`
+  expect format_labels(body, helper) == [
+    "format Site: found: must be a date like 2027-03-04",
+    "format Kind: must be a time like 09:30",
+    "format Items[].Note: no date",
+    "format Items[].Result: due must be a date like 2027-03-04",
+  ]
+}
+
+test "the layout may depend on the form" {
+  body = `
+    layout := "15:04"
+    if f.Draft { layout = time.DateOnly }
+    if _, err := time.Parse(layout, f.Site); err != nil { return err }
+    `
+
+  expect format_labels(body)
+    == ["format Site: must be a date like 2027-03-04", "format Site: must be a time like 09:30"]
+}
+
+test "any other layout stays on the server" {
+  layout = each(`"Jan 2006"`, `"15:04:05"`, `"2006-01-02 "`, `time.RFC3339`, `f.Kind`)
+  expect format_checks("if _, err := time.Parse({layout}, f.Site); err != nil \{ return err }")
+    == ["server"]
+}

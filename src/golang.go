@@ -1080,6 +1080,7 @@ var standardOperators = map[string]Operator{
 	"strings.ToLower":        OperatorLower,
 	"strings.ToUpper":        OperatorUpper,
 	"regexp.MustCompile":     OperatorCompile,
+	"time.Parse":             OperatorParseTime,
 	"errors.New":             OperatorNewError,
 	"slices.Contains":        OperatorContains,
 	"cap":                    OperatorRead,

@@ -7,7 +7,7 @@ import ./summary
 import ./syntax { SourceFile }
 
 // This is one line, so that a sample's first line is line 2.
-const preamble = `package p; import ("errors"; "fmt"; "slices"; "strings"; "unicode/utf8"; "sync"; "regexp"; "example.com/db"); `
+const preamble = `package p; import ("errors"; "fmt"; "slices"; "strings"; "unicode/utf8"; "sync"; "regexp"; "time"; "example.com/db"); `
   + `type Item struct{ Result, Note string; Skip bool; Photos []string }; `
   + `type Form struct{ Site, Kind string; Score int; Draft bool; Heat *float64; Items []Item }; `
   + `var bad = errors.New("bad")`

@@ -127,6 +127,7 @@ pub type Operator =
   | compile        // a regular expression
   | matches        // a compiled one, and a text
   | without_error  // a call's first result. If that's known, the call gave no error
+  | parse_time     // a layout and a text
   | list           // its items
   | lookup         // a map's zero value, and then each key and its value
   | contains

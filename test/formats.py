@@ -16,13 +16,14 @@ import tablet
 # Prints a line for each validator, with a word for each of its own forms.
 SERVER = '''package main
 
-import ("encoding/json"; "errors"; "fmt"; "os"; "regexp"; "slices"; "strings")
+import ("encoding/json"; "errors"; "fmt"; "os"; "regexp"; "slices"; "strings"; "time")
 
 type Form struct {
 	Text string
 }
 
-var bad, _, _, _ = errors.New("bad"), regexp.QuoteMeta, slices.Max[[]int], strings.Contains
+var bad = errors.New("bad")
+var _ = []any{regexp.QuoteMeta, slices.Max[[]int], strings.Contains, time.Now}
 
 func main() {
 	var forms [][]Form
@@ -147,6 +148,16 @@ def patterns(rng):
     return cases
 
 
+def dates(rng):
+    """Every month and day in a few years, February's end in every year, and every time of day."""
+    days = [f"{year}-{month:02}-{day:02}" for year in ("0000", "1900", "2027", "2028") for month in range(20) for day in range(40)]
+    days += [f"{year:04}-02-29" for year in range(10_000)] + ["2027-3-04", "2027-03-4", "+027-03-04", "-027-03-04", "12027-03-04"]
+    times = [f"{hour:0{width}}:{minute:02}" for hour in range(30) for width in (1, 2, 3) for minute in range(70)]
+    times += ["9:5", "9:30:00", "9:30.5", "9:30,5", "+9:30", "9:-1"]
+    return [(f'_, err := time.Parse("{layout}", {text}); err != nil', forms_near(rng, texts, "0129-:.+TZ\u0663\uff11", 2000))
+            for layout, texts in [("2006-01-02", days), ("15:04", times)] for text in ["f.Text", "strings.TrimSpace(f.Text)"]]
+
+
 for seed in sys.argv[1:] or [1]:
-    for kind in [parts, case, patterns]:
+    for kind in [parts, case, patterns, dates]:
         compare(f"{kind.__name__}{seed}", kind(random.Random(int(seed))))

@@ -55,6 +55,18 @@ var formats = map[string]string{
 		UnmarshalText([]byte) error`),
 	"strings": `func HasPrefix(_, _ string) bool; func HasSuffix(_, _ string) bool; func Contains(_, _ string) bool
 		func EqualFold(_, _ string) bool; func ToLower(string) string; func ToUpper(string) string`,
+	"time": `const DateOnly = "2006-01-02"; func Parse(_, _ string) (Time, error)` + methods("Time", `
+		Add(unread) Time; AddDate(_, _, _ int) Time; After(Time) bool; AppendBinary([]byte) ([]byte, error)
+		AppendFormat([]byte, string) []byte; AppendText([]byte) ([]byte, error); Before(Time) bool
+		Clock() (_, _, _ int); Compare(Time) int; Date() (int, unread, int); Day() int; Equal(Time) bool
+		Format(string) string; GoString() string; GobEncode() ([]byte, error); Hour() int; ISOWeek() (_, _ int)
+		In(unread) Time; IsDST() bool; IsZero() bool; Local() Time; Location() unread
+		MarshalBinary() ([]byte, error); MarshalJSON() ([]byte, error); MarshalText() ([]byte, error)
+		Minute() int; Month() unread; Nanosecond() int; Round(unread) Time; Second() int; String() string
+		Sub(Time) unread; Truncate(unread) Time; UTC() Time; Unix() int64; UnixMicro() int64; UnixMilli() int64
+		UnixNano() int64; Weekday() unread; Year() int; YearDay() int; Zone() (string, int); ZoneBounds() (_, _ Time)`) +
+		methods("*Time", `
+		GobDecode([]byte) error; UnmarshalBinary([]byte) error; UnmarshalText([]byte) error`),
 }
 
 // methods declares one for each signature in a list, which starts on a new line.

@@ -186,6 +186,8 @@ fn Tracer.apply(
     (:compile, [a]) => formats.compiled(a)
     (:matches, [a, b]) => formats.is_found(a, b).map(result => :truth(result))
     (:without_error, [a]) if a is not :unknown(_) => :several([copy a, :error([])])
+    (:parse_time, [layout, text]) =>
+      @parse_error(source, layout, text).map(error => { :several([@unknown(source), error]) })
     (:list, _) => @list(source, operands)
     (:lookup, [zero, ..]) => @lookup(source, zero, operands[1..])
     (:contains, [:list(items), a]) => among(a, items).map(result => :truth(result))
@@ -209,6 +211,17 @@ fn Tracer.apply(
   }
 
   known else @unknown(source, operands)
+}
+
+fn Tracer.parse_error(edit self, source: Snippet, layout: Value, text: Value) -> Value? {
+  if layout is :choice(guard, then, otherwise) {
+    (a, b) = (try @parse_error(source, then, text), try @parse_error(source, otherwise, text))
+    return @merge(source, guard, a, b)
+  }
+
+  known = try formats.layout_in(layout)
+  is_refused = opposite(try formats.is_found(:pattern(known.pattern), text))
+  :error(causes.only_if(is_refused, @raised(source, :term(:literal(:text(known.message))))))
 }
 
 fn pointee(part: Part) -> Value? {
