@@ -46,6 +46,7 @@ It takes for granted that:
 - the validator gets the form just as encoding/json read it into an empty struct, and no other parameter points into it
 - the form has no name that only matches a field's when case is ignored, as Go would allow
 - a tablet sends a list as an array, and never as base64, whenever its items' type is from outside, as in `[]uuid.UUID`. That's any type that's declared in code that isn't read with the form's module, or is defined as such a type. So that list's size gives rules, while a list that's known to be bytes gives none
+- a tablet sends a time field as RFC 3339. The server can't read any other, nor one with a leap second or a small `t` or `z`, and no rule checks that
 - the server refuses the form if the validator returns an error or panics
 - SERVER holds the whole server, built for linux/amd64 with the tags given by `--tag`
 - `String` and `Error` methods don't change the form
@@ -56,6 +57,7 @@ It takes for granted that:
 - **Case.** A field is compared with constants by `EqualFold`, or goes through `ToLower` or `ToUpper` before it's compared with constants, looked up among choices or searched as above. The rule spells out each letter's cases, from the tables of the Go that built this tool, so use one with the server's version of Unicode. Comparing two fields this way stays on the server, as does the size of such a text.
 - **Patterns.** `MatchString` tests a field against a constant regular expression, which is given directly, compiled in place, passed to a helper, or kept in a package variable that nothing can change. One with a word boundary, a multi-line anchor, a Unicode class such as `\p{L}`, a surrogate or an anchor in its middle or in a repeat stays on the server. So does a match of a field whose case was changed.
 - **Dates.** `time.Parse` with the layout `2006-01-02` or `15:04` becomes a pattern that accepts just what Go does, such as "2028-02-29" and "9:30". In a message, its error reads "must be a date like 2027-03-04" or "must be a time like 09:30". Other layouts stay on the server.
+- **Order in time.** `IsZero`, `Before`, `After` and `Equal` work on `time.Time` fields, also behind pointers, on dates that are parsed by `2006-01-02`, and on `time.Time{}`. Durations, the clock, `==` and a time's other methods stay on the server.
 
 ## The rule file
 A form is valid on the tablet if the `check` of each of its validator's rules is true. `kind` (required, range, choice, format or other), `field` and `message` are only for display. `source` is where the error is made, and then each line that hands it on. [test/tablet.py](test/tablet.py) is a whole evaluator.
@@ -70,6 +72,9 @@ A check is `true`, `false` or one of these, where a value is also any JSON text 
 | `["=", a, b]`, and `!=`, `<`, `<=`, `>`, `>=` | a comparison. Only numbers are ordered |
 | `["in", a, [...]]`, `["not in", a, [...]]` | whether it's one of some constants |
 | `["matches", text, pattern]`, `["not matches", text, pattern]` | version 2: whether the whole text matches the pattern (below) |
+| `["time", path]` | version 2: the moment in a field, which the tablet has to send as RFC 3339. If it's missing or null, that's the zero time (below) |
+| `["date", text]` | version 2: 00:00 UTC on the day that a text names. If it isn't exactly a real date as YYYY-MM-DD in ASCII digits, that's the zero time |
+| `["before", a, b]`, and `after`, `same time`, `not before`, `not after`, `not same time` | version 2: whether the moment a is earlier than b, later or neither. Moments are only used here |
 | `["on", path]`, `["off", path]` | the field is `true`, or isn't |
 | `["set", path]`, `["unset", path]` | the field is there and not null, or isn't |
 | `["and", ...]`, `["or", ...]`, `["if", condition, check]` | as usual. An `if` is true when its condition is false |
@@ -84,6 +89,8 @@ A **pattern** is matched against code points, with case, and a newline is a char
 - the repeats `*`, `+`, `?`, `{n}`, `{n,}` and `{n,m}`, after a character, a set or a group
 
 **Use a matcher that doesn't backtrack,** such as RE2 or the one in test/tablet.py. Go's doesn't, so a server may have a pattern like `(a+)+` that would freeze any other on a short text. JavaScript's needs the `u` flag, and in many languages `$` allows a final newline, so ask for a whole match instead.
+
+A **moment** is exact to the nanosecond, and any digits after the ninth are dropped. Its offset is taken off first, so 09:00+02:00 is before 08:00Z, and the same time as 07:00Z. The calendar is the Gregorian one for all years from 0000, which is a leap year, to 9999. The **zero time** is 0001-01-01T00:00:00Z, which a rule writes as `["date", "0001-01-01"]`. JavaScript's `Date` and Python's `datetime` are too coarse, so compare whole seconds and then nanoseconds.
 
 ## What's proved, and what's tested
 The tool first traces a validator into the conditions under which it returns each error. **That tracing as a whole, reading the Go and finding its rejections are only tested.** Given those conditions, it's proved for every form and every state of the server that:

@@ -16,12 +16,22 @@ pub type Term =
   | characters(Term)  // the size of a text in code points
   | trimmed(Term)
 
+// A moment. Where there's none to be read, it's the zero time.
+pub type Time =
+  | field(FieldPath)
+  | date(Term)  // the start of the day that a text names, in UTC
+
+pub fn zero_time() -> Time { :date(:literal(:text("0001-01-01"))) }
+
+pub type Order = before | same | after
+
 pub type Test =
   | is_true(FieldPath)
   | is_set(FieldPath)  // neither missing nor null
   | same(Term, Term)
   | less(Term, Term)
   | matches(Term, pattern: Text)  // as a whole
+  | ordered(Time, Order, Time)
 
 // One form, sent to the server at one moment. Claims use it to say what a condition means.
 pub data World {
@@ -31,6 +41,8 @@ pub data World {
   values: Map<Term, Constant>,
   // Each text, with each pattern that it matches.
   matches: List<(Constant, Text)>,
+  // How many nanoseconds each time is after the zero time.
+  times: Map<Time, Int>,
   // For each list, the same world again with each of its items as the current one.
   items: Map<FieldPath, List<World>>,
   // The ids of the unknowns that are true, which only the server can see.
@@ -53,6 +65,8 @@ pub spec fn is_match(text: Constant, pattern: Text, world: World) -> Bool {
   world.matches.has((text, pattern))
 }
 
+pub spec fn nanoseconds(time: Time, world: World) -> Int { world.times.get(time) else 0 }
+
 pub spec fn is_met(test: Test, world: World) -> Bool {
   match test {
     :is_true(path) => world.true_fields.has(path)
@@ -60,6 +74,9 @@ pub spec fn is_met(test: Test, world: World) -> Bool {
     :same(a, b) => value_of(a, world) == value_of(b, world)
     :less(a, b) => is_below(value_of(a, world), value_of(b, world))
     :matches(text, pattern) => is_match(value_of(text, world), pattern, world)
+    :ordered(a, :before, b) => nanoseconds(a, world) < nanoseconds(b, world)
+    :ordered(a, :same, b) => nanoseconds(a, world) == nanoseconds(b, world)
+    :ordered(a, :after, b) => nanoseconds(a, world) > nanoseconds(b, world)
   }
 }
 

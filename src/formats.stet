@@ -1,7 +1,7 @@
-// What Go's searches, patterns and changes of case come to on a tablet. Like those in value.stet, a
-// function here returns none where a tablet couldn't work out the answer.
+// What Go's searches, changes of case, patterns and times come to on a tablet. Like those in
+// value.stet, a function here returns none where a tablet couldn't work out the answer.
 import ./condition { Condition }
-import ./form { Constant, Term }
+import ./form { Constant, Order, Term, zero_time }
 import ./golang { Go }
 import ./pattern { Pattern }
 import ./syntax { Casing }
@@ -148,4 +148,38 @@ pub table Layout | text: Str    | pattern: Str                     | message: St
 pub fn layout_in(value: Value) -> Layout? {
   :term(:literal(:text(text))) = value else return none
   Layout.all.first_where(layout => layout.text == text)
+}
+
+// The time that time.Parse gives, whether or not it also gives an error.
+pub fn date_in(layout: Value, text: Value) -> Value? {
+  if layout_in(layout) is not some(:date) { return none }
+  changed_each(text, one => {
+    :term(term) = one else return none
+    :time(
+      if matching(term, any_date) is some(:fixed(false)) { zero_time() } else { :date(copy term) }
+    )
+  })
+}
+
+pub fn in_order(a: Value, order: Order, b: Value) -> Condition? {
+  of_both_chosen(plain_time(a), plain_time(b), (first, second) => {
+    (:time(left), :time(right)) = (first, second) else return none
+    if left == right { return :fixed(order is :same) }
+
+    // A constant is a real date, so it's ordered as its text is.
+    if left is :date(:literal(:text(one))) and right is :date(:literal(:text(other))) {
+      return :fixed(order == if one < other { :before } else { :after })
+    }
+
+    :test(:ordered(copy left, order, copy right))
+  })
+}
+
+// A helper often returns `time.Time{}` beside the error of a date, which is what that date is
+// anyway.
+fn plain_time(value: Value) -> read Value {
+  :choice(guard, :time(zero), parsed) = value else return value
+  :time(:date(text)) = parsed else return value
+  is_same = zero == zero_time() and guard == condition.opposite(:test(:matches(text, any_date)))
+  if is_same { parsed } else { value }
 }

@@ -232,3 +232,110 @@ test "any other layout stays on the server" {
   expect format_checks("if _, err := time.Parse({layout}, f.Site); err != nil \{ return err }")
     == ["server"]
 }
+
+const visit = `
+  type Stamp time.Time
+  type Visit struct { Due string; Start, End time.Time; Signed *time.Time; Stops []time.Time; Stamp Stamp }
+  func (s *Stamp) move() { *s = Stamp(time.Now()) }
+  func date(text string) (time.Time, error) {
+    parsed, err := time.Parse(time.DateOnly, text)
+    if err != nil { return time.Time{}, err }
+    return parsed, nil
+  }
+  `
+
+fn of_visit(body: Str) -> Text {
+  "{visit}\nfunc ValidateVisit(v *Visit) error \{ {body}\nreturn nil }"
+}
+
+const zero = "[date,0001-01-01]"
+
+test "times are ordered, as fields, behind pointers and in lists" {
+  body = `
+    if v.Start.IsZero() { return bad }
+    if !v.End.After(v.Start) { return bad }
+    if v.Signed != nil && v.Signed.Before(v.End) { return bad }
+    if v.Signed == nil || v.Signed.Equal(time.Time{}) { return bad }
+    for _, stop := range v.Stops { if stop.Equal(v.Start) { return bad } }
+    `
+
+  expect format_checks("", of_visit(body)) == [
+    "[not same time,[time,Start],{zero}]",
+    "[after,[time,End],[time,Start]]",
+    "[if,[set,Signed],[not before,[time,Signed],[time,End]]]",
+    "[and,[set,Signed],[not same time,[time,Signed],{zero}]]",
+    "[each,Stops,[not same time,[time,Stops[]],[time,Start]]]",
+  ]
+
+  expect format_labels("", of_visit(body)) == [
+    "required Start: bad",
+    "other End: bad",
+    "other Signed: bad",
+    "required Signed: bad",
+    "other Stops[]: bad",
+  ]
+}
+
+test "a parsed date is ordered too" {
+  due = each(
+    `due, _ := time.Parse(time.DateOnly, v.Due)`,
+    `var due time.Time; due, _ = time.Parse(time.DateOnly, v.Due)`,
+    `due, err := date(v.Due); if err != nil { return err }`,
+  )
+
+  body =
+    `; first, _ := time.Parse(time.DateOnly, "2020-01-01"); if due.Before(first) { return bad }`
+  expect format_checks("", of_visit(due + body))
+    .has("[not before,[date,[text,Due]],[date,2020-01-01]]")
+}
+
+test "durations, the clock and other ways to compare times stay on the server" {
+  condition = each(
+    `v.End.Sub(v.Start) > 12*time.Hour`,
+    `v.Start.Add(time.Hour).Before(v.End)`,
+    `v.Start.After(time.Now())`,
+    `v.Start == v.End`,
+    `v.Start == (time.Time{})`,
+    `slices.Contains([]time.Time{v.Start}, v.End)`,
+    `time.Time(v.Stamp).IsZero()`,
+    `at, _ := time.Parse("15:04", v.Due); at.IsZero()`,
+  )
+
+  expect format_checks("", of_visit("if {condition} \{ return bad }")) == ["server"]
+}
+
+test "a time that may have been changed stays on the server" {
+  body = each(
+    `v.Start = time.Now(); at := v.Start`,
+    `db.Fill(&v.Start); at := v.Start`,
+    `v.Start.UnmarshalText(nil); at := v.Start`,
+    `v.Signed.GobDecode(nil); at := v.Signed`,
+    `at := v.Start; db.Fill(&at)`,
+    `at := v.Start; at.UnmarshalBinary(nil)`,
+    `at, _ := time.Parse(time.DateOnly, v.Due); p := &at; *p = time.Now()`,
+    `s := Stamp(v.Start); s.move(); at := time.Time(s)`,
+  )
+
+  expect format_checks("", of_visit("{body}; if at.IsZero() \{ return bad }")) == ["server"]
+}
+
+test "a time that's only read isn't changed" {
+  body =
+    `db.Log(v.Signed.Year(), v.Signed.Sub(v.End), v.End); if v.Signed.After(v.End) { return bad }`
+  expect format_checks("", of_visit(body)) == ["[not after,[time,Signed],[time,End]]"]
+}
+
+test "a time with no name in the form gives no rule" {
+  types = `
+    type Day struct{ time.Time }
+    type Visit struct{ Day Day }
+    type Own struct{}
+    func (*Own) UnmarshalJSON([]byte) error { return nil }
+    func (*Own) UnmarshalText([]byte) error { return nil }
+    type Mixed struct{ time.Time; Own }
+    `
+
+  (form, at) = each(("time.Time", "v"), ("*time.Time", "v"), ("Visit", "v.Day"), ("Mixed", "v"))
+  code = "func ValidateMore(v {form}) error \{ if {at}.IsZero() \{ return bad }; return nil }"
+  expect format_checks("", "{types}\n{code}") == ["server"]
+}

@@ -866,6 +866,8 @@ func (t *translator) zero(node ast.Node, of types.Type) Expression {
 		return ExpressionConstant{ConstantText{""}}
 	case isBasic(of, types.IsInteger|types.IsFloat):
 		return ExpressionConstant{ConstantNumber{"0"}}
+	case t.IsTime(of):
+		return t.operation(node, OperatorZeroTime)
 	}
 	if _, isSlice := of.Underlying().(*types.Slice); isSlice {
 		return t.operation(node, OperatorList)
@@ -915,7 +917,7 @@ func (t *translator) fields(e *ast.SelectorExpr, path []int) (Expression, types.
 		record := of.Underlying().(*types.Struct)
 		of = record.Field(i).Type()
 		field := ExpressionField{Source: t.snippet(e), Base: value, Shape: ShapeHidden{}}
-		if name, ok := gosource.JSONName(record, i); ok {
+		if name, ok := gosource.JSONName(record, i); ok && (name != "" || !t.IsTime(of)) {
 			field.Name, field.Shape = name, t.shapeOf(of)
 		}
 		value = field
@@ -945,6 +947,9 @@ func (t *translator) receiver(e *ast.SelectorExpr) Expression {
 func (t *translator) shapeOf(of types.Type, within ...types.Type) Shape {
 	if gosource.IsTypeParameter(of) {
 		return ShapeGeneric{}
+	}
+	if t.IsTime(of) {
+		return ShapeTime{}
 	}
 	if gosource.DecodesItself(of) || slices.Contains(within, of) {
 		return ShapeHidden{}
@@ -1032,6 +1037,9 @@ func chained(e ast.Expr, operator token.Token) []ast.Expr {
 }
 
 func (t *translator) literal(e *ast.CompositeLit) Expression {
+	if t.IsTime(t.TypeOf(e)) {
+		return t.zero(e, t.TypeOf(e)) // It has no field that could be set.
+	}
 	_, isStruct := t.TypeOf(e).Underlying().(*types.Struct)
 	var members []ast.Expr
 	for _, member := range e.Elts {
@@ -1086,6 +1094,9 @@ var standardOperators = map[string]Operator{
 	"cap":                    OperatorRead,
 }
 
+// These are methods. The function time.After isn't understood.
+var timeOperators = map[string]Operator{"time.Before": OperatorBefore, "time.After": OperatorAfter, "time.Equal": OperatorSameTime}
+
 func (t *translator) call(e *ast.CallExpr) Expression {
 	if t.Types[e.Fun].IsType() && len(e.Args) == 1 {
 		return t.conversion(e, e.Args[0])
@@ -1099,6 +1110,9 @@ func (t *translator) call(e *ast.CallExpr) Expression {
 	name := t.Standard(e)
 	if operator, ok := standardOperators[name]; ok {
 		return t.apply(e, operator, e.Args...)
+	}
+	if operator, ok := timeOperators[name]; ok && t.hasPlainArguments(e) {
+		return t.operation(e, operator, t.arguments(e)...)
 	}
 	switch name {
 	case "fmt.Sprintf":
@@ -1114,6 +1128,10 @@ func (t *translator) call(e *ast.CallExpr) Expression {
 		}
 		if t.hasPlainArguments(e) {
 			return t.operation(e, OperatorMatches, t.arguments(e)...)
+		}
+	case "time.IsZero":
+		if t.hasPlainArguments(e) {
+			return t.operation(e, OperatorSameTime, t.arguments(e)[0], t.operation(e, OperatorZeroTime))
 		}
 	case "strings.Join":
 		return t.operation(e, OperatorFormat, append([]Expression{ExpressionConstant{ConstantText{"%s"}}}, t.copies(e.Args)...)...)

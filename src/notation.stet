@@ -1,11 +1,13 @@
 // The JSON in which a tablet gets a check, and what README.md says that it means.
 import json
 import ./check { Check, passes }
-import ./form { Constant, Term, Test, World, is_below, is_match, value_of }
+import ./form {
+  Constant, Order, Term, Test, Time, World, is_below, is_match, nanoseconds, value_of,
+}
 
 pub type Node = constant(Constant) | flag(Bool) | list(List<Node>)
 
-// The next three functions are README.md's table, as a tablet follows it. They share nothing with
+// The next five functions are README.md's table, as a tablet follows it. They share nothing with
 // the code that writes a check. JSON that isn't in the table is never true.
 
 spec fn term_in(node: Node) -> Term? {
@@ -24,8 +26,33 @@ spec fn term_in(node: Node) -> Term? {
   }
 }
 
+spec fn time_in(node: Node) -> Time? {
+  :list([:constant(:text(name)), operand]) = node else return none
+  match (name, operand) {
+    ("time", :constant(:text(path))) => :field(path)
+    ("date", _) => :date(try term_in(operand))
+    else => none
+  }
+}
+
+spec fn compares_times(name: Str, a: Int, b: Int) -> Bool {
+  match name {
+    "before" => a < b
+    "not before" => a >= b
+    "after" => a > b
+    "not after" => a <= b
+    "same time" => a == b
+    "not same time" => a != b
+    else => false
+  }
+}
+
 // JSON has no NaN, so `>=` is the opposite of `<`.
 spec fn compares(name: Str, first: Node, second: Node, world: World) -> Bool {
+  if time_in(first) is some(one) and time_in(second) is some(other) {
+    return compares_times(name, nanoseconds(one, world), nanoseconds(other, world))
+  }
+
   left = term_in(first) else return false
   a = value_of(left, world)
   if second is :list(choices) and name is "in" | "not in" {
@@ -117,6 +144,26 @@ fn written_test(test: Test, expected: Bool) -> Node {
     :matches(term, pattern) => {
       comparison(if expected { "matches" } else { "not matches" }, term, :literal(:text(pattern)))
     }
+    :ordered(a, order, b) =>
+      :list([text(name_of(order, expected)), written_time(a), written_time(b)])
+  }
+}
+
+table name_of(order: Order, expected: Bool) -> Str {
+  :before | true  => "before"
+  :before | false => "not before"
+  :after  | true  => "after"
+  :after  | false => "not after"
+  :same   | true  => "same time"
+  :same   | false => "not same time"
+}
+
+fn written_time(time: Time) -> Node {
+  claim time_in(result) == time
+
+  match time {
+    :field(path) => :list([text("time"), text(path)])
+    :date(term) => :list([text("date"), written_term(term)])
   }
 }
 

@@ -1,7 +1,7 @@
 // Labels a rule with its kind and its field, so that a tablet can show it in the right place. The
 // labels have no say in whether a form passes.
 import ./check { Check }
-import ./form { Term }
+import ./form { Term, Time, zero_time }
 
 pub type Kind = required | range | choice | format | other
 
@@ -23,6 +23,7 @@ fn kind_of_demand(check: Check) -> Kind {
     :among(_, [:text("") | :number("0")], false) => :required
     :test(:less(:literal(:number("0")), size), true) if is_size(size) => :required
     :test(:less(size, :literal(:number("1"))), false) if is_size(size) => :required
+    :test(:ordered(a, :same, b), false) if a == zero_time() or b == zero_time() => :required
     :test(:less(:literal(_), _) | :less(_, :literal(_)), _) => :range
     :among(term, [_], true) if is_size(term) => :range
     :among(_, _, true) => :choice
@@ -51,10 +52,18 @@ pub fn field_of(rule: Check) -> Text {
     :fixed(_) => ""
     :test(:is_true(path) | :is_set(path), _) => path
     :test(:same(a, b) | :less(a, b), _) => field_in(if a is :literal(_) { b } else { a })
+    :test(:ordered(a, _, b), _) => field_with(if a is :date(:literal(_)) { b } else { a })
     :among(term, _, _) | :test(:matches(term, _), _) => field_in(term)
     :both(inner, _) | :either(inner, _) | :when(_, inner) => field_of(inner)
     :each_item(list, :fixed(_)) | :some_item(list, _) => list
     :each_item(_, inner) => field_of(inner)
+  }
+}
+
+fn field_with(time: Time) -> Text {
+  match time {
+    :field(path) => path
+    :date(text) => field_in(text)
   }
 }
 

@@ -83,6 +83,7 @@ pub type Shape =
   | text
   | number
   | flag
+  | time
   | record
   | list(Shape)
   | pointer(Shape)
@@ -128,8 +129,12 @@ pub type Operator =
   | matches        // a compiled one, and a text
   | without_error  // a call's first result. If that's known, the call gave no error
   | parse_time     // a layout and a text
-  | list           // its items
-  | lookup         // a map's zero value, and then each key and its value
+  | zero_time
+  | before
+  | after
+  | same_time
+  | list    // its items
+  | lookup  // a map's zero value, and then each key and its value
   | contains
   | index
   | has_key

@@ -77,7 +77,8 @@ pub fn causes_of(program: Program, validator: FunctionId, form: Form) -> List<Ca
   causes.once_each(causes.possible(found))
 }
 
-fn is_hidden(shape: Shape) -> Bool { shape is :hidden | :address(:hidden) }
+// A time can be a field, but not a whole form.
+fn is_hidden(shape: Shape) -> Bool { shape is :hidden | :time | :address(:hidden | :time) }
 
 fn Tracer.new_unknown(edit self, take reason: Text) -> Frozen<Unknown> {
   @unknown_count += 1
@@ -147,6 +148,7 @@ fn Tracer.let_go(edit self, source: Snippet, value: Value) {
       | :term(_)
       | :cased(_, _)
       | :pattern(_)
+      | :time(_)
       | :choice(_, _, _)
       | :position(_)
       | :error(_)
@@ -234,6 +236,7 @@ fn Tracer.bounded(edit self, source: Snippet, take value: Value) -> Value {
       | :term(_)
       | :cased(_, _)
       | :pattern(_)
+      | :time(_)
       | :part(_)
       | :position(_)
       | :list(_)

@@ -2,7 +2,7 @@
 // couldn't work out the answer.
 import ./causes { Cause, any_of }
 import ./condition { Condition, Unknown, holds }
-import ./form { Constant, FieldPath, Term, World, is_below, value_of }
+import ./form { Constant, FieldPath, Term, Time, World, is_below, value_of }
 import ./syntax { Casing, Shape }
 
 // A part of the form that hasn't been read yet, or a copy of one. It isn't readable if it's not
@@ -16,6 +16,7 @@ pub type Value =
   | cased(Term, List<Casing>)  // a text from the form, which a tablet only has in its own case
   // a regular expression, as the pattern for the whole of a text that it's found in
   | pattern(Text)
+  | time(Time)                                        // not a term, since == on times isn't Equal
   | choice(Condition, then: Value, otherwise: Value)  // between those that `term_count` counts
   | part(Part)
   | position(FieldPath)  // that of the current item in one of the form's lists
@@ -205,7 +206,7 @@ pub fn measure(how: Measure, text: Value) -> Value? {
 // How many terms a value is a choice of. It's 0 for any other kind of value.
 pub fn Value.term_count(self) -> Int {
   match self {
-    :term(_) | :cased(_, _) | :pattern(_) => 1
+    :term(_) | :cased(_, _) | :pattern(_) | :time(_) => 1
     :choice(_, then, otherwise) => then.term_count() + otherwise.term_count()
     else => 0
   }

@@ -1,5 +1,5 @@
 #!/usr/bin/env python3
-"""Has Go run format checks on awkward texts. Each must get a rule that gives just Go's answers.
+"""Has Go run format checks on awkward texts and times. Each must get a rule that gives just Go's answers.
 
 To try more, pass other seeds: PROGRAM=... formats.py 2 3 4
 """
@@ -19,8 +19,13 @@ SERVER = '''package main
 import ("encoding/json"; "errors"; "fmt"; "os"; "regexp"; "slices"; "strings"; "time")
 
 type Form struct {
-	Text string
+	Text, Due string
+	Start, End time.Time
+	Signed *time.Time
 }
+
+func date(text string) time.Time { parsed, _ := time.Parse(time.DateOnly, text); return parsed }
+func orZero(at *time.Time) (zero time.Time) { if at == nil { return zero }; return *at }
 
 var bad = errors.New("bad")
 var _ = []any{regexp.QuoteMeta, slices.Max[[]int], strings.Contains, time.Now}
@@ -158,6 +163,24 @@ def dates(rng):
             for layout, texts in [("2006-01-02", days), ("15:04", times)] for text in ["f.Text", "strings.TrimSpace(f.Text)"]]
 
 
+MOMENTS = [None, "0001-01-01T00:00:00Z", "0001-01-01T01:00:00+01:00", "0001-01-01T00:00:00.000000001Z", "0000-12-31T23:59:59Z",
+           "0000-02-29T00:00:00Z", "2027-03-04T09:00:00+02:00", "2027-03-04T08:00:00Z", "2027-03-04T07:00:00-00:00", "2027-03-04T00:00:00Z",
+           "2027-03-03T23:30:00-00:30", "2027-03-04T00:00:00.0000000009Z", "2027-03-04T00:00:00.000000001Z", "2027-03-04T00:00:00.5Z",
+           "2027-03-04T00:00:00.499999999Z", "2027-03-03T23:59:59.9999999999Z", "2028-03-01T00:00:00+23:59", "9999-12-31T23:59:59-23:59"]
+DAYS = [None, "", "0001-01-01", "0000-02-29", "2027-03-04", "2027-03-03", " 2027-03-04", "2027-03-04\n", "2027-02-29", "2028-02-29",
+        "2027-13-01", "2027-00-01", "2027-3-4", "2027-03-04T00:00:00Z", "\u0662027-03-04", "9999-12-31"]
+
+
+def order(rng):
+    times = ["f.Start", "f.End", "orZero(f.Signed)", "date(f.Due)", "date(strings.TrimSpace(f.Text))", "(time.Time{})",
+             'date("2027-03-04")', 'date("2027-02-29")', 'date("0000-06-01")']
+    tests = [f"{a}.{method}({b})" for a, method, b in itertools.product(times, ["Before", "After", "Equal"], times)]
+    tests += [f"{a}.IsZero()" for a in times] + ["f.Signed != nil && f.Signed.Before(f.End)"]
+    fields = {"Start": MOMENTS, "End": MOMENTS, "Signed": MOMENTS, "Due": DAYS, "Text": DAYS}
+    return [(rng.choice(["", "!"]) + f"({test})", [{}] + [{name: rng.choice(values) for name, values in fields.items()} for _ in range(200)])
+            for test in tests]
+
+
 for seed in sys.argv[1:] or [1]:
-    for kind in [parts, case, patterns, dates]:
+    for kind in [parts, case, patterns, dates, order]:
         compare(f"{kind.__name__}{seed}", kind(random.Random(int(seed))))

@@ -56,6 +56,8 @@ def type_of(value, lists):
         case ["text", path] if is_path(path, lists): return "text"
         case ["number" | "count", path] if is_path(path, lists): return "number"
         case ["trim", text] if type_of(text, lists) == "text": return "text"
+        case ["time", path] if is_path(path, lists): return "time"
+        case ["date", text] if type_of(text, lists) == "text": return "time"
         case ["bytes" | "chars", text] if type_of(text, lists) == "text": return "number"
 
 
@@ -64,10 +66,12 @@ def is_check(check, lists=()):
     match check:
         case bool(): return True
         case ["on" | "off" | "set" | "unset", path]: return is_path(path, lists)
-        case ["=" | "!=", a, b]: return type_of(a, lists) == type_of(b, lists) is not None
+        case ["=" | "!=", a, b]: return type_of(a, lists) == type_of(b, lists) in ("text", "number")
         case ["<" | "<=" | ">" | ">=", a, b]: return type_of(a, lists) == type_of(b, lists) == "number"
         case ["in" | "not in", a, choices]: return all(is_check(["=", a, each], lists) for each in choices)
         case ["matches" | "not matches", text, str(pattern)]: return type_of(text, lists) == "text" and bool(tablet.parse(pattern))
+        case ["before" | "not before" | "after" | "not after" | "same time" | "not same time", a, b]:
+            return type_of(a, lists) == type_of(b, lists) == "time"
         case ["and" | "or", *parts]: return all(is_check(part, lists) for part in parts)
         case ["if", condition, then]: return is_check(condition, lists) and is_check(then, lists)
         case ["each" | "some", path, inner]: return is_path(path, lists) and is_check(inner, (*lists, path))

@@ -1,4 +1,5 @@
 """What a tablet does with a rule file. This is written from README.md alone."""
+import datetime
 import functools
 import operator
 import re
@@ -7,7 +8,28 @@ SPACE = ("\t\n\v\f\r \x85\xa0\u1680\u2028\u2029\u202f\u205f\u3000"
          + "".join(map(chr, range(0x2000, 0x200B))))
 
 COMPARISONS = {"=": operator.eq, "!=": operator.ne, "<": operator.lt, "<=": operator.le,
-               ">": operator.gt, ">=": operator.ge}
+               ">": operator.gt, ">=": operator.ge,
+               "before": operator.lt, "not before": operator.ge, "after": operator.gt, "not after": operator.le,
+               "same time": operator.eq, "not same time": operator.ne}
+
+TIME = re.compile(r"(\d{4})-(\d\d)-(\d\d)T(\d\d):(\d\d):(\d\d)(?:\.(\d+))?(?:Z|([+-])(\d\d):(\d\d))", re.ASCII)
+
+
+def nanoseconds(text):
+    """How long after the zero time a moment is. What isn't one counts as the zero time."""
+    parts = TIME.fullmatch(text)
+    if not parts:
+        return 0
+    year, month, day, hour, minute, second = map(int, parts.groups()[:6])
+    try:
+        # Python has no year 0, but the calendar repeats every 400 years, which is 146,097 days.
+        days = datetime.date(year % 400 + 400, month, day).toordinal() - 1 + (year // 400 - 1) * 146_097
+    except ValueError:
+        return 0
+    offset = int(parts[8] + "1") * (int(parts[9]) * 60 + int(parts[10])) if parts[8] else 0
+    seconds = ((days * 24 + hour) * 60 + minute - offset) * 60 + second
+    return seconds * 10**9 + int((parts[7] or "")[:9].ljust(9, "0"))
+
 
 
 # A pattern's pieces: a set, a repeat's count, a character, or one of ( | ).
@@ -121,6 +143,8 @@ def evaluate(node, form, current={}):
         "bytes": lambda: len(of(first).encode()),
         "chars": lambda: len(of(first)),
         "trim": lambda: of(first).strip(SPACE),
+        "time": lambda: nanoseconds(field() or ""),
+        "date": lambda: nanoseconds(of(first) + "T00:00:00Z"),
         "on": lambda: field() is True,
         "off": lambda: field() is not True,
         "set": lambda: field() is not None,

@@ -172,12 +172,13 @@ func (s *Source) markAddressed(e ast.Expr) {
 
 // IsTracked reports whether a local variable only gets a new value from plain assignments in its own
 // function. A struct that's never assigned may have its address taken, since a change through that
-// address counts as a change to the part of the form that the struct stands for.
+// address counts as a change to the part of the form that the struct stands for. A time
+// stands for no part, as it's read when it's copied.
 func (s *Source) IsTracked(v *types.Var) bool {
 	if isGlobal(v) || s.declared[v] == nil {
 		return false
 	}
-	if _, isStruct := v.Type().Underlying().(*types.Struct); s.addressed[v] && (!isStruct || s.assigned[v]) {
+	if _, isStruct := v.Type().Underlying().(*types.Struct); s.addressed[v] && (!isStruct || s.assigned[v] || s.mayHoldTime(v.Type())) {
 		return false
 	}
 	return !s.assigned[v] || !s.captured[v]

@@ -11,6 +11,7 @@ fn Tracer.loaded(edit self, source: Snippet, take value: Value) -> Value {
     :text => :term(:text(part.path))
     :number => :term(:number(part.path))
     :flag => :truth(:test(:is_true(part.path)))
+    :time => :time(:field(part.path))
     :hidden => return @unknown_because("{quoted(source)} isn't a plain JSON field")
     :generic => {
       @let_go(source, value)
@@ -54,7 +55,7 @@ fn Tracer.evaluate_all(edit self, expressions: [Expression], locals: Locals) -> 
 
 fn may_be_read_late(value: Value) -> Bool {
   match value {
-    :term(_) | :cased(_, _) | :truth(_) | :choice(_, _, _) => true
+    :term(_) | :cased(_, _) | :time(_) | :truth(_) | :choice(_, _, _) => true
     :list(items) => items.any(item => is_from_form(item))
     :lookup(lookup) => lookup.values.any(item => is_from_form(item))
     else => false
@@ -186,8 +187,13 @@ fn Tracer.apply(
     (:compile, [a]) => formats.compiled(a)
     (:matches, [a, b]) => formats.is_found(a, b).map(result => :truth(result))
     (:without_error, [a]) if a is not :unknown(_) => :several([copy a, :error([])])
-    (:parse_time, [layout, text]) =>
-      @parse_error(source, layout, text).map(error => { :several([@unknown(source), error]) })
+    (:parse_time, [layout, text]) => @parse_error(source, layout, text).map(error => {
+      :several([formats.date_in(layout, text) else @unknown(source), error])
+    })
+    (:zero_time, _) => :time(form.zero_time())
+    (:before, [a, b]) => formats.in_order(a, :before, b).map(result => :truth(result))
+    (:after, [a, b]) => formats.in_order(a, :after, b).map(result => :truth(result))
+    (:same_time, [a, b]) => formats.in_order(a, :same, b).map(result => :truth(result))
     (:list, _) => @list(source, operands)
     (:lookup, [zero, ..]) => @lookup(source, zero, operands[1..])
     (:contains, [:list(items), a]) => among(a, items).map(result => :truth(result))

@@ -13,6 +13,15 @@ func (s *Source) isStandard(t types.Type, importPath, name string) bool {
 	return ok && s.knowsFormats && named.Obj().Name() == name && named.Obj().Pkg() == s.outside[importPath]
 }
 
+// IsTime reports whether a type is time.Time itself, and that formats are understood.
+func (s *Source) IsTime(t types.Type) bool { return s.isStandard(t, "time", "Time") }
+
+// mayHoldTime is also true of a type that's defined as time.Time, since one converts to the other.
+func (s *Source) mayHoldTime(t types.Type) bool {
+	pkg := s.outside["time"]
+	return s.knowsFormats && pkg != nil && types.Identical(t.Underlying(), pkg.Scope().Lookup("Time").Type().Underlying())
+}
+
 func (s *Source) isPattern(t types.Type) bool {
 	return IsPointer(t) && s.isStandard(pointee(t), "regexp", "Regexp")
 }
