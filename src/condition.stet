@@ -1,5 +1,6 @@
 // Conditions on a form and on the server's state. The functions that build them simplify as they
 // go, and each claims that this leaves the meaning alone.
+import ./check { needs_server }
 import ./form { Constant, FieldPath, Term, Test, World, is_among, is_met }
 
 // Something that a tablet can't work out. Two with the same id have the same value.
@@ -211,6 +212,8 @@ fn first_test(condition: Condition) -> Condition {
 }
 
 pub fn Condition.has_unknown(self) -> Bool {
+  claim result == needs_server(self)
+
   match self {
     :fixed(_) | :test(_) | :among(_, _) => false
     :unknown(_) => true

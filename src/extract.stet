@@ -13,8 +13,72 @@ import ./tracer
 pub fn reports(loaded: Program) -> List<Report> {
   claim result.size == loaded.validators.size
 
-  program = Program { ..loaded, functions: tracer.followable(loaded) }
+  program = followable(loaded)
   program.validators.map(validator => report(program, validator, causes_of(program, validator)))
+}
+
+// Takes the same source twice, as it's read without formats and with them. Knowing more can lose a
+// rule, as when it shows that a time in the form is changed, so both are traced.
+pub fn reports_with_formats(loaded: Program, loaded_with_formats: Program) -> List<Report> {
+  claim result.size == loaded.validators.size
+
+  (plain, program) = (followable(loaded), followable(loaded_with_formats))
+  by_name = Map.of(program.validators, each => (program.functions[each.function].name, each))
+  plain.validators.map(earlier => {
+    before = causes_of(plain, earlier)
+    if by_name.get(plain.functions[earlier.function].name) is some(validator)
+        and validator.form is some(form)
+        and earlier.form?.type_name == form.type_name {
+      return report_keeping(program, validator, causes_of(program, validator), before)
+    }
+
+    report(plain, earlier, before)
+  })
+}
+
+fn followable(loaded: Program) -> Program {
+  Program { ..loaded, functions: tracer.followable(loaded) }
+}
+
+fn report_keeping(
+  program: Program,
+  validator: Validator,
+  found: [Cause],
+  before: [Cause],
+) -> Report {
+  proved require validator.form is not none
+
+  // **No rule is lost.** A form that meets a condition which gave a rule before still breaks one.
+  claim if result.rules() returns rules {
+    every cause in before, world: World {
+      if not needs_server(cause.when) and holds(cause.when, world) {
+        any rule in rules { not is_true(rule.check, world) }
+      }
+    }
+  }
+
+  // **No false refusals,** by either reading of the source.
+  claim if result.rules() returns rules {
+    every rule in rules, world: World {
+      is_true(rule.check, world) or rejects(found, world) or rejects(before, world)
+    }
+  }
+
+  report(program, validator, found + before.filter(cause => is_lost(cause, found)))
+}
+
+// Whether a cause needs only the form, and those that were found may not refuse all that it does.
+fn is_lost(cause: Cause, found: [Cause]) -> Bool {
+  claim every world: World {
+    if not result and not needs_server(cause.when) and holds(cause.when, world) {
+      any each in found { not needs_server(each.when) and holds(each.when, world) }
+    }
+  }
+
+  if cause.when.has_unknown() or found.any(each => each.when == cause.when) { return false }
+  alike =
+    found.filter(each => each.trail.first() == cause.trail.first() and not each.when.has_unknown())
+  not cause.when.implies(causes.any_of(alike))
 }
 
 fn report(program: Program, validator: Validator, causes: [Cause]) -> Report {

@@ -1,4 +1,4 @@
-import ./samples { format_checks, format_labels }
+import ./samples { checks, format_checks, format_labels }
 
 // The rules of a validator that only rejects if this holds.
 fn rules_for(condition: Str, helpers: Str = "") -> List<Text> {
@@ -338,4 +338,23 @@ test "a time with no name in the form gives no rule" {
   (form, at) = each(("time.Time", "v"), ("*time.Time", "v"), ("Visit", "v.Day"), ("Mixed", "v"))
   code = "func ValidateMore(v {form}) error \{ if {at}.IsZero() \{ return bad }; return nil }"
   expect format_checks("", "{types}\n{code}") == ["server"]
+}
+
+test "a rule stays even if knowing about formats would lose it" {
+  helper = `func first(is bool, _ any) bool { return is }`
+  code = of_visit(`if first(v.Due == "", db.Fill(&v.Start)) { return bad }`) + "\n{helper}"
+  expect checks("", code) == ["[!=,[text,Due],'']"]
+  expect format_checks("", code) == ["server", "[!=,[text,Due],'']"]
+}
+
+test "a validator stays even if knowing about formats shows that it's a helper" {
+  code = `
+    type box[T any] []T
+    func boxed[T any](T) box[T] { return nil }
+    func (box[T]) validateKind(f *Form) error { if f.Kind == "" { return bad }; return nil }
+    `
+
+  body = `if f.Draft { return boxed(strings.ToLower(f.Site)).validateKind(f) }`
+  expect checks(body, code).has("[!=,[text,Kind],'']")
+  expect format_checks(body, code).has("[!=,[text,Kind],'']")
 }

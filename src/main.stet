@@ -8,7 +8,7 @@ import ./extract
 import ./golang { Go }
 import ./output { Report }
 import ./saving
-import ./syntax { SourceFile }
+import ./syntax { Program, SourceFile }
 
 // **The last rules stay** unless all of the source was read and parsed.
 claim before saving.save(_, _, _) { analyze returned _ }
@@ -57,22 +57,26 @@ fn read_source(server: Path) -> List<SourceFile> {
   files
 }
 
+fn parse(files: [SourceFile], options: Options, knows_formats: Bool) -> Program {
+  tags = options.tags.flat_map(given => given.split(',').map(tag => copy tag))
+  Go.load(files, tags, options.validators, knows_formats) catch e {
+    fail Failure.bad_source(e.message)
+  }
+}
+
 fn analyze(options: Options) -> List<Report> {
   claim if succeeds {
-    io.walk returned _ and io.read never failed and Go.load returned _
+    io.walk returned _ and io.read never failed and Go.load returned _ and Go.load never failed
   }
 
   files = read_source(options.server.path()) catch e { fail Failure.read_failed("{e}") }
-  tags = options.tags.flat_map(given => given.split(',').map(tag => copy tag))
-  program = Go.load(files, tags, options.validators, options.formats) catch e {
-    fail Failure.bad_source(e.message)
-  }
-
+  program = parse(files, options, knows_formats: false)
   if program.validators.is_empty() {
     fail Failure.bad_source("found no function whose name starts with Validate; try --validator")
   }
 
-  extract.reports(program)
+  if not options.formats { return extract.reports(program) }
+  extract.reports_with_formats(program, parse(files, options, knows_formats: true))
 }
 
 fn run(options: Options) {

@@ -14,7 +14,14 @@ const preamble = `package p; import ("errors"; "fmt"; "slices"; "strings"; "unic
 
 pub fn findings_in(files: [(Str, Str)], knows_formats: Bool = false) -> List<Finding> {
   sources = files.map(((name, text)) => SourceFile { name, contents: copy text.bytes })
-  extract.reports(Go.load(sources, [], [], knows_formats)).flat_map(report => report.findings)
+  plain = Go.load(sources, [], [], false)
+  reports = if knows_formats {
+    extract.reports_with_formats(plain, Go.load(sources, [], [], true))
+  } else {
+    extract.reports(plain)
+  }
+
+  reports.flat_map(report => report.findings)
 }
 
 // `body` is that of `func Validate(f *Form) error`, apart from a last `return nil`.
