@@ -2,7 +2,7 @@
 """Compares the rules from random validators with those validators, compiled and run by Go, and with
 the rules from the same validators when they don't wrap the errors that they hand on.
 
-To try more, pass other seeds: PROGRAM=... against_go.py 2 3 4
+To try more, pass other seeds, with and without formats: PROGRAM=... against_go.py 2 3 4
 """
 import pathlib
 import random
@@ -18,6 +18,7 @@ VALIDATORS, FORMS, STATES = 600, 120, 4
 
 # The later seeds each had a validator whose checks were changed by wrapping.
 SEEDS = [1, 13, 26]
+FORMAT_SEEDS = [1]
 
 # Prints a line for each validator, with a word for each form in each state of the server. That's
 # "accepts", "panics", or the line at which the validator returned an error.
@@ -103,16 +104,19 @@ def marked_rejections(source, n):
     return places
 
 
-def compare(seed):
-    rng, folder, bare_folder = random.Random(seed), pathlib.Path(f"server{seed}"), pathlib.Path(f"bare{seed}")
-    sources = [random_server.validator_file(rng, n) for n in range(VALIDATORS)]
+def compare(seed, has_formats):
+    rng, options = random.Random(seed), ["--formats"] * has_formats
+    seed = f"{seed}-formats" if has_formats else seed
+    folder, bare_folder = pathlib.Path(f"server{seed}"), pathlib.Path(f"bare{seed}")
+    sources = [random_server.validator_file(rng, n, has_formats) for n in range(VALIDATORS)]
     wrapped = [random_server.wrapped(rng, source) for source in sources]
     write_server(folder, wrapped)
     write_server(bare_folder, map(random_server.bare, sources))
     write_server(pathlib.Path(f"run{seed}"), map(noting_returns, wrapped, range(VALIDATORS)))
-    forms = [{}] + [random_server.form(rng) for _ in range(FORMS - 1)]
+    forms = [{}] + [random_server.form(rng, has_formats) for _ in range(FORMS - 1)]
     outcomes = harness.run_go(f"run{seed}", forms)
-    found, bare_found = harness.extract(folder), harness.extract(bare_folder)
+    found, bare_found = harness.extract(folder, *options), harness.extract(bare_folder, *options)
+    without_formats = harness.extract(folder) if has_formats else {}
 
     rejected = caught = complete = 0
     for n in range(VALIDATORS):
@@ -131,6 +135,8 @@ def compare(seed):
             words = set(outcomes[n][at * STATES:(at + 1) * STATES])
             broken = tablet.broken_rules(validator, form)
             assert not (broken and "accepts" in words), f"{where}: the server accepts {form}, but not {broken[0]}"
+            if has_formats and not broken:
+                assert not tablet.broken_rules(without_formats[name][0], form), f"{where}: --formats lets {form} through"
 
             # Being listed as untraced isn't enough for a line that really rejects.
             missed = words - {"accepts", "panics"} - on_server - {place for rule in broken for place in rule["source"]}
@@ -143,4 +149,6 @@ def compare(seed):
 
 
 for seed in sys.argv[1:] or SEEDS:
-    compare(int(seed))
+    compare(int(seed), has_formats=False)
+for seed in sys.argv[1:] or FORMAT_SEEDS:
+    compare(int(seed), has_formats=True)

@@ -7,13 +7,15 @@ import re
 
 PRELUDE = '''package main
 
-import ("errors"; "fmt"; "slices"; "strings"; "unicode/utf8")
+import ("errors"; "fmt"; "regexp"; "slices"; "strings"; "time"; "unicode/utf8")
 
 type Item struct {
 	Result string   `json:"result"`
 	Count  int      `json:"count"`
 	Skip   bool     `json:"skip"`
 	Tags   []string `json:"tags"`
+
+	At time.Time `json:"at"`
 }
 type Form struct {
 	Kind  string   `json:"kind"`
@@ -23,6 +25,9 @@ type Form struct {
 	Heat  *float64 `json:"heat"`
 	Main  *Item    `json:"main"`
 	Items []Item   `json:"items"`
+
+	Start  time.Time  `json:"start"`
+	Signed *time.Time `json:"signed"`
 }
 type Problem struct{ Text string }
 
@@ -74,11 +79,17 @@ func checkForm(f *Form, asks bool) error {
 	return nil
 }
 
+func fits(p *regexp.Regexp, text string) bool { return p.MatchString(text) }
+func checkDate(text string) error             { _, err := time.Parse(time.DateOnly, text); return err }
+func date(text string) time.Time              { at, _ := time.Parse(time.DateOnly, text); return at }
+
+var letters = regexp.MustCompile(`(?i)^[ab]+$`)
 var errBad = errors.New("bad")
 var kinds = []string{"a", "b"}
 var isKind = map[string]bool{"a": true, "b": false, "": true}
 var most = map[string]int{"a": 1, "b": 2}
 var _, _, _, _, _ = errors.New, fmt.Sprint, slices.Contains[[]int], strings.TrimSpace, utf8.RuneLen
+var _, _ = regexp.QuoteMeta, time.Now
 
 // The server's state, which the harness sets.
 var ask func(int) bool
@@ -86,6 +97,8 @@ var tamper = func(f *Form) { f.Kind, f.Score = "a", 1 }
 '''
 
 TEXTS = ["", "a", "b", " ", "\u00e9\u00a0", "\x1c"]
+FORMAT_TEXTS = TEXTS + ["A", " B", "ab", "2027-03-04", "2027-03-05", "2027-02-29"]
+MOMENTS = ["0001-01-01T00:00:00Z", "2027-03-04T00:00:00Z", "2027-03-04T02:00:00+02:00", "2027-03-04T00:00:00.000000001Z"]
 LOCALS = "var err error; var errs []error; flag, n := false, 1; _, _, _, _ = err, errs, flag, n"
 
 # Ways to wrap an error that isn't nil, and ways that also keep nil as it is.
@@ -107,7 +120,8 @@ CLOSURE = 'closure := func(e error) error { return fmt.Errorf("%s %d: %w", f.Kin
 class Function:
     """One function's body. Each line that ends in `// rejects` has to be accounted for."""
 
-    def __init__(self, rng, helpers, returns_bool, is_tame):
+    def __init__(self, rng, helpers, returns_bool, is_tame, has_formats):
+        self.has_formats = has_formats
         self.rng, self.helpers, self.returns_bool, self.is_tame = rng, helpers, returns_bool, is_tame
         self.items, self.tags, self.jumps, self.names = [], [], [], 0
 
@@ -133,11 +147,30 @@ class Function:
     def comparison(self):
         return self.rng.choice(["==", "!=", "<", "<=", ">", ">="])
 
+    def time(self):
+        own = [lambda: self.item() + ".At"] * 3 if self.items else []
+        return self.pick(["f.Start", "(time.Time{})", lambda: f"date({self.text()})"] + own,
+                         ["(*f.Signed)", "f.Start.Add(time.Hour)"])
+
+    def format(self):
+        return self.pick([
+            lambda: f'strings.{self.rng.choice(["HasPrefix", "HasSuffix", "Contains", "EqualFold"])}({self.text()}, "a")',
+            lambda: f'strings.ToLower({self.text()}) {self.rng.choice(["==", "!="])} "b"',
+            lambda: f"isKind[strings.ToLower({self.text()})]", lambda: f"most[strings.ToLower({self.text()})] > n",
+            lambda: f"letters.MatchString({self.text()})", lambda: f"!fits(letters, {self.text()})",
+            lambda: f"checkDate({self.text()}) != nil", lambda: f"{self.time()}.IsZero()",
+            lambda: f'{self.time()}.{self.rng.choice(["Before", "After", "Equal"])}({self.time()})',
+            lambda: f"(f.Signed != nil && f.Signed.After({self.time()}))",
+        ], [lambda: f"strings.EqualFold({self.text()}, {self.text()})", lambda: f"f.Start == {self.time()}",
+            "(f.Start.UnmarshalText(nil) == nil)"])
+
     def condition(self, depth=2):
         rng = self.rng
         if depth and rng.random() < 0.35:
             joined = f"({self.condition(depth - 1)} {rng.choice(['&&', '&&', '||'])} {self.condition(depth - 1)})"
             return rng.choice(["", "", "!"]) + joined
+        if self.has_formats and rng.random() < 0.4:
+            return self.format()
         own = [lambda: self.item() + ".Skip"] * 2 if self.items else []
         calls = [lambda: self.call(True)] if any(kind for _, kind in self.helpers) else []
         return self.pick(own + calls + [
@@ -173,6 +206,7 @@ class Function:
     def handing_on(self):
         """Gets an error from a helper, finds out in some way that it isn't nil, and hands it on."""
         own = [lambda: f"checkItem({self.item()})"] * 3 if self.items else []
+        own += [lambda: f"checkDate({self.text()})"] * 3 * self.has_formats
         call = self.pick(own + ["checkForm(f, false)", "‹checkForm(f, false)›", "err", "err", lambda: self.call(False)],
                          ["checkForm(f, true)"])
         returns = [] if self.returns_bool else ["return «e» // rejects"] * 4
@@ -240,14 +274,14 @@ class Function:
         return f"func {name}(f *Form) {'bool' if self.returns_bool else 'error'} {{\n{LOCALS}\n{body}\nreturn {last}\n}}\n"
 
 
-def validator_file(rng, number):
+def validator_file(rng, number, has_formats):
     """A file that has the function ValidateN, and helpers that only it may call."""
     is_tame, helpers, parts = rng.random() < 0.5, [], []
     for at in range(rng.randrange(3)):
         name, returns_bool = f"helper{number}x{at}", rng.random() < 0.4
-        parts.append(Function(rng, list(helpers), returns_bool, is_tame).source(name))
+        parts.append(Function(rng, list(helpers), returns_bool, is_tame, has_formats).source(name))
         helpers.append((name, returns_bool))
-    own = Function(rng, helpers, False, is_tame).source(f"Validate{number}")
+    own = Function(rng, helpers, False, is_tame, has_formats).source(f"Validate{number}")
     head = "\n".join(line for line in PRELUDE.splitlines() if line.startswith(("package", "import", "var _")))
     return "\n".join([head, own] + parts)
 
@@ -278,14 +312,19 @@ def wrapped(rng, source):
     return re.sub(r"^func \w.*?(?=^func \w|\Z)", rewrite, source, flags=re.S | re.M)
 
 
-def form(rng):
+def form(rng, has_formats):
+    texts = FORMAT_TEXTS if has_formats else TEXTS
+
+    def times(*names):
+        return {name: rng.choice(MOMENTS) for name in names if has_formats}
+
     def record(fields):
         return {name: rng.choice([None] + [value] * 9) for name, value in fields.items() if rng.random() < 0.9}
 
     def item():
-        return record({"result": rng.choice(TEXTS), "count": rng.randrange(4), "skip": rng.random() < 0.5,
-                       "tags": rng.choices(TEXTS + [None], k=rng.randrange(3))})
+        return record({"result": rng.choice(texts), "count": rng.randrange(4), "skip": rng.random() < 0.5,
+                       "tags": rng.choices(texts + [None], k=rng.randrange(3)), **times("at")})
 
-    return record({"kind": rng.choice(TEXTS), "note": rng.choice(TEXTS), "score": rng.randrange(-1, 5),
+    return record({"kind": rng.choice(texts), "note": rng.choice(texts), "score": rng.randrange(-1, 5),
                    "draft": rng.random() < 0.5, "heat": rng.choice([0, 0.1, 2.5]), "main": item(),
-                   "items": [item() for _ in range(rng.randrange(4))]})
+                   "items": [item() for _ in range(rng.randrange(4))], **times("start", "signed")})
