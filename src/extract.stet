@@ -76,9 +76,7 @@ fn is_lost(cause: Cause, found: [Cause]) -> Bool {
   }
 
   if cause.when.has_unknown() or found.any(each => each.when == cause.when) { return false }
-  alike =
-    found.filter(each => each.trail.first() == cause.trail.first() and not each.when.has_unknown())
-  not cause.when.implies(causes.any_of(alike))
+  not cause.when.implies(causes.any_of(found.filter(each => not each.when.has_unknown())))
 }
 
 fn report(program: Program, validator: Validator, causes: [Cause]) -> Report {
