@@ -129,7 +129,11 @@ fn written_set(spans: [Span]) -> Text {
       and not outside.is_empty()
   listed = (if is_negated { outside } else { inside }).map(span => {
     (first, last) = (escaped(span.first, `\^-[]`), escaped(span.last, `\^-[]`))
-    if span.first == span.last { first } else { "{first}-{last}" }
+    match span.last - span.first {
+      0 => first
+      1 => first + last
+      else => "{first}-{last}"
+    }
   })
 
   "[{if is_negated { "^" } else { "" }}{listed.join("")}]"

@@ -17,7 +17,7 @@ test "a set that only has gaps lists those, and no list is empty" {
 
 test "no span ends at a surrogate" {
   expect spans([(0x61, 0xd900), (0xda00, 0xdb00), (0xdc00, 0xe001)]).written()
-    == "[a-\u{d7ff}\u{e000}-\u{e001}]"
+    == "[a-\u{d7ff}\u{e000}\u{e001}]"
 }
 
 test "choices and repeats are grouped where they need it" {
