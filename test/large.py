@@ -1,6 +1,6 @@
 #!/usr/bin/env python3
 """Runs the built program on a server far larger than most, on one very long validator, and on
-searches through a long list of codes."""
+searches through a long list of codes. Then it does so with --formats, and many format checks."""
 import itertools
 import os
 import pathlib
@@ -50,6 +50,37 @@ func Validate(f *Form) error {{ if {check} {{ return bad }}; if f.Site == "" {{ 
     return f"{name}.Validate: 1 extracted, "
 
 
+def formats(name, size):
+    fields = "\n".join(f"F{n} string; T{n} time.Time" for n in range(size))
+    patterns = "\n".join(f"var p{n} = regexp.MustCompile(`(?i)^([a-z]+-)+{n}\\d{{6}}$`)" for n in range(size))
+    checks = "\n".join(f'''if !p{n}.MatchString(f.F{n}) {{ return bad }}
+if !strings.HasPrefix(strings.ToLower(f.F{n}), "s{n}") {{ return bad }}
+d{n}, err := time.Parse(time.DateOnly, f.F{n}); if err != nil {{ return err }}
+if d{n}.Before(f.T{n}) {{ return bad }}''' for n in range(size))
+    codes = [f"c{n}" for n in range(CODES)]
+    pathlib.Path("server", name).mkdir()
+    pathlib.Path("server", name, "form.go").write_text(f'''package {name}
+import ("errors"; "regexp"; "slices"; "strings"; "time")
+var bad, codes = errors.New("bad"), []string{{"{'","'.join(codes)}"}}
+type Form struct {{ Kind string\n{fields} }}
+{patterns}
+func Validate(f *Form) error {{
+{checks}
+if !slices.Contains(codes, strings.ToLower(f.Kind)) {{ return bad }}
+if !regexp.MustCompile("^{"$|^".join(codes)}$").MatchString(f.Kind) {{ return bad }}
+return nil
+}}''')
+    return f"{name}.Validate: {4 * size + 2} extracted, 0 server-only"
+
+
+def check(expected, searches, *options):
+    printed = subprocess.run([os.environ["PROGRAM"], "server", "out", *options], text=True, stdout=subprocess.PIPE, check=True, timeout=90)
+    lines = printed.stdout.splitlines()
+    assert lines[:len(expected)] == expected, printed.stdout[:500]
+    for line, start in zip(lines[len(expected):], searches, strict=True):
+        assert line.startswith(start), line
+
+
 SHAPES = ["for _, code := range codes { if code == kind { FOUND } }", "switch kind { EACH }",
           "for _, code := range codes { if strings.EqualFold(code, kind) { FOUND } }"]
 ANSWERS = [("error", "return nil", "bad", "search(f.Kind) != nil"), ("bool", "return true", "false", "!search(f.Kind)"),
@@ -58,8 +89,5 @@ ANSWERS = [("error", "return nil", "bad", "search(f.Kind) != nil"), ("bool", "re
 expected = [package("long", CHECKS // 5)] + [package(f"p{n:03}", 20) for n in range(PACKAGES)]
 searches = [search(f"s{n:02}", shape, *answer) for n, (shape, answer) in enumerate(itertools.product(SHAPES, ANSWERS))]
 pathlib.Path("server/go.mod").write_text("module server\n")
-printed = subprocess.run([os.environ["PROGRAM"], "server", "out"], text=True, stdout=subprocess.PIPE, check=True, timeout=90)
-lines = printed.stdout.splitlines()
-assert lines[:len(expected)] == expected, printed.stdout[:500]
-for line, start in zip(lines[len(expected):], searches, strict=True):
-    assert line.startswith(start), line
+check(expected, searches)
+check([formats("formats", CHECKS // 4)] + expected, searches, "--formats")
