@@ -44,6 +44,9 @@ test "a rule that demands a shape has the kind format" {
     `f.Site == "" || len(f.Site) > 9 || !strings.HasPrefix(f.Site, "S-")`,
     `!(f.Site == "" || strings.HasPrefix(f.Site, "S-"))`,
     `!strings.HasPrefix(f.Site, "S-") && f.Site != ""`,
+    `!strings.HasPrefix(f.Site, "S-") || len(f.Site) > 9`,
+    `!strings.HasPrefix(f.Site, map[string]string{"a": "A-", "b": "B-"}[f.Kind])`,
+    `!strings.HasPrefix(f.Site, map[string]string{"a": "A-", "b": "B-"}[strings.ToLower(f.Kind)])`,
   )
 
   expect format_labels("if {condition} \{ return bad }") == ["format Site: bad"]
@@ -52,6 +55,9 @@ test "a rule that demands a shape has the kind format" {
 test "a shape that's only a rule's condition doesn't give it that kind" {
   expect format_labels(`if strings.HasPrefix(f.Site, "S-") && f.Kind == "" { return bad }`)
     == ["required Kind: bad"]
+  expect format_labels(
+    `if f.Score > map[string]int{"a": 1, "b": 2}[strings.ToLower(f.Kind)] { return bad }`
+  ) == ["other Kind: bad"]
 }
 
 test "a field in any case is compared with each spelling of a constant" {

@@ -15,7 +15,27 @@ fn demand(rule: Check) -> read Check {
   }
 }
 
-pub fn kind_of(rule: Check) -> Kind { kind_of_demand(demand(rule)) }
+pub fn kind_of(rule: Check) -> Kind {
+  if shaped_field(rule) is none { kind_of_demand(demand(rule)) } else { :format }
+}
+
+pub fn field_of(rule: Check) -> Text { shaped_field(rule) else first_field(rule) }
+
+// The field whose shape a rule demands. A match that comes before a test of another field is just
+// a condition, as when the limit on a note depends on the kind in any case.
+fn shaped_field(rule: Check) -> Text? {
+  var tests = List<Check>()
+  add_tests(demand(rule), edit tests)
+  at = try tests.find_last_where(test => test is :test(:matches(_, _), _))
+  field = first_field(tests[at])
+  if tests[at..].all(test => first_field(test) == field) { field } else { none }
+}
+
+fn add_tests(check: Check, edit tests: List<Check>) {
+  (:both(a, b) | :either(a, b) | :when(a, b)) = check else return tests.push(copy check)
+  add_tests(a, edit tests)
+  add_tests(b, edit tests)
+}
 
 fn kind_of_demand(check: Check) -> Kind {
   match check {
@@ -27,18 +47,13 @@ fn kind_of_demand(check: Check) -> Kind {
     :test(:less(:literal(_), _) | :less(_, :literal(_)), _) => :range
     :among(term, [_], true) if is_size(term) => :range
     :among(_, _, true) => :choice
-    :test(:matches(_, _), _) | :when(:test(:matches(_, _), false), _) => :format
-    :either(a, b) if field_of(a) == field_of(b) and (is_format(a) or is_format(b)) => :format
-    :both(a, b) if field_of(a) == field_of(b) => combined(kind_of_demand(a), kind_of_demand(b))
+    :both(a, b) if first_field(a) == first_field(b) =>
+      combined(kind_of_demand(a), kind_of_demand(b))
     else => :other
   }
 }
 
-fn is_format(check: Check) -> Bool { kind_of_demand(check) is :format }
-
 table combined(a: Kind, b: Kind) -> Kind {
-  :format             | _                   => :format
-  _                   | :format             => :format
   :required           | :required           => :required
   :required or :range | :required or :range => :range
   _                   | _                   => :other
@@ -47,16 +62,16 @@ table combined(a: Kind, b: Kind) -> Kind {
 fn is_size(term: Term) -> Bool { term is :count(_) | :bytes(_) | :characters(_) }
 
 // The first field that a rule asks something of, or "" if it's about the form as a whole.
-pub fn field_of(rule: Check) -> Text {
+fn first_field(rule: Check) -> Text {
   match rule {
     :fixed(_) => ""
     :test(:is_true(path) | :is_set(path), _) => path
     :test(:same(a, b) | :less(a, b), _) => field_in(if a is :literal(_) { b } else { a })
     :test(:ordered(a, _, b), _) => field_with(if a is :date(:literal(_)) { b } else { a })
     :among(term, _, _) | :test(:matches(term, _), _) => field_in(term)
-    :both(inner, _) | :either(inner, _) | :when(_, inner) => field_of(inner)
+    :both(inner, _) | :either(inner, _) | :when(_, inner) => first_field(inner)
     :each_item(list, :fixed(_)) | :some_item(list, _) => list
-    :each_item(_, inner) => field_of(inner)
+    :each_item(_, inner) => first_field(inner)
   }
 }
 
