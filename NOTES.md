@@ -13,7 +13,7 @@ None.
 7. A save that fails, or runs that overlap, leave the rule file and the server-only list from one run. Only a kill or a power cut can leave them apart, until the next run.
 8. A validator that can refuse a form is never shown as having nothing extracted and nothing server-only.
 9. A format check on the tablet gives the same answer as the server's, whatever characters are typed.
-10. Without `--formats`, neither file has a trace of format checks, and the version is 1. With it, every form that's refused without it is still refused.
+10. Without `--formats`, no rule uses a check that older tablets don't know, and the version is 1. With it, every form that's refused without it is still refused.
 
 ## Other rules
 - A rule doesn't repeat that the rejections before it didn't happen, so one form may break several rules where the server would only report the first.
@@ -36,6 +36,8 @@ None.
 - A function with a type error stays on the server, and doesn't fail the run. Test files, the folders below vendor/, testdata/, links to folders and names that start with `.` or `_` aren't read.
 - Numbers of 2^53 or more, float32 fields and byte slices give no rules, since a tablet could read them differently. Nor does a `[]T` in generic code, if T is a byte anywhere in the source. Without `--formats`, a pointer to a `time.Time` can only be required.
 - A regular expression's variable counts as changed if it's assigned, if its address is taken, or if its pointer goes anywhere but a method that only reads, a message, or a variable or a helper's parameter that's as harmless. So one that's returned, put in a struct or a table, or given to outside code gives no rules.
-- A rule has the kind `format` whether it demands a shape or forbids one, and so has one that lists choices in any case. A rule on the order of two times has the kind `other`, and names the one whose method is called.
+- A rule has the kind `format` whether it demands a shape or forbids one, and so has one that lists choices in any case, unless none of them has a letter. A rule on the order of two times has the kind `other`, and names the one whose method is called.
+- Format checks aren't known to rule each other out. So in a `switch` on a lowered field, each case's rule says that the earlier cases don't match. A check that comes after `if EqualFold(kind, "a") && db.Has(…) { return nil }` stays on the server, even if it's only for the kind "b".
+- The error of `regexp.Compile` or `regexp.MatchString` on a constant counts as a check that never fails. A regular expression that nests about 100 deep stays on the server.
 - With `--formats`, the validators are the same as without. If knowing more would keep a check on the server that has a rule without the option, it keeps that rule, and may be listed as server-only too.
 - No source is refused for its size. A check stays on the server once its condition has over 2,000 parts, it compares a choice of over 100 values, its error has over 10,000 causes, its function nests about 100 deep, or its validator has taken 100,000 calls and passes of loops to follow.

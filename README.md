@@ -3,7 +3,7 @@
 Lifts the field checks out of a Go server's validators into plain rules for an offline form, and lists the checks that must stay on the server.
 
     stet build                     # needs Go 1.24 or later, and a C compiler
-    tmp/main example tmp/rules     # formrules SERVER OUT
+    tmp/main example tmp/rules     # formrules SERVER OUT [--formats]
 
 SERVER is the folder that has the server's go.mod. Its code is never run, and neither Go nor its dependencies need be installed. Keep the folder main.foreign beside the program. It exits with 1 if the source doesn't parse, has no validator or lacks one that's named, 2 for a wrong option or a file that can't be read, and 3 if it can't write. If rules.json can't be written, the last server-only.txt is put back, and two runs for one OUT take turns. After a kill, the two files may differ until the next run.
 
@@ -52,7 +52,7 @@ It takes for granted that:
 - `String` and `Error` methods don't change the form
 
 ### Formats
-`--formats` gives rules to the checks below, wherever a comparison would get one, and writes `"version":2`. Older tablets don't know them, so without it they stay on the server and the version is 1. A field may be trimmed first.
+`--formats` gives rules to the checks below, wherever a comparison would get one, and writes `"version":2`. Older tablets don't know them, so without it they stay on the server and the version is 1. With it, the source is read both ways, so that no rule is lost, which takes about twice as long. A field may be trimmed first.
 - **Parts of a text.** `strings.HasPrefix`, `HasSuffix` and `Contains` look for a constant in a field.
 - **Case.** A field is compared with constants by `EqualFold`, or goes through `ToLower` or `ToUpper` before it's compared with constants, looked up among choices or searched as above. The rule spells out each letter's cases, from the tables of the Go that built this tool, so use one with the server's version of Unicode. Comparing two fields this way stays on the server, as does the size of such a text.
 - **Patterns.** `MatchString` tests a field against a constant regular expression, which is given directly, compiled in place, passed to a helper, or kept in a package variable that nothing can change. One with a word boundary, a multi-line anchor, a Unicode class such as `\p{L}`, a surrogate or an anchor in its middle or in a repeat stays on the server. So does a match of a field whose case was changed.
@@ -98,22 +98,24 @@ The tool first traces a validator into the conditions under which it returns eac
 - each condition becomes a rule that's broken just when all of it holds, or else is server-only, which happens just when a part of it is unknown to the tablet
 - every rejection that was found in the source is in a rule or a server-only entry. One is only added as untraced if no condition leads through it
 - a validator has a rule or an entry, unless it was found to do nothing that could refuse a form. One that was found to have another result has an entry at its declaration. Finding those two things is only tested
+- with `--formats`, a form still breaks a rule if it meets a condition that gives one without it. Pairing each validator's two tracings is only tested
 
-These proofs end at each rule's JSON as a tree, and at each entry as a record. Printing those, and a rule's `kind`, `field` and `message`, are only tested. The proofs also take a field's value, size and trim as given. So it's only tested that a path names the field that Go reads, that a tablet sizes and trims it as Go does, and that each `items[]` is inside an `each` or a `some`.
+These proofs end at each rule's JSON as a tree, and at each entry as a record. Printing those, and a rule's `kind`, `field` and `message`, are only tested. The proofs also take a field's value, size and trim as given, and likewise whether a text matches a pattern, and which moment a field or a date names. So it's only tested that a path names the field that Go reads, that a tablet sizes and trims it as Go does, and that each `items[]` is inside an `each` or a `some`. **That a format check gives the server's answer is only tested.**
 
 Some of the tracer's steps are proved on their own:
 - Simplifying a condition keeps its meaning.
-- Comparing fields and constants, or looking for a text or a number among known ones, gives the right condition if it gives one. Numbers are equal here if they're written alike. It's only tested that Go's are written in one way, and that `len(errs) > 0` is read rightly.
+- Comparing fields and constants, or looking for a text or a number among known ones, gives the right condition if it gives one. That leaves out times, and texts whose case was changed. Numbers are equal here if they're written alike. It's only tested that Go's are written in one way, and that `len(errs) > 0` is read rightly.
 - Merging the errors of two branches rejects just when the branch that's taken does, and keeps that branch's lines. Making an error or handing it on keeps its lines too, and so does removing repeated and impossible checks. Choosing which error a wrapper holds is only tested, as are loops and jumps.
 - Adding a deferred wrapper's words to an error changes none of its conditions. Finding that a deferred function only wraps is only tested.
 
 It's proved that no file is changed unless listing, reading and parsing the source all succeeded. That the two files come from one run is tested with a full disk, with one failure at each change to the disk, and with two runs at once. A kill or a power cut between the two saves can still leave them apart, until the next run.
 
 Two tests have Go compile random validators, and run them on random forms. In both, no rule may refuse a form that Go accepts, and every rejection has to be listed. Whenever Go rejects a form, the line that it returns from, or in the second test its message, has to be in a rule that the form breaks, or in an entry that was traced.
-- [test/against_go.py](test/against_go.py) varies the flow of control, in 1,800 validators. Each also has to give the same checks with and without wrappers around the errors that it hands on. That wrapping changes no check is only tested.
+- [test/against_go.py](test/against_go.py) varies the flow of control, in 2,400 validators. A quarter have format checks, and `--formats` has to refuse each form that's refused without it. Each also has to give the same checks with and without wrappers around the errors that it hands on. That wrapping changes no check is only tested.
 - [test/across_packages.py](test/across_packages.py) varies the packages and types, in 960 validators: embedded structs, named types, generics, clashing JSON names and types from outside. It works out for itself which checks should reach the tablet, and fails if one stays on the server. It asks that of early returns, `if`, `switch`, helpers, loops over lists, and errors that are collected or joined, and no form may break two rules of one check. Checks that go through other variables, such as a flag that a loop sets, only have examples of that.
 
 More tests ask Go about every combination of a few lists of cases:
+- [test/formats.py](test/formats.py): about 2,300 format checks each get a rule that gives just Go's answers. They have random patterns, awkward characters, letters with odd cases, February 29 of every year, and times a nanosecond apart. A test in Go checks the cases of every character.
 - [test/tables.py](test/tables.py): no rule refuses a good form because a slice or a map of choices was changed, here or from another package or module.
 - [test/accounting.py](test/accounting.py): a check's line is in one of the two files, whichever way its error is made and kept, and whether it's reached by name or through an interface.
 - [test/refusals.py](test/refusals.py): a validator that can refuse a form has a rule or an entry, however it's declared, and whether it refuses by a result, a panic or a change.
