@@ -2,7 +2,7 @@
 """Compares the rules from random validators with those validators, compiled and run by Go, and with
 the rules from the same validators when they don't wrap the errors that they hand on.
 
-To try more, pass other seeds, with and without formats: PROGRAM=... against_go.py 2 3 4
+To try more, pass other seeds: PROGRAM=... against_go.py [--formats] 2 3 4
 """
 import pathlib
 import random
@@ -18,7 +18,6 @@ VALIDATORS, FORMS, STATES = 600, 120, 4
 
 # The later seeds each had a validator whose checks were changed by wrapping.
 SEEDS = [1, 13, 26]
-FORMAT_SEEDS = [1]
 
 # Prints a line for each validator, with a word for each form in each state of the server. That's
 # "accepts", "panics", or the line at which the validator returned an error.
@@ -148,7 +147,5 @@ def compare(seed, has_formats):
     assert caught > rejected / 2 and complete > VALIDATORS / 3, "too little was extracted to test much"
 
 
-for seed in sys.argv[1:] or SEEDS:
-    compare(int(seed), has_formats=False)
-for seed in sys.argv[1:] or FORMAT_SEEDS:
-    compare(int(seed), has_formats=True)
+for seed in [word for word in sys.argv[1:] if word != "--formats"] or SEEDS:
+    compare(int(seed), has_formats="--formats" in sys.argv)

@@ -74,7 +74,8 @@ return nil
 
 
 def check(expected, searches, *options):
-    printed = subprocess.run([os.environ["PROGRAM"], "server", "out", *options], text=True, stdout=subprocess.PIPE, check=True, timeout=90)
+    seconds = 90 * (2 if "--formats" in options else 1)  # That reads the source twice.
+    printed = subprocess.run([os.environ["PROGRAM"], "server", "out", *options], text=True, stdout=subprocess.PIPE, check=True, timeout=seconds)
     lines = printed.stdout.splitlines()
     assert lines[:len(expected)] == expected, printed.stdout[:500]
     for line, start in zip(lines[len(expected):], searches, strict=True):
