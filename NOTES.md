@@ -1,7 +1,7 @@
 # Notes
 
 ## Open questions about the spec
-None.
+- Should a question such as `Answers["1.2"]` get rules? Today's tablets would read the path `answers.1.2` as the `2` inside `1`, and so refuse good forms. For now rules 1 and 11 win, and a key that's empty or has a dot or a bracket stays on the server. Giving it rules would take a new way to write a path, and so an update of the tablets.
 
 ## Rules that must always hold
 1. The tablet never refuses a form that the server would accept.
@@ -14,6 +14,7 @@ None.
 8. A validator that can refuse a form is never shown as having nothing extracted and nothing server-only.
 9. A format check on the tablet gives the same answer as the server's, whatever characters are typed.
 10. Without `--formats`, no rule uses a check that older tablets don't know, and the version is 1. With it, every form that's refused without it is still refused.
+11. A rule on an answer in a map only uses the checks and the paths that tablets already know.
 
 ## Other rules
 - A rule doesn't repeat that the rejections before it didn't happen, so one form may break several rules where the server would only report the first.
@@ -40,4 +41,5 @@ None.
 - Format checks aren't known to rule each other out. So in a `switch` on a lowered field, each case's rule says that the earlier cases don't match. A check that comes after `if EqualFold(kind, "a") && db.Has(…) { return nil }` stays on the server, even if it's only for the kind "b".
 - The error of `regexp.Compile` or `regexp.MatchString` on a constant counts as a check that never fails. A regular expression that nests about 100 deep stays on the server.
 - With `--formats`, the validators are the same as without. If knowing more would keep a check on the server that has a rule without the option, it keeps that rule, and may be listed as server-only too.
+- Setting one answer by a constant key only counts as a change to that answer. Setting one by any other key counts as a change to each, and so do `delete`, `clear` and giving the map to outside code. Changing a field of a copy, such as a loop's variable, counts as changing that field in the map.
 - No source is refused for its size. A check stays on the server once its condition has over 2,000 parts, it compares a choice of over 100 values, its error has over 10,000 causes, its function nests about 100 deep, or its validator has taken 100,000 calls and passes of loops to follow.
