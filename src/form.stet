@@ -1,8 +1,18 @@
 // The values that a tablet can read from a form.
 
 // A field's JSON names joined by dots. `items[].note` is the note of the current one of `items`,
-// and "" is the whole form.
+// and "" is the whole form. A key in a map is a name like any other.
 pub type FieldPath = Text
+
+// Returns none for a key that a tablet wouldn't read as one name. Go also finds a key that has
+// U+FFFD under one that's sent with half of a surrogate pair, which a tablet wouldn't.
+pub fn answer_path(map: Str, key: Str) -> FieldPath? {
+  if key.is_empty() or key.has('.') or key.has('[') or key.has(']') or key.contains("\u{fffd}") {
+    return none
+  }
+
+  "{map}.{key}"
+}
 
 // A number is kept as its shortest decimal text, so equal numbers are equal constants.
 pub type Constant = text(Text) | number(Text)

@@ -977,6 +977,13 @@ func (t *translator) shapeOf(of types.Type, within ...types.Type) Shape {
 		if gosource.IsTypeParameter(under.Elem()) {
 			return ShapeGeneric{}
 		}
+	case *types.Map:
+		switch t.shapeOf(under.Key(), append(within, of)...).(type) {
+		case ShapeText:
+			return ShapeMap{t.shapeOf(under.Elem(), append(within, of)...)}
+		case ShapeGeneric:
+			return ShapeMap{ShapeGeneric{}}
+		}
 	}
 	return ShapeHidden{}
 }

@@ -52,7 +52,7 @@ pub fn format_labels(body: Str, helpers: Str = "") -> List<Text> {
   labels_of(findings_of(body, helpers, knows_formats: true))
 }
 
-fn labels_of(findings: [Finding]) -> List<Text> {
+pub fn labels_of(findings: [Finding]) -> List<Text> {
   findings.map(finding => match finding.verdict {
     :extracted(rule) => "{summary.kind_of(rule).name} {summary.field_of(rule)}: {finding.message}"
     :server_only(reason) => reason

@@ -86,6 +86,7 @@ pub type Shape =
   | time
   | record
   | list(Shape)
+  | map(Shape)  // of answers, by keys that are texts
   | pointer(Shape)
   | address(Shape)
   | hidden

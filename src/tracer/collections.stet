@@ -38,6 +38,10 @@ fn Tracer.index(edit self, source: Snippet, base: Value, key: Value) -> Value? {
     return :part(Part { path: "{list.path}[]", shape, is_readable })
   }
 
+  if base is :part(map) and map.shape is :map(shape) and key is :term(:literal(:text(name))) {
+    if form.answer_path(map.path, name) is some(path) { return :part(Part { ..map, path, shape }) }
+  }
+
   if base is :list(items) and key is :term(:literal(:number(digits))) {
     if digits.to_int() is some(at) and items.get(at) is some(item) { return item }
   }

@@ -17,7 +17,7 @@ fn Tracer.loaded(edit self, source: Snippet, take value: Value) -> Value {
       @let_go(source, value)
       return @unknown_because("the type of {quoted(source)} depends on a type parameter")
     }
-    :record | :list(_) | :pointer(_) | :address(_) => return value
+    :record | :list(_) | :map(_) | :pointer(_) | :address(_) => return value
   }
 
   if @obstacle(source, part) is some(reason) { @unknown_because(reason) } else { loaded }
@@ -133,7 +133,7 @@ fn Tracer.field(edit self, source: Snippet, base: Value, name: Str, shape: Shape
 
   :part(part) = record else {
     // The field of a parameter or a setting is a better reason than the whole of it.
-    return @unknown(source, if shape is :hidden { [] } else { [record] })
+    return @unknown(source, if shape is :hidden | :map(_) { [] } else { [record] })
   }
 
   if shape is :hidden {

@@ -1,0 +1,202 @@
+// Checklists, which keep their answers in maps. The first tests are the owner's samples.
+import ./findings { Finding }
+import ./samples { findings_in, labels_of, outline }
+
+// This is one line, so that a sample's first line is line 2.
+const head =
+  `package form; import ("errors"; "fmt"; "maps"; "slices"; "strings"; "time"; "example.com/db")`
+
+// In a sample, 'name' stands for a field's JSON tag.
+fn findings(code: Str, knows_formats: Bool = false) -> List<Finding> {
+  var source = ""
+  for at, piece in code.split('\'').list() {
+    source.add(if at % 2 == 0 { piece } else { "`json:\"{piece}\"`" })
+  }
+
+  findings_in([("form.go", "{head}\n{source}")], knows_formats)
+}
+
+test "an answer is required, or one of some choices" {
+  found = findings(`
+    type Report struct{ Site string 'site'; Answers map[string]string 'answers' }
+    var closedSites interface{ Has(string) bool }
+    func Validate(r *Report) error {
+      if closedSites.Has(r.Site) { return errors.New("this site is closed") }
+      if r.Answers["ppe"] == "" { return errors.New("answer the PPE question") }
+      switch r.Answers["scaffold"] {
+      case "pass", "fail", "na":
+      default:
+        return errors.New("the scaffold is pass, fail or na")
+      }
+      if r.Answers["scaffold"] == "fail" && strings.TrimSpace(r.Answers["scaffoldNote"]) == "" {
+        return errors.New("a failed scaffold needs a note")
+      }
+      return nil
+    }
+    `)
+
+  expect outline(found) == [
+    "server",
+    "[!=,[text,answers.ppe],'']",
+    "[in,[text,answers.scaffold],[pass,fail,na]]",
+    "[if,[=,[text,answers.scaffold],fail],[!=,[trim,[text,answers.scaffoldNote]],'']]",
+  ]
+
+  expect labels_of(found[1..]) == [
+    "required answers.ppe: answer the PPE question",
+    "choice answers.scaffold: the scaffold is pass, fail or na",
+    "required answers.scaffoldNote: a failed scaffold needs a note",
+  ]
+}
+
+test "answers that are numbers and ticks" {
+  found = findings(`
+    type Report struct {
+      Readings map[string]float64 'readings'
+      Counts map[string]int 'counts'
+      Ticks map[string]bool 'ticks'
+    }
+    func Validate(r *Report) error {
+      if noise := r.Readings["noise"]; noise < 0 || noise > 140 { return errors.New("noise is 0 to 140 dB") }
+      if r.Counts["inducted"] > r.Counts["present"] { return errors.New("more inducted than present") }
+      if r.Ticks["hotWork"] && !r.Ticks["fireWatch"] { return errors.New("hot work needs a fire watch") }
+      return nil
+    }
+    `)
+
+  expect outline(found) == [
+    "[and,[>=,[number,readings.noise],0],[<=,[number,readings.noise],140]]",
+    "[>=,[number,counts.present],[number,counts.inducted]]",
+    "[if,[on,ticks.hotWork],[on,ticks.fireWatch]]",
+  ]
+}
+
+test "keys from a loop and a named constant go through a helper, also in a list's item" {
+  found = findings(`
+    type Question string
+    const Exits Question = "exits"
+    type Answers map[Question]string
+    type Area struct{ Answers Answers 'answers' }
+    type Report struct{ Answers Answers 'answers'; Areas []Area 'areas' }
+    var required = []Question{"ppe", "welfare"}
+    func answered(a Answers, q Question) error {
+      if a[q] == "" { return errors.New("an answer is required") }
+      return nil
+    }
+    func Validate(r *Report) error {
+      for _, q := range required {
+        if err := answered(r.Answers, q); err != nil { return fmt.Errorf("%s: %w", q, err) }
+      }
+      for i, area := range r.Areas {
+        if err := answered(area.Answers, Exits); err != nil { return fmt.Errorf("area %d: %w", i+1, err) }
+      }
+      return nil
+    }
+    `)
+
+  expect outline(found)[2] == "[each,areas,[!=,[text,areas[].answers.exits],'']]"
+  expect labels_of(found) == [
+    "required answers.ppe: ppe: an answer is required",
+    "required answers.welfare: welfare: an answer is required",
+    "required areas[].answers.exits: area …: an answer is required",
+  ]
+}
+
+test "answers that are structs, lists and pointers" {
+  found = findings(`
+    type Answer struct{ Result string 'result'; Note string 'note' }
+    type Report struct {
+      Answers map[string]Answer 'answers'
+      Photos map[string][]string 'photos'
+      Scores map[string]*int 'scores'
+    }
+    func Validate(r *Report) error {
+      ladder := r.Answers["ladder"]
+      if ladder.Result == "fail" && ladder.Note == "" { return errors.New("a failed ladder needs a note") }
+      if ladder.Result == "fail" && len(r.Photos["ladder"]) == 0 {
+        return errors.New("a failed ladder needs a photo")
+      }
+      if r.Scores["tidiness"] == nil { return errors.New("score the tidiness") }
+      return nil
+    }
+    `)
+
+  expect outline(found) == [
+    "[if,[=,[text,answers.ladder.result],fail],[!=,[text,answers.ladder.note],'']]",
+    "[if,[=,[text,answers.ladder.result],fail],[!=,[count,photos.ladder],0]]",
+    "[set,scores.tidiness]",
+  ]
+}
+
+test "answers get format checks with the option" {
+  code = `
+    type Report struct{ Answers map[string]string 'answers' }
+    func Validate(r *Report) error {
+      if r.Answers["permit"] == "" { return errors.New("permit is required") }
+      if !strings.HasPrefix(r.Answers["permit"], "P") { return errors.New("a permit starts with P") }
+      if _, err := time.Parse("2006-01-02", r.Answers["lastTested"]); err != nil { return err }
+      return nil
+    }
+    `
+
+  expect outline(findings(code)) == ["[!=,[text,answers.permit],'']", "server", "server"]
+  expect labels_of(findings(code, knows_formats: true)) == [
+    "required answers.permit: permit is required",
+    "format answers.permit: a permit starts with P",
+    "format answers.lastTested: must be a date like 2027-03-04",
+  ]
+}
+
+const checklist = `type Answer struct{ Result, Note string; Photos []string }; `
+  + `type Report struct{ Site string; Texts map[string]string; Answers map[string]*Answer }; `
+  + `var bad = errors.New("bad")`
+
+// `body` is that of a validator of the checklist, apart from a last `return nil`.
+fn findings_of(body: Str, helpers: Str = "") -> List<Finding> {
+  findings("{checklist}; func Validate(r *Report) error \{ {body}; return nil }\n{helpers}")
+}
+
+fn checks(body: Str, helpers: Str = "") -> List<Text> { outline(findings_of(body, helpers)) }
+
+const needs_ppe = `; if r.Texts["ppe"] == "" { return bad }`
+const has_ppe = "[!=,[text,Texts.ppe],'']"
+
+test "a key may have any characters that a tablet reads as one name" {
+  key = each("fire exits", "Prüfung", "a/b:c?", "12", "*")
+  expect checks("if r.Texts[\"{key}\"] == \"\" \{ return bad }") == ["[!=,[text,Texts.{key}],'']"]
+}
+
+test "a key that a tablet would misread stays on the server" {
+  key = each("1.2", ".", "", "a[]", "a[0", "a]", `\ufffd`, `\xff`)
+  expect checks("if r.Texts[\"{key}\"] == \"\" \{ return bad }") == ["server"]
+}
+
+test "an answer that may have been changed gives no rule" {
+  change = each(
+    `r.Texts["ppe"] = "yes"`,
+    `r.Texts[r.Site] = "yes"`,
+    `r.Texts = nil`,
+    `delete(r.Texts, "ppe")`,
+    `db.Fill(r.Texts)`,
+    `m := r.Texts; m["ppe"] += "!"`,
+  )
+
+  expect checks(change + needs_ppe) == ["server"]
+}
+
+test "a change to one answer leaves the rules of the others" {
+  expect checks(`r.Texts["pp"], r.Texts["ppe2"] = "a", "b"; db.Fill(r.Answers)` + needs_ppe)
+    == [has_ppe]
+}
+
+test "a map that isn't in the form is the reason for its own checks" {
+  (declared, limits) = each(
+    ("type Settings struct\{ Most map[string]int }", "Settings"),
+    ("type Settings[K comparable] struct\{ Most map[K]int }", "Settings[string]"),
+  )
+
+  receiver = limits.replace("string", "K")
+  helpers = "{declared}; var s {limits}; func (s {receiver}) isSet() bool \{ return s.Most != nil }"
+  expect labels_of(findings_of(`if s.isSet() { return bad }`, helpers))
+    == ["it depends on `s.Most` at form.go:3"]
+}
