@@ -128,6 +128,36 @@ test "answers that are structs, lists and pointers" {
   ]
 }
 
+test "what stays on the server doesn't hold back the map's other checks" {
+  found = findings(`
+    type Report struct {
+      Focus string 'focus'
+      Answers map[string]string 'answers'
+      Floors map[int]string 'floors'
+    }
+    func Validate(r *Report) error {
+      if r.Answers[r.Focus] == "" { return errors.New("answer the question in focus") }
+      if _, ok := r.Answers["welfare"]; !ok { return errors.New("the welfare question is missing") }
+      if len(r.Answers) > 200 { return errors.New("too many answers") }
+      for _, answer := range r.Answers {
+        if len(answer) > 500 { return errors.New("an answer is too long") }
+      }
+      if r.Floors[1] == "" { return errors.New("describe the first floor") }
+      if r.Answers["ppe"] == "" { return errors.New("answer the PPE question") }
+      return nil
+    }
+    `)
+
+  expect labels_of(found) == [
+    "`r.Answers[r.Focus]` at form.go:8 has a key that isn't constant, or can't be in a path",
+    "it depends on `r.Answers[\"welfare\"]` at form.go:9",
+    "it depends on `len(r.Answers)` at form.go:10",
+    "it depends on `for _, answer := range r.Answers` at form.go:11",
+    "`r.Floors` at form.go:14 isn't a plain JSON field",
+    "required answers.ppe: answer the PPE question",
+  ]
+}
+
 test "answers get format checks with the option" {
   code = `
     type Report struct{ Answers map[string]string 'answers' }
@@ -168,7 +198,7 @@ test "a key may have any characters that a tablet reads as one name" {
 
 test "a key that a tablet would misread stays on the server" {
   key = each("1.2", ".", "", "a[]", "a[0", "a]", `\ufffd`, `\xff`)
-  expect checks("if r.Texts[\"{key}\"] == \"\" \{ return bad }") == ["server"]
+  expect checks("if r.Texts[\"{key}\"] == \"\" \{ return bad }" + needs_ppe) == ["server", has_ppe]
 }
 
 test "an answer that may have been changed gives no rule" {
@@ -187,6 +217,18 @@ test "an answer that may have been changed gives no rule" {
 test "a change to one answer leaves the rules of the others" {
   expect checks(`r.Texts["pp"], r.Texts["ppe2"] = "a", "b"; db.Fill(r.Answers)` + needs_ppe)
     == [has_ppe]
+}
+
+test "a change to a field of any answer only loses the rules for that field" {
+  change = each(
+    `for _, a := range r.Answers { a.Note = "none" }`,
+    `r.Answers[r.Site].Note = "none"`,
+    `db.Fill(&r.Answers["1.2"].Note)`,
+  )
+
+  needs_both =
+    `; a := r.Answers["roof"]; if a.Note == "" { return bad }; if a.Result == "" { return bad }`
+  expect checks(change + needs_both) == ["server", "[!=,[text,Answers.roof.Result],'']"]
 }
 
 test "a map that isn't in the form is the reason for its own checks" {

@@ -157,15 +157,29 @@ fn Tracer.let_go(edit self, source: Snippet, value: Value) {
 }
 
 fn Tracer.change_to(self, path: Str) -> read Change? {
-  @changes.first_where(change => {
-    rest = path.strip_prefix(change.path) else return false
-    change.path.is_empty() or rest.is_empty() or rest.starts_with(".") or rest.starts_with("[")
-  })
+  @changes.first_where(change => is_within(path, change.path))
+}
+
+const name_ends = ascii_set(".[")
+
+// Whether a path leads to another, or to a part of it.
+fn is_within(path: Str, outer: Str) -> Bool {
+  if path.strip_prefix(outer) is some(rest) {
+    return outer.is_empty() or rest.is_empty() or rest.starts_with(".") or rest.starts_with("[")
+  }
+
+  (map, some(outer_rest)) = outer.cut_text(any_key) else return false
+  answer = path.strip_prefix(map)?.strip_prefix(".") else return false
+  is_within(answer[answer.bytes.find_in(name_ends) else answer.size..], outer_rest)
 }
 
 // Returns why a tablet doesn't know what a part holds now, or none if it does.
 fn Tracer.obstacle(self, source: Snippet, part: Part) -> Text? {
   if not part.is_readable {
+    if part.path.contains(any_key) {
+      return "{quoted(source)} has a key that isn't constant, or can't be in a path"
+    }
+
     return "it can't be told which item {quoted(source)} is about"
   }
 

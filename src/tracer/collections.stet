@@ -38,9 +38,7 @@ fn Tracer.index(edit self, source: Snippet, base: Value, key: Value) -> Value? {
     return :part(Part { path: "{list.path}[]", shape, is_readable })
   }
 
-  if base is :part(map) and map.shape is :map(shape) and key is :term(:literal(:text(name))) {
-    if form.answer_path(map.path, name) is some(path) { return :part(Part { ..map, path, shape }) }
-  }
+  if base is :part(map) and map.shape is :map(shape) { return :part(answer_in(map, shape, key)) }
 
   if base is :list(items) and key is :term(:literal(:number(digits))) {
     if digits.to_int() is some(at) and items.get(at) is some(item) { return item }
@@ -49,6 +47,17 @@ fn Tracer.index(edit self, source: Snippet, base: Value, key: Value) -> Value? {
   if base is :lookup(lookup) and @look_up(source, lookup, key) is some(found) { return found }
   @let_go(source, base)
   none
+}
+
+// Stands for any key, in the path of a part that isn't readable. No real name has a bracket.
+const any_key = ".]"
+
+fn answer_in(map: Part, shape: Shape, key: Value) -> Part {
+  if key is :term(:literal(:text(name))) and form.answer_path(map.path, name) is some(path) {
+    return Part { ..map, path, shape }
+  }
+
+  Part { path: "{map.path}{any_key}", shape, is_readable: false }
 }
 
 fn Tracer.look_up(edit self, source: Snippet, lookup: Lookup, key: Value) -> Value? {
