@@ -242,3 +242,11 @@ test "a map that isn't in the form is the reason for its own checks" {
   expect labels_of(findings_of(`if s.isSet() { return bad }`, helpers))
     == ["it depends on `s.Most` at form.go:3"]
 }
+
+test "a call that may change a map only loses what its own expression has read from that map" {
+  helper = `func need(isMet bool, details ...any) error { if !isMet { return bad }; return nil }`
+  change = each(`r.Texts`, `db.Fill(&r.Texts)`, `db.Fill(r.Texts, r.Answers["roof"].Photos)`)
+  expect checks("return need(r.Site != \"\", {change})", helper) == ["[!=,[text,Site],'']"]
+  expect checks("return need(r.Texts[\"ppe\"] != \"\", {change})", helper) == ["server"]
+  expect checks("return need(r.Site != \"\", {change}, r)", helper) == ["server"]
+}

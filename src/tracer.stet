@@ -29,7 +29,7 @@ const max_condition_size = 2_000
 const max_causes = 10_000
 
 // A part of the form that may no longer be as the tablet sent it.
-data Change { path: FieldPath, source: Snippet }
+data Change { path: FieldPath, source: Snippet, is_to_map: Bool }
 
 // A call or a new error, by where it's written and the id of the call that it's in. `what` tells
 // apart those at one place.
@@ -138,7 +138,8 @@ fn cause_at(source: Snippet, take when: Condition) -> Cause {
 fn Tracer.let_go(edit self, source: Snippet, value: Value) {
   match value {
     :part(part) => if @change_to(part.path) is none {
-      @changes.push(Change { path: part.path, source })
+      is_to_map = part.is_in_map or part.shape is :map(_) | :address(:map(_))
+      @changes.push(Change { path: part.path, source, is_to_map })
     }
     :list(values) | :several(values) => for each in values { @let_go(source, each) }
     :lookup(lookup) => for each in lookup.values { @let_go(source, each) }

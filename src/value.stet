@@ -6,8 +6,8 @@ import ./form { Constant, FieldPath, Term, Time, World, is_below, value_of }
 import ./syntax { Casing, Shape }
 
 // A part of the form that hasn't been read yet, or a copy of one. It isn't readable if it's not
-// known which item of a list it's in.
-pub data Part { path: FieldPath, shape: Shape, is_readable: Bool = true }
+// known which item of a list, or which answer of a map, it's in.
+pub data Part { path: FieldPath, shape: Shape, is_readable: Bool = true, is_in_map: Bool = false }
 
 pub type Value =
   | unknown(Frozen<Unknown>)  // as a Bool it's true, or else isn't nil, if the Unknown is true

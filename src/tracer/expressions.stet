@@ -40,7 +40,8 @@ fn Tracer.evaluate_all(edit self, expressions: [Expression], locals: Locals) -> 
     if @changes.size > changes_before {
       for position, edit earlier in values {
         source = source_of(expressions[position]) else continue
-        if may_be_read_late(earlier) {
+        if may_be_read_late(earlier)
+            and not @outlasts(changes_before, expressions[position], earlier, locals) {
           @let_go(source, earlier)
           earlier = @unknown_because("{quoted(source)} may be read after the form is changed")
         }
@@ -51,6 +52,17 @@ fn Tracer.evaluate_all(edit self, expressions: [Expression], locals: Locals) -> 
   }
 
   values
+}
+
+// Whether only maps have changed since an expression gave this value, and it still gives it.
+fn Tracer.outlasts(
+  edit self,
+  since: Size,
+  expression: Expression,
+  value: Value,
+  locals: Locals,
+) -> Bool {
+  @changes[since..].all(change => change.is_to_map) and @evaluate(expression, locals) == value
 }
 
 fn may_be_read_late(value: Value) -> Bool {
