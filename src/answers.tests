@@ -231,6 +231,26 @@ test "a change to a field of any answer only loses the rules for that field" {
   expect checks(change + needs_both) == ["server", "[!=,[text,Answers.roof.Result],'']"]
 }
 
+test "a loop through the package maps doesn't hold back the map's other checks" {
+  repeat = each(
+    `for _, q := range slices.Sorted(maps.Keys(r.Texts)) { if r.Texts[q] == "?" { return bad } }`,
+    `for text := range maps.Values(r.Texts) { if text == "?" { return bad } }`,
+    `for q, text := range maps.All(r.Texts) { if text == q { return bad } }`,
+  )
+
+  expect checks(repeat + needs_ppe) == ["server", has_ppe]
+}
+
+test "an answer may be changed through what the package maps gives" {
+  change = each(
+    `for a := range maps.Values(r.Answers) { a.Note = "none" }`,
+    `for q := range maps.Keys(r.Answers) { r.Answers[q].Note = "none" }`,
+    `maps.Copy(r.Answers, db.Defaults())`,
+  )
+
+  expect checks(change + `; if r.Answers["roof"].Note == "" { return bad }`) == ["server"]
+}
+
 test "a map that isn't in the form is the reason for its own checks" {
   (declared, limits) = each(
     ("type Settings struct\{ Most map[string]int }", "Settings"),

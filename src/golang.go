@@ -1114,6 +1114,9 @@ func (t *translator) call(e *ast.CallExpr) Expression {
 	if t.passesSeveral(e) {
 		return t.unknownCall(e)
 	}
+	if t.IteratesCopies(e) {
+		return t.apply(e, OperatorIterate, e.Args...)
+	}
 	name := t.Standard(e)
 	if operator, ok := standardOperators[name]; ok {
 		return t.apply(e, operator, e.Args...)

@@ -139,6 +139,7 @@ pub type Operator =
   | contains
   | index
   | has_key
+  | iterate      // is `keep`, but leaves a map in the form as it is
   | append       // a slice, and a slice of what to add to it
   | join_errors  // a slice of errors
   | dereference

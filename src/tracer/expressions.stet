@@ -174,12 +174,13 @@ fn Tracer.apply(
   operator: Operator,
   take operands: List<Value>,
 ) -> Value {
-  if operator is :keep | :record | :new_error | :perhaps_error {
+  if operator is :keep | :record | :new_error | :perhaps_error
+      or operator is :iterate and operands is not [:part(_)] {
     for operand in operands { @let_go(source, operand) }
   }
 
   known: Value? = match (operator, operands[..]) {
-    (:keep, _) => @unknown(source)
+    (:keep | :iterate, _) => @unknown(source)
     (:read, _) => wording.around_error(operands)
     (:opposite, [a]) => :truth(opposite(@as_condition(source, a)))
     (:equal, [a, b]) => formats.equal(a, b).map(result => :truth(result))
