@@ -51,7 +51,7 @@ ODD_LEAVES = [
     Leaf("[]kinds.Level", ["", "YQ==", "YWJj"], ["?len(@) > 2"]),
     Leaf("check.Batch[byte]", [{}, {"Data": "YQ=="}, {"Data": "YWJj"}], ["?@.Size() > 2", "?len(@.Data) > 2"]),
     Leaf("[2]int", [[], [1], [0, 1, 2]], ["?len(@) > 1", "?@[1] == 0"]),
-    Leaf("map[string]int", [{}, {"a": 1}], ["?len(@) == 0", '?@["a"] == 1']),
+    Leaf("map[string]int", [{}, {"a": 1}], ["?len(@) == 0", '@["a"] == 1']),
     Leaf("any", ["a", 1, True], ['?@ == "a"', "?@ == 1", "?@ == nil"]),
     Leaf("kinds.Code", TEXTS, ['?@ == ""', "?check.Blank(@)"]),
     Leaf("kinds.Pair", [{}, {"Left": "a"}], ['?@.Left == ""', "?@.IsBlank()"]),
