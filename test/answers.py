@@ -2,14 +2,18 @@
 """Has Go run validators that look up answers in maps, and compares the rules with them.
 
 In the tables, a case that starts with ? may stay on the server. The rest have to give Go's answers.
+Last, it moves the fields of random validators into maps, which may only change the paths in their rules.
 """
 import itertools
 import json
 import pathlib
+import random
+import re
 import sys
 
 sys.dont_write_bytecode = True
 import harness
+import random_server
 import tablet
 
 # Prints a line for each validator, with a word for each of its own forms.
@@ -186,7 +190,33 @@ def changes():
     return cases + [("map[string]string", body, sheets(["a"])) for body in refusing('?first(f.M["q"] == "a", filled(f.M))')]
 
 
+def in_maps(source):
+    """Makes each field of a random server the answer "q" in a map of its own. An answer has no
+    address, so Start stays a field."""
+    source = re.sub(r"^(\t(?!Start)\w+ +)(\S+ +`json:)", r"\1map[string]\2", source, flags=re.M)
+    fields = "Kind|Note|Score|Draft|Heat|Main|Items|Signed|Result|Count|Skip|Tags|At"
+    return re.sub(rf"\.({fields})\b", r'\g<0>["q"]', source)
+
+
+def like_fields(seed):
+    rng, found = random.Random(seed), []
+    sources = [random_server.PRELUDE] + [random_server.wrapped(rng, random_server.validator_file(rng, n, True)) for n in range(300)]
+    for name, rewrite in ("fields", str), ("maps", in_maps):
+        folder = pathlib.Path(f"{name}{seed}")
+        folder.mkdir()
+        for n, source in enumerate(sources):
+            (folder / f"v{n}.go").write_text(rewrite(source))
+        found.append({name: json.dumps(validator["rules"]) for name, (validator, _) in harness.extract(folder, "--formats").items()})
+
+    of_fields, of_maps = found
+    for name, rules in of_fields.items():
+        assert of_maps[name].replace(".q", "") == rules, f"maps{seed}: {name} has {of_maps[name]}, and not {rules}"
+    assert sum(".q" in rules for rules in of_maps.values()) > len(sources) / 3, "too little was extracted to test much"
+
+
 compare("lookups", lookups(ANSWERS))
 compare("formats", lookups(FORMATS), "--formats")
 compare("places", places())
 compare("changes", changes())
+for seed in sys.argv[1:] or [1]:
+    like_fields(int(seed))
