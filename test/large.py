@@ -1,6 +1,6 @@
 #!/usr/bin/env python3
-"""Runs the built program on a server far larger than most, on one very long validator, and on
-searches through a long list of codes. Then it does so with --formats, and many format checks."""
+"""Runs the built program on a server far larger than most, on one very long validator, on a long
+checklist, and on searches through a long list of codes. Then it does so with --formats, and many format checks."""
 import itertools
 import os
 import pathlib
@@ -33,6 +33,21 @@ var errs []error
 return errors.Join(errs...)
 }}''')
     return f"{name}.Validate: {5 * size} extracted, 0 server-only"
+
+
+def checklist(name):
+    questions = ",".join(f'"q{n}"' for n in range(CODES))
+    pathlib.Path("server", name).mkdir(parents=True)
+    pathlib.Path("server", name, "form.go").write_text(f'''package {name}
+import ("errors"; "fmt")
+var bad, questions = errors.New("bad"), []string{{{questions}}}
+type Form struct {{ Answers map[string]*struct{{ Result, Note string }} }}
+func Validate(f *Form) error {{
+for _, answer := range f.Answers {{ answer.Note = "" }}
+for _, q := range questions {{ if f.Answers[q].Result == "" {{ return fmt.Errorf("%s: %w", q, bad) }} }}
+return nil
+}}''')
+    return f"{name}.Validate: {CODES} extracted, 0 server-only"
 
 
 def search(name, shape, result, found, missing, check):
@@ -87,7 +102,7 @@ SHAPES = ["for _, code := range codes { if code == kind { FOUND } }", "switch ki
 ANSWERS = [("error", "return nil", "bad", "search(f.Kind) != nil"), ("bool", "return true", "false", "!search(f.Kind)"),
            ("error", "answer = nil; break", "bad", "search(f.Kind) != nil"), ("bool", "return false", "true", "search(f.Kind)")]
 
-expected = [package("long", CHECKS // 5)] + [package(f"p{n:03}", 20) for n in range(PACKAGES)]
+expected = [checklist("heavy"), package("long", CHECKS // 5)] + [package(f"p{n:03}", 20) for n in range(PACKAGES)]
 searches = [search(f"s{n:02}", shape, *answer) for n, (shape, answer) in enumerate(itertools.product(SHAPES, ANSWERS))]
 pathlib.Path("server/go.mod").write_text("module server\n")
 check(expected, searches)
