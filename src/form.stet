@@ -7,6 +7,16 @@ pub type FieldPath = Text
 // Returns none for a key that a tablet wouldn't read as one name. Go also finds a key that has
 // U+FFFD under one that's sent with half of a surrogate pair, which a tablet wouldn't.
 pub fn answer_path(map: Str, key: Str) -> FieldPath? {
+  // **No other field is read in its place.** A tablet that takes the last name off the path is left
+  // with the map and the whole key, and finds no list's item in that.
+  claim if result is some(path) {
+    path.cut_last('.') is (before, some(name))
+      and before == map
+      and name == key
+      and not name.is_empty()
+      and not name.has('[')
+  }
+
   if key.is_empty() or key.has('.') or key.has('[') or key.has(']') or key.contains("\u{fffd}") {
     return none
   }
