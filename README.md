@@ -51,6 +51,19 @@ It takes for granted that:
 - SERVER holds the whole server, built for linux/amd64 with the tags given by `--tag`
 - `String` and `Error` methods don't change the form
 
+### Answers in a map
+An answer that's looked up by a constant key is a field like any other. Its path is the map's path, a dot and the key, so `r.Answers["ppe"] == ""` gives `["!=",["text","answers.ppe"],""]`. That needs no option, and no update of the tablets.
+- The map's keys are texts, and may have a named type. The map may be wherever a field may be, as in `areas[].answers.exits`.
+- The key may be written in place, be a named constant, be passed to a helper, or come from a loop over a slice of constants.
+- An answer may be whatever a field may be, even a struct as in `answers.ladder.note`, or another map. It gets the same checks, with formats under `--formats`.
+- A missing answer, or a missing map, reads as a missing field does. So `r.Answers == nil` gives a rule too.
+
+These stay on the server, and don't hold back the map's other checks:
+- a key that isn't constant. That includes one that's put together as in `q + "Note"`, or comes from a loop over an array, a map or a table of structs
+- **a key that's empty, or has a dot, a bracket or U+FFFD,** such as `"1.2"`, since a tablet would look somewhere else. Spaces and all other characters are fine
+- asking whether a key is there, the map's size, and a loop over the map
+- a map whose keys are numbers, or where the map or its key has its own way of reading JSON
+
 ### Formats
 `--formats` gives rules to the checks below, wherever a comparison would get one, and writes `"version":2`. Older tablets don't know them, so without it they stay on the server and the version is 1. With it, the source is read both ways, so that no rule is lost, which takes about twice as long. A field may be trimmed first.
 - **Parts of a text.** `strings.HasPrefix`, `HasSuffix` and `Contains` look for a constant in a field.
@@ -80,7 +93,7 @@ A check is `true`, `false` or one of these, where a value is also any JSON text 
 | `["and", ...]`, `["or", ...]`, `["if", condition, check]` | as usual. An `if` is true when its condition is false |
 | `["each", path, check]`, `["some", path, check]` | the check is true for every item of a list, or for at least one |
 
-A path is JSON names joined by dots, which the tablet has to send exactly. `items[]` is the current item of the nearest `each` or `some` over `items`. Half of a surrogate pair in a text counts as U+FFFD, as it does on the server.
+A path is JSON names, which may be a map's keys, joined by dots. The tablet has to send them exactly. `items[]` is the current item of the nearest `each` or `some` over `items`. Half of a surrogate pair in a text counts as U+FFFD, as it does on the server.
 
 A **pattern** is matched against code points, with case, and a newline is a character like any other. It has only:
 - characters, which stand for themselves. Each of `\ ^ $ . | ? * + ( ) [ ] { }` has a `\` before it, and no other has
@@ -106,6 +119,7 @@ Some of the tracer's steps are proved on their own:
 - Simplifying a condition keeps its meaning.
 - Comparing fields and constants, or looking for a text or a number among known ones, gives the right condition if it gives one. That leaves out times, and texts whose case was changed. Numbers are equal here if they're written alike. It's only tested that Go's are written in one way, and that `len(errs) > 0` is read rightly.
 - Merging the errors of two branches rejects just when the branch that's taken does, and keeps that branch's lines. Making an error or handing it on keeps its lines too, and so does removing repeated and impossible checks. Choosing which error a wrapper holds is only tested, as are loops and jumps.
+- If an answer's key gets a path, that path's last name is the whole key, what comes before it is the map's path, and the key can't be taken for a list's item. Which lookups get a path is only tested, as is finding that an answer may have been changed.
 - Adding a deferred wrapper's words to an error changes none of its conditions. Finding that a deferred function only wraps is only tested.
 
 It's proved that no file is changed unless listing, reading and parsing the source all succeeded. That the two files come from one run is tested with a full disk, with one failure at each change to the disk, and with two runs at once. A kill or a power cut between the two saves can still leave them apart, until the next run.
@@ -116,6 +130,7 @@ Two tests have Go compile random validators, and run them on random forms. In bo
 
 More tests ask Go about every combination of a few lists of cases:
 - [test/formats.py](test/formats.py): about 2,300 format checks each get a rule that gives just Go's answers. They have random patterns, awkward characters, letters with odd cases, February 29 of every year, and times a nanosecond apart. A test in Go checks the cases of every character.
+- [test/answers.py](test/answers.py): about 900 validators look up answers of many types, by awkward keys, and after changes to the map. No rule refuses a good form, and the lookups above give just Go's answers. Also, 300 random validators keep their rules when their fields are moved into maps.
 - [test/tables.py](test/tables.py): no rule refuses a good form because a slice or a map of choices was changed, here or from another package or module.
 - [test/accounting.py](test/accounting.py): a check's line is in one of the two files, whichever way its error is made and kept, and whether it's reached by name or through an interface.
 - [test/refusals.py](test/refusals.py): a validator that can refuse a form has a rule or an entry, however it's declared, and whether it refuses by a result, a panic or a change.
