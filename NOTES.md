@@ -41,5 +41,5 @@
 - Format checks aren't known to rule each other out. So in a `switch` on a lowered field, each case's rule says that the earlier cases don't match. A check that comes after `if EqualFold(kind, "a") && db.Has(…) { return nil }` stays on the server, even if it's only for the kind "b".
 - The error of `regexp.Compile` or `regexp.MatchString` on a constant counts as a check that never fails. A regular expression that nests about 100 deep stays on the server.
 - With `--formats`, the validators are the same as without. If knowing more would keep a check on the server that has a rule without the option, it keeps that rule, and may be listed as server-only too.
-- Setting one answer by a constant key only counts as a change to that answer. Setting one by any other key counts as a change to each, and so do `delete`, `clear` and giving the map to outside code. `maps.Keys` doesn't, and nor do `maps.Values` and `maps.All` if an answer holds no pointer, slice or map. Changing a field of a copy, such as a loop's variable, counts as changing that field in the map.
+- Setting one answer by a constant key only counts as a change to that answer. Setting one by any other key counts as a change to each, and so do `delete`, `clear` and giving the map to outside code. `maps.Keys` doesn't, and nor do `maps.Values` and `maps.All` if an answer holds no pointer, slice, map or time. Changing a copy of a struct, or losing track of one, counts as changing it in the map. That leaves out a copy that holds no pointer, slice, map or time, and comes from a loop over the map or a key that isn't constant.
 - No source is refused for its size. A check stays on the server once its condition has over 2,000 parts, it compares a choice of over 100 values, its error has over 10,000 causes, its function nests about 100 deep, or its validator has taken 100,000 calls and passes of loops to follow.

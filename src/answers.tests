@@ -178,7 +178,8 @@ test "answers get format checks with the option" {
 }
 
 const checklist = `type Answer struct{ Result, Note string; Photos []string }; `
-  + `type Report struct{ Site string; Texts map[string]string; Answers map[string]*Answer }; `
+  + `type Plain struct{ Note string }; `
+  + `type Report struct{ Site string; Texts map[string]string; Answers map[string]*Answer; Plain map[string]Plain }; `
   + `var bad = errors.New("bad")`
 
 // `body` is that of a validator of the checklist, apart from a last `return nil`.
@@ -229,6 +230,17 @@ test "a change to a field of any answer only loses the rules for that field" {
   needs_both =
     `; a := r.Answers["roof"]; if a.Note == "" { return bad }; if a.Result == "" { return bad }`
   expect checks(change + needs_both) == ["server", "[!=,[text,Answers.roof.Result],'']"]
+}
+
+test "a loop may keep or change its copies of answers that hold no references" {
+  repeat = each(
+    `var all []Plain; for _, a := range r.Plain { all = append(all, a) }`,
+    `for _, a := range r.Plain { a.Note = strings.TrimSpace(a.Note); db.Fill(&a) }`,
+  )
+
+  needs_note = `; if r.Plain["roof"].Note == "" { return bad }`
+  expect checks(repeat + needs_note) == ["[!=,[text,Plain.roof.Note],'']"]
+  expect checks(`for q := range r.Plain { r.Plain[q] = Plain{} }` + needs_note) == ["server"]
 }
 
 test "a loop through the package maps doesn't hold back the map's other checks" {

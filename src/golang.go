@@ -980,7 +980,11 @@ func (t *translator) shapeOf(of types.Type, within ...types.Type) Shape {
 	case *types.Map:
 		switch t.shapeOf(under.Key(), append(within, of)...).(type) {
 		case ShapeText:
-			return ShapeMap{t.shapeOf(under.Elem(), append(within, of)...)}
+			answer := t.shapeOf(under.Elem(), append(within, of)...)
+			if answer == (ShapeRecord{}) && !gosource.HoldsReferences(under.Elem()) {
+				answer = ShapeFlatAnswer{}
+			}
+			return ShapeMap{answer}
 		case ShapeGeneric:
 			return ShapeMap{ShapeGeneric{}}
 		}

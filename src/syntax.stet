@@ -85,6 +85,7 @@ pub type Shape =
   | flag
   | time
   | record
+  | flat_answer  // a struct in a map, which can't be changed through a copy
   | list(Shape)
   | map(Shape)  // of answers, by keys that are texts
   | pointer(Shape)

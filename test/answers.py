@@ -27,6 +27,7 @@ type Seeded map[string]string
 type Tree map[string]Tree
 type Branch[T any] map[string]Branch[T]
 type Answer struct { Note string; Photos []string; More map[string]string }
+type Plain struct{ Note string }
 type Sheet[K comparable, V any] struct{ All map[K]V }
 
 func (l *Lowered) UnmarshalText(text []byte) error { *l = Lowered(strings.ToLower(string(text))); return nil }
@@ -105,7 +106,7 @@ ANSWERS = [
     ("*int", [0, 2], ["@ == nil", "@ != nil && *@ > 1"]),
     ("[]string", [[], [""], ["a", None]], ["@ == nil", "len(@) > 1", "hasBlank(@)", '?len(@) > 0 && @[0] == ""']),
     ("Answer", [{}, {"Note": "a"}, {"Photos": [""]}, {"More": {"q": "a"}}], ['@.Note == ""', "hasBlank(@.Photos)", '@.More["q"] == ""']),
-    ("*Answer", [{}, {"Note": "a"}], ['@ != nil && @.Note == ""']),
+    ("Plain", [{}, {"Note": "a"}], ['@.Note == ""']), ("*Answer", [{}, {"Note": "a"}], ['@ != nil && @.Note == ""']),
     ("map[Question]string", [{}, {"q": "a"}], ['@["q"] == ""', "@ == nil", "?len(@) == 0"]),
     ("float32", [0.1, 0.1000000001], ["?@ == 0.1"]), ("[]byte", ["", "YWJj"], ["?len(@) > 3", "?len(@) == 0"]),
     ("any", ["a", 1], ['?@ == "a"', "?@ == nil"]), ("Lowered", ["a", "A"], ['?@ == "a"']), ("Seeded", [{}], ['?@["q"] == ""']),
@@ -176,6 +177,12 @@ CHANGES = [
     ("map[string]Answer", [{"q": {"Photos": [photo]}} for photo in ("", "a")], 'hasBlank(f.M["q"].Photos)', [
         '?f.M["q"].Photos[0] = "a"', '?clear(f.M[f.Key].Photos)', '?for _, a := range f.M { a.Photos[0] = "a" }',
         '?for _, a := range maps.All(f.M) { a.Photos[0] = "a" }', '?f.M[f.Key] = Answer{}', 'for _, a := range f.M { a.Note = "a" }']),
+    ("map[string]Plain", sheets([{"Note": "a"}]), 'f.M["q"].Note == "a"', [
+        '?f.M[f.Key] = Plain{"a"}', '?for k, a := range f.M { a.Note = "a"; f.M[k] = a }', '?put(f.M, Plain{"a"})',
+        'for _, a := range f.M { a.Note = "a" }', 'a := f.M[f.Key]; p := &a; p.Note = "a"',
+        "var all []Plain; for _, a := range f.M { all = append(all, a) }"]),
+    ("map[string]*Plain", sheets([{"Note": "a"}]), 'f.M["q"] != nil && f.M["q"].Note == "a"', [
+        '?f.M[f.Key].Note = "a"', '?for _, a := range f.M { *a = Plain{"a"} }']),
     ("map[string]map[string]string", [{"q": m} for m in sheets(["a"])], 'f.M["q"]["q"] == "a"', [
         '?f.M[f.Key][f.Key] = "a"', '?f.M[f.Key]["q"] = "a"', '?f.M["q"][f.Key] = "a"', "?for _, m := range f.M { clear(m) }",
         'for _, m := range f.M { m["other"] = "a" }']),

@@ -17,7 +17,9 @@ fn Tracer.loaded(edit self, source: Snippet, take value: Value) -> Value {
       @let_go(source, value)
       return @unknown_because("the type of {quoted(source)} depends on a type parameter")
     }
-    :record | :list(_) | :map(_) | :pointer(_) | :address(_) => return value
+    // A copy that can't be read needn't be kept track of.
+    :flat_answer if not part.is_readable => return @if_readable(source, part, copy value)
+    :record | :flat_answer | :list(_) | :map(_) | :pointer(_) | :address(_) => return value
   }
 
   if @obstacle(source, part) is some(reason) { @unknown_because(reason) } else { loaded }
