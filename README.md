@@ -106,23 +106,31 @@ A **pattern** is matched against code points, with case, and a newline is a char
 A **moment** is exact to the nanosecond, and any digits after the ninth are dropped. Its offset is taken off first, so 09:00+02:00 is before 08:00Z, and the same time as 07:00Z. The calendar is the Gregorian one for all years from 0000, which is a leap year, to 9999. The **zero time** is 0001-01-01T00:00:00Z, which a rule writes as `["date", "0001-01-01"]`. JavaScript's `Date` and Python's `datetime` are too coarse, so compare whole seconds and then nanoseconds.
 
 ## What's proved, and what's tested
-The tool first traces a validator into the conditions under which it returns each error. **That tracing as a whole, reading the Go and finding its rejections are only tested.** Given those conditions, it's proved for every form and every state of the server that:
-- a form that breaks a rule, by the table above, meets one of them, so it's rejected
-- each condition becomes a rule that's broken just when all of it holds, or else is server-only, which happens just when a part of it is unknown to the tablet
-- every rejection that was found in the source is in a rule or a server-only entry. One is only added as untraced if no condition leads through it
-- a validator has a rule or an entry, unless it was found to do nothing that could refuse a form. One that was found to have another result has an entry at its declaration. Finding those two things is only tested
-- with `--formats`, a form still breaks a rule if it meets a condition that gives one without it. Pairing each validator's two tracings is only tested
+The tool works in two stages. It first **traces** a validator, which means working out the conditions under which it returns each error. It marks as unknown any part of a condition that needs the server, or that it can't follow. Then it turns each condition into a rule or a server-only entry.
 
-These proofs end at each rule's JSON as a tree, and at each entry as a record. Printing those, and a rule's `kind`, `field` and `message`, are only tested. The proofs also take a field's value, size and trim as given, and likewise whether a text matches a pattern, and which moment a field or a date names. So it's only tested that a path names the field that Go reads, that a tablet sizes and trims it as Go does, and that each `items[]` is inside an `each` or a `some`. **That a format check gives the server's answer is only tested.**
+**The second stage is proved. Reading the Go, finding its rejections and tracing as a whole are only tested.** So the promise that a tablet never refuses a good form rests on tests too, and so does how many checks reach the tablet. [REVIEWS.md](REVIEWS.md) has the cases that are known to go wrong.
 
-Some of the tracer's steps are proved on their own:
+For every form and every state of the server, it's proved that:
+- **A rule only refuses what was traced.** A form that breaks a rule, as the table above reads it, meets one of the traced conditions.
+- **A condition stays whole.** If no part of it is unknown, it becomes a rule that's broken just when the whole condition holds. Otherwise it's server-only.
+- **No rejection that was found is dropped.** Its line is in at least one of the validator's rules or entries. It's only listed as untraced if no condition leads through that line. That a helper's check is there for each of its calls is only tested.
+- **No validator seems to check nothing.** Each has a rule or an entry, unless it was found to be unable to refuse a form. One that was found to have a result besides its error has an entry at its declaration.
+- **`--formats` loses no rule.** A form that meets a condition which gives a rule without the option still breaks a rule with it. Matching up a validator's two tracings, with and without the option, is only tested.
+
+Those proofs stop short of the files and the tablet. These are only tested:
+- writing the rules and entries out as text, and a rule's `kind`, `field` and `message`
+- that a path names the field that Go reads, and that each `items[]` is inside an `each` or a `some`
+- that a tablet sizes and trims a text as Go does
+- **that a format check gives the server's answer,** whether it's a pattern, a date or a time
+
+A few steps of tracing are proved on their own. That they're used in the right places is only tested.
 - Simplifying a condition keeps its meaning.
-- Comparing fields and constants, or looking for a text or a number among known ones, gives the right condition if it gives one. That leaves out times, and texts whose case was changed. Numbers are equal here if they're written alike. It's only tested that Go's are written in one way, and that `len(errs) > 0` is read rightly.
-- Merging the errors of two branches rejects just when the branch that's taken does, and keeps that branch's lines. Making an error or handing it on keeps its lines too, and so does removing repeated and impossible checks. Choosing which error a wrapper holds is only tested, as are loops and jumps.
-- If an answer's key gets a path, that path's last name is the whole key, what comes before it is the map's path, and the key can't be taken for a list's item. Which lookups get a path is only tested, as is finding that an answer may have been changed.
-- Adding a deferred wrapper's words to an error changes none of its conditions. Finding that a deferred function only wraps is only tested.
+- When a comparison of fields and constants gives a condition, it's the right one. So is a search for a text or a number in a list of choices. This leaves out times, texts whose case was changed, lookups in a map of constants and `len(errs) > 0`. It also takes for granted that equal numbers are written alike.
+- After an `if`, the error is set just when the branch that's taken sets it, and it has that branch's source lines. An error also keeps its lines when it's made or handed on, and when repeated or impossible checks are removed.
+- An answer's path is its map's path and then its whole key, which can't be read as two names or as a list's item.
+- Adding a deferred wrapper's words to an error changes none of its conditions.
 
-It's proved that no file is changed unless listing, reading and parsing the source all succeeded. That the two files come from one run is tested with a full disk, with one failure at each change to the disk, and with two runs at once. A kill or a power cut between the two saves can still leave them apart, until the next run.
+It's also proved that no file is changed if listing, reading or parsing the source reports a failure. That bad Go is reported as one is only tested. So is that the two files come from one run, which is tried with a full disk, with one failure at each change to the disk, and with two runs at once. A kill or a power cut between the two saves can still leave them apart, until the next run.
 
 Two tests have Go compile random validators, and run them on random forms. In both, no rule may refuse a form that Go accepts, and every rejection has to be listed. Whenever Go rejects a form, the line that it returns from, or in the second test its message, has to be in a rule that the form breaks, or in an entry that was traced.
 - [test/against_go.py](test/against_go.py) varies the flow of control, in 2,400 validators. A quarter have format checks, and `--formats` has to refuse each form that's refused without it. Each also has to give the same checks with and without wrappers around the errors that it hands on. That wrapping changes no check is only tested.
