@@ -1,6 +1,7 @@
 #!/usr/bin/env python3
 """Runs the built program on a server far larger than most, on one very long validator, on a long
-checklist, and on searches through a long list of codes. Then it does so with --formats, and many format checks."""
+checklist, on checks that share an error, and on searches through a long list of codes.
+Then it does so with --formats, and many format checks."""
 import itertools
 import os
 import pathlib
@@ -48,6 +49,22 @@ for _, q := range questions {{ if f.Answers[q].Result == "" {{ return fmt.Errorf
 return nil
 }}''')
     return f"{name}.Validate: {CODES} extracted, 0 server-only"
+
+
+def sharing(name, size):
+    check = 'if f.Answers[Q].Result == "fail" { err = required(f.Answers[Q].Note) }\nif err != nil { return fmt.Errorf("%s: %w", Q, err) }\n'
+    pathlib.Path("server", name).mkdir(parents=True)
+    pathlib.Path("server", name, "form.go").write_text(f'''package {name}
+import ("errors"; "fmt")
+var questions = []string{{{",".join(f'"q{n}"' for n in range(size))}}}
+type Form struct {{ Answers map[string]struct{{ Result, Note string }}; Skipped map[string]bool }}
+func required(s string) error {{ if s == "" {{ return errors.New("required") }}; return nil }}
+func Validate(f *Form) (err error) {{
+{"".join(check.replace("Q", f'"f{n}"') for n in range(size))}
+for _, q := range questions {{ if f.Skipped[q] {{ continue }}; {check.replace("Q", "q")} }}
+return
+}}''')
+    return f"{name}.Validate: {2 * size} extracted, 0 server-only"
 
 
 def search(name, shape, result, found, missing, check):
@@ -103,6 +120,7 @@ ANSWERS = [("error", "return nil", "bad", "search(f.Kind) != nil"), ("bool", "re
            ("error", "answer = nil; break", "bad", "search(f.Kind) != nil"), ("bool", "return false", "true", "search(f.Kind)")]
 
 expected = [checklist("heavy"), package("long", CHECKS // 5)] + [package(f"p{n:03}", 20) for n in range(PACKAGES)]
+expected += [sharing("returned", CHECKS // 5)]
 searches = [search(f"s{n:02}", shape, *answer) for n, (shape, answer) in enumerate(itertools.product(SHAPES, ANSWERS))]
 pathlib.Path("server/go.mod").write_text("module server\n")
 check(expected, searches)
