@@ -15,6 +15,7 @@
 9. A format check on the tablet gives the same answer as the server's, whatever characters are typed.
 10. Without `--formats`, no rule uses a check that older tablets don't know, and the version is 1. With it, every form that's refused without it is still refused.
 11. A rule on an answer in a map only uses the checks and the paths that tablets already know.
+12. Where each error is returned before the next check, sharing one error variable gives the same checks and messages as declaring one for each.
 
 ## Other rules
 - A rule doesn't repeat that the rejections before it didn't happen, so one form may break several rules where the server would only report the first.
@@ -26,6 +27,7 @@
 - A wrapper rejects even if the error inside it is nil. Where the conditions that lead to it don't rule that out, that case is a check of its own.
 - An error that's wrapped or returned in two ways gives each of its rules once, with the lines of both. If either way could be taken, the rule has the longer message.
 - A `panic`, and a rejection that never reaches the validator's result, are listed as server-only. That goes for an ignored error, and for a check that's found never to fail, such as `f.Draft && !f.Draft`.
+- A variable counts as nil once its error has been returned. A line that then hands it on, such as a last `return err`, is in the source of the check that came before.
 - A validator that would have no rule and no entry gets one entry at its declaration, since it may still panic or have other code refuse. Only one that does nothing but read and compare fields, set its own variables and return nil is shown as checking nothing.
 - A variable that's a validator has the rejections of each value that it's declared with or assigned by name. It can be a helper, and a function that it's given or calls is its helper. If its type is from outside, it only counts if the source calls it or gives it a function.
 - A rejection is a line that panics, returns anything but a plain nil as its error, makes an error, or assigns, appends or joins one that isn't just a local variable's.

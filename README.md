@@ -139,6 +139,7 @@ Two tests have Go compile random validators, and run them on random forms. In bo
 More tests ask Go about every combination of a few lists of cases:
 - [test/formats.py](test/formats.py): about 2,300 format checks each get a rule that gives just Go's answers. They have random patterns, awkward characters, letters with odd cases, February 29 of every year, and times a nanosecond apart. A test in Go checks the cases of every character.
 - [test/answers.py](test/answers.py): about 950 validators look up answers of many types, by awkward keys, and after changes to the map. No rule refuses a good form, and the lookups above give just Go's answers. Also, 300 random validators keep their rules when their fields are moved into maps.
+- [test/sharing.py](test/sharing.py), which doesn't ask Go: 400 random validators that return each error before the next check give the same checks and messages with one `err` as with one for each check.
 - [test/tables.py](test/tables.py): no rule refuses a good form because a slice or a map of choices was changed, here or from another package or module.
 - [test/accounting.py](test/accounting.py): a check's line is in one of the two files, whichever way its error is made and kept, and whether it's reached by name or through an interface.
 - [test/refusals.py](test/refusals.py): a validator that can refuse a form has a rule or an entry, however it's declared, and whether it refuses by a result, a panic or a change.

@@ -7,9 +7,10 @@ part tracer/deferred
 part tracer/expressions
 part tracer/loops
 part tracer/piles
+part tracer/returned
 part tracer/statements
 
-import ./causes { Cause, MayAccept }
+import ./causes { Cause, MayAccept, Trail }
 import ./condition { Condition, Unknown, both, either, opposite }
 import ./form { FieldPath, Term }
 import ./formats { among }
@@ -49,6 +50,11 @@ type Tracer {
   guards: List<Condition> = [],
   // The errors that errors.Join has collected, and that haven't been compared with nil since.
   collected_ids: Set<Int> = Set(),
+  // The checks that last cleared each error variable, each later read of one, and the lines that
+  // then had no error to hand on.
+  cleared_by: Map<Size, List<Origin>> = Map(),
+  cleared_reads: List<Size> = [],
+  idle_lines: Map<Origin, Trail> = Map(),
   steps: Int = 0,
   is_deferred: Bool = false,  // the code in hand really runs when its function returns
 }
@@ -74,7 +80,7 @@ pub fn causes_of(program: Program, validator: FunctionId, form: Form) -> List<Ca
 
   results = tracer.run_function(source, parameters, statements, arguments)
   found = tracer.as_causes(source, results.last() else panic("a validator has a result"))
-  causes.once_each(causes.possible(found))
+  tracer.with_idle_lines(causes.once_each(causes.possible(found)))
 }
 
 // A time can be a field, but not a whole form.

@@ -86,10 +86,14 @@ fn Tracer.locate(edit self, expression: Expression, locals: Locals) -> Value {
     :constant(constant) => :term(:literal(constant))
     :truth(value) => :truth(:fixed(value))
     :no_error => :error([])
-    :variable(id) => locals.get(id) else panic("a variable is set before it's used")
+    :variable(id) => {
+      if @cleared_by.has(id) { @cleared_reads.push(id) }
+      locals.get(id) else panic("a variable is set before it's used")
+    }
     :field(source, base, name, shape) => @field(source, @evaluate(base, locals), name, shape)
     :call(source, id, arguments) => @call(source, id, @evaluate_all(arguments, locals))
     :operation(source, :address, [place]) => @address(source, @locate(place, locals))
+    :operation(source, :hand_on, [error]) => @hand_on(source, error, locals)
     :operation(source, :both, operands) => :truth(@connect(source, true, operands, locals))
     :operation(source, :either, operands) => :truth(@connect(source, false, operands, locals))
     :operation(source, operator, operands) =>
@@ -227,7 +231,6 @@ fn Tracer.apply(
     (:any_error, _) => :error([any_error()])
     (:reword, [wrapping, :error(inside)]) => :error(reworded(wrapping, copy inside))
     (:perhaps_error, [a]) => @perhaps_error(source, a)
-    (:hand_on, [a]) => :error(causes.handed_on(source.place, @as_causes(source, a)))
     else => none
   }
 

@@ -25,24 +25,52 @@ fn Tracer.repeat(edit self, repeat: Loop, edit locals: Locals) -> List<Exit> {
   carried.retain(id => locals.has(id))
   for id in carried { @let_go(repeat.source, locals[id]) }
 
+  // An error that's nil at first stays so, if each pass that sets it also returns it.
+  is_worth_trying = has_return(repeat.body) and @steps < max_steps
+  var stay_nil = carried.filter(id => is_worth_trying and locals[id] is :error([]))
+
   // A change late in one pass comes before what's read early in the next.
   loop {
     changes_before = @changes.size
-    pass = @pass(repeat, subject, carried, locals)
-    if @changes.size == changes_before { return @sum_up(pass, carried, edit locals) }
+    changing = carried.filter(id => not stay_nil.has(id))
+    pass = @pass(repeat, subject, changing, locals)
+    if not stay_nil.all(id => pass.leaves_nil(id)) {
+      @steps += 1
+      stay_nil.retain(id => pass.leaves_nil(id))
+    } else if @changes.size == changes_before {
+      return @sum_up(pass, changing, edit locals)
+    }
   }
+}
+
+fn has_return(statements: [Statement]) -> Bool {
+  statements.any(statement => match statement {
+    :finish(_) => true
+    :branch(arms, otherwise) => arms.any(arm => has_return(arm.statements)) or has_return(otherwise)
+    :block(_, _, inside) => has_return(inside)
+    :repeat(inner) => has_return(inner.body)
+    :assign(_, _, _) | :leave(_) | :defer(_, _) => false
+  })
+}
+
+fn Pass.leaves_nil(self, id: Size) -> Bool {
+  @at_end[id] is :error([])
+    and @exits.all(exit => exit.way is not :leave(_, at_jump) or at_jump[id] is :error([]))
 }
 
 fn Tracer.unroll(edit self, repeat: Loop, items: [Value], edit locals: Locals) -> List<Exit> {
   @steps += items.size
-  var exits = List<Exit>()
+  var exits = List<Exit>(), clearing = Clearing { held_elsewhere: errors_in(locals) }
   for position, item in items {
     @store(repeat.source, repeat.position, :term(:literal(:number("{position}"))), edit locals)
     @store(repeat.source, repeat.item, item, edit locals)
-    exits.append(@run(repeat.body, edit locals))
+    var own_exits = @run(repeat.body, edit locals)
+    @clear_errors(edit own_exits, edit locals, edit clearing)
+    exits.append(own_exits)
     if always_exits(exits) { break }
   }
 
+  clearing.put_back(edit locals)
   @land(repeat.source, repeat.label, exits, edit locals).exits
 }
 

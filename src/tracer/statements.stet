@@ -35,7 +35,7 @@ fn Tracer.run_function(
 
 // Afterwards, the locals are as they'd be if none of the exits was taken.
 fn Tracer.run(edit self, statements: [Statement], edit locals: Locals) -> List<Exit> {
-  var exits = List<Exit>()
+  var exits = List<Exit>(), clearing = Clearing { held_elsewhere: errors_in(locals) }
   outer_guards = @guards.size
   for statement in statements {
     earlier_exits = exits.size
@@ -53,10 +53,12 @@ fn Tracer.run(edit self, statements: [Statement], edit locals: Locals) -> List<E
       }
     }
 
+    @clear_errors(edit exits[earlier_exits..], edit locals, edit clearing)
     if always_exits(exits) { break }
     for exit in exits[earlier_exits..] { @guards.push(opposite(exit.when)) }
   }
 
+  clearing.put_back(edit locals)
   @guards.truncate(outer_guards)
   exits
 }

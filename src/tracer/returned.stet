@@ -1,0 +1,92 @@
+part of tracer
+
+// After `if err != nil { return err }`, err is nil. Unless its causes are cleared, the next check
+// that shares the variable takes them for its own.
+
+// Causes of errors, by the ids of the variables that have them.
+type Errors = Map<Size, List<Cause>>
+
+fn errors_in(locals: Locals) -> Errors {
+  var errors = Errors()
+  for id, value in locals {
+    if value is :error(held) and not held.is_empty() { errors[id] = held }
+  }
+
+  errors
+}
+
+// What a run of statements has cleared. Another way through the function, such as an `else` or an
+// earlier jump, may still have those causes. They're put back before the two ways meet, so that
+// they don't come to depend on which was taken. That changes no value, since none of them holds.
+data Clearing { held_elsewhere: Errors, set_aside: Errors = Map() }
+
+// Takes the exits of one statement, and clears the causes that can't hold if none of them is taken.
+fn Tracer.clear_errors(
+  edit self,
+  edit exits: [Exit],
+  edit locals: Locals,
+  edit clearing: Clearing,
+) {
+  for edit exit in exits {
+    if edit exit.way is :leave(_, at_jump) { clearing.put_back(edit at_jump) }
+  }
+
+  if exits.is_empty() or always_exits(exits) { return }
+  for id, edit value in locals {
+    :error(held) = value else continue
+    cleared = held.filter(cause => exits.any(exit => cause.when.implies(exit.when)))
+
+    // If the error can't be nil here, what follows is never run, and mustn't seem to wrap a nil.
+    if cleared.is_empty() or @is_set_here(cleared) { continue }
+
+    value = :error(held.filter(cause => not cleared.has(cause)))
+    @cleared_by[id] = (cleared + exits.flat_map(exit => exit.errors())).map(each => origin_of(each))
+    if clearing.held_elsewhere.get(id) is some(elsewhere) {
+      shared = cleared.filter(cause => elsewhere.any(other => other.matches(cause)))
+      clearing.set_aside.get_or_insert(id, []).append(shared)
+    }
+  }
+
+  if exits.any(exit => exit.way is :leave(_, _)) { clearing.held_elsewhere = errors_in(locals) }
+}
+
+fn Exit.errors(self) -> List<Cause> {
+  if @way is :finish([.., :error(errors)]) { errors } else { [] }
+}
+
+fn Clearing.put_back(self, edit locals: Locals) {
+  for id, cleared in @set_aside {
+    if edit locals[id] is :error(held) { held = cleared + held }
+  }
+}
+
+// Tells where an error was made, however it has been wrapped or narrowed since.
+data Origin { id: Int, place: Place? }
+
+fn origin_of(cause: Cause) -> Origin { Origin { id: cause.id, place: cause.trail.first() } }
+
+// A line that only hands on a cleared variable, as a last `return err` does, still counts as a
+// rejection. It's put down to the checks that cleared the variable.
+fn Tracer.hand_on(edit self, source: Snippet, error: Expression, locals: Locals) -> Value {
+  earlier_reads = @cleared_reads.size
+  found = @as_causes(source, @evaluate(error, locals))
+  if found.is_empty() {
+    for origin in @cleared_reads[earlier_reads..].flat_map(id => @cleared_by[id]) {
+      @idle_lines.get_or_insert(origin, []).push_unique(source.place)
+    }
+  }
+
+  :error(causes.handed_on(source.place, found))
+}
+
+fn Tracer.with_idle_lines(self, take found: List<Cause>) -> List<Cause> {
+  claim result.size == (old found).size
+  claim every i in 0..result.size { result[i].when == (old found)[i].when }
+
+  for edit cause in found {
+    lines = @idle_lines.get(origin_of(cause)) else continue
+    for place in lines { cause.trail.push_unique(place) }
+  }
+
+  found
+}
