@@ -1,0 +1,60 @@
+// Helpers whose receiver or error has no type here, since it involves code from outside. The first
+// tests are the owner's samples.
+import ./findings { Finding }
+import ./samples { findings_in }
+
+// The body of `Validate` is on line 11.
+const source = `
+  package form; import ("context"; "errors"; "fmt"; "maps"; "os"; "slices"; "strings"; "time"; "example.com/db")
+  type Item struct{ Result, Note string }; type Kind string; type Opt[T any] struct{ Value T; Has bool }
+  type Report struct{ Site string; Items, Extras []Item; Answers map[string]Item; Wait Opt[time.Duration] }
+  func (it Item) check() error {
+    if it.Result == "" { return errors.New("answer it") }
+    if it.Result == "fail" && it.Note == "" { return errors.New("needs a note") }; return nil }
+  func (k Kind) check() error { if k == "" { return errors.New("no kind") }; return nil }
+  func (o Opt[T]) check() error { if !o.Has { return errors.New("no value") }; return nil }
+  func (it *Item) Scan(any) error { return errors.New("can't scan") }
+  func Validate(ctx context.Context, r *Report) error {
+  `
+
+fn findings(body: Str, helpers: Str = "") -> List<Finding> {
+  findings_in([("form.go", "{source}\n{body}\nreturn nil }\n{helpers}")])
+}
+
+// The line that each server-only check starts at, and its message. A rule is "rule".
+fn entries(body: Str, helpers: Str = "") -> List<Text> {
+  findings(body, helpers).map(finding => match finding.verdict {
+    :server_only(_) => "{finding.trail[0].line}: {finding.message}"
+    :extracted(_) => "rule"
+  })
+}
+
+test "a method of an item that came through outside code has its checks listed" {
+  head = each(
+    `for _, it := range slices.Concat(r.Items, r.Extras)`,
+    `for _, it := range slices.Backward(r.Items)`,
+    `for it := range maps.Values(r.Answers)`,
+  )
+
+  expect entries("{head} \{ if err := it.check(); err != nil \{ return err } }")
+    == ["5: answer it", "6: needs a note"]
+}
+
+test "so has one of a value that's converted, asserted or made with a type from outside" {
+  expect entries(`return Kind(strings.ToLower(r.Site)).check()`) == ["7: no kind"]
+  expect entries(`return ctx.Value(1).(*Item).check()`) == ["5: answer it", "6: needs a note"]
+  expect entries(`return r.Wait.check()`) == ["8: no value"]
+}
+
+test "a helper whose error type is from outside has each check's line listed" {
+  helper = `
+    func site(r *Report) *os.PathError {
+      if r.Site == "" { return &os.PathError{Op: "no site"} }
+      if len(r.Site) > 9 { return &os.PathError{Op: "long"} }
+      return nil
+    }
+    `
+
+  expect entries(`if e := site(r); e != nil { return e }`, helper)
+    == ["11: e", `14: &os.PathError{Op: "no site"}`, `15: &os.PathError{Op: "long"}`]
+}
