@@ -6,7 +6,7 @@
 ## Rules that must always hold
 1. The tablet never refuses a form that the server would accept.
 2. A check that only applies sometimes keeps its whole condition on the tablet, or isn't there at all.
-3. Every rejection in a validator or its helpers is either in the rule file or in the server-only list.
+3. Every rejection in a validator or its helpers is either in the rule file or in the server-only list, wherever a method's receiver came from.
 4. No rule on the tablet needs anything but the form.
 5. Source that can't be read gives no rules, and leaves the last ones in place.
 6. Wrapping a helper's error, at any depth, doesn't change which checks reach the tablet or which forms break each rule. Only the messages and the source lines differ. There are three exceptions: a wrapper may lose rules if it keeps a changeable part of the form, if it's code from outside, or if it can't be followed.
@@ -30,6 +30,8 @@
 - A variable counts as nil once its error has been returned. A line that then hands it on, such as a last `return err`, is in the source of the check that came before.
 - A validator that would have no rule and no entry gets one entry at its declaration, since it may still panic or have other code refuse. Only one that does nothing but read and compare fields, set its own variables and return nil is shown as checking nothing.
 - A variable that's a validator has the rejections of each value that it's declared with or assigned by name. It can be a helper, and a function that it's given or calls is its helper. If its type is from outside, it only counts if the source calls it or gives it a function.
+- A value that came through outside code is taken to be of any of the source's types that went into it, or that its declaration, conversion or assertion names. The checks of each such method of the right name are listed, and all stay on the server. If none fits an unexported name, any in the package does.
+- A helper's last result counts as an error, though its type is from outside, if it's used as one anywhere or the type's name ends in `Err`, `Error`, `Errors` or `ErrorList`. Its rejections are listed as untraced, beside the line that hands it on.
 - A rejection is a line that panics, returns anything but a plain nil as its error, makes an error, or assigns, appends or joins one that isn't just a local variable's.
 - Collected errors don't depend on a later `continue`, or on an early return that hands them on, in their own branch or another. But a return from inside a loop over one of the form's lists may keep them on the server, even if they were collected before the loop.
 - Some checks stay on the server although they need only the form: `len([]rune(s))`, a whole number converted to a float, `slices.Contains` on one of the form's lists, `errs != nil` on a slice, a loop over a table of structs, and most of a long run of `err = fmt.Errorf("…: %w", err)` that collects errors.

@@ -24,11 +24,11 @@ inspection.ValidateReport: 4 extracted, 2 server-only
 ```
 
 ## What it reads
-A **validator** is a function or method whose name starts with `Validate` or `validate`, or that `--validator NAME` names. One that another validator calls is only a helper, unless it's exported and has a form, or the call is through an interface. So a helper whose caller has no form needs `--validator` to get rules. Validators are only found by name, so the checks that a handler makes itself aren't seen, and are in neither file.
+A **validator** is a function or method whose name starts with `Validate` or `validate`, or that `--validator NAME` names. One that another validator calls is only a helper, unless it's exported and has a form, or the call is through an interface or on a value that came through outside code. So a helper whose caller has no form needs `--validator` to get rules. Validators are only found by name, so the checks that a handler makes itself aren't seen, and are in neither file.
 
 A validator rejects by returning an error as its last result. If it has any other result, it may refuse by that too, so it gets one more server-only entry, at its declaration. A helper doesn't.
 
-A package variable of a function type is a validator by the same names. It can be reassigned, so it gives no rules. Each of its rejections is listed, and if none can be seen, it gets one entry. For any other function that's passed around, such as one that's registered at start-up, kept in a field or behind an interface from outside, the line that calls it may be the only entry. Likewise, problems that are collected in a way that can't be traced, as by `errs.Add("site")`, only get an entry for the line that returns them.
+A package variable of a function type is a validator by the same names. It can be reassigned, so it gives no rules. Each of its rejections is listed, and if none can be seen, it gets one entry. For any other function that's passed around, such as one that's registered at start-up, kept in a field or put behind an interface by outside code, the line that calls it may be the only entry. Likewise, problems that are collected in a way that can't be traced, as by `errs.Add("site")`, only get an entry for the line that returns them.
 
 Its **form** is the struct parameter or receiver that it's named after, or else the only one with JSON tags, or else the only one. Where several fit, a method called just `Validate` takes its receiver, and any other validator gets no rules.
 
@@ -40,6 +40,7 @@ A condition stays whole, even one with `||`. So all of a check stays on the serv
 - a field that may have been changed by then, or that JSON doesn't fill in the plain way
 - a variable that a closure or a pointer could change, other than by wrapping the error in it
 - in generic code, a field whose type is a type parameter, or a conversion or a zero value of one
+- a method of a value that came through outside code, such as an item of `slices.Concat(a, b)` or an `Opt[time.Duration]`, or a helper whose error type is from outside. Their checks are still listed
 - a closure that isn't a wrapper, recursion, or a function with `goto`, `fallthrough` or any `defer` but an unlock or a wrapper
 
 It takes for granted that:
@@ -142,6 +143,7 @@ More tests ask Go about every combination of a few lists of cases:
 - [test/sharing.py](test/sharing.py), which doesn't ask Go: 400 random validators that return each error before the next check give the same checks and messages with one `err` as with one for each check.
 - [test/tables.py](test/tables.py): no rule refuses a good form because a slice or a map of choices was changed, here or from another package or module.
 - [test/accounting.py](test/accounting.py): a check's line is in one of the two files, whichever way its error is made and kept, and whether it's reached by name or through an interface.
+- [test/receivers.py](test/receivers.py): so it is if its method's receiver came through outside code, or its error's type is from outside.
 - [test/refusals.py](test/refusals.py): a validator that can refuse a form has a rule or an entry, however it's declared, and whether it refuses by a result, a panic or a change.
 - [test/messages.py](test/messages.py): a constant in a message reads as it does in Go's, under `%c`, `%d`, `%v`, `%s` and `%q`.
 - [test/layouts.py](test/layouts.py): the validators come from just the folders that Go counts as packages, and no two share a name.

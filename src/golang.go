@@ -1178,7 +1178,33 @@ func (t *translator) helperCall(e *ast.CallExpr) Expression {
 	if fn := t.Callee(e); t.Decl(fn) != nil && t.hasPlainArguments(e) {
 		return ExpressionCall{t.snippet(e), t.functionID(fn), t.arguments(e)}
 	}
-	return t.unknownCall(e)
+	operands := []Expression{t.unknownCall(e)}
+	for _, fn := range t.GuessedMethods(e.Fun) {
+		if t.Decl(fn) != nil && gosource.ReturnsError(fn.Signature()) {
+			operands = append(operands, t.guessedCall(e, fn))
+		}
+	}
+	if len(operands) == 1 {
+		return operands[0]
+	}
+	return t.operation(e, OperatorGuessedError, operands...)
+}
+
+// guessedCall only passes a method the constants and the texts that its messages may show.
+func (t *translator) guessedCall(e *ast.CallExpr, fn *types.Func) Expression {
+	arguments := slices.Repeat([]Expression{t.read(e)}, 1+fn.Signature().Params().Len())
+	for i, argument := range e.Args[:min(len(e.Args), len(arguments)-1)] {
+		if t.Types[argument].Value != nil || t.Variable(argument) != nil && isBasic(t.TypeOf(argument), types.IsString) {
+			arguments[i+1] = t.expression(argument)
+		}
+	}
+	return ExpressionCall{t.snippet(e), t.functionID(fn), arguments}
+}
+
+// isGuessedError reports whether a value is one. That's wholly unknown, so no conversion changes it.
+func isGuessedError(value Expression) bool {
+	operation, ok := value.(ExpressionOperation)
+	return ok && operation.Operator == OperatorGuessedError
 }
 
 // passesSeveral reports whether a call's arguments are another's results.
@@ -1271,7 +1297,7 @@ func (t *translator) converted(e ast.Expr, wanted types.Type) Expression {
 
 func (t *translator) convert(node ast.Node, value Expression, of, wanted types.Type) Expression {
 	switch {
-	case wanted == nil:
+	case wanted == nil || isGuessedError(value):
 		return value
 	case gosource.IsInvalid(wanted):
 	case types.Identical(of, wanted):
@@ -1302,6 +1328,9 @@ func (t *translator) convertedAll(values []ast.Expr, wanted []types.Type) (first
 	}
 	value := ast.Unparen(values[0])
 	assign := StatementAssign{Source: t.snippet(value), Values: []Expression{t.expression(value)}}
+	if isGuessedError(assign.Values[0]) {
+		return nil, append(slices.Repeat([]Expression{t.read(value)}, len(wanted)-1), assign.Values[0])
+	}
 	if lookup, ok := value.(*ast.IndexExpr); ok {
 		assign.Values = append(assign.Values, t.apply(lookup, OperatorHasKey, lookup.X, lookup.Index))
 	}

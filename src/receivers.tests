@@ -58,3 +58,40 @@ test "a helper whose error type is from outside has each check's line listed" {
   expect entries(`if e := site(r); e != nil { return e }`, helper)
     == ["11: e", `14: &os.PathError{Op: "no site"}`, `15: &os.PathError{Op: "long"}`]
 }
+
+test "such a method's error may be wrapped or collected, and holds back no other rule" {
+  (use, start) = each(
+    (`if err := it.check(); err != nil { return fmt.Errorf("item: %w", err) }`, "item: "),
+    (`errs = append(errs, it.check())`, ""),
+    (`if err := it.check(); err != nil { errs = append(errs, err) }`, ""),
+  )
+
+  body = `
+    var errs []error
+    for _, it := range db.Filter(r.Items) { USE }
+    if r.Site == "" { errs = append(errs, errors.New("no site")) }
+    return errors.Join(errs...)
+    `
+
+  expect entries(body.replace("USE", use))
+    == ["5: {start}answer it", "6: {start}needs a note", "rule"]
+}
+
+test "a method that's only guessed gives no rule, since the real one may accept the form" {
+  helper =
+    `func (Item) Needs(s string) error { if s == "" { return errors.New("no") }; return nil }`
+  expect entries(`site := r.Site; return db.Rules(r.Items).Needs(site)`, helper) == ["13: no"]
+}
+
+test "an outside method isn't taken for one of the source's that has its name" {
+  call = each(`db.Open().Row(r.Items[0]).Scan(nil)`, `ctx.Value(r.Items[0]).(db.Row).Scan(nil)`)
+  expect entries("return {call}") == ["11: {call}"]
+}
+
+test "a type from outside counts as an error if it's named like one" {
+  helper = `func site(r *Report) db.TYPE { if r.Site == "" { return db.Missing() }; return nil }`
+  body = `return site(r).Err()`
+  expect entries(body, helper.replace("TYPE", "ErrorList"))
+    == ["11: site(r).Err()", "13: db.Missing()"]
+  expect entries(body, helper.replace("TYPE", "Rows")) == ["11: site(r).Err()"]
+}

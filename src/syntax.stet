@@ -153,4 +153,5 @@ pub type Operator =
   | any_error      // stands for whichever error a deferred wrapper is given
   | reword         // what wrappers have made of `any_error`, and an error to give those words
   | perhaps_error  // a value of an unknown type, as an error
+  | guessed_error  // an unknown call, and then a call of each method that it may really be
   | hand_on        // the same error, with this place on its trail

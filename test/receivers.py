@@ -24,7 +24,7 @@ RECEIVED = [
     "for _, item := range slices.Clone(f.Items) { USE(item.Kind) }",
     "for _, item := range slices.Clone(f.Items) { USE(item.kind()) }",
     "for _, item := range slices.Clone(f.Items) { USE(item) }",
-    "for _, k := range slices.Clone([]interface{ METHOD(int) RESULTS }{f.Kind}) { USE(k) }",
+    "for _, k := range slices.Clone([]interface{ METHOD(int) RESULTS; isKind() }{f.Kind}) { USE(k) }",
     "k := cmp.Or(&f.Kind); USE(k)",
     "var k = slices.Max(f.Kinds); USE(k)",
     "USE(first(slices.Clone(f.Kinds)))",
@@ -87,6 +87,7 @@ type Form struct{ Kind Kind; Kinds []Kind; ByName map[string]Kind; Items []Item;
 type Own struct{ *outside.Problem }
 type Of[T any] struct{}
 func (*Of[T]) Error() string { return "" }
+func (Kind) isKind() {}
 func (it Item) kind() Kind { return it.Kind }
 func (f *Form) all() iter.Seq[Kind] { return slices.Values(f.Kinds) }
 func (f *Form) plain(yield func(Kind) bool) { yield(f.Kind) }

@@ -34,8 +34,10 @@ type Source struct {
 	methods  map[string][]*types.Func      // by name
 	callees  map[*types.Func][]*types.Func // the answers of namedBy so far
 	initial  map[*types.Var]ast.Expr
-	embedded map[*types.TypeName]bool // in any struct
+	embedded map[*types.TypeName]bool      // in any struct
+	guessed  map[*types.Func][]*types.Func // and the methods that are only guessed
 	usage
+	guesses
 
 	typeArguments  map[*types.TypeParam][]types.Type
 	implementers   map[*types.Func][]*types.Func // the answers of implementations so far
@@ -53,6 +55,7 @@ func Load(contents map[string][]byte, tags []string, knowsFormats bool) (*Source
 			Types:      map[ast.Expr]types.TypeAndValue{},
 			Defs:       map[*ast.Ident]types.Object{},
 			Uses:       map[*ast.Ident]types.Object{},
+			Implicits:  map[ast.Node]types.Object{},
 			Selections: map[*ast.SelectorExpr]*types.Selection{},
 			Instances:  map[*ast.Ident]types.Instance{},
 		},
@@ -76,6 +79,7 @@ func Load(contents map[string][]byte, tags []string, knowsFormats bool) (*Source
 	s.findErrorVariables()
 	s.surveyVariables()
 	s.surveyTypeArguments()
+	s.surveyUntyped()
 	return s, nil
 }
 
@@ -176,6 +180,7 @@ func (s *Source) index() {
 	s.funcs = map[*types.Func]*ast.FuncDecl{}
 	s.methods = map[string][]*types.Func{}
 	s.callees = map[*types.Func][]*types.Func{}
+	s.guessed = map[*types.Func][]*types.Func{}
 	s.embedded = map[*types.TypeName]bool{}
 	s.implementers = map[*types.Func][]*types.Func{}
 	s.standIns = map[*types.Var]*types.Func{}

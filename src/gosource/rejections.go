@@ -37,15 +37,20 @@ func (s *Source) walk(fn *types.Func, visit func(node ast.Node, isCode bool)) {
 }
 
 // Reach returns a function, and then every function in the source that it names, however
-// indirectly. An interface's method counts as naming each method that implements it.
-func (s *Source) Reach(start *types.Func) []*types.Func { return s.reachBy(start, s.implementations) }
+// indirectly. An interface's method counts as naming each method that implements it, and a method
+// of a value that has no type as naming each that it's guessed to be.
+func (s *Source) Reach(start *types.Func) []*types.Func { return s.reachBy(start, true) }
 
-// reachBy is told which functions in the source a name stands for.
-func (s *Source) reachBy(start *types.Func, meanings func(named *types.Func) []*types.Func) []*types.Func {
+// reachBy only goes by what's named for certain, unless it's told to take in what may be meant.
+func (s *Source) reachBy(start *types.Func, takesAny bool) []*types.Func {
 	reached := []*types.Func{start}
 	seen := map[*types.Func]bool{start: true}
 	for i := 0; i < len(reached); i++ {
-		for _, named := range s.namedBy(reached[i]) {
+		all, meanings := s.namedBy(reached[i]), s.itself
+		if takesAny {
+			all, meanings = slices.Concat(all, s.guessed[reached[i]]), s.implementations
+		}
+		for _, named := range all {
 			for _, fn := range meanings(named) {
 				if !seen[fn] {
 					seen[fn] = true
@@ -66,6 +71,8 @@ func (s *Source) namedBy(caller *types.Func) []*types.Func {
 				all = append(all, named.Origin())
 			} else if v, ok := s.Uses[name].(*types.Var); ok && s.standIns[v] != nil {
 				all = append(all, s.standIns[v])
+			} else if selector, ok := node.(*ast.SelectorExpr); ok {
+				s.guessed[caller] = append(s.guessed[caller], s.GuessedMethods(selector)...)
 			}
 		})
 		s.callees[caller] = all
@@ -94,8 +101,13 @@ func (s *Source) Rejections(fn *types.Func) (found []ast.Node) {
 			if _, isLiteral := ast.Unparen(node.X).(*ast.CompositeLit); isCode && isLiteral && IsError(s.TypeOf(node)) {
 				add(node)
 			}
+		case *ast.AssignStmt:
+			target, value := s.Variable(node.Lhs[len(node.Lhs)-1]), ast.Unparen(node.Rhs[len(node.Rhs)-1])
+			if node.Tok == token.ASSIGN && s.mayBeError[target] && !s.IsNil(value) && s.returnsOutsideError(node) {
+				add(value)
+			}
 		case *ast.ReturnStmt:
-			if !ReturnsError(s.signatureAround(node)) {
+			if !ReturnsError(s.signatureAround(node)) && !s.returnsOutsideError(node) {
 				break
 			}
 			if len(node.Results) == 0 {

@@ -38,7 +38,7 @@ func (s *Source) Validators(extraNames []string) ([]*types.Func, error) {
 	reach := map[*types.Func][]*types.Func{}
 	callers := map[*types.Func][]*types.Func{}
 	for _, fn := range candidates {
-		reach[fn] = s.reachBy(fn, s.itself) // A call through an interface isn't followed, so it gives no rules.
+		reach[fn] = s.reachBy(fn, false) // A call through an interface, or one that's guessed, gives no rules.
 		for _, helper := range reach[fn][1:] {
 			callers[helper] = append(callers[helper], fn)
 		}

@@ -231,6 +231,7 @@ fn Tracer.apply(
     (:any_error, _) => :error([any_error()])
     (:reword, [wrapping, :error(inside)]) => :error(reworded(wrapping, copy inside))
     (:perhaps_error, [a]) => @perhaps_error(source, a)
+    (:guessed_error, [_, ..]) => @guessed_error(source, operands[1..])
     else => none
   }
 
@@ -308,8 +309,29 @@ fn Tracer.holding(edit self, wrapper: Value, wordings: [Value]) -> Value? {
   :error(causes.only_if(own.when, held))
 }
 
-// If the value is a nil pointer, it makes an error that isn't nil.
+// If the value is a nil pointer, it makes an error that isn't nil. Causes that need the server
+// anyway are kept apart, for their lines.
 fn Tracer.perhaps_error(edit self, source: Snippet, value: Value) -> Value {
-  is_set = causes.any_of(@as_causes(source, value))
-  :error([cause_at(source, either(is_set, @unknown_condition(source, [value])))])
+  var found = @as_causes(source, value)
+  if value is not :error([_, ..]) or not found.all(cause => cause.when.has_unknown()) {
+    found = [cause_at(source, causes.any_of(found))]
+  }
+
+  edit first = found[0]
+  first.when = either(first.when, @unknown_condition(source, [value]))
+  :error(found)
+}
+
+// Takes the results of the methods that a call may be. It may be none of them, so its error only
+// gets their lines and messages, and each condition is a new unknown.
+fn Tracer.guessed_error(edit self, source: Snippet, results: [Value]) -> Value? {
+  var found = List<Cause>()
+  for result in results {
+    (:error(errors) | :several([.., :error(errors)])) = result else continue
+    for cause in causes.once_each(causes.possible(errors)) {
+      found.push(Cause { ..cause, when: @unknown_condition(source) })
+    }
+  }
+
+  if found.is_empty() { none } else { :error(causes.handed_on(source.place, found)) }
 }
