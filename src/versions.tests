@@ -1,0 +1,37 @@
+// Before Go 1.22, all passes of a loop share its variables. The first test is the owner's sample.
+import ./samples { findings_in, outline }
+
+const head = `
+  package form
+  import ("errors"; "example.com/db")
+  type Person struct{ Phone string; Boss *Person; Tags []string }
+  type Report struct{ Inspector, Witness Person; Crew []Person }
+  var bad = errors.New("phone needed")
+  func reachable(p *Person) error { if p.Phone == "" { return bad }; return nil }
+  `
+
+// `manifest` is go.mod, if there is one, and `top` is the file's first line.
+fn checks(body: Str, manifest: Str? = "module m\ngo 1.21", top: Str = "") -> List<Text> {
+  source = "{top}\n{head}\nfunc Validate(r *Report) error \{\n{body}\nreturn nil }"
+  var files: List<(Str, Str)> = [("a.go", source)]
+  if manifest is some(text) { files.push(("go.mod", text)) }
+  outline(findings_in(files))
+}
+
+const keeps_first = `
+  var first *Person
+  for i, p := range []Person{r.Inspector, r.Witness} { if i == 0 { first = &p } }
+  if first.Phone == "" { return bad }
+  `
+
+const inspector = "[!=,[text,Inspector.Phone],'']"
+
+test "a pointer that's kept beyond its pass gives no rule before Go 1.22" {
+  expect checks(keeps_first) == ["server"]
+  expect checks(keeps_first, "module m") == ["server"]
+  expect checks(keeps_first, none) == ["server"]
+  expect checks(keeps_first, "module m\ngo 1.24", "//go:build go1.21") == ["server"]
+  expect checks(keeps_first, "module m\ngo 1.22") == [inspector]
+  expect checks(`for _, p := range r.Crew { if err := reachable(&p); err != nil { return err } }`)
+    == ["[each,Crew,[!=,[text,Crew[].Phone],'']]"]
+}
