@@ -35,6 +35,7 @@
 - A rejection is a line that panics, returns anything but a plain nil as its error, makes an error, or assigns, appends or joins one that isn't just a local variable's.
 - Collected errors don't depend on a later `continue`, or on an early return that hands them on, in their own branch or another. But a return from inside a loop over one of the form's lists may keep them on the server, even if they were collected before the loop.
 - Some checks stay on the server although they need only the form: `len([]rune(s))`, a whole number converted to a float, `slices.Contains` on one of the form's lists, `errs != nil` on a slice, a loop over a table of structs, and most of a long run of `err = fmt.Errorf("…: %w", err)` that collects errors.
+- Before Go 1.22, each of a loop's items counts as changed once a kept pointer to its variable is written through, or once a closure or outside code gets hold of that variable.
 - Once generic code has used a field whose type is a type parameter, as `Get` does in an `Optional[T]`, that field counts as changed.
 - A package variable that holds a number or a text counts as a setting, since a linker flag can set it. Only constants give limits. An exported slice or map counts as one too if there's no go.mod, if another module in SERVER uses its name, or if the server imports a package of its own that wasn't read.
 - A validator or a form is named after its folder, as in `internal/forms.Visit`, or at the top of SERVER after its package. A folder with that package's name gets `./` before it.

@@ -39,6 +39,7 @@ A condition stays whole, even one with `||`. So all of a check stays on the serv
 - arithmetic, a format (but see below), the order of texts, or the order of a list's items
 - a field that may have been changed by then, or that JSON doesn't fill in the plain way
 - a variable that a closure or a pointer could change, other than by wrapping the error in it
+- before Go 1.22, a pointer to a loop's variable that's kept beyond its pass. The version is that of the file's `//go:build` line, or else of go.mod. With neither, it counts as older
 - in generic code, a field whose type is a type parameter, or a conversion or a zero value of one
 - a method of a value that came through outside code, such as an item of `slices.Concat(a, b)` or an `Opt[time.Duration]`, or a helper whose error type is from outside. Their checks are still listed
 - a closure that isn't a wrapper, recursion, or a function with `goto`, `fallthrough` or any `defer` but an unlock or a wrapper
@@ -141,6 +142,7 @@ More tests ask Go about every combination of a few lists of cases:
 - [test/formats.py](test/formats.py): about 2,300 format checks each get a rule that gives just Go's answers. They have random patterns, awkward characters, letters with odd cases, February 29 of every year, and times a nanosecond apart. A test in Go checks the cases of every character.
 - [test/answers.py](test/answers.py): about 950 validators look up answers of many types, by awkward keys, and after changes to the map. No rule refuses a good form, and the lookups above give just Go's answers. Also, 300 random validators keep their rules when their fields are moved into maps.
 - [test/sharing.py](test/sharing.py), which doesn't ask Go: 400 random validators that return each error before the next check give the same checks and messages with one `err` as with one for each check.
+- [test/versions.py](test/versions.py): no rule refuses a good form because a pointer to a loop's variable was kept, in Go 1.21 or 1.22, however the version is asked for.
 - [test/tables.py](test/tables.py): no rule refuses a good form because a slice or a map of choices was changed, here or from another package or module.
 - [test/accounting.py](test/accounting.py): a check's line is in one of the two files, whichever way its error is made and kept, and whether it's reached by name or through an interface.
 - [test/receivers.py](test/receivers.py): so it is if its method's receiver came through outside code, or its error's type is from outside.

@@ -717,7 +717,7 @@ func (t *translator) rangeLoop(s *ast.RangeStmt, to jump) []Statement {
 		loop.Position = t.target(s.Key)
 	}
 	if s.Value != nil {
-		loop.Item = t.target(s.Value)
+		loop.Item, loop.SharesItem = t.target(s.Value), t.IsSharedByPasses(t.Variable(s.Value))
 	}
 	return []Statement{StatementRepeat{loop}}
 }
@@ -831,7 +831,11 @@ func (t *translator) expression(e ast.Expr) Expression {
 // captured translates the variables that a closure may change, which aren't copies.
 func (t *translator) captured(literal *ast.FuncLit) (all []Expression) {
 	for _, name := range t.Captured(literal) {
-		all = append(all, t.expression(name))
+		if t.IsSharedByPasses(t.Variable(name)) {
+			all = append(all, t.apply(literal, OperatorAddress, name)) // It may be used in a later pass.
+		} else {
+			all = append(all, t.expression(name))
+		}
 	}
 	return all
 }

@@ -64,6 +64,7 @@ pub data Loop {
   subject: Expression,
   position: Target,
   item: Target,
+  shares_item: Bool,  // its passes have one variable for that, which a pointer could show
   body: List<Statement>,
 }
 

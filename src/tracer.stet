@@ -6,6 +6,7 @@ part tracer/collections
 part tracer/deferred
 part tracer/expressions
 part tracer/loops
+part tracer/passes
 part tracer/piles
 part tracer/returned
 part tracer/statements
@@ -46,6 +47,8 @@ type Tracer {
   running: List<FunctionId>,
   // For each loop that is running, the list in the form that it goes over.
   open_lists: List<FieldPath?> = [],
+  // The items of each loop so far whose passes share a variable.
+  shared_items: List<List<Value>> = [],
   // What has to hold for the statement in hand to be reached, in its function and in the callers.
   guards: List<Condition> = [],
   // The errors that errors.Join has collected, and that haven't been compared with nil since.
@@ -143,6 +146,9 @@ fn cause_at(source: Snippet, take when: Condition) -> Cause {
 // Call this whenever a value is lost track of, since the form could then be changed through it.
 fn Tracer.let_go(edit self, source: Snippet, value: Value) {
   match value {
+    :part(Part { home: :pointer_to(shared) | :outlived(shared), .. }) => {
+      @let_go(source, :list(copy @shared_items[shared]))
+    }
     :part(part) => if @change_to(part.path) is none {
       is_to_map = part.is_in_map or part.shape is :map(_) | :address(:map(_))
       @changes.push(Change { path: part.path, source, is_to_map })
@@ -182,6 +188,10 @@ fn is_within(path: Str, outer: Str) -> Bool {
 
 // Returns why a tablet doesn't know what a part holds now, or none if it does.
 fn Tracer.obstacle(self, source: Snippet, part: Part) -> Text? {
+  if part.home is :outlived(_) {
+    return "{quoted(source)} is read through a loop's variable, which passes share before Go 1.22"
+  }
+
   if not part.is_readable {
     if part.path.contains(any_key) {
       return "{quoted(source)} has a key that isn't constant, or can't be in a path"

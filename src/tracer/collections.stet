@@ -35,7 +35,13 @@ fn Tracer.index(edit self, source: Snippet, base: Value, key: Value) -> Value? {
   @let_go(source, key)  // A map keeps a key that's assigned to.
   if base is :part(list) and list.shape is :list(shape) {
     is_readable = list.is_readable and key == :position(list.path)
-    return :part(Part { ..list, path: "{list.path}[]", shape, is_readable })
+    return :part(Part {
+      ..list,
+      path: "{list.path}[]",
+      shape,
+      is_readable,
+      home: list.home.copied(),
+    })
   }
 
   if base is :part(map) and map.shape is :map(shape) { return :part(answer_in(map, shape, key)) }
@@ -54,10 +60,16 @@ const any_key = ".]"
 
 fn answer_in(map: Part, shape: Shape, key: Value) -> Part {
   if key is :term(:literal(:text(name))) and form.answer_path(map.path, name) is some(path) {
-    return Part { ..map, path, shape, is_in_map: true }
+    return Part { ..map, path, shape, is_in_map: true, home: map.home.copied() }
   }
 
-  Part { path: "{map.path}{any_key}", shape, is_readable: false, is_in_map: true }
+  Part {
+    path: "{map.path}{any_key}",
+    shape,
+    is_readable: false,
+    is_in_map: true,
+    home: map.home.copied(),
+  }
 }
 
 fn Tracer.look_up(edit self, source: Snippet, lookup: Lookup, key: Value) -> Value? {

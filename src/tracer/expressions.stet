@@ -168,7 +168,10 @@ fn Tracer.field(edit self, source: Snippet, base: Value, name: Str, shape: Shape
 }
 
 fn Tracer.address(edit self, source: Snippet, place: Value) -> Value {
-  if place is :part(part) { return :part(Part { ..part, shape: :address(part.shape) }) }
+  if place is :part(part) {
+    return :part(Part { ..part, shape: :address(part.shape), home: part.home.addressed() })
+  }
+
   if place is :wording(_) and wording.holds_error(place) { return :error(@raised(source, place)) }
   @let_go(source, place)
   @unknown(source, [place])
@@ -251,7 +254,7 @@ fn Tracer.parse_error(edit self, source: Snippet, layout: Value, text: Value) ->
 
 fn pointee(part: Part) -> Value? {
   (:pointer(shape) | :address(shape)) = part.shape else return none
-  :part(Part { ..part, shape })
+  :part(Part { ..part, shape, home: part.home.followed() })
 }
 
 fn Tracer.is_set(edit self, source: Snippet, value: Value) -> Value? {

@@ -95,6 +95,7 @@ fn Tracer.store(
   take value: Value,
   edit locals: Locals,
 ) {
+  if edit value is :part(part) { part.home = part.home.copied() }
   match target {
     :variable(variable) if variable.is_shared => {
       locals[variable.id] = @bounded(source, @without_items(source, value))
