@@ -147,3 +147,39 @@ test "formats only get rules with the option, which also raises the version" wit
       and rules.starts_with("\{\"version\":{version},")
   })
 }
+
+test "--no-cgo reads the files of a build that has cgo off" with scenarios {
+  with_tool(() => {
+    write_file(
+      "photos/form.go",
+      `
+        package form
+        import "errors"
+        type Report struct{ Photos []string; Sketch string }
+        func Validate(r *Report) error {
+          if len(r.Photos) > maxPhotos { return errors.New("too many photos") }
+          return checkSketch(r)
+        }
+        `,
+    )
+
+    with_cgo = `
+      package form
+      import "errors"
+      const maxPhotos = 1
+      func checkSketch(r *Report) error { if r.Sketch == "" { return errors.New("no") }; return nil }
+      `
+
+    without = `package form; const maxPhotos = 5; func checkSketch(*Report) error { return nil }`
+    write_file(
+      "photos/with.go",
+      each("//go:build cgo\n{with_cgo}", with_cgo.replace(`"errors"`, `("C"; "errors")`)),
+    )
+    write_file("photos/without.go", "//go:build !cgo\n{without}")
+
+    (option, rule_count, most) = each(("", 2, 1), (" --no-cgo", 1, 5))
+    expect run_command("photos out{option}")
+      == CommandResult { stdout: "form.Validate: {rule_count} extracted, 0 server-only\n" }
+    expect read_file("out/rules.json") is some(rules) and rules.contains(`"Photos"],` + "{most}]")
+  })
+}
