@@ -3,7 +3,7 @@
 Lifts the field checks out of a Go server's validators into plain rules for an offline form, and lists the checks that must stay on the server.
 
     stet build                     # needs Go 1.24 or later, and a C compiler
-    tmp/main example tmp/rules     # formrules SERVER OUT [--formats]
+    tmp/main example tmp/rules     # formrules SERVER OUT [--formats] [--no-cgo]
 
 SERVER is the folder that has the server's go.mod. Its code is never run, and neither Go nor its dependencies need be installed. Keep the folder main.foreign beside the program. It exits with 1 if the source doesn't parse, has no validator or lacks one that's named, 2 for a wrong option or a file that can't be read, and 3 if it can't write. If rules.json can't be written, the last server-only.txt is put back, and two runs for one OUT take turns. After a kill, the two files may differ until the next run.
 
@@ -50,7 +50,7 @@ It takes for granted that:
 - a tablet sends a list as an array, and never as base64, whenever its items' type is from outside, as in `[]uuid.UUID`. That's any type that's declared in code that isn't read with the form's module, or is defined as such a type. So that list's size gives rules, while a list that's known to be bytes gives none
 - a tablet sends a time field as RFC 3339. The server can't read any other, nor one with a leap second or a small `t` or `z`, and no rule checks that
 - the server refuses the form if the validator returns an error or panics
-- SERVER holds the whole server, built for linux/amd64 with the tags given by `--tag`
+- SERVER holds the whole server, built for linux/amd64 with the tags given by `--tag`. **Cgo counts as on,** since the source can't tell. For a server that's built with `CGO_ENABLED=0`, pass `--no-cgo`, which reads just the files that such a build does, and so none that imports "C"
 - `String` and `Error` methods don't change the form
 
 ### Answers in a map
@@ -148,4 +148,5 @@ More tests ask Go about every combination of a few lists of cases:
 - [test/receivers.py](test/receivers.py): so it is if its method's receiver came through outside code, or its error's type is from outside.
 - [test/refusals.py](test/refusals.py): a validator that can refuse a form has a rule or an entry, however it's declared, and whether it refuses by a result, a panic or a change.
 - [test/messages.py](test/messages.py): a constant in a message reads as it does in Go's, under `%c`, `%d`, `%v`, `%s` and `%q`.
+- [test/builds.py](test/builds.py): the validators come from just the files that Go builds, with cgo on or off, and with or without tags.
 - [test/layouts.py](test/layouts.py): the validators come from just the folders that Go counts as packages, and no two share a name.

@@ -1,6 +1,6 @@
 // Whatever way a validator has to refuse a form, the two files say something of it.
 import ./golang { Go }
-import ./syntax { SourceFile }
+import ./syntax { Build, SourceFile }
 
 // This is one line, so that a sample's first line is line 2.
 const head =
@@ -8,7 +8,9 @@ const head =
 
 fn reports_of(code: Str, named: [Text] = []) -> List<Report> {
   source = "{head}\n{code}"
-  reports(Go.load([SourceFile { name: "a.go", contents: copy source.bytes }], [], named, false))
+  reports(
+    Go.load([SourceFile { name: "a.go", contents: copy source.bytes }], Build {}, named, false)
+  )
 }
 
 fn tallies(code: Str) -> List<Text> { reports_of(code).map(report => report.tally()) }

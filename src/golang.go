@@ -20,12 +20,12 @@ import (
 	"formrules/src/gotext"
 )
 
-func Load(files []SourceFile, tags []string, validators []string, knowsFormats bool) (Program, error) {
+func Load(files []SourceFile, build Build, validators []string, knowsFormats bool) (Program, error) {
 	contents := map[string][]byte{}
 	for _, file := range files {
 		contents[file.Name] = file.Contents
 	}
-	source, err := gosource.Load(contents, tags, knowsFormats)
+	source, err := gosource.Load(contents, build.Tags, build.HasCgo, knowsFormats)
 	if err != nil {
 		return Program{}, err
 	}

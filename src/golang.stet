@@ -1,12 +1,12 @@
 // Reads the server's source with Go's own parser and type checker. golang.go answers the port.
 import glue
 import ./pattern { Pattern }
-import ./syntax { Casing, Program, SourceFile }
+import ./syntax { Build, Casing, Program, SourceFile }
 
 pub port Go {
   // `validators` names functions to read besides those that are found by their names.
   // Without `knows_formats`, the functions that check a format are just code from outside.
-  load(files: [SourceFile], tags: [Text], validators: [Text], knows_formats: Bool) readonly
+  load(files: [SourceFile], build: Build, validators: [Text], knows_formats: Bool) readonly
     -> Program fails glue.LibraryError
 
   // Whether a regular expression is found in a text, or none if it doesn't compile.

@@ -2,7 +2,7 @@ import ./syntax { Body, SourceFile }
 
 fn load(files: [(Str, Str)], tags: [Text] = [], validators: [Text] = []) -> Program {
   sources = files.map(((name, text)) => SourceFile { name, contents: copy text.bytes })
-  Go.load(sources, tags, validators, false)
+  Go.load(sources, Build { tags }, validators, false)
 }
 
 // Each validator's name, and the type of its form.

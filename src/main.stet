@@ -8,7 +8,7 @@ import ./extract
 import ./golang { Go }
 import ./output { Report }
 import ./saving
-import ./syntax { Program, SourceFile }
+import ./syntax { Build, Program, SourceFile }
 
 // **The last rules stay** unless all of the source was read and parsed.
 claim before saving.save(_, _, _) { analyze returned _ }
@@ -20,6 +20,7 @@ data Options {
   out: cli.File,           // the folder to write rules.json and server-only.txt in
   validators: List<Text>,  // also read this function, as in Server.accept
   tags: List<Text>,        // a build tag that the server is built with
+  no_cgo: Bool,            // the server is built with CGO_ENABLED=0
   formats: Bool,           // also check codes, addresses and dates, which needs newer tablets
 }
 
@@ -59,7 +60,12 @@ fn read_source(server: Path) -> List<SourceFile> {
 
 fn parse(files: [SourceFile], options: Options, knows_formats: Bool) -> Program {
   tags = options.tags.flat_map(given => given.split(',').map(tag => copy tag))
-  Go.load(files, tags, options.validators, knows_formats) catch e {
+  Go.load(
+    files,
+    Build { tags, has_cgo: not options.no_cgo },
+    options.validators,
+    knows_formats,
+  ) catch e {
     fail Failure.bad_source(e.message)
   }
 }

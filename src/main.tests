@@ -170,16 +170,23 @@ test "--no-cgo reads the files of a build that has cgo off" with scenarios {
       func checkSketch(r *Report) error { if r.Sketch == "" { return errors.New("no") }; return nil }
       `
 
-    without = `package form; const maxPhotos = 5; func checkSketch(*Report) error { return nil }`
+    without = `
+      package form
+      import "errors"
+      const maxPhotos = 5
+      func checkSketch(r *Report) error { if len(r.Sketch) > 5000 { return errors.New("no") }; return nil }
+      `
+
     write_file(
       "photos/with.go",
       each("//go:build cgo\n{with_cgo}", with_cgo.replace(`"errors"`, `("C"; "errors")`)),
     )
     write_file("photos/without.go", "//go:build !cgo\n{without}")
 
-    (option, rule_count, most) = each(("", 2, 1), (" --no-cgo", 1, 5))
+    (option, most, needs_sketch) = each(("", 1, true), (" --no-cgo", 5, false))
     expect run_command("photos out{option}")
-      == CommandResult { stdout: "form.Validate: {rule_count} extracted, 0 server-only\n" }
-    expect read_file("out/rules.json") is some(rules) and rules.contains(`"Photos"],` + "{most}]")
+      == CommandResult { stdout: "form.Validate: 2 extracted, 0 server-only\n" }
+    rules = read_file("out/rules.json") else panic("no rules")
+    expect rules.contains(`"Photos"],` + "{most}]") and rules.contains("required") == needs_sketch
   })
 }

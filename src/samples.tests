@@ -4,7 +4,7 @@ import ./findings { Finding }
 import ./golang { Go }
 import ./notation
 import ./summary
-import ./syntax { SourceFile }
+import ./syntax { Build, SourceFile }
 
 // This is one line, so that a sample's first line is line 2.
 const preamble = `package p; import ("errors"; "fmt"; "slices"; "strings"; "unicode/utf8"; "sync"; "regexp"; "time"; "example.com/db"); `
@@ -14,9 +14,9 @@ const preamble = `package p; import ("errors"; "fmt"; "slices"; "strings"; "unic
 
 pub fn findings_in(files: [(Str, Str)], knows_formats: Bool = false) -> List<Finding> {
   sources = files.map(((name, text)) => SourceFile { name, contents: copy text.bytes })
-  plain = Go.load(sources, [], [], false)
+  plain = Go.load(sources, Build {}, [], false)
   reports = if knows_formats {
-    extract.reports_with_formats(plain, Go.load(sources, [], [], true))
+    extract.reports_with_formats(plain, Go.load(sources, Build {}, [], true))
   } else {
     extract.reports(plain)
   }

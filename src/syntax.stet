@@ -6,6 +6,9 @@ import ./place { Place }
 // `name` is the file's path below the server's folder.
 pub data SourceFile { name: Text, contents: List<u8> }
 
+// How the server is built, which decides the files that are read.
+pub data Build { tags: List<Text> = [], has_cgo: Bool = true }
+
 // A function's position in its Program.
 pub type FunctionId = Size
 

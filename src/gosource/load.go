@@ -14,6 +14,7 @@ import (
 	"path"
 	"regexp"
 	"slices"
+	"strconv"
 	"strings"
 )
 
@@ -49,7 +50,7 @@ type Source struct {
 
 // Load reads the files, by their slash-separated names, that a build for linux/amd64 with these
 // tags would use. Type errors don't fail it, since no import from outside the module is read.
-func Load(contents map[string][]byte, tags []string, knowsFormats bool) (*Source, error) {
+func Load(contents map[string][]byte, tags []string, hasCgo, knowsFormats bool) (*Source, error) {
 	s := &Source{
 		Info: &types.Info{
 			Types:      map[ast.Expr]types.TypeAndValue{},
@@ -67,7 +68,7 @@ func Load(contents map[string][]byte, tags []string, knowsFormats bool) (*Source
 
 		knowsFormats: knowsFormats,
 	}
-	if err := s.parse(tags); err != nil {
+	if err := s.parse(tags, hasCgo); err != nil {
 		return nil, err
 	}
 	for _, folder := range slices.Sorted(maps.Keys(s.folders)) {
@@ -83,9 +84,9 @@ func Load(contents map[string][]byte, tags []string, knowsFormats bool) (*Source
 	return s, nil
 }
 
-func (s *Source) parse(tags []string) error {
+func (s *Source) parse(tags []string, hasCgo bool) error {
 	target := build.Context{
-		GOOS: "linux", GOARCH: "amd64", Compiler: "gc", CgoEnabled: true,
+		GOOS: "linux", GOARCH: "amd64", Compiler: "gc", CgoEnabled: hasCgo,
 		BuildTags: tags, ReleaseTags: build.Default.ReleaseTags, JoinPath: path.Join,
 		OpenFile: func(name string) (io.ReadCloser, error) {
 			return io.NopCloser(bytes.NewReader(s.contents[name])), nil
@@ -98,7 +99,7 @@ func (s *Source) parse(tags []string) error {
 		folder := path.Dir(name)
 		if isBuilt, err := target.MatchFile(folder, path.Base(name)); err != nil {
 			return err
-		} else if !isBuilt {
+		} else if !isBuilt || !hasCgo && importsC(s.contents[name]) {
 			continue
 		}
 		file, err := parser.ParseFile(s.Fset, name, s.contents[name], parser.SkipObjectResolution)
@@ -112,6 +113,15 @@ func (s *Source) parse(tags []string) error {
 		s.Files = append(s.Files, file)
 	}
 	return nil
+}
+
+// importsC leaves a syntax error for the full parse to report.
+func importsC(contents []byte) bool {
+	file, err := parser.ParseFile(token.NewFileSet(), "", contents, parser.ImportsOnly)
+	return err == nil && slices.ContainsFunc(file.Imports, func(each *ast.ImportSpec) bool {
+		importPath, _ := strconv.Unquote(each.Path.Value)
+		return importPath == "C"
+	})
 }
 
 type importer func(importPath string) (*types.Package, error)
