@@ -77,6 +77,8 @@ These stay on the server, and don't hold back the map's other checks:
 ## The rule file
 A form is valid on the tablet if the `check` of each of its validator's rules is true. `kind` (required, range, choice, format or other), `field` and `message` are only for display. `source` is where the error is made, and then each line that hands it on. [test/tablet.py](test/tablet.py) is a whole evaluator.
 
+`kind` and `field` usually come from the last part of a check, and the earlier parts count as its condition. There's one exception, for a check whose parts must all hold, counting the `if`s and early returns that lead to it. If its last part tests a tick box, or that a field equals a constant text that isn't empty, and just one other part says that a text (trimmed or not) or a list is empty or that a field is missing, the rule is `required` on that field. So `r.Site == "" && !r.Draft` requires `site`. **That's the limit:** `r.Site == "" && r.Score > 3` still names `score`, and with two empty fields before it, a tick box is still the one that's named. Write the condition first to avoid that.
+
 A check is `true`, `false` or one of these, where a value is also any JSON text or number:
 
 | | Means |

@@ -16,10 +16,55 @@ fn demand(rule: Check) -> read Check {
 }
 
 pub fn kind_of(rule: Check) -> Kind {
+  if blank_field(rule) is not none { return :required }
   if shaped_field(rule) is none { kind_of_demand(demand(rule)) } else { :format }
 }
 
-pub fn field_of(rule: Check) -> Text { shaped_field(rule) else first_field(rule) }
+pub fn field_of(rule: Check) -> Text {
+  blank_field(rule) else shaped_field(rule) else first_field(rule)
+}
+
+// The field that a rule requires, where its condition is written last: `site == "" && !draft`.
+fn blank_field(rule: Check) -> Text? {
+  if not is_switch(demand(rule)) { return none }
+  [blank] = conditions_of(rule).filter(part => says_blank(part)) else return none
+  first_field(blank)
+}
+
+// Whether a demand comes from testing a tick box, or that a field is a text that isn't empty.
+fn is_switch(check: Check) -> Bool {
+  match check {
+    :test(:is_true(_), _) => true
+    :both(:test(:is_set(path), true), :test(:is_true(same), _)) => path == same
+    :among(_, [:text(text)], false) => not text.is_empty()
+    else => false
+  }
+}
+
+// The parts that all have to hold for a rule to make its demand.
+fn conditions_of(rule: Check) -> List<Check> {
+  match rule {
+    :when(guard, then) => parts_of(guard) + conditions_of(then)
+    :each_item(_, then) => conditions_of(then)
+    else => []
+  }
+}
+
+fn parts_of(guard: Check) -> List<Check> {
+  if guard is :both(a, b) { parts_of(a) + parts_of(b) } else { [copy guard] }
+}
+
+// Whether a condition says that a text or a list is empty, or that a field is missing.
+fn says_blank(check: Check) -> Bool {
+  match check {
+    :among(_, [:text("")], true) | :test(:is_set(_), false) => true
+    :among(size, [:number("0")], true)
+      | :test(:less(size, :literal(:number("1"))), true)
+      | :test(:less(:literal(:number("0")), size), false) => is_size(size)
+    :either(a, b) => says_blank(a) and says_blank(b) and first_field(a) == first_field(b)
+    else => false
+  }
+}
 
 // The field whose shape a rule demands. A match that comes before a test of another field is just
 // a condition, as when the limit on a note depends on the kind in any case.

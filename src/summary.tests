@@ -1,4 +1,4 @@
-import ./samples { labels }
+import ./samples { findings_in, labels, labels_of }
 
 test "a required field is named even if its condition is written second" {
   body = `
@@ -60,6 +60,20 @@ test "the one empty field is required, wherever it is among the parts before a s
   expect label_of([blank, last], is_nested) == ["required {field}: bad"]
   expect label_of([`f.Score == 0`, blank, last], is_nested) == ["required {field}: bad"]
   expect label_of([blank, `f.Kind == "a"`, last], is_nested) == ["required {field}: bad"]
+}
+
+test "a tick box may be behind a pointer" {
+  source = `
+    package p
+    import "errors"
+    type Form struct{ Site string; Draft *bool }
+    func Validate(f Form) error {
+      if f.Site == "" && (f.Draft == nil || !*f.Draft) { return errors.New("no") }
+      return nil
+    }
+    `
+
+  expect labels_of(findings_in([("a.go", source)])) == ["required Site: no"]
 }
 
 test "any other check is labeled by its last part" {
