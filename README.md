@@ -131,6 +131,7 @@ A few steps of tracing are proved on their own. That they're used in the right p
 - Simplifying a condition keeps its meaning.
 - When a comparison of fields and constants gives a condition, it's the right one. So is a search for a text or a number in a list of choices. This leaves out times, texts whose case was changed, lookups in a map of constants and `len(errs) > 0`. It also takes for granted that equal numbers are written alike.
 - After an `if`, the error is set just when the branch that's taken sets it, and it has that branch's source lines. An error also keeps its lines when it's made or handed on, and when repeated or impossible checks are removed.
+- A check is only picked to be cleared from an error variable if every form that fails it has already left by a return or a jump. That all such checks are picked is only tested.
 - An answer's path is its map's path and then its whole key, which can't be read as two names or as a list's item.
 - Adding a deferred wrapper's words to an error changes none of its conditions.
 

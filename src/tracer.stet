@@ -12,8 +12,8 @@ part tracer/returned
 part tracer/statements
 
 import ./causes { Cause, MayAccept, Trail }
-import ./condition { Condition, Unknown, both, either, opposite }
-import ./form { FieldPath, Term }
+import ./condition { Condition, Unknown, both, either, holds, opposite }
+import ./form { FieldPath, Term, World }
 import ./formats { among }
 import ./place { Place }
 import ./syntax {

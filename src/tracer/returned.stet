@@ -34,7 +34,7 @@ fn Tracer.clear_errors(
   if exits.is_empty() or always_exits(exits) { return }
   for id, edit value in locals {
     :error(held) = value else continue
-    cleared = held.filter(cause => exits.any(exit => cause.when.implies(exit.when)))
+    cleared = ruled_out(held, exits)
 
     // If the error can't be nil here, what follows is never run, and mustn't seem to wrap a nil.
     if cleared.is_empty() or @is_set_here(cleared) { continue }
@@ -48,6 +48,17 @@ fn Tracer.clear_errors(
   }
 
   if exits.any(exit => exit.way is :leave(_, _)) { clearing.held_elsewhere = errors_in(locals) }
+}
+
+fn ruled_out(held: [Cause], exits: [Exit]) -> List<Cause> {
+  // **No live error is cleared.** Wherever one of these holds, the statement has been left.
+  claim every cause in result, world: World {
+    if holds(cause.when, world) {
+      any exit in exits { holds(exit.when, world) }
+    }
+  }
+
+  held.filter(cause => exits.any(exit => cause.when.implies(exit.when)))
 }
 
 fn Exit.errors(self) -> List<Cause> {
