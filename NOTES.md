@@ -1,7 +1,7 @@
 # Notes
 
 ## Open questions about the spec
-- Should a question such as `Answers["1.2"]` get rules? Today's tablets would read the path `answers.1.2` as the `2` inside `1`, and so refuse good forms. For now rules 1 and 11 win, and a key that's empty or has a dot, a bracket or U+FFFD stays on the server. Giving it rules would take a new way to write a path, and so an update of the tablets.
+None.
 
 ## Rules that must always hold
 1. The tablet never refuses a form that the server would accept.

@@ -32,7 +32,7 @@ A package variable of a function type is a validator by the same names. It can b
 
 Its **form** is the struct parameter or receiver that it's named after, or else the only one with JSON tags, or else the only one. Where several fit, a method called just `Validate` takes its receiver, and any other validator gets no rules.
 
-It follows helpers throughout the module, early returns, `if`, `switch`, loops over the form's lists, errors that are wrapped or collected, and slices and maps of constants that nothing changes. Wrapping a helper's error, as in `fmt.Errorf("item %d: %w", i+1, err)`, only changes the messages and sources of its rules. That includes a deferred function that does nothing but wrap a result that isn't nil. A wrapper may lose rules if it's code from outside the module, or if it keeps a part of the form that could be changed through it, as `&ItemError{Item: item, Err: err}` does if an item has a slice or a pointer. So may one that can't be followed, since it might return nil. That's one which is called through an interface, a parameter or a package variable, is recursive, or has some other `defer`. These rarer spellings aren't followed either: testing `wrapped.Err != nil` in place of `err`, storing the error by `args[i] = err` or `(*wrapped).Err = err`, and deferring a closure by its name.
+It follows helpers throughout the module, early returns, `if`, `switch`, loops over the form's lists, errors that are wrapped or collected, and slices and maps of constants that nothing changes. Checks may share one `err`, and give the same rules as with one each if every error is returned before the next check. Wrapping a helper's error, as in `fmt.Errorf("item %d: %w", i+1, err)`, only changes the messages and sources of its rules. That includes a deferred function that does nothing but wrap a result that isn't nil. A wrapper may lose rules if it's code from outside the module, or if it keeps a part of the form that could be changed through it, as `&ItemError{Item: item, Err: err}` does if an item has a slice or a pointer. So may one that can't be followed, since it might return nil. That's one which is called through an interface, a parameter or a package variable, is recursive, or has some other `defer`. These rarer spellings aren't followed either: testing `wrapped.Err != nil` in place of `err`, storing the error by `args[i] = err` or `(*wrapped).Err = err`, and deferring a closure by its name.
 
 A condition stays whole, even one with `||`. So all of a check stays on the server if any part of its condition involves:
 - the database, the clock, a setting, another parameter, or other code from outside the module. It does know `errors.New`, `errors.Join`, `fmt.Errorf`, `slices.Contains`, `strings.TrimSpace` and `utf8.RuneCountInString`.
@@ -62,7 +62,7 @@ An answer that's looked up by a constant key is a field like any other. Its path
 
 These stay on the server, and don't hold back the map's other checks:
 - a key that isn't constant. That includes one that's put together as in `q + "Note"`, or comes from a loop over an array, a map or a table of structs
-- **a key that's empty, or has a dot, a bracket or U+FFFD,** such as `"1.2"`, since a tablet would look somewhere else. Spaces and all other characters are fine
+- **a key that's empty, or has a dot, a bracket or U+FFFD,** such as `"1.2"`, since a tablet would look somewhere else, and tablets mustn't need an update. Spaces and all other characters are fine
 - asking whether a key is there, the map's size, and a loop over the map
 - a map whose keys are numbers, or where the map or its key has its own way of reading JSON
 
@@ -141,10 +141,11 @@ Two tests have Go compile random validators, and run them on random forms. In bo
 - [test/against_go.py](test/against_go.py) varies the flow of control, in 2,400 validators. A quarter have format checks, and `--formats` has to refuse each form that's refused without it. Each also has to give the same checks with and without wrappers around the errors that it hands on. That wrapping changes no check is only tested.
 - [test/across_packages.py](test/across_packages.py) varies the packages and types, in 960 validators: embedded structs, named types, generics, clashing JSON names and types from outside. It works out for itself which checks should reach the tablet, and fails if one stays on the server. It asks that of early returns, `if`, `switch`, helpers, loops over lists, and errors that are collected or joined, and no form may break two rules of one check. Checks that go through other variables, such as a flag that a loop sets, only have examples of that.
 
+That sharing an error variable changes nothing is only tested. In [test/sharing.py](test/sharing.py), 400 random validators that return each error before the next check give the same checks and messages with one `err` as with one for each check.
+
 More tests ask Go about every combination of a few lists of cases:
 - [test/formats.py](test/formats.py): about 2,300 format checks each get a rule that gives just Go's answers. They have random patterns, awkward characters, letters with odd cases, February 29 of every year, and times a nanosecond apart. A test in Go checks the cases of every character.
 - [test/answers.py](test/answers.py): about 950 validators look up answers of many types, by awkward keys, and after changes to the map. No rule refuses a good form, and the lookups above give just Go's answers. Also, 300 random validators keep their rules when their fields are moved into maps.
-- [test/sharing.py](test/sharing.py), which doesn't ask Go: 400 random validators that return each error before the next check give the same checks and messages with one `err` as with one for each check.
 - [test/versions.py](test/versions.py): no rule refuses a good form because a pointer to a loop's variable was kept, in Go 1.21 or 1.22, however the version is asked for.
 - [test/tables.py](test/tables.py): no rule refuses a good form because a slice or a map of choices was changed, here or from another package or module.
 - [test/accounting.py](test/accounting.py): a check's line is in one of the two files, whichever way its error is made and kept, and whether it's reached by name or through an interface.

@@ -5,6 +5,8 @@
 I had Go run about 20,000 random checklist validators and 140 written by hand, and compared its answers with test/tablet.py's. They had loops over questions, areas and photos, jumps, collected errors, changes through aliases, and, in 100 of the hand-written ones, `--formats` and `go 1.21`. Only bug 2 made a tablet refuse a good form. I timed about 50 ways to write a checklist, with 8 to 500 questions. A file cut short, CR LF, a module inside another, OUT inside SERVER, a linked SERVER and six runs at once all went as README.md says.
 
 ### Bugs, worst first
+Bugs 1, 2 and 4 have since been mended.
+
 Unless it shows its own types, each input is the body of `func Validate(r *Report) error` in this file, beside a go.mod with `go 1.24`. Run it as `tmp/main server out`.
 
 ```go
@@ -124,7 +126,7 @@ return nil
 
 ### For the owner to decide
 These look deliberate, but could hurt. None makes a tablet refuse a good form.
-- **Numbered questions get no rules.** A key such as `"1.2"` stays on the server, so such a checklist gains nothing from the ticket. NOTES.md has the question.
+- **Numbered questions get no rules.** A key such as `"1.2"` stays on the server, so such a checklist gains nothing from the ticket. The owner has since decided that it stays so.
 - **Only some loops over constants give keys.** The ticket says "a loop over constants". A loop over `[...]string{"a", "b"}`, a constant map or a table such as `[]struct{ Key, Label string }` gives no rules, as README.md says. Nor does `for i := range len(questions)`, a slice that's added to for some forms, or one that's chosen by the form's kind.
 - **A missing answer can crash the server, and neither file says so.** With `Answers map[string]*Answer`, the check `if a := r.Answers["ppe"]; a.Result == "fail" && a.Note == ""` gives "1 extracted, 0 server-only". An inspector who skips the question passes on the tablet, and the server panics. Only a written `panic` counts as a rejection. Should a nil pointer count too?
 - **Keeping the first error reaches the limit of 2,000 parts at the sixth question.** With `if err := r.Answers[q].check(); err != nil && first == nil { first = err }` and then `return first`, five questions get rules, which fill 64 KB. The rest are "too large".
@@ -137,6 +139,8 @@ These look deliberate, but could hurt. None makes a tablet refuse a good form.
 I had Go run about 8,000 random validators and 110 written by hand, and compared its answers with test/tablet.py's, all with `--formats`. They mixed wrappers, typed nil errors, deferred calls, labeled jumps, dates, patterns and changes to the form. None of those made a tablet refuse a good form. I also ran the tool on Go's own source, with about 3,000 of its functions renamed as validators, and it neither crashed nor hung. I timed 75 ways to write a long validator, with up to 200 fields. A byte order mark, file names that aren't UTF-8, a FIFO, dangling links, a generated file of 150 MB, a leftover backup and folders in place of the two files all went as README.md says.
 
 ### Bugs, worst first
+Bugs 1 to 4 have since been mended.
+
 Each input is the body of `func Validate(r *Report) error` in this file, with the imports that it needs, beside a go.mod with `go 1.24`. Run it as `tmp/main server out`.
 
 ```go
