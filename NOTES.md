@@ -27,7 +27,7 @@ None.
 - A wrapper rejects even if the error inside it is nil. Where the conditions that lead to it don't rule that out, that case is a check of its own.
 - An error that's wrapped or returned in two ways gives each of its rules once, with the lines of both. If either way could be taken, the rule has the longer message.
 - A `panic`, and a rejection that never reaches the validator's result, are listed as server-only. That goes for an ignored error, and for a check that's found never to fail, such as `f.Draft && !f.Draft`.
-- A variable counts as nil once its error has been returned. A line that then hands it on, such as a last `return err`, is in the source of the check that came before.
+- A variable counts as nil once its error has been compared with nil and returned. A line that then hands it on, such as a last `return err`, is in the source of the check that came before.
 - A validator that would have no rule and no entry gets one entry at its declaration, since it may still panic or have other code refuse. Only one that does nothing but read and compare fields, set its own variables and return nil is shown as checking nothing.
 - A variable that's a validator has the rejections of each value that it's declared with or assigned by name. It can be a helper, and a function that it's given or calls is its helper. If its type is from outside, it only counts if the source calls it or gives it a function.
 - A value that came through outside code is taken to be of any of the source's types that went into it, or that its declaration, conversion or assertion names. The checks of each such method of the right name are listed, and all stay on the server. If none fits an unexported name, any in the package does.

@@ -202,7 +202,7 @@ fn Cause.matches_given(self, guard: Condition, other: Cause) -> Bool {
 }
 
 // This mustn't look at the trail or the message, since wrapping changes those.
-pub fn Cause.matches(self, other: Cause) -> Bool { @id == other.id and @when == other.when }
+fn Cause.matches(self, other: Cause) -> Bool { @id == other.id and @when == other.when }
 
 // The same causes, which two branches may wrap or hand on in their own ways. Each gets the places
 // of both. Its message is that of the branch that it takes, or the longer one if it could take

@@ -162,3 +162,17 @@ test "an error that's returned early on one way doesn't depend on that way" {
 
   expect checks(body, required).sorted() == ["[!=,[text,Site],'']", "server"]
 }
+
+test "a collected error isn't cleared by an early return that never tests it" {
+  body = `
+    var err error
+    if f.Site == "" { err = errors.Join(err, bad) }
+    if db.IsLax() {
+      if f.Site == "" { return err }
+      if f.Draft { return err }
+    }
+    return err
+    `
+
+  expect checks(body) == ["[!=,[text,Site],'']"]
+}

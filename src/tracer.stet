@@ -53,6 +53,7 @@ type Tracer {
   guards: List<Condition> = [],
   // The errors that errors.Join has collected, and that haven't been compared with nil since.
   collected_ids: Set<Int> = Set(),
+  tested: List<Origin> = [],  // the causes that statements with exits have compared with nil
   // The checks that last cleared each error variable, each later read of one, and the lines that
   // then had no error to hand on.
   cleared_by: Map<Size, List<Origin>> = Map(),

@@ -261,6 +261,7 @@ fn Tracer.is_set(edit self, source: Snippet, value: Value) -> Value? {
   match value {
     :error(inside) => {
       for cause in inside { _ = @collected_ids.swap_remove(cause.id) }
+      @tested.append(inside.map(cause => origin_of(cause)))
       :truth(causes.any_of(inside))
     }
     :unknown(unknown) => :truth(:unknown(unknown))

@@ -63,7 +63,7 @@ fn Tracer.unroll(edit self, repeat: Loop, items: [Value], edit locals: Locals) -
   (shared, outer) = (@shared_items.size, locals.keys())
   if repeat.shares_item { @shared_items.push(copy items) }
 
-  var exits = List<Exit>(), clearing = Clearing { held_elsewhere: errors_in(locals) }
+  var exits = List<Exit>(), clearing = @new_clearing(locals)
   for position, item in items {
     @store(repeat.source, repeat.position, :term(:literal(:number("{position}"))), edit locals)
     @store(repeat.source, repeat.item, item, edit locals)

@@ -3,13 +3,15 @@ part of tracer
 // After `if err != nil { return err }`, err is nil. Unless its causes are cleared, the next check
 // that shares the variable takes them for its own.
 
-// Causes of errors, by the ids of the variables that have them.
-type Errors = Map<Size, List<Cause>>
+// The id and the condition of each cause, by the variable that has it. Wrapping changes neither.
+type Held = Map<Size, List<(Int, Condition)>>
 
-fn errors_in(locals: Locals) -> Errors {
-  var errors = Errors()
+fn errors_in(locals: Locals) -> Held {
+  var errors = Held()
   for id, value in locals {
-    if value is :error(held) and not held.is_empty() { errors[id] = held }
+    if value is :error(held) and not held.is_empty() {
+      errors[id] = held.map(cause => (cause.id, cause.when))
+    }
   }
 
   errors
@@ -18,9 +20,18 @@ fn errors_in(locals: Locals) -> Errors {
 // What a run of statements has cleared. Another way through the function, such as an `else` or an
 // earlier jump, may still have those causes. They're put back before the two ways meet, so that
 // they don't come to depend on which was taken. That changes no value, since none of them holds.
-data Clearing { held_elsewhere: Errors, set_aside: Errors = Map() }
+data Clearing {
+  held_elsewhere: Held,
+  set_aside: Map<Size, List<Cause>> = Map(),
+  earlier_tests: Size,  // how many of the tracer's came before the statement in hand
+}
 
-// Takes the exits of one statement, and clears the causes that can't hold if none of them is taken.
+fn Tracer.new_clearing(self, locals: Locals) -> Clearing {
+  Clearing { held_elsewhere: errors_in(locals), earlier_tests: @tested.size }
+}
+
+// Takes the exits of one statement, and clears the causes that it compared with nil and that can't
+// hold if no exit is taken. Errors that are still being collected are left alone.
 fn Tracer.clear_errors(
   edit self,
   edit exits: [Exit],
@@ -31,10 +42,14 @@ fn Tracer.clear_errors(
     if edit exit.way is :leave(_, at_jump) { clearing.put_back(edit at_jump) }
   }
 
-  if exits.is_empty() or always_exits(exits) { return }
+  // A test that leads to no exit says nothing to the statements around it either.
+  if exits.is_empty() { return @tested.truncate(clearing.earlier_tests) }
+
+  tested = Set.of(@tested[replace(edit clearing.earlier_tests, @tested.size)..])
+  if always_exits(exits) { return }
   for id, edit value in locals {
     :error(held) = value else continue
-    cleared = ruled_out(held, exits)
+    cleared = ruled_out(held.filter(cause => tested.has(origin_of(cause))), exits)
 
     // If the error can't be nil here, what follows is never run, and mustn't seem to wrap a nil.
     if cleared.is_empty() or @is_set_here(cleared) { continue }
@@ -42,7 +57,7 @@ fn Tracer.clear_errors(
     value = :error(held.filter(cause => not cleared.has(cause)))
     @cleared_by[id] = (cleared + exits.flat_map(exit => exit.errors())).map(each => origin_of(each))
     if clearing.held_elsewhere.get(id) is some(elsewhere) {
-      shared = cleared.filter(cause => elsewhere.any(other => other.matches(cause)))
+      shared = cleared.filter(cause => elsewhere.has((cause.id, cause.when)))
       clearing.set_aside.get_or_insert(id, []).append(shared)
     }
   }

@@ -35,7 +35,7 @@ fn Tracer.run_function(
 
 // Afterwards, the locals are as they'd be if none of the exits was taken.
 fn Tracer.run(edit self, statements: [Statement], edit locals: Locals) -> List<Exit> {
-  var exits = List<Exit>(), clearing = Clearing { held_elsewhere: errors_in(locals) }
+  var exits = List<Exit>(), clearing = @new_clearing(locals)
   outer_guards = @guards.size
   for statement in statements {
     earlier_exits = exits.size
