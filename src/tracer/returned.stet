@@ -57,7 +57,9 @@ fn Tracer.clear_errors(
     value = :error(held.filter(cause => not cleared.has(cause)))
     @cleared_by[id] = (cleared + exits.flat_map(exit => exit.errors())).map(each => origin_of(each))
     if clearing.held_elsewhere.get(id) is some(elsewhere) {
-      shared = cleared.filter(cause => elsewhere.has((cause.id, cause.when)))
+      shared = cleared.filter(
+        cause => elsewhere.any(other => other.0 == cause.id and other.1 == cause.when)
+      )
       clearing.set_aside.get_or_insert(id, []).append(shared)
     }
   }
