@@ -1,4 +1,5 @@
 // These tests run the real main on a simulated machine.
+import json
 import server/scenarios {
   CommandResult, check_concurrent, main_host, read_file, run_command, write_file,
 }
@@ -188,5 +189,167 @@ test "--no-cgo reads the files of a build that has cgo off" with scenarios {
       == CommandResult { stdout: "form.Validate: 2 extracted, 0 server-only\n" }
     rules = read_file("out/rules.json") else panic("no rules")
     expect rules.contains(`"Photos"],` + "{most}]") and rules.contains("required") == needs_sketch
+  })
+}
+
+// Writes a module, whose files are named from its own folder.
+fn write_module(folder: Str, files: [(Str, Str)]) {
+  write_file("{folder}/go.mod", "module server\n\ngo 1.24\n")
+  for (name, text) in files { write_file("{folder}/{name}", text) }
+}
+
+// Each rule in out/rules.json, as its validator and then its check without quotes.
+fn saved_rules() -> List<Text> {
+  file = json.parse(read_file("out/rules.json") else panic("no rules"))
+  var rules = List<Text>()
+  for entry in file.at("validators").items() {
+    for rule in entry.at("rules").items() {
+      check = rule.at("check").json().replace(`""`, "''").replace(`"`, "")
+      rules.push("{entry.at("validator").text()} {check}")
+    }
+  }
+
+  rules
+}
+
+test "a validator with another name is only read if --validator names it" with scenarios {
+  forms = `
+    package forms
+    import "errors"
+    type Report struct{ Site string "json:\"site\""; Score int "json:\"score\"" }
+    func Required(s string) error { if s == "" { return errors.New("site is required") }; return nil }
+    `
+
+  api = `
+    package api
+    import ("errors"; "server/internal/forms")
+    type Server struct{ closed map[string]bool }
+    func (s *Server) accept(r *forms.Report) error {
+      if err := forms.Required(r.Site); err != nil { return err }
+      if s.closed[r.Site] { return errors.New("this site is closed") }
+      if r.Score < 1 || r.Score > 5 { return errors.New("the score is from 1 to 5") }
+      return nil
+    }
+    `
+
+  with_tool(() => {
+    write_module("named", [("internal/forms/forms.go", forms), ("api/api.go", api)])
+    (options, exit_code, hint) = each(("", 1, "--validator"), (" --format", 2, "--format"))
+    refused = run_command("named out{options}")
+    expect refused.exit_code == exit_code and refused.stdout == "" and refused.stderr.contains(hint)
+    expect saved_in("out") == (none, none)
+
+    expect run_command("named out --validator Server.accept")
+      == CommandResult { stdout: "api.Server.accept: 2 extracted, 1 server-only\n" }
+    expect saved_rules() == [
+      "api.Server.accept [!=,[text,site],'']",
+      "api.Server.accept [and,[>=,[number,score],1],[<=,[number,score],5]]",
+    ]
+
+    expect read_file("out/server-only.txt") is some(list) and list.contains("this site is closed")
+  })
+}
+
+test "--tag chooses the files that a limit and a helper come from" with scenarios {
+  form = `
+    package form
+    import "errors"
+    type Report struct{ Photos []string "json:\"photos\""; Signature string "json:\"signature\"" }
+    func Validate(r *Report) error {
+      if len(r.Photos) > maxPhotos { return errors.New("too many photos") }
+      return signed(r)
+    }
+    `
+
+  prod = `
+    //go:build prod
+    package form
+    import "errors"
+    const maxPhotos = 20
+    func signed(r *Report) error { if r.Signature == "" { return errors.New("sign the report") }; return nil }
+    `
+
+  trial = `
+    //go:build !prod
+    package form
+    const maxPhotos = 2
+    func signed(r *Report) error { return nil }
+    `
+
+  with_tool(() => {
+    write_module("tagged", [("form.go", form), ("prod.go", prod), ("trial.go", trial)])
+    expect run_command("tagged out --tag prod")
+      == CommandResult { stdout: "form.Validate: 2 extracted, 0 server-only\n" }
+    expect saved_rules()
+      == ["form.Validate [<=,[count,photos],20]", "form.Validate [!=,[text,signature],'']"]
+  })
+}
+
+test "an exported helper also has rules of its own, without its caller's condition" with scenarios {
+  form = `
+    package form
+    import "errors"
+    type Report struct{ Site string "json:\"site\""; Draft bool "json:\"draft\""; Signature string "json:\"signature\"" }
+    func Validate(r *Report) error {
+      if r.Site == "" { return errors.New("site is required") }
+      if r.Draft { return nil }
+      return ValidateFinal(r)
+    }
+    func ValidateFinal(r *Report) error { if r.Signature == "" { return errors.New("sign the report") }; return nil }
+    func ValidateScratch(r *Report) error { return nil }
+    `
+
+  with_tool(() => {
+    write_module("drafts", [("form.go", form)])
+    expect run_command("drafts out").stdout.lines() == [
+      "form.Validate: 2 extracted, 0 server-only",
+      "form.ValidateFinal: 1 extracted, 0 server-only",
+      "form.ValidateScratch: 0 extracted, 0 server-only",
+    ]
+
+    expect saved_rules() == [
+      "form.Validate [!=,[text,site],'']",
+      "form.Validate [if,[off,draft],[!=,[text,signature],'']]",
+      "form.ValidateFinal [!=,[text,signature],'']",
+    ]
+  })
+}
+
+test "a field that gets a default, or choices that can grow, give no rule" with scenarios {
+  form = `
+    package form
+    import ("errors"; "slices")
+    type Report struct{ Site string "json:\"site\""; Kind string "json:\"kind\""; Grade string "json:\"grade\"" }
+    var kinds = []string{"audit", "visit"}
+    var grades = []string{"A", "B", "C"}
+    func AddKind(kind string) { kinds = append(kinds, kind) }
+    func Validate(r *Report) error {
+      if r.Site == "" { r.Site = "main" }
+      if len(r.Site) < 3 { return errors.New("the site is too short") }
+      if !slices.Contains(kinds, r.Kind) { return errors.New("unknown kind") }
+      if !slices.Contains(grades, r.Grade) { return errors.New("the grade is A, B or C") }
+      return nil
+    }
+    `
+
+  with_tool(() => {
+    write_module("defaults", [("form.go", form)])
+    expect run_command("defaults out")
+      == CommandResult { stdout: "form.Validate: 1 extracted, 2 server-only\n" }
+    expect saved_rules() == ["form.Validate [in,[text,grade],[A,B,C]]"]
+  })
+}
+
+test "a file that's cut short leaves both files as they were" with scenarios {
+  with_tool(() => {
+    expect run_command("changed out").exit_code == 0
+    before = saved_in("out")
+    write_module("cut", [("form.go", "package form\nfunc Validate() error \{\n")])
+    expect run_command("cut out") == CommandResult {
+      exit_code: 1,
+      stderr: "formrules: form.go:2:25: expected '}', found 'EOF'\n",
+    }
+
+    expect saved_in("out") == before
   })
 }
