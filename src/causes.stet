@@ -8,9 +8,50 @@ import ./place { Place }
 // The place where an error is made, and then each place that hands it on.
 pub type Trail = List<Place>
 
-// The `id` tells one new error from another, however they're wrapped or handed on afterwards. It's
-// 0 for an unknown error, which its condition tells apart.
-pub data Cause { id: Int = 0, trail: Trail, message: Text, when: Condition }
+// One reason for an error to be set. To tell causes apart, ask `origin` which error each is about,
+// or `matches` whether two are also under the same condition. Wrapping changes neither answer.
+pub type Cause { id: Int, pub trail: Trail, pub message: Text, pub when: Condition }
+
+// New errors are numbered from 1, in the order that they're first made. These are the other ids.
+const unknown_id = 0
+const stand_in_id = -1
+
+// Which error a cause is about, however it has been wrapped, narrowed or handed on since. One that
+// the source doesn't make is known by the first place on its trail.
+pub type Origin = made(id: Int) | unknown(Place?) | stand_in(Place?)
+
+pub fn Cause.origin(self) -> Origin {
+  if @id == unknown_id { return :unknown(copy @trail.first()) }
+  if @is_stand_in() { :stand_in(copy @trail.first()) } else { :made(@id) }
+}
+
+// This mustn't look at the trail or the message, since wrapping changes those.
+pub fn Cause.matches(self, other: Cause) -> Bool { @id == other.id and @when == other.when }
+
+// Keeps only what `matches` looks at, which is quicker to copy.
+pub fn Cause.bare(self) -> Cause { Cause { id: @id, trail: [], message: "", when: @when } }
+
+// The same error, under another condition.
+pub fn Cause.under(self, take when: Condition) -> Cause { Cause { ..self, when } }
+
+// An error that wasn't seen being made, such as one from outside code.
+pub fn unknown(take trail: Trail, take message: Text, take when: Condition) -> Cause {
+  Cause { id: unknown_id, trail, message, when }
+}
+
+// Stands for whichever error a deferred wrapper is given.
+pub fn stand_in(take message: Text, take when: Condition) -> Cause {
+  Cause { id: stand_in_id, trail: [], message, when }
+}
+
+pub fn Cause.is_stand_in(self) -> Bool { @id == stand_in_id }
+
+// An error that's never nil only adds words to another, as in `Errorf("%w: %w", ErrInvalid, err)`.
+// Of two like that, the newer one is the label.
+pub fn is_label(error: [Cause], other: [Cause]) -> Bool {
+  [Cause { id, when: :fixed(true), .. }] = error else return false
+  if other is [only] and only.when is :fixed(true) { only.id <= id } else { not other.is_empty() }
+}
 
 pub spec fn rejects(causes: [Cause], world: World) -> Bool {
   any cause in causes { holds(cause.when, world) }
@@ -170,7 +211,7 @@ fn find_match(guard: Condition, causes: [Cause], wanted: Cause) -> Size? {
   if causes.find_where(cause => cause.matches(wanted)) is some(at) { return at }
   first = try causes.find_where(
     cause => cause.id == wanted.id
-      and (cause.id != 0 or cause.trail.first() == wanted.trail.first())
+      and (cause.id != unknown_id or cause.trail.first() == wanted.trail.first())
   )
   if wanted.matches_given(guard, causes[first]) { first } else { none }
 }
@@ -200,9 +241,6 @@ fn shared_start(guard: Condition, a: [Cause], b: [Cause]) -> Size {
 fn Cause.matches_given(self, guard: Condition, other: Cause) -> Bool {
   @matches(other) or @id == other.id and @when.agrees_with(other.when, guard)
 }
-
-// This mustn't look at the trail or the message, since wrapping changes those.
-fn Cause.matches(self, other: Cause) -> Bool { @id == other.id and @when == other.when }
 
 // The same causes, which two branches may wrap or hand on in their own ways. Each gets the places
 // of both. Its message is that of the branch that it takes, or the longer one if it could take

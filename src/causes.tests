@@ -1,6 +1,6 @@
 fn flag(name: Str) -> Condition { :test(:is_true(name)) }
 fn line(number: Int) -> Place { Place { file: "a.go", line: number, column: 1 } }
-fn error_if(when: Condition) -> List<Cause> { [Cause { trail: [line(1)], message: "", when }] }
+fn error_if(when: Condition) -> List<Cause> { [unknown([line(1)], "", when)] }
 fn conditions(causes: [Cause]) -> List<Condition> { causes.map(cause => cause.when) }
 
 test "a check after a rejection doesn't mention it" {
@@ -24,4 +24,13 @@ test "a wrapped error keeps its own causes" {
   returned = choose(any_of(inner), raise(1, line(2), "wrapped", inner), [])
   expect conditions(returned) == [flag("a"), flag("b")]
   expect returned[0].trail == [line(1), line(2)]
+}
+
+test "an error keeps its origin when it's wrapped or narrowed, but only matches if it's wrapped" {
+  [made] = each(raise(1, line(1), "no", []), error_if(:fixed(true))) else panic("not one cause")
+  wrapped = raise(2, line(2), "wrapped", [made])[0]
+  narrowed = only_if(flag("a"), [wrapped])[0]
+  expect wrapped.origin() == made.origin() and narrowed.origin() == made.origin()
+  expect wrapped.matches(made.bare()) and not narrowed.matches(made.bare())
+  expect raise(3, line(1), "no", [])[0].origin() != made.origin()
 }

@@ -6,9 +6,7 @@ fn kind_is(name: Str) -> Condition { :among(:text("kind"), [:text(name)]) }
 
 fn database() -> Condition { :unknown(Frozen.of(Unknown { id: 1, reason: "db" })) }
 
-fn verdict(when: Condition) -> Verdict {
-  finding_for(Cause { trail: [line(1)], message: "", when }).verdict
-}
+fn verdict(when: Condition) -> Verdict { finding_for(causes.unknown([line(1)], "", when)).verdict }
 
 test "a condition with any part that needs the server stays there whole" {
   expect verdict(both(flag("a"), database())) == :server_only("db")
@@ -27,7 +25,7 @@ test "a guard becomes the rule's condition" {
 }
 
 test "a rejection that no cause passes through is listed as server-only" {
-  cause = Cause { trail: [line(1), line(2)], message: "", when: flag("a") }
+  cause = causes.unknown([line(1), line(2)], "", flag("a"))
   written = [1, 2, 3].map(number => Written { place: line(number), code: "err", reason: "why" })
   expect sort_out([cause], written)[1..]
     == [Finding { trail: [line(3)], message: "err", verdict: :server_only("why") }]

@@ -11,7 +11,7 @@ part tracer/piles
 part tracer/returned
 part tracer/statements
 
-import ./causes { Cause, MayAccept, Trail }
+import ./causes { Cause, MayAccept, Origin, Trail }
 import ./condition { Condition, Unknown, both, either, holds, opposite }
 import ./form { FieldPath, Term, World }
 import ./formats { among }
@@ -52,7 +52,7 @@ type Tracer {
   // What has to hold for the statement in hand to be reached, in its function and in the callers.
   guards: List<Condition> = [],
   // The errors that errors.Join has collected, and that haven't been compared with nil since.
-  collected_ids: Set<Int> = Set(),
+  collected: Set<Origin> = Set(),
   tested: List<Origin> = [],  // the causes that statements with exits have compared with nil
   // The checks that last cleared each error variable, each later read of one, and the lines that
   // then had no error to hand on.
@@ -141,7 +141,7 @@ fn Tracer.as_causes(edit self, source: Snippet, take value: Value) -> List<Cause
 }
 
 fn cause_at(source: Snippet, take when: Condition) -> Cause {
-  Cause { trail: [source.place], message: source.code, when }
+  causes.unknown([source.place], source.code, when)
 }
 
 // Call this whenever a value is lost track of, since the form could then be changed through it.

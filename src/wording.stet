@@ -1,5 +1,5 @@
 // Works out an error's message. What depends on the form or the server is shown as "…".
-import ./causes { Cause }
+import ./causes { Cause, is_label }
 import ./value { Pile, Value, Wording, slot }
 
 pub const max_message_bytes = 10_000
@@ -42,19 +42,12 @@ fn add(edit wording: Wording, take more: Wording) {
   }
 }
 
-// An error that's never nil only adds words to another, as in `Errorf("%w: %w", ErrInvalid, err)`.
-// Of two like that, the newer one is the label.
-pub fn is_label(error: [Cause], other: [Cause]) -> Bool {
-  [Cause { id, when: :fixed(true), .. }] = error else return false
-  if other is [only] and only.when is :fixed(true) { only.id <= id } else { not other.is_empty() }
-}
-
 // Turns a label into plain text, and puts its places on the trails of the error that it labels.
 fn spell_out(edit label: Wording, edit labeled: List<Cause>) {
-  Cause { message, trail, .. } = label.inside.pop() else panic("a label has one cause")
-  label.text =
-    label.text.replace(slot, if message.size > max_message_bytes { "…" } else { message })
-  for place in trail { labeled = causes.handed_on(place, labeled) }
+  cause = label.inside.pop() else panic("a label has one cause")
+  words = if cause.message.size > max_message_bytes { "…" } else { cause.message }
+  label.text = label.text.replace(slot, words)
+  for place in cause.trail { labeled = causes.handed_on(place, labeled) }
 }
 
 const verb_flags = ascii_set("+-# 0123456789.")
@@ -173,11 +166,7 @@ pub fn noted(take value: Value) -> Value {
 // Returns the message of an error that's made from this value, and the errors inside it with their
 // messages set into that one.
 pub fn unwrapped(value: Value) -> (Text, List<Cause>) {
-  wording = wording_of(value)
-  inside = wording.inside.map(cause => Cause {
-    ..cause,
-    message: wording.text.replace(slot, cause.message),
-  })
-
-  (wording.text.replace(slot, "…"), inside)
+  var wording = wording_of(value)
+  for edit cause in wording.inside { cause.message = wording.text.replace(slot, cause.message) }
+  (wording.text.replace(slot, "…"), wording.inside)
 }

@@ -7,7 +7,7 @@ test "constants are filled in, and anything else is left open" {
 }
 
 test "an error's message is set into that of its wrapper" {
-  inner: Value = :error([Cause { trail: [], message: "is required", when: :fixed(true) }])
+  inner: Value = :error([causes.unknown([], "is required", :fixed(true))])
   (own, inside) = unwrapped(:wording(joined([text("site"), :truth(:fixed(true)), inner])))
   expect own == "site: …" and inside[0].message == "site: is required"
 }

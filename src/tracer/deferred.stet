@@ -3,11 +3,9 @@ part of tracer
 // A deferred wrapper is run once, where it's deferred, on an error that stands for any. All that's
 // kept of that is its words and its lines, so it can't change a condition.
 
-const any_error_id = -1
-
 fn any_error() -> Cause {
   when: Condition = :unknown(Frozen.of(Unknown { id: 0, reason: "it depends on a deferred call" }))
-  Cause { id: any_error_id, trail: [], message: slot, when }
+  causes.stand_in(slot, when)
 }
 
 // The program's functions, of which those that defer more than a wrapper aren't followed.
@@ -44,7 +42,7 @@ fn only_wraps(program: Program, deferred: Deferred) -> Bool {
 
   :error(wrapped) = tracer.call(deferred.source, deferred.wrapper, arguments) else return false
   is_set = causes.any_of(wrapped)
-  causes.possible(wrapped).all(cause => cause.id == any_error_id)
+  causes.possible(wrapped).all(cause => cause.is_stand_in())
     and is_set.implies(given.when)
     and given.when.implies(is_set)
 }
@@ -62,7 +60,7 @@ fn reworded(wrapping: Value, take error: List<Cause>) -> List<Cause> {
   claim every i in 0..result.size { result[i].when == (old error)[i].when }
 
   :error(all) = wrapping else return error
-  wrapped = all.first_where(cause => cause.id == any_error_id) else return error
+  wrapped = all.first_where(cause => cause.is_stand_in()) else return error
   for edit cause in error {
     cause.message = wrapped.message.replace(slot, cause.message)
     for place in wrapped.trail { cause.trail.push_unique(place) }

@@ -260,8 +260,11 @@ fn pointee(part: Part) -> Value? {
 fn Tracer.is_set(edit self, source: Snippet, value: Value) -> Value? {
   match value {
     :error(inside) => {
-      for cause in inside { _ = @collected_ids.swap_remove(cause.id) }
-      @tested.append(inside.map(cause => origin_of(cause)))
+      for cause in inside {
+        if collected_as(cause) is some(origin) { _ = @collected.swap_remove(origin) }
+      }
+
+      @tested.append(inside.map(cause => cause.origin()))
       :truth(causes.any_of(inside))
     }
     :unknown(unknown) => :truth(:unknown(unknown))
@@ -307,7 +310,7 @@ fn Tracer.holding(edit self, wrapper: Value, wordings: [Value]) -> Value? {
   }
 
   :error([own]) = wrapper else return none
-  if own.when is not :fixed(true) and wording.is_label(held, [own]) { return none }
+  if own.when is not :fixed(true) and causes.is_label(held, [own]) { return none }
   if not causes.any_of(held).follows_from(@guards + [own.when]) { return none }
   for place in own.trail { held = causes.handed_on(place, held) }
   :error(causes.only_if(own.when, held))
@@ -333,7 +336,7 @@ fn Tracer.guessed_error(edit self, source: Snippet, results: [Value]) -> Value? 
   for result in results {
     (:error(errors) | :several([.., :error(errors)])) = result else continue
     for cause in causes.once_each(causes.possible(errors)) {
-      found.push(Cause { ..cause, when: @unknown_condition(source) })
+      found.push(cause.under(@unknown_condition(source)))
     }
   }
 

@@ -179,7 +179,7 @@ fn Tracer.causes_in_any_pass(
   is_always_reached: Bool,
   found: [Cause],
 ) -> List<Cause> {
-  found.map(cause => Cause { ..cause, when: @in_any_pass(pass, is_always_reached, cause.when) })
+  found.map(cause => cause.under(@in_any_pass(pass, is_always_reached, cause.when)))
 }
 
 // Works out from one pass what the whole loop does.
@@ -262,13 +262,13 @@ fn Tracer.after_loop(edit self, pass: Pass, before: Value, start: Value, end: Va
       clears = opposite(if_set)
       :truth(both(was, opposite(@in_any_pass(pass, pass.breaks_when.implies(clears), clears))))
     }
-    (:error(was), :error([earlier]), :error(now)) => :error(try @collected(pass, was, earlier, now))
+    (:error(was), :error([earlier]), :error(now)) => :error(try @added_to(pass, was, earlier, now))
     (_, :pile(Pile { entries: [earlier], errors: some([earlier_error]), .. }), :pile(now)) => {
       was = @as_pile(pass.source, before)
-      entries = try @collected(pass, was.entries, earlier, now.entries)
+      entries = try @added_to(pass, was.entries, earlier, now.entries)
       var errors: List<Cause>? = none
       if was.errors is some(a) and now.errors is some(b) {
-        errors = @collected(pass, a, earlier_error, b)
+        errors = @added_to(pass, a, earlier_error, b)
       }
 
       :pile(Pile { entries, errors })
@@ -277,7 +277,7 @@ fn Tracer.after_loop(edit self, pass: Pass, before: Value, start: Value, end: Va
   }
 }
 
-fn Tracer.collected(
+fn Tracer.added_to(
   edit self,
   pass: Pass,
   was: [Cause],

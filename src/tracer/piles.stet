@@ -49,7 +49,7 @@ fn Tracer.join_errors(edit self, source: Snippet, errors: Value) -> Value? {
     }
     :list(items) => {
       all = items.flat_map(item => @as_causes(source, item))
-      @collected_ids.extend(all.map(cause => cause.id).filter(id => id != 0))
+      @collected.extend(all.filter_map(cause => collected_as(cause)))
       :error(all)
     }
     :pile(pile) => :error(try copy pile.errors)
@@ -61,7 +61,19 @@ fn Tracer.join_errors(edit self, source: Snippet, errors: Value) -> Value? {
 // still being collected stay apart, even where one of them has to be set because two checks
 // overlap.
 fn Tracer.is_label_for(self, label: [Cause], error: [Cause]) -> Bool {
-  wording.is_label(label, error)
-    and not (label + error).any(cause => @collected_ids.has(cause.id))
+  causes.is_label(label, error)
+    and not (label + error).any(
+      cause => collected_as(cause) is some(origin) and @collected.has(origin)
+    )
     and @is_set_here(error)
+}
+
+// An unknown error never counts as collected. The stand-in is one error, whichever line hands it
+// on.
+fn collected_as(cause: Cause) -> Origin? {
+  match cause.origin() {
+    :made(id) => :made(id)
+    :stand_in(_) => :stand_in(none)
+    :unknown(_) => none
+  }
 }

@@ -3,15 +3,13 @@ part of tracer
 // After `if err != nil { return err }`, err is nil. Unless its causes are cleared, the next check
 // that shares the variable takes them for its own.
 
-// The id and the condition of each cause, by the variable that has it. Wrapping changes neither.
-type Held = Map<Size, List<(Int, Condition)>>
+// The causes that each error variable has, by its id.
+type Errors = Map<Size, List<Cause>>
 
-fn errors_in(locals: Locals) -> Held {
-  var errors = Held()
+fn bare_errors_in(locals: Locals) -> Errors {
+  var errors = Errors()
   for id, value in locals {
-    if value is :error(held) and not held.is_empty() {
-      errors[id] = held.map(cause => (cause.id, cause.when))
-    }
+    if value is :error(all) and not all.is_empty() { errors[id] = all.map(cause => cause.bare()) }
   }
 
   errors
@@ -21,13 +19,13 @@ fn errors_in(locals: Locals) -> Held {
 // earlier jump, may still have those causes. They're put back before the two ways meet, so that
 // they don't come to depend on which was taken. That changes no value, since none of them holds.
 data Clearing {
-  held_elsewhere: Held,
-  set_aside: Map<Size, List<Cause>> = Map(),
+  elsewhere: Errors,
+  set_aside: Errors = Map(),
   earlier_tests: Size,  // how many of the tracer's came before the statement in hand
 }
 
 fn Tracer.new_clearing(self, locals: Locals) -> Clearing {
-  Clearing { held_elsewhere: errors_in(locals), earlier_tests: @tested.size }
+  Clearing { elsewhere: bare_errors_in(locals), earlier_tests: @tested.size }
 }
 
 // Takes the exits of one statement, and clears the causes that it compared with nil and that can't
@@ -49,22 +47,20 @@ fn Tracer.clear_errors(
   if always_exits(exits) { return }
   for id, edit value in locals {
     :error(held) = value else continue
-    cleared = ruled_out(held.filter(cause => tested.has(origin_of(cause))), exits)
+    cleared = ruled_out(held.filter(cause => tested.has(cause.origin())), exits)
 
     // If the error can't be nil here, what follows is never run, and mustn't seem to wrap a nil.
     if cleared.is_empty() or @is_set_here(cleared) { continue }
 
     value = :error(held.filter(cause => not cleared.has(cause)))
-    @cleared_by[id] = (cleared + exits.flat_map(exit => exit.errors())).map(each => origin_of(each))
-    if clearing.held_elsewhere.get(id) is some(elsewhere) {
-      shared = cleared.filter(
-        cause => elsewhere.any(other => other.0 == cause.id and other.1 == cause.when)
-      )
+    @cleared_by[id] = (cleared + exits.flat_map(exit => exit.errors())).map(each => each.origin())
+    if clearing.elsewhere.get(id) is some(elsewhere) {
+      shared = cleared.filter(cause => elsewhere.any(other => other.matches(cause)))
       clearing.set_aside.get_or_insert(id, []).append(shared)
     }
   }
 
-  if exits.any(exit => exit.way is :leave(_, _)) { clearing.held_elsewhere = errors_in(locals) }
+  if exits.any(exit => exit.way is :leave(_, _)) { clearing.elsewhere = bare_errors_in(locals) }
 }
 
 fn ruled_out(held: [Cause], exits: [Exit]) -> List<Cause> {
@@ -88,11 +84,6 @@ fn Clearing.put_back(self, edit locals: Locals) {
   }
 }
 
-// Tells where an error was made, however it has been wrapped or narrowed since.
-data Origin { id: Int, place: Place? }
-
-fn origin_of(cause: Cause) -> Origin { Origin { id: cause.id, place: cause.trail.first() } }
-
 // A line that only hands on a cleared variable, as a last `return err` does, still counts as a
 // rejection. It's put down to the checks that cleared the variable.
 fn Tracer.hand_on(edit self, source: Snippet, error: Expression, locals: Locals) -> Value {
@@ -112,7 +103,7 @@ fn Tracer.with_idle_lines(self, take found: List<Cause>) -> List<Cause> {
   claim every i in 0..result.size { result[i].when == (old found)[i].when }
 
   for edit cause in found {
-    lines = @idle_lines.get(origin_of(cause)) else continue
+    lines = @idle_lines.get(cause.origin()) else continue
     for place in lines { cause.trail.push_unique(place) }
   }
 
