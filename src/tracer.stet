@@ -11,10 +11,11 @@ part tracer/piles
 part tracer/returned
 part tracer/statements
 
-import ./causes { Cause, MayAccept, Origin, Trail }
+import ./causes { Cause, MayAccept, Origin }
 import ./condition { Condition, Unknown, both, either, holds, opposite }
 import ./form { FieldPath, Term, World }
 import ./formats { among }
+import ./ledger { Ledger, Mark }
 import ./place { Place }
 import ./syntax {
   Arm, Deferred, Expression, Form, Function, FunctionId, Label, Loop, Operator, Program, Shape,
@@ -51,14 +52,7 @@ type Tracer {
   shared_items: List<List<Value>> = [],
   // What has to hold for the statement in hand to be reached, in its function and in the callers.
   guards: List<Condition> = [],
-  // The errors that errors.Join has collected, and that haven't been compared with nil since.
-  collected: Set<Origin> = Set(),
-  tested: List<Origin> = [],  // the causes that statements with exits have compared with nil
-  // The checks that last cleared each error variable, each later read of one, and the lines that
-  // then had no error to hand on.
-  cleared_by: Map<Size, List<Origin>> = Map(),
-  cleared_reads: List<Size> = [],
-  idle_lines: Map<Origin, Trail> = Map(),
+  ledger: Ledger = Ledger.new(),
   steps: Int = 0,
   is_deferred: Bool = false,  // the code in hand really runs when its function returns
 }
@@ -84,7 +78,7 @@ pub fn causes_of(program: Program, validator: FunctionId, form: Form) -> List<Ca
 
   results = tracer.run_function(source, parameters, statements, arguments)
   found = tracer.as_causes(source, results.last() else panic("a validator has a result"))
-  tracer.with_idle_lines(causes.once_each(causes.possible(found)))
+  tracer.ledger.with_idle_lines(causes.once_each(causes.possible(found)))
 }
 
 // A time can be a field, but not a whole form.

@@ -87,7 +87,7 @@ fn Tracer.locate(edit self, expression: Expression, locals: Locals) -> Value {
     :truth(value) => :truth(:fixed(value))
     :no_error => :error([])
     :variable(id) => {
-      if @cleared_by.has(id) { @cleared_reads.push(id) }
+      @ledger.note_read(id)
       locals.get(id) else panic("a variable is set before it's used")
     }
     :field(source, base, name, shape) => @field(source, @evaluate(base, locals), name, shape)
@@ -260,11 +260,7 @@ fn pointee(part: Part) -> Value? {
 fn Tracer.is_set(edit self, source: Snippet, value: Value) -> Value? {
   match value {
     :error(inside) => {
-      for cause in inside {
-        if collected_as(cause) is some(origin) { _ = @collected.swap_remove(origin) }
-      }
-
-      @tested.append(inside.map(cause => cause.origin()))
+      @ledger.note_nil_test(inside)
       :truth(causes.any_of(inside))
     }
     :unknown(unknown) => :truth(:unknown(unknown))

@@ -63,14 +63,15 @@ fn Tracer.unroll(edit self, repeat: Loop, items: [Value], edit locals: Locals) -
   (shared, outer) = (@shared_items.size, locals.keys())
   if repeat.shares_item { @shared_items.push(copy items) }
 
-  var exits = List<Exit>(), clearing = @new_clearing(locals)
+  var exits = List<Exit>(), clearing = Clearing(locals)
   for position, item in items {
+    start = @ledger.mark()
     @store(repeat.source, repeat.position, :term(:literal(:number("{position}"))), edit locals)
     @store(repeat.source, repeat.item, item, edit locals)
     if repeat.shares_item { @share_item(repeat, shared, edit locals) }
     var own_exits = @run(repeat.body, edit locals)
     if repeat.shares_item { end_pass(shared, outer, edit own_exits, edit locals) }
-    @clear_errors(edit own_exits, edit locals, edit clearing)
+    @end_step(start, edit own_exits, edit locals, edit clearing)
     exits.append(own_exits)
     if always_exits(exits) { break }
   }

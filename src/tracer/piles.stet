@@ -49,7 +49,7 @@ fn Tracer.join_errors(edit self, source: Snippet, errors: Value) -> Value? {
     }
     :list(items) => {
       all = items.flat_map(item => @as_causes(source, item))
-      @collected.extend(all.filter_map(cause => collected_as(cause)))
+      @ledger.note_join(all)
       :error(all)
     }
     :pile(pile) => :error(try copy pile.errors)
@@ -62,18 +62,7 @@ fn Tracer.join_errors(edit self, source: Snippet, errors: Value) -> Value? {
 // overlap.
 fn Tracer.is_label_for(self, label: [Cause], error: [Cause]) -> Bool {
   causes.is_label(label, error)
-    and not (label + error).any(
-      cause => collected_as(cause) is some(origin) and @collected.has(origin)
-    )
+    and not @ledger.is_collecting(label)
+    and not @ledger.is_collecting(error)
     and @is_set_here(error)
-}
-
-// An unknown error never counts as collected. The stand-in is one error, whichever line hands it
-// on.
-fn collected_as(cause: Cause) -> Origin? {
-  match cause.origin() {
-    :made(id) => :made(id)
-    :stand_in(_) => :stand_in(none)
-    :unknown(_) => none
-  }
 }

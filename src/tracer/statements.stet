@@ -35,10 +35,10 @@ fn Tracer.run_function(
 
 // Afterwards, the locals are as they'd be if none of the exits was taken.
 fn Tracer.run(edit self, statements: [Statement], edit locals: Locals) -> List<Exit> {
-  var exits = List<Exit>(), clearing = @new_clearing(locals)
+  var exits = List<Exit>(), clearing = Clearing(locals)
   outer_guards = @guards.size
   for statement in statements {
-    earlier_exits = exits.size
+    (start, earlier_exits) = (@ledger.mark(), exits.size)
     match statement {
       :assign(source, targets, values) => @assign(source, targets, values, edit locals)
       :branch(arms, otherwise) => exits.append(@branch(arms, otherwise, edit locals))
@@ -53,7 +53,7 @@ fn Tracer.run(edit self, statements: [Statement], edit locals: Locals) -> List<E
       }
     }
 
-    @clear_errors(edit exits[earlier_exits..], edit locals, edit clearing)
+    @end_step(start, edit exits[earlier_exits..], edit locals, edit clearing)
     if always_exits(exits) { break }
     for exit in exits[earlier_exits..] { @guards.push(opposite(exit.when)) }
   }
