@@ -16,12 +16,13 @@ import ./condition { Condition, Unknown, both, either, holds, opposite }
 import ./form { FieldPath, Term, World }
 import ./formats { among }
 import ./ledger { Ledger, Mark }
+import ./parts { Part }
 import ./place { Place }
 import ./syntax {
   Arm, Deferred, Expression, Form, Function, FunctionId, Label, Loop, Operator, Program, Shape,
   Snippet, Statement, Target,
 }
-import ./value { Lookup, Part, Pile, Value, compare, constants_in, measure, slot }
+import ./value { Lookup, Pile, Value, compare, constants_in, measure, slot }
 import ./wording
 
 // Limits on what is followed, so that no source takes exponential time. What lies beyond them stays
@@ -32,7 +33,7 @@ const max_condition_size = 2_000
 const max_causes = 10_000
 
 // A part of the form that may no longer be as the tablet sent it.
-data Change { path: FieldPath, source: Snippet, is_to_map: Bool }
+data Change { to: Part, source: Snippet }
 
 // A call or a new error, by where it's written and the id of the call that it's in. `what` tells
 // apart those at one place.
@@ -67,7 +68,7 @@ pub fn causes_of(program: Program, validator: FunctionId, form: Form) -> List<Ca
   for position in 0..parameters.size {
     arguments.push(
       if position == form.parameter and not is_hidden(form.shape) {
-        :part(Part { path: "", shape: form.shape })
+        :part(parts.whole_form(form.shape))
       } else if position == form.parameter {
         tracer.unknown_because("{form.type_name} may have its own way of reading JSON")
       } else {
@@ -144,10 +145,7 @@ fn Tracer.let_go(edit self, source: Snippet, value: Value) {
     :part(Part { home: :pointer_to(shared) | :outlived(shared), .. }) => {
       @let_go(source, :list(copy @shared_items[shared]))
     }
-    :part(part) => if @change_to(part.path) is none {
-      is_to_map = part.is_in_map or part.shape is :map(_) | :address(:map(_))
-      @changes.push(Change { path: part.path, source, is_to_map })
-    }
+    :part(part) => if @change_to(part) is none { @changes.push(Change { to: part, source }) }
     :list(values) | :several(values) => for each in values { @let_go(source, each) }
     :lookup(lookup) => for each in lookup.values { @let_go(source, each) }
     :pile(_) | :pile_size(_) => {}  // Its items were let go as they were added.
@@ -164,21 +162,8 @@ fn Tracer.let_go(edit self, source: Snippet, value: Value) {
   }
 }
 
-fn Tracer.change_to(self, path: Str) -> read Change? {
-  @changes.first_where(change => is_within(path, change.path))
-}
-
-const name_ends = ascii_set(".[")
-
-// Whether a path leads to another, or to a part of it.
-fn is_within(path: Str, outer: Str) -> Bool {
-  if path.strip_prefix(outer) is some(rest) {
-    return outer.is_empty() or rest.is_empty() or rest.starts_with(".") or rest.starts_with("[")
-  }
-
-  (map, some(outer_rest)) = outer.cut_text(any_key) else return false
-  answer = path.strip_prefix(map)?.strip_prefix(".") else return false
-  is_within(answer[answer.bytes.find_in(name_ends) else answer.size..], outer_rest)
+fn Tracer.change_to(self, part: Part) -> read Change? {
+  @changes.first_where(change => part.is_within(change.to))
 }
 
 // Returns why a tablet doesn't know what a part holds now, or none if it does.
@@ -187,17 +172,16 @@ fn Tracer.obstacle(self, source: Snippet, part: Part) -> Text? {
     return "{quoted(source)} is read through a loop's variable, which passes share before Go 1.22"
   }
 
-  if not part.is_readable {
-    if part.path.contains(any_key) {
-      return "{quoted(source)} has a key that isn't constant, or can't be in a path"
+  if part.doubt is some(doubt) {
+    return match doubt {
+      :which_key => "{quoted(source)} has a key that isn't constant, or can't be in a path"
+      :which_item => "it can't be told which item {quoted(source)} is about"
     }
-
-    return "it can't be told which item {quoted(source)} is about"
   }
 
   if @is_deferred { return "{quoted(source)} is read by deferred code" }
 
-  change = try @change_to(part.path)
+  change = try @change_to(part)
   "{quoted(source)} may have been changed by {quoted(change.source)}"
 }
 

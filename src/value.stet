@@ -3,37 +3,8 @@
 import ./causes { Cause, any_of }
 import ./condition { Condition, Unknown, holds }
 import ./form { Constant, FieldPath, Term, Time, World, is_below, value_of }
-import ./syntax { Casing, Shape }
-
-// A part of the form that hasn't been read yet, or a copy of one. It isn't readable if it's not
-// known which item of a list, or which answer of a map, it's in.
-pub data Part {
-  path: FieldPath,
-  shape: Shape,
-  is_readable: Bool = true,
-  is_in_map: Bool = false,
-  home: Home = :elsewhere,
-}
-
-// How a part is tied to a variable that all the passes of a loop share. The number is that loop's.
-pub type Home =
-  | elsewhere
-  | variable(Size)    // it's in that variable
-  | pointer_to(Size)  // it points into it, during the pass that took the address
-  | outlived(Size)    // it was reached by such a pointer after that pass, so it may be any item's
-
-// The home of a copy of a part, or of what its slice or its map holds.
-pub fn Home.copied(self) -> Home {
-  if self is :variable(_) { :elsewhere } else { self }
-}
-
-pub fn Home.addressed(self) -> Home {
-  if self is :variable(n) { :pointer_to(n) } else { self }
-}
-
-pub fn Home.followed(self) -> Home {
-  if self is :pointer_to(n) { :variable(n) } else { @copied() }
-}
+import ./parts { Part }
+import ./syntax { Casing }
 
 pub type Value =
   | unknown(Frozen<Unknown>)  // as a Bool it's true, or else isn't nil, if the Unknown is true

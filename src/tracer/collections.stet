@@ -34,17 +34,13 @@ fn Tracer.lookup(edit self, source: Snippet, zero: Value, pairs: [Value]) -> Val
 fn Tracer.index(edit self, source: Snippet, base: Value, key: Value) -> Value? {
   @let_go(source, key)  // A map keeps a key that's assigned to.
   if base is :part(list) and list.shape is :list(shape) {
-    is_readable = list.is_readable and key == :position(list.path)
-    return :part(Part {
-      ..list,
-      path: "{list.path}[]",
-      shape,
-      is_readable,
-      home: list.home.copied(),
-    })
+    return :part(list.item(is_current: key == :position(list.path), shape: shape))
   }
 
-  if base is :part(map) and map.shape is :map(shape) { return :part(answer_in(map, shape, key)) }
+  if base is :part(map) and map.shape is :map(shape) {
+    name: Str? = if key is :term(:literal(:text(text))) { text } else { none }
+    return :part(map.answer(name, shape))
+  }
 
   if base is :list(items) and key is :term(:literal(:number(digits))) {
     if digits.to_int() is some(at) and items.get(at) is some(item) { return item }
@@ -53,23 +49,6 @@ fn Tracer.index(edit self, source: Snippet, base: Value, key: Value) -> Value? {
   if base is :lookup(lookup) and @look_up(source, lookup, key) is some(found) { return found }
   @let_go(source, base)
   none
-}
-
-// Stands for any key, in the path of a part that isn't readable. No real name has a bracket.
-const any_key = ".]"
-
-fn answer_in(map: Part, shape: Shape, key: Value) -> Part {
-  if key is :term(:literal(:text(name))) and form.answer_path(map.path, name) is some(path) {
-    return Part { ..map, path, shape, is_in_map: true, home: map.home.copied() }
-  }
-
-  Part {
-    path: "{map.path}{any_key}",
-    shape,
-    is_readable: false,
-    is_in_map: true,
-    home: map.home.copied(),
-  }
 }
 
 fn Tracer.look_up(edit self, source: Snippet, lookup: Lookup, key: Value) -> Value? {

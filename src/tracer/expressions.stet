@@ -18,7 +18,7 @@ fn Tracer.loaded(edit self, source: Snippet, take value: Value) -> Value {
       return @unknown_because("the type of {quoted(source)} depends on a type parameter")
     }
     // A copy that can't be read needn't be kept track of.
-    :flat_answer if not part.is_readable => return @if_readable(source, part, copy value)
+    :flat_answer if part.doubt is not none => return @if_readable(source, part, copy value)
     :record | :flat_answer | :list(_) | :map(_) | :pointer(_) | :address(_) => return value
   }
 
@@ -57,6 +57,10 @@ fn Tracer.evaluate_all(edit self, expressions: [Expression], locals: Locals) -> 
 }
 
 // Whether only maps have changed since an expression gave this value, and it still gives it.
+//
+// Evaluating it again would be as safe after any other change. Maps are singled out only to keep
+// the rules as they were: before answers gave rules, handing a map to other code didn't count as a
+// change, so it cost the other operands nothing. To do this for every change would add rules.
 fn Tracer.outlasts(
   edit self,
   since: Size,
@@ -64,7 +68,7 @@ fn Tracer.outlasts(
   value: Value,
   locals: Locals,
 ) -> Bool {
-  @changes[since..].all(change => change.is_to_map) and @evaluate(expression, locals) == value
+  @changes[since..].all(change => change.to.is_of_map()) and @evaluate(expression, locals) == value
 }
 
 fn may_be_read_late(value: Value) -> Bool {
@@ -143,8 +147,8 @@ fn Tracer.call(edit self, source: Snippet, id: FunctionId, take arguments: List<
 
 fn Tracer.field(edit self, source: Snippet, base: Value, name: Str, shape: Shape) -> Value {
   // Go follows a pointer to reach a field, and JSON may not fill what it points to.
-  record = if base is :part(pointer) and pointee(pointer) is some(target) {
-    @loaded(source, target)
+  record = if base is :part(pointer) and pointer.pointee() is some(target) {
+    @loaded(source, :part(target))
   } else {
     copy base
   }
@@ -158,20 +162,11 @@ fn Tracer.field(edit self, source: Snippet, base: Value, name: Str, shape: Shape
     return @unknown_because("{quoted(source)} isn't a plain JSON field")
   }
 
-  path = if part.path.is_empty() or name.is_empty() {
-    "{part.path}{name}"
-  } else {
-    "{part.path}.{name}"
-  }
-
-  :part(Part { ..part, path, shape })
+  :part(part.field(name, shape))
 }
 
 fn Tracer.address(edit self, source: Snippet, place: Value) -> Value {
-  if place is :part(part) {
-    return :part(Part { ..part, shape: :address(part.shape), home: part.home.addressed() })
-  }
-
+  if place is :part(part) { return :part(part.address()) }
   if place is :wording(_) and wording.holds_error(place) { return :error(@raised(source, place)) }
   @let_go(source, place)
   @unknown(source, [place])
@@ -223,7 +218,7 @@ fn Tracer.apply(
     (:append, [a, b]) => :pile(@as_pile(source, a).followed_by(@as_pile(source, b)))
     (:join_errors, [a]) => @join_errors(source, a)
     (:index, [base, key]) => @index(source, base, key)
-    (:dereference, [:part(part)]) => pointee(part)
+    (:dereference, [:part(part)]) => part.pointee().map(target => :part(target))
     (:format, [pattern, ..]) => :wording(wording.formatted(pattern, operands[1..]))
     (:format_slice, [pattern, :list(items)]) => :wording(wording.formatted(pattern, items))
     (:format_slice, [pattern, :pile(pile)]) => :wording(wording.spread(pattern, pile.items))
@@ -250,11 +245,6 @@ fn Tracer.parse_error(edit self, source: Snippet, layout: Value, text: Value) ->
   known = try formats.layout_in(layout)
   is_refused = opposite(try formats.is_found(:pattern(known.pattern), text))
   :error(causes.only_if(is_refused, @raised(source, :term(:literal(:text(known.message))))))
-}
-
-fn pointee(part: Part) -> Value? {
-  (:pointer(shape) | :address(shape)) = part.shape else return none
-  :part(Part { ..part, shape, home: part.home.followed() })
 }
 
 fn Tracer.is_set(edit self, source: Snippet, value: Value) -> Value? {

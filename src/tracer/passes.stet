@@ -14,9 +14,8 @@ fn Tracer.share_item(edit self, repeat: Loop, shared: Size, edit locals: Locals)
       if part.home is not :elsewhere { @let_go(repeat.source, :part(copy part)) }
       part.home = :variable(shared)
     }
-    // It isn't from the form, but a pointer to it may come to lead there.
     :unknown(_) | :wording(_) if @shared_items[shared].any(each => each is :part(_)) => {
-      item = :part(Part { path: "]", shape: :record, is_readable: false, home: :variable(shared) })
+      item = :part(parts.outsider(:variable(shared)))
     }
     else => {}
   }
