@@ -75,20 +75,21 @@ pub fn trimmed(text: Value) -> Value? {
 }
 
 pub fn equal_fold(a: Value, b: Value) -> Condition? {
-  equal(try recased(a, :fold), try recased(b, :fold))
+  equal_with_casings(try recased(a, :fold), try recased(b, :fold))
 }
 
-// This and `among` are those of value.stet, for a text whose case was changed too.
-pub fn equal(a: Value, b: Value) -> Condition? {
-  compare(:equal, a, b) else of_both_chosen(a, b, (left, right) => match (left, right) {
+// This and the next are for what value.stet can't compare, since a text's case may have been
+// changed.
+pub fn equal_with_casings(a: Value, b: Value) -> Condition? {
+  of_both_chosen(a, b, (left, right) => match (left, right) {
     (:cased(text, casings), :term(:literal(constant)))
       | (:term(:literal(constant)), :cased(text, casings)) => cased_among(text, casings, [constant])
     else => compare(:equal, left, right)
   })
 }
 
-pub fn among(sought: Value, candidates: [Value]) -> Condition? {
-  value.among(sought, candidates) else of_chosen(sought, one => {
+pub fn among_with_casings(sought: Value, candidates: [Value]) -> Condition? {
+  of_chosen(sought, one => {
     constants = constants_in(candidates)
     if one is :cased(text, casings) and constants.size == candidates.size {
       return cased_among(text, casings, constants)
@@ -96,7 +97,10 @@ pub fn among(sought: Value, candidates: [Value]) -> Condition? {
 
     if value.among(one, candidates) is some(found) { return found }
     var found: Condition = :fixed(false)
-    for candidate in candidates { found = condition.either(found, try equal(one, candidate)) }
+    for candidate in candidates {
+      found = condition.either(found, try equal_with_casings(one, candidate))
+    }
+
     found
   })
 }

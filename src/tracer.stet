@@ -4,8 +4,10 @@
 // negated. So whatever isn't understood becomes a new Unknown, which may turn out true or false.
 part tracer/collections
 part tracer/deferred
+part tracer/errors
 part tracer/expressions
 part tracer/loops
+part tracer/operators
 part tracer/passes
 part tracer/piles
 part tracer/returned
@@ -14,7 +16,7 @@ part tracer/statements
 import ./causes { Cause, MayAccept, Origin }
 import ./condition { Condition, Unknown, both, either, holds, opposite }
 import ./form { FieldPath, Term, World }
-import ./formats { among }
+import ./formats
 import ./ledger { Ledger, Mark }
 import ./parts { Part }
 import ./place { Place }

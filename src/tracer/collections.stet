@@ -1,5 +1,17 @@
 part of tracer
 
+// The operations on slices and maps.
+fn Tracer.collection(edit self, source: Snippet, operator: Operator, operands: [Value]) -> Value? {
+  match (operator, operands) {
+    (:list, _) => @list(source, operands)
+    (:lookup, [zero, ..]) => @lookup(source, zero, operands[1..])
+    (:index, [base, key]) => @index(source, base, key)
+    (:append, [a, b]) => :pile(@as_pile(source, a).followed_by(@as_pile(source, b)))
+    (:join_errors, [a]) => @join_errors(source, a)
+    else => none
+  }
+}
+
 // The items of a slice or a map are only known while it's in variables that aren't shared. So is a
 // regular expression.
 fn Tracer.without_items(edit self, source: Snippet, take value: Value) -> Value {
