@@ -51,11 +51,6 @@ func (s *Source) HolderFields(v *types.Var) []*types.Var {
 	return fields
 }
 
-func isSelector(node ast.Node) bool {
-	_, ok := node.(*ast.SelectorExpr)
-	return ok
-}
-
 // FieldOf returns the variable that a run of selectors starts at, and the field that it ends at.
 func (s *Source) FieldOf(e ast.Expr) (v, field *types.Var) {
 	field, _ = s.Named(e).(*types.Var)

@@ -3,7 +3,6 @@ package gosource
 import (
 	"go/ast"
 	"go/parser"
-	"go/token"
 	"go/types"
 	"path"
 	"regexp"
@@ -129,46 +128,6 @@ func (s *Source) resolveSkipped() {
 	slices.SortFunc(s.skipped, byPosition)
 }
 
-func byPosition[T ast.Node](a, b T) int { return int(a.Pos() - b.Pos()) }
-
-// Named returns the object that a name, a package's member or a method stands for, or nil.
-func (s *Source) Named(e ast.Expr) types.Object {
-	switch e := ast.Unparen(e).(type) {
-	case *ast.Ident:
-		return s.ObjectOf(e)
-	case *ast.SelectorExpr:
-		return s.Uses[e.Sel]
-	}
-	return nil
-}
-
-// Callee returns the function or method that a call names, or nil if it calls a value.
-func (s *Source) Callee(call *ast.CallExpr) *types.Func {
-	name := ast.Unparen(call.Fun)
-	switch instance := name.(type) {
-	case *ast.IndexExpr:
-		name = instance.X
-	case *ast.IndexListExpr:
-		name = instance.X
-	}
-	if fn, ok := s.Named(name).(*types.Func); ok {
-		return fn.Origin()
-	}
-	return nil
-}
-
-// Standard returns a name such as "len" or "errors.New" for a call of a builtin or of a function
-// that's understood, and otherwise "".
-func (s *Source) Standard(call *ast.CallExpr) string {
-	if builtin, ok := s.Named(call.Fun).(*types.Builtin); ok {
-		return builtin.Name()
-	}
-	if fn := s.Callee(call); fn != nil && fn.Pkg() != nil && !strings.HasPrefix(fn.Pkg().Path(), "./") {
-		return fn.Pkg().Name() + "." + fn.Name()
-	}
-	return ""
-}
-
 // IteratesCopies reports whether a call is one of maps.Keys, Values or All, and nothing that it yields
 // could be used to change the map. They're left undeclared, so what they yield has no type.
 func (s *Source) IteratesCopies(call *ast.CallExpr) bool {
@@ -207,52 +166,4 @@ func (s *Source) findErrorVariables() {
 		}
 	}
 	s.errorVariables = found
-}
-
-// TypeOf is never nil. The type is invalid if it depends on something from outside, apart from a
-// variable that has to hold an error, and a sum that has a text in it.
-func (s *Source) TypeOf(e ast.Expr) types.Type {
-	if t := s.Info.TypeOf(e); t != nil && !IsInvalid(t) {
-		return t
-	}
-	if s.errorVariables[s.Variable(e)] {
-		return ErrorType
-	}
-	if sum, ok := ast.Unparen(e).(*ast.BinaryExpr); ok && sum.Op == token.ADD && (isText(s.TypeOf(sum.Y)) || isText(s.TypeOf(sum.X))) {
-		return types.Typ[types.String]
-	}
-	return types.Typ[types.Invalid]
-}
-
-func isText(t types.Type) bool {
-	basic, ok := t.Underlying().(*types.Basic)
-	return ok && basic.Info()&types.IsString != 0
-}
-
-func IsInvalid(t types.Type) bool { return t.Underlying() == types.Typ[types.Invalid] }
-
-func IsTypeParameter(t types.Type) bool {
-	_, ok := types.Unalias(t).(*types.TypeParam)
-	return ok
-}
-
-var ErrorType = types.Universe.Lookup("error").Type()
-var errorMethod = ErrorType.Underlying().(*types.Interface).Method(0)
-
-// IsError reports whether a value of this type is either nil or an error.
-func IsError(t types.Type) bool {
-	return !IsTypeParameter(t) && (IsPointer(t) || types.IsInterface(t)) && HasErrorMethod(t)
-}
-
-func HasErrorMethod(t types.Type) bool {
-	method := types.NewMethodSet(t).Lookup(nil, "Error")
-	return method != nil && types.Identical(method.Type(), errorMethod.Type())
-}
-
-// pointee returns what a pointer points to, and any other type as it is.
-func pointee(t types.Type) types.Type {
-	if pointer, ok := t.Underlying().(*types.Pointer); ok {
-		t = pointer.Elem()
-	}
-	return types.Unalias(t)
 }

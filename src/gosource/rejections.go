@@ -193,35 +193,7 @@ func (s *Source) IsStoredError(e ast.Expr) bool {
 	return false
 }
 
-func (s *Source) isInParentheses(e ast.Expr) bool {
-	_, ok := s.parents[e].(*ast.ParenExpr)
-	return ok
-}
-
 func (s *Source) isErrorSlice(e ast.Expr) bool {
 	slice, ok := s.TypeOf(e).Underlying().(*types.Slice)
 	return ok && IsError(slice.Elem())
-}
-
-func (s *Source) IsNil(e ast.Expr) bool {
-	_, ok := s.Named(e).(*types.Nil)
-	return ok
-}
-
-// ReturnsError reports whether a function's last result is an error.
-func ReturnsError(signature *types.Signature) bool {
-	if signature == nil || signature.Results().Len() == 0 {
-		return false
-	}
-	return IsError(signature.Results().At(signature.Results().Len() - 1).Type())
-}
-
-func (s *Source) signatureAround(node ast.Node) (signature *types.Signature) {
-	switch function := s.functionAround(node).(type) {
-	case *ast.FuncLit:
-		signature, _ = s.TypeOf(function).(*types.Signature)
-	case *ast.FuncDecl:
-		signature, _ = s.TypeOf(function.Name).(*types.Signature)
-	}
-	return signature
 }

@@ -49,18 +49,6 @@ func (s *Source) valuesOf(v *types.Var) (values []ast.Expr) {
 	return values
 }
 
-// wholeName returns a name with its package and its parentheses, if it has them.
-func (s *Source) wholeName(name *ast.Ident) (whole ast.Expr) {
-	whole = name
-	if selector, ok := s.parents[name].(*ast.SelectorExpr); ok && selector.Sel == name {
-		whole = selector
-	}
-	for s.isInParentheses(whole) {
-		whole = s.parents[whole].(ast.Expr)
-	}
-	return whole
-}
-
 // signatureOf takes a type from outside to be a function's if the variable is given one, or is called.
 func (s *Source) signatureOf(v *types.Var, values []ast.Expr) *types.Signature {
 	if signature, ok := v.Type().Underlying().(*types.Signature); ok || !IsInvalid(v.Type()) {

@@ -388,13 +388,6 @@ func (s *Source) markErrorIn(v *types.Var) {
 	}
 }
 
-func lastResult(function types.Type) *types.Var {
-	if signature, ok := function.Underlying().(*types.Signature); ok && signature.Results().Len() > 0 {
-		return signature.Results().At(signature.Results().Len() - 1)
-	}
-	return nil
-}
-
 // returnsOutsideError reports whether the function around a node seems to return an error, of a type
 // that isn't known to be one.
 func (s *Source) returnsOutsideError(node ast.Node) bool {

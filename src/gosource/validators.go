@@ -75,14 +75,6 @@ func (s *Source) functionsAndVariables() (all []types.Object) {
 	return all
 }
 
-// Parameters returns a function's receiver, if it has one, and then its parameters.
-func Parameters(signature *types.Signature) (all []*types.Var) {
-	if signature.Recv() != nil {
-		all = append(all, signature.Recv())
-	}
-	return slices.AppendSeq(all, signature.Params().Variables())
-}
-
 // Form returns which of a validator's Parameters is the form, and its struct type. The type is nil
 // unless there's one clear choice.
 func Form(fn *types.Func) (position int, form *types.Named) {

@@ -105,29 +105,6 @@ func (s *Source) isFromOutside(name *ast.Ident) bool {
 	return true
 }
 
-func IsPointer(t types.Type) bool {
-	_, ok := t.Underlying().(*types.Pointer)
-	return ok
-}
-
-func hasPointerReceiver(member types.Object) bool {
-	method, ok := member.(*types.Func)
-	return ok && method.Signature().Recv() != nil && IsPointer(method.Signature().Recv().Type())
-}
-
-// Variable returns the local or package variable that an expression names, or nil.
-func (s *Source) Variable(e ast.Expr) *types.Var {
-	if v, ok := s.Named(e).(*types.Var); ok && !v.IsField() {
-		return v
-	}
-	return nil
-}
-
-func IsBlank(e ast.Expr) bool {
-	name, ok := e.(*ast.Ident)
-	return ok && name.Name == "_"
-}
-
 // container returns what an expression is a field or an element of, or nil.
 func (s *Source) container(e ast.Expr) ast.Expr {
 	switch e := ast.Unparen(e).(type) {
@@ -222,16 +199,6 @@ func (s *Source) AreConstants(members []ast.Expr) bool {
 	return true
 }
 
-func (s *Source) functionAround(node ast.Node) ast.Node {
-	for ; node != nil; node = s.parents[node] {
-		switch node.(type) {
-		case *ast.FuncLit, *ast.FuncDecl:
-			return node
-		}
-	}
-	return nil
-}
-
 // Captured returns each use, inside a function literal, of a local variable from outside it.
 func (s *Source) Captured(literal *ast.FuncLit) (names []ast.Expr) {
 	ast.Inspect(literal, func(node ast.Node) bool {
@@ -243,22 +210,6 @@ func (s *Source) Captured(literal *ast.FuncLit) (names []ast.Expr) {
 		return true
 	})
 	return names
-}
-
-// HoldsReferences reports whether a copy of such a value could be used to change the original.
-func HoldsReferences(t types.Type) bool {
-	switch t := t.Underlying().(type) {
-	case *types.Basic:
-		return t.Kind() == types.Invalid || t.Kind() == types.UnsafePointer
-	case *types.Struct:
-		for field := range t.Fields() {
-			if HoldsReferences(field.Type()) {
-				return true
-			}
-		}
-		return false
-	}
-	return true
 }
 
 // TypeError returns a function's first type error, apart from those that only come of not knowing
