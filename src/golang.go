@@ -25,7 +25,7 @@ func Load(files []SourceFile, build Build, validators []string, knowsFormats boo
 	for _, file := range files {
 		contents[file.Name] = file.Contents
 	}
-	source, err := gosource.Load(contents, build.Tags, build.HasCgo, knowsFormats)
+	source, err := gosource.Load(contents, gosource.Options{Tags: build.Tags, HasCgo: build.HasCgo, KnowsFormats: knowsFormats})
 	if err != nil {
 		return Program{}, err
 	}

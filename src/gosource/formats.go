@@ -10,7 +10,7 @@ import (
 // and that formats are understood.
 func (s *Source) isStandard(t types.Type, importPath, name string) bool {
 	named, ok := types.Unalias(t).(*types.Named)
-	return ok && s.knowsFormats && named.Obj().Name() == name && named.Obj().Pkg() == s.outside[importPath]
+	return ok && s.options.KnowsFormats && named.Obj().Name() == name && named.Obj().Pkg() == s.outside[importPath]
 }
 
 // IsTime reports whether a type is time.Time itself, and that formats are understood.
@@ -19,7 +19,7 @@ func (s *Source) IsTime(t types.Type) bool { return s.isStandard(t, "time", "Tim
 // mayHoldTime is also true of a type that's defined as time.Time, since one converts to the other.
 func (s *Source) mayHoldTime(t types.Type) bool {
 	pkg := s.outside["time"]
-	return s.knowsFormats && pkg != nil && types.Identical(t.Underlying(), pkg.Scope().Lookup("Time").Type().Underlying())
+	return s.options.KnowsFormats && pkg != nil && types.Identical(t.Underlying(), pkg.Scope().Lookup("Time").Type().Underlying())
 }
 
 func (s *Source) isPattern(t types.Type) bool {

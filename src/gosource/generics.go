@@ -8,7 +8,6 @@ import (
 
 // surveyTypeArguments records the types that each type parameter stands for.
 func (s *Source) surveyTypeArguments() {
-	s.typeArguments = map[*types.TypeParam][]types.Type{}
 	for name, instance := range s.Instances {
 		for i, parameter := range s.typeParameters(name) {
 			s.typeArguments[parameter] = append(s.typeArguments[parameter], instance.TypeArgs.At(i))

@@ -7,7 +7,7 @@ import (
 )
 
 func load(t *testing.T, code string) *Source {
-	source, err := Load(map[string][]byte{"a.go": []byte("package p\n" + code)}, nil, true, false)
+	source, err := Load(map[string][]byte{"a.go": []byte("package p\n" + code)}, Options{HasCgo: true})
 	if err != nil {
 		t.Fatal(err)
 	}

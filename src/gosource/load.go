@@ -1,4 +1,3 @@
-// Package gosource parses and type-checks a server's Go source, and answers questions about it.
 package gosource
 
 import (
@@ -18,57 +17,18 @@ import (
 	"strings"
 )
 
-// Source is every package in the server's folder.
-type Source struct {
-	*types.Info
-	Fset  *token.FileSet
-	Files []*ast.File
-
-	contents map[string][]byte
-	folders  map[string][]*ast.File
-	packages map[string]*types.Package // by folder, and nil while one is being checked
-	outside  map[string]*types.Package // by import path
-	errors   []types.Error
-	skipped  []*ast.Ident // the names that go/types did not look up
-	parents  map[ast.Node]ast.Node
-	funcs    map[*types.Func]*ast.FuncDecl
-	methods  map[string][]*types.Func      // by name
-	callees  map[*types.Func][]*types.Func // the answers of namedBy so far
-	initial  map[*types.Var]ast.Expr
-	embedded map[*types.TypeName]bool      // in any struct
-	guessed  map[*types.Func][]*types.Func // and the methods that are only guessed
-	usage
-	guesses
-
-	typeArguments  map[*types.TypeParam][]types.Type
-	implementers   map[*types.Func][]*types.Func // the answers of implementations so far
-	standIns       map[*types.Var]*types.Func
-	errorVariables map[*types.Var]bool
-	isPartial      bool // a package of the server's own is imported, but wasn't read
-	knowsFormats   bool // the functions that check a format are understood too
+// Options say how the server is built, and how much of it to understand.
+type Options struct {
+	Tags         []string
+	HasCgo       bool
+	KnowsFormats bool // the functions that check a format are understood too
 }
 
-// Load reads the files, by their slash-separated names, that a build for linux/amd64 with these
-// tags would use. Type errors don't fail it, since no import from outside the module is read.
-func Load(contents map[string][]byte, tags []string, hasCgo, knowsFormats bool) (*Source, error) {
-	s := &Source{
-		Info: &types.Info{
-			Types:      map[ast.Expr]types.TypeAndValue{},
-			Defs:       map[*ast.Ident]types.Object{},
-			Uses:       map[*ast.Ident]types.Object{},
-			Implicits:  map[ast.Node]types.Object{},
-			Selections: map[*ast.SelectorExpr]*types.Selection{},
-			Instances:  map[*ast.Ident]types.Instance{},
-		},
-		Fset:     token.NewFileSet(),
-		contents: contents,
-		folders:  map[string][]*ast.File{},
-		packages: map[string]*types.Package{},
-		outside:  map[string]*types.Package{},
-
-		knowsFormats: knowsFormats,
-	}
-	if err := s.parse(tags, hasCgo); err != nil {
+// Load reads the files, by their slash-separated names, that a build for linux/amd64 would use. Type
+// errors don't fail it, since no import from outside the module is read.
+func Load(contents map[string][]byte, options Options) (*Source, error) {
+	s := newSource(contents, options)
+	if err := s.parse(); err != nil {
 		return nil, err
 	}
 	for _, folder := range slices.Sorted(maps.Keys(s.folders)) {
@@ -84,10 +44,10 @@ func Load(contents map[string][]byte, tags []string, hasCgo, knowsFormats bool) 
 	return s, nil
 }
 
-func (s *Source) parse(tags []string, hasCgo bool) error {
+func (s *Source) parse() error {
 	target := build.Context{
-		GOOS: "linux", GOARCH: "amd64", Compiler: "gc", CgoEnabled: hasCgo,
-		BuildTags: tags, ReleaseTags: build.Default.ReleaseTags, JoinPath: path.Join,
+		GOOS: "linux", GOARCH: "amd64", Compiler: "gc", CgoEnabled: s.options.HasCgo,
+		BuildTags: s.options.Tags, ReleaseTags: build.Default.ReleaseTags, JoinPath: path.Join,
 		OpenFile: func(name string) (io.ReadCloser, error) {
 			return io.NopCloser(bytes.NewReader(s.contents[name])), nil
 		},
@@ -99,7 +59,7 @@ func (s *Source) parse(tags []string, hasCgo bool) error {
 		folder := path.Dir(name)
 		if isBuilt, err := target.MatchFile(folder, path.Base(name)); err != nil {
 			return err
-		} else if !isBuilt || !hasCgo && importsC(s.contents[name]) {
+		} else if !isBuilt || !s.options.HasCgo && importsC(s.contents[name]) {
 			continue
 		}
 		file, err := parser.ParseFile(s.Fset, name, s.contents[name], parser.SkipObjectResolution)
@@ -186,15 +146,6 @@ func (s *Source) isUnread(importPath string) (isOwn bool) {
 }
 
 func (s *Source) index() {
-	s.parents = map[ast.Node]ast.Node{}
-	s.funcs = map[*types.Func]*ast.FuncDecl{}
-	s.methods = map[string][]*types.Func{}
-	s.callees = map[*types.Func][]*types.Func{}
-	s.guessed = map[*types.Func][]*types.Func{}
-	s.embedded = map[*types.TypeName]bool{}
-	s.implementers = map[*types.Func][]*types.Func{}
-	s.standIns = map[*types.Var]*types.Func{}
-	s.initial = map[*types.Var]ast.Expr{}
 	for _, file := range s.Files {
 		stack := []ast.Node{nil}
 		ast.Inspect(file, func(node ast.Node) bool {

@@ -81,7 +81,7 @@ func (s *Source) outsidePackage(importPath string) *types.Package {
 	if s.outside[importPath] == nil {
 		pkg := types.NewPackage(importPath, path.Base(decoration.ReplaceAllString(importPath, "")))
 		declarations := understood[importPath]
-		if s.knowsFormats && formats[importPath] != "" {
+		if s.options.KnowsFormats && formats[importPath] != "" {
 			declarations += "\n" + formats[importPath]
 		}
 		if declarations != "" {
@@ -147,7 +147,7 @@ func (s *Source) IteratesCopies(call *ast.CallExpr) bool {
 // findErrorVariables finds those that have no type, as err hasn't after `n, err := strconv.Atoi(s)`,
 // but are assigned an error's interface somewhere. Only an interface can be, so they act as errors.
 func (s *Source) findErrorVariables() {
-	found := map[*types.Var]bool{}
+	var found []*types.Var // They're added last, so that the order of the search doesn't matter.
 	for node := range s.parents {
 		assign, ok := node.(*ast.AssignStmt)
 		if !ok {
@@ -161,9 +161,11 @@ func (s *Source) findErrorVariables() {
 				continue
 			}
 			if v := s.Variable(target); v != nil && IsInvalid(v.Type()) && IsError(given) && types.IsInterface(given) {
-				found[v] = true
+				found = append(found, v)
 			}
 		}
 	}
-	s.errorVariables = found
+	for _, v := range found {
+		s.errorVariables[v] = true
+	}
 }

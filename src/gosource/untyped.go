@@ -12,15 +12,7 @@ import (
 // slices.Concat(a, b). This file guesses what it is, from where it came from and where it goes. A
 // guess may be wrong, so it only finds rejections to list, and no rule may rest on one.
 
-type guesses struct {
-	definitions map[types.Object]ast.Expr // the type that each is declared with, if that's written
-	given       map[*types.Var][]ast.Expr // what each variable, field, parameter and result is set from
-	held        map[any][]types.Type      // the answers so far, by an expression, an object or a type
-	mayBeError  map[*types.Var]bool       // of those that aren't known to be
-}
-
 func (s *Source) surveyUntyped() {
-	s.guesses = guesses{map[types.Object]ast.Expr{}, map[*types.Var][]ast.Expr{}, map[any][]types.Type{}, map[*types.Var]bool{}}
 	var errors []ast.Expr
 	for _, file := range s.Files {
 		for node := range ast.Preorder(file) {

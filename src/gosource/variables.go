@@ -8,38 +8,7 @@ import (
 	"slices"
 )
 
-// usage records what the whole source does with each variable.
-type usage struct {
-	declared  map[*types.Var]*ast.Ident
-	uses      map[*types.Var][]*ast.Ident
-	assigned  map[*types.Var]bool // after its declaration
-	addressed map[*types.Var]bool
-	captured  map[*types.Var]bool         // used in another function than the one that declares it
-	written   map[ast.Expr]bool           // assigned or addressed, as a whole or in part
-	shared    map[*types.Var]bool         // the answers of IsShared so far
-	holders   map[*types.Var][]*types.Var // the answers of HolderFields so far
-	wrappings map[*ast.CallExpr]*Wrapping // the answers of Wrapping so far
-	closures  map[*types.Var]*Wrapper
-	isClosure map[ast.Node]bool
-	// Names from outside packages, which may be another module's names for variables in the source.
-	unresolved map[string]bool
-}
-
 func (s *Source) surveyVariables() {
-	s.usage = usage{
-		declared:   map[*types.Var]*ast.Ident{},
-		uses:       map[*types.Var][]*ast.Ident{},
-		assigned:   map[*types.Var]bool{},
-		addressed:  map[*types.Var]bool{},
-		captured:   map[*types.Var]bool{},
-		written:    map[ast.Expr]bool{},
-		shared:     map[*types.Var]bool{},
-		holders:    map[*types.Var][]*types.Var{},
-		wrappings:  map[*ast.CallExpr]*Wrapping{},
-		closures:   map[*types.Var]*Wrapper{},
-		isClosure:  map[ast.Node]bool{},
-		unresolved: map[string]bool{},
-	}
 	for name, object := range s.Defs {
 		if v, ok := object.(*types.Var); ok {
 			s.declared[v] = name
