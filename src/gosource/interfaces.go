@@ -6,19 +6,11 @@ import (
 	"slices"
 )
 
-// itself returns just this function, or none if its body isn't in the source.
-func (s *Source) itself(named *types.Func) []*types.Func {
-	if s.funcs[named] == nil {
-		return nil
-	}
-	return []*types.Func{named}
-}
-
 // implementations returns the functions in the source that a call of this one may run.
 func (s *Source) implementations(named *types.Func) []*types.Func {
 	receiver := named.Signature().Recv()
 	if receiver == nil || !types.IsInterface(receiver.Type()) {
-		return s.itself(named)
+		return s.withBodies([]*types.Func{named})
 	}
 	if known, ok := s.implementers[named]; ok {
 		return known

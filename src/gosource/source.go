@@ -57,8 +57,7 @@ type Source struct {
 
 	// Each of these has the answers so far of one function.
 	standIns     map[*types.Var]*types.Func    // addStandIn
-	callees      map[*types.Func][]*types.Func // namedBy
-	guessed      map[*types.Func][]*types.Func // namedBy, for the methods that are only guessed
+	references   map[*types.Func]references    // referencesIn
 	implementers map[*types.Func][]*types.Func // implementations
 	shared       map[*types.Var]bool           // IsShared
 	holders      map[*types.Var][]*types.Var   // HolderFields
@@ -109,8 +108,7 @@ func newSource(contents map[string][]byte, options Options) *Source {
 		mayBeError:  map[*types.Var]bool{},
 
 		standIns:     map[*types.Var]*types.Func{},
-		callees:      map[*types.Func][]*types.Func{},
-		guessed:      map[*types.Func][]*types.Func{},
+		references:   map[*types.Func]references{},
 		implementers: map[*types.Func][]*types.Func{},
 		shared:       map[*types.Var]bool{},
 		holders:      map[*types.Var][]*types.Var{},

@@ -35,18 +35,18 @@ func (s *Source) Validators(extraNames []string) ([]*types.Func, error) {
 		return nil, fmt.Errorf("there's no function named %s", unmatched[0])
 	}
 
-	reach := map[*types.Func][]*types.Func{}
+	reached := map[*types.Func][]*types.Func{}
 	callers := map[*types.Func][]*types.Func{}
 	for _, fn := range candidates {
-		reach[fn] = s.reachBy(fn, false) // A call through an interface, or one that's guessed, gives no rules.
-		for _, helper := range reach[fn][1:] {
+		reached[fn] = reach(fn, s.namedCallees) // A call through an interface, or one that's guessed, gives no rules.
+		for _, helper := range reached[fn][1:] {
 			callers[helper] = append(callers[helper], fn)
 		}
 	}
 	for _, fn := range candidates {
 		// Functions that call each other aren't just helpers, or none of them might be listed.
 		isHelper := slices.ContainsFunc(callers[fn], func(caller *types.Func) bool {
-			return !slices.Contains(reach[fn], caller)
+			return !slices.Contains(reached[fn], caller)
 		})
 		if _, form := Form(fn); !isHelper || fn.Exported() && form != nil {
 			chosen[fn] = true
