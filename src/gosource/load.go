@@ -37,10 +37,11 @@ func Load(contents map[string][]byte, options Options) (*Source, error) {
 	s.isPartial = slices.ContainsFunc(slices.Collect(maps.Keys(s.outside)), s.isUnread)
 	s.index()
 	s.resolveSkipped()
-	s.findErrorVariables()
+	s.findCertainErrors()
 	s.surveyVariables()
 	s.surveyTypeArguments()
-	s.surveyUntyped()
+	usedAsErrors := s.surveyUntyped()
+	s.guessErrors(usedAsErrors)
 	return s, nil
 }
 

@@ -78,7 +78,7 @@ func (s *Source) TypeOf(e ast.Expr) types.Type {
 	if t := s.Info.TypeOf(e); t != nil && !IsInvalid(t) {
 		return t
 	}
-	if s.errorVariables[s.Variable(e)] {
+	if s.certainErrors[s.Variable(e)] {
 		return ErrorType
 	}
 	if sum, ok := ast.Unparen(e).(*ast.BinaryExpr); ok && sum.Op == token.ADD && (isText(s.TypeOf(sum.Y)) || isText(s.TypeOf(sum.X))) {

@@ -143,29 +143,3 @@ func (s *Source) IteratesCopies(call *ast.CallExpr) bool {
 	name := member.Sel.Name
 	return name == "Keys" || (name == "Values" || name == "All") && !HoldsReferences(of.Elem())
 }
-
-// findErrorVariables finds those that have no type, as err hasn't after `n, err := strconv.Atoi(s)`,
-// but are assigned an error's interface somewhere. Only an interface can be, so they act as errors.
-func (s *Source) findErrorVariables() {
-	var found []*types.Var // They're added last, so that the order of the search doesn't matter.
-	for node := range s.parents {
-		assign, ok := node.(*ast.AssignStmt)
-		if !ok {
-			continue
-		}
-		for i, target := range assign.Lhs {
-			given := s.TypeOf(assign.Rhs[min(i, len(assign.Rhs)-1)])
-			if several, ok := given.(*types.Tuple); ok && i < several.Len() {
-				given = several.At(i).Type()
-			} else if len(assign.Lhs) != len(assign.Rhs) {
-				continue
-			}
-			if v := s.Variable(target); v != nil && IsInvalid(v.Type()) && IsError(given) && types.IsInterface(given) {
-				found = append(found, v)
-			}
-		}
-	}
-	for _, v := range found {
-		s.errorVariables[v] = true
-	}
-}

@@ -34,7 +34,7 @@ func (s *Source) Rejections(fn *types.Func) (found []ast.Node) {
 			}
 		case *ast.AssignStmt:
 			target, value := s.Variable(node.Lhs[len(node.Lhs)-1]), ast.Unparen(node.Rhs[len(node.Rhs)-1])
-			if node.Tok == token.ASSIGN && s.mayBeError[target] && !s.IsNil(value) && s.returnsOutsideError(node) {
+			if node.Tok == token.ASSIGN && s.guessedErrors[target] && !s.IsNil(value) && s.returnsOutsideError(node) {
 				add(value)
 			}
 		case *ast.ReturnStmt:

@@ -33,8 +33,8 @@ type Source struct {
 	// Filled by resolveSkipped, with the names that go/types did not look up.
 	skipped []*ast.Ident
 
-	// Filled by findErrorVariables.
-	errorVariables map[*types.Var]bool
+	// Filled by findCertainErrors.
+	certainErrors map[*types.Var]bool
 
 	// Filled by surveyVariables, with what the whole source does with each.
 	declared   map[*types.Var]*ast.Ident
@@ -53,7 +53,9 @@ type Source struct {
 	// Filled by surveyUntyped.
 	definitions map[types.Object]ast.Expr // the type that each is declared with, if that's written
 	given       map[*types.Var][]ast.Expr // what each variable, field, parameter and result is set from
-	mayBeError  map[*types.Var]bool       // of those that aren't known to be
+
+	// Filled by guessErrors.
+	guessedErrors map[*types.Var]bool
 
 	// Each of these has the answers so far of one function.
 	standIns     map[*types.Var]*types.Func    // addStandIn
@@ -89,7 +91,7 @@ func newSource(contents map[string][]byte, options Options) *Source {
 		initial:  map[*types.Var]ast.Expr{},
 		embedded: map[*types.TypeName]bool{},
 
-		errorVariables: map[*types.Var]bool{},
+		certainErrors: map[*types.Var]bool{},
 
 		declared:   map[*types.Var]*ast.Ident{},
 		uses:       map[*types.Var][]*ast.Ident{},
@@ -105,7 +107,8 @@ func newSource(contents map[string][]byte, options Options) *Source {
 
 		definitions: map[types.Object]ast.Expr{},
 		given:       map[*types.Var][]ast.Expr{},
-		mayBeError:  map[*types.Var]bool{},
+
+		guessedErrors: map[*types.Var]bool{},
 
 		standIns:     map[*types.Var]*types.Func{},
 		references:   map[*types.Func]references{},

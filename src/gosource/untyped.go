@@ -4,7 +4,6 @@ import (
 	"go/ast"
 	"go/types"
 	"path"
-	"regexp"
 	"slices"
 )
 
@@ -12,30 +11,21 @@ import (
 // slices.Concat(a, b). This file guesses what it is, from where it came from and where it goes. A
 // guess may be wrong, so it only finds rejections to list, and no rule may rest on one.
 
-func (s *Source) surveyUntyped() {
-	var errors []ast.Expr
+// surveyUntyped notes where each value comes from, and returns those that are used as errors.
+func (s *Source) surveyUntyped() (usedAsErrors []ast.Expr) {
 	for _, file := range s.Files {
 		for node := range ast.Preorder(file) {
 			s.noteDefinition(node)
 			s.eachGiven(node, func(v *types.Var, value ast.Expr, isLast bool) {
 				s.given[v.Origin()] = append(s.given[v.Origin()], value)
 				if isLast && IsError(v.Type()) {
-					errors = append(errors, value)
+					usedAsErrors = append(usedAsErrors, value)
 				}
 			})
-			errors = append(errors, s.errorsIn(node)...)
+			usedAsErrors = append(usedAsErrors, s.errorsIn(node)...)
 		}
 	}
-	for _, e := range errors {
-		s.markError(e)
-	}
-	for fn, decl := range s.funcs {
-		if result := lastResult(fn.Type()); result != nil && !isWhole(result.Type()) {
-			if written := decl.Type.Results.List; errorName.MatchString(s.Code(written[len(written)-1].Type)) {
-				s.markErrorIn(result)
-			}
-		}
-	}
+	return usedAsErrors
 }
 
 func (s *Source) noteDefinition(node ast.Node) {
@@ -103,8 +93,6 @@ func (s *Source) eachGiven(node ast.Node, visit func(v *types.Var, value ast.Exp
 		}
 	}
 }
-
-// ---- Methods
 
 // GuessedMethods returns those in the source that a selector may name, if go/types didn't resolve it.
 func (s *Source) GuessedMethods(e ast.Expr) (found []*types.Func) {
@@ -319,70 +307,3 @@ func partsOf(t types.Type) (parts []types.Type) {
 }
 
 func isWhole(t types.Type) bool { return !slices.ContainsFunc(partsOf(t), IsInvalid) }
-
-// ---- Errors
-
-var errorName = regexp.MustCompile(`Err(or)?(s|List)?$`)
-var verb = regexp.MustCompile(`%[^a-zA-Z%]*[a-zA-Z%]`)
-
-// errorsIn returns the operands that a node takes as errors, other than by setting an error variable.
-func (s *Source) errorsIn(node ast.Node) (found []ast.Expr) {
-	if literal, ok := node.(*ast.CompositeLit); ok && s.isErrorSlice(literal) {
-		return literal.Elts
-	}
-	call, ok := node.(*ast.CallExpr)
-	if !ok || len(call.Args) == 0 || call.Ellipsis.IsValid() {
-		return nil
-	}
-	switch s.Standard(call) {
-	case "errors.Join":
-		return call.Args
-	case "append":
-		if s.isErrorSlice(call.Args[0]) {
-			return call.Args[1:]
-		}
-	case "fmt.Errorf":
-		if pattern := s.Types[call.Args[0]].Value; pattern != nil {
-			verbs := slices.DeleteFunc(verb.FindAllString(pattern.ExactString(), -1), func(each string) bool { return each == "%%" })
-			for i, argument := range call.Args[1:] {
-				if i < len(verbs) && verbs[i] == "%w" {
-					found = append(found, argument)
-				}
-			}
-		}
-	}
-	return found
-}
-
-// markError follows a value that's used as an error back to the functions that return it.
-func (s *Source) markError(e ast.Expr) {
-	call, isCall := ast.Unparen(e).(*ast.CallExpr)
-	if !isCall {
-		s.markErrorIn(s.Variable(e))
-		return
-	}
-	s.markErrorIn(lastResult(s.TypeOf(call.Fun)))
-	for _, named := range append(s.GuessedMethods(call.Fun), s.Callee(call)) {
-		if named != nil {
-			for _, fn := range s.implementations(named) {
-				s.markErrorIn(lastResult(fn.Type()))
-			}
-		}
-	}
-}
-
-func (s *Source) markErrorIn(v *types.Var) {
-	if v != nil && !HasErrorMethod(v.Type()) && !s.mayBeError[v.Origin()] {
-		s.mayBeError[v.Origin()] = true
-		for _, value := range s.given[v.Origin()] {
-			s.markError(value)
-		}
-	}
-}
-
-// returnsOutsideError reports whether the function around a node seems to return an error, of a type
-// that isn't known to be one.
-func (s *Source) returnsOutsideError(node ast.Node) bool {
-	signature := s.signatureAround(node)
-	return signature != nil && s.mayBeError[lastResult(signature)]
-}
