@@ -170,19 +170,19 @@ pub fn choose(
 
   // Errors that were there before the branch don't depend on it, however it wraps them.
   line_up(guard, edit then, edit otherwise)
-  common = shared_start(guard, then, otherwise)
+  count = common_start(guard, then, otherwise)
 
   // These are `branch`'s two shortcuts, for a guard that tests those errors too.
-  is_rejection = not may_accept.then and 0 < common < otherwise.size and guard.implies(any_of(then))
+  is_rejection = not may_accept.then and 0 < count < otherwise.size and guard.implies(any_of(then))
   is_nil_check =
-    not may_accept.otherwise and 0 < common < then.size and opposite(guard) == any_of(otherwise)
+    not may_accept.otherwise and 0 < count < then.size and opposite(guard) == any_of(otherwise)
 
-  then_only = then.split_off(common)
-  otherwise_only = otherwise.split_off(common)
-  shared = reworded(guard, then, otherwise)
-  if is_rejection { return shared + only_if(guard, then_only) + otherwise_only }
-  if is_nil_check { return shared + otherwise_only + then_only }
-  shared + branch(guard, then_only, otherwise_only, may_accept)
+  then_only = then.split_off(count)
+  otherwise_only = otherwise.split_off(count)
+  common = reworded(guard, then, otherwise)
+  if is_rejection { return common + only_if(guard, then_only) + otherwise_only }
+  if is_nil_check { return common + otherwise_only + then_only }
+  common + branch(guard, then_only, otherwise_only, may_accept)
 }
 
 spec fn has_same_causes(a: [Cause], b: [Cause]) -> Bool {
@@ -194,12 +194,12 @@ spec fn has_same_causes(a: [Cause], b: [Cause]) -> Bool {
 fn line_up(guard: Condition, edit a: List<Cause>, edit b: List<Cause>) {
   claim has_same_causes(a, old a) and has_same_causes(b, old b)
 
-  var shared = 0
+  var common = 0
   for at in 0..a.size {
-    found = find_match(guard, b[shared..], a[at]) else continue
-    move_up(edit a, at, shared)
-    move_up(edit b, shared + found, shared)
-    shared += 1
+    found = find_match(guard, b[common..], a[at]) else continue
+    move_up(edit a, at, common)
+    move_up(edit b, common + found, common)
+    common += 1
   }
 }
 
@@ -225,7 +225,7 @@ fn move_up(edit causes: List<Cause>, from: Size, to: Size) {
 
 // How many of the first causes are the same on both sides, wherever the guard holds. A jump has a
 // variable's errors as they were inside the `if` around it, without that condition.
-fn shared_start(guard: Condition, a: [Cause], b: [Cause]) -> Size {
+fn common_start(guard: Condition, a: [Cause], b: [Cause]) -> Size {
   claim result <= a.size and result <= b.size
   claim result == a.size or result == b.size or not a[result].matches(b[result])
   claim every i in 0..result, world: World {

@@ -432,7 +432,7 @@ func (t *translator) variableTarget(node ast.Node, v *types.Var) Target {
 	case !t.IsTracked(v):
 		return TargetMemory{t.read(node)}
 	}
-	return TargetVariable{Variable{ID: t.variableID(v), IsShared: t.IsShared(v)}}
+	return TargetVariable{Variable{ID: t.variableID(v), MayBeOverwritten: t.MayBeOverwritten(v)}}
 }
 
 func (t *translator) variableID(v *types.Var) Int {
@@ -717,7 +717,7 @@ func (t *translator) rangeLoop(s *ast.RangeStmt, to jump) []Statement {
 		loop.Position = t.target(s.Key)
 	}
 	if s.Value != nil {
-		loop.Item, loop.SharesItem = t.target(s.Value), t.IsSharedByPasses(t.Variable(s.Value))
+		loop.Item, loop.ReusesItem = t.target(s.Value), t.IsReusedByPasses(t.Variable(s.Value))
 	}
 	return []Statement{StatementRepeat{loop}}
 }
@@ -831,7 +831,7 @@ func (t *translator) expression(e ast.Expr) Expression {
 // captured translates the variables that a closure may change, which aren't copies.
 func (t *translator) captured(literal *ast.FuncLit) (all []Expression) {
 	for _, name := range t.Captured(literal) {
-		if t.IsSharedByPasses(t.Variable(name)) {
+		if t.IsReusedByPasses(t.Variable(name)) {
 			all = append(all, t.apply(literal, OperatorAddress, name)) // It may be used in a later pass.
 		} else {
 			all = append(all, t.expression(name))
@@ -888,7 +888,7 @@ func (t *translator) variable(node ast.Node, v *types.Var) Expression {
 		made := t.expression(initial).(ExpressionOperation)
 		return t.operation(node, made.Operator, made.Operands...)
 	}
-	if literal, ok := t.FixedValue(v).(*ast.CompositeLit); ok && t.AreConstants(literal.Elts) && !t.IsShared(v) {
+	if literal, ok := t.FixedValue(v).(*ast.CompositeLit); ok && t.AreConstants(literal.Elts) && !t.MayBeOverwritten(v) {
 		return t.converted(literal, v.Type())
 	}
 	if expression := t.FixedPattern(v); expression != nil {

@@ -19,7 +19,7 @@ pub type Doubt = which_item | which_key
 const any_key = ".]"  // ends a map's path, to stand for each of its answers
 const no_field = "]"  // is the path of something that isn't in the form
 
-// How a part is tied to a variable that all the passes of a loop share. The number is that loop's.
+// How a part is tied to a variable that all the passes of a loop reuse. The number is that loop's.
 pub type Home =
   | elsewhere
   | variable(Size)    // it's in that variable

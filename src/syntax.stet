@@ -67,13 +67,12 @@ pub data Loop {
   subject: Expression,
   position: Target,
   item: Target,
-  shares_item: Bool,  // its passes have one variable for that, which a pointer could show
+  reuses_item: Bool,  // its passes have one variable for that, which a pointer could show
   body: List<Statement>,
 }
 
-// If it's shared, the items of a slice or a map in it, or its regular expression, might be
-// overwritten.
-pub data Variable { id: Size, is_shared: Bool }
+// What may be overwritten is the items of a slice or a map in it, or its regular expression.
+pub data Variable { id: Size, may_be_overwritten: Bool }
 
 // `memory` is anything but a tracked variable, such as a field.
 pub type Target =

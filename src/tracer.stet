@@ -51,8 +51,8 @@ type Tracer {
   running: List<FunctionId>,
   // For each loop that is running, the list in the form that it goes over.
   open_lists: List<FieldPath?> = [],
-  // The items of each loop so far whose passes share a variable.
-  shared_items: List<List<Value>> = [],
+  // The items of each loop so far whose passes reuse one variable.
+  reused_items: List<List<Value>> = [],
   // What has to hold for the statement in hand to be reached, in its function and in the callers.
   guards: List<Condition> = [],
   ledger: Ledger = Ledger.new(),
@@ -144,8 +144,8 @@ fn cause_at(source: Snippet, take when: Condition) -> Cause {
 // Call this whenever a value is lost track of, since the form could then be changed through it.
 fn Tracer.let_go(edit self, source: Snippet, value: Value) {
   match value {
-    :part(Part { home: :pointer_to(shared) | :outlived(shared), .. }) => {
-      @let_go(source, :list(copy @shared_items[shared]))
+    :part(Part { home: :pointer_to(loop_number) | :outlived(loop_number), .. }) => {
+      @let_go(source, :list(copy @reused_items[loop_number]))
     }
     :part(part) => if @change_to(part) is none { @changes.push(Change { to: part, source }) }
     :list(values) | :several(values) => for each in values { @let_go(source, each) }

@@ -1,4 +1,4 @@
-// Before Go 1.22, all passes of a loop share its variables. The first test is the owner's sample.
+// Before Go 1.22, all passes of a loop reuse its variables. The first test is the owner's sample.
 import ./samples { findings_in, outline }
 
 const head = `

@@ -29,12 +29,12 @@ func (s *Source) isPattern(t types.Type) bool {
 // FixedPattern returns the constant that a package variable's regular expression is compiled from,
 // if nothing ever changes it. Otherwise it returns nil.
 func (s *Source) FixedPattern(v *types.Var) ast.Expr {
-	if !isGlobal(v) || !s.isPattern(v.Type()) || !s.keepsValue(v) || s.IsShared(v) {
+	if !isGlobal(v) || !s.isPattern(v.Type()) || !s.keepsValue(v) || s.MayBeOverwritten(v) {
 		return nil
 	}
 	for _, value := range s.valuesOf(v) {
 		if other := s.Variable(value); other != nil {
-			return s.FixedPattern(other) // Variables that are declared with each other count as shared.
+			return s.FixedPattern(other) // Variables that are declared with each other count as overwritten.
 		}
 		call, ok := ast.Unparen(value).(*ast.CallExpr)
 		if ok && (s.Standard(call) == "regexp.MustCompile" || s.Standard(call) == "regexp.Compile") &&
@@ -54,7 +54,7 @@ func (s *Source) leavesPattern(v *types.Var, use ast.Expr) bool {
 			return IsBlank(target)
 		}
 		_, mayBeResult := s.parents[s.declared[copied]].(*ast.Field)
-		return !mayBeResult && s.isPattern(copied.Type()) && (!isGlobal(copied) || s.keepsValue(copied)) && !s.IsShared(copied)
+		return !mayBeResult && s.isPattern(copied.Type()) && (!isGlobal(copied) || s.keepsValue(copied)) && !s.MayBeOverwritten(copied)
 	}
 	switch around := s.parents[use].(type) {
 	case *ast.SelectorExpr:

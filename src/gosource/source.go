@@ -61,10 +61,10 @@ type Source struct {
 	standIns     map[*types.Var]*types.Func    // addStandIn
 	references   map[*types.Func]references    // referencesIn
 	implementers map[*types.Func][]*types.Func // implementations
-	shared       map[*types.Var]bool           // IsShared
+	overwritable map[*types.Var]bool           // MayBeOverwritten
 	holders      map[*types.Var][]*types.Var   // HolderFields
 	wrappings    map[*ast.CallExpr]*Wrapping   // Wrapping
-	held         map[any][]types.Type          // remembered, by an expression, an object or a type
+	guessedTypes map[any][]types.Type          // remembered, by an expression, an object or a type
 }
 
 func newSource(contents map[string][]byte, options Options) *Source {
@@ -113,9 +113,9 @@ func newSource(contents map[string][]byte, options Options) *Source {
 		standIns:     map[*types.Var]*types.Func{},
 		references:   map[*types.Func]references{},
 		implementers: map[*types.Func][]*types.Func{},
-		shared:       map[*types.Var]bool{},
+		overwritable: map[*types.Var]bool{},
 		holders:      map[*types.Var][]*types.Var{},
 		wrappings:    map[*ast.CallExpr]*Wrapping{},
-		held:         map[any][]types.Type{},
+		guessedTypes: map[any][]types.Type{},
 	}
 }

@@ -115,7 +115,7 @@ func (s *Source) members(e *ast.SelectorExpr) (found []types.Object) {
 		return found
 	}
 	pkg := s.packages[path.Dir(s.Position(e.Pos()).Filename)]
-	for _, t := range s.heldBy(e.X) {
+	for _, t := range s.guessTypes(e.X) {
 		if member, _, _ := types.LookupFieldOrMethod(t, true, pkg, e.Sel.Name); member != nil {
 			found = append(found, member)
 		}
@@ -132,47 +132,47 @@ func (s *Source) members(e *ast.SelectorExpr) (found []types.Object) {
 
 // remembered works an answer out once. What depends on itself gets the part that's known so far.
 func (s *Source) remembered(key any, find func(add func(...types.Type))) []types.Type {
-	if _, isStarted := s.held[key]; !isStarted {
-		s.held[key] = nil
+	if _, isStarted := s.guessedTypes[key]; !isStarted {
+		s.guessedTypes[key] = nil
 		find(func(found ...types.Type) {
 			for _, t := range found {
-				if !slices.Contains(s.held[key], t) {
-					s.held[key] = append(s.held[key], t)
+				if !slices.Contains(s.guessedTypes[key], t) {
+					s.guessedTypes[key] = append(s.guessedTypes[key], t)
 				}
 			}
 		})
 	}
-	return s.held[key]
+	return s.guessedTypes[key]
 }
 
-// heldBy returns the types that a value or a type may be, or may have as its items or results.
+// guessTypes returns the types that a value or a type may be, or may have as its items or results.
 // Outside code doesn't know the source's types, so it can only give back those that it was given.
-func (s *Source) heldBy(e ast.Expr) []types.Type {
+func (s *Source) guessTypes(e ast.Expr) []types.Type {
 	return s.remembered(e, func(add func(...types.Type)) {
-		if add(s.heldInType(s.TypeOf(e))...); e == nil || isWhole(s.TypeOf(e)) {
+		if add(s.typesWithin(s.TypeOf(e))...); e == nil || isWhole(s.TypeOf(e)) {
 			return
 		}
 		if object := s.Named(e); object != nil {
-			add(s.heldIn(object)...)
+			add(s.guessObjectTypes(object)...)
 		} else if selector, ok := e.(*ast.SelectorExpr); ok {
-			add(s.heldByMember(selector)...)
+			add(s.guessMemberTypes(selector)...)
 		}
 		for _, part := range s.madeFrom(e) {
-			add(s.heldBy(part)...)
+			add(s.guessTypes(part)...)
 		}
 	})
 }
 
-func (s *Source) heldByMember(e *ast.SelectorExpr) (held []types.Type) {
+func (s *Source) guessMemberTypes(e *ast.SelectorExpr) (found []types.Type) {
 	members := s.members(e)
 	for _, member := range members {
-		held = append(held, s.heldIn(member)...)
+		found = append(found, s.guessObjectTypes(member)...)
 	}
-	if members == nil || slices.ContainsFunc(held, IsTypeParameter) { // It may give a type argument.
+	if members == nil || slices.ContainsFunc(found, IsTypeParameter) { // It may give a type argument.
 		own := pointee(s.TypeOf(e.X))
-		held = append(held, slices.DeleteFunc(slices.Clone(s.heldBy(e.X)), func(t types.Type) bool { return t == own })...)
+		found = append(found, slices.DeleteFunc(slices.Clone(s.guessTypes(e.X)), func(t types.Type) bool { return t == own })...)
 	}
-	return held
+	return found
 }
 
 // madeFrom returns the parts of an expression that decide its type.
@@ -226,9 +226,9 @@ func (s *Source) mayBeGeneric(function ast.Expr) bool {
 	return false
 }
 
-func (s *Source) heldIn(object types.Object) []types.Type {
+func (s *Source) guessObjectTypes(object types.Object) []types.Type {
 	return s.remembered(object, func(add func(...types.Type)) {
-		if add(s.heldInType(object.Type())...); isWhole(object.Type()) {
+		if add(s.typesWithin(object.Type())...); isWhole(object.Type()) {
 			return
 		}
 		v, _ := object.(*types.Var)
@@ -238,34 +238,34 @@ func (s *Source) heldIn(object types.Object) []types.Type {
 			object, v = v.Origin(), v.Origin()
 		}
 		written := s.definitions[object]
-		add(s.heldBy(written)...)
+		add(s.guessTypes(written)...)
 		for _, value := range s.given[v] {
 			// A type that's written from outside only has the source's methods as an interface.
 			if call, isCall := value.(*ast.CallExpr); written == nil || !isCall || !s.mayBeGeneric(call.Fun) {
-				add(s.heldBy(value)...)
+				add(s.guessTypes(value)...)
 			}
 		}
 		if signature, ok := object.Type().(*types.Signature); ok {
 			for result := range signature.Results().Variables() {
-				add(s.heldIn(result)...)
+				add(s.guessObjectTypes(result)...)
 			}
 		}
 	})
 }
 
-// heldInType adds the items of each named type, and what it embeds that go/types can't see into.
-func (s *Source) heldInType(t types.Type) []types.Type {
+// typesWithin adds the items of each named type, and what it embeds that go/types can't see into.
+func (s *Source) typesWithin(t types.Type) []types.Type {
 	return s.remembered(t, func(add func(...types.Type)) {
 		for _, part := range slices.DeleteFunc(partsOf(t), func(part types.Type) bool { return part == types.Typ[types.Invalid] }) {
 			add(part)
 			if named, ok := part.(*types.Named); ok {
-				if add(s.heldInType(named.Underlying())...); !isWhole(named.Underlying()) {
-					add(s.heldBy(s.definitions[named.Obj()])...)
+				if add(s.typesWithin(named.Underlying())...); !isWhole(named.Underlying()) {
+					add(s.guessTypes(s.definitions[named.Obj()])...)
 				}
 			} else if record, ok := part.(*types.Struct); ok {
 				for field := range record.Fields() {
 					if field.Embedded() && !isWhole(field.Type()) {
-						add(s.heldBy(s.embeddedType(field))...)
+						add(s.guessTypes(s.embeddedType(field))...)
 					}
 				}
 			}

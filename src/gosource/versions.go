@@ -10,9 +10,9 @@ import (
 
 var goLine = regexp.MustCompile(`(?m)^\s*go\s+"?(\d[\w.]*)`)
 
-// IsSharedByPasses reports whether a range declares one variable for all of its passes, as before Go
+// IsReusedByPasses reports whether a range declares one variable for all of its passes, as before Go
 // 1.22, and a pointer or a closure could show that.
-func (s *Source) IsSharedByPasses(v *types.Var) bool {
+func (s *Source) IsReusedByPasses(v *types.Var) bool {
 	loop, isInRange := s.parents[s.declared[v]].(*ast.RangeStmt)
 	return isInRange && (s.addressed[v] || s.captured[v]) && version.Compare(version.Lang(s.versionAt(loop)), "go1.22") < 0
 }

@@ -12,8 +12,8 @@ fn Tracer.collection(edit self, source: Snippet, operator: Operator, operands: [
   }
 }
 
-// The items of a slice or a map are only known while it's in variables that aren't shared. So is a
-// regular expression.
+// The items of a slice or a map are only known while it's in variables through which they can't
+// be overwritten. So is a regular expression.
 fn Tracer.without_items(edit self, source: Snippet, take value: Value) -> Value {
   if value is :pile(pile) { return :pile(Pile { ..pile, errors: none }) }
   if formats.is_pattern(value) {

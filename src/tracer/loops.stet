@@ -60,17 +60,17 @@ fn Pass.leaves_nil(self, id: Size) -> Bool {
 
 fn Tracer.unroll(edit self, repeat: Loop, items: [Value], edit locals: Locals) -> List<Exit> {
   @steps += items.size
-  (shared, outer) = (@shared_items.size, locals.keys())
-  if repeat.shares_item { @shared_items.push(copy items) }
+  (loop_number, outer) = (@reused_items.size, locals.keys())
+  if repeat.reuses_item { @reused_items.push(copy items) }
 
   var exits = List<Exit>(), clearing = Clearing(locals)
   for position, item in items {
     start = @ledger.mark()
     @store(repeat.source, repeat.position, :term(:literal(:number("{position}"))), edit locals)
     @store(repeat.source, repeat.item, item, edit locals)
-    if repeat.shares_item { @share_item(repeat, shared, edit locals) }
+    if repeat.reuses_item { @mark_reused_item(repeat, loop_number, edit locals) }
     var own_exits = @run(repeat.body, edit locals)
-    if repeat.shares_item { end_pass(shared, outer, edit own_exits, edit locals) }
+    if repeat.reuses_item { end_pass(loop_number, outer, edit own_exits, edit locals) }
     @end_step(start, edit own_exits, edit locals, edit clearing)
     exits.append(own_exits)
     if always_exits(exits) { break }

@@ -5,39 +5,39 @@ part of tracer
 // go of whatever a pass leaves behind.
 
 // Marks the item that a pass has just put in its variable.
-fn Tracer.share_item(edit self, repeat: Loop, shared: Size, edit locals: Locals) {
+fn Tracer.mark_reused_item(edit self, repeat: Loop, loop_number: Size, edit locals: Locals) {
   :variable(variable) = repeat.item else return
   edit item = locals[variable.id]
   match edit item {
     :part(part) => {
       // A part can only have one home, so another loop's is given up.
       if part.home is not :elsewhere { @let_go(repeat.source, :part(copy part)) }
-      part.home = :variable(shared)
+      part.home = :variable(loop_number)
     }
-    :unknown(_) | :wording(_) if @shared_items[shared].any(each => each is :part(_)) => {
-      item = :part(parts.outsider(:variable(shared)))
+    :unknown(_) | :wording(_) if @reused_items[loop_number].any(each => each is :part(_)) => {
+      item = :part(parts.outsider(:variable(loop_number)))
     }
     else => {}
   }
 }
 
 // A pointer whose own variable ends with the pass isn't kept. `outer` has those that go on.
-fn end_pass(shared: Size, outer: [Size], edit exits: [Exit], edit locals: Locals) {
+fn end_pass(loop_number: Size, outer: [Size], edit exits: [Exit], edit locals: Locals) {
   locals.retain((id, _) => outer.has(id))
-  for _, edit value in locals { outlive(shared, edit value) }
+  for _, edit value in locals { outlive(loop_number, edit value) }
   for edit exit in exits {
     match edit exit.way {
-      :leave(_, at_jump) => for _, edit value in at_jump { outlive(shared, edit value) }
-      :finish(results) => for edit value in results { outlive(shared, edit value) }
+      :leave(_, at_jump) => for _, edit value in at_jump { outlive(loop_number, edit value) }
+      :finish(results) => for edit value in results { outlive(loop_number, edit value) }
     }
   }
 }
 
-fn outlive(shared: Size, edit value: Value) {
+fn outlive(loop_number: Size, edit value: Value) {
   match edit value {
-    :part(part) => if part.home == :pointer_to(shared) { part.home = :outlived(shared) }
-    :list(values) => for edit each in values { outlive(shared, edit each) }
-    :lookup(lookup) => for edit each in lookup.values { outlive(shared, edit each) }
+    :part(part) => if part.home == :pointer_to(loop_number) { part.home = :outlived(loop_number) }
+    :list(values) => for edit each in values { outlive(loop_number, edit each) }
+    :lookup(lookup) => for edit each in lookup.values { outlive(loop_number, edit each) }
     else => {}
   }
 }

@@ -97,7 +97,7 @@ fn Tracer.store(
 ) {
   if edit value is :part(part) { part.home = part.home.copied() }
   match target {
-    :variable(variable) if variable.is_shared => {
+    :variable(variable) if variable.may_be_overwritten => {
       locals[variable.id] = @bounded(source, @without_items(source, value))
     }
     :variable(variable) => locals[variable.id] = @bounded(source, value)

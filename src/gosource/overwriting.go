@@ -7,17 +7,17 @@ import (
 	"slices"
 )
 
-// IsShared reports whether the elements of a variable's slice or map, or its regular expression, might
-// be overwritten, through it or through a copy of it. Any use that isn't known to be harmless
-// counts.
-func (s *Source) IsShared(v *types.Var) bool {
-	isShared, isKnown := s.shared[v]
+// MayBeOverwritten reports whether the elements of a variable's slice or map, or its regular
+// expression, might be changed through it or through a copy of it. Any use that isn't known to be
+// harmless counts.
+func (s *Source) MayBeOverwritten(v *types.Var) bool {
+	mayBe, isKnown := s.overwritable[v]
 	if !isKnown {
-		s.shared[v] = true // for a function that passes it to itself
-		isShared = slices.ContainsFunc(s.uses[v], func(name *ast.Ident) bool { return !s.isHarmless(v, name) })
-		s.shared[v] = isShared
+		s.overwritable[v] = true // for a function that passes it to itself
+		mayBe = slices.ContainsFunc(s.uses[v], func(name *ast.Ident) bool { return !s.isHarmless(v, name) })
+		s.overwritable[v] = mayBe
 	}
-	return isShared
+	return mayBe
 }
 
 func (s *Source) isHarmless(v *types.Var, use *ast.Ident) bool {
@@ -37,7 +37,7 @@ func (s *Source) leavesItems(v *types.Var, use ast.Expr) bool {
 		}
 		method, _ := s.Uses[around.Sel].(*types.Func)
 		return method != nil && s.funcs[method.Origin()] != nil && !hasPointerReceiver(method) &&
-			!s.IsShared(method.Origin().Signature().Recv())
+			!s.MayBeOverwritten(method.Origin().Signature().Recv())
 	case *ast.IndexExpr:
 		return around.X == use && !s.written[around]
 	case *ast.RangeStmt:
@@ -82,5 +82,5 @@ func (s *Source) onlyReads(call *ast.CallExpr, position int, v *types.Var) bool 
 	if fn.Signature().Variadic() && position >= parameters.Len()-1 && !isSpread || position >= parameters.Len() {
 		return false
 	}
-	return !s.IsShared(parameters.At(position))
+	return !s.MayBeOverwritten(parameters.At(position))
 }
