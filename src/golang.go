@@ -193,7 +193,7 @@ func (t *translator) validator(fn *types.Func) Validator {
 		IsInert:         t.IsInert(fn),
 	}
 	if position, form := gosource.Form(fn); form != nil {
-		validator.Form = &Form{TypeName: t.Name(form.Obj()), Parameter: position, Shape: t.shapeOf(form)}
+		validator.Form = &Form{TypeName: t.Name(form.Obj()), Parameter: position, Shape: shape(t.ShapeOf(form))}
 		if gosource.IsPointer(gosource.Parameters(fn.Signature())[position].Type()) {
 			validator.Form.Shape = ShapeAddress{validator.Form.Shape}
 		}
@@ -311,7 +311,7 @@ func (t *translator) statement(statement ast.Stmt) []Statement {
 	case *ast.IncDecStmt:
 		return []Statement{t.set(s, t.target(s.X), t.read(s))}
 	case *ast.AssignStmt:
-		if s.Tok == token.ADD_ASSIGN && isBasic(t.TypeOf(s.Lhs[0]), types.IsString) {
+		if s.Tok == token.ADD_ASSIGN && gosource.IsText(t.TypeOf(s.Lhs[0])) {
 			return []Statement{t.set(s, t.target(s.Lhs[0]), t.read(s, s.Lhs[0], s.Rhs[0]))}
 		}
 		if s.Tok != token.ASSIGN && s.Tok != token.DEFINE {
@@ -594,7 +594,7 @@ func (t *translator) errorText(node ast.Node, holder *types.Var, e ast.Expr) Exp
 	}
 	switch e := e.(type) {
 	case *ast.BinaryExpr:
-		if isBasic(t.TypeOf(e), types.IsString) {
+		if gosource.IsText(t.TypeOf(e)) {
 			return t.operation(node, OperatorFormat, ExpressionConstant{ConstantText{"%s%s"}}, t.errorText(node, holder, e.X), t.errorText(node, holder, e.Y))
 		}
 	case *ast.CallExpr:
@@ -766,23 +766,13 @@ func (t *translator) copies(values []ast.Expr) (all []Expression) {
 	for _, value := range values {
 		switch {
 		case value == nil || t.Types[value].IsType():
-		case gosource.HoldsReferences(t.TypeOf(value)) || isBasic(t.TypeOf(value), types.IsString):
+		case gosource.HoldsReferences(t.TypeOf(value)) || gosource.IsText(t.TypeOf(value)):
 			all = append(all, t.expression(value))
 		default:
 			all = append(all, t.read(value, value))
 		}
 	}
 	return all
-}
-
-func isBasic(of types.Type, info types.BasicInfo) bool {
-	basic, ok := of.Underlying().(*types.Basic)
-	return ok && basic.Info()&info != 0
-}
-
-func isKind(of types.Type, kind types.BasicKind) bool {
-	basic, ok := of.Underlying().(*types.Basic)
-	return ok && basic.Kind() == kind
 }
 
 func (t *translator) expression(e ast.Expr) Expression {
@@ -864,11 +854,11 @@ func (t *translator) zero(node ast.Node, of types.Type) Expression {
 	switch {
 	case gosource.IsError(of):
 		return ExpressionNoError{}
-	case isBasic(of, types.IsBoolean):
+	case gosource.IsFlag(of):
 		return ExpressionTruth{false}
-	case isBasic(of, types.IsString):
+	case gosource.IsText(of):
 		return ExpressionConstant{ConstantText{""}}
-	case isBasic(of, types.IsInteger|types.IsFloat):
+	case gosource.IsNumber(of):
 		return ExpressionConstant{ConstantNumber{"0"}}
 	case t.IsTime(of):
 		return t.operation(node, OperatorZeroTime)
@@ -922,7 +912,7 @@ func (t *translator) fields(e *ast.SelectorExpr, path []int) (Expression, types.
 		of = record.Field(i).Type()
 		field := ExpressionField{Source: t.snippet(e), Base: value, Shape: ShapeHidden{}}
 		if name, ok := gosource.JSONName(record, i); ok && (name != "" || !t.IsTime(of)) {
-			field.Name, field.Shape = name, t.shapeOf(of)
+			field.Name, field.Shape = name, shape(t.ShapeOf(of))
 		}
 		value = field
 	}
@@ -946,52 +936,28 @@ func (t *translator) receiver(e *ast.SelectorExpr) Expression {
 	return value
 }
 
-// shapeOf hides what a tablet can't read as the server does: a float32 is rounded, for one, and
-// bytes are sent as base64.
-func (t *translator) shapeOf(of types.Type, within ...types.Type) Shape {
-	if gosource.IsTypeParameter(of) {
-		return ShapeGeneric{}
-	}
-	if t.IsTime(of) {
+func shape(of *gosource.Shape) Shape {
+	switch of.Kind {
+	case gosource.Text:
+		return ShapeText{}
+	case gosource.Number:
+		return ShapeNumber{}
+	case gosource.Flag:
+		return ShapeFlag{}
+	case gosource.Time:
 		return ShapeTime{}
-	}
-	if gosource.DecodesItself(of) || slices.Contains(within, of) {
-		return ShapeHidden{}
-	}
-	switch under := of.Underlying().(type) {
-	case *types.Basic:
-		switch {
-		case isBasic(of, types.IsString):
-			return ShapeText{}
-		case isBasic(of, types.IsBoolean):
-			return ShapeFlag{}
-		case isBasic(of, types.IsInteger) || isKind(of, types.Float64):
-			return ShapeNumber{}
-		}
-	case *types.Struct:
+	case gosource.Record:
 		return ShapeRecord{}
-	case *types.Pointer:
-		if !gosource.IsPointer(under.Elem()) {
-			return ShapePointer{t.shapeOf(under.Elem(), append(within, of)...)}
-		}
-	case *types.Slice:
-		if !t.MayBeByte(under.Elem()) {
-			return ShapeList{t.shapeOf(under.Elem(), append(within, of)...)}
-		}
-		if gosource.IsTypeParameter(under.Elem()) {
-			return ShapeGeneric{}
-		}
-	case *types.Map:
-		switch t.shapeOf(under.Key(), append(within, of)...).(type) {
-		case ShapeText:
-			answer := t.shapeOf(under.Elem(), append(within, of)...)
-			if answer == (ShapeRecord{}) && !gosource.HoldsReferences(under.Elem()) {
-				answer = ShapeFlatAnswer{}
-			}
-			return ShapeMap{answer}
-		case ShapeGeneric:
-			return ShapeMap{ShapeGeneric{}}
-		}
+	case gosource.FlatAnswer:
+		return ShapeFlatAnswer{}
+	case gosource.List:
+		return ShapeList{shape(of.Inner)}
+	case gosource.Map:
+		return ShapeMap{shape(of.Inner)}
+	case gosource.Pointer:
+		return ShapePointer{shape(of.Inner)}
+	case gosource.Generic:
+		return ShapeGeneric{}
 	}
 	return ShapeHidden{}
 }
@@ -1037,7 +1003,7 @@ func (t *translator) binary(e *ast.BinaryExpr) Expression {
 	if opposite, ok := opposites[e.Op]; ok {
 		return t.operation(e, OperatorOpposite, t.apply(e, binaryOperators[opposite], e.X, e.Y))
 	}
-	if e.Op == token.ADD && isBasic(t.TypeOf(e), types.IsString) {
+	if e.Op == token.ADD && gosource.IsText(t.TypeOf(e)) {
 		return t.operation(e, OperatorFormat, ExpressionConstant{ConstantText{"%s%s"}}, t.expression(e.X), t.expression(e.Y))
 	}
 	return t.read(e, e.X, e.Y) // Arithmetic can overflow, which a tablet's wouldn't.
@@ -1198,7 +1164,7 @@ func (t *translator) helperCall(e *ast.CallExpr) Expression {
 func (t *translator) guessedCall(e *ast.CallExpr, fn *types.Func) Expression {
 	arguments := slices.Repeat([]Expression{t.read(e)}, 1+fn.Signature().Params().Len())
 	for i, argument := range e.Args[:min(len(e.Args), len(arguments)-1)] {
-		if t.Types[argument].Value != nil || t.Variable(argument) != nil && isBasic(t.TypeOf(argument), types.IsString) {
+		if t.Types[argument].Value != nil || t.Variable(argument) != nil && gosource.IsText(t.TypeOf(argument)) {
 			arguments[i+1] = t.expression(argument)
 		}
 	}
@@ -1273,21 +1239,10 @@ func (t *translator) conversion(e *ast.CallExpr, value ast.Expr) Expression {
 	switch {
 	case types.IsInterface(to) || t.IsNil(value) || gosource.IsInvalid(to):
 		return t.converted(value, to)
-	case types.Identical(from.Underlying(), to.Underlying()) || isWidening(from, to):
+	case gosource.KeepsValue(from, to):
 		return t.expression(value)
 	}
 	return t.keep(e, value)
-}
-
-func isWidening(from, to types.Type) bool {
-	if !isBasic(from, types.IsInteger) || !isBasic(to, types.IsInteger) || isBasic(from, types.IsUntyped) {
-		return false
-	}
-	sizes := types.SizesFor("gc", "amd64")
-	if isBasic(from, types.IsUnsigned) == isBasic(to, types.IsUnsigned) {
-		return sizes.Sizeof(from) <= sizes.Sizeof(to)
-	}
-	return isBasic(from, types.IsUnsigned) && sizes.Sizeof(from) < sizes.Sizeof(to)
 }
 
 // converted translates a value that's assigned, passed or returned as the wanted type, which is nil
@@ -1300,20 +1255,16 @@ func (t *translator) converted(e ast.Expr, wanted types.Type) Expression {
 }
 
 func (t *translator) convert(node ast.Node, value Expression, of, wanted types.Type) Expression {
-	switch {
-	case wanted == nil || isGuessedError(value):
+	if wanted == nil || isGuessedError(value) {
 		return value
-	case gosource.IsInvalid(wanted):
-	case types.Identical(of, wanted):
+	}
+	switch gosource.EffectOfAssigning(of, wanted) {
+	case gosource.Unchanged:
 		return value
-	case gosource.IsError(wanted) && (gosource.IsInvalid(of) || gosource.IsTypeParameter(of)):
+	case gosource.BecomesError:
+		return t.operation(node, OperatorNewError, value)
+	case gosource.MayBecomeError:
 		return t.operation(node, OperatorPerhapsError, value)
-	case gosource.IsError(wanted) && types.IsInterface(wanted) && !types.IsInterface(of):
-		return t.operation(node, OperatorNewError, value) // Even a nil pointer makes an error that isn't nil.
-	case gosource.IsError(wanted) || !types.IsInterface(wanted) && !isKind(wanted, types.Float32):
-		return value
-	case gosource.HasErrorMethod(of) && types.IsInterface(wanted) && !gosource.IsTypeParameter(wanted):
-		return t.convert(node, value, of, gosource.ErrorType) // An error stays one when it's passed as `any`.
 	}
 	if gosource.HoldsReferences(of) {
 		return t.operation(node, OperatorKeep, value)

@@ -10,8 +10,8 @@ import (
 
 // This file follows encoding/json. Wherever it's in doubt, it says that a tablet can't see a field.
 
-// DecodesItself reports whether a type has, or may have, its own way of being read from JSON.
-func DecodesItself(t types.Type) bool {
+// decodesItself reports whether a type has, or may have, its own way of being read from JSON.
+func decodesItself(t types.Type) bool {
 	methods := types.NewMethodSet(types.NewPointer(t))
 	for _, name := range []string{"UnmarshalJSON", "UnmarshalJSONFrom", "UnmarshalText"} {
 		if methods.Lookup(nil, name) != nil {

@@ -51,9 +51,9 @@ func (s *Source) typeParameters(name ast.Expr) []*types.TypeParam {
 	return nil
 }
 
-// MayBeByte reports whether a type is known to be a byte, or is a type parameter that stands for one
+// mayBeByte reports whether a type is known to be a byte, or is a type parameter that stands for one
 // anywhere in the source.
-func (s *Source) MayBeByte(t types.Type) bool {
+func (s *Source) mayBeByte(t types.Type) bool {
 	seen := map[types.Type]bool{}
 	var mayBe func(t types.Type) bool
 	mayBe = func(t types.Type) bool {
@@ -61,8 +61,7 @@ func (s *Source) MayBeByte(t types.Type) bool {
 			seen[parameter] = true
 			return slices.ContainsFunc(s.typeArguments[parameter], mayBe)
 		}
-		basic, ok := t.Underlying().(*types.Basic)
-		return ok && basic.Kind() == types.Uint8
+		return isKind(t, types.Uint8)
 	}
 	return mayBe(t)
 }

@@ -83,8 +83,29 @@ func TestTypesThatMayDecodeThemselves(t *testing.T) {
 		type Unknown struct{ outside.Model }
 		type Plain struct{ Own Own; At outside.Time }`)
 	for name, want := range map[string]bool{"Own": true, "Promoted": true, "Unknown": true, "Plain": false} {
-		if DecodesItself(s.packages["."].Scope().Lookup(name).Type()) != want {
+		if decodesItself(s.packages["."].Scope().Lookup(name).Type()) != want {
 			t.Error(name)
+		}
+	}
+}
+
+func TestWhatBecomesOfAnAssignedValue(t *testing.T) {
+	s := load(t, `
+		import "example.com/outside"
+		type Problem struct{}
+		func (*Problem) Error() string { return "" }
+		var (n int; err error; problem *Problem; anything any; other outside.T)`)
+	typeOf := func(name string) types.Type { return s.packages["."].Scope().Lookup(name).Type() }
+	for _, each := range []struct {
+		of, wanted string
+		effect     Effect
+	}{
+		{"n", "n", Unchanged}, {"err", "anything", Unchanged}, {"problem", "err", BecomesError},
+		{"problem", "anything", BecomesError}, {"other", "err", MayBecomeError},
+		{"n", "anything", BecomesUnknown}, {"other", "other", BecomesUnknown},
+	} {
+		if EffectOfAssigning(typeOf(each.of), typeOf(each.wanted)) != each.effect {
+			t.Error(each)
 		}
 	}
 }

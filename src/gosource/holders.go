@@ -43,7 +43,7 @@ func (s *Source) HolderFields(v *types.Var) []*types.Var {
 		}
 	}
 	for field := range record.Fields() {
-		if fields != nil && isText(field.Type()) {
+		if fields != nil && IsText(field.Type()) {
 			add(field.Origin())
 		}
 	}
@@ -92,7 +92,7 @@ func (s *Source) GivenText(value ast.Expr, field *types.Var) ast.Expr {
 	if address, ok := value.(*ast.UnaryExpr); ok {
 		value = address.X
 	}
-	if literal, ok := value.(*ast.CompositeLit); ok && isText(field.Type()) {
+	if literal, ok := value.(*ast.CompositeLit); ok && IsText(field.Type()) {
 		for _, member := range literal.Elts {
 			pair, ok := member.(*ast.KeyValueExpr)
 			if ok && s.Named(pair.Key) == field && (s.Types[pair.Value].Value != nil || s.Variable(pair.Value) != nil) {

@@ -81,7 +81,7 @@ func (s *Source) TypeOf(e ast.Expr) types.Type {
 	if s.certainErrors[s.Variable(e)] {
 		return ErrorType
 	}
-	if sum, ok := ast.Unparen(e).(*ast.BinaryExpr); ok && sum.Op == token.ADD && (isText(s.TypeOf(sum.Y)) || isText(s.TypeOf(sum.X))) {
+	if sum, ok := ast.Unparen(e).(*ast.BinaryExpr); ok && sum.Op == token.ADD && (IsText(s.TypeOf(sum.Y)) || IsText(s.TypeOf(sum.X))) {
 		return types.Typ[types.String]
 	}
 	return types.Typ[types.Invalid]

@@ -14,9 +14,20 @@ func IsTypeParameter(t types.Type) bool {
 	return ok
 }
 
-func isText(t types.Type) bool {
+func IsText(t types.Type) bool { return isBasic(t, types.IsString) }
+
+func IsFlag(t types.Type) bool { return isBasic(t, types.IsBoolean) }
+
+func IsNumber(t types.Type) bool { return isBasic(t, types.IsInteger|types.IsFloat) }
+
+func isBasic(t types.Type, info types.BasicInfo) bool {
 	basic, ok := t.Underlying().(*types.Basic)
-	return ok && basic.Info()&types.IsString != 0
+	return ok && basic.Info()&info != 0
+}
+
+func isKind(t types.Type, kind types.BasicKind) bool {
+	basic, ok := t.Underlying().(*types.Basic)
+	return ok && basic.Kind() == kind
 }
 
 func IsPointer(t types.Type) bool {
