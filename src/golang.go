@@ -482,7 +482,7 @@ func typesOf(tuple *types.Tuple) (all []types.Type) {
 // wrapperCall calls a wrapper as a function that takes any error that it updates, then the rest of
 // its parameters, and then what it captures.
 func (t *translator) wrapperCall(e *ast.CallExpr, w *gosource.Wrapper, err Expression, isDeferred bool) ExpressionCall {
-	if !t.hasPlainArguments(e) {
+	if !t.HasPlainArguments(e) {
 		t.giveUp(e)
 		return ExpressionCall{}
 	}
@@ -595,7 +595,7 @@ func (t *translator) errorText(node ast.Node, holder *types.Var, e ast.Expr) Exp
 	switch e := e.(type) {
 	case *ast.BinaryExpr:
 		if gosource.IsText(t.TypeOf(e)) {
-			return t.operation(node, OperatorFormat, ExpressionConstant{ConstantText{"%s%s"}}, t.errorText(node, holder, e.X), t.errorText(node, holder, e.Y))
+			return t.joined(node, "%s%s", t.errorText(node, holder, e.X), t.errorText(node, holder, e.Y))
 		}
 	case *ast.CallExpr:
 		if method, ok := e.Fun.(*ast.SelectorExpr); ok && method.Sel.Name == "Error" {
@@ -1004,7 +1004,7 @@ func (t *translator) binary(e *ast.BinaryExpr) Expression {
 		return t.operation(e, OperatorOpposite, t.apply(e, binaryOperators[opposite], e.X, e.Y))
 	}
 	if e.Op == token.ADD && gosource.IsText(t.TypeOf(e)) {
-		return t.operation(e, OperatorFormat, ExpressionConstant{ConstantText{"%s%s"}}, t.expression(e.X), t.expression(e.Y))
+		return t.joined(e, "%s%s", t.expression(e.X), t.expression(e.Y))
 	}
 	return t.read(e, e.X, e.Y) // Arithmetic can overflow, which a tablet's wouldn't.
 }
@@ -1058,82 +1058,106 @@ func (t *translator) list(node ast.Node, items []ast.Expr, of types.Type) Expres
 	return t.operation(node, OperatorList, operands...)
 }
 
-var standardOperators = map[string]Operator{
-	"len":                    OperatorSize,
-	"utf8.RuneCountInString": OperatorCharacters,
-	"strings.TrimSpace":      OperatorTrim,
-	"strings.HasPrefix":      OperatorHasPrefix,
-	"strings.HasSuffix":      OperatorHasSuffix,
-	"strings.Contains":       OperatorHasPart,
-	"strings.EqualFold":      OperatorEqualFold,
-	"strings.ToLower":        OperatorLower,
-	"strings.ToUpper":        OperatorUpper,
-	"regexp.MustCompile":     OperatorCompile,
-	"time.Parse":             OperatorParseTime,
-	"errors.New":             OperatorNewError,
-	"slices.Contains":        OperatorContains,
-	"cap":                    OperatorRead,
-}
-
-// These are methods. The function time.After isn't understood.
-var timeOperators = map[string]Operator{"time.Before": OperatorBefore, "time.After": OperatorAfter, "time.Equal": OperatorSameTime}
+// ---- Calls
 
 func (t *translator) call(e *ast.CallExpr) Expression {
-	if t.Types[e.Fun].IsType() && len(e.Args) == 1 {
+	switch t.KindOfCall(e) {
+	case gosource.Conversion:
 		return t.conversion(e, e.Args[0])
-	}
-	if closure := t.Closure(t.Variable(e.Fun)); closure != nil {
-		return t.handedOn(e, t.wrapperCall(e, closure, nil, false), t.TypeOf(e))
-	}
-	if t.passesSeveral(e) {
+	case gosource.ClosureCall:
+		return t.handedOn(e, t.wrapperCall(e, t.Closure(t.Variable(e.Fun)), nil, false), t.TypeOf(e))
+	case gosource.ChainedCall:
 		return t.unknownCall(e)
-	}
-	if t.IteratesCopies(e) {
+	case gosource.IteratorCall:
 		return t.apply(e, OperatorIterate, e.Args...)
-	}
-	name := t.Standard(e)
-	if operator, ok := standardOperators[name]; ok {
-		return t.apply(e, operator, e.Args...)
-	}
-	if operator, ok := timeOperators[name]; ok && t.hasPlainArguments(e) {
-		return t.operation(e, operator, t.arguments(e)...)
-	}
-	switch name {
-	case "fmt.Sprintf":
-		return t.format(e)
-	case "fmt.Errorf":
-		return t.operation(e, OperatorNewError, t.format(e))
-	case "regexp.Compile":
-		return t.operation(e, OperatorWithoutError, t.apply(e, OperatorCompile, e.Args...))
-	case "regexp.MatchString":
-		if t.Callee(e).Signature().Recv() == nil && len(e.Args) == 2 {
-			matches := t.operation(e, OperatorMatches, t.apply(e, OperatorCompile, e.Args[0]), t.expression(e.Args[1]))
-			return t.operation(e, OperatorWithoutError, matches)
+	case gosource.ErrorTextCall:
+		return t.joined(e, "%s", t.expression(e.Fun.(*ast.SelectorExpr).X))
+	case gosource.StandardCall:
+		if understood := t.standardCall(e); understood != nil {
+			return understood
 		}
-		if t.hasPlainArguments(e) {
-			return t.operation(e, OperatorMatches, t.arguments(e)...)
+	}
+	return t.handedOn(e, t.helperCall(e), t.TypeOf(e))
+}
+
+// standardCall has every builtin and library call that means something to the tracer, and returns nil
+// for any other. gosource/outside.go has to declare one before it can be named here.
+func (t *translator) standardCall(e *ast.CallExpr) Expression {
+	function := func(operator Operator) Expression { return t.apply(e, operator, e.Args...) }
+	method := func(operator Operator, more ...Expression) Expression {
+		if !t.HasPlainArguments(e) {
+			return nil
 		}
-	case "time.IsZero":
-		if t.hasPlainArguments(e) {
-			return t.operation(e, OperatorSameTime, t.arguments(e)[0], t.operation(e, OperatorZeroTime))
-		}
-	case "strings.Join":
-		return t.operation(e, OperatorFormat, append([]Expression{ExpressionConstant{ConstantText{"%s"}}}, t.copies(e.Args)...)...)
+		return t.operation(e, operator, append(t.arguments(e), more...)...)
+	}
+	switch t.Standard(e) {
+	case "len":
+		return function(OperatorSize)
+	case "cap":
+		return function(OperatorRead)
 	case "new":
 		if t.Types[e.Args[0]].IsType() && gosource.IsError(t.TypeOf(e)) {
 			return t.operation(e, OperatorNewError, t.operation(e, OperatorRecord))
 		}
-	case "errors.Join":
-		return t.operation(e, OperatorJoinErrors, t.rest(e, 0, gosource.ErrorType))
 	case "append":
 		if slice, ok := t.TypeOf(e.Args[0]).Underlying().(*types.Slice); ok {
 			return t.operation(e, OperatorAppend, t.expression(e.Args[0]), t.rest(e, 1, slice.Elem()))
 		}
+	case "errors.New":
+		return function(OperatorNewError)
+	case "errors.Join":
+		return t.operation(e, OperatorJoinErrors, t.rest(e, 0, gosource.ErrorType))
+	case "fmt.Errorf":
+		return t.operation(e, OperatorNewError, t.format(e))
+	case "fmt.Sprintf":
+		return t.format(e)
+	case "regexp.Compile":
+		return t.operation(e, OperatorWithoutError, function(OperatorCompile))
+	case "regexp.MustCompile":
+		return function(OperatorCompile)
+	case "regexp.MatchString": // This is the name of a method and of a function.
+		if t.Callee(e).Signature().Recv() != nil || len(e.Args) != 2 {
+			return method(OperatorMatches)
+		}
+		matches := t.operation(e, OperatorMatches, t.apply(e, OperatorCompile, e.Args[0]), t.expression(e.Args[1]))
+		return t.operation(e, OperatorWithoutError, matches)
+	case "slices.Contains":
+		return function(OperatorContains)
+	case "strings.Contains":
+		return function(OperatorHasPart)
+	case "strings.EqualFold":
+		return function(OperatorEqualFold)
+	case "strings.HasPrefix":
+		return function(OperatorHasPrefix)
+	case "strings.HasSuffix":
+		return function(OperatorHasSuffix)
+	case "strings.Join":
+		return t.joined(e, "%s", t.copies(e.Args)...)
+	case "strings.ToLower":
+		return function(OperatorLower)
+	case "strings.ToUpper":
+		return function(OperatorUpper)
+	case "strings.TrimSpace":
+		return function(OperatorTrim)
+	case "time.After":
+		return method(OperatorAfter)
+	case "time.Before":
+		return method(OperatorBefore)
+	case "time.Equal":
+		return method(OperatorSameTime)
+	case "time.IsZero":
+		return method(OperatorSameTime, t.operation(e, OperatorZeroTime))
+	case "time.Parse":
+		return function(OperatorParseTime)
+	case "utf8.RuneCountInString":
+		return function(OperatorCharacters)
 	}
-	if method, ok := e.Fun.(*ast.SelectorExpr); ok && method.Sel.Name == "Error" && len(e.Args) == 0 && gosource.HasErrorMethod(t.TypeOf(method.X)) {
-		return t.operation(e, OperatorFormat, ExpressionConstant{ConstantText{"%s"}}, t.expression(method.X))
-	}
-	return t.handedOn(e, t.helperCall(e), t.TypeOf(e))
+	return nil
+}
+
+// joined is a text that only matters to a message, which shows its pieces by a pattern.
+func (t *translator) joined(node ast.Node, pattern string, pieces ...Expression) Expression {
+	return t.operation(node, OperatorFormat, append([]Expression{ExpressionConstant{ConstantText{pattern}}}, pieces...)...)
 }
 
 func (t *translator) format(e *ast.CallExpr) Expression {
@@ -1145,7 +1169,7 @@ func (t *translator) format(e *ast.CallExpr) Expression {
 
 // helperCall translates a call as one of a function in the source, if it is one.
 func (t *translator) helperCall(e *ast.CallExpr) Expression {
-	if fn := t.Callee(e); t.Decl(fn) != nil && t.hasPlainArguments(e) {
+	if fn := t.Callee(e); t.Decl(fn) != nil && t.HasPlainArguments(e) {
 		return ExpressionCall{t.snippet(e), t.functionID(fn), t.arguments(e)}
 	}
 	operands := []Expression{t.unknownCall(e)}
@@ -1175,24 +1199,6 @@ func (t *translator) guessedCall(e *ast.CallExpr, fn *types.Func) Expression {
 func isGuessedError(value Expression) bool {
 	operation, ok := value.(ExpressionOperation)
 	return ok && operation.Operator == OperatorGuessedError
-}
-
-// passesSeveral reports whether a call's arguments are another's results.
-func (t *translator) passesSeveral(e *ast.CallExpr) (isSeveral bool) {
-	if len(e.Args) == 1 {
-		_, isSeveral = t.TypeOf(e.Args[0]).(*types.Tuple)
-	}
-	return isSeveral
-}
-
-func (t *translator) hasPlainArguments(e *ast.CallExpr) bool {
-	signature, _ := t.TypeOf(e.Fun).(*types.Signature) // This has any type arguments filled in.
-	selector, _ := ast.Unparen(e.Fun).(*ast.SelectorExpr)
-	if signature == nil || signature.TypeParams().Len() > 0 || t.Selections[selector] != nil && t.Selections[selector].Kind() != types.MethodVal {
-		return false
-	}
-	missing := signature.Params().Len() - len(e.Args)
-	return !t.passesSeveral(e) && (missing <= 0 || missing == 1 && signature.Variadic())
 }
 
 // arguments returns one for each parameter, with any receiver first.

@@ -127,19 +127,3 @@ func (s *Source) resolveSkipped() {
 	}
 	slices.SortFunc(s.skipped, byPosition)
 }
-
-// IteratesCopies reports whether a call is one of maps.Keys, Values or All, and nothing that it yields
-// could be used to change the map. They're left undeclared, so what they yield has no type.
-func (s *Source) IteratesCopies(call *ast.CallExpr) bool {
-	member, _ := ast.Unparen(call.Fun).(*ast.SelectorExpr)
-	if member == nil || len(call.Args) != 1 {
-		return false
-	}
-	pkg, _ := s.Named(member.X).(*types.PkgName)
-	of, _ := s.TypeOf(call.Args[0]).Underlying().(*types.Map)
-	if pkg == nil || pkg.Imported().Path() != "maps" || of == nil || HoldsReferences(of.Key()) {
-		return false
-	}
-	name := member.Sel.Name
-	return name == "Keys" || (name == "Values" || name == "All") && !HoldsReferences(of.Elem())
-}
