@@ -6,18 +6,16 @@ import (
 	"go/constant"
 	"go/token"
 	"go/types"
-	"math"
-	"reflect"
 	"regexp"
 	"regexp/syntax"
 	"slices"
-	"strconv"
 	"strings"
 	"unicode"
 	"unicode/utf8"
 
 	"formrules/src/gosource"
 	"formrules/src/gotext"
+	"formrules/src/nesting"
 )
 
 func Load(files []SourceFile, build Build, validators []string, knowsFormats bool) (Program, error) {
@@ -58,7 +56,7 @@ func ParsePattern(expression string) Pattern {
 	if tree == nil {
 		return nil
 	}
-	if pattern := patternOf(tree); nesting(reflect.ValueOf(pattern)) <= maxNesting {
+	if pattern := patternOf(tree); !nesting.IsTooDeep(pattern) {
 		return pattern
 	}
 	return nil
@@ -252,30 +250,10 @@ func (t *translator) body(decl, name ast.Node, parameters []*types.Var, block *a
 	if t.obstacle != "" {
 		return BodyOpaque{t.obstacle}
 	}
-	if nesting(reflect.ValueOf(body)) > maxNesting {
+	if nesting.IsTooDeep(body) {
 		return BodyOpaque{"is nested too deeply"}
 	}
 	return body
-}
-
-// Stet refuses a whole result that nests more than about 250 levels.
-const maxNesting = 200
-
-func nesting(value reflect.Value) (levels int) {
-	switch value.Kind() {
-	case reflect.Interface:
-		return nesting(value.Elem())
-	case reflect.Slice:
-		for i := range value.Len() {
-			levels = max(levels, nesting(value.Index(i)))
-		}
-	case reflect.Struct:
-		for i := range value.NumField() {
-			levels = max(levels, nesting(value.Field(i)))
-		}
-		levels++
-	}
-	return levels
 }
 
 func (t *translator) giveUp(node ast.Node) {
@@ -452,7 +430,7 @@ func (t *translator) finish(s *ast.ReturnStmt) (first []Statement) {
 			results = append(results, t.variable(s, result))
 		}
 	} else {
-		first, results = t.convertedAll(s.Results, typesOf(t.results))
+		first, results = t.convertedAll(s.Results, gosource.TypesOf(t.results))
 		last = ast.Unparen(s.Results[len(s.Results)-1])
 	}
 	if n := t.results.Len(); n > 0 {
@@ -468,13 +446,6 @@ func (t *translator) finishWith(node ast.Node, results []Expression) Statement {
 		results[last] = t.operation(node, OperatorReword, ExpressionVariable{t.wrapping.ID}, results[last])
 	}
 	return StatementFinish{results}
-}
-
-func typesOf(tuple *types.Tuple) (all []types.Type) {
-	for v := range tuple.Variables() {
-		all = append(all, v.Type())
-	}
-	return all
 }
 
 // ---- Functions that only wrap an error
@@ -830,22 +801,15 @@ func (t *translator) captured(literal *ast.FuncLit) (all []Expression) {
 	return all
 }
 
-// constant leaves out what a tablet would read differently: text that isn't UTF-8, and numbers that
-// a float64 or the constant's own type might round.
 func (t *translator) constant(node ast.Node, value constant.Value, of types.Type) Expression {
-	switch value.Kind() {
-	case constant.Bool:
+	if value.Kind() == constant.Bool {
 		return ExpressionTruth{constant.BoolVal(value)}
-	case constant.String:
-		if text := constant.StringVal(value); utf8.ValidString(text) {
-			return ExpressionConstant{ConstantText{text}}
-		}
-	case constant.Int, constant.Float:
-		number, _ := constant.Float64Val(value)
-		_, fitsFloat32 := constant.Float32Val(value)
-		if math.Abs(number) < 1<<53 && (fitsFloat32 || !gosource.IsTypeParameter(of)) {
-			return ExpressionConstant{ConstantNumber{strconv.FormatFloat(number, 'f', -1, 64)}}
-		}
+	}
+	if text, ok := gosource.ExactText(value); ok {
+		return ExpressionConstant{ConstantText{text}}
+	}
+	if digits, ok := gosource.ExactNumber(value, of); ok {
+		return ExpressionConstant{ConstantNumber{digits}}
 	}
 	return t.read(node)
 }
@@ -873,31 +837,18 @@ func (t *translator) variable(node ast.Node, v *types.Var) Expression {
 	if v.Name() != "_" && t.IsTracked(v) {
 		return t.holding(node, v, ExpressionVariable{t.variableID(v)})
 	}
-	if initial := t.FixedValue(v); initial != nil && gosource.IsError(v.Type()) && t.isSentinel(initial) {
+	if initial := t.FixedError(v); initial != nil {
 		// This makes the error anew at each use, so that each is a rejection of its own.
 		made := t.expression(initial).(ExpressionOperation)
 		return t.operation(node, made.Operator, made.Operands...)
 	}
-	if literal, ok := t.FixedValue(v).(*ast.CompositeLit); ok && t.AreConstants(literal.Elts) && !t.MayBeOverwritten(v) {
+	if literal := t.FixedLiteral(v); literal != nil {
 		return t.converted(literal, v.Type())
 	}
 	if expression := t.FixedPattern(v); expression != nil {
 		return t.apply(node, OperatorCompile, expression)
 	}
 	return t.read(node)
-}
-
-// isSentinel reports whether a package variable's value is an error that's made from constants.
-func (t *translator) isSentinel(initial ast.Expr) bool {
-	switch e := ast.Unparen(initial).(type) {
-	case *ast.CallExpr:
-		name := t.Standard(e)
-		return (name == "errors.New" || name == "fmt.Errorf") && t.AreConstants(e.Args)
-	case *ast.UnaryExpr:
-		literal, ok := ast.Unparen(e.X).(*ast.CompositeLit)
-		return ok && gosource.IsError(t.TypeOf(e)) && t.AreConstants(literal.Elts)
-	}
-	return false
 }
 
 // fields follows a path of field positions from a selector's left side, and also returns the type
@@ -995,7 +946,7 @@ func (t *translator) binary(e *ast.BinaryExpr) Expression {
 		return isSet
 	}
 	if e.Op == token.LAND || e.Op == token.LOR {
-		return t.apply(e, binaryOperators[e.Op], chained(e, e.Op)...)
+		return t.apply(e, binaryOperators[e.Op], gosource.Chained(e, e.Op)...)
 	}
 	if operator, ok := binaryOperators[e.Op]; ok {
 		return t.apply(e, operator, e.X, e.Y)
@@ -1009,29 +960,11 @@ func (t *translator) binary(e *ast.BinaryExpr) Expression {
 	return t.read(e, e.X, e.Y) // Arithmetic can overflow, which a tablet's wouldn't.
 }
 
-// chained returns the operands of a run of one operator, such as a || b || c.
-func chained(e ast.Expr, operator token.Token) []ast.Expr {
-	if pair, ok := e.(*ast.BinaryExpr); ok && pair.Op == operator {
-		return append(chained(pair.X, operator), pair.Y)
-	}
-	return []ast.Expr{e}
-}
-
 func (t *translator) literal(e *ast.CompositeLit) Expression {
 	if t.IsTime(t.TypeOf(e)) {
 		return t.zero(e, t.TypeOf(e)) // It has no field that could be set.
 	}
-	_, isStruct := t.TypeOf(e).Underlying().(*types.Struct)
-	var members []ast.Expr
-	for _, member := range e.Elts {
-		if pair, ok := member.(*ast.KeyValueExpr); !ok {
-			members = append(members, member)
-		} else if isStruct {
-			members = append(members, pair.Value)
-		} else {
-			members = append(members, pair.Key, pair.Value)
-		}
-	}
+	members := t.Members(e)
 	var operands []Expression
 	switch of := t.TypeOf(e).Underlying().(type) {
 	case *types.Struct:
@@ -1207,7 +1140,7 @@ func (t *translator) arguments(e *ast.CallExpr) (all []Expression) {
 		all = append(all, t.receiver(selector))
 	}
 	signature := t.TypeOf(e.Fun).(*types.Signature)
-	for i, wanted := range typesOf(signature.Params()) {
+	for i, wanted := range gosource.TypesOf(signature.Params()) {
 		if signature.Variadic() && i == signature.Params().Len()-1 {
 			all = append(all, t.rest(e, i, wanted.(*types.Slice).Elem()))
 		} else {

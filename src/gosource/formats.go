@@ -38,7 +38,7 @@ func (s *Source) FixedPattern(v *types.Var) ast.Expr {
 		}
 		call, ok := ast.Unparen(value).(*ast.CallExpr)
 		if ok && (s.Standard(call) == "regexp.MustCompile" || s.Standard(call) == "regexp.Compile") &&
-			len(call.Args) == 1 && s.AreConstants(call.Args) {
+			len(call.Args) == 1 && s.areConstants(call.Args) {
 			return call.Args[0]
 		}
 	}

@@ -7,7 +7,7 @@ import (
 	"strings"
 )
 
-// This file says what a piece of syntax names, and what's around it.
+// This file says what a piece of syntax names, what it's made of, and what's around it.
 
 // Named returns the object that a name, a package's member or a method stands for, or nil.
 func (s *Source) Named(e ast.Expr) types.Object {
@@ -127,4 +127,27 @@ func (s *Source) signatureAround(node ast.Node) (signature *types.Signature) {
 		signature, _ = s.TypeOf(function.Name).(*types.Signature)
 	}
 	return signature
+}
+
+// Chained returns the operands of a run of one operator, such as a || b || c.
+func Chained(e ast.Expr, operator token.Token) []ast.Expr {
+	if pair, ok := e.(*ast.BinaryExpr); ok && pair.Op == operator {
+		return append(Chained(pair.X, operator), pair.Y)
+	}
+	return []ast.Expr{e}
+}
+
+// Members returns the values in a literal, each after its key unless that's a field's name.
+func (s *Source) Members(literal *ast.CompositeLit) (members []ast.Expr) {
+	_, isStruct := s.TypeOf(literal).Underlying().(*types.Struct)
+	for _, member := range literal.Elts {
+		if pair, ok := member.(*ast.KeyValueExpr); !ok {
+			members = append(members, member)
+		} else if isStruct {
+			members = append(members, pair.Value)
+		} else {
+			members = append(members, pair.Key, pair.Value)
+		}
+	}
+	return members
 }

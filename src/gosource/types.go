@@ -72,6 +72,13 @@ func Parameters(signature *types.Signature) (all []*types.Var) {
 	return slices.AppendSeq(all, signature.Params().Variables())
 }
 
+func TypesOf(tuple *types.Tuple) (all []types.Type) {
+	for v := range tuple.Variables() {
+		all = append(all, v.Type())
+	}
+	return all
+}
+
 func lastResult(function types.Type) *types.Var {
 	if signature, ok := function.Underlying().(*types.Signature); ok && signature.Results().Len() > 0 {
 		return signature.Results().At(signature.Results().Len() - 1)

@@ -4,7 +4,6 @@ import (
 	"go/ast"
 	"go/token"
 	"go/types"
-	"path"
 	"slices"
 )
 
@@ -128,44 +127,6 @@ func (s *Source) IsTracked(v *types.Var) bool {
 		return false
 	}
 	return !s.assigned[v] || !s.captured[v]
-}
-
-// FixedValue returns a package variable's initial value, if nothing ever assigns it another.
-func (s *Source) FixedValue(v *types.Var) ast.Expr {
-	if s.initial[v] == nil || !s.keepsValue(v) {
-		return nil
-	}
-	return s.initial[v]
-}
-
-// keepsValue reports whether nothing assigns a package variable. An exported one isn't trusted if
-// there's no go.mod, or if one of the server's packages wasn't read.
-func (s *Source) keepsValue(v *types.Var) bool {
-	if s.assigned[v] || s.addressed[v] {
-		return false
-	}
-	_, module := s.moduleOf(path.Dir(s.Position(v.Pos()).Filename))
-	if v.Exported() && (module == "" || s.isPartial) && !IsError(v.Type()) {
-		return false
-	}
-	return !v.Exported() || !s.unresolved[v.Name()]
-}
-
-// AreConstants reports whether some arguments, or a literal's members, are all constants. An empty
-// literal, such as a set's {}, counts as one, and so does a field's name.
-func (s *Source) AreConstants(members []ast.Expr) bool {
-	for _, member := range members {
-		if pair, ok := member.(*ast.KeyValueExpr); ok {
-			if field, ok := s.Named(pair.Key).(*types.Var); (!ok || !field.IsField()) && s.Types[pair.Key].Value == nil {
-				return false
-			}
-			member = pair.Value
-		}
-		if literal, ok := member.(*ast.CompositeLit); s.Types[member].Value == nil && (!ok || len(literal.Elts) > 0) {
-			return false
-		}
-	}
-	return true
 }
 
 // Captured returns each use, inside a function literal, of a local variable from outside it.
