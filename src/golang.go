@@ -1,4 +1,7 @@
-// The Go side of golang.stet. stet adds its types and a main function to this package.
+// The Go side of golang.stet. stet adds its types and a main function to this package, and builds no
+// other file of it. So this one only has what needs those types, which is mostly the translation of
+// Go's syntax into that of syntax.stet. Questions about the source go in gosource, and those about
+// texts and regular expressions in gotext.
 package main
 
 import (
@@ -10,13 +13,13 @@ import (
 	"regexp/syntax"
 	"slices"
 	"strings"
-	"unicode"
-	"unicode/utf8"
 
 	"formrules/src/gosource"
 	"formrules/src/gotext"
 	"formrules/src/nesting"
 )
+
+// ---- The port's operations
 
 func Load(files []SourceFile, build Build, validators []string, knowsFormats bool) (Program, error) {
 	contents := map[string][]byte{}
@@ -62,69 +65,34 @@ func ParsePattern(expression string) Pattern {
 	return nil
 }
 
+// patternOf takes a tree from gotext.Parse, which only has these kinds of node.
 func patternOf(tree *syntax.Regexp) Pattern {
 	var parts []Pattern
 	for _, inner := range tree.Sub {
 		parts = append(parts, patternOf(inner))
 	}
-	if slices.Contains(parts, nil) {
-		return nil
-	}
 	switch tree.Op {
-	case syntax.OpLiteral:
-		for _, c := range tree.Rune {
-			if !utf8.ValidRune(c) {
-				return nil // Go sometimes takes a surrogate for U+FFFD.
-			}
-			cases := []rune{c}
-			if tree.Flags&syntax.FoldCase != 0 {
-				cases = gotext.Sources(gotext.Fold.Change(c), gotext.Fold)
-			}
-			parts = append(parts, oneOf(slices.Sorted(slices.Values(slices.Repeat(cases, 2)))...))
+	case syntax.OpCharClass:
+		var spans []Span
+		for pair := range slices.Chunk(tree.Rune, 2) {
+			spans = append(spans, Span{First: Int(pair[0]), Last: Int(pair[1])})
 		}
-		return PatternSequence{parts}
-	case syntax.OpCharClass, syntax.OpNoMatch:
-		return oneOf(tree.Rune...)
-	case syntax.OpAnyChar:
-		return oneOf(0, unicode.MaxRune)
-	case syntax.OpAnyCharNotNL:
-		return oneOf(0, '\n'-1, '\n'+1, unicode.MaxRune)
+		return PatternOneOf{spans}
 	case syntax.OpBeginText:
 		return PatternStart{}
 	case syntax.OpEndText:
 		return PatternEnd{}
-	case syntax.OpCapture:
-		return parts[0]
-	case syntax.OpConcat, syntax.OpEmptyMatch:
+	case syntax.OpConcat:
 		return PatternSequence{parts}
 	case syntax.OpAlternate:
 		return PatternEither{parts}
-	case syntax.OpStar:
-		return repeat(parts[0], 0, -1)
-	case syntax.OpPlus:
-		return repeat(parts[0], 1, -1)
-	case syntax.OpQuest:
-		return repeat(parts[0], 0, 1)
 	case syntax.OpRepeat:
-		return repeat(parts[0], tree.Min, tree.Max)
+		if tree.Max < 0 {
+			return PatternRepeat{parts[0], tree.Min, nil}
+		}
+		return PatternRepeat{parts[0], tree.Min, &tree.Max}
 	}
-	return nil // Only word boundaries and the anchors of lines are left.
-}
-
-// oneOf takes the first and the last character of each span.
-func oneOf(ends ...rune) Pattern {
-	var spans []Span
-	for pair := range slices.Chunk(ends, 2) {
-		spans = append(spans, Span{First: Int(pair[0]), Last: Int(pair[1])})
-	}
-	return PatternOneOf{spans}
-}
-
-func repeat(inner Pattern, least, most int) Pattern {
-	if most < 0 {
-		return PatternRepeat{inner, least, nil}
-	}
-	return PatternRepeat{inner, least, &most}
+	panic("gotext.Parse left " + tree.Op.String())
 }
 
 var casings = map[Casing]gotext.Casing{CasingLower: gotext.Lower, CasingUpper: gotext.Upper, CasingFold: gotext.Fold}
@@ -141,6 +109,8 @@ func Spellings(text string, applied []Casing) (all [][]rune) {
 	}
 	return all
 }
+
+// ---- Validators and functions
 
 // A translator turns Go's syntax into that of syntax.stet.
 type translator struct {
