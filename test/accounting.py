@@ -5,7 +5,6 @@ Go runs each validator, to show that its check does reject. The check's line the
 rule or a server-only entry, whether or not it can be followed.
 """
 import itertools
-import pathlib
 import sys
 
 sys.dont_write_bytecode = True
@@ -56,7 +55,7 @@ var _, _, _ = fmt.Sprint, io.EOF, os.Exit
 '''
 
 # A package for each way to reach a check and to keep its error, so that few types fit an interface.
-server, places, calls = pathlib.Path("server"), {}, []
+files, places, calls = {}, {}, []
 packages = list(itertools.product(REACHED, KEPT))
 for p, ((declared, call), kept) in enumerate(packages):
     source = f'package p{p}\nimport ("errors"; "fmt"; "io"; "os")\n{PRELUDE}'
@@ -65,17 +64,13 @@ for p, ((declared, call), kept) in enumerate(packages):
         places[f"p{p}.Validate{n}"] = f"p{p}/a.go:{len(source.splitlines()) + 2}"
         source += f"{declared}\nfunc Validate#(f Form) error {{ return {call} }}\n".replace("CHECK", check).replace("#", str(n))
         calls.append(f'fmt.Println(p{p}.Validate{n}(p{p}.Form{{}}) != nil, p{p}.Validate{n}(p{p}.Form{{"a"}}) != nil)\n')
-    (server / f"p{p}").mkdir(parents=True)
-    (server / f"p{p}/a.go").write_text(source)
+    files[f"p{p}/a.go"] = source
 
 imports = "; ".join(f'"server/p{p}"' for p in range(len(packages)))
-(server / "main.go").write_text(f'package main\nimport ("fmt"; {imports})\nfunc main() {{\n{"".join(calls)}}}\n')
-(server / "go.mod").write_text("module server\n\ngo 1.24\n")
-assert harness.run_go(server, []) == [["true", "false"]] * len(places)
+files["main.go"] = f'package main\nimport ("fmt"; {imports})\nfunc main() {{\n{"".join(calls)}}}\n'
+harness.write_module("server", files)
+assert harness.run_go("server") == [["true", "false"]] * len(places)
 
-found, missing = harness.extract(server), []
-for name, place in places.items():
-    validator, server_only = found[name]
-    if not any(place in source for source in [rule["source"] for rule in validator["rules"]] + [entry.source for entry in server_only]):
-        missing.append(place)
+found = harness.extract("server")
+missing = [place for name, place in places.items() if place not in found[name].places()]
 assert not missing, f"{len(missing)} of {len(places)} checks are in neither file, such as {missing[0]}"

@@ -54,7 +54,7 @@ def write_main(folder, writers):
     imports = "; ".join(f'"example.com/server/p{n}"' for n in range(PACKAGES))
     runs = "".join(f"\nfunc(raw []byte) string {{ return outcome(raw, func(f {each.form.go}) error {{ return {each.call} }}) }},"
                    for each in writers)
-    (folder / "main.go").write_text(MAIN % (imports, runs, STATES))
+    harness.write_files(folder, {"main.go": MAIN % (imports, runs, STATES)})
 
 
 def named_in(*messages):
@@ -64,8 +64,7 @@ def named_in(*messages):
 def check_validator(where, writer, found, forms, outcomes, seen):
     validator, server_only = found
     on_server = named_in(*(entry.message for entry in server_only if entry.is_traced()))
-    accounted = {place for rule in validator["rules"] for place in rule["source"]}
-    accounted |= {place for entry in server_only for place in entry.source}
+    accounted = found.places()
     for check in writer.checks:
         assert not check.line or f"{writer.file}:{check.line}" in accounted, f"{where}: {check.message} isn't accounted for"
         assert not (check.is_plain and check.message in on_server), f"{where}: {check.message} is left on the server"
@@ -85,7 +84,7 @@ def check_validator(where, writer, found, forms, outcomes, seen):
 def compare(seed):
     rng, folder = random.Random(seed), pathlib.Path(f"module{seed}", "server")
     shutil.copytree(pathlib.Path(__file__).with_name("module"), folder.parent)
-    writers = random_module.write_module(rng, folder, PACKAGES, PER_PACKAGE)
+    writers = random_module.write_packages(rng, folder, PACKAGES, PER_PACKAGE)
     write_main(folder, writers)
     forms = [[{}] + [writer.form.sample(rng) for _ in range(FORMS - 1)] for writer in writers]
     outcomes = harness.run_go(folder, forms)

@@ -4,7 +4,6 @@ the rules from the same validators when they don't wrap the errors that they han
 
 To try more, pass other seeds: PROGRAM=... against_go.py [--formats] 2 3 4
 """
-import pathlib
 import random
 import re
 import sys
@@ -56,13 +55,9 @@ func main() {
 
 
 def write_server(folder, sources):
-    folder.mkdir()
-    (folder / "go.mod").write_text("module server\n\ngo 1.24\n")
-    (folder / "types.go").write_text(random_server.PRELUDE)
     names = ",".join(f"Validate{n}" for n in range(VALIDATORS))
-    (folder / "main.go").write_text(HARNESS % (names, STATES))
-    for n, source in enumerate(sources):
-        (folder / f"v{n}.go").write_text(source)
+    files = {f"v{n}.go": source for n, source in enumerate(sources)}
+    harness.write_module(folder, {"types.go": random_server.PRELUDE, "main.go": HARNESS % (names, STATES), **files})
 
 
 def noting_returns(source, n):
@@ -106,12 +101,12 @@ def marked_rejections(source, n):
 def compare(seed, has_formats):
     rng, options = random.Random(seed), ["--formats"] * has_formats
     seed = f"{seed}-formats" if has_formats else seed
-    folder, bare_folder = pathlib.Path(f"server{seed}"), pathlib.Path(f"bare{seed}")
+    folder, bare_folder = f"server{seed}", f"bare{seed}"
     sources = [random_server.validator_file(rng, n, has_formats) for n in range(VALIDATORS)]
     wrapped = [random_server.wrapped(rng, source) for source in sources]
     write_server(folder, wrapped)
     write_server(bare_folder, map(random_server.bare, sources))
-    write_server(pathlib.Path(f"run{seed}"), map(noting_returns, wrapped, range(VALIDATORS)))
+    write_server(f"run{seed}", map(noting_returns, wrapped, range(VALIDATORS)))
     forms = [{}] + [random_server.form(rng, has_formats) for _ in range(FORMS - 1)]
     outcomes = harness.run_go(f"run{seed}", forms)
     found, bare_found = harness.extract(folder, *options), harness.extract(bare_folder, *options)
@@ -123,8 +118,7 @@ def compare(seed, has_formats):
         (validator, server_only), where = found[name], f"{folder}/v{n}.go"
         check_wrapping(where, found[name], bare_found[name])
 
-        accounted = {place for rule in validator["rules"] for place in rule["source"]}
-        accounted |= {place for entry in server_only for place in entry.source}
+        accounted = found[name].places()
         for place in marked_rejections(wrapped[n], n):
             assert place in accounted, f"{where}: {place} isn't accounted for"
 

@@ -6,7 +6,6 @@ Last, it moves the fields of random validators into maps, which may only change 
 """
 import itertools
 import json
-import pathlib
 import random
 import re
 import sys
@@ -68,17 +67,14 @@ func main() {
 
 def compare(name, cases, *options):
     """Each case is the type of the form's field M, a validator's body, and the values to send as M."""
-    folder = pathlib.Path(name)
-    folder.mkdir()
-    (folder / "go.mod").write_text("module server\n\ngo 1.24\n")
     runs = "".join(f"\nfunc(raw []byte) bool {{ return outcome(raw, Validate{n}) }}," for n in range(len(cases)))
-    (folder / "main.go").write_text(SERVER % runs + "".join(
+    harness.write_module(name, {"main.go": SERVER % runs + "".join(
         f"type Form{n} struct {{ Key string; M {type} }}\nfunc Validate{n}(f *Form{n}) error {{ {body.lstrip('?')}; return nil }}\n"
-        for n, (type, body, _) in enumerate(cases)))
+        for n, (type, body, _) in enumerate(cases))})
     forms = [[{}] + [{"Key": key, "M": value} for key in ("q", "other") for value in [None, *values]] for _, _, values in cases]
-    found, varied = harness.extract(folder, *options), 0
+    found, varied = harness.extract(name, *options), 0
 
-    for n, ((type, body, _), words) in enumerate(zip(cases, harness.run_go(folder, forms), strict=True)):
+    for n, ((type, body, _), words) in enumerate(zip(cases, harness.run_go(name, forms), strict=True)):
         validator = found[f"main.Validate{n}"][0]
         for form, word in zip(forms[n], words, strict=True):
             broken = tablet.broken_rules(validator, form)
@@ -209,10 +205,8 @@ def like_fields(seed):
     rng, found = random.Random(seed), []
     sources = [random_server.PRELUDE] + [random_server.wrapped(rng, random_server.validator_file(rng, n, True)) for n in range(300)]
     for name, rewrite in ("fields", str), ("maps", in_maps):
-        folder = pathlib.Path(f"{name}{seed}")
-        folder.mkdir()
-        for n, source in enumerate(sources):
-            (folder / f"v{n}.go").write_text(rewrite(source))
+        folder = f"{name}{seed}"
+        harness.write_files(folder, {f"v{n}.go": rewrite(source) for n, source in enumerate(sources)})
         found.append({name: json.dumps(validator["rules"]) for name, (validator, _) in harness.extract(folder, "--formats").items()})
 
     of_fields, of_maps = found

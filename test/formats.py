@@ -5,7 +5,6 @@ To try more, pass other seeds: PROGRAM=... formats.py 2 3 4
 """
 import itertools
 import json
-import pathlib
 import random
 import sys
 
@@ -51,12 +50,9 @@ def quoted(text):
 
 def compare(name, cases):
     """Each case is a condition under which Go rejects, and the forms to try it on."""
-    folder = pathlib.Path(name)
-    folder.mkdir()
-    (folder / "go.mod").write_text("module server\n\ngo 1.24\n")
-    (folder / "main.go").write_text(SERVER % ",".join(f"Validate{n}" for n in range(len(cases))) + "".join(
-        f"func Validate{n}(f *Form) error {{ if {test} {{ return bad }}; return nil }}\n" for n, (test, _) in enumerate(cases)))
-    found, answers = harness.extract(folder, "--formats"), harness.run_go(folder, [forms for _, forms in cases])
+    harness.write_module(name, {"main.go": SERVER % ",".join(f"Validate{n}" for n in range(len(cases))) + "".join(
+        f"func Validate{n}(f *Form) error {{ if {test} {{ return bad }}; return nil }}\n" for n, (test, _) in enumerate(cases))})
+    found, answers = harness.extract(name, "--formats"), harness.run_go(name, [forms for _, forms in cases])
 
     for n, ((test, forms), words) in enumerate(zip(cases, answers, strict=True)):
         validator, entries = found[f"main.Validate{n}"]

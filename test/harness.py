@@ -1,4 +1,4 @@
-"""What the tests against Go share: running the program, running Go, and checking a rule's form."""
+"""What the scripts share: writing a server, running the program and Go on it, and reading what they give."""
 import json
 import os
 import pathlib
@@ -22,25 +22,69 @@ class Entry(NamedTuple):
         return not self.reason.startswith("it couldn't be traced")
 
 
-def extract(folder, *options):
-    """For each validator, its entry in the rule file, and its server-only entries."""
+class Found(NamedTuple):
+    """What the two files have for one validator."""
+    validator: dict  # as in the rule file
+    server_only: list
+
+    def places(self):
+        """The lines that are in either file."""
+        sources = [rule["source"] for rule in self.validator["rules"]] + [entry.source for entry in self.server_only]
+        return {place for source in sources for place in source}
+
+
+class Output(NamedTuple):
+    """What a run of the program prints and writes."""
+    printed: str
+    validators: list
+    server_only: str
+
+
+def write_files(folder, files):
+    """Takes each file's text by its path below the folder, and makes any folders that are missing."""
+    for name, text in files.items():
+        path = pathlib.Path(folder, name)
+        path.parent.mkdir(parents=True, exist_ok=True)
+        path.write_text(text)
+
+
+def manifest_for(module, version="1.24"):
+    return f"module {module}\n\ngo {version}\n"
+
+
+def write_module(folder, files, manifest=manifest_for("server")):
+    write_files(folder, {"go.mod": manifest, **files})
+
+
+def run_program(folder, *options, timeout=None):
     out = pathlib.Path(f"{folder}-out")
-    subprocess.run([os.environ["PROGRAM"], folder, out, *options], stdout=subprocess.DEVNULL, check=True)
-    listed = dict(re.findall(r"^(\S+): .*\n((?:  .*\n)*)", (out / "server-only.txt").read_text(), re.M))
+    printed = subprocess.run([os.environ["PROGRAM"], folder, out, *options], text=True, stdout=subprocess.PIPE, check=True,
+                             timeout=timeout).stdout
+    return Output(printed, json.loads((out / "rules.json").read_text())["validators"], (out / "server-only.txt").read_text())
+
+
+def extract(folder, *options):
+    """Returns a Found for each validator in the rule file, by its name."""
+    output = run_program(folder, *options)
+    listed = dict(re.findall(r"^(\S+): .*\n((?:  .*\n)*)", output.server_only, re.M))
     found = {}
-    for validator in json.loads((out / "rules.json").read_text())["validators"]:
+    for validator in output.validators:
         for rule in validator["rules"]:
             assert is_check(rule["check"]), f"{folder}: a tablet can't work out {rule}"
         entries = re.findall(r"^  (\S.*?): (.*)\n    (.*)", listed[validator["validator"]], re.M)
-        found[validator["validator"]] = validator, [Entry(trail.split(" > "), *rest) for trail, *rest in entries]
+        found[validator["validator"]] = Found(validator, [Entry(trail.split(" > "), *rest) for trail, *rest in entries])
     return found
 
 
-def run_go(folder, forms):
+def go(folder, *arguments, input="", **variables):
+    """Returns what the go command prints."""
+    return subprocess.run(["go", *arguments], cwd=folder, input=input, env={**os.environ, **variables}, text=True,
+                          stdout=subprocess.PIPE, check=True).stdout
+
+
+def run_go(folder, forms=()):
     """Returns the words of each line that the program in the folder prints."""
-    printed = subprocess.run(["go", "run", "-gcflags=-N -l", "."], cwd=folder, input=json.dumps(forms),
-                             text=True, stdout=subprocess.PIPE, check=True).stdout
-    return [line.split() for line in printed.splitlines()]
+    return [line.split() for line in go(folder, "run", "-gcflags=-N -l", ".", input=json.dumps(forms)).splitlines()]
 
 
 def is_path(path, lists):

@@ -3,11 +3,16 @@
 checklist, on checks that share an error, and on searches through a long list of codes.
 Then it does so with --formats, and many format checks."""
 import itertools
-import os
-import pathlib
-import subprocess
+import sys
+
+sys.dont_write_bytecode = True
+import harness
 
 CHECKS, PACKAGES, CODES, CASES = 2500, 300, 8000, 3000
+
+
+def write_package(name, source):
+    harness.write_module("server", {f"{name}/form.go": source}, manifest="module server\n")
 
 
 def package(name, size):
@@ -16,8 +21,7 @@ def package(name, size):
     wrapped = "\n".join(f'if err := short(f.F{n}); err != nil {{ return fmt.Errorf("F{n}: %w", err) }}' for n in range(size))
     collect = "\n".join(f"if len(f.F{n}) > 9 {{ errs = append(errs, bad) }}" for n in range(size))
     cases = "\n".join(f'case {n}: if f.F{n} == "x" {{ return bad }}' for n in range(size))
-    pathlib.Path("server", name).mkdir(parents=True)
-    pathlib.Path("server", name, "form.go").write_text(f'''package {name}
+    write_package(name, f'''package {name}
 import ("errors"; "fmt")
 var bad = errors.New("bad")
 type Form struct {{ Kind int\n{fields} }}
@@ -38,8 +42,7 @@ return errors.Join(errs...)
 
 def checklist(name):
     questions = ",".join(f'"q{n}"' for n in range(CODES))
-    pathlib.Path("server", name).mkdir(parents=True)
-    pathlib.Path("server", name, "form.go").write_text(f'''package {name}
+    write_package(name, f'''package {name}
 import ("errors"; "fmt")
 var bad, questions = errors.New("bad"), []string{{{questions}}}
 type Form struct {{ Answers map[string]*struct{{ Result, Note string }} }}
@@ -53,8 +56,7 @@ return nil
 
 def sharing(name, size):
     check = 'if f.Answers[Q].Result == "fail" { err = required(f.Answers[Q].Note) }\nif err != nil { return fmt.Errorf("%s: %w", Q, err) }\n'
-    pathlib.Path("server", name).mkdir(parents=True)
-    pathlib.Path("server", name, "form.go").write_text(f'''package {name}
+    write_package(name, f'''package {name}
 import ("errors"; "fmt")
 var questions = []string{{{",".join(f'"q{n}"' for n in range(size))}}}
 type Form struct {{ Answers map[string]struct{{ Result, Note string }}; Skipped map[string]bool }}
@@ -71,8 +73,7 @@ def search(name, shape, result, found, missing, check):
     """The codes are too many for a rule, so only the check that follows the search gives one."""
     codes = [f'"c{n}"' for n in range(CODES)]
     body = shape.replace("EACH", "".join(f"case {code}: FOUND\n" for code in codes[:CASES]))
-    pathlib.Path("server", name).mkdir()
-    pathlib.Path("server", name, "form.go").write_text(f'''package {name}
+    write_package(name, f'''package {name}
 import ("errors"; "strings")
 var bad, _ = errors.New("bad"), strings.EqualFold
 var codes = []string{{{",".join(codes)}}}
@@ -90,8 +91,7 @@ if !strings.HasPrefix(strings.ToLower(f.F{n}), "s{n}") {{ return bad }}
 d{n}, err := time.Parse(time.DateOnly, f.F{n}); if err != nil {{ return err }}
 if d{n}.Before(f.T{n}) {{ return bad }}''' for n in range(size))
     codes = [f"c{n}" for n in range(CODES)]
-    pathlib.Path("server", name).mkdir()
-    pathlib.Path("server", name, "form.go").write_text(f'''package {name}
+    write_package(name, f'''package {name}
 import ("errors"; "regexp"; "slices"; "strings"; "time")
 var bad, codes = errors.New("bad"), []string{{"{'","'.join(codes)}"}}
 type Form struct {{ Kind string\n{fields} }}
@@ -107,9 +107,9 @@ return nil
 
 def check(expected, searches, *options):
     seconds = 90 * (2 if "--formats" in options else 1)  # That reads the source twice.
-    printed = subprocess.run([os.environ["PROGRAM"], "server", "out", *options], text=True, stdout=subprocess.PIPE, check=True, timeout=seconds)
-    lines = printed.stdout.splitlines()
-    assert lines[:len(expected)] == expected, printed.stdout[:500]
+    printed = harness.run_program("server", *options, timeout=seconds).printed
+    lines = printed.splitlines()
+    assert lines[:len(expected)] == expected, printed[:500]
     for line, start in zip(lines[len(expected):], searches, strict=True):
         assert line.startswith(start), line
 
@@ -122,6 +122,5 @@ ANSWERS = [("error", "return nil", "bad", "search(f.Kind) != nil"), ("bool", "re
 expected = [checklist("heavy"), package("long", CHECKS // 5)] + [package(f"p{n:03}", 20) for n in range(PACKAGES)]
 expected += [sharing("returned", CHECKS // 5)]
 searches = [search(f"s{n:02}", shape, *answer) for n, (shape, answer) in enumerate(itertools.product(SHAPES, ANSWERS))]
-pathlib.Path("server/go.mod").write_text("module server\n")
 check(expected, searches)
 check([formats("formats", CHECKS // 4)] + expected, searches, "--formats")

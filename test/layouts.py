@@ -5,12 +5,10 @@ The rule file has to have each of those under a name of its own, and no other.
 """
 import collections
 import itertools
-import json
-import os
-import pathlib
-import subprocess
+import sys
 
-os.environ.setdefault("GOCACHE", os.path.abspath("go-cache"))
+sys.dont_write_bytecode = True
+import harness
 
 NAMES = ["forms", "main", "vendor", "vendors", "testdata", "internal", "_old", ".git", "old_", "forms.go", "x_test"]
 SOURCE = '''package forms
@@ -19,18 +17,11 @@ type Form struct{ Site string }
 func Validate(f Form) error { if f.Site == "" { return errors.New("%s") }; return nil }
 '''
 
-server = pathlib.Path("server")
-for depth in range(4):
-    for names in itertools.product(NAMES, repeat=depth):
-        folder = server.joinpath(*names)
-        folder.mkdir()
-        (folder / "a.go").write_text(SOURCE % "/".join(["server", *names]))
-(server / "go.mod").write_text("module server\n\ngo 1.24\n")
+harness.write_module("server", {"/".join([*names, "a.go"]): SOURCE % "/".join(["server", *names])
+                                for depth in range(4) for names in itertools.product(NAMES, repeat=depth)})
 
-packages = subprocess.run(["go", "list", "-mod=mod", "-e", "-f", "{{.ImportPath}}", "./..."], cwd=server, text=True,
-                          stdout=subprocess.PIPE, check=True).stdout.splitlines()
-subprocess.run([os.environ["PROGRAM"], server, "out"], stdout=subprocess.DEVNULL, check=True)
-validators = json.loads(pathlib.Path("out/rules.json").read_text())["validators"]
+packages = harness.go("server", "list", "-mod=mod", "-e", "-f", "{{.ImportPath}}", "./...").splitlines()
+validators = harness.run_program("server").validators
 differences = set(packages) ^ {validator["rules"][0]["message"] for validator in validators}
 assert not differences, f"Go and the rule file differ on {len(differences)} folders, such as {min(differences)}"
 for key in ("validator", "form"):

@@ -1,7 +1,6 @@
 #!/usr/bin/env python3
 """Crosses constants with their verbs and the ways to reach a message, and asks Go what each reads as."""
 import itertools
-import pathlib
 import sys
 
 sys.dont_write_bytecode = True
@@ -22,14 +21,11 @@ for n, ((verb, constant), way) in enumerate(cases):
     code = f'func Validate#(f Form) error {{ if f.Site == "" {{ return {way} }}; return nil }}\n{HELPER}\n'
     source += code.replace("#", str(n)).replace("VERB", verb).replace("@", constant).replace("TYPE", TYPES.get(constant, "rune"))
 
-server = pathlib.Path("server")
-server.mkdir()
 calls = "".join(f"fmt.Println(Validate{n}(Form{{}}))\n" for n in range(len(cases)))
-(server / "main.go").write_text(f"{source}func main() {{\n{calls}}}\n")
-(server / "go.mod").write_text("module server\n\ngo 1.24\n")
+harness.write_module("server", {"main.go": f"{source}func main() {{\n{calls}}}\n"})
 
-found, wrong = harness.extract(server), []
-for n, words in enumerate(harness.run_go(server, [])):
+found, wrong = harness.extract("server"), []
+for n, words in enumerate(harness.run_go("server")):
     [rule] = found[f"main.Validate{n}"][0]["rules"]
     if rule["message"].split() != words:
         wrong.append((rule["message"], " ".join(words)))

@@ -7,6 +7,7 @@ import itertools
 import re
 from typing import NamedTuple
 
+import harness
 from random_types import List, Pointer, Struct, Types, is_plain_struct
 
 IMPORTS = ["encoding/json", "errors", "fmt", "slices", "time", "example.com/server/check", "example.com/server/kinds",
@@ -199,20 +200,19 @@ class Body(NamedTuple):
         writer.write(part.if_there(f"if err := {call}; err != nil {{ {self.reject % error} }}"))
 
 
-def write_module(rng, folder, packages, per_package):
+def write_packages(rng, folder, packages, per_package):
     """Adds the packages to a folder, and returns their Writers. The last quarter of them have simple
     forms, and collect their errors in many branches that may return early."""
     types, numbers, writers = Types(rng), itertools.count(), []
     for n in range(packages):
         package, types.is_simple = f"p{n}", n >= packages * 3 / 4
-        (folder / package).mkdir()
         types.package = package
         for _ in range(per_package):
             writer = Writer(rng, types, numbers, f"Validate{len(writers)}")
             code = "\n".join(writer.lines).replace(f"{package}.", "")
             imports = IMPORTS + [f"example.com/server/{used}" for used in sorted(set(re.findall(r"\b(p\d+)\.", code)))]
             listed = "; ".join(f'"{path}"' for path in imports)
-            (folder / writer.file).write_text(f"package {package}; import ({listed}); {USES}; {code}\n")
+            harness.write_files(folder, {writer.file: f"package {package}; import ({listed}); {USES}; {code}\n"})
             writers.append(writer)
         types.shared.append(writers[-1].form)
     return writers

@@ -6,7 +6,6 @@ Go runs each validator, to show that both of its helper's checks do reject. Thei
 be in a rule or a server-only entry. A method that only has the same name mustn't be listed.
 """
 import itertools
-import pathlib
 import sys
 
 sys.dont_write_bytecode = True
@@ -135,21 +134,18 @@ cases = [with_method(received, use, ["check", "Check"][(n + n // len(USES)) % 2]
 cases += [with_method(*case, "Check") for case in itertools.product(BEHIND_INTERFACE, USES[:2])]
 cases += [with_error(outside, MADE[n % len(MADE)], returned) for n, (returned, outside) in enumerate(itertools.product(RETURNED, OUTSIDE))]
 
-sources = {f"server/p{n}/a.go": f"package p{n}\n{PRELUDE}{case}" for n, case in enumerate(cases)}
+sources = {f"p{n}/a.go": f"package p{n}\n{PRELUDE}{case}" for n, case in enumerate(cases)}
 imports = "; ".join(f'"server/p{n}"' for n in range(len(cases)))
 calls = "".join(f'fmt.Println(p{n}.Try(""), p{n}.Try("long"), p{n}.Try("ok"))\n' for n in range(len(cases)))
-for name, text in {**sources, "server/main.go": f'package main\nimport ("fmt"; {imports})\nfunc main() {{\n{calls}}}\n',
-                   "server/go.mod": "module server\n\ngo 1.24\n\nrequire outside v0.0.0\n\nreplace outside => ../outside\n",
-                   "outside/go.mod": "module outside\n\ngo 1.24\n", "outside/a.go": OUTSIDE_PACKAGE}.items():
-    pathlib.Path(name).parent.mkdir(parents=True, exist_ok=True)
-    pathlib.Path(name).write_text(text)
-assert harness.run_go("server", []) == [["true", "true", "false"]] * len(cases)
+harness.write_module("server", {**sources, "main.go": f'package main\nimport ("fmt"; {imports})\nfunc main() {{\n{calls}}}\n'},
+                     harness.manifest_for("server") + "\nrequire outside v0.0.0\n\nreplace outside => ../outside\n")
+harness.write_module("outside", {"a.go": OUTSIDE_PACKAGE}, harness.manifest_for("outside"))
+assert harness.run_go("server") == [["true", "true", "false"]] * len(cases)
 
 for options in ([], ["--formats"]):
     found, missing, extra = harness.extract("server", *options), [], []
     for n, source in enumerate(sources.values()):
-        validator, server_only = found[f"p{n}.Validate"]
-        listed = {place for rule in validator["rules"] for place in rule["source"]} | {place for entry in server_only for place in entry.source}
+        listed = found[f"p{n}.Validate"].places()
         for number, line in enumerate(source.splitlines(), 1):
             place = f"p{n}/a.go:{number}"
             missing += [place] * (line.endswith("// rejects") and place not in listed)

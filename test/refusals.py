@@ -5,10 +5,7 @@ Go runs each validator, to show that its caller can tell a bad form from a good 
 have a rule or a server-only entry.
 """
 import itertools
-import os
-import pathlib
 import re
-import subprocess
 import sys
 
 sys.dont_write_bytecode = True
@@ -88,13 +85,10 @@ for n, ((declared, name), (results, refuse, accept)) in enumerate(cases):
     source += declared.replace("FUNC", function).replace("TYPE", f"func(*Form) {results}").replace("#", str(n)) + "\n"
     calls += f"try({name})\n".replace("#", str(n))
 
-server = pathlib.Path("server")
-server.mkdir()
-(server / "main.go").write_text(f"{source}func main() {{\n{calls}}}\n")
-(server / "go.mod").write_text("module server\n\ngo 1.24\n")
-assert harness.run_go(server, []) == [["true"]] * len(cases)
+harness.write_module("server", {"main.go": f"{source}func main() {{\n{calls}}}\n"})
+assert harness.run_go("server") == [["true"]] * len(cases)
 
-printed = subprocess.run([os.environ["PROGRAM"], server, "out"], text=True, stdout=subprocess.PIPE, check=True).stdout
+printed = harness.run_program("server").printed
 shown = {int(n) for n, *counts in re.findall(r"(\d+): (\d+) extracted, (\d+) server-only", printed) if counts != ["0", "0"]}
 silent = [case for n, case in enumerate(cases) if n not in shown]
 assert not silent, f"{len(silent)} of {len(cases)} validators seem to check nothing, such as {silent[0]}"

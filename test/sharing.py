@@ -5,7 +5,6 @@ variable for all of the checks, and with one for each. Both have to give the sam
 To try more, pass other seeds: PROGRAM=... sharing.py 2 3 4
 """
 import itertools
-import pathlib
 import random
 import re
 import sys
@@ -84,13 +83,10 @@ class Validator:
 
 
 def write_server(folder, sources):
-    pathlib.Path(folder).mkdir()
-    files = {"go.mod": "module server\n\ngo 1.24\n", "types.go": PRELUDE} | {f"v{n}.go": each for n, each in enumerate(sources)}
-    for name, text in files.items():
-        pathlib.Path(folder, name).write_text(text)
+    harness.write_module(folder, {"types.go": PRELUDE} | {f"v{n}.go": each for n, each in enumerate(sources)})
 
 
-def outcome(validator, server_only):
+def checks_and_messages(validator, server_only):
     return [(rule["check"], rule["message"]) for rule in validator["rules"]], [entry.message for entry in server_only]
 
 
@@ -101,6 +97,6 @@ for seed in sys.argv[1:] or ["1"]:
     write_server(f"shared{seed}", [re.sub("[«»]", "", each).replace("NIL", rng.choice(["nil", "err"])) for each in sources])
     for options in ([], ["--formats"]):
         own, shared = harness.extract(f"own{seed}", *options), harness.extract(f"shared{seed}", *options)
-        differing = [name for name in own if outcome(*own[name]) != outcome(*shared[name])]
+        differing = [name for name in own if checks_and_messages(*own[name]) != checks_and_messages(*shared[name])]
         assert not differing, f"sharing changes {len(differing)} of {len(own)} validators in shared{seed}, such as {differing[:5]}"
         assert sum(len(validator["rules"]) for validator, _ in own.values()) > 3 * VALIDATORS, "too few rules to test much"

@@ -77,17 +77,12 @@ var errKind, _ = errors.New("kind"), slices.Max[[]int]
 '''
 
 
-def write(path, text):
-    path.parent.mkdir(parents=True, exist_ok=True)
-    path.write_text(text)
-
-
 def compare(folder, bodies, declarations, imported=""):
     """Returns whether each validator's rules refuse just what Go does. They may never refuse more."""
     validators = "".join(f"func Validate{n}(f *Form) error {{ {body}; return nil }}\n" for n, body in enumerate(bodies))
-    write(folder / "forms.go", HEAD + declarations + validators)
-    write(folder / "go.mod", "module example.com/site-forms\n\ngo 1.24\n")
-    write(folder / "cmd/main.go", MAIN % (imported, ",".join(f"forms.Validate{n}" for n in range(len(bodies)))))
+    main = MAIN % (imported, ",".join(f"forms.Validate{n}" for n in range(len(bodies))))
+    harness.write_module(folder, {"forms.go": HEAD + declarations + validators, "cmd/main.go": main},
+                         harness.manifest_for("example.com/site-forms"))
     found, exact = harness.extract(folder), []
     for n, words in enumerate(harness.run_go(folder / "cmd", FORMS)):
         passes = [not tablet.broken_rules(found[f"forms.Validate{n}"][0], form) for form in FORMS]
@@ -108,10 +103,10 @@ def changed_from_elsewhere(folder, place, is_module, import_name, prefix):
     if place == "linked":
         (folder / "_target").mkdir(parents=True)
         (folder / place).symlink_to("_target")
-    write(folder / place / "plugin.go", f'package plugin\nimport {import_name} "example.com/site-forms"\n{changes}')
+    harness.write_files(folder / place, {"plugin.go": f'package plugin\nimport {import_name} "example.com/site-forms"\n{changes}'})
     if is_module:
-        write(folder / place / "go.mod", "module example.com/plugin\n\ngo 1.24\n")
-        write(folder / "go.work", f"go 1.24\nuse (\n.\n./{place}\n)\n")
+        harness.write_files(folder, {f"{place}/go.mod": harness.manifest_for("example.com/plugin"),
+                                     "go.work": f"go 1.24\nuse (\n.\n./{place}\n)\n"})
 
     exact = compare(folder, [f"if !{test.replace('@', name)} {{ return errKind }}" for name, _, test, _ in cases],
                     "".join(f"var {name} = {literal}\n" for name, literal, _, _ in cases),

@@ -4,8 +4,6 @@
 the rules have to be the same in both. Then it crosses the ways to ask for a version.
 """
 import itertools
-import pathlib
-import shutil
 import sys
 
 sys.dont_write_bytecode = True
@@ -85,14 +83,11 @@ def in_loop(loop, inside, after=""):
 
 def compare(bodies, manifest, top=""):
     """Returns each validator's checks, and what Go says of each form."""
-    server = pathlib.Path("server")
-    shutil.rmtree(server, ignore_errors=True)
-    server.mkdir()
-    (server / "go.mod").write_text(manifest)
-    (server / "main.go").write_text(PRELUDE.replace("NAMES", ",".join(f"Validate{n}" for n in range(len(bodies)))))
-    (server / "a.go").write_text(f"{top}\n\npackage main\n" + "".join(
-        f"func Validate{n}(f *Form) error {{\n{body}\nreturn nil\n}}\n" for n, body in enumerate(bodies)))
-    outcomes, found = harness.run_go(server, FORMS), harness.extract(server)
+    harness.write_module("server", {
+        "main.go": PRELUDE.replace("NAMES", ",".join(f"Validate{n}" for n in range(len(bodies)))),
+        "a.go": f"{top}\n\npackage main\n" + "".join(
+            f"func Validate{n}(f *Form) error {{\n{body}\nreturn nil\n}}\n" for n, body in enumerate(bodies))}, manifest)
+    outcomes, found = harness.run_go("server", FORMS), harness.extract("server")
     validators = [found[f"main.Validate{n}"][0] for n in range(len(bodies))]
     wrong = [body for body, validator, words in zip(bodies, validators, outcomes, strict=True)
              if any(word == "accepts" and tablet.broken_rules(validator, form) for form, word in zip(FORMS, words))]
@@ -104,7 +99,7 @@ within = [in_loop(*case) for case in itertools.product(LOOPS, WITHIN)]
 bodies = within + OTHERS + [
     in_loop(loop, f"if kept != nil {{ {during.replace('@', pointer)} }}; if {when} {{ {keep} }}", f"if kept != nil {{ {after.replace('@', pointer)} }}")
     for loop, when, (keep, pointer), (during, after) in itertools.product(LOOPS, PASSES, KEPT, USED)]
-old, new = (compare(bodies, f"module server\n\ngo {version}\n")[0] for version in ("1.21", "1.22"))
+old, new = (compare(bodies, harness.manifest_for("server", version))[0] for version in ("1.21", "1.22"))
 for body, old_checks, new_checks in zip(within, old, new):
     assert old_checks == new_checks and (new_checks or LOOPS[0] not in body), f"before 1.22, the rules differ in\n{body}"
 
