@@ -18,43 +18,21 @@ import tablet
 
 PACKAGES, PER_PACKAGE, FORMS, STATES = 16, 30, 60, 4
 
-# Prints a line for each validator, with a word for each of its forms in each state of the server.
-# That's "accepts", "fails" for a panic or JSON that doesn't fit, or the message of the error.
-MAIN = '''package main
-
-import ("bufio"; "encoding/json"; "os"; "strings"; "example.com/server/kinds"; "example.org/outside"; %s)
-
-func outcome[F any](raw []byte, validate func(F) error) (word string) {
-	defer func() { if recover() != nil { word = "fails" } }()
-	var f F
-	if json.Unmarshal(raw, &f) != nil { return "fails" }
-	if err := validate(f); err != nil { return strings.Join(strings.Fields(err.Error()), ",") }
+# A rejection is shown as its error's message.
+SETUP = f'''
+states = {STATES}
+setState = func(state int) {{ outside.State, kinds.Setting, kinds.Open = state, state, []kinds.Kind{{"a", "b"}}[:state%3] }}
+describe = func(_ any, results []reflect.Value) string {{
+	if err, ok := results[0].Interface().(error); ok {{ return err.Error() }}
 	return "accepts"
-}
-
-func main() {
-	var forms [][]json.RawMessage
-	if json.NewDecoder(os.Stdin).Decode(&forms) != nil { os.Exit(1) }
-	out := bufio.NewWriter(os.Stdout)
-	for n, run := range []func([]byte) string{%s} {
-		for _, raw := range forms[n] {
-			for state := range %d {
-				outside.State, kinds.Setting, kinds.Open = state, state, []kinds.Kind{"a", "b"}[:state%%3]
-				out.WriteString(run(raw) + " ")
-			}
-		}
-		out.WriteByte('\\n')
-	}
-	out.Flush()
-}
-'''
+}}'''
+FAILURES = {"panics", "unreadable"}
 
 
 def write_main(folder, writers):
-    imports = "; ".join(f'"example.com/server/p{n}"' for n in range(PACKAGES))
-    runs = "".join(f"\nfunc(raw []byte) string {{ return outcome(raw, func(f {each.form.go}) error {{ return {each.call} }}) }},"
-                   for each in writers)
-    harness.write_files(folder, {"main.go": MAIN % (imports, runs, STATES)})
+    packages = ["reflect", "example.org/outside"] + [f"example.com/server/{name}" for name in ["kinds", *harness.numbered(PACKAGES, "p")]]
+    calls = [f"func(form *{each.form.go}) error {{ f := *form; return {each.call} }}" for each in writers]
+    harness.write_runner(folder, calls, "; ".join(f'"{package}"' for package in packages), SETUP)
 
 
 def named_in(*messages):
@@ -72,7 +50,7 @@ def check_validator(where, writer, found, forms, outcomes, seen):
 
     for at, form in enumerate(forms):
         words = outcomes[at * STATES:(at + 1) * STATES]
-        broken = tablet.broken_rules(validator, form) if set(words) != {"fails"} else []
+        broken = tablet.broken_rules(validator, form) if set(words) - FAILURES else []
         assert not (broken and "accepts" in words), f"{where}: the server accepts {form}, but not {broken[0]}"
         shown = [(rule["source"][0], rule["message"]) for rule in broken]
         assert len(set(shown)) == len(shown), f"{where}: {form} breaks one check's rules twice: {shown}"
@@ -87,7 +65,7 @@ def compare(seed):
     writers = random_module.write_packages(rng, folder, PACKAGES, PER_PACKAGE)
     write_main(folder, writers)
     forms = [[{}] + [writer.form.sample(rng) for _ in range(FORMS - 1)] for writer in writers]
-    outcomes = harness.run_go(folder, forms)
+    outcomes = harness.outcomes(folder, forms, may_fail=FAILURES)
     found = {name.split(".")[-1]: each for name, each in harness.extract(folder).items()}
 
     seen = collections.Counter()

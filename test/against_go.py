@@ -18,46 +18,24 @@ VALIDATORS, FORMS, STATES = 600, 120, 4
 # The later seeds each had a validator whose checks were changed by wrapping.
 SEEDS = [1, 13, 26]
 
-# Prints a line for each validator, with a word for each form in each state of the server. That's
-# "accepts", "panics", or the line at which the validator returned an error.
-HARNESS = '''package main
-
-import ("bufio"; "encoding/json"; "os")
-
+# A rejection is shown as the line at which the validator returned its error.
+RETURNING = '''package main
 var returnedAt string
-
 func returning(line string, err error) error { returnedAt = line; return err }
-
-func outcome(check func(*Form) error, raw []byte) (word string) {
-	defer func() { if recover() != nil { word = "panics" } }()
-	var f Form
-	if json.Unmarshal(raw, &f) != nil { os.Exit(1) }
-	if check(&f) != nil { return returnedAt }
-	return "accepts"
-}
-
-func main() {
-	var forms []json.RawMessage
-	if json.NewDecoder(os.Stdin).Decode(&forms) != nil { os.Exit(1) }
-	out := bufio.NewWriter(os.Stdout)
-	for _, check := range []func(*Form) error{%s} {
-		for _, raw := range forms {
-			for state := range %d {
-				ask = func(bit int) bool { return state>>bit&1 == 1 }
-				out.WriteString(outcome(check, raw) + " ")
-			}
-		}
-		out.WriteByte('\\n')
-	}
-	out.Flush()
-}
 '''
+SETUP = f'''
+states = {STATES}
+setState = func(state int) {{ ask = func(bit int) bool {{ return state>>bit&1 == 1 }} }}
+describe = func(_ any, results []reflect.Value) string {{
+	if results[0].IsNil() {{ return "accepts" }}
+	return returnedAt
+}}'''
 
 
 def write_server(folder, sources):
-    names = ",".join(f"Validate{n}" for n in range(VALIDATORS))
     files = {f"v{n}.go": source for n, source in enumerate(sources)}
-    harness.write_module(folder, {"types.go": random_server.PRELUDE, "main.go": HARNESS % (names, STATES), **files})
+    harness.write_module(folder, {"types.go": random_server.PRELUDE, "returning.go": RETURNING, **files})
+    harness.write_runner(folder, harness.numbered(VALIDATORS), '"reflect"', SETUP)
 
 
 def noting_returns(source, n):
@@ -108,7 +86,7 @@ def compare(seed, has_formats):
     write_server(bare_folder, map(random_server.bare, sources))
     write_server(f"run{seed}", map(noting_returns, wrapped, range(VALIDATORS)))
     forms = [{}] + [random_server.form(rng, has_formats) for _ in range(FORMS - 1)]
-    outcomes = harness.run_go(f"run{seed}", forms)
+    outcomes = harness.outcomes(f"run{seed}", [forms], may_fail=["panics"])
     found, bare_found = harness.extract(folder, *options), harness.extract(bare_folder, *options)
     without_formats = harness.extract(folder) if has_formats else {}
 

@@ -15,10 +15,9 @@ import harness
 import random_server
 import tablet
 
-# Prints a line for each validator, with a word for each of its own forms.
 SERVER = '''package main
 
-import ("encoding/json"; "errors"; "fmt"; "maps"; "os"; "slices"; "strings"; "time")
+import ("errors"; "fmt"; "maps"; "slices"; "strings"; "time")
 
 type Question string
 type Lowered string
@@ -45,42 +44,26 @@ func isDate(text string) bool                  { _, err := time.Parse(time.DateO
 const named = "q"
 
 var bad, keys = errors.New("bad"), []string{"other", "q"}
-var _ = []any{maps.Keys[Tree], slices.Max[[]int], time.Now}
-
-func outcome[F any](raw []byte, validate func(*F) error) (accepts bool) {
-	defer func() { recover() }()
-	var f F
-	if json.Unmarshal(raw, &f) != nil { os.Exit(1) }
-	return validate(&f) == nil
-}
-
-func main() {
-	var forms [][]json.RawMessage
-	if json.NewDecoder(os.Stdin).Decode(&forms) != nil { os.Exit(1) }
-	for n, run := range []func([]byte) bool{%s} {
-		for _, raw := range forms[n] { fmt.Print(run(raw), " ") }
-		fmt.Println()
-	}
-}
+var _ = []any{fmt.Sprint, maps.Keys[Tree], slices.Max[[]int], time.Now}
 '''
 
 
 def compare(name, cases, *options):
     """Each case is the type of the form's field M, a validator's body, and the values to send as M."""
-    runs = "".join(f"\nfunc(raw []byte) bool {{ return outcome(raw, Validate{n}) }}," for n in range(len(cases)))
-    harness.write_module(name, {"main.go": SERVER % runs + "".join(
+    harness.write_module(name, {"forms.go": SERVER + "".join(
         f"type Form{n} struct {{ Key string; M {type} }}\nfunc Validate{n}(f *Form{n}) error {{ {body.lstrip('?')}; return nil }}\n"
         for n, (type, body, _) in enumerate(cases))})
+    harness.write_runner(name, harness.numbered(len(cases)))
     forms = [[{}] + [{"Key": key, "M": value} for key in ("q", "other") for value in [None, *values]] for _, _, values in cases]
     found, varied = harness.extract(name, *options), 0
 
-    for n, ((type, body, _), words) in enumerate(zip(cases, harness.run_go(name, forms), strict=True)):
+    for n, ((type, body, _), words) in enumerate(zip(cases, harness.outcomes(name, forms, may_fail=["panics"]), strict=True)):
         validator = found[f"main.Validate{n}"][0]
         for form, word in zip(forms[n], words, strict=True):
             broken = tablet.broken_rules(validator, form)
-            assert not (broken and word == "true"), f"{name}: `{body}` on {type} accepts {form}, but not {broken[0]}"
-            assert broken or word == "true" or body[0] == "?", f"{name}: `{body}` on {type} refuses {form}, but no rule does"
-        varied += len(set(words)) == 2
+            assert not (broken and word == "accepts"), f"{name}: `{body}` on {type} accepts {form}, but not {broken[0]}"
+            assert broken or word == "accepts" or body[0] == "?", f"{name}: `{body}` on {type} refuses {form}, but no rule does"
+        varied += len({word == "accepts" for word in words}) == 2
     print(f"{name}: {len(cases)} validators, of which {varied} gave both answers")
     assert varied > len(cases) / 2, "too few validators gave both answers to test much"
 

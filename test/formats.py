@@ -12,10 +12,9 @@ sys.dont_write_bytecode = True
 import harness
 import tablet
 
-# Prints a line for each validator, with a word for each of its own forms.
 SERVER = '''package main
 
-import ("encoding/json"; "errors"; "fmt"; "os"; "regexp"; "slices"; "strings"; "time")
+import ("errors"; "regexp"; "slices"; "strings"; "time")
 
 type Form struct {
 	Text, Due string
@@ -28,15 +27,6 @@ func orZero(at *time.Time) (zero time.Time) { if at == nil { return zero }; retu
 
 var bad = errors.New("bad")
 var _ = []any{regexp.QuoteMeta, slices.Max[[]int], strings.Contains, time.Now}
-
-func main() {
-	var forms [][]Form
-	if json.NewDecoder(os.Stdin).Decode(&forms) != nil { os.Exit(1) }
-	for n, validate := range []func(*Form) error{%s} {
-		for _, f := range forms[n] { fmt.Print(validate(&f) == nil, " ") }
-		fmt.Println()
-	}
-}
 '''
 
 # What a pattern has to escape, or what some language treats in its own way.
@@ -50,15 +40,16 @@ def quoted(text):
 
 def compare(name, cases):
     """Each case is a condition under which Go rejects, and the forms to try it on."""
-    harness.write_module(name, {"main.go": SERVER % ",".join(f"Validate{n}" for n in range(len(cases))) + "".join(
+    harness.write_module(name, {"forms.go": SERVER + "".join(
         f"func Validate{n}(f *Form) error {{ if {test} {{ return bad }}; return nil }}\n" for n, (test, _) in enumerate(cases))})
-    found, answers = harness.extract(name, "--formats"), harness.run_go(name, [forms for _, forms in cases])
+    harness.write_runner(name, harness.numbered(len(cases)))
+    found, answers = harness.extract(name, "--formats"), harness.outcomes(name, [forms for _, forms in cases])
 
     for n, ((test, forms), words) in enumerate(zip(cases, answers, strict=True)):
         validator, entries = found[f"main.Validate{n}"]
         assert not any(entry.is_traced() for entry in entries), f"{name}: `{test}` stays on the server"
         for form, word in zip(json.loads(json.dumps(forms)), words, strict=True):
-            assert (word == "true") != bool(tablet.broken_rules(validator, form)), \
+            assert (word == "accepts") != bool(tablet.broken_rules(validator, form)), \
                 f"{name}: Go and {validator['rules']} disagree on `{test}` for {form}"
     varied = sum(len(set(words)) == 2 for words in answers)
     print(f"{name}: {len(cases)} checks, of which {varied} gave both answers")

@@ -87,6 +87,26 @@ def run_go(folder, forms=()):
     return [line.split() for line in go(folder, "run", "-gcflags=-N -l", ".", input=json.dumps(forms)).splitlines()]
 
 
+def write_runner(folder, validators, imports="", setup=""):
+    """Adds a main function, which runs the setup and then has runner.go try these Go expressions."""
+    listed = "".join(f"{validator},\n" for validator in validators)
+    write_files(folder, {"runner.go": pathlib.Path(__file__).with_name("runner.go").read_text(),
+                         "main.go": f"package main\nimport ({imports})\nfunc main() {{\n{setup}\nreport([]interface{{}}{{\n{listed}}})\n}}\n"})
+
+
+def outcomes(folder, forms, may_fail=()):
+    """Returns the words that runner.go prints for each validator, given a list of forms for each or one
+    for all. A form may only give "panics" or "unreadable" if that word is in may_fail."""
+    lines = run_go(folder, forms)
+    failures = {word for words in lines for word in words} & {"panics", "unreadable"} - set(may_fail)
+    assert not failures, f"{folder}: Go says {failures} of a form"
+    return lines
+
+
+def numbered(count, name="Validate"):
+    return [f"{name}{n}" for n in range(count)]
+
+
 def is_path(path, lists):
     """A path can only go through the current item of one of the enclosing lists."""
     return path != "" and all(path[:item.start()] in lists for item in re.finditer(r"\[\]", path))

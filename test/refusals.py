@@ -57,7 +57,7 @@ DECLARED = [
 
 PRELUDE = '''package main
 
-import ("errors"; "fmt"; "io"; "reflect"; "regexp")
+import ("errors"; "io"; "regexp")
 
 type Place struct{ Zip string }
 type Form struct{ Site string; Problem bool; Next *Form; *Place }
@@ -66,27 +66,27 @@ var isRefused bool
 
 func mustFail()                  { regexp.MustCompile("(") }
 func fill(place *error, e error) { *place = e }
-
-// All that a caller can see of a call.
-func outcome(validator any, f Form) (seen string) {
-	defer func() { seen += fmt.Sprint(recover() != nil, f.Problem, isRefused); isRefused = false }()
-	for _, result := range reflect.ValueOf(validator).Call([]reflect.Value{reflect.ValueOf(&f)}) {
-		seen += fmt.Sprint(result)
-	}
-	return seen
-}
-
-func try(validator any) { fmt.Println(outcome(validator, Form{}) != outcome(validator, Form{Site: "a"})) }
 '''
 
-source, calls, cases = PRELUDE, "", list(itertools.product(DECLARED, REFUSALS))
+# All that a caller can see of a call.
+SETUP = '''
+setState = func(int) { isRefused = false }
+describe = func(form any, results []reflect.Value) string {
+	seen := fmt.Sprint(form.(*Form).Problem, isRefused)
+	for _, result := range results { seen += fmt.Sprint(result) }
+	return seen
+}'''
+
+source, names, cases = PRELUDE, [], list(itertools.product(DECLARED, REFUSALS))
 for n, ((declared, name), (results, refuse, accept)) in enumerate(cases):
     function = f'(f *Form) {results} {{ if f.Site == "" {{ {refuse} }}; {accept} }}'
     source += declared.replace("FUNC", function).replace("TYPE", f"func(*Form) {results}").replace("#", str(n)) + "\n"
-    calls += f"try({name})\n".replace("#", str(n))
+    names.append(name.replace("#", str(n)))
 
-harness.write_module("server", {"main.go": f"{source}func main() {{\n{calls}}}\n"})
-assert harness.run_go("server") == [["true"]] * len(cases)
+harness.write_module("server", {"forms.go": source})
+harness.write_runner("server", names, '"fmt"; "reflect"', SETUP)
+outcomes = harness.outcomes("server", [[{}, {"Site": "a"}]], may_fail=["panics"])
+assert [bad != good for bad, good in outcomes] == [True] * len(cases)
 
 printed = harness.run_program("server").printed
 shown = {int(n) for n, *counts in re.findall(r"(\d+): (\d+) extracted, (\d+) server-only", printed) if counts != ["0", "0"]}

@@ -52,21 +52,6 @@ func fill(f *Form) string                      { f.Kind = "a"; return "a" }
 func isFirst(items []string, text string) bool { return items[0] == text }
 """
 
-# Prints a line for each validator, with a word for each form.
-MAIN = '''package main
-
-import ("encoding/json"; "fmt"; "os"; "example.com/site-forms"; %s)
-
-func main() {
-	var all []forms.Form
-	if json.NewDecoder(os.Stdin).Decode(&all) != nil { os.Exit(1) }
-	for _, validate := range []func(*forms.Form) error{%s} {
-		for _, f := range all { fmt.Print(validate(&f) == nil, " ") }
-		fmt.Println()
-	}
-}
-'''
-
 HEAD = '''package forms
 
 import ("errors"; "slices")
@@ -80,13 +65,12 @@ var errKind, _ = errors.New("kind"), slices.Max[[]int]
 def compare(folder, bodies, declarations, imported=""):
     """Returns whether each validator's rules refuse just what Go does. They may never refuse more."""
     validators = "".join(f"func Validate{n}(f *Form) error {{ {body}; return nil }}\n" for n, body in enumerate(bodies))
-    main = MAIN % (imported, ",".join(f"forms.Validate{n}" for n in range(len(bodies))))
-    harness.write_module(folder, {"forms.go": HEAD + declarations + validators, "cmd/main.go": main},
-                         harness.manifest_for("example.com/site-forms"))
+    harness.write_module(folder, {"forms.go": HEAD + declarations + validators}, harness.manifest_for("example.com/site-forms"))
+    harness.write_runner(folder / "cmd", harness.numbered(len(bodies), "forms.Validate"), f'"example.com/site-forms"; {imported}')
     found, exact = harness.extract(folder), []
-    for n, words in enumerate(harness.run_go(folder / "cmd", FORMS)):
+    for n, words in enumerate(harness.outcomes(folder / "cmd", [FORMS])):
         passes = [not tablet.broken_rules(found[f"forms.Validate{n}"][0], form) for form in FORMS]
-        accepts = [word == "true" for word in words]
+        accepts = [word == "accepts" for word in words]
         for form, is_passed, is_accepted in zip(FORMS, passes, accepts, strict=True):
             assert is_passed or not is_accepted, f"{folder}: the tablet refuses {form}, but not `{bodies[n]}`"
         exact.append(passes == accepts)

@@ -11,7 +11,7 @@ import harness
 import tablet
 
 PRELUDE = '''package main
-import ("bufio"; "encoding/json"; "errors"; "os")
+import "errors"
 type Person struct{ Phone string; Tags []string; Home Place }
 type Place struct{ Zip string }
 type Form struct{ A, B Person; Crew []Person; Places map[string]Place; Draft bool }
@@ -21,23 +21,6 @@ func (p *Person) self() *Person { return p }
 func (p *Person) fill()         { p.Phone = "1" }
 func reachable(p *Person) error { if p.Phone == "" { return bad }; return nil }
 func first(ps []*Person) *Person { return ps[0] }
-func main() {
-	var forms []json.RawMessage
-	json.NewDecoder(os.Stdin).Decode(&forms)
-	out := bufio.NewWriter(os.Stdout)
-	for _, check := range []func(*Form) error{NAMES} {
-		for _, raw := range forms { out.WriteString(outcome(check, raw)) }
-		out.WriteByte('\\n')
-	}
-	out.Flush()
-}
-func outcome(check func(*Form) error, raw []byte) (word string) {
-	defer func() { if recover() != nil { word = "panics " } }()
-	var f Form
-	json.Unmarshal(raw, &f)
-	if check(&f) != nil { return "rejects " }
-	return "accepts "
-}
 '''
 
 LOOPS = ["for i, p := range []Person{f.A, f.B}", 'for i, p := range []Person{{Phone: "1", Tags: []string{""}}, f.B}',
@@ -84,10 +67,11 @@ def in_loop(loop, inside, after=""):
 def compare(bodies, manifest, top=""):
     """Returns each validator's checks, and what Go says of each form."""
     harness.write_module("server", {
-        "main.go": PRELUDE.replace("NAMES", ",".join(f"Validate{n}" for n in range(len(bodies)))),
+        "types.go": PRELUDE,
         "a.go": f"{top}\n\npackage main\n" + "".join(
             f"func Validate{n}(f *Form) error {{\n{body}\nreturn nil\n}}\n" for n, body in enumerate(bodies))}, manifest)
-    outcomes, found = harness.run_go("server", FORMS), harness.extract("server")
+    harness.write_runner("server", harness.numbered(len(bodies)))
+    outcomes, found = harness.outcomes("server", [FORMS], may_fail=["panics"]), harness.extract("server")
     validators = [found[f"main.Validate{n}"][0] for n in range(len(bodies))]
     wrong = [body for body, validator, words in zip(bodies, validators, outcomes, strict=True)
              if any(word == "accepts" and tablet.broken_rules(validator, form) for form, word in zip(FORMS, words))]
