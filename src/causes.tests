@@ -1,5 +1,5 @@
-fn flag(name: Str) -> Condition { :test(:is_true(name)) }
-fn line(number: Int) -> Place { Place { file: "a.go", line: number, column: 1 } }
+import ./pieces { flag, line }
+
 fn error_if(when: Condition) -> List<Cause> { [unknown([line(1)], "", when)] }
 fn conditions(causes: [Cause]) -> List<Condition> { causes.map(cause => cause.when) }
 

@@ -1,5 +1,4 @@
-fn flag(name: Str) -> Condition { :test(:is_true(name)) }
-fn kind_is(name: Str) -> Condition { :among(:text("kind"), [:text(name)]) }
+import ./pieces { flag, kind_is }
 
 test "what is known drops out of a condition" {
   expect both(flag("a"), flag("b")).given(flag("a")) == flag("b")

@@ -1,8 +1,5 @@
 import ./condition { Condition, Unknown, any_item, both, either, opposite }
-
-fn line(number: Int) -> Place { Place { file: "a.go", line: number, column: 1 } }
-fn flag(name: Str) -> Condition { :test(:is_true(name)) }
-fn kind_is(name: Str) -> Condition { :among(:text("kind"), [:text(name)]) }
+import ./pieces { flag, kind_is, line }
 
 fn database() -> Condition { :unknown(Frozen.of(Unknown { id: 1, reason: "db" })) }
 

@@ -1,7 +1,6 @@
 import ./check { Check }
-import ./place { Place }
+import ./pieces { line }
 
-fn line(number: Int) -> Place { Place { file: "a.go", line: number, column: 1 } }
 fn has_note() -> Check { :among(:trimmed(:text("items[].note")), [:text("")], false) }
 
 fn report() -> Report {

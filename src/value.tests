@@ -1,5 +1,4 @@
-fn number(digits: Str) -> Value { :term(:literal(:number(digits))) }
-fn text(text: Str) -> Value { :term(:literal(:text(text))) }
+import ./pieces { number, text }
 
 test "constants are compared as numbers, and texts aren't ordered" {
   expect compare(:less, number("9"), number("10")) == :fixed(true)

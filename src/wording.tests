@@ -1,4 +1,4 @@
-fn text(text: Str) -> Value { :term(:literal(:text(text))) }
+import ./pieces { text }
 
 test "constants are filled in, and anything else is left open" {
   arguments: List<Value> = [text("load"), :term(:literal(:number("80"))), :term(:text("kind"))]
