@@ -1,23 +1,8 @@
-// Checklists, which keep their answers in maps. The first tests are the owner's samples.
-import ./findings { Finding }
-import ./samples { findings_in, labels_of, outline }
-
-// This is one line, so that a sample's first line is line 2.
-const head =
-  `package form; import ("errors"; "fmt"; "maps"; "slices"; "strings"; "time"; "example.com/db")`
-
-// In a sample, 'name' stands for a field's JSON tag.
-fn findings(code: Str, knows_formats: Bool = false) -> List<Finding> {
-  var source = ""
-  for at, piece in code.split('\'').list() {
-    source.add(if at % 2 == 0 { piece } else { "`json:\"{piece}\"`" })
-  }
-
-  findings_in([("form.go", "{head}\n{source}")], knows_formats)
-}
+// Checklists, which keep their answers in maps.
+import ./samples { Sample, labels_of, outline, with_tags }
 
 test "an answer is required, or one of some choices" {
-  found = findings(`
+  code = `
     type Report struct{ Site string 'site'; Answers map[string]string 'answers' }
     var closedSites interface{ Has(string) bool }
     func Validate(r *Report) error {
@@ -33,8 +18,9 @@ test "an answer is required, or one of some choices" {
       }
       return nil
     }
-    `)
+    `
 
+  found = Sample {}.findings(with_tags(code))
   expect outline(found) == [
     "server",
     "[!=,[text,answers.ppe],'']",
@@ -50,7 +36,7 @@ test "an answer is required, or one of some choices" {
 }
 
 test "answers that are numbers and ticks" {
-  found = findings(`
+  code = `
     type Report struct {
       Readings map[string]float64 'readings'
       Counts map[string]int 'counts'
@@ -62,8 +48,9 @@ test "answers that are numbers and ticks" {
       if r.Ticks["hotWork"] && !r.Ticks["fireWatch"] { return errors.New("hot work needs a fire watch") }
       return nil
     }
-    `)
+    `
 
+  found = Sample {}.findings(with_tags(code))
   expect outline(found) == [
     "[and,[>=,[number,readings.noise],0],[<=,[number,readings.noise],140]]",
     "[>=,[number,counts.present],[number,counts.inducted]]",
@@ -72,7 +59,7 @@ test "answers that are numbers and ticks" {
 }
 
 test "keys from a loop and a named constant go through a helper, also in a list's item" {
-  found = findings(`
+  code = `
     type Question string
     const Exits Question = "exits"
     type Answers map[Question]string
@@ -92,8 +79,9 @@ test "keys from a loop and a named constant go through a helper, also in a list'
       }
       return nil
     }
-    `)
+    `
 
+  found = Sample {}.findings(with_tags(code))
   expect outline(found)[2] == "[each,areas,[!=,[text,areas[].answers.exits],'']]"
   expect labels_of(found) == [
     "required answers.ppe: ppe: an answer is required",
@@ -103,7 +91,7 @@ test "keys from a loop and a named constant go through a helper, also in a list'
 }
 
 test "answers that are structs, lists and pointers" {
-  found = findings(`
+  code = `
     type Answer struct{ Result string 'result'; Note string 'note' }
     type Report struct {
       Answers map[string]Answer 'answers'
@@ -119,8 +107,9 @@ test "answers that are structs, lists and pointers" {
       if r.Scores["tidiness"] == nil { return errors.New("score the tidiness") }
       return nil
     }
-    `)
+    `
 
+  found = Sample {}.findings(with_tags(code))
   expect outline(found) == [
     "[if,[=,[text,answers.ladder.result],fail],[!=,[text,answers.ladder.note],'']]",
     "[if,[=,[text,answers.ladder.result],fail],[!=,[count,photos.ladder],0]]",
@@ -129,7 +118,7 @@ test "answers that are structs, lists and pointers" {
 }
 
 test "what stays on the server doesn't hold back the map's other checks" {
-  found = findings(`
+  code = `
     type Report struct {
       Focus string 'focus'
       Answers map[string]string 'answers'
@@ -146,14 +135,15 @@ test "what stays on the server doesn't hold back the map's other checks" {
       if r.Answers["ppe"] == "" { return errors.New("answer the PPE question") }
       return nil
     }
-    `)
+    `
 
+  found = Sample {}.findings(with_tags(code))
   expect labels_of(found) == [
-    "`r.Answers[r.Focus]` at form.go:8 has a key that isn't constant, or can't be in a path",
-    "it depends on `r.Answers[\"welfare\"]` at form.go:9",
-    "it depends on `len(r.Answers)` at form.go:10",
-    "it depends on `for _, answer := range r.Answers` at form.go:11",
-    "`r.Floors` at form.go:14 isn't a plain JSON field",
+    "`r.Answers[r.Focus]` at a.go:8 has a key that isn't constant, or can't be in a path",
+    "it depends on `r.Answers[\"welfare\"]` at a.go:9",
+    "it depends on `len(r.Answers)` at a.go:10",
+    "it depends on `for _, answer := range r.Answers` at a.go:11",
+    "`r.Floors` at a.go:14 isn't a plain JSON field",
     "required answers.ppe: answer the PPE question",
   ]
 }
@@ -169,37 +159,37 @@ test "answers get format checks with the option" {
     }
     `
 
-  expect outline(findings(code)) == ["[!=,[text,answers.permit],'']", "server", "server"]
-  expect labels_of(findings(code, knows_formats: true)) == [
+  expect outline(Sample {}.findings(with_tags(code)))
+    == ["[!=,[text,answers.permit],'']", "server", "server"]
+  expect labels_of(Sample { knows_formats: true }.findings(with_tags(code))) == [
     "required answers.permit: permit is required",
     "format answers.permit: a permit starts with P",
     "format answers.lastTested: must be a date like 2027-03-04",
   ]
 }
 
-const checklist = `type Answer struct{ Result, Note string; Photos []string }; `
-  + `type Plain struct{ Note string }; `
-  + `type Report struct{ Site string; Texts map[string]string; Answers map[string]*Answer; Plain map[string]Plain }; `
-  + `var bad = errors.New("bad")`
+const checklist_types = `
+  type Answer struct{ Result, Note string; Photos []string }
+  type Plain struct{ Note string }
+  type Report struct{ Site string; Texts map[string]string; Answers map[string]*Answer; Plain map[string]Plain }
+  var bad = errors.New("bad")
+  `
 
-// `body` is that of a validator of the checklist, apart from a last `return nil`.
-fn findings_of(body: Str, helpers: Str = "") -> List<Finding> {
-  findings("{checklist}; func Validate(r *Report) error \{ {body}; return nil }\n{helpers}")
-}
-
-fn checks(body: Str, helpers: Str = "") -> List<Text> { outline(findings_of(body, helpers)) }
+const checklist = Sample { declarations: checklist_types }
 
 const needs_ppe = `; if r.Texts["ppe"] == "" { return bad }`
 const has_ppe = "[!=,[text,Texts.ppe],'']"
 
 test "a key may have any characters that a tablet reads as one name" {
   key = each("fire exits", "Prüfung", "a/b:c?", "12", "*")
-  expect checks("if r.Texts[\"{key}\"] == \"\" \{ return bad }") == ["[!=,[text,Texts.{key}],'']"]
+  expect checklist.checks("if r.Texts[\"{key}\"] == \"\" \{ return bad }")
+    == ["[!=,[text,Texts.{key}],'']"]
 }
 
 test "a key that a tablet would misread stays on the server" {
   key = each("1.2", ".", "", "a[]", "a[0", "a]", `\ufffd`, `\xff`)
-  expect checks("if r.Texts[\"{key}\"] == \"\" \{ return bad }" + needs_ppe) == ["server", has_ppe]
+  expect checklist.checks("if r.Texts[\"{key}\"] == \"\" \{ return bad }" + needs_ppe)
+    == ["server", has_ppe]
 }
 
 test "an answer that may have been changed gives no rule" {
@@ -212,12 +202,13 @@ test "an answer that may have been changed gives no rule" {
     `m := r.Texts; m["ppe"] += "!"`,
   )
 
-  expect checks(change + needs_ppe) == ["server"]
+  expect checklist.checks(change + needs_ppe) == ["server"]
 }
 
 test "a change to one answer leaves the rules of the others" {
-  expect checks(`r.Texts["pp"], r.Texts["ppe2"] = "a", "b"; db.Fill(r.Answers)` + needs_ppe)
-    == [has_ppe]
+  expect checklist.checks(
+    `r.Texts["pp"], r.Texts["ppe2"] = "a", "b"; db.Fill(r.Answers)` + needs_ppe
+  ) == [has_ppe]
 }
 
 test "a change to a field of any answer only loses the rules for that field" {
@@ -229,7 +220,7 @@ test "a change to a field of any answer only loses the rules for that field" {
 
   needs_both =
     `; a := r.Answers["roof"]; if a.Note == "" { return bad }; if a.Result == "" { return bad }`
-  expect checks(change + needs_both) == ["server", "[!=,[text,Answers.roof.Result],'']"]
+  expect checklist.checks(change + needs_both) == ["server", "[!=,[text,Answers.roof.Result],'']"]
 }
 
 test "a loop may keep or change its copies of answers that hold no references" {
@@ -239,8 +230,9 @@ test "a loop may keep or change its copies of answers that hold no references" {
   )
 
   needs_note = `; if r.Plain["roof"].Note == "" { return bad }`
-  expect checks(repeat + needs_note) == ["[!=,[text,Plain.roof.Note],'']"]
-  expect checks(`for q := range r.Plain { r.Plain[q] = Plain{} }` + needs_note) == ["server"]
+  expect checklist.checks(repeat + needs_note) == ["[!=,[text,Plain.roof.Note],'']"]
+  expect checklist.checks(`for q := range r.Plain { r.Plain[q] = Plain{} }` + needs_note)
+    == ["server"]
 }
 
 test "a loop through the package maps doesn't hold back the map's other checks" {
@@ -250,7 +242,7 @@ test "a loop through the package maps doesn't hold back the map's other checks" 
     `for q, text := range maps.All(r.Texts) { if text == q { return bad } }`,
   )
 
-  expect checks(repeat + needs_ppe) == ["server", has_ppe]
+  expect checklist.checks(repeat + needs_ppe) == ["server", has_ppe]
 }
 
 test "an answer may be changed through what the package maps gives" {
@@ -260,7 +252,7 @@ test "an answer may be changed through what the package maps gives" {
     `maps.Copy(r.Answers, db.Defaults())`,
   )
 
-  expect checks(change + `; if r.Answers["roof"].Note == "" { return bad }`) == ["server"]
+  expect checklist.checks(change + `; if r.Answers["roof"].Note == "" { return bad }`) == ["server"]
 }
 
 test "a map that isn't in the form is the reason for its own checks" {
@@ -271,14 +263,15 @@ test "a map that isn't in the form is the reason for its own checks" {
 
   receiver = limits.replace("string", "K")
   helpers = "{declared}; var s {limits}; func (s {receiver}) isSet() bool \{ return s.Most != nil }"
-  expect labels_of(findings_of(`if s.isSet() { return bad }`, helpers))
-    == ["it depends on `s.Most` at form.go:3"]
+  expect labels_of(checklist.findings_of(`if s.isSet() { return bad }`, helpers))
+    == ["it depends on `s.Most` at a.go:4"]
 }
 
 test "a call that may change a map only loses what its own expression has read from that map" {
   helper = `func need(isMet bool, details ...any) error { if !isMet { return bad }; return nil }`
   change = each(`r.Texts`, `db.Fill(&r.Texts)`, `db.Fill(r.Texts, r.Answers["roof"].Photos)`)
-  expect checks("return need(r.Site != \"\", {change})", helper) == ["[!=,[text,Site],'']"]
-  expect checks("return need(r.Texts[\"ppe\"] != \"\", {change})", helper) == ["server"]
-  expect checks("return need(r.Site != \"\", {change}, r)", helper) == ["server"]
+  expect checklist.checks("return need(r.Site != \"\", {change})", helper)
+    == ["[!=,[text,Site],'']"]
+  expect checklist.checks("return need(r.Texts[\"ppe\"] != \"\", {change})", helper) == ["server"]
+  expect checklist.checks("return need(r.Site != \"\", {change}, r)", helper) == ["server"]
 }

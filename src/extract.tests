@@ -1,19 +1,9 @@
 // Whatever way a validator has to refuse a form, the two files say something of it.
-import ./golang { Go }
-import ./syntax { Build, SourceFile }
+import ./samples { Sample }
 
-// This is one line, so that a sample's first line is line 2.
-const head =
-  `package p; import ("errors"; "example.com/db"); type Report struct{ Site, Signature string }`
+const sample = Sample { declarations: "type Report struct\{ Site, Signature string }" }
 
-fn reports_of(code: Str, named: [Text] = []) -> List<Report> {
-  source = "{head}\n{code}"
-  reports(
-    Go.load([SourceFile { name: "a.go", contents: copy source.bytes }], Build {}, named, false)
-  )
-}
-
-fn tallies(code: Str) -> List<Text> { reports_of(code).map(report => report.tally()) }
+fn tallies(code: Str) -> List<Text> { sample.reports(code).map(report => report.tally()) }
 
 fn Report.listed(self) -> List<Text> {
   @server_only().map(entry => "{entry.source[0].line}: {entry.reason}")
@@ -36,7 +26,7 @@ test "a validator that has a result beside its error may refuse by it" {
     "p.ValidateDraft: 0 extracted, 1 server-only",
     "p.ValidateFinal: 1 extracted, 1 server-only",
   ]
-  expect reports_of(code)[1].listed()
+  expect sample.reports(code)[1].listed()
     == ["6: p.ValidateFinal may also refuse a form by a result other than its error"]
 }
 
@@ -94,7 +84,7 @@ test "a package variable of a function type is a validator, whose rejections sta
   ]
 
   reason = "p.ValidateFinal is a variable, so it can be reassigned"
-  expect reports_of(code)[1].listed() == ["5: {reason}", "6: {reason}"]
+  expect sample.reports(code)[1].listed() == ["5: {reason}", "6: {reason}"]
 }
 
 test "a variable's rejections are those of every value that it's given, or else it has one entry" {
@@ -114,7 +104,7 @@ test "a variable's rejections are those of every value that it's given, or else 
     func made() func(*Report) error { return func(*Report) error { return db.ErrClosed } }
     `
 
-  [report] = reports_of("{code}\n{helpers}") else panic("not one validator")
+  [report] = sample.reports("{code}\n{helpers}") else panic("not one validator")
   expect report.rules().is_empty()
   expect report.server_only().map(entry => "{entry.source[0].line}").join(" ") == lines
 }
@@ -128,6 +118,6 @@ test "a variable can be named or be a helper, as a function can" {
     func Validate(r *Report) error { return validateSite(r) }
     `
 
-  expect reports_of(code, ["accept"]).map(report => report.tally())
+  expect Sample { ..sample, named: ["accept"] }.reports(code).map(report => report.tally())
     == ["p.accept: 0 extracted, 1 server-only", "p.Validate: 0 extracted, 2 server-only"]
 }

@@ -1,8 +1,8 @@
-import ./syntax { Body, SourceFile }
+import ./samples { source_files }
+import ./syntax { Body }
 
 fn load(files: [(Str, Str)], tags: [Text] = [], validators: [Text] = []) -> Program {
-  sources = files.map(((name, text)) => SourceFile { name, contents: copy text.bytes })
-  Go.load(sources, Build { tags }, validators, false)
+  Go.load(source_files(files), Build { tags }, validators, false)
 }
 
 // Each validator's name, and the type of its form.

@@ -1,11 +1,10 @@
 // The owner's sample validators with format checks. main.tests has the one for parts of a text.
-import ./samples { findings_in }
+import ./samples { Sample }
 import ./summary
 
 // A sample's fields have no tags, so they go by their Go names.
 fn outcomes(code: Str) -> List<Text> {
-  head = `package form; import ("errors"; "fmt"; "regexp"; "strings"; "time")`
-  findings_in([("form.go", "{head}\n{code}")], knows_formats: true).map(finding => {
+  Sample { knows_formats: true }.findings(code).map(finding => {
     :extracted(rule) = finding.verdict else return "server: {finding.message}"
     "{summary.kind_of(rule).name} {summary.field_of(rule)}: {finding.message}"
   })

@@ -1,11 +1,7 @@
-// Helpers whose receiver or error has no type here, since it involves code from outside. The first
-// tests are the owner's samples.
-import ./findings { Finding }
-import ./samples { findings_in }
+// Helpers whose receiver or error has no type here, since it involves code from outside.
+import ./samples { Sample }
 
-// The body of `Validate` is on line 11.
-const source = `
-  package form; import ("context"; "errors"; "fmt"; "maps"; "os"; "slices"; "strings"; "time"; "example.com/db")
+const types = `
   type Item struct{ Result, Note string }; type Kind string; type Opt[T any] struct{ Value T; Has bool }
   type Report struct{ Site string; Items, Extras []Item; Answers map[string]Item; Wait Opt[time.Duration] }
   func (it Item) check() error {
@@ -14,17 +10,14 @@ const source = `
   func (k Kind) check() error { if k == "" { return errors.New("no kind") }; return nil }
   func (o Opt[T]) check() error { if !o.Has { return errors.New("no value") }; return nil }
   func (it *Item) Scan(any) error { return errors.New("can't scan") }
-  func Validate(ctx context.Context, r *Report) error {
   `
 
-fn findings(body: Str, helpers: Str = "") -> List<Finding> {
-  findings_in([("form.go", "{source}\n{body}\nreturn nil }\n{helpers}")])
-}
+const sample = Sample { declarations: types, parameters: "ctx context.Context, r *Report" }
 
 // The line that each server-only check starts at, and its message. A rule is "rule".
 fn entries(body: Str, helpers: Str = "") -> List<Text> {
-  findings(body, helpers).map(finding => match finding.verdict {
-    :server_only(_) => "{finding.trail[0].line}: {finding.message}"
+  sample.findings_of(body, helpers).map(finding => match finding.verdict {
+    :server_only(_) => "{finding.trail[0].label()}: {finding.message}"
     :extracted(_) => "rule"
   })
 }
@@ -37,13 +30,14 @@ test "a method of an item that came through outside code has its checks listed" 
   )
 
   expect entries("{head} \{ if err := it.check(); err != nil \{ return err } }")
-    == ["5: answer it", "6: needs a note"]
+    == ["types.go:5: answer it", "types.go:6: needs a note"]
 }
 
 test "so has one of a value that's converted, asserted or made with a type from outside" {
-  expect entries(`return Kind(strings.ToLower(r.Site)).check()`) == ["7: no kind"]
-  expect entries(`return ctx.Value(1).(*Item).check()`) == ["5: answer it", "6: needs a note"]
-  expect entries(`return r.Wait.check()`) == ["8: no value"]
+  expect entries(`return Kind(strings.ToLower(r.Site)).check()`) == ["types.go:7: no kind"]
+  expect entries(`return ctx.Value(1).(*Item).check()`)
+    == ["types.go:5: answer it", "types.go:6: needs a note"]
+  expect entries(`return r.Wait.check()`) == ["types.go:8: no value"]
 }
 
 test "a helper whose error type is from outside has each check's line listed" {
@@ -56,7 +50,7 @@ test "a helper whose error type is from outside has each check's line listed" {
     `
 
   expect entries(`if e := site(r); e != nil { return e }`, helper)
-    == ["11: e", `14: &os.PathError{Op: "no site"}`, `15: &os.PathError{Op: "long"}`]
+    == ["a.go:2: e", `a.go:5: &os.PathError{Op: "no site"}`, `a.go:6: &os.PathError{Op: "long"}`]
 }
 
 test "such a method's error may be wrapped or collected, and holds back no other rule" {
@@ -74,24 +68,24 @@ test "such a method's error may be wrapped or collected, and holds back no other
     `
 
   expect entries(body.replace("USE", use))
-    == ["5: {start}answer it", "6: {start}needs a note", "rule"]
+    == ["types.go:5: {start}answer it", "types.go:6: {start}needs a note", "rule"]
 }
 
 test "a method that's only guessed gives no rule, since the real one may accept the form" {
   helper =
     `func (Item) Needs(s string) error { if s == "" { return errors.New("no") }; return nil }`
-  expect entries(`site := r.Site; return db.Rules(r.Items).Needs(site)`, helper) == ["13: no"]
+  expect entries(`site := r.Site; return db.Rules(r.Items).Needs(site)`, helper) == ["a.go:4: no"]
 }
 
 test "an outside method isn't taken for one of the source's that has its name" {
   call = each(`db.Open().Row(r.Items[0]).Scan(nil)`, `ctx.Value(r.Items[0]).(db.Row).Scan(nil)`)
-  expect entries("return {call}") == ["11: {call}"]
+  expect entries("return {call}") == ["a.go:2: {call}"]
 }
 
 test "a type from outside counts as an error if it's named like one" {
   helper = `func site(r *Report) db.TYPE { if r.Site == "" { return db.Missing() }; return nil }`
   body = `return site(r).Err()`
   expect entries(body, helper.replace("TYPE", "ErrorList"))
-    == ["11: site(r).Err()", "13: db.Missing()"]
-  expect entries(body, helper.replace("TYPE", "Rows")) == ["11: site(r).Err()"]
+    == ["a.go:2: site(r).Err()", "a.go:4: db.Missing()"]
+  expect entries(body, helper.replace("TYPE", "Rows")) == ["a.go:2: site(r).Err()"]
 }

@@ -1,5 +1,5 @@
-// Checks that share one error variable. The first tests are the owner's samples.
-import ./samples { checks, findings_in, format_labels, labels, labels_of }
+// Checks that share one error variable.
+import ./samples { Sample, checks, format_labels, labels, labels_of }
 
 const required =
   `func required(s string) error { if s == "" { return errors.New("required") }; return nil }`
@@ -20,8 +20,6 @@ test "fields that share an error each get their own rule" {
 test "so do questions that can be skipped" {
   questions = List.filled_by(6, n => "q{n}")
   source = `
-    package form
-    import ("errors"; "fmt")
     type Item struct{ Result, Note string }
     type Report struct{ Answers map[string]Item; Skipped map[string]bool }
     func Validate(r *Report) error {
@@ -36,7 +34,7 @@ test "so do questions that can be skipped" {
     `
 
   declared = "var questions = []string\{\"{questions.join(`", "`)}\"}"
-  expect labels_of(findings_in([("form.go", "{source}\n{declared}\n{required}")]))
+  expect labels_of(Sample {}.findings("{source}\n{declared}\n{required}"))
     == questions.map(q => "required Answers.{q}.Note: {q}: required")
 }
 

@@ -1,4 +1,4 @@
-import ./samples { checks, findings_in, labels, outline }
+import ./samples { Sample, checks, findings_in, labels, outline }
 
 test "required fields, ranges and choices" {
   body = `
@@ -276,27 +276,23 @@ test "helpers that return a Bool, and generic ones" {
     == ["[and,[>=,[number,Score],1],[<=,[number,Score],5]]"]
 }
 
-// `body` is that of a validator whose form has fields of generic types, and of types from outside.
-fn generic_checks(body: Str) -> List<Text> {
-  head = `
-    package p
-    import ("errors"; "example.com/db")
-    type Item struct{ Note string }
-    type Box[T any] struct{ Value T; Other *T; Items []T; Has bool }
-    func (b *Box[T]) Set(value T) { b.Value = value }
-    func (b Box[T]) SetOther(value T) { *b.Other = value }
-    func (b Box[T]) Fill(value T) { for i := range b.Items { b.Items[i] = value } }
-    func (b Box[T]) Get() T { return b.Value }
-    func (b Box[T]) Size() int { return len(b.Items) }
-    type Bag[T any] struct{ Items []T }
-    func (b Bag[T]) Size() int { return len(b.Items) }
-    type Nest[T any] struct{ Inner Bag[T] }
-    type Form struct{ Text Box[string]; Main Box[*Item]; Data Nest[byte]; Levels []db.Level }
-    var bad = errors.New("bad")
-    `
+// A form that has fields of generic types, and of types from outside.
+const generic_types = `
+  type Item struct{ Note string }
+  type Box[T any] struct{ Value T; Other *T; Items []T; Has bool }
+  func (b *Box[T]) Set(value T) { b.Value = value }
+  func (b Box[T]) SetOther(value T) { *b.Other = value }
+  func (b Box[T]) Fill(value T) { for i := range b.Items { b.Items[i] = value } }
+  func (b Box[T]) Get() T { return b.Value }
+  func (b Box[T]) Size() int { return len(b.Items) }
+  type Bag[T any] struct{ Items []T }
+  func (b Bag[T]) Size() int { return len(b.Items) }
+  type Nest[T any] struct{ Inner Bag[T] }
+  type Form struct{ Text Box[string]; Main Box[*Item]; Data Nest[byte]; Levels []db.Level }
+  var bad = errors.New("bad")
+  `
 
-  outline(findings_in([("a.go", "{head}\nfunc Validate(f *Form) error \{ {body}; return nil }")]))
-}
+const generic = Sample { declarations: generic_types, parameters: "f *Form" }
 
 test "a field that generic code may have changed gives no rule" {
   body = each(
@@ -306,17 +302,17 @@ test "a field that generic code may have changed gives no rule" {
     `f.Main.Get().Note = "a"; if f.Main.Value.Note == "" { return bad }`,
   )
 
-  expect generic_checks(body) == ["server"]
+  expect generic.checks(body) == ["server"]
 }
 
 test "generic code leaves the rules of the fields that it doesn't use" {
-  expect generic_checks(`f.Text.Set("a"); if f.Text.Has && f.Text.Size() > 2 { return bad }`)
+  expect generic.checks(`f.Text.Set("a"); if f.Text.Has && f.Text.Size() > 2 { return bad }`)
     == ["[if,[on,Text.Has],[<=,[count,Text.Items],2]]"]
 }
 
 test "a list that may be sent as base64 gives no rule" {
   size = each(`f.Data.Inner.Size()`, `len(f.Data.Inner.Items)`)
-  expect generic_checks("if {size} > 2 \{ return bad }") == ["server"]
+  expect generic.checks("if {size} > 2 \{ return bad }") == ["server"]
 }
 
 test "a list of a type from outside has a size, though its items aren't known" {
@@ -326,7 +322,7 @@ test "a list of a type from outside has a size, though its items aren't known" {
     for _, level := range f.Levels { if level == 0 { return bad } }
     `
 
-  expect generic_checks(body) == ["[!=,[count,Levels],0]", "[<=,[count,Levels],10]", "server"]
+  expect generic.checks(body) == ["[!=,[count,Levels],0]", "[<=,[count,Levels],10]", "server"]
 }
 
 test "a generic form's list gives a rule unless the source may put bytes in it" {

@@ -1,21 +1,15 @@
-// Before Go 1.22, all passes of a loop reuse its variables. The first test is the owner's sample.
-import ./samples { findings_in, outline }
+// Before Go 1.22, all passes of a loop reuse its variables.
+import ./samples { Sample }
 
-const head = `
-  package form
-  import ("errors"; "example.com/db")
+const types = `
   type Person struct{ Phone string; Boss *Person; Tags []string }
   type Report struct{ Inspector, Witness, Driver Person; Crew []Person }
   var bad = errors.New("phone needed")
   func reachable(p *Person) error { if p.Phone == "" { return bad }; return nil }
   `
 
-// `manifest` is go.mod, if there is one, and `top` is the file's first line.
-fn checks(body: Str, manifest: Str? = "module m\ngo 1.21", top: Str = "") -> List<Text> {
-  source = "{top}\n{head}\nfunc Validate(r *Report) error \{\n{body}\nreturn nil }"
-  var files: List<(Str, Str)> = [("a.go", source)]
-  if manifest is some(text) { files.push(("go.mod", text)) }
-  outline(findings_in(files))
+fn checks(body: Str, manifest: Str? = "module m\ngo 1.21", build_line: Str = "") -> List<Text> {
+  Sample { declarations: types, manifest, build_line }.checks(body)
 }
 
 const keeps_first = `

@@ -1,6 +1,6 @@
 // Wrapping a helper's error only changes the messages and the sources of its rules.
 import ./findings { Finding }
-import ./samples { findings_in, outline }
+import ./samples { Sample, outline }
 
 const helpers = `
   type Item struct{ Code, Result, Note string }
@@ -52,17 +52,13 @@ const helpers = `
   }
   `
 
-const head = `package p; import ("errors"; "fmt"); `
-
-// The body starts on line 1 of form.go.
-fn found(body: Str, more_helpers: Str = "") -> List<Finding> {
-  validator = "func Validate(r *Report, store Store) error \{ {body}\nreturn nil }"
-  findings_in([("form.go", head + validator), ("helpers.go", "{head}{helpers}\n{more_helpers}")])
-}
+const sample = Sample { declarations: helpers, parameters: "r *Report, store Store" }
 
 fn messages(findings: [Finding]) -> List<Text> { findings.map(finding => finding.message) }
 
-fn rules_of(body: Str) -> List<Text> { outline(found(body)).filter(check => check != "server") }
+fn rules_of(body: Str) -> List<Text> {
+  outline(sample.findings_of(body)).filter(check => check != "server")
+}
 
 const wraps_item =
   `if err := check(item); err != nil { return fmt.Errorf("item %d: %w", i+1, err) }`
@@ -76,7 +72,7 @@ const has_result = "[each,Items,[!=,[text,Items[].Result],'']]"
 const has_note = "[each,Items,[if,[=,[text,Items[].Result],fail],[!=,[text,Items[].Note],'']]]"
 
 test "an item's rules are kept when its number is added to the error" {
-  findings = found("for i, item := range r.Items \{ {wraps_item} }")
+  findings = sample.findings_of("for i, item := range r.Items \{ {wraps_item} }")
   expect outline(findings) == [has_result, has_note]
   expect messages(findings) == ["item …: result is required", "item …: a failed item needs a note"]
 }
@@ -85,11 +81,12 @@ test "only the check that needs earlier items stays on the server" {
   twice =
     `if seen[item.Code] { return errors.New("an item is listed twice") }; seen[item.Code] = true`
   body = "seen := map[string]bool\{}; for i, item := range r.Items \{ {twice}; {wraps_item} }"
-  expect outline(found(body + needs_site)) == ["server", has_result, has_note, has_site]
+  expect outline(sample.findings_of(body + needs_site))
+    == ["server", has_result, has_note, has_site]
 }
 
 test "an error may be wrapped at each level" {
-  findings = found(`
+  findings = sample.findings_of(`
     for i, section := range r.Sections {
       if err := checkSection(section); err != nil { return fmt.Errorf("section %d: %v", i+1, err) }
     }
@@ -106,17 +103,17 @@ test "an error may be wrapped at each level" {
 
 test "a wrapped check that needs the server doesn't hold back later rules" {
   body = `if err := checkBadge(r.Inspector, store); err != nil { return fmt.Errorf("inspector: %w", err) }`
-  expect outline(found(body + needs_site)) == [has_name, "server", has_site]
+  expect outline(sample.findings_of(body + needs_site)) == [has_name, "server", has_site]
 }
 
 test "later rules don't repeat the wrapped checks" {
   body =
     `if err := checkPerson(r.Inspector); err != nil { return fmt.Errorf("inspector: %w", err) }`
-  expect outline(found(body + needs_site)) == [has_name, has_badge, has_site]
+  expect outline(sample.findings_of(body + needs_site)) == [has_name, has_badge, has_site]
 }
 
 test "the server's own error type adds no rule" {
-  findings = found(`
+  findings = sample.findings_of(`
     for i, item := range r.Items {
       if err := check(item); err != nil {
         return &ItemError{i + 1, err}
@@ -126,7 +123,7 @@ test "the server's own error type adds no rule" {
 
   expect outline(findings) == [has_result, has_note]
   expect messages(findings) == ["result is required", "a failed item needs a note"]
-  expect findings.all(finding => finding.trail.any(place => place.label() == "form.go:3"))
+  expect findings.all(finding => finding.trail.any(place => place.label() == "a.go:4"))
 }
 
 test "wrapped checks that only apply at some sites don't hold back later rules" {
@@ -136,19 +133,19 @@ test "wrapped checks that only apply at some sites don't hold back later rules" 
     }
     `
 
-  expect outline(found(body + needs_site)) == ["server", "server", has_site]
+  expect outline(sample.findings_of(body + needs_site)) == ["server", "server", has_site]
 }
 
 test "a wrapped check that an earlier item can switch off stays on the server" {
   stop = `if item.Result == "abandoned" { break }`
-  expect outline(found("for i, item := range r.Items \{ {stop}; {wraps_item} }"))
+  expect outline(sample.findings_of("for i, item := range r.Items \{ {stop}; {wraps_item} }"))
     == ["server", "server"]
 }
 
 test "a wrapper rejects even if what it wraps is nil" {
   body = `if store.Has(r.Site) { return fmt.Errorf("closed: %w", checkPerson(r.Inspector)) }`
-  expect outline(found(body + needs_site)) == ["server", "server", "server", has_site]
-  expect outline(found(`return fmt.Errorf("inspector: %w", checkPerson(r.Inspector))`))
+  expect outline(sample.findings_of(body + needs_site)) == ["server", "server", "server", has_site]
+  expect outline(sample.findings_of(`return fmt.Errorf("inspector: %w", checkPerson(r.Inspector))`))
     == [has_name, has_badge, "[or,[=,[text,Inspector.Name],''],[=,[text,Inspector.Badge],'']]"]
 }
 
@@ -159,15 +156,16 @@ test "an error that's only wrapped on some paths gives each rule once" {
     `err = at("inspector", err)`,
   )
 
-  findings =
-    found("err := checkPerson(r.Inspector); {wrapping}; if err != nil \{ return err }" + needs_site)
+  findings = sample.findings_of(
+    "err := checkPerson(r.Inspector); {wrapping}; if err != nil \{ return err }" + needs_site
+  )
 
   expect outline(findings) == [has_name, has_badge, has_site]
   expect messages(findings)[..2] == ["inspector: name is required", "inspector: badge is required"]
 }
 
 test "an error that either of two lines hands on gives rules that list both" {
-  findings = found(`
+  findings = sample.findings_of(`
     if err := checkPerson(r.Inspector); err != nil {
       if store.Has(r.Site) { return fmt.Errorf("at %s: %w", r.Site, err) }
       return err
@@ -176,9 +174,7 @@ test "an error that either of two lines hands on gives rules that list both" {
 
   expect outline(findings) == [has_name, has_badge]
   expect findings[0].message == "at …: name is required"
-  expect ["form.go:2", "form.go:3"].all(
-    line => findings[0].trail.any(place => place.label() == line)
-  )
+  expect ["a.go:3", "a.go:4"].all(line => findings[0].trail.any(place => place.label() == line))
 }
 
 test "two calls of a helper still give a rule each" {
@@ -187,7 +183,7 @@ test "two calls of a helper still give a rule each" {
     return at("known", checkPerson(r.Inspector))
     `
 
-  expect messages(found(body)) == [
+  expect messages(sample.findings_of(body)) == [
     "new: name is required",
     "new: badge is required",
     "known: name is required",
@@ -203,7 +199,8 @@ test "an error from a loop that isn't followed may be wrapped too" {
     return fmt.Errorf("items: %w", err)
     `
 
-  expect outline(found(body)) == ["server", has_name, has_badge, "server", "server", "server"]
+  expect outline(sample.findings_of(body))
+    == ["server", has_name, has_badge, "server", "server", "server"]
 }
 
 test "an error is found wherever it is in its wrapper" {
@@ -220,20 +217,22 @@ test "an error is found wherever it is in its wrapper" {
     (`Errors{err}`, "name is required"),
   )
 
-  findings =
-    found("if err := checkPerson(r.Inspector); err != nil \{ return {wrapper} }" + needs_site)
+  findings = sample.findings_of(
+    "if err := checkPerson(r.Inspector); err != nil \{ return {wrapper} }" + needs_site
+  )
   expect outline(findings) == [has_name, has_badge, has_site]
   expect findings[0].message == message
 }
 
 test "a message that doubles at each step is cut off" {
   doubling = `err = fmt.Errorf("%w %w", err, err); `.repeat(60)
-  expect outline(found(`err := errors.New("no"); ` + doubling + `if r.Site == "" { return err }`))
-    == [has_site]
+  expect outline(
+    sample.findings_of(`err := errors.New("no"); ` + doubling + `if r.Site == "" { return err }`)
+  ) == [has_site]
 }
 
 test "an error may be wrapped in a branch that also checks more" {
-  findings = found(`
+  findings = sample.findings_of(`
     err := checkPerson(r.Inspector)
     if store.Has(r.Site) {
       if err == nil { err = check(r.Items[0]) }
@@ -249,12 +248,13 @@ test "an error may be wrapped in a branch that also checks more" {
 
 test "an error's text is still wrapped beside a text from outside" {
   body = `if err := checkPerson(r.Inspector); err != nil { return errors.New(fmt.Sprint(1) + ": " + err.Error()) }`
-  expect messages(found(body)) == ["…: name is required", "…: badge is required"]
+  expect messages(sample.findings_of(body)) == ["…: name is required", "…: badge is required"]
 }
 
 test "a label that's joined to an error adds no rule" {
   body = `if err := checkPerson(r.Inspector); err != nil { return errors.Join(ErrInvalid, err) }`
-  expect messages(found(body)) == ["invalid: name is required", "invalid: badge is required"]
+  expect messages(sample.findings_of(body))
+    == ["invalid: name is required", "invalid: badge is required"]
 }
 
 test "a check that can never fail gives no rule, wrapped or not" {
@@ -278,7 +278,7 @@ test "a helper that each pass of a loop calls gives its rules once, wrapped or n
     return err
     `
 
-  findings = found(body.replace("WRAPPED", each(`err`, `at("inspector", err)`)))
+  findings = sample.findings_of(body.replace("WRAPPED", each(`err`, `at("inspector", err)`)))
   expect outline(findings) == [has_name, has_badge]
 }
 
@@ -296,7 +296,7 @@ test "an error that each pass of a loop may return gives its rules once, wrapped
 
 test "two errors with the same condition stay apart when they're joined" {
   body = `if r.Site == "" { return errors.Join(errors.New("a"), errors.New("b"), errors.New("c")) }`
-  expect messages(found(body)) == ["a", "b", "c"]
+  expect messages(sample.findings_of(body)) == ["a", "b", "c"]
 }
 
 test "the checks after a loop's returns don't depend on how often its error was wrapped" {
@@ -328,7 +328,7 @@ test "wrapping an error that's never nil, though that isn't plain to see, only h
 // site.
 fn found_wrapped_by(wrapping: Str, more_helpers: Str = "") -> List<Finding> {
   loop_body = "if err := check(item); err != nil \{ {wrapping} }"
-  found("for i, item := range r.Items \{ {loop_body} }" + needs_site, more_helpers)
+  sample.findings_of("for i, item := range r.Items \{ {loop_body} }" + needs_site, more_helpers)
 }
 
 const item_messages: List<Text> = [
@@ -417,7 +417,7 @@ test "a wrapper whose field may be nil, or was another wrapper's, keeps its own 
     `w := &ItemError{}; w.Err = errors.New("other"); w = &ItemError{Number: 1}`,
   )
 
-  findings = found("if r.Site == \"\" \{ {wrapping}; return w }")
+  findings = sample.findings_of("if r.Site == \"\" \{ {wrapping}; return w }")
   expect outline(findings).filter(check => check != "server") == [has_site]
   expect findings[0].message.starts_with("&ItemError")
 }
@@ -439,10 +439,10 @@ fn found_after(start: Str, is_in_helper: Bool) -> List<Finding> {
     + "{needs_site}; return nil }\n{deferred_helpers}"
 
   if is_in_helper {
-    return found("return checkAll(r, store)", "func checkAll{function}")
+    return sample.findings_of("return checkAll(r, store)", "func checkAll{function}")
   }
 
-  findings_in([("form.go", "{head}func Validate{function}"), ("helpers.go", head + helpers)])
+  sample.findings("func Validate{function}")
 }
 
 const wraps_result = `if err != nil { err = fmt.Errorf("report: %w", err) }`
