@@ -107,3 +107,17 @@ pub fn labels_of(findings: [Finding]) -> List<Text> {
     :server_only(reason) => reason
   })
 }
+
+// Checks of the usual sample that many tests have, and the rules that they give.
+pub const needs_site = `; if f.Site == "" { return errors.New("no site") }`
+pub const has_site = "[!=,[text,Site],'']"
+pub const needs_note = `if item.Result == "fail" && item.Note == "" { return bad }`
+pub const has_note = "[if,[=,[text,Items[].Result],fail],[!=,[text,Items[].Note],'']]"
+pub const has_kind = "[in,[text,Kind],[roof,wall]]"
+
+pub const required = `
+  func required(name, text string) error {
+    if text == "" { return fmt.Errorf("%s is required", name) }
+    return nil
+  }
+  `
