@@ -1,5 +1,5 @@
 // Before Go 1.22, all passes of a loop reuse its variables.
-import ./samples { Sample }
+import /src/samples { Sample }
 
 const types = `
   type Person struct{ Phone string; Boss *Person; Tags []string }

@@ -1,5 +1,5 @@
 // Checklists, which keep their answers in maps.
-import ./samples { Sample, labels_of, outline, with_tags }
+import /src/samples { Sample, labels_of, outline, with_tags }
 
 test "an answer is required, or one of some choices" {
   code = `

@@ -1,5 +1,5 @@
 // Checks that share one error variable.
-import ./samples { Sample, checks, format_labels, labels, labels_of }
+import /src/samples { Sample, checks, format_labels, labels, labels_of }
 
 const required =
   `func required(s string) error { if s == "" { return errors.New("required") }; return nil }`

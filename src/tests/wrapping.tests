@@ -1,6 +1,6 @@
 // Wrapping a helper's error only changes the messages and the sources of its rules.
-import ./findings { Finding }
-import ./samples { Sample, outline }
+import /src/findings { Finding }
+import /src/samples { Sample, has_site, outline }
 
 const helpers = `
   type Item struct{ Code, Result, Note string }
@@ -65,7 +65,6 @@ const wraps_item =
 
 const needs_site = `; if r.Site == "" { return errors.New("site is required") }`
 
-const has_site = "[!=,[text,Site],'']"
 const has_name = "[!=,[text,Inspector.Name],'']"
 const has_badge = "[!=,[text,Inspector.Badge],'']"
 const has_result = "[each,Items,[!=,[text,Items[].Result],'']]"

@@ -1,5 +1,5 @@
 // Helpers whose receiver or error has no type here, since it involves code from outside.
-import ./samples { Sample }
+import /src/samples { Sample }
 
 const types = `
   type Item struct{ Result, Note string }; type Kind string; type Opt[T any] struct{ Value T; Has bool }
