@@ -1,4 +1,4 @@
-// The JSON in which a tablet gets a check, and what README.md says that it means.
+// The JSON in which a tablet gets a check, and what docs/rule-file.md says that it means.
 import json
 import ./check { Check, passes }
 import ./form {
@@ -7,7 +7,7 @@ import ./form {
 
 pub type Node = constant(Constant) | flag(Bool) | list(List<Node>)
 
-// The next five functions are README.md's table, as a tablet follows it. They share nothing with
+// The next five functions are that page's table, as a tablet follows it. They share nothing with
 // the code that writes a check. JSON that isn't in the table is never true.
 
 spec fn term_in(node: Node) -> Term? {

@@ -1,4 +1,4 @@
-// Writes the rule file and the server-only list. README.md describes both.
+// Writes the rule file and the server-only list. README.md shows both.
 import json
 import printf
 import ./causes { Trail }

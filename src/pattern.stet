@@ -26,8 +26,8 @@ pub fn any_of(characters: [Char]) -> Pattern {
   :one_of(characters.map(c => Span { first: Int(c), last: Int(c) }))
 }
 
-// The pattern for the whole of each text that this one is found in, in README.md's syntax. There's
-// none if it has an anchor in its middle.
+// The pattern for the whole of each text that this one is found in, in the rule file's syntax.
+// There's none if it has an anchor in its middle.
 pub fn Pattern.for_tablets(self) -> Text? { (try @filled(:any_text, :any_text)).written() }
 
 // Fills in the gaps, wherever no anchor closes them. The result has no anchors.

@@ -126,7 +126,7 @@ def type_of(value, lists):
 
 
 def is_check(check, lists=()):
-    """Whether it's as README.md says, even in the parts that no random form reaches."""
+    """Whether it's as docs/rule-file.md says, even in the parts that no random form reaches."""
     match check:
         case bool(): return True
         case ["on" | "off" | "set" | "unset", path]: return is_path(path, lists)

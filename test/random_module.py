@@ -1,7 +1,7 @@
 """Writes a random Go module, with many packages and a form type for each validator.
 
-Each check has a message of its own, such as "c17". It's plain if README.md says that it reaches the
-tablet, which is worked out here as it's written, without asking the program.
+Each check has a message of its own, such as "c17". It's plain if docs/reading.md says that it reaches
+the tablet, which is worked out here as it's written, without asking the program.
 """
 import itertools
 import re

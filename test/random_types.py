@@ -1,6 +1,6 @@
 """Random form types in Go, for random_module.py, and random forms for them.
 
-A type knows which tests of it README.md says a tablet can make. Those are called plain. In the
+A type knows which tests of it docs/reading.md says a tablet can make. Those are called plain. In the
 tables below, @ is the field, and a test that starts with ? isn't plain.
 """
 import itertools

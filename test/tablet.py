@@ -1,4 +1,4 @@
-"""What a tablet does with a rule file. This is written from README.md alone."""
+"""What a tablet does with a rule file. This is written from docs/rule-file.md alone."""
 import datetime
 import functools
 import operator

@@ -174,3 +174,22 @@ test "a collected error isn't cleared by an early return that never tests it" {
 
   expect checks(body) == ["[!=,[text,Site],'']"]
 }
+
+// docs/limits.md shows this one.
+test "a check that can never be reached may add a rule with its own message" {
+  body = `
+    var err error
+    if f.Site == "" {
+      err = required(f.Site)
+      if err != nil { return fmt.Errorf("site: %w", err) }
+      if f.Draft { err = required(f.Kind) }
+      if err != nil { return fmt.Errorf("kind: %w", err) }
+    }
+    `
+
+  expect labels(body, required) == [
+    "required Site: site: required",
+    "required Kind: kind: required",
+    "required Site: kind: required",
+  ]
+}
