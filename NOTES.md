@@ -5,7 +5,7 @@
 2. A rule on the tablet needs nothing but the form, and keeps its check's whole condition. Otherwise the check isn't there at all.
 3. Every rejection that's written in a validator or its helpers is in the rule file or the server-only list, wherever a method's receiver came from. A validator that can refuse a form in any way has a rule or an entry. A handler's own checks, a panic that isn't written and a function that's passed around are [the known gaps](docs/limits.md#a-rejection-can-be-in-neither-file).
 4. The two files come from one run. Source that can't be read leaves the last ones in place, a save that fails keeps the pair together, and runs for one folder take turns. Only a kill or a power cut can leave them apart, until the next run.
-5. Wrapping a helper's error, at any depth, only changes the messages and the source lines of its rules. A wrapper may only lose rules if it keeps a changeable part of the form, is code from outside, or can't be followed.
+5. Wrapping a helper's error, at any depth, only changes the messages and the source lines of its rules. A wrapper may only lose rules if it keeps a changeable part of the form, is code from outside, or can't be followed. One rare case is [known to break this](docs/limits.md#errors).
 6. Where each error is returned before the next check, and each check can be reached, sharing one error variable gives the same checks and messages as declaring one for each.
 7. A format check on the tablet gives the same answer as the server's, whatever characters are typed.
 8. Without `--formats`, the version is 1, and a rule only uses the checks and paths that version 1 has, even for an answer in a map. With it, the validators are the same, and every form that's refused without it is still refused.

@@ -82,7 +82,7 @@ A few steps of tracing are proved on their own. That they're used in the right p
 It's also proved that no file is changed if listing, reading or parsing the source reports a failure. That bad Go is reported as one is only tested. So is that the two files come from one run, which is tried with a full disk, with one failure at each change to the disk, and with two runs at once. A kill or a power cut between the two saves can still leave them apart, until the next run.
 
 Two tests have Go compile random validators, and run them on random forms. In both, no rule may refuse a form that Go accepts, and every rejection that's written in the source has to be listed. Whenever Go rejects a form, the line that it returns from, or in the second test its message, has to be in a rule that the form breaks, or in an entry that was traced.
-- [test/against_go.py](test/against_go.py) varies the flow of control, in 2,400 validators. A quarter have format checks, and `--formats` has to refuse each form that's refused without it. Each also has to give the same checks with and without wrappers around the errors that it hands on. That wrapping changes no check is only tested.
+- [test/against_go.py](test/against_go.py) varies the flow of control, in 2,400 validators. A quarter have format checks, and `--formats` has to refuse each form that's refused without it. Each also has to give the same checks with and without wrappers around the errors that it hands on. That wrapping changes no check is only tested, and has [a rare exception](docs/limits.md#errors).
 - [test/across_packages.py](test/across_packages.py) varies the packages and types, in 960 validators: embedded structs, named types, generics, clashing JSON names and types from outside. It works out for itself which checks should reach the tablet, and fails if one stays on the server. It asks that of early returns, `if`, `switch`, helpers, loops over lists, and errors that are collected or joined, and no form may break two rules of one check. Checks that go through other variables, such as a flag that a loop sets, only have examples of that.
 
 That sharing an error variable changes nothing is only tested. In [test/sharing.py](test/sharing.py), 400 random validators that return each error before the next check give the same checks and messages with one `err` as with one for each check. A check that can never be reached is [a known exception](docs/limits.md#a-rule-can-have-the-wrong-message-or-field).

@@ -40,6 +40,7 @@ Each of these is listed in server-only.txt, so the server still catches it.
 - Nor do errors that a helper collects in a named result and returns by its name, as in `return errs`. A bare `return` works. The same is lost by `errs = need(errs, r.Site)`, where `need` appends to the slice that it's given and returns it.
 - A package's error gives no rule if it wraps another, as `var ErrNoSite = fmt.Errorf("%w: site is required", ErrInvalid)` does, or if one of the server's own functions makes it. Write the `fmt.Errorf` in the `return`.
 - Keeping the first error, as in `if err := r.Answers[q].check(); err != nil && first == nil { first = err }`, soon makes the conditions too large. With three checks for each question, only the first five questions get rules, and those are long. Return the error at once.
+- Rarely, a wrapper that depends on the server keeps a very long condition there, although it would give a rule unwrapped. `test/against_go.py 102` finds one such validator.
 - `errs != nil` on a slice gives no rule, and nor does most of a long run of `err = fmt.Errorf("…: %w", err)` that collects errors.
 
 ### Loops

@@ -14,7 +14,7 @@ Its **form** is the struct parameter or receiver that it's named after, or else 
 ## What it follows
 Apart from [some spellings](limits.md#a-check-can-stay-on-the-server-although-it-needs-only-the-form), it follows helpers throughout the module, early returns, `if`, `switch`, loops over the form's lists, errors that are wrapped or collected, and slices and maps of constants that nothing changes. Checks may share one `err`, and give the same rules as with one each if every error is returned before the next check, and [every check can be reached](limits.md#a-rule-can-have-the-wrong-message-or-field).
 
-Wrapping a helper's error, as in `fmt.Errorf("item %d: %w", i+1, err)`, only changes the messages and sources of its rules. That includes a deferred function that does nothing but wrap a result that isn't nil. A wrapper may lose rules if it's code from outside the module, or if it keeps a part of the form that could be changed through it, as `&ItemError{Item: item, Err: err}` does if an item has a slice or a pointer. So may one that can't be followed, since it might return nil. That's one which is called through an interface, a parameter or a package variable, is recursive, or has some other `defer`. These rarer spellings aren't followed either: testing `wrapped.Err != nil` in place of `err`, storing the error by `args[i] = err` or `(*wrapped).Err = err`, and deferring a closure by its name.
+Wrapping a helper's error, as in `fmt.Errorf("item %d: %w", i+1, err)`, only changes the messages and sources of its rules, apart from [one rare case](limits.md#errors). That includes a deferred function that does nothing but wrap a result that isn't nil. A wrapper may lose rules if it's code from outside the module, or if it keeps a part of the form that could be changed through it, as `&ItemError{Item: item, Err: err}` does if an item has a slice or a pointer. So may one that can't be followed, since it might return nil. That's one which is called through an interface, a parameter or a package variable, is recursive, or has some other `defer`. These rarer spellings aren't followed either: testing `wrapped.Err != nil` in place of `err`, storing the error by `args[i] = err` or `(*wrapped).Err = err`, and deferring a closure by its name.
 
 ## What stays on the server
 A condition stays whole, even one with `||`. So all of a check stays on the server if any part of its condition involves:
